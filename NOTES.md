@@ -1,0 +1,22 @@
+# Notes
+
+## Open questions for the owner
+1. **A canceled task finishes anyway, and the plan has changed back so that it fits.** The spec says
+   both to reverse it and never to request it again. If a replacement has been requested by then, the
+   late one is reversed. If not, and its reversal hasn't been issued, it's kept.
+2. **Does finished work still fit when the work under it is redone?** The template says. Work that
+   `depends_on` it is redone too, and work that only comes `after` it is kept.
+3. **What is underway?** The service reports no starts, so a task counts as underway once its begin
+   date is past and all that it waited for is done. An overdue task is expected today.
+4. **Are lead times working days?** They're calendar days, since the spec gives no calendar.
+
+## Rules that must always hold
+1. Finished work that still fits the new plan is never requested again.
+2. Everything that the hire needs is finished or requested, once, and nothing else stays requested.
+3. Only completed tasks are reversed, and none twice.
+4. A task isn't reversed until all that depends on it has been canceled or reversed.
+5. A task that finishes after cancellation is reversed too (but see question 1).
+6. A start date that can't be met is reported with the chain responsible, and no other date is.
+7. Nobody is asked to begin work in the past, or before what it waits for is due.
+
+## Other rules
