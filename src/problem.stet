@@ -1,5 +1,12 @@
 // Why a call was refused.
-pub type Problem = duplicate_template(Text) | unknown_template(Text) | dependency_cycle(List<Text>)
+pub type Problem =
+  | duplicate_template(Text)
+  | unknown_template(Text)
+  | dependency_cycle(List<Text>)
+  | damaged_task(Size)
+  | unknown_task(Size)
+  | future_report(Size)
+  | unexpected_report(Size)
 
 pub Problem is Shown {
   fn text(self) -> Text {
@@ -7,6 +14,10 @@ pub Problem is Shown {
       :duplicate_template(id) => "two templates have the id \"{id}\""
       :unknown_template(id) => "a template needs \"{id}\", but none has that id"
       :dependency_cycle(ids) => "these templates wait for each other: {ids.join(", ")}"
+      :damaged_task(position) => "the task at position {position} has a wrong id or a broken link"
+      :unknown_task(id) => "a report is about task {id}, which doesn't exist"
+      :future_report(id) => "a report on task {id} is dated after today"
+      :unexpected_report(id) => "a report on task {id} answers an instruction that wasn't given"
     }
   }
 }

@@ -1,0 +1,98 @@
+// The record of every task that was ever requested for one hire, and the reports that update it.
+
+import ./calendar { Day }
+import ./catalog { Hire, Reversal }
+import ./problem { Problem }
+
+// A task's position in its hire's list.
+pub type TaskId = Size
+
+pub type Status =
+  // In the plan, and not finished.
+  | requested
+  // In the plan, and finished.
+  | completed
+  // A cancel was issued, but the work may still finish.
+  | canceling
+  | canceled
+  // Finished, but not in the plan. It's waiting to be reversed, or has no way to be.
+  | obsolete
+  | reversing
+  | reversed
+
+// When to do a task, or to reverse it once that has been issued.
+pub data Schedule {
+  begin: Day,
+  due: Day,
+  // The tasks that have to be completed, canceled or reversed before this begins.
+  waits_for: List<TaskId> = [],
+}
+
+pub data Task {
+  id: TaskId,
+  template: Text,
+  // The hire's details when this was requested.
+  made_for: Hire,
+  // The earlier tasks that this is built on, in rising order.
+  depends_on: List<TaskId>,
+  // Kept here, so that the work can be undone after its template has changed or gone.
+  reversal: Reversal?,
+  status: Status,
+  schedule: Schedule,
+  // The date of the last report that changed its status.
+  reported_on: Day? = none,
+}
+
+pub type Outcome = completed | canceled | reversed
+
+// What a ticket system says has happened.
+pub data Report { task: TaskId, outcome: Outcome, on: Day }
+
+pub fn Task.is_in_plan(self) -> Bool { @status is :requested | :completed }
+
+pub fn Task.is_finished(self) -> Bool { @status is :completed | :obsolete }
+
+// Whether it has left the plan, and has yet to be canceled or reversed.
+pub fn Task.is_being_undone(self) -> Bool {
+  @status is :canceling | :reversing or (@status is :obsolete and @reversal is not none)
+}
+
+pub fn Task.is_pending(self) -> Bool { @status is :requested or @is_being_undone() }
+
+// None if the report answers an instruction that was never given. Ticket systems repeat and reorder
+// their reports, so one that's old news changes nothing.
+table status_after(status: Status, outcome: Outcome) -> Status? {
+  :requested              | :completed => :completed
+  :canceling or :canceled | :completed => :obsolete
+  _                       | :completed => status
+  :requested              | :canceled  => none
+  :canceling              | :canceled  => :canceled
+  _                       | :canceled  => status
+  :reversing or :reversed | :reversed  => :reversed
+  _                       | :reversed  => none
+}
+
+// Checks the tasks that the service kept, and returns them with the reports applied.
+pub fn record(tasks: [Task], reports: [Report], today: Day) -> List<Task> fails Problem {
+  for position, task in tasks {
+    is_intact = task.id == position
+      and task.depends_on.all(id => id < position)
+      and task.schedule.waits_for.all(id => id < tasks.size)
+    if not is_intact { fail :damaged_task(position) }
+  }
+
+  var updated = copy tasks
+  for report in reports {
+    if report.task >= updated.size { fail :unknown_task(report.task) }
+    if report.on > today { fail :future_report(report.task) }
+
+    edit task = updated[report.task]
+    status = status_after(task.status, report.outcome) else fail :unexpected_report(report.task)
+    if status != task.status {
+      task.status = status
+      task.reported_on = report.on
+    }
+  }
+
+  updated
+}
