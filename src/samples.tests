@@ -1,0 +1,31 @@
+// A small company's onboarding, for the other tests.
+
+import ./catalog { Condition, Hire, Reversal, Template, Ties }
+
+pub const engineer = Hire { role: "engineer", office: "Oslo", start: 30 }
+
+// An engineer's first tasks have these positions as their ids.
+pub const templates: List<Template> = [
+  Template { id: "contract", tied_to: Ties { start: true }, lead_days: 2 },
+  Template {
+    id: "order",
+    tied_to: Ties { role: true },
+    after: ["contract"],
+    lead_days: 10,
+    reversal: Reversal { action: "restock", lead_days: 1, allows_overlap: true },
+  },
+  Template {
+    id: "ship",
+    tied_to: Ties { office: true },
+    depends_on: ["order"],
+    lead_days: 3,
+    margin_days: 2,
+    reversal: Reversal { action: "collect", lead_days: 4 },
+  },
+  Template {
+    id: "code",
+    roles: Condition { only: ["engineer"] },
+    lead_days: 1,
+    reversal: Reversal { action: "revoke" },
+  },
+]
