@@ -10,7 +10,7 @@ pub data Job {
   // The positions of earlier jobs.
   waits_for: List<Size> = [],
   // When it should end, if there's time and nothing needs it sooner.
-  target: Day,
+  target: Int,
 }
 
 pub data Span { begin: Int, end: Int }
@@ -29,7 +29,7 @@ pub fn earliest(jobs: [Job], today: Day) -> List<Span> {
 
 // Returns the last day that each job can end without any job missing its target.
 pub fn deadlines(jobs: [Job]) -> List<Int> {
-  var ends = jobs.map(job => Int(job.target))
+  var ends = jobs.map(job => job.target)
   for at in reverse 0..jobs.size {
     begin = ends[at] - jobs[at].lead_days
     for other in jobs[at].waits_for { ends[other] = min(ends[other], begin) }

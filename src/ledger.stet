@@ -52,9 +52,11 @@ pub fn Task.is_in_plan(self) -> Bool { @status is :requested | :completed }
 
 pub fn Task.is_finished(self) -> Bool { @status is :completed | :obsolete }
 
+pub fn Task.awaits_reversal(self) -> Bool { @status is :obsolete and @reversal is not none }
+
 // Whether it has left the plan, and has yet to be canceled or reversed.
 pub fn Task.is_being_undone(self) -> Bool {
-  @status is :canceling | :reversing or (@status is :obsolete and @reversal is not none)
+  @status is :canceling | :reversing or @awaits_reversal()
 }
 
 pub fn Task.is_pending(self) -> Bool { @status is :requested or @is_being_undone() }

@@ -1,5 +1,6 @@
 // Compares what's needed with what's done or underway, and decides what to keep, add and drop.
 
+import ./calendar { Day }
 import ./catalog { Hire, Step, Template }
 import ./ledger { Schedule, Status, Task, TaskId }
 
@@ -21,7 +22,7 @@ fn task_to_keep(tasks: [Task], template: Template, hire: Hire, depends_on: [Task
 }
 
 // Returns the task for each step, and adds those that are missing. They have yet to be scheduled.
-pub fn assign(edit tasks: List<Task>, steps: [Step], hire: Hire) -> List<TaskId> {
+pub fn assign(edit tasks: List<Task>, steps: [Step], hire: Hire, today: Day) -> List<TaskId> {
   var assigned = List<TaskId>()
   for step in steps {
     depends_on = step.depends_on.map(position => assigned[position]).sorted()
@@ -36,7 +37,7 @@ pub fn assign(edit tasks: List<Task>, steps: [Step], hire: Hire) -> List<TaskId>
         depends_on,
         reversal: step.template.reversal,
         status: :requested,
-        schedule: Schedule { begin: hire.start, due: hire.start },
+        schedule: Schedule { begin: today, due: today },
       })
     }
   }

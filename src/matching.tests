@@ -1,7 +1,7 @@
 import ./samples { engineer, templates }
 
 fn change_to(edit tasks: List<Task>, hire: Hire) -> List<TaskId> {
-  assigned = assign(edit tasks, catalog.steps_for(templates, hire), hire)
+  assigned = assign(edit tasks, catalog.steps_for(templates, hire), hire, 0)
   keep_only(edit tasks, assigned)
   assigned
 }

@@ -7,6 +7,7 @@ pub type Problem =
   | unknown_task(Size)
   | future_report(Size)
   | unexpected_report(Size)
+  | past_end_of_calendar
 
 pub Problem is Shown {
   fn text(self) -> Text {
@@ -18,6 +19,7 @@ pub Problem is Shown {
       :unknown_task(id) => "a report is about task {id}, which doesn't exist"
       :future_report(id) => "a report on task {id} is dated after today"
       :unexpected_report(id) => "a report on task {id} answers an instruction that wasn't given"
+      :past_end_of_calendar => "the work would run past the year 9999"
     }
   }
 }

@@ -1,6 +1,7 @@
 // Decides which finished work to reverse now.
 
-import ./ledger { Task }
+import ./calendar { Day }
+import ./ledger { Schedule, Task }
 
 // Flags each task that still has work on top of it. That can be through other tasks, even ones
 // that were canceled or can't be reversed.
@@ -16,11 +17,12 @@ fn find_held(tasks: [Task]) -> List<Bool> {
 }
 
 // Starts to reverse the obsolete work that nothing holds. The rest waits for a later call.
-pub fn start_reversals(edit tasks: List<Task>) {
+pub fn start_reversals(edit tasks: List<Task>, today: Day) {
   is_held = find_held(tasks)
   for id in 0..tasks.size {
-    if tasks[id].status is :obsolete and tasks[id].reversal is not none and not is_held[id] {
+    if tasks[id].awaits_reversal() and not is_held[id] {
       tasks[id].status = :reversing
+      tasks[id].schedule = Schedule { begin: today, due: today }
     }
   }
 }

@@ -1,5 +1,5 @@
 import ./catalog { Reversal }
-import ./ledger { Schedule, Status }
+import ./ledger { Status }
 import ./samples { engineer }
 
 // Each task depends on the one before it.
@@ -16,7 +16,7 @@ fn stack(statuses: [Status]) -> List<Task> {
 }
 
 fn statuses_after(take tasks: List<Task>) -> List<Status> {
-  start_reversals(edit tasks)
+  start_reversals(edit tasks, 0)
   tasks.map(task => task.status)
 }
 
