@@ -1,0 +1,96 @@
+import ./src/ledger { Outcome, TaskId }
+import ./src/samples { engineer, templates }
+
+// Stands in for the personnel service.
+type Service { hire: Hire, tasks: List<Task> = [] }
+
+fn Service.sync(edit self, reports: [Report] = []) -> Text {
+  adjustment = adjust(templates, @hire, @tasks, reports, 0)
+  @tasks = adjustment.tasks
+  adjustment.instructions.map(each => "{each.action.name} {each.task}").join(", ")
+}
+
+fn Service.report(edit self, outcome: Outcome, ids: [TaskId]) -> Text {
+  @sync(ids.map(task => Report { task, outcome, on: 0 }))
+}
+
+fn started() -> Service {
+  var service = Service { hire: engineer }
+  expect service.sync() == "request 0, request 1, request 2, request 3"
+  service
+}
+
+test "nothing is said while the plan holds" {
+  var service = started()
+  expect service.sync() == ""
+  expect service.report(:completed, [0]) == ""
+  expect service.report(:completed, [1, 2, 3]) == ""
+}
+
+test "a slipped start date moves the open work and keeps the finished work" {
+  var service = started()
+  _ = service.report(:completed, [0, 1])
+  service.hire.start = 44
+  expect service.sync() == "request 4, reschedule 2, reschedule 3"
+  expect service.tasks[4].template == "contract" and service.tasks[2].schedule.due == 42
+}
+
+test "a ticket is told of a new task to wait for, even if its dates hold" {
+  service = started()
+  with_training = templates.map(template => Template {
+    ..template,
+    after: if template.id == "code" { ["training"] } else { template.after },
+  }) + [Template { id: "training" }]
+
+  adjustment = adjust(with_training, engineer, service.tasks, [], 0)
+  expect adjustment.instructions.last() == Instruction { action: :reschedule, task: 3 }
+  expect adjustment.tasks[3].schedule == ledger.Schedule { begin: 29, due: 30, waits_for: [4] }
+}
+
+test "the role changes after the laptop has shipped" {
+  var service = started()
+  _ = service.report(:completed, [0, 1, 2])
+  service.hire.role = "sales"
+  expect service.sync() == "cancel 3, reverse 2, request 4, request 5"
+  expect service.report(:reversed, [2]) == "reverse 1"
+  expect service.report(:reversed, [1]) == ""
+}
+
+test "a task that finishes after cancellation is reversed once" {
+  var service = started()
+  service.hire.role = "sales"
+  _ = service.sync()
+  if each(true, false) { expect service.report(:canceled, [3]) == "" }
+  expect service.report(:completed, [3]) == "reverse 3"
+  expect service.report(:completed, [3]) == ""
+}
+
+test "a late finisher is reversed before what it depends on" {
+  var service = started()
+  _ = service.report(:completed, [0, 1])
+  service.hire.role = "sales"
+  expect service.sync() == "cancel 2, cancel 3, request 4, request 5"
+  expect service.report(:completed, [2]) == "reverse 2"
+  expect service.report(:reversed, [2]) == "reverse 1"
+}
+
+test "when the plan changes back, a late finisher is kept only if it has no replacement" {
+  var service = started()
+  _ = service.report(:completed, [0, 1])
+  service.hire.office = "Lima"
+  expect service.sync() == "cancel 2, request 4"
+  service.hire.office = "Oslo"
+  if each(true, false) {
+    expect service.report(:completed, [2]) == "cancel 4"
+  } else {
+    expect service.sync() == "cancel 4, request 5"
+    expect service.report(:completed, [2]) == "reverse 2"
+  }
+}
+
+test "with no templates, everything is undone" {
+  var service = started()
+  _ = service.report(:completed, [0, 1, 2])
+  expect adjust([], engineer, service.tasks, [], 0).instructions
+    == [Instruction { action: :cancel, task: 3 }, Instruction { action: :reverse, task: 2 }]
+}

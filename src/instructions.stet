@@ -1,0 +1,34 @@
+// Turns a change to the tasks into instructions for the ticket systems.
+
+import ./ledger { Schedule, Task, TaskId }
+
+// Instructions go out in this order, so that each only mentions tasks that are already requested.
+pub type Action = cancel | reverse | request | reschedule
+
+pub data Instruction { action: Action, task: TaskId }
+
+// A ticket needn't be told that something it waited for is done.
+fn has_moved(before: Schedule, after: Schedule) -> Bool {
+  before.begin != after.begin
+    or before.due != after.due
+    or after.waits_for.any(id => not before.waits_for.has(id))
+}
+
+fn action_for(id: TaskId, before: [Task], after: [Task]) -> Action? {
+  if id >= before.size { return :request }
+  match (before[id].status, after[id].status) {
+    (:requested, :canceling) => :cancel
+    (:completed | :obsolete, :reversing) => :reverse
+    (:requested, :requested) if has_moved(before[id].schedule, after[id].schedule) => :reschedule
+    else => none
+  }
+}
+
+pub fn between(before: [Task], after: [Task]) -> List<Instruction> {
+  var found = List<Instruction>()
+  for task in 0..after.size {
+    if action_for(task, before, after) is some(action) { found.push(Instruction { action, task }) }
+  }
+
+  found.sorted_by(instruction => Int(instruction.action))
+}
