@@ -23,3 +23,5 @@ pub Problem is Shown {
     }
   }
 }
+
+export fn Problem.message(self) -> Text { @text() }

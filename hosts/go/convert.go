@@ -1,0 +1,205 @@
+package newhire
+
+// #include "library.h"
+import "C"
+
+import (
+	"fmt"
+	"runtime"
+	"slices"
+	"unsafe"
+)
+
+var statuses = []Status{
+	C.newhire_Status_requested: StatusRequested,
+	C.newhire_Status_completed: StatusCompleted,
+	C.newhire_Status_canceling: StatusCanceling,
+	C.newhire_Status_canceled:  StatusCanceled,
+	C.newhire_Status_obsolete:  StatusObsolete,
+	C.newhire_Status_reversing: StatusReversing,
+	C.newhire_Status_reversed:  StatusReversed,
+}
+
+var outcomes = []Outcome{
+	C.newhire_Outcome_completed: Completed,
+	C.newhire_Outcome_canceled:  Canceled,
+	C.newhire_Outcome_reversed:  Reversed,
+}
+
+var actions = []Action{
+	C.newhire_Action_cancel:     Cancel,
+	C.newhire_Action_reverse:    Reverse,
+	C.newhire_Action_request:    Request,
+	C.newhire_Action_reschedule: Reschedule,
+}
+
+// lender lays Go's values out for the library, which reads them in place until Unpin.
+type lender struct {
+	runtime.Pinner
+	err error // Set if some value has no form in the library.
+}
+
+// tag returns the library's number for a name.
+func tag[T ~string](l *lender, names []T, name T, kind error) C.uint8_t {
+	at := slices.Index(names, name)
+	if at < 0 {
+		l.err = fmt.Errorf("%w: %q isn't one of %q", kind, name, names)
+	}
+	return C.uint8_t(at)
+}
+
+func lend[From, To any](l *lender, items []From, convert func(From) To) *To {
+	if len(items) == 0 {
+		return nil
+	}
+	lent := make([]To, len(items))
+	for i, item := range items {
+		lent[i] = convert(item)
+	}
+	l.Pin(&lent[0])
+	return &lent[0]
+}
+
+func (l *lender) text(s string) C.newhire_Text {
+	if s == "" {
+		return C.newhire_Text{}
+	}
+	data := unsafe.StringData(s)
+	l.Pin(data)
+	return C.newhire_Text{data: (*C.char)(unsafe.Pointer(data)), size: C.size_t(len(s))}
+}
+
+func (l *lender) texts(items []string) C.newhire_TextList {
+	return C.newhire_TextList{data: lend(l, items, l.text), size: C.size_t(len(items))}
+}
+
+func (l *lender) ids(ids []TaskID) C.newhire_IntList {
+	data := lend(l, ids, func(id TaskID) C.int64_t { return C.int64_t(id) })
+	return C.newhire_IntList{data: data, size: C.size_t(len(ids))}
+}
+
+func (l *lender) hire(h Hire) C.newhire_Hire {
+	return C.newhire_Hire{role: l.text(h.Role), office: l.text(h.Office), start: C.int64_t(h.Start)}
+}
+
+func (l *lender) condition(c Condition) C.newhire_Condition {
+	return C.newhire_Condition{only: l.texts(c.Only), except: l.texts(c.Except)}
+}
+
+func (l *lender) reversal(r *Reversal) C.newhire_ReversalOrNone {
+	if r == nil {
+		return C.newhire_ReversalOrNone{}
+	}
+	return C.newhire_ReversalOrNone{is_some: true, value: C.newhire_Reversal{
+		action:         l.text(r.Action),
+		lead_days:      C.int64_t(r.LeadDays),
+		allows_overlap: C.bool(r.AllowsOverlap),
+	}}
+}
+
+func (l *lender) template(t Template) C.newhire_Template {
+	return C.newhire_Template{
+		id:      l.text(t.ID),
+		roles:   l.condition(t.Roles),
+		offices: l.condition(t.Offices),
+		tied_to: C.newhire_Ties{
+			role:   C.bool(t.TiedTo.Role),
+			office: C.bool(t.TiedTo.Office),
+			start:  C.bool(t.TiedTo.Start),
+		},
+		depends_on:  l.texts(t.DependsOn),
+		after:       l.texts(t.After),
+		lead_days:   C.int64_t(t.LeadDays),
+		margin_days: C.int64_t(t.MarginDays),
+		reversal:    l.reversal(t.Reversal),
+	}
+}
+
+func (l *lender) task(t Task) C.newhire_Task {
+	lent := C.newhire_Task{
+		id:         C.int64_t(t.ID),
+		template_:  l.text(t.Template),
+		made_for:   l.hire(t.MadeFor),
+		depends_on: l.ids(t.DependsOn),
+		reversal:   l.reversal(t.Reversal),
+		status:     tag(l, statuses, t.Status, ErrTasks),
+		schedule: C.newhire_Schedule{
+			begin:     C.int64_t(t.Schedule.Begin),
+			due:       C.int64_t(t.Schedule.Due),
+			waits_for: l.ids(t.Schedule.WaitsFor),
+		},
+	}
+	if t.ReportedOn != nil {
+		lent.reported_on = C.newhire_IntOrNone{is_some: true, value: C.int64_t(*t.ReportedOn)}
+	}
+	return lent
+}
+
+func (l *lender) report(r Report) C.newhire_Report {
+	outcome := tag(l, outcomes, r.Outcome, ErrReport)
+	return C.newhire_Report{task: C.int64_t(r.Task), outcome: outcome, on: C.int64_t(r.On)}
+}
+
+// The rest copy a result into Go's memory, before the call's heap is freed. They read it in place,
+// because an empty list or a none may hold a wild pointer, which Go's collector mustn't see.
+
+func readList[From, To any](data **From, size C.size_t, convert func(*From) To) []To {
+	if size == 0 {
+		return nil
+	}
+	items := make([]To, size)
+	source := unsafe.Slice(*data, size)
+	for i := range source {
+		items[i] = convert(&source[i])
+	}
+	return items
+}
+
+func readText(t *C.newhire_Text) string {
+	if t.size == 0 {
+		return ""
+	}
+	return string(unsafe.Slice((*byte)(unsafe.Pointer(t.data)), t.size))
+}
+
+func readIDs(ids *C.newhire_IntList) []TaskID {
+	return readList(&ids.data, ids.size, func(id *C.int64_t) TaskID { return TaskID(*id) })
+}
+
+func readTask(t *C.newhire_Task) Task {
+	task := Task{
+		ID:        TaskID(t.id),
+		Template:  readText(&t.template_),
+		MadeFor:   Hire{readText(&t.made_for.role), readText(&t.made_for.office), Day(t.made_for.start)},
+		DependsOn: readIDs(&t.depends_on),
+		Status:    statuses[t.status],
+		Schedule:  Schedule{Day(t.schedule.begin), Day(t.schedule.due), readIDs(&t.schedule.waits_for)},
+	}
+	if t.reversal.is_some {
+		r := &t.reversal.value
+		task.Reversal = &Reversal{readText(&r.action), int(r.lead_days), bool(r.allows_overlap)}
+	}
+	if t.reported_on.is_some {
+		day := Day(t.reported_on.value)
+		task.ReportedOn = &day
+	}
+	return task
+}
+
+func readInstruction(i *C.newhire_Instruction) Instruction {
+	return Instruction{actions[i.action], TaskID(i.task)}
+}
+
+func readLink(l *C.newhire_Link) Link { return Link{TaskID(l.task), Day(l.begin), Day(l.end)} }
+
+func readAdjustment(a *C.newhire_Adjustment) Adjustment {
+	adjustment := Adjustment{
+		Tasks:        readList(&a.tasks.data, a.tasks.size, readTask),
+		Instructions: readList(&a.instructions.data, a.instructions.size, readInstruction),
+	}
+	if a.shortfall.is_some {
+		s := &a.shortfall.value
+		adjustment.Shortfall = &Shortfall{int(s.days_late), readList(&s.chain.data, s.chain.size, readLink)}
+	}
+	return adjustment
+}

@@ -1,0 +1,3 @@
+module newhire
+
+go 1.22

@@ -1,0 +1,2 @@
+#include "lib/newhire_rt.c"
+#include "lib/newhire_try.c"
