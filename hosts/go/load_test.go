@@ -1,0 +1,57 @@
+package newhire
+
+import (
+	"errors"
+	"fmt"
+	"sync"
+	"testing"
+)
+
+// A stopped call mustn't disturb the others.
+func TestManyCallersAtOnce(t *testing.T) {
+	tasks, moved := shipped(t), Hire{"sales", "Lima", 30}
+	want := mustAdjust(t, moved, tasks, 25)
+
+	var callers sync.WaitGroup
+	for range 16 {
+		callers.Add(1)
+		go func() {
+			defer callers.Done()
+			for range 200 {
+				_, err := Adjust([]Template{{LeadDays: -1}}, moved, tasks, nil, 25)
+				expect(t, errors.Is(err, ErrStopped), true)
+				got, err := Adjust(templates, moved, tasks, nil, 25)
+				expect(t, err, nil)
+				expect(t, got, want)
+			}
+		}()
+	}
+	callers.Wait()
+}
+
+// The whole chain is finished, and then has to be reversed and done again.
+func TestLongChain(t *testing.T) {
+	const size = 5000
+	var chain []Template
+	var done []Report
+	for i := range size {
+		template := Template{ID: fmt.Sprint("step ", i), LeadDays: 1, Reversal: &Reversal{LeadDays: 1}}
+		if i == 0 {
+			template.TiedTo.Role = true
+		} else {
+			template.DependsOn = []string{chain[i-1].ID}
+		}
+		chain = append(chain, template)
+		done = append(done, Report{TaskID(i), Completed, 0})
+	}
+
+	first, err := Adjust(chain, Hire{Role: "engineer", Start: size}, nil, nil, 0)
+	expect(t, err, nil)
+	expect(t, first.Shortfall, nil)
+
+	second, err := Adjust(chain, Hire{Role: "sales", Start: size}, first.Tasks, done, 0)
+	expect(t, err, nil)
+	expect(t, second.Instructions[:2], []Instruction{{Reverse, size - 1}, {Request, size}})
+	expect(t, second.Shortfall.DaysLate, size)
+	expect(t, len(second.Shortfall.Chain), 2*size)
+}
