@@ -2,7 +2,7 @@
 
 import ./src/calendar { Day }
 import ./src/catalog { Hire, Step, Template }
-import ./src/instructions { Instruction }
+import ./src/instructions { Action, Instruction }
 import ./src/ledger { Report, Task }
 import ./src/matching
 import ./src/problem { Problem }
@@ -30,7 +30,46 @@ export fn adjust(
   replan(catalog.steps_for(templates, hire), hire, ledger.record(tasks, reports, today), today)
 }
 
+spec fn Adjustment.orders(self, action: Action, id: Int) -> Bool {
+  any instruction in @instructions { instruction.action == action and instruction.task == id }
+}
+
 fn replan(steps: [Step], hire: Hire, known: [Task], today: Day) -> Adjustment fails Problem {
+  proved require ledger.is_layered(known)
+
+  // Each request is for a step that's needed, and that no finished work fits.
+  claim if succeeds {
+    every id, task in result.tasks {
+      if result.orders(:request, id) { matching.is_new_work(task, steps, hire, known) }
+    }
+  }
+
+  // The hire goes without nothing: each step has a task in the plan, and new tasks are requested.
+  claim if succeeds {
+    every step in steps {
+      any task in result.tasks {
+        task.status is :requested | :completed and matching.is_made_for(task, step, hire)
+      }
+    }
+  }
+
+  claim if succeeds {
+    every id in known.size..result.tasks.size { result.orders(:request, id) }
+  }
+
+  // A task is reversed exactly when it's finished, reversible and out of the plan, and all that was
+  // built on it has been cleared away.
+  claim if succeeds {
+    every id, task in result.tasks {
+      result.orders(:reverse, id)
+        == (id < known.size
+          and known[id].status is :completed | :obsolete
+          and known[id].reversal is not none
+          and task.status is not :completed
+          and undoing.is_uncovered(result.tasks, id))
+    }
+  }
+
   var tasks = copy known
   assigned = matching.assign(edit tasks, steps, hire, today)
   matching.keep_only(edit tasks, assigned)

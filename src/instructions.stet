@@ -25,6 +25,15 @@ fn action_for(id: TaskId, before: [Task], after: [Task]) -> Action? {
 }
 
 pub fn between(before: [Task], after: [Task]) -> List<Instruction> {
+  claim every instruction in result {
+    instruction.task < after.size
+      and action_for(instruction.task, before, after) == instruction.action
+  }
+
+  claim every task in 0..after.size {
+    if action_for(task, before, after) is some(action) { result.has(Instruction { action, task }) }
+  }
+
   var found = List<Instruction>()
   for task in 0..after.size {
     if action_for(task, before, after) is some(action) { found.push(Instruction { action, task }) }

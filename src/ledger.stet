@@ -61,6 +61,39 @@ pub fn Task.is_being_undone(self) -> Bool {
 
 pub fn Task.is_pending(self) -> Bool { @status is :requested or @is_being_undone() }
 
+// Tasks only depend on earlier ones.
+pub spec fn is_layered(tasks: [Task]) -> Bool {
+  every id, task in tasks {
+    every dependency in task.depends_on { dependency < id }
+  }
+}
+
+// The same piece of work, whatever its progress and dates.
+pub spec fn is_same_work(a: Task, b: Task) -> Bool {
+  a.template == b.template
+    and a.made_for == b.made_for
+    and a.depends_on == b.depends_on
+    and a.reversal == b.reversal
+}
+
+spec fn says_completed(reports: [Report], id: Int) -> Bool {
+  any report in reports { report.task == id and report.outcome is :completed }
+}
+
+// Work only becomes finished by a report, and then always does, even if it was canceled.
+spec fn is_recorded(before: Task, after: Task, was_reported: Bool) -> Bool {
+  is_same_work(before, after) and match before.status {
+    :completed | :obsolete => after.status == before.status
+    :requested => after.status == if was_reported { Status.completed } else { Status.requested }
+    :canceling | :canceled => if was_reported {
+      after.status is :obsolete
+    } else {
+      after.status is :canceling | :canceled
+    }
+    :reversing | :reversed => after.status is :reversing | :reversed
+  }
+}
+
 // None if the report answers an instruction that was never given. Ticket systems repeat and reorder
 // their reports, so one that's old news changes nothing.
 table status_after(status: Status, outcome: Outcome) -> Status? {
@@ -76,6 +109,11 @@ table status_after(status: Status, outcome: Outcome) -> Status? {
 
 // Checks the tasks that the service kept, and returns them with the reports applied.
 pub fn record(tasks: [Task], reports: [Report], today: Day) -> List<Task> fails Problem {
+  claim if succeeds { result.size == tasks.size and is_layered(result) }
+  claim if succeeds {
+    every id, task in tasks { is_recorded(task, result[id], says_completed(reports, id)) }
+  }
+
   for position, task in tasks {
     is_intact = task.id == position
       and task.depends_on.all(id => id < position)
@@ -84,7 +122,12 @@ pub fn record(tasks: [Task], reports: [Report], today: Day) -> List<Task> fails 
   }
 
   var updated = copy tasks
-  for report in reports {
+  for at, report in reports {
+    invariant updated.size == tasks.size
+    invariant every id, task in tasks {
+      is_recorded(task, updated[id], says_completed(reports[..at], id))
+    }
+
     if report.task >= updated.size { fail :unknown_task(report.task) }
     if report.on > today { fail :future_report(report.task) }
 

@@ -134,6 +134,9 @@ pub fn set_dates(
   start: Day,
   today: Day,
 ) -> Shortfall? fails Problem {
+  claim tasks.size == (old tasks).size
+  claim every id, task in old tasks { tasks[id] == Task { ..task, schedule: tasks[id].schedule } }
+
   var backlog = Backlog {}
   backlog.add_undoing(tasks, today)
   backlog.add_requested(tasks, steps, assigned, start, today)
