@@ -70,6 +70,24 @@ fn replan(steps: [Step], hire: Hire, known: [Task], today: Day) -> Adjustment fa
     }
   }
 
+  // No ticket is forgotten. One that leaves the plan is canceled, and finished work stays on record
+  // as finished until it's told to be reversed.
+  claim if succeeds {
+    result.tasks.size >= known.size and every id, task in known {
+      status = result.tasks[id].status
+      result.orders(:cancel, id) == (task.status is :requested and status is not :requested)
+        and match task.status {
+          :requested => status is :requested | :canceling
+          :completed | :obsolete => if result.orders(:reverse, id) {
+            status is :reversing
+          } else {
+            status is :completed | :obsolete
+          }
+          else => status == task.status
+        }
+    }
+  }
+
   var tasks = copy known
   assigned = matching.assign(edit tasks, steps, hire, today)
   matching.keep_only(edit tasks, assigned)

@@ -15,10 +15,56 @@ pub data Job {
 
 pub data Span { begin: Int, end: Int }
 
+spec fn is_in_order(jobs: [Job]) -> Bool {
+  every at, job in jobs {
+    every other in job.waits_for { other < at }
+  }
+}
+
+// Whether a job could really be done in its span, given the others'.
+spec fn is_workable(at: Size, jobs: [Job], spans: [Span], today: Day) -> Bool {
+  spans[at].begin >= jobs[at].not_before
+    and spans[at].end >= spans[at].begin + jobs[at].lead_days
+    and spans[at].end >= today
+    and every other in jobs[at].waits_for { other < at and spans[other].end <= spans[at].begin }
+}
+
+// Whether a job loses no day, before it begins or after.
+spec fn is_prompt(at: Size, jobs: [Job], spans: [Span], today: Day) -> Bool {
+  (spans[at].end == today or spans[at].end == spans[at].begin + jobs[at].lead_days)
+    and (spans[at].begin == jobs[at].not_before
+      or any other in jobs[at].waits_for { spans[other].end == spans[at].begin })
+}
+
+// No workable schedule beats a prompt one, so a date that `earliest` misses can't be met.
+pub proof fn prompt_is_soonest(at: Size, jobs: [Job], spans: [Span], rival: [Span], today: Day) {
+  require at < jobs.size and spans.size == jobs.size and rival.size == jobs.size
+  require every other in 0..jobs.size {
+    is_prompt(other, jobs, spans, today) and is_workable(other, jobs, rival, today)
+  }
+
+  decreases at
+  claim spans[at].end <= rival[at].end
+
+  prove every other in jobs[at].waits_for { spans[other].end <= rival[other].end } by {
+    prompt_is_soonest(other, jobs, spans, rival, today)
+  }
+}
+
 // Returns the soonest that each job can be done. One that's overdue is expected today.
 pub fn earliest(jobs: [Job], today: Day) -> List<Span> {
+  claim result.size == jobs.size
+  claim every at in 0..jobs.size {
+    is_workable(at, jobs, result, today) and is_prompt(at, jobs, result, today)
+  }
+
   var spans = List<Span>()
-  for job in jobs {
+  for done, job in jobs {
+    invariant spans.size == done
+    invariant every at in 0..done {
+      is_workable(at, jobs, spans, today) and is_prompt(at, jobs, spans, today)
+    }
+
     var begin: Int = job.not_before
     for other in job.waits_for { begin = max(begin, spans[other].end) }
     spans.push(Span { begin, end: max(begin + job.lead_days, today) })
@@ -27,22 +73,60 @@ pub fn earliest(jobs: [Job], today: Day) -> List<Span> {
   spans
 }
 
+// Whether each job from `from` on has its lead time between its own end and those it waits for.
+spec fn leaves_time_from(from: Int, jobs: [Job], ends: [Int]) -> Bool {
+  from >= 0 and ends.size == jobs.size and every at in from..jobs.size {
+    every other in jobs[at].waits_for {
+      other < at and ends[other] + jobs[at].lead_days <= ends[at]
+    }
+  }
+}
+
 // Returns the last day that each job can end without any job missing its target.
 pub fn deadlines(jobs: [Job]) -> List<Int> {
+  claim result.size == jobs.size
+  claim every at, job in jobs { result[at] <= job.target }
+  claim if is_in_order(jobs) { leaves_time_from(0, jobs, result) }
+
   var ends = jobs.map(job => job.target)
   for at in reverse 0..jobs.size {
+    invariant if is_in_order(jobs) { leaves_time_from(at, jobs, ends) }
+
     begin = ends[at] - jobs[at].lead_days
-    for other in jobs[at].waits_for { ends[other] = min(ends[other], begin) }
+    for done, other in jobs[at].waits_for {
+      invariant if is_in_order(jobs) {
+        leaves_time_from(at + 1, jobs, ends)
+          and begin == ends[at] - jobs[at].lead_days
+          and every moved in jobs[at].waits_for[..done] { ends[moved] <= begin }
+      }
+
+      ends[other] = min(ends[other], begin)
+    }
   }
 
   ends
 }
 
+// Whether one job waits for another, and begins on the day that it ends.
+spec fn is_held_up_by(at: Size, other: Size, jobs: [Job], spans: [Span]) -> Bool {
+  at < min(jobs.size, spans.size)
+    and other < spans.size
+    and jobs[at].waits_for.has(other)
+    and spans[other].end == spans[at].begin
+}
+
 // Returns the jobs that keep `last` from ending sooner, in order, and ending with it.
 pub fn chain_to(last: Size, jobs: [Job], spans: [Span]) -> List<Size> {
+  claim result.last() == last
+  claim every i in 1..result.size { is_held_up_by(result[i], result[i - 1], jobs, spans) }
+  claim every other: Size { not is_held_up_by(result[0], other, jobs, spans) }
+
   var chain: List<Size> = [last], at = last
   while jobs[at].waits_for.first_where(other => spans[other].end == spans[at].begin)
       is some(other) {
+    invariant chain.first() == last and chain.last() == at
+    invariant every i in 1..chain.size { is_held_up_by(chain[i - 1], chain[i], jobs, spans) }
+
     chain.push(other)
     at = other
   }

@@ -100,6 +100,12 @@ fn day_begun(task: Task, tasks: [Task], today: Day) -> Day? {
 fn on_calendar(day: Int) -> Day fails Problem { Day.of(day) else fail :past_end_of_calendar }
 
 fn Backlog.shortfall(self, tasks: [Task], spans: [Span], start: Day) -> Shortfall? fails Problem {
+  claim if succeeds {
+    (result is none) == every at, span in spans {
+      tasks[@ids[at]].status is not :requested or span.end <= start
+    }
+  }
+
   // A tie goes to the later job, so that the chain runs to its end.
   var worst: Size? = none, end: Int = start + 1
   for at, span in spans {
@@ -120,6 +126,9 @@ fn Backlog.shortfall(self, tasks: [Task], spans: [Span], start: Day) -> Shortfal
 
 // Work is due at its deadline, or as soon as possible if that's out of reach.
 fn dates_for(job: Job, soonest: Span, deadline: Int, was_due: Day, today: Day) -> Span {
+  claim result.end - result.begin >= job.lead_days and result.begin >= soonest.begin
+  claim result.end >= today or result.end >= was_due
+
   // An overdue task is left overdue, but none is made so.
   end = max(max(deadline, soonest.begin + job.lead_days), min(was_due, today))
   is_underway = soonest.begin < today
