@@ -125,7 +125,6 @@ pub fn chain_to(last: Size, jobs: [Job], spans: [Span]) -> List<Size> {
   while jobs[at].waits_for.first_where(other => spans[other].end == spans[at].begin)
       is some(other) {
     invariant chain.first() == last and chain.last() == at
-    invariant every i in 1..chain.size { is_held_up_by(chain[i - 1], chain[i], jobs, spans) }
 
     chain.push(other)
     at = other

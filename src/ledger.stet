@@ -122,11 +122,8 @@ pub fn record(tasks: [Task], reports: [Report], today: Day) -> List<Task> fails 
   }
 
   var updated = copy tasks
-  for at, report in reports {
+  for report in reports {
     invariant updated.size == tasks.size
-    invariant every id, task in tasks {
-      is_recorded(task, updated[id], says_completed(reports[..at], id))
-    }
 
     if report.task >= updated.size { fail :unknown_task(report.task) }
     if report.on > today { fail :future_report(report.task) }

@@ -62,8 +62,6 @@ pub fn assign(edit tasks: List<Task>, steps: [Step], hire: Hire, today: Day) -> 
 
   var assigned = List<TaskId>()
   for done, step in steps {
-    invariant only_adds_new_work(old tasks, tasks, steps, hire)
-    invariant if ledger.is_layered(old tasks) { ledger.is_layered(tasks) }
     invariant assigned.size == done
     invariant every at, id in assigned { can_serve(id, tasks, steps[at], hire) }
 

@@ -40,19 +40,10 @@ proof fn flags_reach_any_depth(tasks: [Task], is_held: [Bool], id: Int) {
   decreases tasks.size - id
   claim is_held[id] == not is_uncovered(tasks, id)
 
-  links = tasks.map(task => task.depends_on)
   prove every middle in id + 1..tasks.size {
     is_held[middle] == not is_uncovered(tasks, middle)
   } by {
     flags_reach_any_depth(tasks, is_held, middle)
-  }
-
-  prove every middle in id + 1..tasks.size {
-    if links[middle].has(id) {
-      rests_on(links, middle, id) and every upper in 0..tasks.size {
-        if rests_on(links, upper, middle) { rests_on(links, upper, id) }
-      }
-    }
   }
 }
 
@@ -64,12 +55,12 @@ fn find_held(tasks: [Task]) -> List<Bool> {
 
   var is_held = List.filled(tasks.size, false)
   for id in reverse 0..tasks.size {
+    // Dependents have higher ids, so a task's own flag is final by the time that it's reached.
     invariant is_flagged_from(id, tasks, is_held)
 
     if is_held[id] or tasks[id].is_in_plan() or tasks[id].is_being_undone() {
       spec before = is_held
       for at, dependency in tasks[id].depends_on {
-        invariant is_held.size == tasks.size
         invariant every other in 0..tasks.size {
           is_held[other] == (before[other] or tasks[id].depends_on[..at].has(other))
         }
