@@ -9,6 +9,8 @@
 3. **What is underway?** The service reports no starts, so a task counts as underway once its begin
    date is past and all that it waited for is done. An overdue task is expected today.
 4. **Are lead times working days?** They're calendar days, since the spec gives no calendar.
+5. **Can the service confirm cancels and reversals?** It has to, or dependents couldn't be undone
+   first. What waits for one waits until it's reported.
 
 ## Rules that must always hold
 1. Finished work that still fits the new plan is never requested again.
@@ -20,3 +22,16 @@
 7. Nobody is asked to begin work in the past, or before what it waits for is due.
 
 ## Other rules
+- Work that ends on the start date itself is in time. A task may begin on the day another ends.
+- Only the chain that ends last is reported (one, if several tie). It comes with every call until
+  the date can be met or the work is done.
+- A link to a template that doesn't apply to the hire leads on to that template's own links.
+- Work is also redone if it gains or loses a dependency, whether the hire or the template changed.
+- Templates may change between calls. A task keeps the reversal that it was requested with, and is
+  undone if its template is gone. So passing no templates withdraws a hire.
+- A cancel or a reversal is never taken back. If the plan changes back, the work is requested afresh.
+- A task that's underway keeps its begin date and waits for nothing new. An overdue one keeps its due
+  date unless the plan gives it more time.
+- A repeated or outdated report changes nothing. One that's dated after today, or answers an
+  instruction that wasn't given, fails the whole call.
+- Roles, offices and template ids are compared exactly, including case.
