@@ -54,7 +54,11 @@ fn replan(steps: [Step], hire: Hire, known: [Task], today: Day) -> Adjustment fa
   }
 
   claim if succeeds {
-    every id in known.size..result.tasks.size { result.orders(:request, id) }
+    every id in known.size..result.tasks.size {
+      result.tasks[id].status is :requested
+        and result.orders(:request, id)
+        and not result.orders(:cancel, id)
+    }
   }
 
   // A task is reversed exactly when it's finished, reversible and out of the plan, and all that was

@@ -58,6 +58,7 @@ pub fn assign(edit tasks: List<Task>, steps: [Step], hire: Hire, today: Day) -> 
   claim only_adds_new_work(old tasks, tasks, steps, hire)
   claim if ledger.is_layered(old tasks) { ledger.is_layered(tasks) }
   claim result.size == steps.size
+  claim every id in (old tasks).size..tasks.size { result.has(id) }
   claim every at, id in result { can_serve(id, tasks, steps[at], hire) }
 
   var assigned = List<TaskId>()
