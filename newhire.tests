@@ -94,3 +94,15 @@ test "with no templates, everything is undone" {
   expect adjust([], engineer, service.tasks, [], 0).instructions
     == [Instruction { action: :cancel, task: 3 }, Instruction { action: :reverse, task: 2 }]
 }
+
+test "the order of the templates and of their links changes nothing" {
+  a = Template { id: "a" }
+  b = Template { id: "b" }
+  c = Template { id: "c", depends_on: ["a", "b"], reversal: catalog.Reversal { action: "undo" } }
+  tasks = adjust([a, b, c], engineer, [], [], 0).tasks
+  reports = List.filled_by(each(0, 3), task => Report { task, outcome: :completed, on: 0 })
+
+  turned = Template { ..c, depends_on: ["b", "a"] }
+  reordered = each([b, a, c], [c, b, a], [a, b, turned], [turned, a, b])
+  expect adjust(reordered, engineer, tasks, reports, 0).instructions == []
+}
