@@ -2,67 +2,46 @@
 // from the instructions and its own work, and judges each instruction against those.
 
 import /newhire { Adjustment }
-import /src/catalog { Condition, Hire, Reversal, Template, Ties }
+import /src/catalog { Hire, Reversal, Template }
 import /src/instructions { Instruction }
 import /src/ledger { Outcome, Report, Task }
-
-type Few = Int where 0 <= it <= 3
-type Audience = everyone | engineers | outside_oslo
-type Edge = unrelated | depends_on | after
-
-// `edges` says how a template relates to each earlier one.
-data Sketch {
-  audience: Audience,
-  tied_to: Ties,
-  edges: [Edge; 4],
-  lead_days: Few,
-  margin_days: Few,
-  undo: (Few, Bool)?,
-}
+import ./drafts { Draft, Few, Revision, Sketch }
 
 type Pick = Int where 0 <= it < 12
 
+// `finish` and `confirm` pick a ticket, and say how many days ago it happened.
 type Event =
   | swap_role
   | swap_office
   | move_start(Few)
+  | revise(Revision)
   | wait(Few)
-  | finish(Pick)
-  | confirm(Pick)
+  | finish(Pick, Few)
+  | confirm(Pick, Few)
   | finish_all
-
-fn templates_from(sketches: [Sketch]) -> List<Template> {
-  var templates = List<Template>()
-  for at, sketch in sketches {
-    earlier = List.filled_by(at, other => other)
-    templates.push(Template {
-      id: "t{at}",
-      roles: Condition { only: if sketch.audience is :engineers { ["engineer"] } else { [] } },
-      offices: Condition { except: if sketch.audience is :outside_oslo { ["Oslo"] } else { [] } },
-      tied_to: sketch.tied_to,
-      depends_on: earlier.filter(other => sketch.edges[other] is :depends_on).map(n => "t{n}"),
-      after: earlier.filter(other => sketch.edges[other] is :after).map(n => "t{n}"),
-      lead_days: sketch.lead_days,
-      margin_days: sketch.margin_days,
-      reversal: sketch.undo.map(((lead_days, allows_overlap)) => {
-        Reversal { action: "undo", lead_days, allows_overlap }
-      }),
-    })
-  }
-
-  templates.reversed()
-}
+  | resend(Pick)
 
 type State = open | told_to_stop | stopped | done | told_to_undo | undone
 
-// `work` describes what's made, and `rests_on` has every ticket under it, at any depth.
-data Ticket { work: Text, rests_on: Set<Int>, is_reversible: Bool, state: State }
+// `rests_on` has every ticket under it, at any depth, and `built_on` just the nearest.
+data Ticket {
+  template: Text,
+  made_for: Hire,
+  built_on: Set<Int>,
+  rests_on: Set<Int>,
+  reversal: Reversal?,
+  state: State,
+}
 
 type Company {
-  templates: List<Template>,
+  draft: Draft,
+  templates: List<Template> = [],
   hire: Hire = Hire { role: "engineer", office: "Oslo", start: 8 },
   today: Int = 0,
   tickets: List<Ticket> = [],
+  // The ticket that the company counts on for each template that's needed.
+  plan: Map<Text, Int> = Map(),
+  sent: List<Report> = [],
   unsent: List<Report> = [],
   latest: Adjustment = Adjustment { tasks: [], instructions: [], shortfall: none },
 }
@@ -76,36 +55,45 @@ fn Company.needs(self, template: Template) -> Bool {
     and (template.offices.except.is_empty() or @hire.office != "Oslo")
 }
 
-// Describes what a template calls for now, with all that it's built on.
-fn Company.work(self, id: Str) -> Text {
-  template = @template(id)
-  var work = template.depends_on.map(other => @work(other)).join("")
-  if not @needs(template) { return work }
-  if template.tied_to.role { work += @hire.role }
-  if template.tied_to.office { work += @hire.office }
-  if template.tied_to.start { work += "{@hire.start}" }
-  "{id}({work})"
+// The planned tickets that a template's work is built on.
+fn Company.base_of(self, template: Template) -> Set<Int> {
+  var base = Set<Int>()
+  for id in template.depends_on {
+    other = @template(id)
+    if @needs(other) { base.add(@plan[id]) } else { base.add_all(@base_of(other)) }
+  }
+
+  base
+}
+
+fn Company.can_use(self, ticket: Ticket, template: Template) -> Bool {
+  if ticket.template != template.id or ticket.state is not :open | :done { return false }
+  if template.tied_to.role and ticket.made_for.role != @hire.role { return false }
+  if template.tied_to.office and ticket.made_for.office != @hire.office { return false }
+  if template.tied_to.start and ticket.made_for.start != @hire.start { return false }
+  ticket.built_on == @base_of(template)
 }
 
 fn Ticket.is_cleared(self) -> Bool {
-  @state is :stopped | :undone or (@state is :done and not @is_reversible)
+  @state is :stopped | :undone or (@state is :done and @reversal is none)
+}
+
+fn Company.is_uncovered(self, id: Int) -> Bool {
+  @tickets.all(other => other.is_cleared() or not other.rests_on.has(id))
 }
 
 fn Company.open_ticket(edit self, task: Task) {
-  work = @work(task.template)
-  var rests_on = Set<Int>()
+  var built_on = Set<Int>(), rests_on = Set<Int>()
   for id in task.depends_on {
+    built_on.add(id)
     rests_on.add(id)
     rests_on.add_all(@tickets[id].rests_on)
   }
 
+  template = task.template
+  reversal = @template(template).reversal
   expect task.id == @tickets.size and task.schedule.begin >= @today
-  expect not @tickets.any(other => {
-    other.state is :open | :done and other.work == work and other.rests_on == rests_on
-  })
-
-  is_reversible = @template(task.template).reversal is not none
-  @tickets.push(Ticket { work, rests_on, is_reversible, state: :open })
+  @tickets.push(Ticket { template, made_for: @hire, built_on, rests_on, reversal, state: :open })
 }
 
 fn Company.obey(edit self, instruction: Instruction) {
@@ -120,22 +108,38 @@ fn Company.obey(edit self, instruction: Instruction) {
       @tickets[id].state = :told_to_stop
     }
     :reverse => {
-      expect @tickets[id].state == :done and @tickets[id].is_reversible
-      expect @tickets.all(other => other.is_cleared() or not other.rests_on.has(id))
+      expect @tickets[id].state == :done and @is_uncovered(id)
+      expect task.reversal is not none and task.reversal == @tickets[id].reversal
       @tickets[id].state = :told_to_undo
     }
   }
 }
 
-fn Company.check_plan(self) {
-  planned = @latest.tasks.filter(task => task.status is :requested | :completed)
-  needed = @templates.filter(template => @needs(template)).map(template => @work(template.id))
-  expect planned.map(task => @tickets[task.id].work).sorted() == needed.sorted()
+// Works out the plan from the tickets as they were before the call. A new ticket is only good if no
+// old one would do.
+fn Company.choose_plan(edit self, before: [Ticket]) {
+  last_plan = replace(edit @plan, Map())
+  for template in @templates.filter(each => @needs(each)).sorted_by(each => each.id[..]) {
+    if last_plan.get(template.id) is some(id) and @can_use(before[id], template) {
+      @plan[template.id] = id
+    } else {
+      found = before.find_last_where(ticket => @can_use(ticket, template))
+        else @tickets.find_where(ticket => @can_use(ticket, template))
+      @plan[template.id] = found else panic("needed work wasn't requested")
+    }
+  }
+}
 
+fn Company.is_planned(self, id: Int) -> Bool { @plan.get(@tickets[id].template) == id }
+
+fn Company.check_plan(self) {
+  expect @latest.tasks.size == @tickets.size
   for id, ticket in @tickets {
     task = @latest.tasks[id]
+    expect (task.status is :requested | :completed) == @is_planned(id)
     expect (task.status is :requested) == (ticket.state is :open)
-    if task.status is :completed { expect ticket.state == :done }
+    expect (task.status is :completed | :obsolete) == (ticket.state is :done)
+    if task.status is :obsolete { expect ticket.is_cleared() or not @is_uncovered(id) }
     if ticket.state is not :open { continue }
 
     expect task.schedule.due - task.schedule.begin >= @template(task.template).lead_days
@@ -159,12 +163,11 @@ fn Company.check_shortfall(self) {
   expect shortfall.chain.last()?.end == @hire.start + shortfall.days_late
   for at, link in shortfall.chain {
     task = @latest.tasks[link.task]
-    template = @template(task.template)
     expect not @tickets[link.task].is_cleared()
     days: Int = match @tickets[link.task].state {
-      :open => template.lead_days
+      :open => @template(task.template).lead_days
       :told_to_stop => 0
-      else => template.reversal?.lead_days else panic("it can't be reversed")
+      else => @tickets[link.task].reversal?.lead_days else panic("it can't be reversed")
     }
 
     expect link.end == max(link.begin + days, @today)
@@ -178,8 +181,12 @@ fn Company.check_shortfall(self) {
 
 fn Company.sync(edit self) {
   reports = replace(edit @unsent, [])
+  @sent.extend(reports)
+  @templates = @draft.templates()
+  before = @tickets
   @latest = newhire.adjust(@templates, @hire, @latest.tasks, reports, @today)
   for instruction in copy @latest.instructions { @obey(instruction) }
+  @choose_plan(before)
   @check_plan()
   @check_shortfall()
 
@@ -187,19 +194,19 @@ fn Company.sync(edit self) {
   expect again == Adjustment { ..@latest, instructions: [] }
 }
 
-fn Company.report(edit self, task: Size, outcome: Outcome, state: State) {
+fn Company.report(edit self, task: Size, outcome: Outcome, state: State, on: Int) {
   @tickets[task].state = state
-  @unsent.push(Report { task, outcome, on: @today })
+  @unsent.push(Report { task, outcome, on })
 }
 
 // Even a ticket that was confirmed as canceled may turn out to be done.
-fn Company.finish(edit self, id: Size) {
-  if @tickets[id].state is :open | :told_to_stop | :stopped { @report(id, :completed, :done) }
+fn Company.finish(edit self, id: Size, on: Int) {
+  if @tickets[id].state is :open | :told_to_stop | :stopped { @report(id, :completed, :done, on) }
 }
 
-fn Company.confirm(edit self, id: Size) {
-  if @tickets[id].state is :told_to_stop { @report(id, :canceled, :stopped) }
-  if @tickets[id].state is :told_to_undo { @report(id, :reversed, :undone) }
+fn Company.confirm(edit self, id: Size, on: Int) {
+  if @tickets[id].state is :told_to_stop { @report(id, :canceled, :stopped, on) }
+  if @tickets[id].state is :told_to_undo { @report(id, :reversed, :undone, on) }
 }
 
 fn Company.undergo(edit self, event: Event) {
@@ -208,10 +215,12 @@ fn Company.undergo(edit self, event: Event) {
     :swap_role => @hire.role = if @hire.role == "sales" { "engineer" } else { "sales" }
     :swap_office => @hire.office = if @hire.office == "Lima" { "Oslo" } else { "Lima" }
     :move_start(choice) => @hire.start = 4 + 4 * choice
+    :revise(revision) => @draft.revise(revision)
     :wait(days) => @today += days
-    :finish(pick) => if count > 0 { @finish(count - 1 - pick % count) }
-    :confirm(pick) => if count > 0 { @confirm(count - 1 - pick % count) }
-    :finish_all => for id in 0..count { @finish(id) }
+    :finish(pick, ago) => if count > 0 { @finish(count - 1 - pick % count, @today - ago) }
+    :confirm(pick, ago) => if count > 0 { @confirm(count - 1 - pick % count, @today - ago) }
+    :finish_all => for id in 0..count { @finish(id, @today) }
+    :resend(pick) => if @sent.size > 0 { @unsent.push(@sent[pick % @sent.size]) }
   }
 }
 
@@ -223,10 +232,10 @@ fn Company.follow_schedule(edit self) -> Int? {
     for id, task in copy @latest.tasks {
       is_due = task.schedule.due <= @today and task.schedule.waits_for.is_empty()
       if is_due and @tickets[id].state is :open {
-        @finish(id)
+        @finish(id, @today)
         ready_on = @today
       } else if is_due or @tickets[id].state is :told_to_stop {
-        @confirm(id)
+        @confirm(id, @today)
       }
     }
 
@@ -236,8 +245,9 @@ fn Company.follow_schedule(edit self) -> Int? {
   ready_on
 }
 
-test "the rules hold through any history" (sketches: [Sketch; 5], history: List<(Event, Bool)>) {
-  var company = Company { templates: templates_from(sketches) }
+// An event that's batched reaches the library together with the next.
+fn check_history(sketches: [Sketch; 5], history: [(Event, Bool)]) {
+  var company = Company { draft: Draft { sketches } }
   company.sync()
   for (event, is_batched) in history {
     company.undergo(event)
@@ -257,4 +267,14 @@ test "the rules hold through any history" (sketches: [Sketch; 5], history: List<
   for id, ticket in company.tickets {
     expect ticket.is_cleared() or company.latest.tasks[id].status == :completed
   }
+}
+
+test "the rules hold through any history" (sketches: [Sketch; 5], history: List<(Event, Bool)>) {
+  check_history(sketches, history)
+}
+
+// Generated lists are mostly short, and some faults take several rare events in a row.
+test "the rules hold through many long histories" (runs: [([Sketch; 5], [(Event, Bool); 30]); 10]) {
+  set_time_limit(120s)
+  for (sketches, history) in runs { check_history(sketches, history) }
 }

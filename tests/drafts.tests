@@ -1,0 +1,64 @@
+// Generated templates, and the changes that a company makes to them between calls.
+
+import /src/catalog { Condition, Reversal, Template, Ties }
+
+pub type Few = Int where 0 <= it <= 3
+pub type Slot = Int where 0 <= it < 5
+pub type Audience = everyone | engineers | outside_oslo
+pub type Edge = unrelated | depends_on | after
+
+// `edges` says how a template relates to the one in each earlier slot.
+pub data Sketch {
+  audience: Audience,
+  tied_to: Ties,
+  edges: [Edge; 4],
+  lead_days: Few,
+  margin_days: Few,
+  undo: (Few, Bool)?,
+}
+
+pub type Revision =
+  | reorder(Slot, Slot)
+  | rewrite(Slot, Sketch)
+  | relink(Slot, [Edge; 4])
+  | remove_or_restore(Slot)
+  | withdraw_or_rehire
+
+pub data Draft {
+  sketches: [Sketch; 5],
+  order: [Slot; 5] = [4, 3, 2, 1, 0],
+  is_removed: [Bool; 5] = [false; 5],
+  is_withdrawn: Bool = false,
+}
+
+pub fn Draft.revise(edit self, revision: Revision) {
+  match revision {
+    :reorder(a, b) => @order.swap(a, b)
+    :rewrite(slot, sketch) => @sketches[slot] = sketch
+    :relink(slot, edges) => @sketches[slot].edges = edges
+    :remove_or_restore(slot) => @is_removed[slot] = not @is_removed[slot]
+    :withdraw_or_rehire => @is_withdrawn = not @is_withdrawn
+  }
+}
+
+// A template only links to those whose ids sort before its own.
+pub fn Draft.templates(self) -> List<Template> {
+  slots = @order.filter(slot => not @is_withdrawn and not @is_removed[slot])
+  slots.map(slot => {
+    sketch = @sketches[slot]
+    earlier = slots.filter(other => other < slot)
+    Template {
+      id: "t{slot}",
+      roles: Condition { only: if sketch.audience is :engineers { ["engineer"] } else { [] } },
+      offices: Condition { except: if sketch.audience is :outside_oslo { ["Oslo"] } else { [] } },
+      tied_to: sketch.tied_to,
+      depends_on: earlier.filter(other => sketch.edges[other] is :depends_on).map(n => "t{n}"),
+      after: earlier.filter(other => sketch.edges[other] is :after).map(n => "t{n}"),
+      lead_days: sketch.lead_days,
+      margin_days: sketch.margin_days,
+      reversal: sketch.undo.map(((lead_days, allows_overlap)) => {
+        Reversal { action: "undo", lead_days, allows_overlap }
+      }),
+    }
+  })
+}
