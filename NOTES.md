@@ -32,6 +32,8 @@
 - A cancel or a reversal is never taken back. If the plan changes back, the work is requested afresh.
 - A task that's underway keeps its begin date and waits for nothing new. An overdue one keeps its due
   date unless the plan gives it more time.
+- An open ticket is rescheduled when its dates or its waits change, but not just because something
+  that it waited for is done.
 - A repeated or outdated report changes nothing. One that's dated after today, or answers an
   instruction that wasn't given, fails the whole call.
 - Roles, offices and template ids are compared exactly, including case.

@@ -106,3 +106,16 @@ test "the order of the templates and of their links changes nothing" {
   reordered = each([b, a, c], [c, b, a], [a, b, turned], [turned, a, b])
   expect adjust(reordered, engineer, tasks, reports, 0).instructions == []
 }
+
+test "a ticket is told to stop waiting for unfinished work, even if its dates hold" {
+  desk = Template { id: "desk" }
+  badge = Template { id: "badge", after: ["desk"], lead_days: 5 }
+  first = adjust([desk, badge], engineer, [], [], 0)
+  expect first.tasks[1].schedule == ledger.Schedule { begin: 25, due: 30, waits_for: [0] }
+
+  // The desk moves to day 30, so a badge that still waited for it would be five days late.
+  second = adjust([desk, Template { ..badge, after: [] }], engineer, first.tasks, [], 0)
+  expect second.tasks[0].schedule.due == 30
+  expect second.tasks[1].schedule == ledger.Schedule { begin: 25, due: 30 }
+  expect second.instructions.has(Instruction { action: :reschedule, task: 1 })
+}

@@ -7,11 +7,13 @@ pub type Action = cancel | reverse | request | reschedule
 
 pub data Instruction { action: Action, task: TaskId }
 
-// A ticket needn't be told that something it waited for is done.
-fn has_moved(before: Schedule, after: Schedule) -> Bool {
+// A ticket needn't be told that something it waited for is done. But it would go on waiting for
+// something that's still pending.
+fn has_moved(before: Schedule, after: Schedule, known: [Task]) -> Bool {
   before.begin != after.begin
     or before.due != after.due
     or after.waits_for.any(id => not before.waits_for.has(id))
+    or before.waits_for.any(id => known[id].is_pending() and not after.waits_for.has(id))
 }
 
 fn action_for(id: TaskId, before: [Task], after: [Task]) -> Action? {
@@ -19,7 +21,8 @@ fn action_for(id: TaskId, before: [Task], after: [Task]) -> Action? {
   match (before[id].status, after[id].status) {
     (:requested, :canceling) => :cancel
     (:completed | :obsolete, :reversing) => :reverse
-    (:requested, :requested) if has_moved(before[id].schedule, after[id].schedule) => :reschedule
+    (:requested, :requested) if has_moved(before[id].schedule, after[id].schedule, before) =>
+      :reschedule
     else => none
   }
 }

@@ -4,7 +4,7 @@
 import /newhire { Adjustment }
 import /src/catalog { Hire, Reversal, Template }
 import /src/instructions { Instruction }
-import /src/ledger { Outcome, Report, Task }
+import /src/ledger { Outcome, Report, Schedule, Task }
 import ./drafts { Draft, Few, Revision, Sketch }
 
 type Pick = Int where 0 <= it < 12
@@ -31,6 +31,9 @@ data Ticket {
   rests_on: Set<Int>,
   reversal: Reversal?,
   state: State,
+  // As the last instruction gave it, less the waits that have ended since.
+  schedule: Schedule,
+  changed_on: Int? = none,
 }
 
 type Company {
@@ -93,7 +96,15 @@ fn Company.open_ticket(edit self, task: Task) {
   template = task.template
   reversal = @template(template).reversal
   expect task.id == @tickets.size and task.schedule.begin >= @today
-  @tickets.push(Ticket { template, made_for: @hire, built_on, rests_on, reversal, state: :open })
+  @tickets.push(Ticket {
+    template,
+    made_for: @hire,
+    built_on,
+    rests_on,
+    reversal,
+    state: :open,
+    schedule: task.schedule,
+  })
 }
 
 fn Company.obey(edit self, instruction: Instruction) {
@@ -102,7 +113,10 @@ fn Company.obey(edit self, instruction: Instruction) {
   expect task.schedule.waits_for.all(other => other < @tickets.size)
   match instruction.action {
     :request => @open_ticket(task)
-    :reschedule => expect @tickets[id].state == :open
+    :reschedule => {
+      expect @tickets[id].state == :open
+      @tickets[id].schedule = task.schedule
+    }
     :cancel => {
       expect @tickets[id].state == :open
       @tickets[id].state = :told_to_stop
@@ -110,7 +124,9 @@ fn Company.obey(edit self, instruction: Instruction) {
     :reverse => {
       expect @tickets[id].state == :done and @is_uncovered(id)
       expect task.reversal is not none and task.reversal == @tickets[id].reversal
+      expect task.schedule.begin == @today
       @tickets[id].state = :told_to_undo
+      @tickets[id].schedule = task.schedule
     }
   }
 }
@@ -132,6 +148,22 @@ fn Company.choose_plan(edit self, before: [Ticket]) {
 
 fn Company.is_planned(self, id: Int) -> Bool { @plan.get(@tickets[id].template) == id }
 
+fn Company.is_settled(self, id: Int) -> Bool {
+  @tickets[id].is_cleared() or (@tickets[id].state is :done and @is_planned(id))
+}
+
+// The ticket system sees for itself when a wait ends, and work can't have begun before then.
+fn Company.end_waits(edit self) {
+  for id, ticket in copy @tickets {
+    for other in ticket.schedule.waits_for.filter(each => @is_settled(each)) {
+      ended = @tickets[other].changed_on else panic("it settled without a report")
+      edit schedule = @tickets[id].schedule
+      schedule.begin = max(schedule.begin, ended)
+      schedule.waits_for.retain(each => each != other)
+    }
+  }
+}
+
 fn Company.check_plan(self) {
   expect @latest.tasks.size == @tickets.size
   for id, ticket in @tickets {
@@ -140,6 +172,7 @@ fn Company.check_plan(self) {
     expect (task.status is :requested) == (ticket.state is :open)
     expect (task.status is :completed | :obsolete) == (ticket.state is :done)
     if task.status is :obsolete { expect ticket.is_cleared() or not @is_uncovered(id) }
+    if ticket.state is :open | :told_to_undo { expect ticket.schedule == task.schedule }
     if ticket.state is not :open { continue }
 
     expect task.schedule.due - task.schedule.begin >= @template(task.template).lead_days
@@ -183,6 +216,7 @@ fn Company.sync(edit self) {
   reports = replace(edit @unsent, [])
   @sent.extend(reports)
   @templates = @draft.templates()
+  @end_waits()
   before = @tickets
   @latest = newhire.adjust(@templates, @hire, @latest.tasks, reports, @today)
   for instruction in copy @latest.instructions { @obey(instruction) }
@@ -196,6 +230,7 @@ fn Company.sync(edit self) {
 
 fn Company.report(edit self, task: Size, outcome: Outcome, state: State, on: Int) {
   @tickets[task].state = state
+  @tickets[task].changed_on = on
   @unsent.push(Report { task, outcome, on })
 }
 
