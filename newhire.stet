@@ -96,6 +96,6 @@ fn replan(steps: [Step], hire: Hire, known: [Task], today: Day) -> Adjustment fa
   assigned = matching.assign(edit tasks, steps, hire, today)
   matching.keep_only(edit tasks, assigned)
   undoing.start_reversals(edit tasks, today)
-  shortfall = timetable.set_dates(edit tasks, steps, assigned, hire.start, today)
+  shortfall = timetable.set_dates(edit tasks, known, steps, assigned, hire.start, today)
   Adjustment { instructions: instructions.between(known, tasks), tasks, shortfall }
 }

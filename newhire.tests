@@ -119,3 +119,20 @@ test "a ticket is told to stop waiting for unfinished work, even if its dates ho
   expect second.tasks[1].schedule == ledger.Schedule { begin: 25, due: 30 }
   expect second.instructions.has(Instruction { action: :reschedule, task: 1 })
 }
+
+test "work stays underway if what it came after is reported and reversed in one call" {
+  desk = Template {
+    id: "desk",
+    tied_to: catalog.Ties { office: true },
+    reversal: catalog.Reversal { action: "clear" },
+  }
+
+  both = [desk, Template { id: "checks", after: ["desk"], lead_days: 20 }]
+  var tasks = adjust(both, engineer, [], [], 0).tasks
+  reports = [Report { task: 0, outcome: :completed, on: 10 }]
+  if each(true, false) { tasks = adjust(both, engineer, tasks, reports, 25).tasks }
+
+  moved = adjust(both, Hire { ..engineer, office: "Lima" }, tasks, reports, 25)
+  expect moved.shortfall is none
+  expect moved.tasks[1].schedule == ledger.Schedule { begin: 10, due: 30 }
+}

@@ -53,6 +53,7 @@ fn nearest_undoing(id: TaskId, tasks: [Task], dependents: [List<TaskId>]) -> Lis
 fn Backlog.add_requested(
   edit self,
   tasks: [Task],
+  known: [Task],
   steps: [Step],
   assigned: [TaskId],
   start: Day,
@@ -67,7 +68,7 @@ fn Backlog.add_requested(
     task = tasks[assigned[at]]
     if task.status is not :requested { continue }
 
-    began = day_begun(task, tasks, today)
+    began = day_begun(task.id, known, today)
     var waits_for = List<TaskId>()
     if began is none {
       waits_for =
@@ -86,12 +87,14 @@ fn blocks_replacement(task: Task) -> Bool {
   task.is_being_undone() and task.reversal is some(reversal) and not reversal.allows_overlap
 }
 
-// A task is taken to have begun as soon as its schedule allowed, if that was before today.
-fn day_begun(task: Task, tasks: [Task], today: Day) -> Day? {
+// A task is taken to have begun as soon as its schedule allowed, if that was before today. This
+// goes by the tasks before the plan changed, since undoing work now can't have held anything up.
+fn day_begun(id: TaskId, known: [Task], today: Day) -> Day? {
+  task = try known.get(id)
   var day = task.schedule.begin
-  for id in task.schedule.waits_for {
-    if tasks[id].is_pending() { return none }
-    if tasks[id].reported_on is some(cleared) { day = max(day, cleared) }
+  for other in task.schedule.waits_for {
+    if known[other].is_pending() { return none }
+    if known[other].reported_on is some(cleared) { day = max(day, cleared) }
   }
 
   if day < today { day } else { none }
@@ -135,9 +138,11 @@ fn dates_for(job: Job, soonest: Span, deadline: Int, was_due: Day, today: Day) -
   Span { begin: if is_underway { soonest.begin } else { end - job.lead_days }, end }
 }
 
-// Sets the schedule of each task that's requested or reversing.
+// Sets the schedule of each task that's requested or reversing. `known` has the tasks as they were
+// before the plan changed.
 pub fn set_dates(
   edit tasks: List<Task>,
+  known: [Task],
   steps: [Step],
   assigned: [TaskId],
   start: Day,
@@ -148,7 +153,7 @@ pub fn set_dates(
 
   var backlog = Backlog {}
   backlog.add_undoing(tasks, today)
-  backlog.add_requested(tasks, steps, assigned, start, today)
+  backlog.add_requested(tasks, known, steps, assigned, start, today)
 
   spans = critical_path.earliest(backlog.jobs, today)
   deadlines = critical_path.deadlines(backlog.jobs)

@@ -5,11 +5,12 @@ import ./samples { engineer, templates }
 import ./undoing
 
 fn replan(edit tasks: List<Task>, hire: Hire, today: Day) -> Shortfall? {
+  known = copy tasks
   steps = catalog.steps_for(templates, hire)
   assigned = matching.assign(edit tasks, steps, hire, today)
   matching.keep_only(edit tasks, assigned)
   undoing.start_reversals(edit tasks, today)
-  set_dates(edit tasks, steps, assigned, hire.start, today)
+  set_dates(edit tasks, known, steps, assigned, hire.start, today)
 }
 
 // The engineer's plan from day 0, with some tasks completed on the given days.

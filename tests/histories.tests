@@ -34,6 +34,7 @@ data Ticket {
   // As the last instruction gave it, less the waits that have ended since.
   schedule: Schedule,
   changed_on: Int? = none,
+  is_underway: Bool = false,
 }
 
 type Company {
@@ -120,6 +121,7 @@ fn Company.obey(edit self, instruction: Instruction) {
     :cancel => {
       expect @tickets[id].state == :open
       @tickets[id].state = :told_to_stop
+      @tickets[id].is_underway = false
     }
     :reverse => {
       expect @tickets[id].state == :done and @is_uncovered(id)
@@ -161,6 +163,11 @@ fn Company.end_waits(edit self) {
       schedule.begin = max(schedule.begin, ended)
       schedule.waits_for.retain(each => each != other)
     }
+
+    schedule = @tickets[id].schedule
+    @tickets[id].is_underway = ticket.state is :open | :told_to_undo
+      and schedule.waits_for.is_empty()
+      and schedule.begin < @today
   }
 }
 
@@ -189,6 +196,74 @@ fn Company.check_plan(self) {
   }
 }
 
+// The planned tickets that have to finish before a template's work.
+fn Company.forerunners(self, template: Template) -> List<Int> {
+  (template.depends_on + template.after).flat_map(id => {
+    if @needs(@template(id)) { List.filled(1, @plan[id]) } else { @forerunners(@template(id)) }
+  })
+}
+
+fn Company.must_wait(self, id: Int, other: Int) -> Bool {
+  ticket = @tickets[id]
+  if @is_settled(id) or @is_settled(other) or ticket.is_underway { return false }
+  if ticket.state is :done { return @tickets[other].rests_on.has(id) }
+  if ticket.state is not :open { return false }
+  if @is_planned(other) { return @forerunners(@template(ticket.template)).has(other) }
+  @tickets[other].template == ticket.template and @tickets[other].reversal?.allows_overlap == false
+}
+
+fn Company.ids(self) -> List<Int> { List.filled_by(@tickets.size, id => id) }
+
+// How long a ticket takes to do, or to undo if it has left the plan.
+fn Company.days_for(self, id: Int) -> Int {
+  match @tickets[id].state {
+    :open => @template(@tickets[id].template).lead_days
+    :told_to_stop => 0
+    else => @tickets[id].reversal?.lead_days else panic("it can't be reversed")
+  }
+}
+
+fn Company.soonest_begin(self, id: Int) -> Int {
+  if @tickets[id].is_underway { return @tickets[id].schedule.begin }
+  waits = @ids().filter(other => @must_wait(id, other))
+  waits.map(other => @soonest_end(other)).max() else @today
+}
+
+fn Company.soonest_end(self, id: Int) -> Int { max(@soonest_begin(id) + @days_for(id), @today) }
+
+fn Company.deadline(self, id: Int) -> Int {
+  var day: Int = @hire.start - @template(@tickets[id].template).margin_days
+  for other in @ids().filter(each => @must_wait(each, id)) {
+    day = min(day, @deadline(other) - @days_for(other))
+  }
+
+  day
+}
+
+// Works out each ticket's dates from the templates, slowly.
+fn Company.check_dates(self, before: [Ticket]) {
+  var ready_on: Int = @hire.start
+  for id, ticket in @tickets {
+    schedule = ticket.schedule
+    if ticket.state is :told_to_undo { expect schedule.due == schedule.begin + @days_for(id) }
+    if ticket.state is not :open { continue }
+
+    ready_on = max(ready_on, @soonest_end(id))
+    due = max(@deadline(id), @soonest_begin(id) + @days_for(id))
+    expect schedule.waits_for.map(other => Int(other))
+      == @ids().filter(other => @must_wait(id, other))
+    if ticket.is_underway {
+      expect schedule.begin == before[id].schedule.begin
+      expect schedule.due == max(due, min(before[id].schedule.due, @today))
+    } else {
+      expect schedule.due == due and schedule.begin == due - @days_for(id)
+      expect schedule.begin >= @today
+    }
+  }
+
+  expect (@latest.shortfall?.days_late else 0) == ready_on - @hire.start
+}
+
 // The chain has to leave no way to be ready sooner.
 fn Company.check_shortfall(self) {
   shortfall = @latest.shortfall else return
@@ -197,13 +272,8 @@ fn Company.check_shortfall(self) {
   for at, link in shortfall.chain {
     task = @latest.tasks[link.task]
     expect not @tickets[link.task].is_cleared()
-    days: Int = match @tickets[link.task].state {
-      :open => @template(task.template).lead_days
-      :told_to_stop => 0
-      else => @tickets[link.task].reversal?.lead_days else panic("it can't be reversed")
-    }
-
-    expect link.end == max(link.begin + days, @today)
+    expect link.begin == @soonest_begin(link.task)
+    expect link.end == max(link.begin + @days_for(link.task), @today)
     if at == 0 { continue }
     previous = shortfall.chain[at - 1]
     expect link.begin == previous.end
@@ -222,6 +292,7 @@ fn Company.sync(edit self) {
   for instruction in copy @latest.instructions { @obey(instruction) }
   @choose_plan(before)
   @check_plan()
+  @check_dates(before)
   @check_shortfall()
 
   again = newhire.adjust(@templates, @hire, @latest.tasks, reports, @today)
