@@ -35,5 +35,7 @@
 - An open ticket is rescheduled when its dates or its waits change, but not just because something
   that it waited for is done.
 - A repeated or outdated report changes nothing. One that's dated after today, or answers an
-  instruction that wasn't given, fails the whole call.
+  instruction that wasn't given, fails the whole call. A report that finished work was canceled
+  counts as outdated.
+- Stored tasks fail the call if their ids or links are broken, or their dependencies are reordered.
 - Roles, offices and template ids are compared exactly, including case.

@@ -45,6 +45,13 @@ pub data Step {
   follows: List<Size>,
 }
 
+// Links are kept in rising order, so two lists with the same members are equal.
+pub spec fn is_rising(links: [Size]) -> Bool {
+  every j in 0..links.size {
+    every i in 0..j { links[i] < links[j] }
+  }
+}
+
 fn Condition.accepts(self, value: Text) -> Bool {
   (@only.is_empty() or @only.has(value)) and not @except.has(value)
 }

@@ -68,29 +68,57 @@ pub spec fn is_layered(tasks: [Task]) -> Bool {
   }
 }
 
+// Whether these could be the tasks from an earlier call, as far as their ids and links go.
+pub spec fn is_intact(tasks: [Task]) -> Bool {
+  is_layered(tasks) and every id, task in tasks {
+    task.id == id
+      and catalog.is_rising(task.depends_on)
+      and every other in task.schedule.waits_for { other < tasks.size }
+  }
+}
+
 // The same piece of work, whatever its progress and dates.
 pub spec fn is_same_work(a: Task, b: Task) -> Bool {
-  a.template == b.template
+  a.id == b.id
+    and a.template == b.template
     and a.made_for == b.made_for
     and a.depends_on == b.depends_on
     and a.reversal == b.reversal
 }
 
-spec fn says_completed(reports: [Report], id: Int) -> Bool {
-  any report in reports { report.task == id and report.outcome is :completed }
+pub spec fn says(reports: [Report], id: Int, outcome: Outcome) -> Bool {
+  any report in reports { report.task == id and report.outcome == outcome }
 }
 
-// Work only becomes finished by a report, and then always does, even if it was canceled.
-spec fn is_recorded(before: Task, after: Task, was_reported: Bool) -> Bool {
-  is_same_work(before, after) and match before.status {
-    :completed | :obsolete => after.status == before.status
-    :requested => after.status == if was_reported { Status.completed } else { Status.requested }
-    :canceling | :canceled => if was_reported {
-      after.status is :obsolete
+// Nothing is finished, canceled or reversed but by a report, and work that's reported as completed
+// is finished even if it was canceled. The order of the reports doesn't matter.
+pub spec fn reported_status(status: Status, id: Int, reports: [Report]) -> Status {
+  match status {
+    :requested if says(reports, id, :completed) => :completed
+    :canceling | :canceled if says(reports, id, :completed) => :obsolete
+    :canceling if says(reports, id, :canceled) => :canceled
+    :reversing if says(reports, id, :reversed) => :reversed
+    else => status
+  }
+}
+
+spec fn is_recorded(before: Task, after: Task, id: Int, reports: [Report]) -> Bool {
+  is_same_work(before, after)
+    and after.schedule == before.schedule
+    and after.status == reported_status(before.status, id, reports)
+    and if after.status == before.status {
+      after.reported_on == before.reported_on
     } else {
-      after.status is :canceling | :canceled
+      any report in reports { report.task == id and after.reported_on == report.on }
     }
-    :reversing | :reversed => after.status is :reversing | :reversed
+}
+
+// Whether a report answers an instruction that was given, and isn't from the future.
+spec fn is_credible(report: Report, tasks: [Task], today: Day) -> Bool {
+  report.task < tasks.size and report.on <= today and match report.outcome {
+    :completed => true
+    :canceled => tasks[report.task].status is not :requested
+    :reversed => tasks[report.task].status is :reversing | :reversed
   }
 }
 
@@ -109,21 +137,29 @@ table status_after(status: Status, outcome: Outcome) -> Status? {
 
 // Checks the tasks that the service kept, and returns them with the reports applied.
 pub fn record(tasks: [Task], reports: [Report], today: Day) -> List<Task> fails Problem {
-  claim if succeeds { result.size == tasks.size and is_layered(result) }
+  claim if succeeds { result.size == tasks.size and is_intact(result) }
   claim if succeeds {
-    every id, task in tasks { is_recorded(task, result[id], says_completed(reports, id)) }
+    every id, task in tasks { is_recorded(task, result[id], id, reports) }
+  }
+
+  claim if is_intact(tasks) and reports.all(report => is_credible(report, tasks, today)) {
+    succeeds
   }
 
   for position, task in tasks {
-    is_intact = task.id == position
-      and task.depends_on.all(id => id < position)
+    // Dependencies in another order wouldn't match the plan's, and the work would be redone.
+    links = task.depends_on
+    is_sound = task.id == position
+      and links.all(id => id < position)
+      and every i in 1..links.size { links[i - 1] < links[i] }
       and task.schedule.waits_for.all(id => id < tasks.size)
-    if not is_intact { fail :damaged_task(position) }
+    if not is_sound { fail :damaged_task(position) }
   }
 
   var updated = copy tasks
-  for report in reports {
+  for done, report in reports {
     invariant updated.size == tasks.size
+    invariant every id, before in tasks { is_recorded(before, updated[id], id, reports[..done]) }
 
     if report.task >= updated.size { fail :unknown_task(report.task) }
     if report.on > today { fail :future_report(report.task) }

@@ -51,3 +51,11 @@ test "tasks that are out of order or have broken links are refused" {
   expect record([Task { ..task, depends_on: [0] }], [], 5) fails :damaged_task(0)
   expect record([waiting], [], 5) fails :damaged_task(0)
 }
+
+test "dependencies that were stored out of order or twice are refused" {
+  var tasks = List.filled_by(3, id => Task { ..task_that_is(:completed), id })
+  tasks[2].depends_on = [0, 1]
+  expect record(tasks, [], 5) == tasks
+  tasks[2].depends_on = [1, each(0, 1)]
+  expect record(tasks, [], 5) fails :damaged_task(2)
+}
