@@ -37,6 +37,11 @@ pub fn between(before: [Task], after: [Task]) -> List<Instruction> {
     if action_for(task, before, after) is some(action) { result.has(Instruction { action, task }) }
   }
 
+  claim result.all_distinct(instruction => instruction.task)
+  claim every at in 0..result.size {
+    every earlier in 0..at { Int(result[earlier].action) <= Int(result[at].action) }
+  }
+
   var found = List<Instruction>()
   for task in 0..after.size {
     if action_for(task, before, after) is some(action) { found.push(Instruction { action, task }) }

@@ -1,5 +1,7 @@
 // Compares what's needed with what's done or underway, and decides what to keep, add and drop.
 
+part proofs/matching
+
 import ./calendar { Day }
 import ./catalog { Hire, Step, Template }
 import ./ledger { Schedule, Status, Task, TaskId }
@@ -30,43 +32,87 @@ pub spec fn is_made_for(task: Task, step: Step, hire: Hire) -> Bool {
   task.template == step.template.id and not is_outdated
 }
 
-// Whether some step calls for this task, and no finished work would do in its place.
-pub spec fn is_new_work(task: Task, steps: [Step], hire: Hire, known: [Task]) -> Bool {
-  any step in steps {
-    is_made_for(task, step, hire) and not any other in known {
-      other.status is :completed | :obsolete
-        and is_made_for(other, step, hire)
-        and other.depends_on == task.depends_on
+// Whether a task was made for this step, on top of the tasks that its dependencies were assigned.
+pub spec fn matches(task: Task, step: Step, assigned: [TaskId], hire: Hire) -> Bool {
+  opaque
+  is_made_for(task, step, hire) and every id: TaskId {
+    task.depends_on.has(id)
+      == any at in step.depends_on { at < assigned.size and assigned[at] == id }
+  }
+}
+
+// Each of the first steps has a task that matches it, and hasn't been canceled or reversed.
+pub spec fn is_assignment(assigned: [TaskId], tasks: [Task], steps: [Step], hire: Hire) -> Bool {
+  assigned.size <= steps.size and every at, id in assigned {
+    id < tasks.size
+      and tasks[id].status is :requested | :completed | :obsolete
+      and matches(tasks[id], steps[at], assigned, hire)
+  }
+}
+
+// Planned work comes before other finished work, and that before new work.
+spec fn outranks(task: Task, id: TaskId, known: [Task]) -> Bool {
+  match task.status {
+    :requested | :completed => id >= known.size or known[id].status is not :requested | :completed
+    :obsolete => id >= known.size
+    else => false
+  }
+}
+
+pub spec fn reuses_work(assigned: [TaskId], known: [Task], steps: [Step], hire: Hire) -> Bool {
+  assigned.size <= steps.size and every at, id in assigned {
+    every task in known {
+      not (outranks(task, id, known) and matches(task, steps[at], assigned, hire))
     }
   }
 }
 
-spec fn only_adds_new_work(known: [Task], tasks: [Task], steps: [Step], hire: Hire) -> Bool {
+spec fn only_adds_requests(known: [Task], tasks: [Task], steps: [Step], hire: Hire) -> Bool {
   known.is_prefix_of(tasks) and every id in known.size..tasks.size {
-    tasks[id].status is :requested and is_new_work(tasks[id], steps, hire, known)
+    tasks[id].status is :requested and tasks[id].made_for == hire and any step in steps {
+      step.template.id == tasks[id].template and step.template.reversal == tasks[id].reversal
+    }
   }
 }
 
-spec fn can_serve(id: TaskId, tasks: [Task], step: Step, hire: Hire) -> Bool {
-  id < tasks.size
-    and tasks[id].status is :requested | :completed | :obsolete
-    and is_made_for(tasks[id], step, hire)
+// The tasks that a step's work has to be built on. Sorting makes the templates' order irrelevant.
+fn dependencies(step: Step, assigned: [TaskId]) -> List<TaskId> {
+  proved require catalog.is_rising(step.depends_on) and assigned.all_distinct(id => id)
+  claim catalog.is_rising(result)
+  claim every id: TaskId {
+    result.has(id) == any at in step.depends_on { at < assigned.size and assigned[at] == id }
+  }
+
+  step.depends_on.map(position => assigned[position]).sorted()
 }
 
 // Returns the task for each step, and adds those that are missing. They have yet to be scheduled.
 pub fn assign(edit tasks: List<Task>, steps: [Step], hire: Hire, today: Day) -> List<TaskId> {
-  claim only_adds_new_work(old tasks, tasks, steps, hire)
-  claim if ledger.is_layered(old tasks) { ledger.is_layered(tasks) }
-  claim result.size == steps.size
+  proved require ledger.is_intact(tasks) and catalog.is_ordered(steps)
+  claim only_adds_requests(old tasks, tasks, steps, hire) and ledger.is_intact(tasks)
+  claim result.size == steps.size and is_assignment(result, tasks, steps, hire)
+  claim reuses_work(result, old tasks, steps, hire)
   claim every id in (old tasks).size..tasks.size { result.has(id) }
-  claim every at, id in result { can_serve(id, tasks, steps[at], hire) }
 
   var assigned = List<TaskId>()
   for done, step in steps {
     invariant assigned.size == done
-    invariant every at, id in assigned { can_serve(id, tasks, steps[at], hire) }
+    invariant ledger.is_intact(tasks)
+    invariant only_adds_requests(old tasks, tasks, steps[..done], hire)
+    invariant is_assignment(assigned, tasks, steps, hire)
+    invariant reuses_work(assigned, old tasks, steps, hire)
+    invariant every id in (old tasks).size..tasks.size { assigned.has(id) }
 
-    depends_on = step.depends_on.map(position => assigned[position]).sorted()
+    depends_on = dependencies(step, assigned)
+    prove every task in tasks {
+      fits(task, step.template, hire, depends_on) == matches(task, step, assigned, hire)
+    } by {
+      rising_lists_agree(task.depends_on, depends_on)
+    }
+
+    prove every id in depends_on { id < tasks.size }
+
+    spec earlier = assigned
     if task_to_keep(tasks, step.template, hire, depends_on) is some(id) {
       assigned.push(id)
     } else {
@@ -81,6 +127,8 @@ pub fn assign(edit tasks: List<Task>, steps: [Step], hire: Hire, today: Day) -> 
         schedule: Schedule { begin: today, due: today },
       })
     }
+
+    proof later_steps_change_no_match(earlier, assigned, steps, hire)
   }
 
   assigned

@@ -1,0 +1,159 @@
+// The rules in NOTES.md, as `adjust` claims them. `known` has the tasks with the reports applied.
+// These call none of the code that they judge, so that one slip can't change both.
+
+part proofs/rules
+
+import /newhire { Adjustment }
+import ./catalog { Hire, Step }
+import ./instructions { Action }
+import ./ledger { Report, Task }
+import ./matching
+import ./undoing
+
+spec fn orders(answer: Adjustment, action: Action, id: Int) -> Bool {
+  any instruction in answer.instructions { instruction.action == action and instruction.task == id }
+}
+
+spec fn is_planned(task: Task) -> Bool { task.status is :requested | :completed }
+
+// Whether a task is the plan's for one of the steps at these positions.
+spec fn is_planned_for(task: Task, positions: [Size], steps: [Step]) -> Bool {
+  is_planned(task)
+    and any at in positions { at < steps.size and steps[at].template.id == task.template }
+}
+
+// Whether a task is work that's needed now, built on just the planned tasks that it should be.
+spec fn fits(task: Task, plan: [Task], steps: [Step], hire: Hire) -> Bool {
+  opaque
+  any step in steps {
+    matching.is_made_for(task, step, hire) and every id, other in plan {
+      task.depends_on.has(id) == is_planned_for(other, step.depends_on, steps)
+    }
+  }
+}
+
+// Rule 1, for open work as well as finished.
+pub spec fn repeats_no_work(answer: Adjustment, known: [Task], steps: [Step], hire: Hire) -> Bool {
+  every id, task in answer.tasks {
+    if orders(answer, :request, id) {
+      not any other in known {
+        other.template == task.template
+          and other.status is :requested | :completed | :obsolete
+          and fits(other, answer.tasks, steps, hire)
+      }
+    }
+  }
+}
+
+spec fn has_no_duplicates(tasks: [Task]) -> Bool {
+  every id, task in tasks {
+    every other in 0..id {
+      not (is_planned(task) and is_planned(tasks[other]) and task.template == tasks[other].template)
+    }
+  }
+}
+
+// Rule 2.
+pub spec fn plans_just_what_is_needed(plan: [Task], steps: [Step], hire: Hire) -> Bool {
+  has_no_duplicates(plan)
+    and every step in steps {
+      any task in plan { is_planned(task) and task.template == step.template.id }
+    }
+    and every task in plan {
+      if is_planned(task) { fits(task, plan, steps, hire) }
+    }
+}
+
+// Planned work that still fits is neither canceled nor reversed. By rule 2, the tasks from an
+// earlier call have no duplicates.
+pub spec fn keeps_what_fits(plan: [Task], known: [Task], steps: [Step], hire: Hire) -> Bool {
+  not has_no_duplicates(known) or every id, task in known {
+    if is_planned(task) and fits(task, plan, steps, hire) {
+      id < plan.size and plan[id].status == task.status
+    }
+  }
+}
+
+// The new tasks are the ones that are requested, and each records how to undo it.
+pub spec fn requests_new_tasks(
+  answer: Adjustment,
+  known: [Task],
+  steps: [Step],
+  hire: Hire,
+) -> Bool {
+  every id, task in answer.tasks {
+    orders(answer, :request, id) == (id >= known.size)
+      and if id >= known.size {
+        task.status is :requested and task.made_for == hire and any step in steps {
+          step.template.id == task.template and step.template.reversal == task.reversal
+        }
+      }
+  }
+}
+
+// Rules 3 and 4. A task is reversed exactly when it's finished, reversible and out of the plan, and
+// all that was built on it has been cleared away.
+pub spec fn reverses_in_order(answer: Adjustment, known: [Task]) -> Bool {
+  every id, task in answer.tasks {
+    orders(answer, :reverse, id)
+      == (id < known.size
+        and known[id].status is :completed | :obsolete
+        and known[id].reversal is not none
+        and task.status is not :completed
+        and undoing.is_uncovered(answer.tasks, id))
+  }
+}
+
+// No ticket is forgotten. One that leaves the plan is canceled, and finished work stays on record
+// as finished until it's told to be reversed.
+pub spec fn forgets_nothing(answer: Adjustment, known: [Task]) -> Bool {
+  answer.tasks.size >= known.size and every id, task in known {
+    status = answer.tasks[id].status
+    ledger.is_same_work(task, answer.tasks[id])
+      and orders(answer, :cancel, id) == (task.status is :requested and status is not :requested)
+      and match task.status {
+        :requested => status is :requested | :canceling
+        :completed | :obsolete => if orders(answer, :reverse, id) {
+          status is :reversing
+        } else {
+          status is :completed | :obsolete
+        }
+        else => status == task.status
+      }
+  }
+}
+
+// Each task gets one instruction at most, and they come in the order of their actions.
+pub spec fn instructs_once(answer: Adjustment) -> Bool {
+  every at, instruction in answer.instructions {
+    instruction.task < answer.tasks.size and every earlier in answer.instructions[..at] {
+      earlier.task != instruction.task and Int(earlier.action) <= Int(instruction.action)
+    }
+  }
+}
+
+// Rule 5, from the service's own arguments. A late finisher is reversed now, or waits for what was
+// built on it, or is kept because it fits again and has no replacement (NOTES.md, question 1).
+pub spec fn undoes_late_work(
+  answer: Adjustment,
+  stored: [Task],
+  reports: [Report],
+  steps: [Step],
+  hire: Hire,
+) -> Bool {
+  every id, task in stored {
+    is_late = task.status is :canceling | :canceled and ledger.says(reports, id, :completed)
+    if is_late and task.reversal is not none {
+      id < answer.tasks.size and match answer.tasks[id].status {
+        :reversing => orders(answer, :reverse, id)
+        :obsolete => not undoing.is_uncovered(answer.tasks, id)
+        :completed => fits(task, answer.tasks, steps, hire) and not any other in stored {
+          is_planned(other)
+            and other.template == task.template
+            and fits(other, answer.tasks, steps, hire)
+        }
+        else => false
+      }
+    }
+  }
+}
