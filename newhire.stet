@@ -2,6 +2,7 @@
 
 import ./src/calendar { Day }
 import ./src/catalog { Hire, Template }
+import ./src/date_rules
 import ./src/instructions { Instruction }
 import ./src/ledger { Report, Task }
 import ./src/matching
@@ -39,6 +40,11 @@ export fn adjust(
   claim if succeeds { rules.forgets_nothing(result, reported) }
   claim if succeeds { rules.instructs_once(result) }
   claim if succeeds { rules.undoes_late_work(result, tasks, reports, needed, hire) }
+  claim if succeeds {
+    date_rules.can_be_followed(result.tasks, reported, needed, today)
+  }
+
+  claim if succeeds { date_rules.dates_reversals(result.tasks, reported, today) }
 
   steps = catalog.steps_for(templates, hire)
   known = ledger.record(tasks, reports, today)

@@ -22,7 +22,7 @@ spec fn is_in_order(jobs: [Job]) -> Bool {
 }
 
 // Whether a job could really be done in its span, given the others'.
-spec fn is_workable(at: Size, jobs: [Job], spans: [Span], today: Day) -> Bool {
+pub spec fn is_workable(at: Size, jobs: [Job], spans: [Span], today: Day) -> Bool {
   spans[at].begin >= jobs[at].not_before
     and spans[at].end >= spans[at].begin + jobs[at].lead_days
     and spans[at].end >= today
@@ -30,7 +30,7 @@ spec fn is_workable(at: Size, jobs: [Job], spans: [Span], today: Day) -> Bool {
 }
 
 // Whether a job loses no day, before it begins or after.
-spec fn is_prompt(at: Size, jobs: [Job], spans: [Span], today: Day) -> Bool {
+pub spec fn is_prompt(at: Size, jobs: [Job], spans: [Span], today: Day) -> Bool {
   (spans[at].end == today or spans[at].end == spans[at].begin + jobs[at].lead_days)
     and (spans[at].begin == jobs[at].not_before
       or any other in jobs[at].waits_for { spans[other].end == spans[at].begin })
@@ -74,7 +74,7 @@ pub fn earliest(jobs: [Job], today: Day) -> List<Span> {
 }
 
 // Whether each job from `from` on has its lead time between its own end and those it waits for.
-spec fn leaves_time_from(from: Int, jobs: [Job], ends: [Int]) -> Bool {
+pub spec fn leaves_time_from(from: Int, jobs: [Job], ends: [Int]) -> Bool {
   from >= 0 and ends.size == jobs.size and every at in from..jobs.size {
     every other in jobs[at].waits_for {
       other < at and ends[other] + jobs[at].lead_days <= ends[at]

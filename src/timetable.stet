@@ -1,9 +1,12 @@
 // Gives the pending tasks their dates, and says whether the start date can be met.
 
+part proofs/timetable
+
 import graph
 import ./calendar { Day }
 import ./catalog { Step }
 import ./critical_path { Job, Span }
+import ./date_rules
 import ./ledger { Schedule, Task, TaskId }
 import ./problem { Problem }
 
@@ -14,31 +17,56 @@ pub data Link { task: TaskId, begin: Day, end: Day }
 pub data Shortfall { days_late: Int, chain: List<Link> }
 
 // The pending tasks as jobs, with each after those that it waits for.
-type Backlog { ids: List<TaskId> = [], jobs: List<Job> = [], positions: Map<TaskId, Size> = Map() }
+type Backlog {
+  ids: List<TaskId> = [],
+  jobs: List<Job> = [],
+  positions: Map<TaskId, Size> = Map(),
+  // The jobs as they were passed to `add`.
+  added: ProofOnly<List<Job>> = proof_only([]),
+}
+  claim @jobs.size == @ids.size and @added.size == @ids.size
+  claim every id, at in @positions { at < @ids.size and @ids[at] == id }
+  claim every at, id in @ids { @positions.get(id) == at }
+  claim every at, job in @jobs { is_renumbered(job, @added[at], at, @ids) }
 
 // Adds a job whose `waits_for` holds the ids of tasks.
 fn Backlog.add(edit self, id: TaskId, job: Job) {
-  @positions[id] = @jobs.size
-  @ids.push(id)
+  proved require not @ids.has(id)
+  claim @ids == old @ids + [id] and @added == old @added + [job]
+
   @jobs.push(Job { ..job, waits_for: job.waits_for.map(other => @positions[other]) })
+  @positions[id] = @ids.size
+  @ids.push(id)
+  @added = proof_only(@added + [job])
 }
 
 // Cancels and reversals count toward the start date, since a replacement may have to wait for them.
 fn Backlog.add_undoing(edit self, tasks: [Task], today: Day) {
+  proved require @ids.size == 0
+  claim @has_undoing(0, tasks, today)
+
   var dependents = List.filled(tasks.size, List<TaskId>())
   for id, task in reverse tasks {
+    invariant @has_undoing(id, tasks, today)
+
     for dependency in task.depends_on { dependents[dependency].push(id) }
-    if not task.is_being_undone() { continue }
-
-    not_before = if task.status is :reversing { task.schedule.begin } else { today }
-    var job = Job { not_before, lead_days: 0, target: not_before }
-    if task.status is not :canceling and task.reversal is some(reversal) {
-      job.lead_days = reversal.lead_days
-    }
-
-    if task.status is :obsolete { job.waits_for = nearest_undoing(id, tasks, dependents) }
-    @add(id, job)
+    if task.is_being_undone() { @add(id, undoing_job(id, tasks, dependents, today)) }
   }
+}
+
+fn undoing_job(id: TaskId, tasks: [Task], dependents: [List<TaskId>], today: Day) -> Job {
+  proved require id < tasks.size and tasks[id].is_being_undone()
+  claim is_undoing_job(id, result, tasks, today)
+
+  task = tasks[id]
+  not_before = if task.status is :reversing { task.schedule.begin } else { today }
+  var job = Job { not_before, lead_days: 0, target: not_before }
+  if task.status is not :canceling and task.reversal is some(reversal) {
+    job.lead_days = reversal.lead_days
+  }
+
+  if task.status is :obsolete { job.waits_for = nearest_undoing(id, tasks, dependents) }
+  job
 }
 
 // What a reversal waits for. The search stops at another waiting reversal, which covers the rest.
@@ -59,27 +87,74 @@ fn Backlog.add_requested(
   start: Day,
   today: Day,
 ) {
-  var in_the_way = Map<Text, List<TaskId>>()
-  for task in tasks {
-    if blocks_replacement(task) { in_the_way.get_or_insert(task.template, []).push(task.id) }
-  }
+  spec given = Given { tasks, known, steps, start, today }
+  proved require @has_undoing(0, tasks, today) and is_plan(assigned, tasks, steps)
+  claim @has_right_jobs(given) and @has_all_pending(tasks)
 
+  in_the_way = blockers_by_template(tasks)
   for at, step in steps {
-    task = tasks[assigned[at]]
-    if task.status is not :requested { continue }
-
-    began = day_begun(task.id, known, today)
-    var waits_for = List<TaskId>()
-    if began is none {
-      waits_for =
-        step.follows.map(position => assigned[position]).filter(id => tasks[id].is_pending())
-      if in_the_way.get(task.template) is some(ids) { waits_for.extend(ids) }
+    invariant @has_right_jobs(given)
+    invariant every id, other in tasks {
+      @ids.has(id)
+        == (other.is_being_undone() or (other.status is :requested and assigned[..at].has(id)))
     }
 
-    target = start - step.template.margin_days
-    lead_days = step.template.lead_days
-    @add(task.id, Job { not_before: began else today, lead_days, waits_for, target })
+    id = assigned[at]
+    if tasks[id].status is not :requested { continue }
+
+    began = day_begun(id, known, today)
+    job = Job {
+      not_before: began else today,
+      lead_days: step.template.lead_days,
+      waits_for: if began is none { waits_of(at, tasks, steps, assigned, in_the_way) } else { [] },
+      target: start - step.template.margin_days,
+    }
+
+    prove date_rules.may_begin(id, job.not_before, job.waits_for, step, tasks, known, steps, today)
+    prove is_requested_job(id, job, given)
+    @add(id, job)
   }
+}
+
+// What the task for the step at this position has to wait for, if it isn't underway.
+fn waits_of(
+  at: Size,
+  tasks: [Task],
+  steps: [Step],
+  assigned: [TaskId],
+  in_the_way: Map<Text, List<TaskId>>,
+) -> List<TaskId> {
+  proved require at < steps.size
+    and is_plan(assigned, tasks, steps)
+    and lists_blockers(in_the_way, tasks, tasks.size)
+  claim every id: TaskId {
+    result.has(id) == (id < tasks.size and date_rules.must_wait(steps[at], tasks[id], steps))
+  }
+
+  step = steps[at]
+  var ids = step.follows.map(position => assigned[position]).filter(id => tasks[id].is_pending())
+  prove every id: TaskId {
+    ids.has(id)
+      == (id < tasks.size
+        and tasks[id].status is :requested
+        and any position in step.follows { assigned[position] == id })
+  }
+
+  if in_the_way.get(step.template.id) is some(blockers) { ids.extend(blockers) }
+  ids
+}
+
+fn blockers_by_template(tasks: [Task]) -> Map<Text, List<TaskId>> {
+  claim lists_blockers(result, tasks, tasks.size)
+
+  var blockers = Map<Text, List<TaskId>>()
+  for id, task in tasks {
+    invariant lists_blockers(blockers, tasks, id)
+
+    if blocks_replacement(task) { blockers.get_or_insert(task.template, []).push(id) }
+  }
+
+  blockers
 }
 
 // Otherwise revoking the old access could take away the new.
@@ -90,6 +165,13 @@ fn blocks_replacement(task: Task) -> Bool {
 // A task is taken to have begun as soon as its schedule allowed, if that was before today. This
 // goes by the tasks before the plan changed, since undoing work now can't have held anything up.
 fn day_begun(id: TaskId, known: [Task], today: Day) -> Day? {
+  claim (result is not none) == date_rules.is_underway(id, known, today)
+  claim if result is some(first) {
+    first < today
+      and date_rules.could_begin(id, first, known)
+      and not date_rules.could_begin(id, first - 1, known)
+  }
+
   task = try known.get(id)
   var day = task.schedule.begin
   for other in task.schedule.waits_for {
@@ -138,6 +220,68 @@ fn dates_for(job: Job, soonest: Span, deadline: Int, was_due: Day, today: Day) -
   Span { begin: if is_underway { soonest.begin } else { end - job.lead_days }, end }
 }
 
+fn Backlog.write_schedules(
+  self,
+  edit tasks: List<Task>,
+  spans: [Span],
+  deadlines: [Int],
+  today: Day,
+) fails Problem {
+  proved require spans.size == @ids.size and deadlines.size == @ids.size
+  proved require waits_exist(tasks) and every id in @ids { id < tasks.size }
+  claim only_schedules_differ(old tasks, tasks) and waits_exist(tasks)
+  claim if succeeds { @has_scheduled(@ids.size, tasks, spans, deadlines, today) }
+
+  for at, job in @jobs {
+    invariant only_schedules_differ(old tasks, tasks) and waits_exist(tasks)
+    invariant @has_scheduled(at, tasks, spans, deadlines, today)
+
+    id = @ids[at]
+    if tasks[id].status is :requested | :reversing {
+      dates = dates_for(job, spans[at], deadlines[at], tasks[id].schedule.due, today)
+      waits_for = job.waits_for.map(other => @ids[other])
+      prove waits_for == @added[at].waits_for
+      tasks[id].schedule = Schedule {
+        begin: on_calendar(dates.begin),
+        due: on_calendar(dates.end),
+        waits_for: waits_for.sorted(),
+      }
+
+      prove is_schedule_for(tasks[id].schedule, @added[at], spans[at], deadlines[at], today)
+    }
+  }
+}
+
+// Whether the planned tasks are just those that were assigned to the steps.
+spec fn is_plan(assigned: [TaskId], tasks: [Task], steps: [Step]) -> Bool {
+  catalog.is_ordered(steps)
+    and assigned.size == steps.size
+    and every at, id in assigned {
+      id < tasks.size and tasks[id].template == steps[at].template.id
+    }
+    and every id, task in tasks { task.is_in_plan() == assigned.has(id) }
+}
+
+spec fn only_schedules_differ(before: [Task], after: [Task]) -> Bool {
+  after.size == before.size
+    and every id, task in before { after[id] == Task { ..task, schedule: after[id].schedule } }
+}
+
+spec fn keeps_reversals(before: [Task], after: [Task]) -> Bool {
+  after.size == before.size and every id, task in before {
+    if task.status is :reversing {
+      after[id].schedule.begin == task.schedule.begin
+        and after[id].schedule.due >= task.schedule.begin + date_rules.days_to_undo(task)
+    }
+  }
+}
+
+spec fn waits_exist(tasks: [Task]) -> Bool {
+  every task in tasks {
+    every other in task.schedule.waits_for { other < tasks.size }
+  }
+}
+
 // Sets the schedule of each task that's requested or reversing. `known` has the tasks as they were
 // before the plan changed.
 pub fn set_dates(
@@ -148,8 +292,10 @@ pub fn set_dates(
   start: Day,
   today: Day,
 ) -> Shortfall? fails Problem {
-  claim tasks.size == (old tasks).size
-  claim every id, task in old tasks { tasks[id] == Task { ..task, schedule: tasks[id].schedule } }
+  proved require is_plan(assigned, tasks, steps) and waits_exist(tasks)
+  claim only_schedules_differ(old tasks, tasks) and waits_exist(tasks)
+  claim if succeeds { date_rules.can_be_followed(tasks, known, steps, today) }
+  claim if succeeds { keeps_reversals(old tasks, tasks) }
 
   var backlog = Backlog {}
   backlog.add_undoing(tasks, today)
@@ -157,17 +303,10 @@ pub fn set_dates(
 
   spans = critical_path.earliest(backlog.jobs, today)
   deadlines = critical_path.deadlines(backlog.jobs)
-  for at, job in backlog.jobs {
-    id = backlog.ids[at]
-    if tasks[id].status is :requested | :reversing {
-      dates = dates_for(job, spans[at], deadlines[at], tasks[id].schedule.due, today)
-      tasks[id].schedule = Schedule {
-        begin: on_calendar(dates.begin),
-        due: on_calendar(dates.end),
-        waits_for: job.waits_for.map(other => backlog.ids[other]).sorted(),
-      }
-    }
-  }
+  spec given = Given { tasks, known, steps, start, today }
+  backlog.write_schedules(edit tasks, spans, deadlines, today)
 
+  spec worked = Worked { given, backlog, spans, deadlines, plan: tasks }
+  proof tickets_can_be_followed(worked)
   backlog.shortfall(tasks, spans, start)
 }

@@ -87,6 +87,15 @@ pub fn start_reversals(edit tasks: List<Task>, today: Day) {
       }
   }
 
+  claim every id, task in old tasks {
+    tasks[id].schedule
+      == if tasks[id].status == task.status {
+        task.schedule
+      } else {
+        Schedule { begin: today, due: today }
+      }
+  }
+
   is_held = find_held(tasks)
   prove every id in 0..tasks.size { is_held[id] == not is_uncovered(tasks, id) } by {
     flags_reach_any_depth(tasks, is_held, id)

@@ -1,0 +1,120 @@
+// The rules in NOTES.md about dates, as `adjust` claims them. Like those in rules.stet, they call
+// none of the code that they judge.
+
+import ./calendar { Day }
+import ./catalog { Step }
+import ./ledger { Task, TaskId }
+
+pub spec fn is_settled(task: Task) -> Bool {
+  task.status is :completed | :canceled | :reversed
+    or (task.status is :obsolete and task.reversal is none)
+}
+
+// Whether a task's begin date had come by this day, and all that it waited for was done.
+pub spec fn could_begin(id: Int, day: Int, known: [Task]) -> Bool {
+  0 <= id < known.size
+    and known[id].schedule.begin <= day
+    and every other in known[id].schedule.waits_for {
+      other < known.size
+        and is_settled(known[other])
+        and if known[other].reported_on is some(on) { on <= day }
+    }
+}
+
+pub spec fn is_underway(id: Int, known: [Task], today: Day) -> Bool {
+  could_begin(id, today - 1, known)
+}
+
+// A task waits for open work that its step follows, and for old work that it mustn't overlap.
+pub spec fn must_wait(step: Step, other: Task, steps: [Step]) -> Bool {
+  match other.status {
+    :requested => any at in step.follows {
+      at < steps.size and steps[at].template.id == other.template
+    }
+    :canceling | :obsolete | :reversing => other.template == step.template.id
+      and other.reversal is some(reversal)
+      and not reversal.allows_overlap
+    else => false
+  }
+}
+
+// Work that's underway began on the first day that it could, and waits for nothing. Other work
+// begins no sooner than today, and waits for just what it must.
+pub spec fn may_begin(
+  id: Int,
+  begin: Int,
+  waits_for: [TaskId],
+  step: Step,
+  plan: [Task],
+  known: [Task],
+  steps: [Step],
+  today: Day,
+) -> Bool {
+  opaque
+  if is_underway(id, known, today) {
+    waits_for.size == 0
+      and begin < today
+      and could_begin(id, begin, known)
+      and not could_begin(id, begin - 1, known)
+  } else {
+    begin >= today and every other: TaskId {
+      waits_for.has(other) == (other < plan.size and must_wait(step, plan[other], steps))
+    }
+  }
+}
+
+pub spec fn days_to_undo(task: Task) -> Int {
+  if task.status is :obsolete | :reversing and task.reversal is some(reversal) {
+    reversal.lead_days
+  } else {
+    0
+  }
+}
+
+// A cancel, or a reversal that hasn't been issued, has no due date. This is the least it can take.
+pub spec fn due_date(task: Task, today: Day) -> Int {
+  if task.status is :requested | :reversing {
+    max(task.schedule.due, today)
+  } else {
+    today + days_to_undo(task)
+  }
+}
+
+pub spec fn can_follow(
+  id: Int,
+  step: Step,
+  plan: [Task],
+  known: [Task],
+  steps: [Step],
+  today: Day,
+) -> Bool {
+  schedule = plan.get(id)?.schedule else return false
+  schedule.due >= schedule.begin + step.template.lead_days
+    and may_begin(id, schedule.begin, schedule.waits_for, step, plan, known, steps, today)
+    and every other in schedule.waits_for {
+      other < plan.size and due_date(plan[other], today) <= schedule.begin
+    }
+}
+
+// Rule 7. Each open ticket also has its whole lead time.
+pub spec fn can_be_followed(plan: [Task], known: [Task], steps: [Step], today: Day) -> Bool {
+  opaque
+  every id, task in plan {
+    every step in steps {
+      if task.status is :requested and task.template == step.template.id {
+        can_follow(id, step, plan, known, steps, today)
+      }
+    }
+  }
+}
+
+// A reversal begins on the day that it's issued, and has its whole lead time.
+pub spec fn dates_reversals(plan: [Task], known: [Task], today: Day) -> Bool {
+  known.size <= plan.size and every id, task in known {
+    schedule = plan[id].schedule
+    if plan[id].status is :reversing {
+      schedule.due >= schedule.begin + days_to_undo(plan[id])
+        and schedule.begin == if task.status is :reversing { task.schedule.begin } else { today }
+    }
+  }
+}

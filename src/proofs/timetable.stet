@@ -1,0 +1,201 @@
+// How the rules about tasks' dates follow from what the scheduler claims of jobs.
+
+part of timetable
+
+// What `set_dates` was given.
+spec data Given { tasks: List<Task>, known: List<Task>, steps: List<Step>, start: Day, today: Day }
+
+spec fn is_renumbered(job: Job, added: Job, at: Int, ids: [TaskId]) -> Bool {
+  at <= ids.size
+    and job.not_before == added.not_before
+    and job.lead_days == added.lead_days
+    and job.target == added.target
+    and job.waits_for.size == added.waits_for.size
+    and every i, other in job.waits_for { other < at and ids[other] == added.waits_for[i] }
+}
+
+spec fn lists_blockers(blockers: Map<Text, List<TaskId>>, tasks: [Task], done: Int) -> Bool {
+  done <= tasks.size and every template: Text {
+    every id: TaskId {
+      (blockers.get(template) is some(ids) and ids.has(id))
+        == (id < done and tasks[id].template == template and blocks_replacement(tasks[id]))
+    }
+  }
+}
+
+spec fn is_requested_job(id: TaskId, job: Job, given: Given) -> Bool {
+  opaque
+  id < given.tasks.size
+    and job.not_before <= given.today
+    and job.target <= given.start
+    and any step in given.steps {
+      step.template.id == given.tasks[id].template
+        and job.lead_days == step.template.lead_days
+        and date_rules.may_begin(
+          id, job.not_before, job.waits_for, step, given.tasks, given.known, given.steps,
+          given.today,
+        )
+    }
+}
+
+spec fn is_undoing_job(id: TaskId, job: Job, tasks: [Task], today: Day) -> Bool {
+  opaque
+  id < tasks.size
+    and job.lead_days == date_rules.days_to_undo(tasks[id])
+    and job.target == job.not_before
+    and (tasks[id].status is :obsolete or job.waits_for.size == 0)
+    and job.not_before
+      == if tasks[id].status is :reversing { tasks[id].schedule.begin } else { today }
+}
+
+spec fn Backlog.has_undoing(self, from: Int, tasks: [Task], today: Day) -> Bool {
+  every id, task in tasks {
+    if id >= from and task.is_being_undone() { @ids.has(id) }
+  }
+    and every at, id in @ids {
+      from <= id < tasks.size
+        and tasks[id].is_being_undone()
+        and is_undoing_job(id, @added[at], tasks, today)
+    }
+}
+
+spec fn Backlog.has_right_jobs(self, given: Given) -> Bool {
+  every at, id in @ids {
+    id < given.tasks.size
+      and if given.tasks[id].status is :requested {
+        is_requested_job(id, @added[at], given)
+      } else {
+        given.tasks[id].is_being_undone()
+          and is_undoing_job(id, @added[at], given.tasks, given.today)
+      }
+  }
+}
+
+spec fn Backlog.has_all_pending(self, tasks: [Task]) -> Bool {
+  every id, task in tasks {
+    if task.is_pending() { @ids.has(id) }
+  }
+}
+
+spec fn is_schedule_for(
+  schedule: Schedule,
+  added: Job,
+  soonest: Span,
+  deadline: Int,
+  today: Day,
+) -> Bool {
+  opaque
+  aim = max(deadline, soonest.begin + added.lead_days)
+  aim <= schedule.due <= max(aim, today)
+    and every other: TaskId { schedule.waits_for.has(other) == added.waits_for.has(other) }
+    and schedule.begin
+      == if soonest.begin < today { soonest.begin } else { schedule.due - added.lead_days }
+}
+
+spec fn Backlog.has_scheduled(
+  self,
+  done: Int,
+  plan: [Task],
+  spans: [Span],
+  deadlines: [Int],
+  today: Day,
+) -> Bool {
+  done <= @ids.size and done <= spans.size and done <= deadlines.size and every at in 0..done {
+    id = @ids[at]
+    id < plan.size
+      and if plan[id].status is :requested | :reversing {
+        is_schedule_for(plan[id].schedule, @added[at], spans[at], deadlines[at], today)
+      }
+  }
+}
+
+// All that `set_dates` works out.
+spec data Worked {
+  given: Given,
+  backlog: Backlog,
+  spans: List<Span>,
+  deadlines: List<Int>,
+  plan: List<Task>,
+}
+
+spec fn Worked.is_consistent(self) -> Bool {
+  jobs = @backlog.jobs
+  catalog.is_ordered(@given.steps)
+    and @backlog.has_right_jobs(@given)
+    and @backlog.has_all_pending(@given.tasks)
+    and only_schedules_differ(@given.tasks, @plan)
+    and @spans.size == jobs.size
+    and critical_path.leaves_time_from(0, jobs, @deadlines)
+    and every at in 0..jobs.size {
+      critical_path.is_workable(at, jobs, @spans, @given.today)
+        and critical_path.is_prompt(at, jobs, @spans, @given.today)
+        and @deadlines[at] <= jobs[at].target
+    }
+    and @backlog.has_scheduled(jobs.size, @plan, @spans, @deadlines, @given.today)
+}
+
+proof fn due_date_is_bounded(at: Size, worked: Worked) {
+  require worked.is_consistent(), at < worked.backlog.ids.size
+  claim date_rules.due_date(worked.plan[worked.backlog.ids[at]], worked.given.today)
+    <= max(worked.deadlines[at], worked.spans[at].end)
+}
+
+proof fn ticket_can_be_followed(at: Size, step: Step, worked: Worked) {
+  spec given = worked.given
+
+  require worked.is_consistent(), at < worked.backlog.ids.size, given.steps.has(step)
+
+  spec id = worked.backlog.ids[at]
+
+  require worked.plan[id].status is :requested, worked.plan[id].template == step.template.id
+
+  claim date_rules.can_follow(id, step, worked.plan, given.known, given.steps, given.today)
+
+  schedule = worked.plan[id].schedule
+  job = worked.backlog.jobs[at]
+  added = worked.backlog.added[at]
+  prove is_requested_job(id, added, given)
+  prove is_renumbered(job, added, at, worked.backlog.ids)
+  prove is_schedule_for(schedule, added, worked.spans[at], worked.deadlines[at], given.today)
+  prove every other in given.steps {
+    if other.template.id == step.template.id { other == step }
+  }
+
+  prove date_rules.may_begin(
+    id, added.not_before, added.waits_for, step, given.tasks, given.known, given.steps, given.today,
+  )
+  prove every other, task in worked.plan {
+    date_rules.must_wait(step, task, given.steps)
+      == date_rules.must_wait(step, given.tasks[other], given.steps)
+  }
+
+  prove every other in job.waits_for {
+    date_rules.due_date(worked.plan[worked.backlog.ids[other]], given.today) <= schedule.begin
+  } by {
+    due_date_is_bounded(other, worked)
+  }
+
+  prove every other in schedule.waits_for {
+    any position in job.waits_for { worked.backlog.ids[position] == other }
+  }
+}
+
+proof fn tickets_can_be_followed(worked: Worked) {
+  require worked.is_consistent()
+  claim date_rules.can_be_followed(
+    worked.plan, worked.given.known, worked.given.steps, worked.given.today,
+  )
+  claim keeps_reversals(worked.given.tasks, worked.plan)
+
+  prove every at, id in worked.backlog.ids {
+    every step in worked.given.steps {
+      if worked.plan[id].status is :requested and worked.plan[id].template == step.template.id {
+        date_rules.can_follow(
+          id, step, worked.plan, worked.given.known, worked.given.steps, worked.given.today,
+        )
+      }
+    }
+  } by {
+    ticket_can_be_followed(at, step, worked)
+  }
+}
