@@ -45,6 +45,9 @@ export fn adjust(
   }
 
   claim if succeeds { date_rules.dates_reversals(result.tasks, reported, today) }
+  claim if succeeds {
+    date_rules.reports_lateness(result.shortfall, hire.start, result.tasks, reported, needed, today)
+  }
 
   steps = catalog.steps_for(templates, hire)
   known = ledger.record(tasks, reports, today)

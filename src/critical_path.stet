@@ -108,7 +108,7 @@ pub fn deadlines(jobs: [Job]) -> List<Int> {
 }
 
 // Whether one job waits for another, and begins on the day that it ends.
-spec fn is_held_up_by(at: Size, other: Size, jobs: [Job], spans: [Span]) -> Bool {
+pub spec fn is_held_up_by(at: Size, other: Size, jobs: [Job], spans: [Span]) -> Bool {
   at < min(jobs.size, spans.size)
     and other < spans.size
     and jobs[at].waits_for.has(other)

@@ -4,6 +4,8 @@
 import ./calendar { Day }
 import ./catalog { Step }
 import ./ledger { Task, TaskId }
+import ./timetable { Link, Shortfall }
+import ./undoing
 
 pub spec fn is_settled(task: Task) -> Bool {
   task.status is :completed | :canceled | :reversed
@@ -117,4 +119,79 @@ pub spec fn dates_reversals(plan: [Task], known: [Task], today: Day) -> Bool {
         and schedule.begin == if task.status is :reversing { task.schedule.begin } else { today }
     }
   }
+}
+
+// Whether a link takes just its task's lead time, or its reversal's. Overdue work ends today.
+pub spec fn takes_lead_time(link: Link, plan: [Task], steps: [Step], today: Day) -> Bool {
+  opaque
+  task = plan.get(link.task) else return false
+  if task.status is :requested {
+    any step in steps {
+      step.template.id == task.template
+        and link.end == max(link.begin + step.template.lead_days, today)
+    }
+  } else {
+    not is_settled(task) and link.end == max(link.begin + days_to_undo(task), today)
+  }
+}
+
+// Whether a link begins today, or on the day that its work began.
+pub spec fn begins_at_once(link: Link, plan: [Task], known: [Task], today: Day) -> Bool {
+  opaque
+  task = plan.get(link.task) else return false
+  has_begun = task.status is :reversing
+    or (task.status is :requested and is_underway(link.task, known, today))
+  link.begin == if has_begun { task.schedule.begin } else { today }
+}
+
+// Whether a link has to wait for another, and begins on the day that it ends.
+pub spec fn is_held_up(link: Link, previous: Link, plan: [Task]) -> Bool {
+  opaque
+  task = plan.get(link.task) else return false
+  link.begin == previous.end and match task.status {
+    :requested => task.schedule.waits_for.has(previous.task)
+    :obsolete => undoing.rests_on(plan.map(each => each.depends_on), previous.task, link.task)
+    else => false
+  }
+}
+
+// Whether the chain shows that some requested task can't be done before `end`.
+pub spec fn forces(
+  chain: [Link],
+  end: Int,
+  plan: [Task],
+  known: [Task],
+  steps: [Step],
+  today: Day,
+) -> Bool {
+  last = chain.last() else return false
+  last.end == end
+    and last.task < plan.size
+    and plan[last.task].status is :requested
+    and begins_at_once(chain[0], plan, known, today)
+    and every link in chain { takes_lead_time(link, plan, steps, today) }
+    and every at in 1..chain.size { is_held_up(chain[at], chain[at - 1], plan) }
+}
+
+pub spec fn is_ready_by(day: Int, plan: [Task], today: Day) -> Bool {
+  every task in plan {
+    if task.status is :requested { due_date(task, today) <= day }
+  }
+}
+
+// Rule 6. Either the tickets meet the start date, or they miss it by the days reported, and the
+// chain shows that no others could do better.
+pub spec fn reports_lateness(
+  shortfall: Shortfall?,
+  start: Day,
+  plan: [Task],
+  known: [Task],
+  steps: [Step],
+  today: Day,
+) -> Bool {
+  opaque
+  late = shortfall else return is_ready_by(start, plan, today)
+  late.days_late > 0
+    and is_ready_by(start + late.days_late, plan, today)
+    and forces(late.chain, start + late.days_late, plan, known, steps, today)
 }

@@ -1,14 +1,14 @@
 // Gives the pending tasks their dates, and says whether the start date can be met.
 
-part proofs/timetable
+part proofs/shortfall, proofs/timetable
 
-import graph
 import ./calendar { Day }
 import ./catalog { Step }
 import ./critical_path { Job, Span }
 import ./date_rules
 import ./ledger { Schedule, Task, TaskId }
 import ./problem { Problem }
+import ./undoing
 
 // The soonest that a task can be done, or undone if it has left the plan.
 pub data Link { task: TaskId, begin: Day, end: Day }
@@ -42,12 +42,12 @@ fn Backlog.add(edit self, id: TaskId, job: Job) {
 
 // Cancels and reversals count toward the start date, since a replacement may have to wait for them.
 fn Backlog.add_undoing(edit self, tasks: [Task], today: Day) {
-  proved require @ids.size == 0
+  proved require @ids.size == 0 and ledger.is_layered(tasks)
   claim @has_undoing(0, tasks, today)
 
   var dependents = List.filled(tasks.size, List<TaskId>())
   for id, task in reverse tasks {
-    invariant @has_undoing(id, tasks, today)
+    invariant @has_undoing(id, tasks, today) and are_dependents(dependents, tasks)
 
     for dependency in task.depends_on { dependents[dependency].push(id) }
     if task.is_being_undone() { @add(id, undoing_job(id, tasks, dependents, today)) }
@@ -56,6 +56,7 @@ fn Backlog.add_undoing(edit self, tasks: [Task], today: Day) {
 
 fn undoing_job(id: TaskId, tasks: [Task], dependents: [List<TaskId>], today: Day) -> Job {
   proved require id < tasks.size and tasks[id].is_being_undone()
+  proved require are_dependents(dependents, tasks)
   claim is_undoing_job(id, result, tasks, today)
 
   task = tasks[id]
@@ -71,11 +72,29 @@ fn undoing_job(id: TaskId, tasks: [Task], dependents: [List<TaskId>], today: Day
 
 // What a reversal waits for. The search stops at another waiting reversal, which covers the rest.
 fn nearest_undoing(id: TaskId, tasks: [Task], dependents: [List<TaskId>]) -> List<TaskId> {
-  above = graph.reachable(dependents[id], other => {
-    if tasks[other].awaits_reversal() { List<TaskId>() } else { copy dependents[other] }
-  })
+  spec links = tasks.map(task => task.depends_on)
+  proved require are_dependents(dependents, tasks)
+  claim every other in result { undoing.rests_on(links, other, id) }
 
-  above.keys().filter(other => tasks[other].is_being_undone())
+  var queue: List<TaskId> = [id], seen = Set<TaskId>(), next = 0
+  while queue.get(next) is some(lower) {
+    invariant queue.first() == id
+    invariant every at in 1..queue.size { undoing.rests_on(links, queue[at], id) }
+
+    next += 1
+    if lower != id and tasks[lower].awaits_reversal() { continue }
+    for upper in dependents[lower] {
+      invariant queue.first() == id
+      invariant every at in 1..queue.size { undoing.rests_on(links, queue[at], id) }
+
+      if seen.has(upper) { continue }
+      proof resting_carries_up(links, upper, lower, id)
+      seen.add(upper)
+      queue.push(upper)
+    }
+  }
+
+  queue[1..].filter(other => tasks[other].is_being_undone())
 }
 
 fn Backlog.add_requested(
@@ -185,28 +204,54 @@ fn day_begun(id: TaskId, known: [Task], today: Day) -> Day? {
 fn on_calendar(day: Int) -> Day fails Problem { Day.of(day) else fail :past_end_of_calendar }
 
 fn Backlog.shortfall(self, tasks: [Task], spans: [Span], start: Day) -> Shortfall? fails Problem {
-  claim if succeeds {
-    (result is none) == every at, span in spans {
-      tasks[@ids[at]].status is not :requested or span.end <= start
-    }
-  }
+  proved require spans.size == @ids.size
+  claim if succeeds { @falls_short_by(result, tasks, spans, start) }
 
   // A tie goes to the later job, so that the chain runs to its end.
   var worst: Size? = none, end: Int = start + 1
   for at, span in spans {
+    invariant every other in 0..at {
+      @ids[other] < tasks.size
+        and (tasks[@ids[other]].status is not :requested
+          or spans[other].end <= if worst is none { start } else { end })
+    }
+
+    invariant if worst is some(last) {
+      last < at
+        and end > start
+        and spans[last].end == end
+        and tasks[@ids[last]].status is :requested
+    } else {
+      end == start + 1
+    }
+
     if tasks[@ids[at]].status is :requested and span.end >= end {
       worst = at
       end = span.end
     }
   }
 
+  chain = @chain_to(try worst, spans)
+  Shortfall { days_late: end - start, chain }
+}
+
+fn Backlog.chain_to(self, last: Size, spans: [Span]) -> List<Link> fails Problem {
+  claim if succeeds {
+    @is_chain(result, spans) and @is_link_for(result[result.size - 1], last, spans)
+  }
+
+  path = critical_path.chain_to(last, @jobs, spans)
   var chain = List<Link>()
-  for at in critical_path.chain_to(try worst, @jobs, spans) {
+  for done, at in path {
+    invariant chain.size == done
+    invariant every i, link in chain { @is_link_for(link, path[i], spans) }
+
     span = spans[at]
     chain.push(Link { task: @ids[at], begin: on_calendar(span.begin), end: on_calendar(span.end) })
   }
 
-  Shortfall { days_late: end - start, chain }
+  prove every i, link in chain { @position_of(link) == path[i] }
+  chain
 }
 
 // Work is due at its deadline, or as soon as possible if that's out of reach.
@@ -292,9 +337,13 @@ pub fn set_dates(
   start: Day,
   today: Day,
 ) -> Shortfall? fails Problem {
-  proved require is_plan(assigned, tasks, steps) and waits_exist(tasks)
+  proved require is_plan(assigned, tasks, steps) and ledger.is_intact(tasks)
   claim only_schedules_differ(old tasks, tasks) and waits_exist(tasks)
   claim if succeeds { date_rules.can_be_followed(tasks, known, steps, today) }
+  claim if succeeds {
+    date_rules.reports_lateness(result, start, tasks, known, steps, today)
+  }
+
   claim if succeeds { keeps_reversals(old tasks, tasks) }
 
   var backlog = Backlog {}
@@ -308,5 +357,7 @@ pub fn set_dates(
 
   spec worked = Worked { given, backlog, spans, deadlines, plan: tasks }
   proof tickets_can_be_followed(worked)
-  backlog.shortfall(tasks, spans, start)
+  shortfall = backlog.shortfall(tasks, spans, start)
+  proof lateness_is_reported(shortfall, worked)
+  shortfall
 }

@@ -5,7 +5,7 @@ import ./ledger { Schedule, Task, TaskId }
 
 // Whether one task is built on another, directly or through others. `links` has each task's
 // dependencies.
-spec fn rests_on(links: [List<TaskId>], upper: Int, lower: Int) -> Bool {
+pub spec fn rests_on(links: [List<TaskId>], upper: Int, lower: Int) -> Bool {
   decreases upper - lower
 
   0 <= lower < upper < links.size and any middle in lower + 1..upper + 1 {

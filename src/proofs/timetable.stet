@@ -3,7 +3,7 @@
 part of timetable
 
 // What `set_dates` was given.
-spec data Given { tasks: List<Task>, known: List<Task>, steps: List<Step>, start: Day, today: Day }
+data Given { tasks: List<Task>, known: List<Task>, steps: List<Step>, start: Day, today: Day }
 
 spec fn is_renumbered(job: Job, added: Job, at: Int, ids: [TaskId]) -> Bool {
   at <= ids.size
@@ -43,6 +43,9 @@ spec fn is_undoing_job(id: TaskId, job: Job, tasks: [Task], today: Day) -> Bool 
   id < tasks.size
     and job.lead_days == date_rules.days_to_undo(tasks[id])
     and job.target == job.not_before
+    and every other in job.waits_for {
+      undoing.rests_on(tasks.map(task => task.depends_on), other, id)
+    }
     and (tasks[id].status is :obsolete or job.waits_for.size == 0)
     and job.not_before
       == if tasks[id].status is :reversing { tasks[id].schedule.begin } else { today }
@@ -110,7 +113,7 @@ spec fn Backlog.has_scheduled(
 }
 
 // All that `set_dates` works out.
-spec data Worked {
+data Worked {
   given: Given,
   backlog: Backlog,
   spans: List<Span>,

@@ -1,0 +1,127 @@
+// Why a shortfall among the jobs is a true one among the tasks.
+
+part of timetable
+
+spec fn are_dependents(dependents: [List<TaskId>], tasks: [Task]) -> Bool {
+  dependents.size == tasks.size and every id, uppers in dependents {
+    every upper in uppers { id < upper < tasks.size and tasks[upper].depends_on.has(id) }
+  }
+}
+
+proof fn resting_carries_up(links: [List<TaskId>], top: Int, upper: Int, lower: Int) {
+  require upper == lower or undoing.rests_on(links, upper, lower)
+  require 0 <= upper < top < links.size, links[top].has(upper)
+  decreases upper - lower
+  claim undoing.rests_on(links, top, lower)
+
+  prove every middle in lower + 1..upper + 1 {
+    if middle == upper or undoing.rests_on(links, upper, middle) {
+      undoing.rests_on(links, top, middle)
+    }
+  } by {
+    if middle != upper { resting_carries_up(links, top, upper, middle) }
+  }
+}
+
+spec fn Backlog.is_link_for(self, link: Link, at: Size, spans: [Span]) -> Bool {
+  at < min(@ids.size, spans.size)
+    and link.task == @ids[at]
+    and link.begin == spans[at].begin
+    and link.end == spans[at].end
+}
+
+spec fn Backlog.position_of(self, link: Link) -> Size { @positions.get(link.task) else @ids.size }
+
+spec fn Backlog.is_chain(self, chain: [Link], spans: [Span]) -> Bool {
+  chain.size > 0
+    and every link in chain { @is_link_for(link, @position_of(link), spans) }
+    and every other: Size {
+      not critical_path.is_held_up_by(@position_of(chain[0]), other, @jobs, spans)
+    }
+    and every i in 1..chain.size {
+      critical_path.is_held_up_by(@position_of(chain[i]), @position_of(chain[i - 1]), @jobs, spans)
+    }
+}
+
+spec fn Backlog.ends_by(self, day: Int, tasks: [Task], spans: [Span]) -> Bool {
+  spans.size == @ids.size and every at, id in @ids {
+    id < tasks.size and (tasks[id].status is not :requested or spans[at].end <= day)
+  }
+}
+
+spec fn Backlog.falls_short_by(
+  self,
+  shortfall: Shortfall?,
+  tasks: [Task],
+  spans: [Span],
+  start: Day,
+) -> Bool {
+  late = shortfall else return @ends_by(start, tasks, spans)
+  last = late.chain.last() else return false
+  late.days_late > 0
+    and last.end == start + late.days_late
+    and last.task < tasks.size
+    and tasks[last.task].status is :requested
+    and @ends_by(last.end, tasks, spans)
+    and @is_chain(late.chain, spans)
+}
+
+proof fn link_takes_lead_time(link: Link, at: Size, worked: Worked) {
+  require worked.is_consistent(), worked.backlog.is_link_for(link, at, worked.spans)
+  claim date_rules.takes_lead_time(link, worked.plan, worked.given.steps, worked.given.today)
+}
+
+proof fn first_link_begins_at_once(link: Link, at: Size, worked: Worked) {
+  require worked.is_consistent(), worked.backlog.is_link_for(link, at, worked.spans)
+  require every other: Size {
+    not critical_path.is_held_up_by(at, other, worked.backlog.jobs, worked.spans)
+  }
+
+  claim date_rules.begins_at_once(link, worked.plan, worked.given.known, worked.given.today)
+
+  prove link.begin == worked.backlog.added[at].not_before
+}
+
+proof fn link_is_held_up(link: Link, at: Size, previous: Link, other: Size, worked: Worked) {
+  require worked.is_consistent(), worked.backlog.is_link_for(link, at, worked.spans)
+  require worked.backlog.is_link_for(previous, other, worked.spans)
+  require critical_path.is_held_up_by(at, other, worked.backlog.jobs, worked.spans)
+  claim date_rules.is_held_up(link, previous, worked.plan)
+
+  prove worked.backlog.added[at].waits_for.has(previous.task)
+  prove worked.plan.map(task => task.depends_on) == worked.given.tasks.map(task => task.depends_on)
+}
+
+proof fn lateness_is_reported(shortfall: Shortfall?, worked: Worked) {
+  spec given = worked.given
+
+  require worked.is_consistent()
+  require worked.backlog.falls_short_by(shortfall, worked.plan, worked.spans, given.start)
+
+  claim date_rules.reports_lateness(
+    shortfall, given.start, worked.plan, given.known, given.steps, given.today,
+  )
+
+  if shortfall is some(late) {
+    chain = late.chain
+    backlog = worked.backlog
+    first_link_begins_at_once(chain[0], backlog.position_of(chain[0]), worked)
+    prove every link in chain {
+      date_rules.takes_lead_time(link, worked.plan, given.steps, given.today)
+    } by {
+      link_takes_lead_time(link, backlog.position_of(link), worked)
+    }
+
+    prove every i in 1..chain.size {
+      date_rules.is_held_up(chain[i], chain[i - 1], worked.plan)
+    } by {
+      link_is_held_up(
+        chain[i],
+        backlog.position_of(chain[i]),
+        chain[i - 1],
+        backlog.position_of(chain[i - 1]),
+        worked,
+      )
+    }
+  }
+}
