@@ -29,6 +29,7 @@ export fn adjust(
   reports: [Report],
   today: Day,
 ) -> Adjustment fails Problem {
+  // The claims of `steps_for` and `record` tie these to the arguments.
   spec needed = catalog.steps_for(templates, hire) catch _ { [] }
   spec reported = ledger.record(tasks, reports, today) catch _ { [] }
 
@@ -38,6 +39,7 @@ export fn adjust(
   claim if succeeds { rules.requests_new_tasks(result, reported, needed, hire) }
   claim if succeeds { rules.reverses_in_order(result, reported) }
   claim if succeeds { rules.forgets_nothing(result, reported) }
+  claim if succeeds { rules.tells_of_changes(result, reported) }
   claim if succeeds { rules.instructs_once(result) }
   claim if succeeds { rules.undoes_late_work(result, tasks, reports, needed, hire) }
   claim if succeeds {
@@ -48,6 +50,9 @@ export fn adjust(
   claim if succeeds {
     date_rules.reports_lateness(result.shortfall, hire.start, result.tasks, reported, needed, today)
   }
+
+  // The next call accepts the tasks that this one returns.
+  claim if succeeds { ledger.is_intact(result.tasks) }
 
   steps = catalog.steps_for(templates, hire)
   known = ledger.record(tasks, reports, today)

@@ -1,5 +1,6 @@
 // Turns a change to the tasks into instructions for the ticket systems.
 
+import ./date_rules
 import ./ledger { Schedule, Task, TaskId }
 
 // Instructions go out in this order, so that each only mentions tasks that are already requested.
@@ -7,13 +8,39 @@ pub type Action = cancel | reverse | request | reschedule
 
 pub data Instruction { action: Action, task: TaskId }
 
+// Whether a ticket's schedule is the one that it was told, less the waits that have ended.
+pub spec fn still_stands(told: Schedule, now: Schedule, known: [Task]) -> Bool {
+  opaque
+  told.begin == now.begin
+    and told.due == now.due
+    and every id in now.waits_for { told.waits_for.has(id) }
+    and every id in told.waits_for {
+      now.waits_for.has(id) or (id < known.size and date_rules.is_settled(known[id]))
+    }
+}
+
 // A ticket needn't be told that something it waited for is done. But it would go on waiting for
 // something that's still pending.
 fn has_moved(before: Schedule, after: Schedule, known: [Task]) -> Bool {
+  claim result == not still_stands(before, after, known)
+
   before.begin != after.begin
     or before.due != after.due
     or after.waits_for.any(id => not before.waits_for.has(id))
     or before.waits_for.any(id => known[id].is_pending() and not after.waits_for.has(id))
+}
+
+spec fn is_called_for(action: Action, id: Int, before: [Task], after: [Task]) -> Bool {
+  now = after.get(id) else return false
+  was = before.get(id) else return action is :request
+  match action {
+    :request => false
+    :cancel => was.status is :requested and now.status is :canceling
+    :reverse => was.status is :completed | :obsolete and now.status is :reversing
+    :reschedule => was.status is :requested
+      and now.status is :requested
+      and not still_stands(was.schedule, now.schedule, before)
+  }
 }
 
 fn action_for(id: TaskId, before: [Task], after: [Task]) -> Action? {
@@ -29,12 +56,13 @@ fn action_for(id: TaskId, before: [Task], after: [Task]) -> Action? {
 
 pub fn between(before: [Task], after: [Task]) -> List<Instruction> {
   claim every instruction in result {
-    instruction.task < after.size
-      and action_for(instruction.task, before, after) == instruction.action
+    is_called_for(instruction.action, instruction.task, before, after)
   }
 
   claim every task in 0..after.size {
-    if action_for(task, before, after) is some(action) { result.has(Instruction { action, task }) }
+    every action: Action {
+      if is_called_for(action, task, before, after) { result.has(Instruction { action, task }) }
+    }
   }
 
   claim result.all_distinct(instruction => instruction.task)

@@ -123,6 +123,16 @@ pub spec fn forgets_nothing(answer: Adjustment, known: [Task]) -> Bool {
   }
 }
 
+// An open ticket is left alone exactly when its schedule stands, less the waits that have ended.
+pub spec fn tells_of_changes(answer: Adjustment, known: [Task]) -> Bool {
+  every id, task in answer.tasks {
+    orders(answer, :reschedule, id)
+      == (id < known.size
+        and task.status is :requested
+        and not instructions.still_stands(known[id].schedule, task.schedule, known))
+  }
+}
+
 // Each task gets one instruction at most, and they come in the order of their actions.
 pub spec fn instructs_once(answer: Adjustment) -> Bool {
   every at, instruction in answer.instructions {
@@ -147,11 +157,12 @@ pub spec fn undoes_late_work(
       id < answer.tasks.size and match answer.tasks[id].status {
         :reversing => orders(answer, :reverse, id)
         :obsolete => not undoing.is_uncovered(answer.tasks, id)
-        :completed => fits(task, answer.tasks, steps, hire) and not any other in stored {
-          is_planned(other)
-            and other.template == task.template
-            and fits(other, answer.tasks, steps, hire)
-        }
+        :completed => fits(answer.tasks[id], answer.tasks, steps, hire)
+          and not any other in stored {
+            is_planned(other)
+              and other.template == task.template
+              and fits(other, answer.tasks, steps, hire)
+          }
         else => false
       }
     }
