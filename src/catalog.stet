@@ -236,9 +236,7 @@ fn in_dependency_order(templates: [Template]) -> List<Template> fails Problem {
   }
 
   var needs = graph.Graph.new()
-  for done, template in templates {
-    invariant needs.node_count == done
-
+  for template in templates {
     for id in template.depends_on + template.after {
       needs.add(positions.get(id) else fail :unknown_template(id))
     }

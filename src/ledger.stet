@@ -158,7 +158,6 @@ pub fn record(tasks: [Task], reports: [Report], today: Day) -> List<Task> fails 
 
   var updated = copy tasks
   for done, report in reports {
-    invariant updated.size == tasks.size
     invariant every id, before in tasks { is_recorded(before, updated[id], id, reports[..done]) }
 
     if report.task >= updated.size { fail :unknown_task(report.task) }

@@ -97,11 +97,11 @@ pub fn assign(edit tasks: List<Task>, steps: [Step], hire: Hire, today: Day) -> 
   var assigned = List<TaskId>()
   for done, step in steps {
     invariant assigned.size == done
-    invariant ledger.is_intact(tasks)
     invariant only_adds_requests(old tasks, tasks, steps[..done], hire)
     invariant is_assignment(assigned, tasks, steps, hire)
+
+    // A step only depends on earlier ones, so no later choice can spoil an earlier one.
     invariant reuses_work(assigned, old tasks, steps, hire)
-    invariant every id in (old tasks).size..tasks.size { assigned.has(id) }
 
     depends_on = dependencies(step, assigned)
     prove every task in tasks {
@@ -109,8 +109,6 @@ pub fn assign(edit tasks: List<Task>, steps: [Step], hire: Hire, today: Day) -> 
     } by {
       rising_lists_agree(task.depends_on, depends_on)
     }
-
-    prove every id in depends_on { id < tasks.size }
 
     spec earlier = assigned
     if task_to_keep(tasks, step.template, hire, depends_on) is some(id) {

@@ -78,15 +78,11 @@ fn nearest_undoing(id: TaskId, tasks: [Task], dependents: [List<TaskId>]) -> Lis
 
   var queue: List<TaskId> = [id], seen = Set<TaskId>(), next = 0
   while queue.get(next) is some(lower) {
-    invariant queue.first() == id
     invariant every at in 1..queue.size { undoing.rests_on(links, queue[at], id) }
 
     next += 1
     if lower != id and tasks[lower].awaits_reversal() { continue }
     for upper in dependents[lower] {
-      invariant queue.first() == id
-      invariant every at in 1..queue.size { undoing.rests_on(links, queue[at], id) }
-
       if seen.has(upper) { continue }
       proof resting_carries_up(links, upper, lower, id)
       seen.add(upper)
@@ -112,7 +108,6 @@ fn Backlog.add_requested(
 
   in_the_way = blockers_by_template(tasks)
   for at, step in steps {
-    invariant @has_right_jobs(given)
     invariant every id, other in tasks {
       @ids.has(id)
         == (other.is_being_undone() or (other.status is :requested and assigned[..at].has(id)))
@@ -129,8 +124,6 @@ fn Backlog.add_requested(
       target: start - step.template.margin_days,
     }
 
-    prove date_rules.may_begin(id, job.not_before, job.waits_for, step, tasks, known, steps, today)
-    prove is_requested_job(id, job, given)
     @add(id, job)
   }
 }
@@ -210,12 +203,6 @@ fn Backlog.shortfall(self, tasks: [Task], spans: [Span], start: Day) -> Shortfal
   // A tie goes to the later job, so that the chain runs to its end.
   var worst: Size? = none, end: Int = start + 1
   for at, span in spans {
-    invariant every other in 0..at {
-      @ids[other] < tasks.size
-        and (tasks[@ids[other]].status is not :requested
-          or spans[other].end <= if worst is none { start } else { end })
-    }
-
     invariant if worst is some(last) {
       last < at
         and end > start
@@ -250,7 +237,6 @@ fn Backlog.chain_to(self, last: Size, spans: [Span]) -> List<Link> fails Problem
     chain.push(Link { task: @ids[at], begin: on_calendar(span.begin), end: on_calendar(span.end) })
   }
 
-  prove every i, link in chain { @position_of(link) == path[i] }
   chain
 }
 
@@ -278,7 +264,6 @@ fn Backlog.write_schedules(
   claim if succeeds { @has_scheduled(@ids.size, tasks, spans, deadlines, today) }
 
   for at, job in @jobs {
-    invariant only_schedules_differ(old tasks, tasks) and waits_exist(tasks)
     invariant @has_scheduled(at, tasks, spans, deadlines, today)
 
     id = @ids[at]
@@ -291,8 +276,6 @@ fn Backlog.write_schedules(
         due: on_calendar(dates.end),
         waits_for: waits_for.sorted(),
       }
-
-      prove is_schedule_for(tasks[id].schedule, @added[at], spans[at], deadlines[at], today)
     }
   }
 }

@@ -20,9 +20,6 @@ proof fn has_no_repeats(order: [u32]) {
 
   nodes = order.map(node => Int(node))
   pigeonhole(range_list(0, order.size), node => node, nodes)
-  prove every at in 0..order.size {
-    every other in 0..at { nodes[other] != nodes[at] }
-  }
 }
 
 spec fn is_union(links: [Size], ids: [Text], targets: Map<Text, List<Size>>) -> Bool {
@@ -96,16 +93,11 @@ proof fn resolves_one_more(
 
   claim is_resolved_up_to(done + 1, ordered, kind, after, steps, hire)
 
-  prove not before.has(ordered[done].id)
   prove every id: Text {
     if before.has(id) { after.has(id) and after[id] == before[id] }
   }
 
-  prove is_union(links, ordered[done].links(kind), after)
-  prove is_resolved(ordered[done], kind, after, steps, hire)
-  prove every at in 0..done { is_resolved(ordered[at], kind, after, steps, hire) } by {
-    prove is_resolved(ordered[at], kind, before, earlier, hire)
-  }
+  prove every at in 0..done { is_resolved(ordered[at], kind, after, steps, hire) }
 }
 
 proof fn union_follows_links(
@@ -130,7 +122,6 @@ proof fn union_follows_links(
   claim links.has(to) == leads_to(ordered[at], steps[to].template.id, kind, hops, templates, hire)
 
   goal = steps[to].template.id
-  ids = ordered[at].links(kind)
   prove every other in 0..at {
     next = ordered[other]
     targets.has(next.id)
@@ -141,7 +132,6 @@ proof fn union_follows_links(
           leads_to(next, goal, kind, hops - 1, templates, hire)
         }
   } by {
-    prove is_resolved(ordered[other], kind, targets, steps, hire)
     if not hire.needs(ordered[other]) {
       union_follows_links(
         other,
@@ -156,20 +146,6 @@ proof fn union_follows_links(
         hire,
       )
     }
-  }
-
-  prove every id in ids {
-    any other in 0..at { ordered[other].id == id }
-  }
-
-  prove every next in templates {
-    if ids.has(next.id) {
-      any other in 0..at { ordered[other] == next }
-    }
-  }
-
-  prove links.has(to) == any other in 0..at {
-    ids.has(ordered[other].id) and targets[ordered[other].id].has(to)
   }
 }
 

@@ -25,15 +25,6 @@ proof fn fits_if_it_matches(
   require every id, other in plan { is_planned(other) == assigned.has(id) }
   require task.template == steps[at].template.id, every id in task.depends_on { id < plan.size }
   claim fits(task, plan, steps, hire) == matching.matches(task, steps[at], assigned, hire)
-
-  prove every step in steps {
-    if step.template.id == task.template { step == steps[at] }
-  }
-
-  prove every id, other in plan {
-    is_planned_for(other, steps[at].depends_on, steps)
-      == any position in steps[at].depends_on { assigned[position] == id }
-  }
 }
 
 pub proof fn assigned_plan_is_right(
@@ -47,10 +38,6 @@ pub proof fn assigned_plan_is_right(
   require matching.is_assignment(assigned, matched, steps, hire), assigned.size == steps.size
   require is_plan_of(plan, matched, assigned)
   claim plans_just_what_is_needed(plan, steps, hire)
-
-  prove every at, id in assigned {
-    id < plan.size and plan[id].template == steps[at].template.id
-  }
 
   prove every at, id in assigned { fits(plan[id], plan, steps, hire) } by {
     fits_if_it_matches(plan[id], at, plan, assigned, steps, hire)
@@ -84,10 +71,6 @@ pub proof fn assigned_plan_prefers_old_work(
   require matching.is_assignment(assigned, matched, steps, hire), assigned.size == steps.size
   require matching.reuses_work(assigned, known, steps, hire), is_plan_of(plan, matched, assigned)
   claim prefers_old_work(plan, known, steps, hire)
-
-  prove every at, id in assigned {
-    id < plan.size and plan[id].template == steps[at].template.id
-  }
 
   prove every task in known {
     every at, step in steps {

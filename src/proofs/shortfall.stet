@@ -78,8 +78,6 @@ proof fn first_link_begins_at_once(link: Link, at: Size, worked: Worked) {
   }
 
   claim date_rules.begins_at_once(link, worked.plan, worked.given.known, worked.given.today)
-
-  prove link.begin == worked.backlog.added[at].not_before
 }
 
 proof fn link_is_held_up(link: Link, at: Size, previous: Link, other: Size, worked: Worked) {
@@ -88,7 +86,6 @@ proof fn link_is_held_up(link: Link, at: Size, previous: Link, other: Size, work
   require critical_path.is_held_up_by(at, other, worked.backlog.jobs, worked.spans)
   claim date_rules.is_held_up(link, previous, worked.plan)
 
-  prove worked.backlog.added[at].waits_for.has(previous.task)
   prove worked.plan.map(task => task.depends_on) == worked.given.tasks.map(task => task.depends_on)
 }
 

@@ -137,12 +137,6 @@ spec fn Worked.is_consistent(self) -> Bool {
     and @backlog.has_scheduled(jobs.size, @plan, @spans, @deadlines, @given.today)
 }
 
-proof fn due_date_is_bounded(at: Size, worked: Worked) {
-  require worked.is_consistent(), at < worked.backlog.ids.size
-  claim date_rules.due_date(worked.plan[worked.backlog.ids[at]], worked.given.today)
-    <= max(worked.deadlines[at], worked.spans[at].end)
-}
-
 proof fn ticket_can_be_followed(at: Size, step: Step, worked: Worked) {
   spec given = worked.given
 
@@ -157,25 +151,13 @@ proof fn ticket_can_be_followed(at: Size, step: Step, worked: Worked) {
   schedule = worked.plan[id].schedule
   job = worked.backlog.jobs[at]
   added = worked.backlog.added[at]
-  prove is_requested_job(id, added, given)
-  prove is_renumbered(job, added, at, worked.backlog.ids)
   prove is_schedule_for(schedule, added, worked.spans[at], worked.deadlines[at], given.today)
   prove every other in given.steps {
     if other.template.id == step.template.id { other == step }
   }
 
-  prove date_rules.may_begin(
-    id, added.not_before, added.waits_for, step, given.tasks, given.known, given.steps, given.today,
-  )
-  prove every other, task in worked.plan {
-    date_rules.must_wait(step, task, given.steps)
-      == date_rules.must_wait(step, given.tasks[other], given.steps)
-  }
-
   prove every other in job.waits_for {
     date_rules.due_date(worked.plan[worked.backlog.ids[other]], given.today) <= schedule.begin
-  } by {
-    due_date_is_bounded(other, worked)
   }
 
   prove every other in schedule.waits_for {
