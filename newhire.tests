@@ -120,6 +120,28 @@ test "a ticket is told to stop waiting for unfinished work, even if its dates ho
   expect second.instructions.has(Instruction { action: :reschedule, task: 1 })
 }
 
+test "a ticket is told to stop waiting for work that's being canceled" {
+  desk = Template { id: "desk", offices: catalog.Condition { only: ["Oslo"] } }
+  both = [desk, Template { id: "badge", after: ["desk"] }]
+  tasks = adjust(both, engineer, [], [], 0).tasks
+  expect adjust(both, Hire { ..engineer, office: "Lima" }, tasks, [], 0).instructions
+    == [Instruction { action: :cancel, task: 0 }, Instruction { action: :reschedule, task: 1 }]
+}
+
+test "a shortfall counts a reversal that's on top of work that can't be reversed" {
+  undo = catalog.Reversal { action: "undo", lead_days: 20 }
+  layers = [
+    Template { id: "account", tied_to: catalog.Ties { role: true }, reversal: undo },
+    Template { id: "course", depends_on: ["account"] },
+    Template { id: "keys", depends_on: ["course"], reversal: undo },
+  ]
+  tasks = adjust(layers, engineer, [], [], 0).tasks
+  reports = List.filled_by(3, task => Report { task, outcome: :completed, on: 0 })
+  shortfall = adjust(layers, Hire { ..engineer, role: "sales" }, tasks, reports, 0).shortfall
+  expect shortfall?.days_late == 10
+  expect shortfall.map(late => late.chain.map(link => link.task)) == [2, 0, 3, 4, 5]
+}
+
 test "work stays underway if what it came after is reported and reversed in one call" {
   desk = Template {
     id: "desk",

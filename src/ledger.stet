@@ -142,6 +142,10 @@ pub fn record(tasks: [Task], reports: [Report], today: Day) -> List<Task> fails 
     every id, task in tasks { is_recorded(task, result[id], id, reports) }
   }
 
+  claim if succeeds {
+    is_intact(tasks) and every report in reports { report.task < tasks.size and report.on <= today }
+  }
+
   claim if is_intact(tasks) and reports.all(report => is_credible(report, tasks, today)) {
     succeeds
   }

@@ -99,6 +99,24 @@ func TestStartCannotBeMet(t *testing.T) {
 	expect(t, a.Shortfall, &Shortfall{DaysLate: 2, Chain: []Link{{2, 25, 29}, {3, 29, 32}}})
 }
 
+// A task with two dependencies crosses into Go and back.
+func TestTemplatesReordered(t *testing.T) {
+	a, b := Template{ID: "a"}, Template{ID: "b"}
+	c := Template{ID: "c", DependsOn: []string{"a", "b"}, Reversal: collect}
+	first, err := Adjust([]Template{a, b, c}, engineer, nil, nil, 0)
+	expect(t, err, nil)
+	expect(t, first.Tasks[2].DependsOn, []TaskID{0, 1})
+
+	done := []Report{{0, Completed, 0}, {1, Completed, 0}, {2, Completed, 0}}
+	second, err := Adjust([]Template{b, a, c}, engineer, first.Tasks, done, 0)
+	expect(t, err, nil)
+	expect(t, second.Instructions, nil)
+
+	first.Tasks[2].DependsOn = []TaskID{1, 0}
+	_, err = Adjust([]Template{a, b, c}, engineer, first.Tasks, done, 0)
+	expect(t, errors.Is(err, ErrTasks), true)
+}
+
 func TestTasksSurviveStorage(t *testing.T) {
 	tasks := shipped(t)
 	saved, err := json.Marshal(tasks)
