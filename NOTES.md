@@ -30,8 +30,13 @@
 - Templates may change between calls. A task keeps the reversal that it was requested with, and is
   undone if its template is gone. So passing no templates withdraws a hire.
 - A cancel or a reversal is never taken back. If the plan changes back, the work is requested afresh.
-- A task that's underway keeps its begin date and waits for nothing new. An overdue one keeps its due
-  date unless the plan gives it more time.
+- If several finished tasks fit and none is in the plan, the last one requested is taken back. Work
+  that was built on one of the others is redone.
+- A task that's confirmed as canceled holds up no reversal. If it finishes after all, it may be
+  reversed after what it was built on.
+- A task that's underway waits for nothing new, and keeps the day that it began: its begin date, or
+  the end of its last wait if that was later. An overdue one keeps its due date unless the plan gives
+  it more time.
 - An open ticket is rescheduled when its dates or its waits change, but not just because something
   that it waited for is done.
 - A repeated or outdated report changes nothing. One that's dated after today, or answers an

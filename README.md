@@ -72,24 +72,44 @@ Work with no `Reversal` is taken to stay good, and counts again if the plan chan
 one to any work that a redo would overwrite, such as setting the office in payroll.
 
 ## What's proved, and what's tested
-Proved, for every call that returns a plan, given the list of steps that the hire needs:
-- A task is never requested if finished work has the same template, tied facts and dependencies.
-  Every needed step has a task that's requested or completed.
+Proved of `adjust`, the function that Go calls, for every call that returns a plan. The claims are in
+[src/rules.stet](src/rules.stet) and [src/date_rules.stet](src/date_rules.stet), with those of
+`steps_for` for the templates and of `record` for the reports.
+- The plan has one requested or completed task for each template that applies to the hire, and no
+  others. Each fits: it was made for the facts that it's tied to, and is built on just the planned
+  tasks that its template's links lead to, whatever the order of the templates.
+- Nothing is requested if finished or open work fits. Planned work that fits is neither canceled nor
+  reversed, given the tasks from an earlier call. A cancel is issued exactly when an open task leaves
+  the plan.
 - A task is reversed exactly when it's finished, reversible and out of the plan, and every task built
-  on it, at any depth, is canceled, reversed or impossible to reverse. None is reversed twice.
-- Work only becomes finished by a report. A canceled task that's reported completed becomes finished
-  too, so it's reversed by the rule above, unless it's back in the plan (NOTES.md, question 1).
-- A cancel is issued exactly when a requested task leaves the plan.
-- Given what waits for what, the scheduler finds the soonest possible dates, and there's a shortfall
-  exactly when a requested task ends after the start. Each link of the chain that it finds waits for
-  the one before, and begins on the day that one ends.
+  on it, at any depth, is canceled, reversed or impossible to reverse. None is reversed twice, and
+  each keeps the reversal that its template had when it was requested.
+- Work only becomes finished, canceled or reversed by a report. A canceled task that's reported
+  completed is reversed by the rule above, unless it fits again and no replacement does (NOTES.md,
+  question 1).
+- Each open task has its whole lead time. Unless it's underway, it waits for just the open work that
+  it follows and the old work that it mustn't overlap, and begins no sooner than today, or than any
+  of those is due. A reversal begins on the day that it's issued.
+- An open ticket is rescheduled exactly when its schedule changes, apart from waits that have ended.
+  No task gets two instructions in one call.
+- There's a shortfall exactly when an open task is due after the hire's start date, counting overdue
+  work as due today, and its days late are those of the last one. Its chain runs from today, or from
+  work that has begun, to an open task that ends that late. Each link waits for the one before and
+  takes just its lead time, or ends today if it's overdue.
 
-Only tested, by examples and by generated histories of changes and reports:
-- Working out the steps from the templates, and linking each task to the right dependencies.
-- That nothing unneeded or duplicated stays in the plan, such as a late finisher that was replaced.
-- What waits for what, what's underway, the dates on tickets, when to reschedule, and the days late
-  and choice of chain in a shortfall.
+Only tested:
+- That the dates allow for a whole stack of reversals. For a reversal that hasn't been issued yet,
+  the proof only counts its own lead time, and not the wait for those on top of it.
+- That work is scheduled as late as its margin allows, and that overdue work keeps its due date.
+- Which finished task is taken back into the plan if several fit, and which chain wins a tie.
+- That a valid call returns a plan, and that faulty templates and answers to instructions that
+  weren't given are refused. For the check of tasks and reports alone, it's proved that an earlier
+  call's tasks and valid reports pass, and that broken links and reports on unknown tasks or from the
+  future don't.
+- The Go package, by examples, with many callers at once and a chain of 5,000 templates. Time grows
+  with templates × tasks, and that test takes about 0.2 s.
 
-The Go package is tested by examples, with many callers at once and a chain of 5,000 templates. Time
-grows with templates × tasks, and that test takes about 0.2 s. Arguments, and the indexes and sums
-that aren't proved safe, are checked at run time, and a failed check comes back as an error.
+[Generated histories](tests/histories.tests) compare each plan, date and shortfall with a slow model.
+They change the hire, reorder, edit, remove and withdraw the templates, and backdate and repeat
+reports. Arguments, and the indexes and sums that aren't proved safe, are checked at run time, and a
+failed check comes back as an error.
