@@ -158,3 +158,29 @@ test "work stays underway if what it came after is reported and reversed in one 
   expect moved.shortfall is none
   expect moved.tasks[1].schedule == ledger.Schedule { begin: 10, due: 30 }
 }
+
+const engineers = catalog.Condition { only: ["engineer"] }
+
+// Neither of these can be reversed.
+const vetting: List<Template> = [
+  Template { id: "check", roles: engineers, lead_days: 20 },
+  Template { id: "briefing", roles: engineers, depends_on: ["check"], lead_days: 1 },
+]
+
+fn change_role_and_back(tasks: [Task], today: Day) -> Adjustment {
+  away = adjust(vetting, Hire { ..engineer, role: "sales" }, tasks, [], today)
+  adjust(vetting, engineer, away.tasks, [], today)
+}
+
+// Tasks 0 and 1 are canceled on day 25, and 2 and 3 replace them. Some are done on day 28.
+fn vetted_twice(done: [TaskId]) -> Adjustment {
+  tasks = change_role_and_back(adjust(vetting, engineer, [], [], 0).tasks, 25).tasks
+  reports = done.map(task => Report { task, outcome: :completed, on: 28 })
+  adjust(vetting, engineer, tasks, reports, 28)
+}
+
+test "finished work isn't requested again because what it's built on was done twice" {
+  back = change_role_and_back(vetted_twice([0, 1, 2]).tasks, 28)
+  expect back.instructions == []
+  expect back.tasks[1].status == :completed
+}
