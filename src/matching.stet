@@ -23,6 +23,11 @@ fn task_to_keep(tasks: [Task], template: Template, hire: Hire, depends_on: [Task
     )
 }
 
+// Finished work that can't be reversed is permanent. It stays good even while it's out of the plan.
+pub spec fn stays_good(task: Task) -> Bool {
+  task.status is :completed | :obsolete and task.reversal is none
+}
+
 // Whether a task was made for this step, as the hire now stands.
 pub spec fn is_made_for(task: Task, step: Step, hire: Hire) -> Bool {
   ties = step.template.tied_to

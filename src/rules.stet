@@ -16,20 +16,35 @@ spec fn orders(answer: Adjustment, action: Action, id: Int) -> Bool {
 
 spec fn is_planned(task: Task) -> Bool { task.status is :requested | :completed }
 
-// Whether a task is the plan's for one of the steps at these positions.
-spec fn is_planned_for(task: Task, positions: [Size], steps: [Step]) -> Bool {
-  is_planned(task)
-    and any at in positions { at < steps.size and steps[at].template.id == task.template }
+// Whether a task is built on work for just the steps that this one depends on.
+spec fn has_links_of(task: Task, step: Step, plan: [Task], steps: [Step]) -> Bool {
+  every id in task.depends_on {
+    any at in step.depends_on { is_work_for(id, at, plan, steps) }
+  }
+    and every at in step.depends_on {
+      any id in task.depends_on { is_work_for(id, at, plan, steps) }
+    }
 }
 
-// Whether a task is work that's needed now, built on just the planned tasks that it should be.
+spec fn is_work_for(id: Size, at: Size, plan: [Task], steps: [Step]) -> Bool {
+  id < plan.size and at < steps.size and plan[id].template == steps[at].template.id
+}
+
+// Whether a task is work that's needed now. What it's built on has to be in the plan, or else be
+// permanent work that fits, so it doesn't matter which copy of that the plan has.
 spec fn fits(task: Task, plan: [Task], steps: [Step], hire: Hire) -> Bool {
   opaque
+
+  decreases task.id
+
   any step in steps {
-    matching.is_made_for(task, step, hire) and every id, other in plan {
-      task.depends_on.has(id) == is_planned_for(other, step.depends_on, steps)
-    }
+    matching.is_made_for(task, step, hire) and has_links_of(task, step, plan, steps)
   }
+    and every id in task.depends_on {
+      plan.get(id) is some(base)
+        and base.id < task.id
+        and (is_planned(base) or (matching.stays_good(base) and fits(base, plan, steps, hire)))
+    }
 }
 
 // Rule 1, for open work as well as finished.

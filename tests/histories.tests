@@ -75,12 +75,19 @@ fn Company.can_use(self, ticket: Ticket, template: Template) -> Bool {
   if template.tied_to.role and ticket.made_for.role != @hire.role { return false }
   if template.tied_to.office and ticket.made_for.office != @hire.office { return false }
   if template.tied_to.start and ticket.made_for.start != @hire.start { return false }
-  ticket.built_on == @base_of(template)
+  base = @base_of(template)
+  ticket.built_on.size == base.size
+    and base.all(planned => ticket.built_on.any(id => @is_as_good_as(id, planned)))
 }
 
-fn Ticket.is_cleared(self) -> Bool {
-  @state is :stopped | :undone or (@state is :done and @reversal is none)
+fn Company.is_as_good_as(self, id: Int, planned: Int) -> Bool {
+  template = @template(@tickets[planned].template)
+  id == planned or (@tickets[id].is_permanent() and @can_use(@tickets[id], template))
 }
+
+fn Ticket.is_permanent(self) -> Bool { @state is :done and @reversal is none }
+
+fn Ticket.is_cleared(self) -> Bool { @state is :stopped | :undone or @is_permanent() }
 
 fn Company.is_uncovered(self, id: Int) -> Bool {
   @tickets.all(other => other.is_cleared() or not other.rests_on.has(id))
@@ -383,4 +390,22 @@ test "the rules hold through any history" (sketches: [Sketch; 5], history: List<
 test "the rules hold through many long histories" (runs: [([Sketch; 5], [(Event, Bool); 30]); 10]) {
   set_time_limit(120s)
   for (sketches, history) in runs { check_history(sketches, history) }
+}
+
+// The hire changes and changes back, and then some tickets are finished, canceled or not.
+data Wobble { is_of_role: Bool, finished: [Pick; 4] }
+
+// This is how work comes to be done twice, which other histories seldom reach.
+test "the rules hold when the plan keeps changing back" (runs: [([Sketch; 5], [Wobble; 4]); 10]) {
+  set_time_limit(120s)
+  for (sketches, wobbles) in runs {
+    var history = List<(Event, Bool)>()
+    for wobble in wobbles {
+      change: Event = if wobble.is_of_role { :swap_role } else { :swap_office }
+      history.extend([(change, false), (change, false)])
+      for pick in wobble.finished { history.push((:finish(pick, 0), true)) }
+    }
+
+    check_history(sketches, history)
+  }
 }
