@@ -31,7 +31,8 @@
   undone if its template is gone. So passing no templates withdraws a hire.
 - A cancel or a reversal is never taken back. If the plan changes back, the work is requested afresh.
 - If several finished tasks fit and none is in the plan, the last one requested is taken back. Work
-  that was built on one of the others is redone.
+  that was built on one of the others still fits if that one can't be reversed, and is otherwise
+  undone with it and redone.
 - A task that's confirmed as canceled holds up no reversal. If it finishes after all, it may be
   reversed after what it was built on.
 - A task that's underway waits for nothing new, and keeps the day that it began: its begin date, or

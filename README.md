@@ -76,8 +76,9 @@ Proved of `adjust`, the function that Go calls, for every call that returns a pl
 [src/rules.stet](src/rules.stet) and [src/date_rules.stet](src/date_rules.stet), with those of
 `steps_for` for the templates and of `record` for the reports.
 - The plan has one requested or completed task for each template that applies to the hire, and no
-  others. Each fits: it was made for the facts that it's tied to, and is built on just the planned
-  tasks that its template's links lead to, whatever the order of the templates.
+  others. Each fits: it was made for the facts that it's tied to, and is built on just the work
+  that its template's links lead to, whatever the order of the templates. That work is in the plan,
+  or is a finished copy that fits and can't be reversed.
 - Nothing is requested if finished or open work fits. Planned work that fits is neither canceled nor
   reversed, given the tasks from an earlier call. A cancel is issued exactly when an open task leaves
   the plan.

@@ -60,9 +60,11 @@ export fn adjust(
   assigned = matching.assign(edit plan, steps, hire, today)
   spec matched = plan
   matching.keep_only(edit plan, assigned)
+  spec trimmed = plan
   undoing.start_reversals(edit plan, today)
   shortfall = timetable.set_dates(edit plan, known, steps, assigned, hire.start, today)
-  proof rules.assigned_plan_is_right(plan, matched, assigned, steps, hire)
-  proof rules.assigned_plan_prefers_old_work(plan, known, matched, assigned, steps, hire)
+  proof undoing.stays_uncovered(trimmed, plan)
+  proof rules.assigned_plan_is_right(plan, known, matched, assigned, steps, hire)
+  proof rules.assigned_plan_prefers_old_work(plan, known, assigned, steps, hire)
   Adjustment { instructions: instructions.between(known, plan), tasks: plan, shortfall }
 }

@@ -52,6 +52,8 @@ pub fn Task.is_in_plan(self) -> Bool { @status is :requested | :completed }
 
 pub fn Task.is_finished(self) -> Bool { @status is :completed | :obsolete }
 
+pub fn Task.is_permanent(self) -> Bool { @is_finished() and @reversal is none }
+
 pub fn Task.awaits_reversal(self) -> Bool { @status is :obsolete and @reversal is not none }
 
 // Whether it has left the plan, and has yet to be canceled or reversed.
@@ -151,7 +153,7 @@ pub fn record(tasks: [Task], reports: [Report], today: Day) -> List<Task> fails 
   }
 
   for position, task in tasks {
-    // Dependencies in another order wouldn't match the plan's, and the work would be redone.
+    // Dependencies are handed out in rising order, so any other means that the task was altered.
     links = task.depends_on
     is_sound = task.id == position
       and links.all(id => id < position)

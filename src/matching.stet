@@ -6,21 +6,41 @@ import ./calendar { Day }
 import ./catalog { Hire, Step, Template }
 import ./ledger { Schedule, Status, Task, TaskId }
 
-// Whether this is the work that the template calls for now, on top of the given tasks.
-fn fits(task: Task, template: Template, hire: Hire, depends_on: [TaskId]) -> Bool {
+// The tasks that other work may be built on, each with the position of the step that it's for.
+type Bases = Map<TaskId, Size>
+
+// Whether this is the work that the step calls for now, on top of a base for each dependency.
+fn fits(task: Task, step: Step, hire: Hire, bases: Bases) -> Bool {
+  template = step.template
   task.template == template.id
     and (not template.tied_to.role or task.made_for.role == hire.role)
     and (not template.tied_to.office or task.made_for.office == hire.office)
     and (not template.tied_to.start or task.made_for.start == hire.start)
-    and task.depends_on == depends_on
+    and task.depends_on.all(id => bases.has(id))
+    and Set.of(task.depends_on.map(id => bases[id])) == Set.of(step.depends_on)
+}
+
+fn tasks_that_fit(tasks: [Task], step: Step, hire: Hire, bases: Bases) -> List<TaskId> {
+  claim every id: TaskId {
+    result.has(id) == (id < tasks.size and fits(tasks[id], step, hire, bases))
+  }
+
+  var fitting = List<TaskId>()
+  for id, task in tasks {
+    invariant every other: TaskId {
+      fitting.has(other) == (other < id and fits(tasks[other], step, hire, bases))
+    }
+
+    if fits(task, step, hire, bases) { fitting.push(id) }
+  }
+
+  fitting
 }
 
 // A task in the plan comes first, so that one that finishes late can't displace its replacement.
-fn task_to_keep(tasks: [Task], template: Template, hire: Hire, depends_on: [TaskId]) -> TaskId? {
-  tasks.find_where(task => task.is_in_plan() and fits(task, template, hire, depends_on))
-    else tasks.find_last_where(
-      task => task.is_finished() and fits(task, template, hire, depends_on)
-    )
+fn task_to_keep(fitting: [TaskId], tasks: [Task]) -> TaskId? {
+  fitting.first_where(id => tasks[id].is_in_plan())
+    else fitting.last_where(id => tasks[id].is_finished())
 }
 
 // Finished work that can't be reversed is permanent. It stays good even while it's out of the plan.
@@ -37,21 +57,64 @@ pub spec fn is_made_for(task: Task, step: Step, hire: Hire) -> Bool {
   task.template == step.template.id and not is_outdated
 }
 
-// Whether a task was made for this step, on top of the tasks that its dependencies were assigned.
-pub spec fn matches(task: Task, step: Step, assigned: [TaskId], hire: Hire) -> Bool {
+// Whether a task was made for the step at this position, on top of good work for each dependency.
+pub spec fn matches(
+  task: Task,
+  at: Int,
+  assigned: [TaskId],
+  known: [Task],
+  steps: [Step],
+  hire: Hire,
+) -> Bool {
   opaque
-  is_made_for(task, step, hire) and every id: TaskId {
-    task.depends_on.has(id)
-      == any at in step.depends_on { at < assigned.size and assigned[at] == id }
-  }
+
+  decreases (at, 0)
+
+  step = steps.get(at) else return false
+  is_made_for(task, step, hire)
+    and every id in task.depends_on {
+      any below in step.depends_on {
+        below < at and is_base(id, below, assigned, known, steps, hire)
+      }
+    }
+    and every below in step.depends_on {
+      below < at and any id in task.depends_on { is_base(id, below, assigned, known, steps, hire) }
+    }
+}
+
+// Work may be built on the task that a step was assigned, or on a permanent copy of it.
+pub spec fn is_base(
+  id: TaskId,
+  at: Int,
+  assigned: [TaskId],
+  known: [Task],
+  steps: [Step],
+  hire: Hire,
+) -> Bool {
+  opaque
+
+  decreases (at, 1)
+
+  0 <= at < assigned.size
+    and (assigned[at] == id
+      or (id < known.size
+        and stays_good(known[id])
+        and matches(known[id], at, assigned, known, steps, hire)))
 }
 
 // Each of the first steps has a task that matches it, and hasn't been canceled or reversed.
-pub spec fn is_assignment(assigned: [TaskId], tasks: [Task], steps: [Step], hire: Hire) -> Bool {
+pub spec fn is_assignment(
+  assigned: [TaskId],
+  tasks: [Task],
+  known: [Task],
+  steps: [Step],
+  hire: Hire,
+) -> Bool {
   assigned.size <= steps.size and every at, id in assigned {
     id < tasks.size
       and tasks[id].status is :requested | :completed | :obsolete
-      and matches(tasks[id], steps[at], assigned, hire)
+      and tasks[id].template == steps[at].template.id
+      and matches(tasks[id], at, assigned, known, steps, hire)
   }
 }
 
@@ -67,7 +130,7 @@ spec fn outranks(task: Task, id: TaskId, known: [Task]) -> Bool {
 pub spec fn reuses_work(assigned: [TaskId], known: [Task], steps: [Step], hire: Hire) -> Bool {
   assigned.size <= steps.size and every at, id in assigned {
     every task in known {
-      not (outranks(task, id, known) and matches(task, steps[at], assigned, hire))
+      not (outranks(task, id, known) and matches(task, at, assigned, known, steps, hire))
     }
   }
 }
@@ -95,43 +158,68 @@ fn dependencies(step: Step, assigned: [TaskId]) -> List<TaskId> {
 pub fn assign(edit tasks: List<Task>, steps: [Step], hire: Hire, today: Day) -> List<TaskId> {
   proved require ledger.is_intact(tasks) and catalog.is_ordered(steps)
   claim only_adds_requests(old tasks, tasks, steps, hire) and ledger.is_intact(tasks)
-  claim result.size == steps.size and is_assignment(result, tasks, steps, hire)
+  claim result.size == steps.size and is_assignment(result, tasks, old tasks, steps, hire)
   claim reuses_work(result, old tasks, steps, hire)
   claim every id in (old tasks).size..tasks.size { result.has(id) }
 
-  var assigned = List<TaskId>()
+  var assigned = List<TaskId>(), bases: Bases = Map()
   for done, step in steps {
     invariant assigned.size == done
     invariant only_adds_requests(old tasks, tasks, steps[..done], hire)
-    invariant is_assignment(assigned, tasks, steps, hire)
+    invariant is_assignment(assigned, tasks, old tasks, steps, hire)
 
     // A step only depends on earlier ones, so no later choice can spoil an earlier one.
     invariant reuses_work(assigned, old tasks, steps, hire)
+    invariant lists_bases(bases, assigned, old tasks, steps, hire)
 
-    depends_on = dependencies(step, assigned)
+    fitting = tasks_that_fit(tasks, step, hire, bases)
     prove every task in tasks {
-      fits(task, step.template, hire, depends_on) == matches(task, step, assigned, hire)
+      fits(task, step, hire, bases) == matches(task, done, assigned, old tasks, steps, hire)
     } by {
-      rising_lists_agree(task.depends_on, depends_on)
+      bases_decide_match(task, bases, assigned, old tasks, steps, hire)
+    }
+
+    prove every id: TaskId {
+      fitting.has(id)
+        == (id < (old tasks).size
+          and matches((old tasks)[id], done, assigned, old tasks, steps, hire))
     }
 
     spec earlier = assigned
-    if task_to_keep(tasks, step.template, hire, depends_on) is some(id) {
+    spec earlier_bases = bases
+    if task_to_keep(fitting, tasks) is some(id) {
       assigned.push(id)
     } else {
-      assigned.push(tasks.size)
       tasks.push(Task {
         id: tasks.size,
         template: step.template.id,
         made_for: hire,
-        depends_on,
+        depends_on: dependencies(step, assigned),
         reversal: step.template.reversal,
         status: :requested,
         schedule: Schedule { begin: today, due: today },
       })
+
+      proof new_work_matches(tasks[tasks.size - 1], assigned, old tasks, steps, hire)
+      assigned.push(tasks.size - 1)
     }
 
-    proof later_steps_change_no_match(earlier, assigned, steps, hire)
+    bases[assigned[done]] = done
+    for seen, id in fitting {
+      invariant every other: TaskId {
+        if other == assigned[done] or (fitting[..seen].has(other) and stays_good(tasks[other])) {
+          bases.get(other) == done
+        } else {
+          bases.get(other) == earlier_bases.get(other)
+        }
+      }
+
+      if tasks[id].is_permanent() { bases[id] = done }
+    }
+
+    proof later_steps_change_no_match(done, earlier, assigned, old tasks, steps, hire)
+    prove is_assignment(assigned, tasks, old tasks, steps, hire)
+    proof bases_grow(earlier_bases, bases, earlier, assigned, tasks, old tasks, steps, hire)
   }
 
   assigned

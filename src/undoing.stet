@@ -26,6 +26,17 @@ pub spec fn is_uncovered(tasks: [Task], id: Int) -> Bool {
   }
 }
 
+// Issuing a reversal or setting a date clears nothing away.
+pub proof fn stays_uncovered(before: [Task], after: [Task]) {
+  require after.size == before.size and every id, task in before {
+    after[id].depends_on == task.depends_on and is_cleared(after[id]) == is_cleared(task)
+  }
+
+  claim every id in 0..before.size { is_uncovered(after, id) == is_uncovered(before, id) }
+
+  prove after.map(task => task.depends_on) == before.map(task => task.depends_on)
+}
+
 // The flags are right as far as the tasks from `from` on have a say.
 spec fn is_flagged_from(from: Int, tasks: [Task], is_held: [Bool]) -> Bool {
   from >= 0 and is_held.size == tasks.size and every id in 0..tasks.size {

@@ -1,24 +1,145 @@
-// Why comparing lists of dependencies finds just the tasks that match.
+// Why looking up each dependency among the bases finds just the tasks that match.
 
 part of matching
 
-proof fn rising_lists_agree(a: [TaskId], b: [TaskId]) {
-  require catalog.is_rising(a), catalog.is_rising(b)
-  claim (a == b) == every id: TaskId { a.has(id) == b.has(id) }
-
-  if every id: TaskId { a.has(id) == b.has(id) } { same_members_sorted(a, b, (x, y) => x < y) }
+spec fn lists_bases(
+  bases: Bases,
+  assigned: [TaskId],
+  known: [Task],
+  steps: [Step],
+  hire: Hire,
+) -> Bool {
+  opaque
+  every id: TaskId {
+    every at: Size {
+      (bases.get(id) == at) == is_base(id, at, assigned, known, steps, hire)
+    }
+  }
 }
 
 proof fn later_steps_change_no_match(
+  last: Int,
   earlier: [TaskId],
   assigned: [TaskId],
+  known: [Task],
   steps: [Step],
   hire: Hire,
 ) {
-  require catalog.is_ordered(steps), earlier.is_prefix_of(assigned), earlier.size < steps.size
-  claim every at in 0..earlier.size + 1 {
+  require earlier.is_prefix_of(assigned), 0 <= last <= earlier.size
+  decreases last
+  claim every at in 0..last + 1 {
     every task: Task {
-      matches(task, steps[at], assigned, hire) == matches(task, steps[at], earlier, hire)
+      matches(task, at, assigned, known, steps, hire)
+        == matches(task, at, earlier, known, steps, hire)
+    }
+  }
+
+  if last > 0 {
+    later_steps_change_no_match(last - 1, earlier, assigned, known, steps, hire)
+  }
+
+  prove every at in 0..last {
+    every id: TaskId {
+      is_base(id, at, assigned, known, steps, hire) == is_base(id, at, earlier, known, steps, hire)
+    }
+  }
+}
+
+proof fn bases_decide_match(
+  task: Task,
+  bases: Bases,
+  assigned: [TaskId],
+  known: [Task],
+  steps: [Step],
+  hire: Hire,
+) {
+  require catalog.is_ordered(steps), assigned.size < steps.size
+  require lists_bases(bases, assigned, known, steps, hire)
+  claim fits(task, steps[assigned.size], hire, bases)
+    == matches(task, assigned.size, assigned, known, steps, hire)
+
+  step = steps[assigned.size]
+  if fits(task, step, hire, bases) {
+    found = task.depends_on.map(id => bases[id])
+    prove every at: Size { found.has(at) == step.depends_on.has(at) }
+    prove every i, id in task.depends_on { found[i] == bases[id] and step.depends_on.has(found[i]) }
+    prove every id in task.depends_on {
+      step.depends_on.has(bases[id]) and is_base(id, bases[id], assigned, known, steps, hire)
+    }
+
+    prove every at in step.depends_on {
+      any id in task.depends_on { bases[id] == at }
+    }
+  }
+}
+
+proof fn new_work_matches(
+  task: Task,
+  assigned: [TaskId],
+  known: [Task],
+  steps: [Step],
+  hire: Hire,
+) {
+  require catalog.is_ordered(steps), assigned.size < steps.size
+
+  spec step = steps[assigned.size]
+
+  require is_made_for(task, step, hire)
+  require every id: TaskId {
+    task.depends_on.has(id) == any at in step.depends_on { assigned[at] == id }
+  }
+
+  claim matches(task, assigned.size, assigned, known, steps, hire)
+
+  prove every at in step.depends_on {
+    task.depends_on.has(assigned[at]) and is_base(assigned[at], at, assigned, known, steps, hire)
+  }
+}
+
+proof fn bases_grow(
+  before: Bases,
+  after: Bases,
+  earlier: [TaskId],
+  assigned: [TaskId],
+  tasks: [Task],
+  known: [Task],
+  steps: [Step],
+  hire: Hire,
+) {
+  spec last = earlier.size
+
+  require catalog.is_ordered(steps), known.is_prefix_of(tasks)
+  require earlier.is_prefix_of(assigned), assigned.size == last + 1
+  require is_assignment(assigned, tasks, known, steps, hire)
+  require lists_bases(before, earlier, known, steps, hire)
+  require every id: TaskId {
+    if id == assigned[last]
+        or (id < known.size
+          and stays_good(known[id])
+          and matches(known[id], last, earlier, known, steps, hire)) {
+      after.get(id) == last
+    } else {
+      after.get(id) == before.get(id)
+    }
+  }
+
+  claim lists_bases(after, assigned, known, steps, hire)
+
+  later_steps_change_no_match(last, earlier, assigned, known, steps, hire)
+  prove every id: TaskId {
+    every at in 0..last + 1 {
+      if is_base(id, at, assigned, known, steps, hire) {
+        id < tasks.size and tasks[id].template == steps[at].template.id
+      }
+    }
+  }
+
+  prove every id: TaskId {
+    every at: Size {
+      if at != last {
+        is_base(id, at, assigned, known, steps, hire)
+          == is_base(id, at, earlier, known, steps, hire)
+      }
     }
   }
 }

@@ -2,45 +2,68 @@
 
 part of rules
 
-// The plan is the assigned tasks, and they're still the work that they were when assigned.
-spec fn is_plan_of(plan: [Task], matched: [Task], assigned: [Size]) -> Bool {
-  plan.size == matched.size and every id, task in plan {
-    ledger.is_same_work(matched[id], task) and is_planned(task) == assigned.has(id)
-  }
+// The plan is the assigned tasks, and the known ones are still the work that they were.
+spec fn is_plan_of(plan: [Task], known: [Task], assigned: [Size], steps: [Step]) -> Bool {
+  catalog.is_ordered(steps)
+    and ledger.is_intact(plan)
+    and assigned.size == steps.size
+    and known.size <= plan.size
+    and every at, id in assigned {
+      id < plan.size and plan[id].template == steps[at].template.id
+    }
+    and every id, task in known { ledger.is_same_work(task, plan[id]) }
+    and every id, task in plan {
+      is_planned(task) == assigned.has(id)
+        and matching.stays_good(task) == (id < known.size and matching.stays_good(known[id]))
+    }
 }
 
 proof fn fits_if_it_matches(
   task: Task,
+  twin: Task,
   at: Int,
   plan: [Task],
+  known: [Task],
   assigned: [Size],
   steps: [Step],
   hire: Hire,
 ) {
-  require catalog.is_ordered(steps), assigned.size == steps.size, 0 <= at < steps.size
-  require every position, id in assigned {
-    id < plan.size and plan[id].template == steps[position].template.id
-  }
+  require is_plan_of(plan, known, assigned, steps), 0 <= at < steps.size
+  require task.template == steps[at].template.id, ledger.is_same_work(task, twin)
+  require task.id < plan.size, every id in task.depends_on { id < task.id }
+  decreases at
+  claim fits(task, plan, steps, hire) == matching.matches(twin, at, assigned, known, steps, hire)
 
-  require every id, other in plan { is_planned(other) == assigned.has(id) }
-  require task.template == steps[at].template.id, every id in task.depends_on { id < plan.size }
-  claim fits(task, plan, steps, hire) == matching.matches(task, steps[at], assigned, hire)
+  prove every id in task.depends_on {
+    every below in steps[at].depends_on {
+      matching.is_base(id, below, assigned, known, steps, hire)
+        == (is_work_for(id, below, plan, steps)
+          and (is_planned(plan[id])
+            or (matching.stays_good(plan[id]) and fits(plan[id], plan, steps, hire))))
+    }
+  } by {
+    if id < known.size and is_work_for(id, below, plan, steps) {
+      fits_if_it_matches(plan[id], known[id], below, plan, known, assigned, steps, hire)
+    }
+  }
 }
 
 pub proof fn assigned_plan_is_right(
   plan: [Task],
+  known: [Task],
   matched: [Task],
   assigned: [Size],
   steps: [Step],
   hire: Hire,
 ) {
-  require catalog.is_ordered(steps), ledger.is_layered(plan)
-  require matching.is_assignment(assigned, matched, steps, hire), assigned.size == steps.size
-  require is_plan_of(plan, matched, assigned)
+  require is_plan_of(plan, known, assigned, steps)
+  require matching.is_assignment(assigned, matched, known, steps, hire)
+  require plan.size == matched.size,
+    every id, task in plan { ledger.is_same_work(task, matched[id]) }
   claim plans_just_what_is_needed(plan, steps, hire)
 
   prove every at, id in assigned { fits(plan[id], plan, steps, hire) } by {
-    fits_if_it_matches(plan[id], at, plan, assigned, steps, hire)
+    fits_if_it_matches(plan[id], matched[id], at, plan, known, assigned, steps, hire)
   }
 }
 
@@ -62,23 +85,21 @@ pub spec fn prefers_old_work(plan: [Task], known: [Task], steps: [Step], hire: H
 pub proof fn assigned_plan_prefers_old_work(
   plan: [Task],
   known: [Task],
-  matched: [Task],
   assigned: [Size],
   steps: [Step],
   hire: Hire,
 ) {
-  require catalog.is_ordered(steps), ledger.is_layered(known), known.size <= plan.size
-  require matching.is_assignment(assigned, matched, steps, hire), assigned.size == steps.size
-  require matching.reuses_work(assigned, known, steps, hire), is_plan_of(plan, matched, assigned)
+  require is_plan_of(plan, known, assigned, steps)
+  require matching.reuses_work(assigned, known, steps, hire)
   claim prefers_old_work(plan, known, steps, hire)
 
   prove every task in known {
     every at, step in steps {
       if task.template == step.template.id {
-        fits(task, plan, steps, hire) == matching.matches(task, step, assigned, hire)
+        fits(task, plan, steps, hire) == matching.matches(task, at, assigned, known, steps, hire)
       }
     }
   } by {
-    fits_if_it_matches(task, at, plan, assigned, steps, hire)
+    fits_if_it_matches(task, task, at, plan, known, assigned, steps, hire)
   }
 }
