@@ -184,3 +184,21 @@ test "finished work isn't requested again because what it's built on was done tw
   expect back.instructions == []
   expect back.tasks[1].status == :completed
 }
+
+test "a replacement is canceled once the work is finished for good" {
+  adjustment = vetted_twice([0])
+  expect adjustment.shortfall is none
+  expect adjustment.instructions == [
+    Instruction { action: :cancel, task: 2 },
+    Instruction { action: :cancel, task: 3 },
+    Instruction { action: :request, task: 4 },
+  ]
+
+  expect adjustment.tasks[0].status == :completed and adjustment.tasks[4].depends_on == [0]
+}
+
+test "a replacement stays if finished work is built on it" {
+  adjustment = vetted_twice([0, 3])
+  expect adjustment.instructions == []
+  expect adjustment.tasks[3].status == :completed
+}
