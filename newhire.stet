@@ -35,6 +35,10 @@ export fn adjust(
 
   claim if succeeds { rules.repeats_no_work(result, reported, needed, hire) }
   claim if succeeds { rules.plans_just_what_is_needed(result.tasks, needed, hire) }
+  claim if succeeds {
+    rules.drops_redundant_work(result.tasks, reported, needed, hire)
+  }
+
   claim if succeeds { rules.keeps_what_fits(result.tasks, reported, needed, hire) }
   claim if succeeds { rules.requests_new_tasks(result, reported, needed, hire) }
   claim if succeeds { rules.reverses_in_order(result, reported) }

@@ -79,11 +79,30 @@ pub spec fn plans_just_what_is_needed(plan: [Task], steps: [Step], hire: Hire) -
     }
 }
 
-// Planned work that still fits is neither canceled nor reversed. By rule 2, the tasks from an
-// earlier call have no duplicates.
+// Whether a task is open though the same work is finished for good, and nothing done depends on it.
+spec fn is_redundant(id: Int, plan: [Task], known: [Task], steps: [Step], hire: Hire) -> Bool {
+  task = known.get(id) else return false
+  task.status is :requested and not undoing.is_built_upon(known, id) and any other in known {
+    other.template == task.template
+      and matching.stays_good(other)
+      and fits(other, plan, steps, hire)
+  }
+}
+
+// Rule 1, for a request that went out before the work was known to be finished.
+pub spec fn drops_redundant_work(plan: [Task], known: [Task], steps: [Step], hire: Hire) -> Bool {
+  every id, task in plan {
+    if task.status is :requested { not is_redundant(id, plan, known, steps, hire) }
+  }
+}
+
+// Any other planned work that still fits is neither canceled nor reversed. By rule 2, the tasks
+// from an earlier call have no duplicates.
 pub spec fn keeps_what_fits(plan: [Task], known: [Task], steps: [Step], hire: Hire) -> Bool {
   not has_no_duplicates(known) or every id, task in known {
-    if is_planned(task) and fits(task, plan, steps, hire) {
+    if is_planned(task)
+        and fits(task, plan, steps, hire)
+        and not is_redundant(id, plan, known, steps, hire) {
       id < plan.size and plan[id].status == task.status
     }
   }

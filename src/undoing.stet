@@ -13,6 +13,15 @@ pub spec fn rests_on(links: [List<TaskId>], upper: Int, lower: Int) -> Bool {
   }
 }
 
+// Whether any task that's built on this one, at any depth, was ever finished.
+pub spec fn is_built_upon(tasks: [Task], id: Int) -> Bool {
+  opaque
+  links = tasks.map(task => task.depends_on)
+  any upper in 0..tasks.size {
+    rests_on(links, upper, id) and tasks[upper].status is not :requested | :canceling | :canceled
+  }
+}
+
 // There's nothing more to cancel or reverse of this task.
 spec fn is_cleared(task: Task) -> Bool {
   task.status is :canceled | :reversed or (task.status is :obsolete and task.reversal is none)

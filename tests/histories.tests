@@ -85,6 +85,8 @@ fn Company.is_as_good_as(self, id: Int, planned: Int) -> Bool {
   id == planned or (@tickets[id].is_permanent() and @can_use(@tickets[id], template))
 }
 
+fn Ticket.was_done(self) -> Bool { @state is :done | :told_to_undo | :undone }
+
 fn Ticket.is_permanent(self) -> Bool { @state is :done and @reversal is none }
 
 fn Ticket.is_cleared(self) -> Bool { @state is :stopped | :undone or @is_permanent() }
@@ -141,12 +143,15 @@ fn Company.obey(edit self, instruction: Instruction) {
 }
 
 // Works out the plan from the tickets as they were before the call. A new ticket is only good if no
-// old one would do.
+// old one would do, and an open one gives way to the same work if that's done for good.
 fn Company.choose_plan(edit self, before: [Ticket]) {
   last_plan = replace(edit @plan, Map())
   for template in @templates.filter(each => @needs(each)).sorted_by(each => each.id[..]) {
     if last_plan.get(template.id) is some(id) and @can_use(before[id], template) {
-      @plan[template.id] = id
+      is_dispensable = before[id].state is :open
+        and not before.any(other => other.was_done() and other.rests_on.has(id))
+      done = before.find_last_where(other => other.is_permanent() and @can_use(other, template))
+      @plan[template.id] = if is_dispensable { done else id } else { id }
     } else {
       found = before.find_last_where(ticket => @can_use(ticket, template))
         else @tickets.find_where(ticket => @can_use(ticket, template))
