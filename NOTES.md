@@ -13,7 +13,8 @@
    first. What waits for one waits until it's reported.
 
 ## Rules that must always hold
-1. Finished work that still fits the new plan is never requested again.
+1. Finished work that still fits the new plan is never requested again. If it finishes late and can't
+   be reversed, its open replacement is canceled, unless finished work has been built on that.
 2. Everything that the hire needs is finished or requested, once, and nothing else stays requested.
 3. Only completed tasks are reversed, and none twice.
 4. A task isn't reversed until all that depends on it has been canceled or reversed.

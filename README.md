@@ -79,9 +79,10 @@ Proved of `adjust`, the function that Go calls, for every call that returns a pl
   others. Each fits: it was made for the facts that it's tied to, and is built on just the work
   that its template's links lead to, whatever the order of the templates. That work is in the plan,
   or is a finished copy that fits and can't be reversed.
-- Nothing is requested if finished or open work fits. Planned work that fits is neither canceled nor
-  reversed, given the tasks from an earlier call. A cancel is issued exactly when an open task leaves
-  the plan.
+- Nothing is requested if finished or open work fits. No task stays open if a finished copy fits and
+  can't be reversed, unless finished work was built on the open one. Other planned work that fits is
+  neither canceled nor reversed, given the tasks from an earlier call. A cancel is issued exactly
+  when an open task leaves the plan.
 - A task is reversed exactly when it's finished, reversible and out of the plan, and every task built
   on it, at any depth, is canceled, reversed or impossible to reverse. None is reversed twice, and
   each keeps the reversal that its template had when it was requested.

@@ -70,5 +70,6 @@ export fn adjust(
   proof undoing.stays_uncovered(trimmed, plan)
   proof rules.assigned_plan_is_right(plan, known, matched, assigned, steps, hire)
   proof rules.assigned_plan_prefers_old_work(plan, known, assigned, steps, hire)
+  proof rules.late_work_displaces_nothing(plan, known, tasks, steps, hire)
   Adjustment { instructions: instructions.between(known, plan), tasks: plan, shortfall }
 }

@@ -5,30 +5,41 @@ part proofs/matching
 import ./calendar { Day }
 import ./catalog { Hire, Step, Template }
 import ./ledger { Schedule, Status, Task, TaskId }
+import ./undoing
 
 // The tasks that other work may be built on, each with the position of the step that it's for.
 type Bases = Map<TaskId, Size>
 
 // Whether this is the work that the step calls for now, on top of a base for each dependency.
 fn fits(task: Task, step: Step, hire: Hire, bases: Bases) -> Bool {
+  claim result == fits_on_bases(task, step, hire, bases)
+
   template = step.template
-  task.template == template.id
+  is_current = task.template == template.id
     and (not template.tied_to.role or task.made_for.role == hire.role)
     and (not template.tied_to.office or task.made_for.office == hire.office)
     and (not template.tied_to.start or task.made_for.start == hire.start)
     and task.depends_on.all(id => bases.has(id))
-    and Set.of(task.depends_on.map(id => bases[id])) == Set.of(step.depends_on)
+  if not is_current { return false }
+
+  positions = task.depends_on.map(id => bases[id])
+  prove every at: Size {
+    positions.has(at) == any id in task.depends_on { bases.get(id) == at }
+  }
+
+  prove every id in task.depends_on { positions.has(bases[id]) }
+  Set.of(positions) == Set.of(step.depends_on)
 }
 
 fn tasks_that_fit(tasks: [Task], step: Step, hire: Hire, bases: Bases) -> List<TaskId> {
   claim every id: TaskId {
-    result.has(id) == (id < tasks.size and fits(tasks[id], step, hire, bases))
+    result.has(id) == (id < tasks.size and fits_on_bases(tasks[id], step, hire, bases))
   }
 
   var fitting = List<TaskId>()
   for id, task in tasks {
     invariant every other: TaskId {
-      fitting.has(other) == (other < id and fits(tasks[other], step, hire, bases))
+      fitting.has(other) == (other < id and fits_on_bases(tasks[other], step, hire, bases))
     }
 
     if fits(task, step, hire, bases) { fitting.push(id) }
@@ -37,10 +48,14 @@ fn tasks_that_fit(tasks: [Task], step: Step, hire: Hire, bases: Bases) -> List<T
   fitting
 }
 
-// A task in the plan comes first, so that one that finishes late can't displace its replacement.
-fn task_to_keep(fitting: [TaskId], tasks: [Task]) -> TaskId? {
-  fitting.first_where(id => tasks[id].is_in_plan())
-    else fitting.last_where(id => tasks[id].is_finished())
+// A task in the plan comes first, so that one that finishes late is reversed and its replacement
+// goes on. But if the late one is permanent, an open replacement would only do the work again. That
+// gives way, unless finished work would go with it.
+fn task_to_keep(fitting: [TaskId], tasks: [Task], is_built_upon: [Bool]) -> TaskId? {
+  planned = fitting.first_where(id => tasks[id].is_in_plan())
+    else return fitting.last_where(id => tasks[id].is_finished())
+  if tasks[planned].is_finished() or is_built_upon[planned] { return planned }
+  fitting.last_where(id => tasks[id].is_permanent()) else planned
 }
 
 // Finished work that can't be reversed is permanent. It stays good even while it's out of the plan.
@@ -118,19 +133,31 @@ pub spec fn is_assignment(
   }
 }
 
-// Planned work comes before other finished work, and that before new work.
-spec fn outranks(task: Task, id: TaskId, known: [Task]) -> Bool {
-  match task.status {
-    :requested | :completed => id >= known.size or known[id].status is not :requested | :completed
-    :obsolete => id >= known.size
-    else => false
+// Whether a task is open, and could be canceled without losing any finished work.
+pub spec fn is_dispensable(id: Int, known: [Task]) -> Bool {
+  0 <= id < known.size and known[id].status is :requested and not undoing.is_built_upon(known, id)
+}
+
+// Planned work comes before other finished work, and that before new work. But permanent work comes
+// before a dispensable task.
+pub spec fn outranks(rival: Int, id: Int, known: [Task]) -> Bool {
+  opaque
+  task = known.get(rival) else return false
+  chosen = known.get(id) else return task.status is :requested | :completed | :obsolete
+  if chosen.status is :requested | :completed {
+    stays_good(task) and is_dispensable(id, known)
+  } else {
+    task.status is :requested | :completed
+      and not (stays_good(chosen) and any other in 0..known.size {
+        known[other].template == task.template and is_dispensable(other, known)
+      })
   }
 }
 
 pub spec fn reuses_work(assigned: [TaskId], known: [Task], steps: [Step], hire: Hire) -> Bool {
   assigned.size <= steps.size and every at, id in assigned {
-    every task in known {
-      not (outranks(task, id, known) and matches(task, at, assigned, known, steps, hire))
+    every rival, task in known {
+      not (outranks(rival, id, known) and matches(task, at, assigned, known, steps, hire))
     }
   }
 }
@@ -162,9 +189,10 @@ pub fn assign(edit tasks: List<Task>, steps: [Step], hire: Hire, today: Day) -> 
   claim reuses_work(result, old tasks, steps, hire)
   claim every id in (old tasks).size..tasks.size { result.has(id) }
 
+  is_built_upon = undoing.find_built_upon(tasks)
   var assigned = List<TaskId>(), bases: Bases = Map()
   for done, step in steps {
-    invariant assigned.size == done
+    invariant assigned.size == done and ledger.is_intact(tasks)
     invariant only_adds_requests(old tasks, tasks, steps[..done], hire)
     invariant is_assignment(assigned, tasks, old tasks, steps, hire)
 
@@ -174,7 +202,8 @@ pub fn assign(edit tasks: List<Task>, steps: [Step], hire: Hire, today: Day) -> 
 
     fitting = tasks_that_fit(tasks, step, hire, bases)
     prove every task in tasks {
-      fits(task, step, hire, bases) == matches(task, done, assigned, old tasks, steps, hire)
+      fits_on_bases(task, step, hire, bases)
+        == matches(task, done, assigned, old tasks, steps, hire)
     } by {
       bases_decide_match(task, bases, assigned, old tasks, steps, hire)
     }
@@ -187,7 +216,7 @@ pub fn assign(edit tasks: List<Task>, steps: [Step], hire: Hire, today: Day) -> 
 
     spec earlier = assigned
     spec earlier_bases = bases
-    if task_to_keep(fitting, tasks) is some(id) {
+    if task_to_keep(fitting, tasks, is_built_upon) is some(id) {
       assigned.push(id)
     } else {
       tasks.push(Task {
@@ -204,6 +233,7 @@ pub fn assign(edit tasks: List<Task>, steps: [Step], hire: Hire, today: Day) -> 
       assigned.push(tasks.size - 1)
     }
 
+    prove every rival in fitting { not outranks(rival, assigned[done], old tasks) }
     bases[assigned[done]] = done
     for seen, id in fitting {
       invariant every other: TaskId {

@@ -46,51 +46,74 @@ pub proof fn stays_uncovered(before: [Task], after: [Task]) {
   prove after.map(task => task.depends_on) == before.map(task => task.depends_on)
 }
 
-// The flags are right as far as the tasks from `from` on have a say.
-spec fn is_flagged_from(from: Int, tasks: [Task], is_held: [Bool]) -> Bool {
-  from >= 0 and is_held.size == tasks.size and every id in 0..tasks.size {
-    is_held[id] == any upper in from..tasks.size {
-      tasks[upper].depends_on.has(id) and (is_held[upper] or not is_cleared(tasks[upper]))
-    }
-  }
+spec fn is_under_mark(id: Int, tasks: [Task], is_marked: [Bool]) -> Bool {
+  links = tasks.map(task => task.depends_on)
+  any upper in 0..is_marked.size { rests_on(links, upper, id) and is_marked[upper] }
 }
 
-proof fn flags_reach_any_depth(tasks: [Task], is_held: [Bool], id: Int) {
-  require ledger.is_layered(tasks), is_flagged_from(0, tasks, is_held), 0 <= id < tasks.size
+// The flags are right as far as the tasks from `from` on have a say.
+spec fn is_flagged_from(from: Int, tasks: [Task], is_marked: [Bool], is_under: [Bool]) -> Bool {
+  from >= 0
+    and is_marked.size == tasks.size
+    and is_under.size == tasks.size
+    and every id in 0..tasks.size {
+      is_under[id] == any upper in from..tasks.size {
+        tasks[upper].depends_on.has(id) and (is_under[upper] or is_marked[upper])
+      }
+    }
+}
+
+proof fn flags_reach_any_depth(tasks: [Task], is_marked: [Bool], is_under: [Bool], id: Int) {
+  require ledger.is_layered(tasks), is_flagged_from(0, tasks, is_marked, is_under)
+  require 0 <= id < tasks.size
   decreases tasks.size - id
-  claim is_held[id] == not is_uncovered(tasks, id)
+  claim is_under[id] == is_under_mark(id, tasks, is_marked)
 
   prove every middle in id + 1..tasks.size {
-    is_held[middle] == not is_uncovered(tasks, middle)
+    is_under[middle] == is_under_mark(middle, tasks, is_marked)
   } by {
-    flags_reach_any_depth(tasks, is_held, middle)
+    flags_reach_any_depth(tasks, is_marked, is_under, middle)
   }
 }
 
-// Flags each task that still has work on top of it. That can be through other tasks, even ones
-// that were canceled or can't be reversed.
-fn find_held(tasks: [Task]) -> List<Bool> {
-  proved require ledger.is_layered(tasks)
-  claim is_flagged_from(0, tasks, result)
+// Flags each task that a marked one is built on. That can be through other tasks, even ones that
+// were canceled or can't be reversed.
+fn find_under(tasks: [Task], is_marked: [Bool]) -> List<Bool> {
+  proved require ledger.is_layered(tasks) and is_marked.size == tasks.size
+  claim result.size == tasks.size
+  claim every id in 0..tasks.size { result[id] == is_under_mark(id, tasks, is_marked) }
 
-  var is_held = List.filled(tasks.size, false)
+  var is_under = List.filled(tasks.size, false)
   for id in reverse 0..tasks.size {
     // Dependents have higher ids, so a task's own flag is final by the time that it's reached.
-    invariant is_flagged_from(id, tasks, is_held)
+    invariant is_flagged_from(id, tasks, is_marked, is_under)
 
-    if is_held[id] or tasks[id].is_in_plan() or tasks[id].is_being_undone() {
-      spec before = is_held
+    if is_under[id] or is_marked[id] {
+      spec before = is_under
       for at, dependency in tasks[id].depends_on {
         invariant every other in 0..tasks.size {
-          is_held[other] == (before[other] or tasks[id].depends_on[..at].has(other))
+          is_under[other] == (before[other] or tasks[id].depends_on[..at].has(other))
         }
 
-        is_held[dependency] = true
+        is_under[dependency] = true
       }
     }
   }
 
-  is_held
+  prove every id in 0..tasks.size { is_under[id] == is_under_mark(id, tasks, is_marked) } by {
+    flags_reach_any_depth(tasks, is_marked, is_under, id)
+  }
+
+  is_under
+}
+
+// Flags each task that has had work finished on top of it.
+pub fn find_built_upon(tasks: [Task]) -> List<Bool> {
+  proved require ledger.is_layered(tasks)
+  claim result.size == tasks.size
+  claim every id in 0..tasks.size { result[id] == is_built_upon(tasks, id) }
+
+  find_under(tasks, tasks.map(task => task.is_finished() or task.status is :reversing | :reversed))
 }
 
 // Starts to reverse the obsolete work that nothing holds. The rest waits for a later call.
@@ -116,11 +139,8 @@ pub fn start_reversals(edit tasks: List<Task>, today: Day) {
       }
   }
 
-  is_held = find_held(tasks)
-  prove every id in 0..tasks.size { is_held[id] == not is_uncovered(tasks, id) } by {
-    flags_reach_any_depth(tasks, is_held, id)
-  }
-
+  is_held = find_under(tasks, tasks.map(task => task.is_in_plan() or task.is_being_undone()))
+  prove every id in 0..tasks.size { is_held[id] == not is_uncovered(tasks, id) }
   for id in 0..tasks.size {
     if tasks[id].awaits_reversal() and not is_held[id] {
       tasks[id].status = :reversing

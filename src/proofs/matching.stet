@@ -2,6 +2,15 @@
 
 part of matching
 
+spec fn fits_on_bases(task: Task, step: Step, hire: Hire, bases: Bases) -> Bool {
+  opaque
+  is_made_for(task, step, hire)
+    and every id in task.depends_on { bases.get(id) is some(at) and step.depends_on.has(at) }
+    and every at in step.depends_on {
+      any id in task.depends_on { bases.get(id) == at }
+    }
+}
+
 spec fn lists_bases(
   bases: Bases,
   assigned: [TaskId],
@@ -55,22 +64,8 @@ proof fn bases_decide_match(
 ) {
   require catalog.is_ordered(steps), assigned.size < steps.size
   require lists_bases(bases, assigned, known, steps, hire)
-  claim fits(task, steps[assigned.size], hire, bases)
+  claim fits_on_bases(task, steps[assigned.size], hire, bases)
     == matches(task, assigned.size, assigned, known, steps, hire)
-
-  step = steps[assigned.size]
-  if fits(task, step, hire, bases) {
-    found = task.depends_on.map(id => bases[id])
-    prove every at: Size { found.has(at) == step.depends_on.has(at) }
-    prove every i, id in task.depends_on { found[i] == bases[id] and step.depends_on.has(found[i]) }
-    prove every id in task.depends_on {
-      step.depends_on.has(bases[id]) and is_base(id, bases[id], assigned, known, steps, hire)
-    }
-
-    prove every at in step.depends_on {
-      any id in task.depends_on { bases[id] == at }
-    }
-  }
 }
 
 proof fn new_work_matches(

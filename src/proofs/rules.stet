@@ -61,22 +61,21 @@ pub proof fn assigned_plan_is_right(
   require plan.size == matched.size,
     every id, task in plan { ledger.is_same_work(task, matched[id]) }
   claim plans_just_what_is_needed(plan, steps, hire)
+  claim every id, task in known {
+    fits(task, plan, steps, hire) == fits(plan[id], plan, steps, hire)
+  }
 
   prove every at, id in assigned { fits(plan[id], plan, steps, hire) } by {
     fits_if_it_matches(plan[id], matched[id], at, plan, known, assigned, steps, hire)
   }
 }
 
-// Whether old work that fits keeps new work out of the plan, and planned work comes before the
-// rest.
+// Whether no old work that fits should have been in the plan instead.
 pub spec fn prefers_old_work(plan: [Task], known: [Task], steps: [Step], hire: Hire) -> Bool {
-  every task in known {
+  every rival, task in known {
     every id, chosen in plan {
-      if task.status is :requested | :completed | :obsolete
-          and fits(task, plan, steps, hire)
-          and is_planned(chosen)
-          and chosen.template == task.template {
-        id < known.size and (is_planned(known[id]) or not is_planned(task))
+      if fits(task, plan, steps, hire) and is_planned(chosen) and chosen.template == task.template {
+        not matching.outranks(rival, id, known)
       }
     }
   }
@@ -101,5 +100,37 @@ pub proof fn assigned_plan_prefers_old_work(
     }
   } by {
     fits_if_it_matches(task, task, at, plan, known, assigned, steps, hire)
+  }
+}
+
+// Work that could be reversed is only taken back into the plan if no planned task fits.
+pub proof fn late_work_displaces_nothing(
+  plan: [Task],
+  known: [Task],
+  stored: [Task],
+  steps: [Step],
+  hire: Hire,
+) {
+  require prefers_old_work(plan, known, steps, hire), stored.size == known.size <= plan.size
+  require every id, task in stored {
+    ledger.is_same_work(task, known[id])
+      and ledger.is_same_work(task, plan[id])
+      and is_planned(task) == is_planned(known[id])
+  }
+
+  claim every id, task in stored {
+    every other in stored {
+      if not is_planned(task)
+          and is_planned(plan[id])
+          and task.reversal is not none
+          and is_planned(other)
+          and other.template == task.template {
+        not fits(other, plan, steps, hire)
+      }
+    }
+  }
+
+  prove every id, task in stored {
+    fits(task, plan, steps, hire) == fits(known[id], plan, steps, hire)
   }
 }
