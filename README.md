@@ -91,7 +91,9 @@ Proved of `adjust`, the function that Go calls, for every call that returns a pl
   question 1).
 - Each open task has its whole lead time. Unless it's underway, it waits for just the open work that
   it follows and the old work that it mustn't overlap, and begins no sooner than today, or than any
-  of those is due. A reversal begins on the day that it's issued.
+  of those is due. If it waits for a reversal that hasn't been issued, there's time for that and for
+  the whole stack on top of it, one layer after another. An unconfirmed cancel counts as due today.
+  A reversal begins on the day that it's issued.
 - An open ticket is rescheduled exactly when its schedule changes, apart from waits that have ended.
   No task gets two instructions in one call.
 - There's a shortfall exactly when an open task is due after the hire's start date, counting overdue
@@ -100,8 +102,6 @@ Proved of `adjust`, the function that Go calls, for every call that returns a pl
   takes just its lead time, or ends today if it's overdue.
 
 Only tested:
-- That the dates allow for a whole stack of reversals. For a reversal that hasn't been issued yet,
-  the proof only counts its own lead time, and not the wait for those on top of it.
 - That work is scheduled as late as its margin allows, and that overdue work keeps its due date.
 - Which finished task is taken back into the plan if several fit, and which chain wins a tie.
 - That a valid call returns a plan, and that faulty templates and answers to instructions that

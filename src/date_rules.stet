@@ -82,6 +82,28 @@ pub spec fn due_date(task: Task, today: Day) -> Int {
   }
 }
 
+// Whether a task can be over by this day. A reversal that hasn't been issued comes after each
+// cancel and reversal of the work on top of it.
+pub spec fn is_over_by(id: Int, day: Int, plan: [Task], today: Day) -> Bool {
+  opaque
+
+  decreases plan.size - id
+
+  task = plan.get(id) else return false
+  due_date(task, today) <= day and every upper in id + 1..plan.size {
+    if task.status is :obsolete and is_undone_before(upper, id, plan) {
+      is_over_by(upper, day - days_to_undo(task), plan, today)
+    }
+  }
+}
+
+pub spec fn is_undone_before(upper: Int, lower: Int, plan: [Task]) -> Bool {
+  task = plan.get(upper) else return false
+  task.status is not :requested
+    and not is_settled(task)
+    and undoing.rests_on(plan.map(each => each.depends_on), upper, lower)
+}
+
 pub spec fn can_follow(
   id: Int,
   step: Step,
@@ -93,9 +115,7 @@ pub spec fn can_follow(
   schedule = plan.get(id)?.schedule else return false
   schedule.due >= schedule.begin + step.template.lead_days
     and may_begin(id, schedule.begin, schedule.waits_for, step, plan, known, steps, today)
-    and every other in schedule.waits_for {
-      other < plan.size and due_date(plan[other], today) <= schedule.begin
-    }
+    and every other in schedule.waits_for { is_over_by(other, schedule.begin, plan, today) }
 }
 
 // Rule 7. Each open ticket also has its whole lead time.

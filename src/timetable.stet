@@ -1,6 +1,6 @@
 // Gives the pending tasks their dates, and says whether the start date can be met.
 
-part proofs/shortfall, proofs/timetable
+part proofs/reversals, proofs/shortfall, proofs/timetable
 
 import ./calendar { Day }
 import ./catalog { Step }
@@ -48,15 +48,22 @@ fn Backlog.add_undoing(edit self, tasks: [Task], today: Day) {
   var dependents = List.filled(tasks.size, List<TaskId>())
   for id, task in reverse tasks {
     invariant @has_undoing(id, tasks, today) and are_dependents(dependents, tasks)
+    invariant has_dependents_from(id, dependents, tasks)
 
-    for dependency in task.depends_on { dependents[dependency].push(id) }
+    for done, dependency in task.depends_on {
+      invariant are_dependents(dependents, tasks) and has_dependents_from(id + 1, dependents, tasks)
+      invariant every lower in task.depends_on[..done] { dependents[lower].has(id) }
+
+      dependents[dependency].push(id)
+    }
+
     if task.is_being_undone() { @add(id, undoing_job(id, tasks, dependents, today)) }
   }
 }
 
 fn undoing_job(id: TaskId, tasks: [Task], dependents: [List<TaskId>], today: Day) -> Job {
   proved require id < tasks.size and tasks[id].is_being_undone()
-  proved require are_dependents(dependents, tasks)
+  proved require are_dependents(dependents, tasks) and has_dependents_from(id, dependents, tasks)
   claim is_undoing_job(id, result, tasks, today)
 
   task = tasks[id]
@@ -73,16 +80,25 @@ fn undoing_job(id: TaskId, tasks: [Task], dependents: [List<TaskId>], today: Day
 // What a reversal waits for. The search stops at another waiting reversal, which covers the rest.
 fn nearest_undoing(id: TaskId, tasks: [Task], dependents: [List<TaskId>]) -> List<TaskId> {
   spec links = tasks.map(task => task.depends_on)
-  proved require are_dependents(dependents, tasks)
+  proved require are_dependents(dependents, tasks) and has_dependents_from(id, dependents, tasks)
   claim every other in result { undoing.rests_on(links, other, id) }
+  claim covers_stack(result, id, tasks)
 
   var queue: List<TaskId> = [id], seen = Set<TaskId>(), next = 0
   while queue.get(next) is some(lower) {
     invariant every at in 1..queue.size { undoing.rests_on(links, queue[at], id) }
+    invariant 0 <= next <= queue.size and queue.first() == id
+    invariant every other in seen { queue.has(other) }
+    invariant is_searched(queue[..next], queue, id, tasks, dependents)
 
     next += 1
     if lower != id and tasks[lower].awaits_reversal() { continue }
-    for upper in dependents[lower] {
+    spec before = queue
+    for done, upper in dependents[lower] {
+      invariant before.is_prefix_of(queue)
+      invariant every other in seen { queue.has(other) }
+      invariant every other in dependents[lower][..done] { queue.has(other) }
+
       if seen.has(upper) { continue }
       proof resting_carries_up(links, upper, lower, id)
       seen.add(upper)
@@ -90,6 +106,7 @@ fn nearest_undoing(id: TaskId, tasks: [Task], dependents: [List<TaskId>]) -> Lis
     }
   }
 
+  proof search_covers_stack(queue, id, tasks, dependents)
   queue[1..].filter(other => tasks[other].is_being_undone())
 }
 

@@ -46,7 +46,11 @@ spec fn is_undoing_job(id: TaskId, job: Job, tasks: [Task], today: Day) -> Bool 
     and every other in job.waits_for {
       undoing.rests_on(tasks.map(task => task.depends_on), other, id)
     }
-    and (tasks[id].status is :obsolete or job.waits_for.size == 0)
+    and if tasks[id].status is :obsolete {
+      covers_stack(job.waits_for, id, tasks)
+    } else {
+      job.waits_for.size == 0
+    }
     and job.not_before
       == if tasks[id].status is :reversing { tasks[id].schedule.begin } else { today }
 }
@@ -158,6 +162,14 @@ proof fn ticket_can_be_followed(at: Size, step: Step, worked: Worked) {
 
   prove every other in job.waits_for {
     date_rules.due_date(worked.plan[worked.backlog.ids[other]], given.today) <= schedule.begin
+  }
+
+  prove every other in job.waits_for {
+    date_rules.is_over_by(worked.backlog.ids[other], schedule.begin, worked.plan, given.today)
+  } by {
+    if worked.plan[worked.backlog.ids[other]].status is not :requested {
+      stack_is_undone_by(other, schedule.begin, worked)
+    }
   }
 
   prove every other in schedule.waits_for {

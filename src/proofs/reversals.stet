@@ -1,0 +1,198 @@
+// Why a reversal that waits for the nearest work on top of it has waited for all of it.
+
+part of timetable
+
+spec fn has_dependents_from(from: Int, dependents: [List<TaskId>], tasks: [Task]) -> Bool {
+  from >= 0 and every upper in from..tasks.size {
+    every lower in tasks[upper].depends_on {
+      lower < dependents.size and dependents[lower].has(upper)
+    }
+  }
+}
+
+// Each task that has to be undone first is one of the waits, or comes before a waiting reversal
+// that is.
+spec fn covers_stack(waits: [TaskId], id: TaskId, tasks: [Task]) -> Bool {
+  opaque
+  every upper in 0..tasks.size {
+    if date_rules.is_undone_before(upper, id, tasks) {
+      any other in waits {
+        other == upper
+          or (other < tasks.size
+            and tasks[other].awaits_reversal()
+            and date_rules.is_undone_before(upper, other, tasks))
+      }
+    }
+  }
+}
+
+spec fn is_searched(
+  done: [TaskId],
+  queue: [TaskId],
+  id: TaskId,
+  tasks: [Task],
+  dependents: [List<TaskId>],
+) -> Bool {
+  every lower in done {
+    if lower < min(tasks.size, dependents.size)
+        and (lower == id or not tasks[lower].awaits_reversal()) {
+      every upper in dependents[lower] { queue.has(upper) }
+    }
+  }
+}
+
+proof fn search_reaches(
+  top: Int,
+  lower: TaskId,
+  queue: [TaskId],
+  id: TaskId,
+  tasks: [Task],
+  dependents: [List<TaskId>],
+) {
+  spec links = tasks.map(task => task.depends_on)
+
+  require has_dependents_from(id, dependents, tasks),
+    is_searched(queue, queue, id, tasks, dependents)
+  require queue.has(lower), lower >= id, undoing.rests_on(links, top, lower)
+  decreases top - lower
+
+  claim any other in queue {
+    id < other < tasks.size
+      and (other == top or (tasks[other].awaits_reversal() and undoing.rests_on(links, top, other)))
+  }
+
+  if lower == id or not tasks[lower].awaits_reversal() {
+    prove every middle in lower + 1..top + 1 {
+      if links[middle].has(lower) and (middle == top or undoing.rests_on(links, top, middle)) {
+        any other in queue {
+          id < other < tasks.size
+            and (other == top
+              or (tasks[other].awaits_reversal() and undoing.rests_on(links, top, other)))
+        }
+      }
+    } by {
+      prove queue.has(middle)
+      if middle != top { search_reaches(top, middle, queue, id, tasks, dependents) }
+    }
+  }
+}
+
+proof fn search_covers_stack(
+  queue: [TaskId],
+  id: TaskId,
+  tasks: [Task],
+  dependents: [List<TaskId>],
+) {
+  require has_dependents_from(id, dependents, tasks),
+    is_searched(queue, queue, id, tasks, dependents)
+  require queue.first() == id, every other in queue[1..] { other < tasks.size }
+
+  spec waits = queue[1..].filter(other => tasks[other].is_being_undone())
+
+  claim covers_stack(waits, id, tasks)
+
+  prove every other in queue {
+    if id < other < tasks.size and tasks[other].is_being_undone() { waits.has(other) }
+  }
+
+  prove every upper in 0..tasks.size {
+    if date_rules.is_undone_before(upper, id, tasks) {
+      any other in waits {
+        other == upper
+          or (other < tasks.size
+            and tasks[other].awaits_reversal()
+            and date_rules.is_undone_before(upper, other, tasks))
+      }
+    }
+  } by {
+    search_reaches(upper, id, queue, id, tasks, dependents)
+  }
+}
+
+proof fn stack_is_undone_by(at: Size, day: Int, worked: Worked) {
+  spec ids = worked.backlog.ids
+  spec today = worked.given.today
+
+  require worked.is_consistent(), at < ids.size, worked.spans[at].end <= day
+  require worked.plan[ids[at]].status is not :requested
+  decreases at
+
+  claim date_rules.is_over_by(ids[at], day, worked.plan, today)
+
+  tasks = worked.given.tasks
+  id = ids[at]
+  added = worked.backlog.added[at]
+  prove is_undoing_job(id, added, tasks, today)
+  prove date_rules.due_date(worked.plan[id], today) <= day
+  if tasks[id].status is :obsolete {
+    begin = day - date_rules.days_to_undo(tasks[id])
+    prove every other in worked.backlog.jobs[at].waits_for {
+      if worked.plan[ids[other]].status is not :requested {
+        date_rules.is_over_by(ids[other], begin, worked.plan, today)
+      }
+    } by {
+      stack_is_undone_by(other, begin, worked)
+    }
+
+    prove every other in added.waits_for {
+      any position in worked.backlog.jobs[at].waits_for { ids[position] == other }
+    }
+
+    waits_cover_the_rest(added.waits_for, id, day, tasks, worked.plan, today)
+  }
+}
+
+proof fn waits_cover_the_rest(
+  waits: [TaskId],
+  id: TaskId,
+  day: Int,
+  tasks: [Task],
+  plan: [Task],
+  today: Day,
+) {
+  require only_schedules_differ(tasks, plan), covers_stack(waits, id, tasks)
+  require id < plan.size, date_rules.due_date(plan[id], today) <= day
+  require every other in waits {
+    if other < plan.size and plan[other].status is not :requested {
+      date_rules.is_over_by(other, day - date_rules.days_to_undo(plan[id]), plan, today)
+    }
+  }
+
+  claim date_rules.is_over_by(id, day, plan, today)
+
+  prove plan.map(task => task.depends_on) == tasks.map(task => task.depends_on)
+  prove every upper in 0..plan.size {
+    every lower in 0..plan.size {
+      date_rules.is_undone_before(upper, lower, plan)
+        == date_rules.is_undone_before(upper, lower, tasks)
+    }
+  }
+
+  begin = day - date_rules.days_to_undo(plan[id])
+  prove every other in waits {
+    every upper in 0..plan.size {
+      if other < plan.size
+          and tasks[other].awaits_reversal()
+          and date_rules.is_undone_before(upper, other, plan) {
+        date_rules.is_over_by(upper, begin, plan, today)
+      }
+    }
+  } by {
+    stays_over(upper, begin - date_rules.days_to_undo(plan[other]), begin, plan, today)
+  }
+}
+
+proof fn stays_over(id: Int, day: Int, later: Int, plan: [Task], today: Day) {
+  require date_rules.is_over_by(id, day, plan, today), day <= later
+  decreases plan.size - id
+  claim date_rules.is_over_by(id, later, plan, today)
+
+  days = date_rules.days_to_undo(plan[id])
+  prove every upper in id + 1..plan.size {
+    if date_rules.is_over_by(upper, day - days, plan, today) {
+      date_rules.is_over_by(upper, later - days, plan, today)
+    }
+  } by {
+    stays_over(upper, day - days, later - days, plan, today)
+  }
+}
