@@ -33,6 +33,10 @@ export fn adjust(
   spec needed = catalog.steps_for(templates, hire) catch _ { [] }
   spec reported = ledger.record(tasks, reports, today) catch _ { [] }
 
+  // A refusal is never taken for an empty list, which would undo or repeat all of the work.
+  claim if succeeds { catalog.steps_for(templates, hire) == needed }
+  claim if succeeds { ledger.record(tasks, reports, today) == reported }
+
   claim if succeeds { rules.repeats_no_work(result, reported, needed, hire) }
   claim if succeeds { rules.plans_just_what_is_needed(result.tasks, needed, hire) }
   claim if succeeds {
