@@ -3,7 +3,7 @@
 part proofs/matching
 
 import ./calendar { Day }
-import ./catalog { Hire, Step, Template }
+import ./catalog { Hire, Step }
 import ./ledger { Schedule, Status, Task, TaskId }
 import ./undoing
 
@@ -23,10 +23,6 @@ fn fits(task: Task, step: Step, hire: Hire, bases: Bases) -> Bool {
   if not is_current { return false }
 
   positions = task.depends_on.map(id => bases[id])
-  prove every at: Size {
-    positions.has(at) == any id in task.depends_on { bases.get(id) == at }
-  }
-
   prove every id in task.depends_on { positions.has(bases[id]) }
   Set.of(positions) == Set.of(step.depends_on)
 }
@@ -38,10 +34,6 @@ fn tasks_that_fit(tasks: [Task], step: Step, hire: Hire, bases: Bases) -> List<T
 
   var fitting = List<TaskId>()
   for id, task in tasks {
-    invariant every other: TaskId {
-      fitting.has(other) == (other < id and fits_on_bases(tasks[other], step, hire, bases))
-    }
-
     if fits(task, step, hire, bases) { fitting.push(id) }
   }
 
@@ -170,7 +162,7 @@ spec fn only_adds_requests(known: [Task], tasks: [Task], steps: [Step], hire: Hi
   }
 }
 
-// The tasks that a step's work has to be built on. Sorting makes the templates' order irrelevant.
+// The tasks that a step's new work is built on. Sorting makes the templates' order irrelevant.
 fn dependencies(step: Step, assigned: [TaskId]) -> List<TaskId> {
   proved require catalog.is_rising(step.depends_on) and assigned.all_distinct(id => id)
   claim catalog.is_rising(result)
@@ -201,13 +193,6 @@ pub fn assign(edit tasks: List<Task>, steps: [Step], hire: Hire, today: Day) -> 
     invariant lists_bases(bases, assigned, old tasks, steps, hire)
 
     fitting = tasks_that_fit(tasks, step, hire, bases)
-    prove every task in tasks {
-      fits_on_bases(task, step, hire, bases)
-        == matches(task, done, assigned, old tasks, steps, hire)
-    } by {
-      bases_decide_match(task, bases, assigned, old tasks, steps, hire)
-    }
-
     prove every id: TaskId {
       fitting.has(id)
         == (id < (old tasks).size

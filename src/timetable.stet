@@ -48,7 +48,6 @@ fn Backlog.add_undoing(edit self, tasks: [Task], today: Day) {
   var dependents = List.filled(tasks.size, List<TaskId>())
   for id, task in reverse tasks {
     invariant @has_undoing(id, tasks, today) and are_dependents(dependents, tasks)
-    invariant has_dependents_from(id, dependents, tasks)
 
     for done, dependency in task.depends_on {
       invariant are_dependents(dependents, tasks) and has_dependents_from(id + 1, dependents, tasks)
@@ -87,15 +86,12 @@ fn nearest_undoing(id: TaskId, tasks: [Task], dependents: [List<TaskId>]) -> Lis
   var queue: List<TaskId> = [id], seen = Set<TaskId>(), next = 0
   while queue.get(next) is some(lower) {
     invariant every at in 1..queue.size { undoing.rests_on(links, queue[at], id) }
-    invariant 0 <= next <= queue.size and queue.first() == id
     invariant every other in seen { queue.has(other) }
     invariant is_searched(queue[..next], queue, id, tasks, dependents)
 
     next += 1
     if lower != id and tasks[lower].awaits_reversal() { continue }
-    spec before = queue
     for done, upper in dependents[lower] {
-      invariant before.is_prefix_of(queue)
       invariant every other in seen { queue.has(other) }
       invariant every other in dependents[lower][..done] { queue.has(other) }
 

@@ -42,8 +42,6 @@ pub proof fn stays_uncovered(before: [Task], after: [Task]) {
   }
 
   claim every id in 0..before.size { is_uncovered(after, id) == is_uncovered(before, id) }
-
-  prove after.map(task => task.depends_on) == before.map(task => task.depends_on)
 }
 
 spec fn is_under_mark(id: Int, tasks: [Task], is_marked: [Bool]) -> Bool {
@@ -140,7 +138,6 @@ pub fn start_reversals(edit tasks: List<Task>, today: Day) {
   }
 
   is_held = find_under(tasks, tasks.map(task => task.is_in_plan() or task.is_being_undone()))
-  prove every id in 0..tasks.size { is_held[id] == not is_uncovered(tasks, id) }
   for id in 0..tasks.size {
     if tasks[id].awaits_reversal() and not is_held[id] {
       tasks[id].status = :reversing

@@ -46,26 +46,6 @@ proof fn later_steps_change_no_match(
   if last > 0 {
     later_steps_change_no_match(last - 1, earlier, assigned, known, steps, hire)
   }
-
-  prove every at in 0..last {
-    every id: TaskId {
-      is_base(id, at, assigned, known, steps, hire) == is_base(id, at, earlier, known, steps, hire)
-    }
-  }
-}
-
-proof fn bases_decide_match(
-  task: Task,
-  bases: Bases,
-  assigned: [TaskId],
-  known: [Task],
-  steps: [Step],
-  hire: Hire,
-) {
-  require catalog.is_ordered(steps), assigned.size < steps.size
-  require lists_bases(bases, assigned, known, steps, hire)
-  claim fits_on_bases(task, steps[assigned.size], hire, bases)
-    == matches(task, assigned.size, assigned, known, steps, hire)
 }
 
 proof fn new_work_matches(
@@ -121,20 +101,4 @@ proof fn bases_grow(
   claim lists_bases(after, assigned, known, steps, hire)
 
   later_steps_change_no_match(last, earlier, assigned, known, steps, hire)
-  prove every id: TaskId {
-    every at in 0..last + 1 {
-      if is_base(id, at, assigned, known, steps, hire) {
-        id < tasks.size and tasks[id].template == steps[at].template.id
-      }
-    }
-  }
-
-  prove every id: TaskId {
-    every at: Size {
-      if at != last {
-        is_base(id, at, assigned, known, steps, hire)
-          == is_base(id, at, earlier, known, steps, hire)
-      }
-    }
-  }
 }

@@ -71,7 +71,6 @@ proof fn search_reaches(
         }
       }
     } by {
-      prove queue.has(middle)
       if middle != top { search_reaches(top, middle, queue, id, tasks, dependents) }
     }
   }
@@ -90,10 +89,6 @@ proof fn search_covers_stack(
   spec waits = queue[1..].filter(other => tasks[other].is_being_undone())
 
   claim covers_stack(waits, id, tasks)
-
-  prove every other in queue {
-    if id < other < tasks.size and tasks[other].is_being_undone() { waits.has(other) }
-  }
 
   prove every upper in 0..tasks.size {
     if date_rules.is_undone_before(upper, id, tasks) {
@@ -122,8 +117,6 @@ proof fn stack_is_undone_by(at: Size, day: Int, worked: Worked) {
   tasks = worked.given.tasks
   id = ids[at]
   added = worked.backlog.added[at]
-  prove is_undoing_job(id, added, tasks, today)
-  prove date_rules.due_date(worked.plan[id], today) <= day
   if tasks[id].status is :obsolete {
     begin = day - date_rules.days_to_undo(tasks[id])
     prove every other in worked.backlog.jobs[at].waits_for {
@@ -132,10 +125,6 @@ proof fn stack_is_undone_by(at: Size, day: Int, worked: Worked) {
       }
     } by {
       stack_is_undone_by(other, begin, worked)
-    }
-
-    prove every other in added.waits_for {
-      any position in worked.backlog.jobs[at].waits_for { ids[position] == other }
     }
 
     waits_cover_the_rest(added.waits_for, id, day, tasks, worked.plan, today)
@@ -159,14 +148,6 @@ proof fn waits_cover_the_rest(
   }
 
   claim date_rules.is_over_by(id, day, plan, today)
-
-  prove plan.map(task => task.depends_on) == tasks.map(task => task.depends_on)
-  prove every upper in 0..plan.size {
-    every lower in 0..plan.size {
-      date_rules.is_undone_before(upper, lower, plan)
-        == date_rules.is_undone_before(upper, lower, tasks)
-    }
-  }
 
   begin = day - date_rules.days_to_undo(plan[id])
   prove every other in waits {

@@ -129,8 +129,4 @@ pub proof fn late_work_displaces_nothing(
       }
     }
   }
-
-  prove every id, task in stored {
-    fits(task, plan, steps, hire) == fits(known[id], plan, steps, hire)
-  }
 }

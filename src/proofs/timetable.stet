@@ -156,13 +156,6 @@ proof fn ticket_can_be_followed(at: Size, step: Step, worked: Worked) {
   job = worked.backlog.jobs[at]
   added = worked.backlog.added[at]
   prove is_schedule_for(schedule, added, worked.spans[at], worked.deadlines[at], given.today)
-  prove every other in given.steps {
-    if other.template.id == step.template.id { other == step }
-  }
-
-  prove every other in job.waits_for {
-    date_rules.due_date(worked.plan[worked.backlog.ids[other]], given.today) <= schedule.begin
-  }
 
   prove every other in job.waits_for {
     date_rules.is_over_by(worked.backlog.ids[other], schedule.begin, worked.plan, given.today)
