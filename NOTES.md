@@ -3,14 +3,24 @@
 ## Open questions for the owner
 1. **A canceled task finishes anyway, and the plan has changed back so that it fits.** The spec says
    both to reverse it and never to request it again. If a replacement has been requested by then, the
-   late one is reversed. If not, and its reversal hasn't been issued, it's kept.
+   late one is reversed, even if the replacement hasn't begun. If not, and its reversal hasn't been
+   issued, it's kept. For one that can't be reversed, see rule 1.
 2. **Does finished work still fit when the work under it is redone?** The template says. Work that
    `depends_on` it is redone too, and work that only comes `after` it is kept.
 3. **What is underway?** The service reports no starts, so a task counts as underway once its begin
-   date is past and all that it waited for is done. An overdue task is expected today.
+   date is past and all that it waited for is done. An overdue task is expected today. So a ticket that
+   sat idle while the start was far off counts as nearly done if the start moves up, and gives no
+   shortfall. And if a slow report gets the next task rescheduled, that task isn't credited with
+   having begun sooner. A report that work has started, or of the days left, would settle both.
 4. **Are lead times working days?** They're calendar days, since the spec gives no calendar.
 5. **Can the service confirm cancels and reversals?** It has to, or dependents couldn't be undone
    first. What waits for one waits until it's reported.
+6. **Can a late reversal take away its replacement?** Say that access is confirmed as canceled,
+   granted afresh, and then the first grant is reported as completed. The first is revoked, and the
+   second still counts as done, even without `AllowsOverlap`. If a revoke can't tell them apart, the
+   hire has no access. The alternative is to request the finished replacement again.
+7. **Should every late chain be reported?** Only the one that ends last is (one, if several tie), so
+   speeding that up may reveal another. The alternative is a list of shortfalls.
 
 ## Rules that must always hold
 1. Finished work that still fits the new plan is never requested again. If it finishes late and can't
@@ -24,13 +34,13 @@
 
 ## Other rules
 - Work that ends on the start date itself is in time. A task may begin on the day another ends.
-- Only the chain that ends last is reported (one, if several tie). It comes with every call until
-  the date can be met or the work is done.
+- A shortfall comes with every call until the date can be met or the work is done.
 - A link to a template that doesn't apply to the hire leads on to that template's own links.
 - Work is also redone if it gains or loses a dependency, whether the hire or the template changed.
 - Templates may change between calls. A task keeps the reversal that it was requested with, and is
   undone if its template is gone. So passing no templates withdraws a hire.
 - A cancel or a reversal is never taken back. If the plan changes back, the work is requested afresh.
+- When a replacement is canceled under rule 1, the open work on top of it is requested afresh.
 - If several finished tasks fit and none is in the plan, the last one requested is taken back. Work
   that was built on one of the others still fits if that one can't be reversed, and is otherwise
   undone with it and redone.

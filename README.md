@@ -84,8 +84,8 @@ Proved of `adjust`, the function that Go calls, for every call that returns a pl
   neither canceled nor reversed, given the tasks from an earlier call. A cancel is issued exactly
   when an open task leaves the plan.
 - A task is reversed exactly when it's finished, reversible and out of the plan, and every task built
-  on it, at any depth, is canceled, reversed or impossible to reverse. None is reversed twice, and
-  each keeps the reversal that its template had when it was requested.
+  on it, at any depth, is canceled, reversed, or finished with no reversal. None is reversed twice,
+  and each keeps the reversal that its template had when it was requested.
 - Work only becomes finished, canceled or reversed by a report. A canceled task that's reported
   completed is reversed by the rule above, unless it fits again and no replacement does (NOTES.md,
   question 1).
@@ -102,7 +102,8 @@ Proved of `adjust`, the function that Go calls, for every call that returns a pl
   takes just its lead time, or ends today if it's overdue.
 
 Only tested:
-- That work is scheduled as late as its margin allows, and that overdue work keeps its due date.
+- That work is scheduled as late as its margin allows, that overdue work keeps its due date, and that
+  a reversal gets no more than its lead time.
 - Which finished task is taken back into the plan if several fit, and which chain wins a tie.
 - That a valid call returns a plan, and that faulty templates and answers to instructions that
   weren't given are refused. For the check of tasks and reports alone, it's proved that an earlier
