@@ -2,6 +2,7 @@
 
 import ./src/calendar { Day }
 import ./src/catalog { Hire, Template }
+import ./src/conflicts { Conflict }
 import ./src/date_rules
 import ./src/instructions { Instruction }
 import ./src/ledger { Report, Task }
@@ -18,6 +19,8 @@ pub data Adjustment {
   instructions: List<Instruction>,
   // None if the start date can be met.
   shortfall: Shortfall?,
+  // What a person has to check, in rising order of the task that's being reversed.
+  conflicts: List<Conflict>,
 }
 
 // Compares what the hire needs now with the tasks so far, and with what's been reported of them
@@ -75,5 +78,10 @@ export fn adjust(
   proof rules.assigned_plan_is_right(plan, known, matched, assigned, steps, hire)
   proof rules.assigned_plan_prefers_old_work(plan, known, assigned, steps, hire)
   proof rules.late_work_displaces_nothing(plan, known, tasks, steps, hire)
-  Adjustment { instructions: instructions.between(known, plan), tasks: plan, shortfall }
+  Adjustment {
+    instructions: instructions.between(known, plan),
+    tasks: plan,
+    shortfall,
+    conflicts: [],
+  }
 }

@@ -47,7 +47,7 @@ type Company {
   plan: Map<Text, Int> = Map(),
   sent: List<Report> = [],
   unsent: List<Report> = [],
-  latest: Adjustment = Adjustment { tasks: [], instructions: [], shortfall: none },
+  latest: Adjustment = Adjustment { tasks: [], instructions: [], shortfall: none, conflicts: [] },
 }
 
 fn Company.template(self, id: Str) -> Template {
