@@ -31,6 +31,9 @@
 5. A task that finishes after cancellation is reversed too (but see question 1).
 6. A start date that can't be met is reported with the chain responsible, and no other date is.
 7. Nobody is asked to begin work in the past, or before what it waits for is due.
+8. A reversal that forbids overlap is never outstanding beside planned work of its template, unless
+   that work is open and waits for it, or the pair is listed as a conflict. No other pair is listed.
+   A reversal is outstanding from when it's issued until it's reported as done.
 
 ## Other rules
 - Work that ends on the start date itself is in time. A task may begin on the day another ends.

@@ -53,6 +53,11 @@ export fn adjust(
   claim if succeeds { rules.tells_of_changes(result, reported) }
   claim if succeeds { rules.instructs_once(result) }
   claim if succeeds { rules.undoes_late_work(result, tasks, reports, needed, hire) }
+  claim if succeeds { rules.lists_conflicts(result.conflicts, result.tasks) }
+  claim if succeeds {
+    date_rules.hides_no_overlap(result.conflicts, result.tasks, today)
+  }
+
   claim if succeeds {
     date_rules.can_be_followed(result.tasks, reported, needed, today)
   }

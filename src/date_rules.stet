@@ -3,6 +3,7 @@
 
 import ./calendar { Day }
 import ./catalog { Step }
+import ./conflicts { Conflict }
 import ./ledger { Task, TaskId }
 import ./timetable { Link, Shortfall }
 import ./undoing
@@ -214,4 +215,20 @@ pub spec fn reports_lateness(
   late.days_late > 0
     and is_ready_by(start + late.days_late, plan, today)
     and forces(late.chain, start + late.days_late, plan, known, steps, today)
+}
+
+// The harm behind rule 8, judged by the dates and not the waits. Unless someone is warned, the work
+// that a reversal could take away is still to do, and doesn't begin until the reversal is due.
+pub spec fn hides_no_overlap(listed: [Conflict], plan: [Task], today: Day) -> Bool {
+  every reversing, undone in plan {
+    every planned, needed in plan {
+      if undone.status is :reversing
+          and undone.reversal?.allows_overlap == false
+          and needed.status is :requested | :completed
+          and needed.template == undone.template
+          and not listed.has(Conflict { reversing, planned }) {
+        needed.status is :requested and needed.schedule.begin >= due_date(undone, today)
+      }
+    }
+  }
 }

@@ -5,6 +5,7 @@ part proofs/rules
 
 import /newhire { Adjustment }
 import ./catalog { Hire, Step }
+import ./conflicts { Conflict }
 import ./instructions { Action }
 import ./ledger { Report, Task }
 import ./matching
@@ -201,4 +202,30 @@ pub spec fn undoes_late_work(
       }
     }
   }
+}
+
+spec fn is_conflict(reversing: Int, planned: Int, plan: [Task]) -> Bool {
+  undone = plan.get(reversing) else return false
+  needed = plan.get(planned) else return false
+  undone.status is :reversing
+    and undone.reversal?.allows_overlap == false
+    and needed.template == undone.template
+    and match needed.status {
+      :completed => true
+      :requested => every other in needed.schedule.waits_for { other != reversing }
+      else => false
+    }
+}
+
+// Rule 8. Just the conflicts are listed, each once, in rising order of the task being reversed.
+pub spec fn lists_conflicts(listed: [Conflict], plan: [Task]) -> Bool {
+  every at, conflict in listed {
+    is_conflict(conflict.reversing, conflict.planned, plan)
+      and every earlier in listed[..at] { earlier.reversing < conflict.reversing }
+  }
+    and every reversing in 0..plan.size {
+      every planned in 0..plan.size {
+        if is_conflict(reversing, planned, plan) { listed.has(Conflict { reversing, planned }) }
+      }
+    }
 }

@@ -3,6 +3,7 @@
 
 import /newhire { Adjustment }
 import /src/catalog { Hire, Reversal, Template }
+import /src/conflicts { Conflict }
 import /src/instructions { Instruction }
 import /src/ledger { Outcome, Report, Schedule, Task }
 import ./drafts { Draft, Few, Revision, Sketch }
@@ -294,6 +295,20 @@ fn Company.check_shortfall(self) {
   }
 }
 
+// This goes by what each ticket was told, since that's all that holds its work back.
+fn Company.check_conflicts(self) {
+  var expected = List<Conflict>()
+  for reversing, ticket in @tickets {
+    if ticket.state is not :told_to_undo or ticket.reversal?.allows_overlap == true { continue }
+    planned = @plan.get(ticket.template) else continue
+    if @tickets[planned].state is :done or not @tickets[planned].schedule.waits_for.has(reversing) {
+      expected.push(Conflict { reversing, planned })
+    }
+  }
+
+  expect @latest.conflicts == expected
+}
+
 fn Company.sync(edit self) {
   reports = replace(edit @unsent, [])
   @sent.extend(reports)
@@ -306,6 +321,7 @@ fn Company.sync(edit self) {
   @check_plan()
   @check_dates(before)
   @check_shortfall()
+  @check_conflicts()
 
   again = newhire.adjust(@templates, @hire, @latest.tasks, reports, @today)
   expect again == Adjustment { ..@latest, instructions: [] }
