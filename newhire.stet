@@ -79,14 +79,16 @@ export fn adjust(
   spec trimmed = plan
   undoing.start_reversals(edit plan, today)
   shortfall = timetable.set_dates(edit plan, known, steps, assigned, hire.start, today)
+  found = conflicts.among(plan)
   proof undoing.stays_uncovered(trimmed, plan)
   proof rules.assigned_plan_is_right(plan, known, matched, assigned, steps, hire)
   proof rules.assigned_plan_prefers_old_work(plan, known, assigned, steps, hire)
   proof rules.late_work_displaces_nothing(plan, known, tasks, steps, hire)
+  proof rules.unlisted_work_comes_later(found, plan, known, steps, hire, today)
   Adjustment {
     instructions: instructions.between(known, plan),
     tasks: plan,
     shortfall,
-    conflicts: [],
+    conflicts: found,
   }
 }

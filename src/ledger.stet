@@ -56,6 +56,10 @@ pub fn Task.is_permanent(self) -> Bool { @is_finished() and @reversal is none }
 
 pub fn Task.awaits_reversal(self) -> Bool { @status is :obsolete and @reversal is not none }
 
+pub fn Task.forbids_overlap(self) -> Bool {
+  @reversal is some(reversal) and not reversal.allows_overlap
+}
+
 // Whether it has left the plan, and has yet to be canceled or reversed.
 pub fn Task.is_being_undone(self) -> Bool {
   @status is :canceling | :reversing or @awaits_reversal()

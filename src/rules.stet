@@ -4,8 +4,10 @@
 part proofs/rules
 
 import /newhire { Adjustment }
+import ./calendar { Day }
 import ./catalog { Hire, Step }
 import ./conflicts { Conflict }
+import ./date_rules
 import ./instructions { Action }
 import ./ledger { Report, Task }
 import ./matching
@@ -61,7 +63,7 @@ pub spec fn repeats_no_work(answer: Adjustment, known: [Task], steps: [Step], hi
   }
 }
 
-spec fn has_no_duplicates(tasks: [Task]) -> Bool {
+pub spec fn has_no_duplicates(tasks: [Task]) -> Bool {
   every id, task in tasks {
     every other in 0..id {
       not (is_planned(task) and is_planned(tasks[other]) and task.template == tasks[other].template)
@@ -219,11 +221,16 @@ spec fn is_conflict(reversing: Int, planned: Int, plan: [Task]) -> Bool {
 
 // Rule 8. Just the conflicts are listed, each once, in rising order of the task being reversed.
 pub spec fn lists_conflicts(listed: [Conflict], plan: [Task]) -> Bool {
+  lists_conflicts_before(plan.size, listed, plan)
+}
+
+pub spec fn lists_conflicts_before(end: Size, listed: [Conflict], plan: [Task]) -> Bool {
   every at, conflict in listed {
-    is_conflict(conflict.reversing, conflict.planned, plan)
+    conflict.reversing < end
+      and is_conflict(conflict.reversing, conflict.planned, plan)
       and every earlier in listed[..at] { earlier.reversing < conflict.reversing }
   }
-    and every reversing in 0..plan.size {
+    and every reversing in 0..end {
       every planned in 0..plan.size {
         if is_conflict(reversing, planned, plan) { listed.has(Conflict { reversing, planned }) }
       }

@@ -183,9 +183,7 @@ fn blockers_by_template(tasks: [Task]) -> Map<Text, List<TaskId>> {
 }
 
 // Otherwise revoking the old access could take away the new.
-fn blocks_replacement(task: Task) -> Bool {
-  task.is_being_undone() and task.reversal is some(reversal) and not reversal.allows_overlap
-}
+fn blocks_replacement(task: Task) -> Bool { task.is_being_undone() and task.forbids_overlap() }
 
 // A task is taken to have begun as soon as its schedule allowed, if that was before today. This
 // goes by the tasks before the plan changed, since undoing work now can't have held anything up.

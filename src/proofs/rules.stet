@@ -130,3 +130,17 @@ pub proof fn late_work_displaces_nothing(
     }
   }
 }
+
+// Work that isn't listed waits for the reversal, so by rule 7 it begins no sooner than that is due.
+pub proof fn unlisted_work_comes_later(
+  listed: [Conflict],
+  plan: [Task],
+  known: [Task],
+  steps: [Step],
+  hire: Hire,
+  today: Day,
+) {
+  require lists_conflicts(listed, plan), plans_just_what_is_needed(plan, steps, hire)
+  require date_rules.can_be_followed(plan, known, steps, today)
+  claim date_rules.hides_no_overlap(listed, plan, today)
+}
