@@ -94,6 +94,26 @@ func TestFinishAfterCancel(t *testing.T) {
 	expect(t, a.Instructions, []Instruction{{Reverse, 1}})
 }
 
+// The laptop is to go to three offices in turn, and all three shipments arrive.
+func TestConflicts(t *testing.T) {
+	hire := engineer
+	var a Adjustment
+	for _, hire.Office = range []string{"Tromsø", "Lima", "Oslo"} {
+		a = mustAdjust(t, hire, a.Tasks, 0)
+		expect(t, a.Conflicts, nil)
+	}
+
+	a = mustAdjust(t, hire, a.Tasks, 28, Report{0, Completed, 15}, Report{1, Completed, 25},
+		Report{4, Completed, 28}, Report{3, Completed, 28}, Report{2, Completed, 28})
+	expect(t, a.Instructions, []Instruction{{Reverse, 2}, {Reverse, 3}})
+	expect(t, a.Conflicts, []Conflict{{Reversing: 2, Planned: 4}, {Reversing: 3, Planned: 4}})
+
+	a = mustAdjust(t, hire, a.Tasks, 29, Report{2, Reversed, 29})
+	expect(t, a.Conflicts, []Conflict{{Reversing: 3, Planned: 4}})
+	a = mustAdjust(t, hire, a.Tasks, 29, Report{3, Reversed, 29})
+	expect(t, a.Conflicts, nil)
+}
+
 func TestStartCannotBeMet(t *testing.T) {
 	a := mustAdjust(t, Hire{"engineer", "Lima", 30}, shipped(t), 25)
 	expect(t, a.Shortfall, &Shortfall{DaysLate: 2, Chain: []Link{{2, 25, 29}, {3, 29, 32}}})

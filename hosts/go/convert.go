@@ -192,10 +192,15 @@ func readInstruction(i *C.newhire_Instruction) Instruction {
 
 func readLink(l *C.newhire_Link) Link { return Link{TaskID(l.task), Day(l.begin), Day(l.end)} }
 
+func readConflict(c *C.newhire_Conflict) Conflict {
+	return Conflict{TaskID(c.reversing), TaskID(c.planned)}
+}
+
 func readAdjustment(a *C.newhire_Adjustment) Adjustment {
 	adjustment := Adjustment{
 		Tasks:        readList(&a.tasks.data, a.tasks.size, readTask),
 		Instructions: readList(&a.instructions.data, a.instructions.size, readInstruction),
+		Conflicts:    readList(&a.conflicts.data, a.conflicts.size, readConflict),
 	}
 	if a.shortfall.is_some {
 		s := &a.shortfall.value

@@ -55,3 +55,24 @@ func TestLongChain(t *testing.T) {
 	expect(t, second.Shortfall.DaysLate, size)
 	expect(t, len(second.Shortfall.Chain), 2*size)
 }
+
+// Every task is replaced, and then both copies of each are finished.
+func TestManyConflicts(t *testing.T) {
+	const size = 5000
+	var grants []Template
+	var done []Report
+	var want []Conflict
+	for i := range TaskID(size) {
+		grants = append(grants, Template{ID: fmt.Sprint("grant ", i), TiedTo: Ties{Role: true}, Reversal: &Reversal{}})
+		done = append(done, Report{i, Completed, 0}, Report{size + i, Completed, 0})
+		want = append(want, Conflict{i, size + i})
+	}
+
+	a, err := Adjust(grants, Hire{Role: "engineer"}, nil, nil, 0)
+	expect(t, err, nil)
+	a, err = Adjust(grants, Hire{Role: "sales"}, a.Tasks, nil, 0)
+	expect(t, err, nil)
+	a, err = Adjust(grants, Hire{Role: "sales"}, a.Tasks, done, 0)
+	expect(t, err, nil)
+	expect(t, a.Conflicts, want)
+}

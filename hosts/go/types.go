@@ -110,9 +110,14 @@ type Shortfall struct {
 	Chain    []Link
 }
 
+// Conflict warns that reversing one task may take away the planned task of the same template.
+// A person should check that the hire still has that work once the reversal is done.
+type Conflict struct{ Reversing, Planned TaskID }
+
 // Adjustment is the answer to one call of Adjust.
 type Adjustment struct {
 	Tasks        []Task        // Every task so far, to pass to the next call.
 	Instructions []Instruction // What to tell the ticket systems, in order.
 	Shortfall    *Shortfall    // Nil if the start date can be met.
+	Conflicts    []Conflict    // In rising order of Reversing, and usually empty.
 }

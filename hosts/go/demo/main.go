@@ -56,6 +56,11 @@ func (r *record) sync(today newhire.Day, news string, reports ...newhire.Report)
 			fmt.Printf("    #%d %s (%s), %s to %s\n", task.ID, task.Template, task.Status, link.Begin, link.End)
 		}
 	}
+
+	for _, conflict := range adjustment.Conflicts {
+		fmt.Printf("  someone must check that reversing #%d doesn't take away #%d %s\n",
+			conflict.Reversing, conflict.Planned, r.tasks[conflict.Planned].Template)
+	}
 }
 
 // send stands in for the ticket systems.
@@ -93,4 +98,8 @@ func main() {
 	ada.sync(march(18), "code access was granted anyway", report(3, newhire.Completed, 18))
 	ada.sync(march(21), "the first laptop is back",
 		report(3, newhire.Reversed, 18), report(4, newhire.Completed, 19), report(2, newhire.Reversed, 21))
+
+	ada.hire.Start += 14
+	ada.sync(march(22), "her start slips by two more weeks", report(1, newhire.Reversed, 22))
+	ada.sync(march(23), "she signs before the last contract is voided", report(7, newhire.Completed, 23))
 }

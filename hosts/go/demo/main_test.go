@@ -34,4 +34,11 @@ func Example() {
 	//   2027-03-25 will be missed by 7 days, because of:
 	//     #5 build laptop (requested), 2027-03-19 to 2027-03-29
 	//     #6 ship laptop (requested), 2027-03-29 to 2027-04-01
+	// 2027-03-22: her start slips by two more weeks
+	//   reverse #4 contract: void the contract by 2027-03-22
+	//   request #7 contract, 2027-04-06 to 2027-04-08, after [4]
+	//   reschedule #5 build laptop, 2027-03-19 to 2027-04-03
+	//   reschedule #6 ship laptop, 2027-04-03 to 2027-04-06, after [5]
+	// 2027-03-23: she signs before the last contract is voided
+	//   someone must check that reversing #4 doesn't take away #7 contract
 }
