@@ -1,34 +1,16 @@
 # Notes
 
-## Open questions for the owner
-1. **A canceled task finishes anyway, and the plan has changed back so that it fits.** The spec says
-   both to reverse it and never to request it again. If a replacement has been requested by then, the
-   late one is reversed, even if the replacement hasn't begun. If not, and its reversal hasn't been
-   issued, it's kept. For one that can't be reversed, see rule 1.
-2. **Does finished work still fit when the work under it is redone?** The template says. Work that
-   `depends_on` it is redone too, and work that only comes `after` it is kept.
-3. **What is underway?** The service reports no starts, so a task counts as underway once its begin
-   date is past and all that it waited for is done. An overdue task is expected today. So a ticket that
-   sat idle while the start was far off counts as nearly done if the start moves up, and gives no
-   shortfall. And if a slow report gets the next task rescheduled, that task isn't credited with
-   having begun sooner. A report that work has started, or of the days left, would settle both.
-4. **Are lead times working days?** They're calendar days, since the spec gives no calendar.
-5. **Can the service confirm cancels and reversals?** It has to, or dependents couldn't be undone
-   first. What waits for one waits until it's reported.
-6. **Can a late reversal take away its replacement?** Say that access is confirmed as canceled,
-   granted afresh, and then the first grant is reported as completed. The first is revoked, and the
-   second still counts as done, even without `AllowsOverlap`. If a revoke can't tell them apart, the
-   hire has no access. The alternative is to request the finished replacement again.
-7. **Should every late chain be reported?** Only the one that ends last is (one, if several tie), so
-   speeding that up may reveal another. The alternative is a list of shortfalls.
-
 ## Rules that must always hold
 1. Finished work that still fits the new plan is never requested again. If it finishes late and can't
    be reversed, its open replacement is canceled, unless finished work has been built on that.
 2. Everything that the hire needs is finished or requested, once, and nothing else stays requested.
 3. Only completed tasks are reversed, and none twice.
-4. A task isn't reversed until all that depends on it has been canceled or reversed.
-5. A task that finishes after cancellation is reversed too (but see question 1).
+4. A task isn't reversed until all that depends on it has been canceled or reversed. A task that's
+   confirmed as canceled holds up no reversal, so if it finishes after all, it may be reversed after
+   what it was built on.
+5. A task that finishes after cancellation is reversed too. If the plan has changed back so that it
+   fits, it's kept only if it has no replacement and its reversal hasn't been issued. Once it has a
+   replacement, begun or not, it's reversed. For one that can't be reversed, see rule 1.
 6. A start date that can't be met is reported with the chain responsible, and no other date is.
 7. Nobody is asked to begin work in the past, or before what it waits for is due.
 8. A reversal that forbids overlap is never outstanding beside planned work of its template, unless
@@ -36,9 +18,13 @@
    A reversal is outstanding from when it's issued until it's reported as done.
 
 ## Other rules
+- Lead times are calendar days.
 - Work that ends on the start date itself is in time. A task may begin on the day another ends.
 - A shortfall comes with every call until the date can be met or the work is done.
+- Only the chain that ends last is reported, or one of them if several tie.
 - A link to a template that doesn't apply to the hire leads on to that template's own links.
+- The template says what's redone. Work that `depends_on` redone work is redone too, and work that only
+  comes `after` it is kept.
 - Work is also redone if it gains or loses a dependency, whether the hire or the template changed.
 - Templates may change between calls. A task keeps the reversal that it was requested with, and is
   undone if its template is gone. So passing no templates withdraws a hire.
@@ -47,8 +33,9 @@
 - If several finished tasks fit and none is in the plan, the last one requested is taken back. Work
   that was built on one of the others still fits if that one can't be reversed, and is otherwise
   undone with it and redone.
-- A task that's confirmed as canceled holds up no reversal. If it finishes after all, it may be
-  reversed after what it was built on.
+- The service confirms each cancel and reversal. What waits for one waits until it's reported.
+- The service reports no starts, so a task counts as underway once its begin date is past and all that
+  it waited for was done before today. An overdue task is expected today.
 - A task that's underway waits for nothing new, and keeps the day that it began: its begin date, or
   the end of its last wait if that was later. An overdue one keeps its due date unless the plan gives
   it more time.

@@ -56,6 +56,13 @@ and queue the instructions in one transaction, one call at a time for each hire.
 Reversals come out a layer at a time, as the reports on their dependents come in. If the start date
 can't be met, `plan.Shortfall` has the days late and the chain responsible, including any reversals
 that hold it up. The instructions are still given, with the late work due as soon as possible.
+Only the chain that ends last is reported, so mending it may reveal another.
+
+The service doesn't report starts, so a task counts as underway once its begin date is past and its
+waits have ended. That can be wrong in two ways:
+- An idle ticket can hide a shortfall, since it's credited with days in which nobody worked on it.
+- A slow report can leave a false one. The next task is rescheduled while the report is missing, and
+  isn't credited later with having begun sooner.
 
 ### Conflicts
 `plan.Conflicts` warns that a reversal may take away work that the hire needs. Say that access is
@@ -107,7 +114,7 @@ Proved of `adjust`, the function that Go calls, for every call that returns a pl
   and each keeps the reversal that its template had when it was requested.
 - Work only becomes finished, canceled or reversed by a report. A canceled task that's reported
   completed is reversed by the rule above, unless it fits again and no replacement does (NOTES.md,
-  question 1).
+  rule 5).
 - The conflicts are just the pairs described above, each once and in that order. Where a reversal that
   forbids overlap is outstanding, a planned task of its template that isn't listed with it is open, and
   is scheduled to begin no sooner than today, or than the reversal is due.

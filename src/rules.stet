@@ -180,7 +180,7 @@ pub spec fn instructs_once(answer: Adjustment) -> Bool {
 }
 
 // Rule 5, from the service's own arguments. A late finisher is reversed now, or waits for what was
-// built on it, or is kept because it fits again and has no replacement (NOTES.md, question 1).
+// built on it, or is kept because it fits again and has no replacement.
 pub spec fn undoes_late_work(
   answer: Adjustment,
   stored: [Task],
