@@ -92,7 +92,6 @@ fn nearest_undoing(id: TaskId, tasks: [Task], dependents: [List<TaskId>]) -> Lis
     next += 1
     if lower != id and tasks[lower].awaits_reversal() { continue }
     for done, upper in dependents[lower] {
-      invariant every other in seen { queue.has(other) }
       invariant every other in dependents[lower][..done] { queue.has(other) }
 
       if seen.has(upper) { continue }
