@@ -23,8 +23,8 @@
 - A shortfall comes with every call until the date can be met or the work is done.
 - Only the chain that ends last is reported, or one of them if several tie.
 - A link to a template that doesn't apply to the hire leads on to that template's own links.
-- The template says what's redone. Work that `depends_on` redone work is redone too, and work that only
-  comes `after` it is kept.
+- The template says what's redone. Work that `depends_on` redone work is redone too, and work that
+  only comes `after` it is kept.
 - Work is also redone if it gains or loses a dependency, whether the hire or the template changed.
 - Templates may change between calls. A task keeps the reversal that it was requested with, and is
   undone if its template is gone. So passing no templates withdraws a hire.
@@ -34,8 +34,8 @@
   that was built on one of the others still fits if that one can't be reversed, and is otherwise
   undone with it and redone.
 - The service confirms each cancel and reversal. What waits for one waits until it's reported.
-- The service reports no starts, so a task counts as underway once its begin date is past and all that
-  it waited for was done before today. An overdue task is expected today.
+- The service reports no starts, so a task counts as underway once its begin date is past and all
+  that it waited for was done before today. An overdue task is expected today.
 - A task that's underway waits for nothing new, and keeps the day that it began: its begin date, or
   the end of its last wait if that was later. An overdue one keeps its due date unless the plan gives
   it more time.

@@ -69,16 +69,16 @@ waits have ended. That can be wrong in two ways:
 canceled and granted afresh, and then the first grant finishes too. That one is reversed, and the
 second isn't requested again. If the revoke can't tell the two apart, the hire is locked out.
 
-A `Conflict` names the task that's `Reversing`, and then the `Planned` task of the same template. The
-pair is listed exactly when all of these hold at the end of the call:
+A `Conflict` names the task that's `Reversing`, and then the `Planned` task of the same template.
+The pair is listed exactly when all of these hold at the end of the call:
 - The reversal has been issued, and hasn't been reported as done.
 - It doesn't allow overlap, going by the `Reversal` that the task was requested with.
 - The planned task is finished, or is open and doesn't wait for that reversal.
 
-The list is in rising order of `Reversing`, and is usually empty. For each new pair, the service should
-have a person check that the hire still has the planned work after the reversal, and restore it if not.
-A conflict comes with every call while it lasts. It ends once the reversal is reported, whether or not
-harm was done, so keep the check open until someone has made it.
+The list is in rising order of `Reversing`, and is usually empty. For each new pair, the service
+should have a person check that the hire still has the planned work after the reversal, and restore
+it if not. A conflict comes with every call while it lasts. It ends once the reversal is reported,
+whether or not harm was done, so keep the check open until someone has made it.
 
 There's no warning for a replacement that was done in spite of its waits, if that's first reported
 along with the `Reversed` report or after it.
@@ -115,9 +115,9 @@ Proved of `adjust`, the function that Go calls, for every call that returns a pl
 - Work only becomes finished, canceled or reversed by a report. A canceled task that's reported
   completed is reversed by the rule above, unless it fits again and no replacement does (NOTES.md,
   rule 5).
-- The conflicts are just the pairs described above, each once and in that order. Where a reversal that
-  forbids overlap is outstanding, a planned task of its template that isn't listed with it is open, and
-  is scheduled to begin no sooner than today, or than the reversal is due.
+- The conflicts are just the pairs described above, each once and in that order. Where a reversal
+  that forbids overlap is outstanding, a planned task of its template that isn't listed with it is
+  open, and is scheduled to begin no sooner than today, or than the reversal is due.
 - Each open task has its whole lead time. Unless it's underway, it waits for just the open work that
   it follows and the old work that it mustn't overlap, and begins no sooner than today, or than any
   of those is due. If it waits for a reversal that hasn't been issued, there's time for that and for
@@ -143,5 +143,5 @@ Only tested:
 
 [Generated histories](tests/histories.tests) compare each plan, date, shortfall and conflict with a
 slow model. They change the hire, reorder, edit, remove and withdraw the templates, and backdate and
-repeat reports. Arguments, and the indexes and sums that aren't proved safe, are checked at run time,
-and a failed check comes back as an error.
+repeat reports. Arguments, and the indexes and sums that aren't proved safe, are checked at run
+time, and a failed check comes back as an error.
