@@ -81,7 +81,8 @@ it if not. A conflict comes with every call while it lasts. It ends once the rev
 whether or not harm was done, so keep the check open until someone has made it.
 
 There's no warning for a replacement that was done in spite of its waits, if that's first reported
-along with the `Reversed` report or after it.
+along with the `Reversed` report or after it. Nor is there one for finished work that only comes
+back into the plan then.
 
 ### Templates
 | Field | Meaning |

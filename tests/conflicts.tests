@@ -120,3 +120,13 @@ test "a reversal conflicts with earlier work that's taken back into the plan" {
   service.hire.role = "engineer"
   expect service.report(:completed, [0, 1], on: 5) == "reverse 1, conflict (1, 0)"
 }
+
+test "work has no conflict if it only comes back into the plan once the reversal is done" {
+  var service = moved_to_sales(access())
+  service.templates = []
+  expect service.report(:completed, [0], on: 3) == "cancel 1, reverse 0"
+  expect service.report(:reversed, [0], on: 5) == ""
+  service.templates = [access()]
+  expect service.sync(5, [Report { task: 1, outcome: :completed, on: 4 }]) == ""
+  expect service.latest.tasks[1].status == :completed
+}
