@@ -1,5 +1,10 @@
 # Notes
 
+## Open questions
+- When a calendar loses a holiday, may an issued reversal be given a due date that's already past?
+  For now it may not. Like an open ticket, it's never made overdue, and an overdue one keeps its due
+  date, so it can end up with more than its lead time.
+
 ## Rules that must always hold
 1. Finished work that still fits the new plan is never requested again. If it finishes late and can't
    be reversed, its open replacement is canceled, unless finished work has been built on that.
@@ -16,12 +21,27 @@
 8. A reversal that forbids overlap is never outstanding beside planned work of its template, unless
    that work is open and waits for it, or the pair is listed as a conflict. No other pair is listed.
    A reversal is outstanding from when it's issued until it's reported as done.
+9. No open ticket or outstanding reversal begins or is due on a day that its calendar is closed, and
+   each has its whole lead time in working days.
+10. Calendars only move dates. They never change what's requested, canceled or reversed.
+11. A service that uses no calendars needs no change to its code or stored tasks, and gets the same
+    answers as before there were any.
 
 ## Other rules
-- Lead times are calendar days.
+- Lead times and margins are working days, in the task's or the reversal's own calendar. With no
+  calendar, every day is one. Days late are calendar days.
+- Open work follows the calendar that its template chooses now, and a reversal the one that it was
+  requested with. The office's calendar is that of the office that the task was requested for.
+- Work can begin on the first working day on or after both today and the end of all that it waits
+  for. It aims to end its margin before the start, or with no margin, on the last working day on or
+  before the start.
+- A reversal is issued even on a closed day, and begins on the first working day from then on. It's
+  rescheduled if a change of calendar moves its dates, but never begins sooner than it did.
+- An unconfirmed cancel counts as due today, even if that's closed, and needs no calendar.
 - Work that ends on the start date itself is in time. A task may begin on the day another ends.
 - A shortfall comes with every call until the date can be met or the work is done.
-- Only the chain that ends last is reported, or one of them if several tie.
+- Only the chain that ends last is reported, or one of them if several tie. Each link begins on its
+  first working day on or after the end of the one before, which is the wait that ends last.
 - A link to a template that doesn't apply to the hire leads on to that template's own links.
 - The template says what's redone. Work that `depends_on` redone work is redone too, and work that
   only comes `after` it is kept.
@@ -34,15 +54,19 @@
   that was built on one of the others still fits if that one can't be reversed, and is otherwise
   undone with it and redone.
 - The service confirms each cancel and reversal. What waits for one waits until it's reported.
-- The service reports no starts, so a task counts as underway once its begin date is past and all
-  that it waited for was done before today. An overdue task is expected today.
-- A task that's underway waits for nothing new, and keeps the day that it began: its begin date, or
-  the end of its last wait if that was later. An overdue one keeps its due date unless the plan gives
-  it more time.
+- The service reports no starts, so a task is taken to have begun on the first working day on or
+  after both its begin date and the end of its last wait. It's underway if that's before today.
+- A task that's underway waits for nothing new, and keeps the day that it began.
+- An overdue task is expected on the first working day from today on. It keeps its due date, moved
+  forward to a working day, unless the plan gives it more time.
 - An open ticket is rescheduled when its dates or its waits change, but not just because something
   that it waited for is done.
 - A repeated or outdated report changes nothing. One that's dated after today, or answers an
   instruction that wasn't given, fails the whole call. A report that finished work was canceled
   counts as outdated.
 - Stored tasks fail the call if their ids or links are broken, or their dependencies are reordered.
-- Roles, offices and template ids are compared exactly, including case.
+- A call fails if two calendars share a name, or one is closed all week, even if nothing follows it.
+  It fails if a template or its reversal names a calendar that wasn't given, even if it doesn't
+  apply to the hire. And it fails if a calendar that wasn't given is needed by a task that ends the
+  call open, or with its reversal waiting or outstanding.
+- Roles, offices, template ids and calendars' names are compared exactly, including case.
