@@ -1,5 +1,6 @@
 // A small company's onboarding, for the other tests.
 
+import ./calendar { Calendar, Day }
 import ./catalog { Condition, Hire, Reversal, Template, Ties }
 
 pub const engineer = Hire { role: "engineer", office: "Oslo", start: 30 }
@@ -29,3 +30,14 @@ pub const templates: List<Template> = [
     reversal: Reversal { action: "revoke" },
   },
 ]
+
+// A day of March 2027, whose 1st is a Monday.
+pub fn march(day: Int) -> Day { 20_877 + day }
+
+pub const oslo = Calendar {
+  name: "Oslo",
+  closed_on: [:saturday, :sunday],
+  holidays: [march(25), march(26), march(29)],
+}
+
+pub const cairo = Calendar { name: "Cairo", closed_on: [:friday, :saturday] }
