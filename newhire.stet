@@ -1,6 +1,7 @@
 // Plans a new hire's onboarding tasks, and adjusts them when the date, role or office changes.
 
-import ./src/calendar { Day }
+import ./src/almanac { Almanac }
+import ./src/calendar { Calendar, Day }
 import ./src/catalog { Hire, Template }
 import ./src/conflicts { Conflict }
 import ./src/date_rules
@@ -31,6 +32,7 @@ export fn adjust(
   tasks: [Task],
   reports: [Report],
   today: Day,
+  calendars: [Calendar] = [],
 ) -> Adjustment fails Problem {
   // The claims of `steps_for` and `record` tie these to the arguments.
   spec needed = catalog.steps_for(templates, hire) catch _ { [] }
@@ -72,12 +74,14 @@ export fn adjust(
 
   steps = catalog.steps_for(templates, hire)
   known = ledger.record(tasks, reports, today)
+  given = Almanac.of(calendars, templates)
   var plan = copy known
   assigned = matching.assign(edit plan, steps, hire, today)
   spec matched = plan
   matching.keep_only(edit plan, assigned)
   spec trimmed = plan
   undoing.start_reversals(edit plan, today)
+  _ = given.followed_by(plan, steps, assigned)
   shortfall = timetable.set_dates(edit plan, known, steps, assigned, hire.start, today)
   found = conflicts.among(plan)
   proof undoing.stays_uncovered(trimmed, plan)

@@ -13,5 +13,9 @@ pub type Weekday = sunday | monday | tuesday | wednesday | thursday | friday | s
 // When people don't work. Both lists may have repeats, and be in any order.
 pub data Calendar { name: Text, closed_on: List<Weekday> = [], holidays: List<Day> = [] }
 
+// Which calendar some work follows. `office` is the one that's named as the office that the task
+// was requested for, even after the hire moves.
+pub type CalendarChoice = every_day | named(Text) | office
+
 // What work with no calendar goes by.
 pub const always_open = Calendar { name: "" }

@@ -3,7 +3,7 @@
 part proofs/catalog
 
 import graph
-import ./calendar { Day, Days }
+import ./calendar { CalendarChoice, Day, Days }
 import ./problem { Problem }
 
 pub data Hire { role: Text, office: Text, start: Day }
@@ -20,6 +20,7 @@ pub data Reversal {
   lead_days: Days = 0,
   // Whether a replacement may begin before the old work is canceled or reversed.
   allows_overlap: Bool = false,
+  calendar: CalendarChoice = :every_day,
 }
 
 pub data Template {
@@ -37,6 +38,7 @@ pub data Template {
   margin_days: Days = 0,
   // None if the work can't be undone, or needn't be.
   reversal: Reversal? = none,
+  calendar: CalendarChoice = :every_day,
 }
 
 // A template that applies to the hire. Its lists hold the positions of earlier steps.

@@ -8,6 +8,9 @@ pub type Problem =
   | future_report(Size)
   | unexpected_report(Size)
   | past_end_of_calendar
+  | duplicate_calendar(Text)
+  | closed_all_week(Text)
+  | unknown_calendar(Text)
 
 pub Problem is Shown {
   fn text(self) -> Text {
@@ -20,6 +23,9 @@ pub Problem is Shown {
       :future_report(id) => "a report on task {id} is dated after today"
       :unexpected_report(id) => "a report on task {id} answers an instruction that wasn't given"
       :past_end_of_calendar => "the work would run past the year 9999"
+      :duplicate_calendar(name) => "two calendars have the name \"{name}\""
+      :closed_all_week(name) => "the calendar \"{name}\" is closed all week"
+      :unknown_calendar(name) => "the calendar \"{name}\" is needed, but wasn't given"
     }
   }
 }

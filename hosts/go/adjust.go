@@ -76,7 +76,7 @@ func Adjust(templates []Template, hire Hire, tasks []Task, reports []Report, tod
 		return Adjustment{}, l.err
 	}
 
-	status := C.newhire_try_adjust(&c.heap, lentTemplates, &lentHire, lentTasks, lentReports, C.int64_t(today), &c.result)
+	status := C.newhire_try_adjust(&c.heap, lentTemplates, &lentHire, lentTasks, lentReports, C.int64_t(today), C.newhire_CalendarSlice{}, &c.result)
 	if status != C.newhire_RETURNED {
 		return Adjustment{}, stopped()
 	}
