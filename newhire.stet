@@ -81,8 +81,8 @@ export fn adjust(
   matching.keep_only(edit plan, assigned)
   spec trimmed = plan
   undoing.start_reversals(edit plan, today)
-  _ = given.followed_by(plan, steps, assigned)
-  shortfall = timetable.set_dates(edit plan, known, steps, assigned, hire.start, today)
+  followed = given.followed_by(plan, steps, assigned)
+  shortfall = timetable.set_dates(edit plan, known, steps, assigned, followed, hire.start, today)
   found = conflicts.among(plan)
   proof undoing.stays_uncovered(trimmed, plan)
   proof rules.assigned_plan_is_right(plan, known, matched, assigned, steps, hire)

@@ -1,12 +1,14 @@
 // Schedules jobs that wait for each other: forward from today to see what's possible, and then
-// backward from their targets.
+// backward from their targets. Each job counts in its own working days.
 
 import ./calendar { Day, Days }
+import ./workdays { Workdays }
 
 pub data Job {
   // The day that it began if it's underway, and otherwise today.
   not_before: Day,
   lead_days: Days,
+  workdays: Frozen<Workdays>,
   // The positions of earlier jobs.
   waits_for: List<Size> = [],
   // When it should end, if there's time and nothing needs it sooner.
@@ -51,7 +53,8 @@ pub proof fn prompt_is_soonest(at: Size, jobs: [Job], spans: [Span], rival: [Spa
   }
 }
 
-// Returns the soonest that each job can be done. One that's overdue is expected today.
+// Returns the soonest that each job can be done. One that's overdue is expected on its first
+// working day from today on.
 pub fn earliest(jobs: [Job], today: Day) -> List<Span> {
   claim result.size == jobs.size
   claim every at in 0..jobs.size {
@@ -65,9 +68,11 @@ pub fn earliest(jobs: [Job], today: Day) -> List<Span> {
       is_workable(at, jobs, spans, today) and is_prompt(at, jobs, spans, today)
     }
 
-    var begin: Int = job.not_before
-    for other in job.waits_for { begin = max(begin, spans[other].end) }
-    spans.push(Span { begin, end: max(begin + job.lead_days, today) })
+    var ready: Int = job.not_before
+    for other in job.waits_for { ready = max(ready, spans[other].end) }
+    begin = job.workdays.on_or_after(ready)
+    end = max(job.workdays.plus(begin, job.lead_days), job.workdays.on_or_after(today))
+    spans.push(Span { begin, end })
   }
 
   spans
@@ -82,7 +87,7 @@ pub spec fn leaves_time_from(from: Int, jobs: [Job], ends: [Int]) -> Bool {
   }
 }
 
-// Returns the last day that each job can end without any job missing its target.
+// Returns the last working day that each job can end without any job missing its target.
 pub fn deadlines(jobs: [Job]) -> List<Int> {
   claim result.size == jobs.size
   claim every at, job in jobs { result[at] <= job.target }
@@ -92,7 +97,8 @@ pub fn deadlines(jobs: [Job]) -> List<Int> {
   for at in reverse 0..jobs.size {
     invariant if is_in_order(jobs) { leaves_time_from(at, jobs, ends) }
 
-    begin = ends[at] - jobs[at].lead_days
+    ends[at] = jobs[at].workdays.on_or_before(ends[at])
+    begin = jobs[at].workdays.plus(ends[at], -jobs[at].lead_days)
     for done, other in jobs[at].waits_for {
       invariant if is_in_order(jobs) {
         leaves_time_from(at + 1, jobs, ends)
@@ -115,6 +121,12 @@ pub spec fn is_held_up_by(at: Size, other: Size, jobs: [Job], spans: [Span]) -> 
     and spans[other].end == spans[at].begin
 }
 
+// Of the waits that end just in time for a job to begin, the one that ends last.
+fn holdup_of(job: Job, begin: Int, spans: [Span]) -> Size? {
+  last = try job.waits_for.max_by(other => spans[other].end)
+  if job.workdays.on_or_after(spans[last].end) == begin { last } else { none }
+}
+
 // Returns the jobs that keep `last` from ending sooner, in order, and ending with it.
 pub fn chain_to(last: Size, jobs: [Job], spans: [Span]) -> List<Size> {
   claim result.last() == last
@@ -122,8 +134,7 @@ pub fn chain_to(last: Size, jobs: [Job], spans: [Span]) -> List<Size> {
   claim every other: Size { not is_held_up_by(result[0], other, jobs, spans) }
 
   var chain: List<Size> = [last], at = last
-  while jobs[at].waits_for.first_where(other => spans[other].end == spans[at].begin)
-      is some(other) {
+  while holdup_of(jobs[at], spans[at].begin, spans) is some(other) {
     invariant chain.first() == last and chain.last() == at
 
     chain.push(other)

@@ -2,13 +2,14 @@
 
 part proofs/reversals, proofs/shortfall, proofs/timetable
 
-import ./calendar { Day }
+import ./calendar { Day, Days }
 import ./catalog { Step }
 import ./critical_path { Job, Span }
 import ./date_rules
 import ./ledger { Schedule, Task, TaskId }
 import ./problem { Problem }
 import ./undoing
+import ./workdays { Workdays }
 
 // The soonest that a task can be done, or undone if it has left the plan.
 pub data Link { task: TaskId, begin: Day, end: Day }
@@ -41,7 +42,7 @@ fn Backlog.add(edit self, id: TaskId, job: Job) {
 }
 
 // Cancels and reversals count toward the start date, since a replacement may have to wait for them.
-fn Backlog.add_undoing(edit self, tasks: [Task], today: Day) {
+fn Backlog.add_undoing(edit self, tasks: [Task], followed: [Frozen<Workdays>], today: Day) {
   proved require @ids.size == 0 and ledger.is_layered(tasks)
   claim @has_undoing(0, tasks, today)
 
@@ -56,18 +57,26 @@ fn Backlog.add_undoing(edit self, tasks: [Task], today: Day) {
       dependents[dependency].push(id)
     }
 
-    if task.is_being_undone() { @add(id, undoing_job(id, tasks, dependents, today)) }
+    if task.is_being_undone() {
+      @add(id, undoing_job(id, tasks, dependents, followed[id], today))
+    }
   }
 }
 
-fn undoing_job(id: TaskId, tasks: [Task], dependents: [List<TaskId>], today: Day) -> Job {
+fn undoing_job(
+  id: TaskId,
+  tasks: [Task],
+  dependents: [List<TaskId>],
+  workdays: Frozen<Workdays>,
+  today: Day,
+) -> Job {
   proved require id < tasks.size and tasks[id].is_being_undone()
   proved require are_dependents(dependents, tasks) and has_dependents_from(id, dependents, tasks)
   claim is_undoing_job(id, result, tasks, today)
 
   task = tasks[id]
   not_before = if task.status is :reversing { task.schedule.begin } else { today }
-  var job = Job { not_before, lead_days: 0, target: not_before }
+  var job = Job { not_before, lead_days: 0, workdays, target: not_before }
   if task.status is not :canceling and task.reversal is some(reversal) {
     job.lead_days = reversal.lead_days
   }
@@ -111,6 +120,7 @@ fn Backlog.add_requested(
   known: [Task],
   steps: [Step],
   assigned: [TaskId],
+  followed: [Frozen<Workdays>],
   start: Day,
   today: Day,
 ) {
@@ -128,16 +138,22 @@ fn Backlog.add_requested(
     id = assigned[at]
     if tasks[id].status is not :requested { continue }
 
-    began = day_begun(id, known, today)
+    began = day_begun(id, known, followed[id], today)
     job = Job {
       not_before: began else today,
       lead_days: step.template.lead_days,
+      workdays: followed[id],
       waits_for: if began is none { waits_of(at, tasks, steps, assigned, in_the_way) } else { [] },
-      target: start - step.template.margin_days,
+      target: target_for(start, step.template.margin_days, followed[id]),
     }
 
     @add(id, job)
   }
+}
+
+// If the start date is closed, a margin of 0 gives the same day as one of 1.
+fn target_for(start: Day, margin: Days, workdays: Workdays) -> Int {
+  if margin == 0 { workdays.on_or_before(start) } else { workdays.plus(start, -margin) }
 }
 
 // What the task for the step at this position has to wait for, if it isn't underway.
@@ -186,7 +202,7 @@ fn blocks_replacement(task: Task) -> Bool { task.is_being_undone() and task.forb
 
 // A task is taken to have begun as soon as its schedule allowed, if that was before today. This
 // goes by the tasks before the plan changed, since undoing work now can't have held anything up.
-fn day_begun(id: TaskId, known: [Task], today: Day) -> Day? {
+fn day_begun(id: TaskId, known: [Task], workdays: Workdays, today: Day) -> Day? {
   claim (result is not none) == date_rules.is_underway(id, known, today)
   claim if result is some(first) {
     first < today
@@ -201,7 +217,8 @@ fn day_begun(id: TaskId, known: [Task], today: Day) -> Day? {
     if known[other].reported_on is some(cleared) { day = max(day, cleared) }
   }
 
-  if day < today { day } else { none }
+  began = workdays.on_or_after(day)
+  if began < today { Day(began) } else { none }
 }
 
 fn on_calendar(day: Int) -> Day fails Problem { Day.of(day) else fail :past_end_of_calendar }
@@ -256,9 +273,13 @@ fn dates_for(job: Job, soonest: Span, deadline: Int, was_due: Day, today: Day) -
   claim result.end >= today or result.end >= was_due
 
   // An overdue task is left overdue, but none is made so.
-  end = max(max(deadline, soonest.begin + job.lead_days), min(was_due, today))
+  kept = job.workdays.on_or_after(min(was_due, today))
+  end = max(max(deadline, job.workdays.plus(soonest.begin, job.lead_days)), kept)
   is_underway = soonest.begin < today
-  Span { begin: if is_underway { soonest.begin } else { end - job.lead_days }, end }
+  Span {
+    begin: if is_underway { soonest.begin } else { job.workdays.plus(end, -job.lead_days) },
+    end,
+  }
 }
 
 fn Backlog.write_schedules(
@@ -321,12 +342,13 @@ spec fn waits_exist(tasks: [Task]) -> Bool {
 }
 
 // Sets the schedule of each task that's requested or reversing. `known` has the tasks as they were
-// before the plan changed.
+// before the plan changed, and `followed` has each task's calendar.
 pub fn set_dates(
   edit tasks: List<Task>,
   known: [Task],
   steps: [Step],
   assigned: [TaskId],
+  followed: [Frozen<Workdays>],
   start: Day,
   today: Day,
 ) -> Shortfall? fails Problem {
@@ -340,8 +362,8 @@ pub fn set_dates(
   claim if succeeds { keeps_reversals(old tasks, tasks) }
 
   var backlog = Backlog {}
-  backlog.add_undoing(tasks, today)
-  backlog.add_requested(tasks, known, steps, assigned, start, today)
+  backlog.add_undoing(tasks, followed, today)
+  backlog.add_requested(tasks, known, steps, assigned, followed, start, today)
 
   spans = critical_path.earliest(backlog.jobs, today)
   deadlines = critical_path.deadlines(backlog.jobs)

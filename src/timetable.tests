@@ -1,3 +1,4 @@
+import ./almanac { Almanac }
 import ./catalog { Hire }
 import ./ledger { Report }
 import ./matching
@@ -10,7 +11,8 @@ fn replan(edit tasks: List<Task>, hire: Hire, today: Day) -> Shortfall? {
   assigned = matching.assign(edit tasks, steps, hire, today)
   matching.keep_only(edit tasks, assigned)
   undoing.start_reversals(edit tasks, today)
-  set_dates(edit tasks, known, steps, assigned, hire.start, today)
+  followed = Almanac.of([], templates).followed_by(tasks, steps, assigned)
+  set_dates(edit tasks, known, steps, assigned, followed, hire.start, today)
 }
 
 // The engineer's plan from day 0, with some tasks completed on the given days.

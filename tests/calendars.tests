@@ -63,6 +63,102 @@ const desk = Template {
   reversal: Reversal { action: "clear", lead_days: 1, calendar: :office },
 }
 
+test "each task is planned backward in its own working days" {
+  var service = hired(equipment, start: 30)
+  expect service.sync(1) == "request 0: 19-24, request 1: 28-30 after [0], request 2: 23-24"
+}
+
+test "late work begins on the next working day, and days late are calendar days" {
+  var service = hired(equipment, start: 30)
+  expect service.sync(20)
+    == "request 0: 22-30, request 1: 30-32 after [0], request 2: 23-24, "
+      + "2 late by 0: 22-30 then 1: 30-32"
+}
+
+fn moved_to_cairo() -> Service {
+  var service = hired([desk], start: 8)
+  expect service.sync(1) == "request 0: 5-8"
+  service.hire.office = "Cairo"
+  expect service.report(:completed, 0, on: 4) == "reverse 0: 4-5, request 1: 7-8 after [0]"
+  service
+}
+
+test "a reversal follows the office that its task was requested for" { _ = moved_to_cairo() }
+
+test "work whose wait ended on a weekend isn't underway until after Monday" {
+  account = Template { id: "account", after: ["check"], lead_days: 2, calendar: :named("Oslo") }
+  var service = hired([Template { id: "check", lead_days: 2 }, account], start: 9, office: "Cairo")
+  expect service.sync(1) == "request 0: 3-5, request 1: 5-9 after [0]"
+  expect service.sync(8, [Report { task: 0, outcome: :completed, on: march(6) }])
+    == "reschedule 1: 8-10, 1 late by 1: 8-10"
+}
+
+const key = Template {
+  id: "key",
+  lead_days: 1,
+  calendar: :named("Oslo"),
+  reversal: Reversal { action: "return", lead_days: 1, calendar: :named("Oslo") },
+}
+
+test "starts, reports and calls may fall on closed days" {
+  var service = hired([key], start: 6)
+  expect service.sync(1) == "request 0: 4-5"
+  expect service.sync(6) == "2 late by 0: 4-8"
+  expect service.report(:completed, 0, on: 6) == ""
+  service.templates = []
+  expect service.sync(6) == "reverse 0: 8-9"
+}
+
+test "open work follows its template as it is now, and the office that it was requested for" {
+  var service = hired([Template { id: "payroll", lead_days: 1 }], start: 8)
+  service.calendars = []
+  expect service.sync(1) == "request 0: 7-8"
+  service.calendars = [oslo, cairo]
+  service.templates[0].calendar = :office
+  expect service.sync(2) == "reschedule 0: 5-8"
+  service.hire.office = "Cairo"
+  expect service.sync(2) == ""
+}
+
+test "a reversal keeps the calendar that its task was requested with" {
+  var service = hired([key], start: 6)
+  _ = service.sync(1)
+  service.templates[0].reversal = Reversal { action: "return", calendar: :named("Cairo") }
+  _ = service.report(:completed, 0, on: 5)
+  service.templates = []
+  expect service.sync(5) == "reverse 0: 5-8"
+}
+
+test "a margin is counted from the start date, even if that's closed" {
+  (margin_days, expected) = each((0, "4-5"), (1, "4-5"), (2, "3-4"))
+  var service = hired([Template { ..key, margin_days }], start: each(6, 7))
+  expect service.sync(1) == "request 0: {expected}"
+}
+
+test "the dates that overdue work keeps move forward to working days" {
+  var service = hired([Template { ..key, lead_days: 0 }], start: 5)
+  expect service.sync(1) == "request 0: 5-5"
+  service.calendars[0].holidays.push(march(5))
+  expect service.sync(10) == "reschedule 0: 8-8, 5 late by 0: 8-10"
+}
+
+test "a reversal that's yet to be issued counts working days, but a cancel is due today" {
+  lamp = Template { id: "lamp", depends_on: ["desk"], calendar: :office }
+  var service = hired([desk, lamp], start: 8)
+  _ = service.sync(1)
+  service.hire.office = "Cairo"
+  expect service.report(:completed, 0, on: 6)
+    == "cancel 1, request 2: 9-10 after [0], request 3: 10-10 after [2], "
+      + "2 late by 1: 6-6 then 0: 8-9 then 2: 9-10 then 3: 10-10"
+}
+
+test "closed days can push work past the year 9999" {
+  var service = hired([Template { ..ship, lead_days: 2_500_000 }], start: 30)
+  _ = service.sync(1)
+  service.templates[0].calendar = :office
+  expect service.sync(1) fails :past_end_of_calendar
+}
+
 test "the office's calendar is only needed if work follows it" {
   var service = hired(equipment, start: 30, office: "Lima")
   expect service.sync(1) fails :unknown_calendar("Lima")
@@ -71,10 +167,7 @@ test "the office's calendar is only needed if work follows it" {
 }
 
 test "an outstanding reversal needs the calendar of the office that the hire has left" {
-  var service = hired([desk], start: 8)
-  _ = service.sync(1)
-  service.hire.office = "Cairo"
-  _ = service.report(:completed, 0, on: 4)
+  var service = moved_to_cairo()
   service.calendars = [cairo]
   expect service.sync(5) fails :unknown_calendar("Oslo")
   expect service.report(:reversed, 0, on: 5) == ""
