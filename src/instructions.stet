@@ -37,8 +37,8 @@ spec fn is_called_for(action: Action, id: Int, before: [Task], after: [Task]) ->
     :request => false
     :cancel => was.status is :requested and now.status is :canceling
     :reverse => was.status is :completed | :obsolete and now.status is :reversing
-    :reschedule => was.status is :requested
-      and now.status is :requested
+    :reschedule => was.status is :requested | :reversing
+      and now.status == was.status
       and not still_stands(was.schedule, now.schedule, before)
   }
 }
@@ -48,8 +48,8 @@ fn action_for(id: TaskId, before: [Task], after: [Task]) -> Action? {
   match (before[id].status, after[id].status) {
     (:requested, :canceling) => :cancel
     (:completed | :obsolete, :reversing) => :reverse
-    (:requested, :requested) if has_moved(before[id].schedule, after[id].schedule, before) =>
-      :reschedule
+    (:requested, :requested) | (:reversing, :reversing)
+      if has_moved(before[id].schedule, after[id].schedule, before) => :reschedule
     else => none
   }
 }

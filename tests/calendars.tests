@@ -83,7 +83,13 @@ fn moved_to_cairo() -> Service {
   service
 }
 
-test "a reversal follows the office that its task was requested for" { _ = moved_to_cairo() }
+test "a new holiday in the old office reschedules a reversal, and what waits for it" {
+  var service = moved_to_cairo()
+  service.calendars[0].holidays.push(march(5))
+  expect service.sync(4)
+    == "reschedule 0: 4-8, reschedule 1: 8-9 after [0], 1 late by 0: 4-8 then 1: 8-9"
+  expect service.sync(4) == "1 late by 0: 4-8 then 1: 8-9"
+}
 
 test "work whose wait ended on a weekend isn't underway until after Monday" {
   account = Template { id: "account", after: ["check"], lead_days: 2, calendar: :named("Oslo") }
@@ -107,6 +113,43 @@ test "starts, reports and calls may fall on closed days" {
   expect service.report(:completed, 0, on: 6) == ""
   service.templates = []
   expect service.sync(6) == "reverse 0: 8-9"
+}
+
+// The key is reversed on Saturday the 6th, from Monday to Tuesday.
+fn key_returned() -> Service {
+  var service = hired([key], start: 6)
+  _ = service.sync(1)
+  service.templates = []
+  _ = service.sync(1)
+  expect service.report(:completed, 0, on: 6) == "reverse 0: 8-9"
+  service
+}
+
+test "a reversal may begin later than it did, but never sooner" {
+  var service = key_returned()
+  service.calendars[0].holidays.push(march(8))
+  expect service.sync(6) == "reschedule 0: 9-10"
+  service.calendars[0] = Calendar { name: "Oslo" }
+  expect service.sync(6) == ""
+}
+
+test "a reversal is due sooner when a holiday is dropped, but isn't made overdue" {
+  var service = key_returned()
+  service.calendars[0].holidays = [march(9), march(10)]
+  expect service.sync(8) == "reschedule 0: 8-11"
+  service.calendars[0].holidays = []
+  (today, expected) = each((8, "reschedule 0: 8-9"), (10, "reschedule 0: 8-10"), (12, ""))
+  expect service.sync(today) == expected
+}
+
+test "reversals and open tickets are rescheduled in one order of id" {
+  var service =
+    hired([Template { ..key, id: "pass" }, key, Template { ..key, id: "fob" }], start: 9)
+  _ = service.sync(1)
+  _ = service.templates.remove(1)
+  expect service.report(:completed, 1, on: 5) == "reverse 1: 5-8"
+  service.calendars[0].holidays.push(march(8))
+  expect service.sync(5) == "reschedule 0: 5-9, reschedule 1: 5-9, reschedule 2: 5-9"
 }
 
 test "open work follows its template as it is now, and the office that it was requested for" {
