@@ -1,11 +1,20 @@
-// Generated templates, and the changes that a company makes to them between calls.
+// Generated templates and calendars, and the changes that a company makes to them between calls.
 
+import /src/calendar { Calendar, CalendarChoice, Day, Weekday }
 import /src/catalog { Condition, Reversal, Template, Ties }
 
 pub type Few = Int where 0 <= it <= 3
 pub type Slot = Int where 0 <= it < 5
 pub type Audience = everyone | engineers | outside_oslo
 pub type Edge = unrelated | depends_on | after
+pub type Pace = every_day | office | oslo | lima
+pub type Soon = Int where -2 <= it <= 25
+
+// One office's calendar. It's open on `open_on`, so that it's never closed all week.
+pub data Rota { open_on: Weekday, closed_on: [Weekday; 4], holidays: [Soon; 4] }
+
+// Oslo's, and then Lima's.
+pub type Rotas = [Rota; 2]
 
 // `edges` says how a template relates to the one in each earlier slot.
 pub data Sketch {
@@ -14,7 +23,8 @@ pub data Sketch {
   edges: [Edge; 4],
   lead_days: Few,
   margin_days: Few,
-  undo: (Few, Bool)?,
+  pace: Pace,
+  undo: (Few, Bool, Pace)?,
 }
 
 pub type Revision =
@@ -23,9 +33,12 @@ pub type Revision =
   | relink(Slot, [Edge; 4])
   | remove_or_restore(Slot)
   | withdraw_or_rehire
+  | recalendar(Rotas)
 
 pub data Draft {
   sketches: [Sketch; 5],
+  rotas: Rotas,
+  uses_calendars: Bool,
   order: [Slot; 5] = [4, 3, 2, 1, 0],
   is_removed: [Bool; 5] = [false; 5],
   is_withdrawn: Bool = false,
@@ -38,6 +51,30 @@ pub fn Draft.revise(edit self, revision: Revision) {
     :relink(slot, edges) => @sketches[slot].edges = edges
     :remove_or_restore(slot) => @is_removed[slot] = not @is_removed[slot]
     :withdraw_or_rehire => @is_withdrawn = not @is_withdrawn
+    :recalendar(rotas) => @rotas = rotas
+  }
+}
+
+pub fn Draft.calendars(self) -> List<Calendar> {
+  if not @uses_calendars { return [] }
+  [@rotas[0].calendar("Oslo"), @rotas[1].calendar("Lima")]
+}
+
+fn Rota.calendar(self, name: Str) -> Calendar {
+  Calendar {
+    name,
+    closed_on: @closed_on.filter(weekday => weekday != @open_on),
+    holidays: @holidays.map(day => Day(day)),
+  }
+}
+
+fn Draft.choice(self, pace: Pace) -> CalendarChoice {
+  if not @uses_calendars { return :every_day }
+  match pace {
+    :every_day => :every_day
+    :office => :office
+    :oslo => :named("Oslo")
+    :lima => :named("Lima")
   }
 }
 
@@ -56,8 +93,9 @@ pub fn Draft.templates(self) -> List<Template> {
       after: earlier.filter(other => sketch.edges[other] is :after).map(n => "t{n}"),
       lead_days: sketch.lead_days,
       margin_days: sketch.margin_days,
-      reversal: sketch.undo.map(((lead_days, allows_overlap)) => {
-        Reversal { action: "undo", lead_days, allows_overlap }
+      calendar: @choice(sketch.pace),
+      reversal: sketch.undo.map(((lead_days, allows_overlap, pace)) => {
+        Reversal { action: "undo", lead_days, allows_overlap, calendar: @choice(pace) }
       }),
     }
   })

@@ -2,11 +2,12 @@
 // from the instructions and its own work, and judges each instruction against those.
 
 import /newhire { Adjustment }
+import /src/calendar { Calendar, CalendarChoice, Weekday }
 import /src/catalog { Hire, Reversal, Template }
 import /src/conflicts { Conflict }
 import /src/instructions { Instruction }
 import /src/ledger { Outcome, Report, Schedule, Task }
-import ./drafts { Draft, Few, Revision, Sketch }
+import ./drafts { Draft, Few, Revision, Rotas, Sketch }
 
 type Pick = Int where 0 <= it < 12
 
@@ -41,6 +42,7 @@ data Ticket {
 type Company {
   draft: Draft,
   templates: List<Template> = [],
+  calendars: List<Calendar> = [],
   hire: Hire = Hire { role: "engineer", office: "Oslo", start: 8 },
   today: Int = 0,
   tickets: List<Ticket> = [],
@@ -48,6 +50,8 @@ type Company {
   plan: Map<Text, Int> = Map(),
   sent: List<Report> = [],
   unsent: List<Report> = [],
+  // Each call's requests, cancels and reversals.
+  orders: List<List<Instruction>> = [],
   latest: Adjustment = Adjustment { tasks: [], instructions: [], shortfall: none, conflicts: [] },
 }
 
@@ -96,6 +100,42 @@ fn Company.is_uncovered(self, id: Int) -> Bool {
   @tickets.all(other => other.is_cleared() or not other.rests_on.has(id))
 }
 
+// The calendar of a ticket's work, or of its reversal once it's done.
+fn Company.choice_of(self, ticket: Ticket) -> CalendarChoice {
+  match ticket.state {
+    :open => @templates.first_where(each => each.id == ticket.template)?.calendar else :every_day
+    :done | :told_to_undo => ticket.reversal?.calendar else :every_day
+    else => :every_day
+  }
+}
+
+fn Company.is_working_day(self, id: Int, day: Int) -> Bool {
+  name = match @choice_of(@tickets[id]) {
+    :every_day => return true
+    :named(named) => named
+    :office => @tickets[id].made_for.office
+  }
+
+  given = @calendars.first_where(each => each.name == name) else panic("no such calendar")
+  weekday = Weekday.all[(Int(Weekday.thursday) + day).floor_mod(7)]
+  not given.closed_on.has(weekday) and not given.holidays.any(holiday => holiday == day)
+}
+
+// The ticket's nth working day after this one, or before it if `count` is negative.
+fn Company.walk(self, id: Int, from: Int, count: Int) -> Int {
+  var day = from, left = count.abs()
+  while left > 0 {
+    day += count.sign()
+    if @is_working_day(id, day) { left -= 1 }
+  }
+
+  day
+}
+
+fn Company.on_or_after(self, id: Int, day: Int) -> Int { @walk(id, day - 1, 1) }
+
+fn Company.on_or_before(self, id: Int, day: Int) -> Int { @walk(id, day + 1, -1) }
+
 fn Company.open_ticket(edit self, task: Task) {
   var built_on = Set<Int>(), rests_on = Set<Int>()
   for id in task.depends_on {
@@ -125,7 +165,8 @@ fn Company.obey(edit self, instruction: Instruction) {
   match instruction.action {
     :request => @open_ticket(task)
     :reschedule => {
-      expect @tickets[id].state == :open
+      expect @tickets[id].state is :open
+        or (@draft.uses_calendars and @tickets[id].state is :told_to_undo)
       @tickets[id].schedule = task.schedule
     }
     :cancel => {
@@ -136,7 +177,7 @@ fn Company.obey(edit self, instruction: Instruction) {
     :reverse => {
       expect @tickets[id].state == :done and @is_uncovered(id)
       expect task.reversal is not none and task.reversal == @tickets[id].reversal
-      expect task.schedule.begin == @today
+      expect task.schedule.begin == @on_or_after(id, @today)
       @tickets[id].state = :told_to_undo
       @tickets[id].schedule = task.schedule
     }
@@ -180,7 +221,7 @@ fn Company.end_waits(edit self) {
     schedule = @tickets[id].schedule
     @tickets[id].is_underway = ticket.state is :open | :told_to_undo
       and schedule.waits_for.is_empty()
-      and schedule.begin < @today
+      and @on_or_after(id, schedule.begin) < @today
   }
 }
 
@@ -192,10 +233,13 @@ fn Company.check_plan(self) {
     expect (task.status is :requested) == (ticket.state is :open)
     expect (task.status is :completed | :obsolete) == (ticket.state is :done)
     if task.status is :obsolete { expect ticket.is_cleared() or not @is_uncovered(id) }
-    if ticket.state is :open | :told_to_undo { expect ticket.schedule == task.schedule }
+    if ticket.state is not :open | :told_to_undo { continue }
+
+    expect ticket.schedule == task.schedule
+    expect @is_working_day(id, task.schedule.begin) and @is_working_day(id, task.schedule.due)
+    expect task.schedule.due >= @walk(id, task.schedule.begin, @days_for(id))
     if ticket.state is not :open { continue }
 
-    expect task.schedule.due - task.schedule.begin >= @template(task.template).lead_days
     for other in task.depends_on {
       expect @tickets[other].state == :done or task.schedule.waits_for.has(other)
     }
@@ -236,21 +280,31 @@ fn Company.days_for(self, id: Int) -> Int {
   }
 }
 
+// The dates of an issued reversal, or of work that's underway, are checked against its old ones.
 fn Company.soonest_begin(self, id: Int) -> Int {
-  if @tickets[id].is_underway { return @tickets[id].schedule.begin }
+  ticket = @tickets[id]
+  if ticket.is_underway or ticket.state is :told_to_undo { return ticket.schedule.begin }
   waits = @ids().filter(other => @must_wait(id, other))
-  waits.map(other => @soonest_end(other)).max() else @today
+  @on_or_after(id, waits.map(other => @soonest_end(other)).max() else @today)
 }
 
-fn Company.soonest_end(self, id: Int) -> Int { max(@soonest_begin(id) + @days_for(id), @today) }
+fn Company.soonest_due(self, id: Int) -> Int { @walk(id, @soonest_begin(id), @days_for(id)) }
+
+fn Company.soonest_end(self, id: Int) -> Int { max(@soonest_due(id), @on_or_after(id, @today)) }
 
 fn Company.deadline(self, id: Int) -> Int {
-  var day: Int = @hire.start - @template(@tickets[id].template).margin_days
+  var day = @walk(id, @hire.start, -@template(@tickets[id].template).margin_days)
   for other in @ids().filter(each => @must_wait(each, id)) {
-    day = min(day, @deadline(other) - @days_for(other))
+    day = min(day, @walk(other, @deadline(other), -@days_for(other)))
   }
 
-  day
+  @on_or_before(id, day)
+}
+
+// Work that has begun keeps its first day, and is left overdue but isn't made so.
+fn Company.check_kept_dates(self, id: Int, was: Schedule, due: Int) {
+  expect @tickets[id].schedule.begin == @on_or_after(id, was.begin)
+  expect @tickets[id].schedule.due == max(due, @on_or_after(id, min(was.due, @today)))
 }
 
 // Works out each ticket's dates from the templates, slowly.
@@ -258,18 +312,24 @@ fn Company.check_dates(self, before: [Ticket]) {
   var ready_on: Int = @hire.start
   for id, ticket in @tickets {
     schedule = ticket.schedule
-    if ticket.state is :told_to_undo { expect schedule.due == schedule.begin + @days_for(id) }
+    if ticket.state is :told_to_undo {
+      if before[id].state is :told_to_undo and @draft.uses_calendars {
+        @check_kept_dates(id, before[id].schedule, @soonest_due(id))
+      } else {
+        expect schedule.due == @soonest_due(id)
+      }
+    }
+
     if ticket.state is not :open { continue }
 
     ready_on = max(ready_on, @soonest_end(id))
-    due = max(@deadline(id), @soonest_begin(id) + @days_for(id))
+    due = max(@deadline(id), @soonest_due(id))
     expect schedule.waits_for.map(other => Int(other))
       == @ids().filter(other => @must_wait(id, other))
     if ticket.is_underway {
-      expect schedule.begin == before[id].schedule.begin
-      expect schedule.due == max(due, min(before[id].schedule.due, @today))
+      @check_kept_dates(id, before[id].schedule, due)
     } else {
-      expect schedule.due == due and schedule.begin == due - @days_for(id)
+      expect schedule.due == due and schedule.begin == @walk(id, due, -@days_for(id))
       expect schedule.begin >= @today
     }
   }
@@ -280,16 +340,19 @@ fn Company.check_dates(self, before: [Ticket]) {
 // The chain has to leave no way to be ready sooner.
 fn Company.check_shortfall(self) {
   shortfall = @latest.shortfall else return
-  expect shortfall.days_late > 0 and shortfall.chain[0].begin <= @today
+  first = shortfall.chain[0]
+  expect shortfall.days_late > 0
+  expect first.begin <= @on_or_after(first.task, @today)
+    or (@draft.uses_calendars and @tickets[first.task].state is :told_to_undo)
   expect shortfall.chain.last()?.end == @hire.start + shortfall.days_late
   for at, link in shortfall.chain {
     task = @latest.tasks[link.task]
     expect not @tickets[link.task].is_cleared()
     expect link.begin == @soonest_begin(link.task)
-    expect link.end == max(link.begin + @days_for(link.task), @today)
+    expect link.end == @soonest_end(link.task)
     if at == 0 { continue }
     previous = shortfall.chain[at - 1]
-    expect link.begin == previous.end
+    expect link.begin == @on_or_after(link.task, previous.end)
     expect task.schedule.waits_for.has(previous.task)
       or @tickets[previous.task].rests_on.has(link.task)
   }
@@ -313,17 +376,19 @@ fn Company.sync(edit self) {
   reports = replace(edit @unsent, [])
   @sent.extend(reports)
   @templates = @draft.templates()
+  @calendars = @draft.calendars()
   @end_waits()
   before = @tickets
-  @latest = newhire.adjust(@templates, @hire, @latest.tasks, reports, @today)
+  @latest = newhire.adjust(@templates, @hire, @latest.tasks, reports, @today, @calendars)
   for instruction in copy @latest.instructions { @obey(instruction) }
+  @orders.push(@latest.instructions.filter(each => each.action is not :reschedule))
   @choose_plan(before)
   @check_plan()
   @check_dates(before)
   @check_shortfall()
   @check_conflicts()
 
-  again = newhire.adjust(@templates, @hire, @latest.tasks, reports, @today)
+  again = newhire.adjust(@templates, @hire, @latest.tasks, reports, @today, @calendars)
   expect again == Adjustment { ..@latest, instructions: [] }
 }
 
@@ -358,13 +423,15 @@ fn Company.undergo(edit self, event: Event) {
   }
 }
 
-// Has everyone do what they were told on the day that it's due, and returns the day on which the
-// last requested task is done, if there's any.
+// Has everyone do what they were told on the working day that it's due, and returns the day on
+// which the last requested task is done, if there's any.
 fn Company.follow_schedule(edit self) -> Int? {
   var ready_on: Int? = none
   while @tickets.any(ticket => ticket.state is :open | :told_to_stop | :told_to_undo) {
     for id, task in copy @latest.tasks {
-      is_due = task.schedule.due <= @today and task.schedule.waits_for.is_empty()
+      is_due = task.schedule.due <= @today
+        and task.schedule.waits_for.is_empty()
+        and @is_working_day(id, @today)
       if is_due and @tickets[id].state is :open {
         @finish(id, @today)
         ready_on = @today
@@ -379,9 +446,9 @@ fn Company.follow_schedule(edit self) -> Int? {
   ready_on
 }
 
-// An event that's batched reaches the library together with the next.
-fn check_history(sketches: [Sketch; 5], history: [(Event, Bool)]) {
-  var company = Company { draft: Draft { sketches } }
+// An event that's batched reaches the library together with the next. Returns what was ordered.
+fn live_through(draft: Draft, history: [(Event, Bool)]) -> List<List<Instruction>> {
+  var company = Company { draft }
   company.sync()
   for (event, is_batched) in history {
     company.undergo(event)
@@ -389,6 +456,7 @@ fn check_history(sketches: [Sketch; 5], history: [(Event, Bool)]) {
   }
 
   company.sync()
+  orders = copy company.orders
   days_late = company.latest.shortfall?.days_late
   ready_on = company.follow_schedule()
   if ready_on is some(day) and day > company.hire.start {
@@ -401,25 +469,36 @@ fn check_history(sketches: [Sketch; 5], history: [(Event, Bool)]) {
   for id, ticket in company.tickets {
     expect ticket.is_cleared() or company.latest.tasks[id].status == :completed
   }
+
+  orders
 }
 
-test "the rules hold through any history" (sketches: [Sketch; 5], history: List<(Event, Bool)>) {
-  check_history(sketches, history)
+data Setup { sketches: [Sketch; 5], rotas: Rotas }
+
+// Each history is run with calendars and without, which mustn't change anything but the dates.
+fn check_history(setup: Setup, history: [(Event, Bool)]) {
+  draft = Draft { sketches: setup.sketches, rotas: setup.rotas, uses_calendars: true }
+  expect live_through(draft, history)
+    == live_through(Draft { ..draft, uses_calendars: false }, history)
+}
+
+test "the rules hold through any history" (setup: Setup, history: List<(Event, Bool)>) {
+  check_history(setup, history)
 }
 
 // Generated lists are mostly short, and some faults take several rare events in a row.
-test "the rules hold through many long histories" (runs: [([Sketch; 5], [(Event, Bool); 30]); 10]) {
+test "the rules hold through many long histories" (runs: [(Setup, [(Event, Bool); 30]); 10]) {
   set_time_limit(120s)
-  for (sketches, history) in runs { check_history(sketches, history) }
+  for (setup, history) in runs { check_history(setup, history) }
 }
 
 // The hire changes and changes back, and then some tickets are finished, canceled or not.
 data Wobble { is_of_role: Bool, finished: [Pick; 4] }
 
 // This is how work comes to be done twice, which other histories seldom reach.
-test "the rules hold when the plan keeps changing back" (runs: [([Sketch; 5], [Wobble; 4]); 10]) {
+test "the rules hold when the plan keeps changing back" (runs: [(Setup, [Wobble; 4]); 10]) {
   set_time_limit(120s)
-  for (sketches, wobbles) in runs {
+  for (setup, wobbles) in runs {
     var history = List<(Event, Bool)>()
     for wobble in wobbles {
       change: Event = if wobble.is_of_role { :swap_role } else { :swap_office }
@@ -427,6 +506,6 @@ test "the rules hold when the plan keeps changing back" (runs: [([Sketch; 5], [W
       for pick in wobble.finished { history.push((:finish(pick, 0), true)) }
     }
 
-    check_history(sketches, history)
+    check_history(setup, history)
   }
 }
