@@ -30,6 +30,9 @@ var (
 	ErrTasks     = errors.New("newhire: bad stored tasks")
 	ErrReport    = errors.New("newhire: bad report")
 	ErrCalendar  = errors.New("newhire: out of dates")
+	// ErrWorkCalendar means that a Calendar is faulty, or is needed and wasn't given. Don't confuse it
+	// with ErrCalendar, which is for work that would run past the year 9999.
+	ErrWorkCalendar = errors.New("newhire: bad or missing calendar")
 	// ErrStopped means that a value was outside its type, as a negative lead time or invalid UTF-8
 	// is, or else that the library panicked or ran out of memory.
 	ErrStopped = errors.New("newhire: call stopped")
@@ -44,6 +47,9 @@ var problems = map[C.uint8_t]error{
 	C.newhire_Problem_future_report:        ErrReport,
 	C.newhire_Problem_unexpected_report:    ErrReport,
 	C.newhire_Problem_past_end_of_calendar: ErrCalendar,
+	C.newhire_Problem_duplicate_calendar:   ErrWorkCalendar,
+	C.newhire_Problem_closed_all_week:      ErrWorkCalendar,
+	C.newhire_Problem_unknown_calendar:     ErrWorkCalendar,
 }
 
 // call holds all that the library writes to. It lives in C's memory, since the library keeps
@@ -58,6 +64,12 @@ type call struct {
 // new hire, and with what has been reported since. It keeps nothing and changes no argument, so any
 // number of goroutines may call it, and the same arguments always give the same answer.
 func Adjust(templates []Template, hire Hire, tasks []Task, reports []Report, today Day) (Adjustment, error) {
+	return AdjustWithCalendars(templates, hire, tasks, reports, today, nil)
+}
+
+// AdjustWithCalendars is Adjust for templates and reversals that follow calendars. The calendars
+// aren't stored with the tasks, so pass them to every call.
+func AdjustWithCalendars(templates []Template, hire Hire, tasks []Task, reports []Report, today Day, calendars []Calendar) (Adjustment, error) {
 	// The reason for a stop is kept for each thread.
 	runtime.LockOSThread()
 	defer runtime.UnlockOSThread()
@@ -72,11 +84,12 @@ func Adjust(templates []Template, hire Hire, tasks []Task, reports []Report, tod
 	lentTemplates := C.newhire_TemplateSlice{data: lend(&l, templates, l.template), size: C.size_t(len(templates))}
 	lentTasks := C.newhire_TaskSlice{data: lend(&l, tasks, l.task), size: C.size_t(len(tasks))}
 	lentReports := C.newhire_ReportSlice{data: lend(&l, reports, l.report), size: C.size_t(len(reports))}
+	lentCalendars := C.newhire_CalendarSlice{data: lend(&l, calendars, l.calendar), size: C.size_t(len(calendars))}
 	if l.err != nil {
 		return Adjustment{}, l.err
 	}
 
-	status := C.newhire_try_adjust(&c.heap, lentTemplates, &lentHire, lentTasks, lentReports, C.int64_t(today), C.newhire_CalendarSlice{}, &c.result)
+	status := C.newhire_try_adjust(&c.heap, lentTemplates, &lentHire, lentTasks, lentReports, C.int64_t(today), lentCalendars, &c.result)
 	if status != C.newhire_RETURNED {
 		return Adjustment{}, stopped()
 	}

@@ -1,12 +1,20 @@
 package newhire
 
 // #include "library.h"
+//
+// // Go can't see into a union.
+// static newhire_CalendarChoice named_calendar(newhire_Text name) {
+//   return (newhire_CalendarChoice){.kind = newhire_CalendarChoice_named, .named = name};
+// }
+// static newhire_Text *name_in(newhire_CalendarChoice *c) { return &c->named; }
 import "C"
 
 import (
 	"fmt"
 	"runtime"
 	"slices"
+	"strings"
+	"time"
 	"unsafe"
 )
 
@@ -31,6 +39,16 @@ var actions = []Action{
 	C.newhire_Action_reverse:    Reverse,
 	C.newhire_Action_request:    Request,
 	C.newhire_Action_reschedule: Reschedule,
+}
+
+var weekdays = []time.Weekday{
+	C.newhire_Weekday_sunday:    time.Sunday,
+	C.newhire_Weekday_monday:    time.Monday,
+	C.newhire_Weekday_tuesday:   time.Tuesday,
+	C.newhire_Weekday_wednesday: time.Wednesday,
+	C.newhire_Weekday_thursday:  time.Thursday,
+	C.newhire_Weekday_friday:    time.Friday,
+	C.newhire_Weekday_saturday:  time.Saturday,
 }
 
 // lender lays Go's values out for the library, which reads them in place until Unpin.
@@ -86,7 +104,36 @@ func (l *lender) condition(c Condition) C.newhire_Condition {
 	return C.newhire_Condition{only: l.texts(c.Only), except: l.texts(c.Except)}
 }
 
-func (l *lender) reversal(r *Reversal) C.newhire_ReversalOrNone {
+func (l *lender) calendar(c Calendar) C.newhire_Calendar {
+	closed := lend(l, c.ClosedOn, func(weekday time.Weekday) C.newhire_Weekday {
+		at := slices.Index(weekdays, weekday)
+		if at < 0 {
+			l.err = fmt.Errorf("%w: %q is closed on %d, which isn't a weekday", ErrWorkCalendar, c.Name, weekday)
+		}
+		return C.newhire_Weekday(at)
+	})
+	holidays := lend(l, c.Holidays, func(day Day) C.int64_t { return C.int64_t(day) })
+	return C.newhire_Calendar{
+		name:      l.text(c.Name),
+		closed_on: C.newhire_WeekdayList{data: closed, size: C.size_t(len(c.ClosedOn))},
+		holidays:  C.newhire_IntList{data: holidays, size: C.size_t(len(c.Holidays))},
+	}
+}
+
+func (l *lender) choice(c CalendarChoice, kind error) C.newhire_CalendarChoice {
+	if name, isNamed := strings.CutPrefix(string(c), namedPrefix); isNamed {
+		return C.named_calendar(l.text(name))
+	}
+	if c == OfficeCalendar {
+		return C.newhire_CalendarChoice{kind: C.newhire_CalendarChoice_office}
+	}
+	if c != NoCalendar {
+		l.err = fmt.Errorf("%w: %q isn't a choice of calendar, as NamedCalendar makes", kind, c)
+	}
+	return C.newhire_CalendarChoice{kind: C.newhire_CalendarChoice_every_day}
+}
+
+func (l *lender) reversal(r *Reversal, kind error) C.newhire_ReversalOrNone {
 	if r == nil {
 		return C.newhire_ReversalOrNone{}
 	}
@@ -94,6 +141,7 @@ func (l *lender) reversal(r *Reversal) C.newhire_ReversalOrNone {
 		action:         l.text(r.Action),
 		lead_days:      C.int64_t(r.LeadDays),
 		allows_overlap: C.bool(r.AllowsOverlap),
+		calendar:       l.choice(r.Calendar, kind),
 	}}
 }
 
@@ -111,7 +159,8 @@ func (l *lender) template(t Template) C.newhire_Template {
 		after:       l.texts(t.After),
 		lead_days:   C.int64_t(t.LeadDays),
 		margin_days: C.int64_t(t.MarginDays),
-		reversal:    l.reversal(t.Reversal),
+		reversal:    l.reversal(t.Reversal, ErrTemplates),
+		calendar:    l.choice(t.Calendar, ErrTemplates),
 	}
 }
 
@@ -121,7 +170,7 @@ func (l *lender) task(t Task) C.newhire_Task {
 		template_:  l.text(t.Template),
 		made_for:   l.hire(t.MadeFor),
 		depends_on: l.ids(t.DependsOn),
-		reversal:   l.reversal(t.Reversal),
+		reversal:   l.reversal(t.Reversal, ErrTasks),
 		status:     tag(l, statuses, t.Status, ErrTasks),
 		schedule: C.newhire_Schedule{
 			begin:     C.int64_t(t.Schedule.Begin),
@@ -166,6 +215,16 @@ func readIDs(ids *C.newhire_IntList) []TaskID {
 	return readList(&ids.data, ids.size, func(id *C.int64_t) TaskID { return TaskID(*id) })
 }
 
+func readChoice(c *C.newhire_CalendarChoice) CalendarChoice {
+	switch c.kind {
+	case C.newhire_CalendarChoice_named:
+		return NamedCalendar(readText(C.name_in(c)))
+	case C.newhire_CalendarChoice_office:
+		return OfficeCalendar
+	}
+	return NoCalendar
+}
+
 func readTask(t *C.newhire_Task) Task {
 	task := Task{
 		ID:        TaskID(t.id),
@@ -177,7 +236,7 @@ func readTask(t *C.newhire_Task) Task {
 	}
 	if t.reversal.is_some {
 		r := &t.reversal.value
-		task.Reversal = &Reversal{readText(&r.action), int(r.lead_days), bool(r.allows_overlap)}
+		task.Reversal = &Reversal{readText(&r.action), int(r.lead_days), bool(r.allows_overlap), readChoice(&r.calendar)}
 	}
 	if t.reported_on.is_some {
 		day := Day(t.reported_on.value)

@@ -4,3 +4,4 @@
 #undef newhire_Text
 #undef newhire_TextList
 #undef newhire_IntList
+#undef newhire_WeekdayList

@@ -5,6 +5,7 @@ import (
 	"fmt"
 	"sync"
 	"testing"
+	"time"
 )
 
 // A stopped call mustn't disturb the others.
@@ -75,4 +76,31 @@ func TestManyConflicts(t *testing.T) {
 	a, err = Adjust(grants, Hire{Role: "sales"}, a.Tasks, done, 0)
 	expect(t, err, nil)
 	expect(t, a.Conflicts, want)
+}
+
+// Each task takes years, in a calendar that has a holiday on every Friday of ten years.
+func TestLongLeadTimesInWorkingDays(t *testing.T) {
+	const size, weeks = 5000, 520
+	office := Calendar{Name: "Oslo", ClosedOn: oslo.ClosedOn}
+	for i := range Day(weeks) {
+		office.Holidays = append(office.Holidays, march(5)+7*(weeks-1-i))
+	}
+	var slow []Template
+	for i := range size {
+		slow = append(slow, Template{ID: fmt.Sprint("step ", i), LeadDays: 4 * weeks / 2, Calendar: OfficeCalendar})
+		if i%2 == 1 {
+			slow[i].After = []string{slow[i-1].ID}
+		}
+	}
+
+	began := time.Now()
+	a, err := AdjustWithCalendars(slow, Hire{Office: "Oslo", Start: march(1) + 7*weeks}, nil, nil, march(1), []Calendar{office})
+	t.Log("took", time.Since(began))
+	expect(t, err, nil)
+	expect(t, a.Shortfall, nil)
+	expect(t, len(a.Tasks), size)
+	for i, task := range a.Tasks {
+		begin := march(1) + Day(i%2)*7*weeks/2
+		expect(t, [2]Day{task.Schedule.Begin, task.Schedule.Due}, [2]Day{begin, begin + 7*weeks/2})
+	}
 }

@@ -18,6 +18,8 @@ type Reversal struct {
 	LeadDays int
 	// AllowsOverlap lets a replacement begin before the old work is canceled or reversed.
 	AllowsOverlap bool
+	// Calendar is the reversal's own, and doesn't default to its template's.
+	Calendar CalendarChoice `json:",omitempty"`
 }
 
 // Template describes one kind of onboarding task.
@@ -30,6 +32,9 @@ type Template struct {
 	LeadDays       int       // How long it takes.
 	MarginDays     int       // How long before the start it should be finished, if there's time.
 	Reversal       *Reversal // Nil if the work can't be undone, or needn't be.
+
+	// Calendar has the working days that LeadDays and MarginDays count. By default, every day is one.
+	Calendar CalendarChoice `json:",omitempty"`
 }
 
 // TaskID is a task's position in its hire's list.
