@@ -9,15 +9,24 @@ import (
 	"newhire"
 )
 
+// The office is closed at weekends and over Easter. The couriers work every day.
+var calendars = []newhire.Calendar{{
+	Name:     "Oslo",
+	ClosedOn: []time.Weekday{time.Saturday, time.Sunday},
+	Holidays: []newhire.Day{march(25), march(26), march(29)},
+}}
+
+const office = newhire.OfficeCalendar
+
 var templates = []newhire.Template{
 	{
-		ID: "contract", LeadDays: 2, TiedTo: newhire.Ties{Start: true},
-		Reversal: &newhire.Reversal{Action: "void the contract"},
+		ID: "contract", LeadDays: 2, Calendar: office, TiedTo: newhire.Ties{Start: true},
+		Reversal: &newhire.Reversal{Action: "void the contract", Calendar: office},
 	},
 	{
-		ID: "build laptop", LeadDays: 10, TiedTo: newhire.Ties{Role: true},
+		ID: "build laptop", LeadDays: 7, Calendar: office, TiedTo: newhire.Ties{Role: true},
 		After:    []string{"contract"},
-		Reversal: &newhire.Reversal{Action: "wipe and restock", LeadDays: 1, AllowsOverlap: true},
+		Reversal: &newhire.Reversal{Action: "wipe and restock", LeadDays: 1, Calendar: office, AllowsOverlap: true},
 	},
 	{
 		ID: "ship laptop", LeadDays: 3, MarginDays: 2, TiedTo: newhire.Ties{Office: true},
@@ -25,8 +34,8 @@ var templates = []newhire.Template{
 		Reversal:  &newhire.Reversal{Action: "send a courier", LeadDays: 4},
 	},
 	{
-		ID: "code access", LeadDays: 1, Roles: newhire.Condition{Only: []string{"engineer"}},
-		Reversal: &newhire.Reversal{Action: "revoke access"},
+		ID: "code access", LeadDays: 1, Calendar: office, Roles: newhire.Condition{Only: []string{"engineer"}},
+		Reversal: &newhire.Reversal{Action: "revoke access", Calendar: office},
 	},
 }
 
@@ -38,7 +47,7 @@ type record struct {
 
 func (r *record) sync(today newhire.Day, news string, reports ...newhire.Report) {
 	fmt.Printf("%s: %s\n", today, news)
-	adjustment, err := newhire.Adjust(templates, r.hire, r.tasks, reports, today)
+	adjustment, err := newhire.AdjustWithCalendars(templates, r.hire, r.tasks, reports, today, calendars)
 	if err != nil {
 		log.Fatal(err)
 	}
@@ -88,10 +97,10 @@ func main() {
 	ada := record{hire: newhire.Hire{Role: "engineer", Office: "Oslo", Start: march(18)}}
 	ada.sync(march(1), "Ada is hired as an engineer")
 	ada.sync(march(16), "her laptop has shipped",
-		report(0, newhire.Completed, 3), report(1, newhire.Completed, 13), report(2, newhire.Completed, 16))
+		report(0, newhire.Completed, 3), report(1, newhire.Completed, 12), report(2, newhire.Completed, 16))
 
-	ada.hire.Start += 7
-	ada.sync(march(16), "her start slips by a week")
+	ada.hire.Start += 6
+	ada.sync(march(16), "her start slips to the day before the Easter break")
 
 	ada.hire.Role = "designer"
 	ada.sync(march(17), "she'll be a designer instead", report(0, newhire.Reversed, 16))
@@ -100,6 +109,6 @@ func main() {
 		report(3, newhire.Reversed, 18), report(4, newhire.Completed, 19), report(2, newhire.Reversed, 21))
 
 	ada.hire.Start += 14
-	ada.sync(march(22), "her start slips by two more weeks", report(1, newhire.Reversed, 22))
+	ada.sync(march(22), "her start slips by two weeks", report(1, newhire.Reversed, 22))
 	ada.sync(march(23), "she signs before the last contract is voided", report(7, newhire.Completed, 23))
 }
