@@ -1,6 +1,8 @@
 // Counts in a calendar's working days, without stepping through them. The working days are numbered
 // in order, so that counting is adding to a day's number. The days here may be outside `Day`.
 
+part proofs/workdays
+
 import ./calendar { Calendar, Weekday }
 
 // Weeks run from Sunday to Saturday, and day 0 was a Thursday.
@@ -11,25 +13,38 @@ type Week {
   // The weekdays that are open, in order, with 0 for Sunday.
   open: List<Int>,
 }
+  claim is_week(@open)
 
 // The number of the first open weekday from this day on.
 fn Week.number_of(self, day: Int) -> Int {
+  claim result == @tally(day)
+
   weekday = (day - first_sunday).floor_mod(7)
   (day - first_sunday).floor_div(7) * @open.size + @open.partition_point(open => open < weekday)
 }
 
 fn Week.day_numbered(self, number: Int) -> Int {
+  claim @is_open(result) and @tally(result) == number
+
   first_sunday + number.floor_div(@open.size) * 7 + @open[number.floor_mod(@open.size)]
 }
 
 // A holiday on an open weekday, with the number of the next working day.
 data Holiday { day: Int, next_number: Int }
 
-// The holidays are in rising order.
-pub type Workdays { week: Week, holidays: List<Holiday> }
+pub type Workdays {
+  pub readonly source: ProofOnly<Calendar>,
+  week: Week,
+  // In rising order.
+  holidays: List<Holiday>,
+}
+  claim are_numbered(@holidays, @week) and is_made_from(@source, @week, @holidays)
 
 // None if the calendar is closed all week.
 pub fn Workdays.of(source: Calendar) -> Workdays? {
+  claim (result is none) == source.is_closed_all_week()
+  claim if result is some(made) { made.source == source }
+
   open = Weekday.all.filter(weekday => not source.closed_on.has(weekday)).map(each => Int(each))
   if open.is_empty() { return none }
   week = Week { open }
@@ -40,21 +55,43 @@ pub fn Workdays.of(source: Calendar) -> Workdays? {
     Holiday { day: days[at], next_number: week.number_of(days[at]) - at }
   })
 
-  Workdays { week, holidays }
+  Workdays { source: proof_only(source), week, holidays }
 }
 
 // The number of the first working day from this day on.
 fn Workdays.number_of(self, day: Int) -> Int {
+  claim result == @tally(day)
+
   @week.number_of(day) - @holidays.partition_point(holiday => holiday.day < day)
 }
 
 fn Workdays.day_numbered(self, number: Int) -> Int {
-  @week.day_numbered(number + @holidays.partition_point(holiday => holiday.next_number <= number))
+  claim @source.is_open(result) and @tally(result) == number
+
+  skipped = @holidays.partition_point(holiday => holiday.next_number <= number)
+  day = @week.day_numbered(number + skipped)
+  proof skips_holidays(self, number, skipped, day)
+  day
 }
 
 // Goes forward to a working day if this isn't one, and then that many working days on, or back.
-pub fn Workdays.plus(self, day: Int, count: Int) -> Int { @day_numbered(@number_of(day) + count) }
+pub fn Workdays.plus(self, day: Int, count: Int) -> Int {
+  claim result == @source.plus(day, count)
 
-pub fn Workdays.on_or_after(self, day: Int) -> Int { @plus(day, 0) }
+  reached = @day_numbered(@number_of(day) + count)
+  proof tallies_agree(self, day)
+  proof tallies_agree(self, reached)
+  reached
+}
 
-pub fn Workdays.on_or_before(self, day: Int) -> Int { @plus(day + 1, -1) }
+pub fn Workdays.on_or_after(self, day: Int) -> Int {
+  claim result == @source.on_or_after(day)
+
+  @plus(day, 0)
+}
+
+pub fn Workdays.on_or_before(self, day: Int) -> Int {
+  claim result == @source.on_or_before(day)
+
+  @plus(day + 1, -1)
+}
