@@ -2,6 +2,7 @@
 
 import ./src/almanac { Almanac }
 import ./src/calendar { Calendar, Day }
+import ./src/calendar_rules
 import ./src/catalog { Hire, Template }
 import ./src/conflicts { Conflict }
 import ./src/date_rules
@@ -41,6 +42,12 @@ export fn adjust(
   // A refusal is never taken for an empty list, which would undo or repeat all of the work.
   claim if succeeds { catalog.steps_for(templates, hire) == needed }
   claim if succeeds { ledger.record(tasks, reports, today) == reported }
+
+  claim if succeeds {
+    calendar_rules.are_sound(calendars)
+      and calendar_rules.name_no_others(templates, calendars)
+      and calendar_rules.lacks_none(result.tasks, needed, calendars)
+  }
 
   claim if succeeds { rules.repeats_no_work(result, reported, needed, hire) }
   claim if succeeds { rules.plans_just_what_is_needed(result.tasks, needed, hire) }

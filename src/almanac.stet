@@ -1,38 +1,70 @@
 // The calendars that a call was given, and which of them each task follows.
 
 import ./calendar { Calendar, CalendarChoice }
+import ./calendar_rules
 import ./catalog { Step, Template }
 import ./ledger { Task, TaskId }
+import ./matching
 import ./problem { Problem }
 import ./workdays { Workdays }
 
-pub type Almanac { by_name: Map<Text, Frozen<Workdays>>, always_open: Frozen<Workdays> }
+pub type Almanac {
+  pub readonly calendars: ProofOnly<List<Calendar>>,
+  by_name: Map<Text, Frozen<Workdays>>,
+  always_open: Frozen<Workdays>,
+}
+  claim is_index(@by_name, @calendars) and @always_open.source == calendar.always_open
+
+spec fn is_index(by_name: Map<Text, Frozen<Workdays>>, calendars: [Calendar]) -> Bool {
+  every given in calendars {
+    by_name.get(given.name) is some(days) and days.source == given
+  } and every name, _ in by_name { calendar_rules.is_given(name, calendars) }
+}
 
 // Checks the calendars, and that the templates name no others, even if they don't apply to the
 // hire.
 pub fn Almanac.of(calendars: [Calendar], templates: [Template]) -> Almanac fails Problem {
+  claim succeeds
+    == (calendar_rules.are_sound(calendars) and calendar_rules.name_no_others(templates, calendars))
+  claim if succeeds { result.calendars == calendars }
+
   var by_name = Map<Text, Frozen<Workdays>>()
-  for given in calendars {
+  for done, given in calendars {
+    invariant is_index(by_name, calendars[..done]) and calendar_rules.are_sound(calendars[..done])
+
     if by_name.has(given.name) { fail :duplicate_calendar(given.name) }
     by_name[given.name] = prepared(given)
   }
 
-  for template in templates {
+  for done, template in templates {
+    invariant calendar_rules.name_no_others(templates[..done], calendars)
+
     if template.calendar is :named(name) and not by_name.has(name) { fail :unknown_calendar(name) }
     if template.reversal?.calendar is some(:named(name)) and not by_name.has(name) {
       fail :unknown_calendar(name)
     }
   }
 
-  Almanac { by_name, always_open: prepared(calendar.always_open) }
+  Almanac {
+    calendars: proof_only(copy calendars),
+    by_name,
+    always_open: prepared(calendar.always_open),
+  }
 }
 
 fn prepared(given: Calendar) -> Frozen<Workdays> fails Problem {
   Frozen.of(Workdays.of(given) else fail :closed_all_week(given.name))
 }
 
-fn Almanac.named(self, name: Text) -> Frozen<Workdays> fails Problem {
-  @by_name.get(name) else fail :unknown_calendar(name)
+fn Almanac.chosen(self, choice: CalendarChoice, office: Text) -> Frozen<Workdays> fails Problem {
+  spec expected = calendar_rules.chosen(choice, office, @calendars)
+  claim if succeeds { expected == result.source } else { expected is none }
+
+  match choice {
+    :every_day => @always_open
+    :named(name) => @by_name.get(name) else fail :unknown_calendar(name)
+    :office => @by_name.get(office) else fail :unknown_calendar(office)
+  }
 }
 
 // Returns the calendar of each task if it's open, or of its reversal if that's waiting or
@@ -43,21 +75,37 @@ pub fn Almanac.followed_by(
   steps: [Step],
   assigned: [TaskId],
 ) -> List<Frozen<Workdays>> fails Problem {
+  proved require matching.is_plan(assigned, tasks, steps)
+  claim succeeds == calendar_rules.lacks_none(tasks, steps, @calendars)
+  claim if succeeds {
+    workdays.sources(result) == calendar_rules.followed_by(tasks, steps, @calendars)
+  }
+
   var followed = List<Frozen<Workdays>>()
   for id, choice in choices_of(tasks, steps, assigned) {
-    followed.push(match choice {
-      :every_day => @always_open
-      :named(name) => @named(name)
-      :office => @named(tasks[id].made_for.office)
-    })
+    invariant followed.size == id and every other, days in followed {
+      calendar_rules.calendar_of(tasks[other], steps, @calendars) == days.source
+    }
+
+    followed.push(@chosen(choice, tasks[id].made_for.office))
   }
 
   followed
 }
 
 fn choices_of(tasks: [Task], steps: [Step], assigned: [TaskId]) -> List<CalendarChoice> {
+  proved require matching.is_plan(assigned, tasks, steps)
+  claim result.size == tasks.size
+  claim every id, task in tasks { result[id] == calendar_rules.choice_of(task, steps) }
+
   var choices = tasks.map(choice_for_undoing)
   for at, id in assigned {
+    invariant choices.size == tasks.size and every other, task in tasks {
+      if task.status is not :requested or assigned[..at].has(other) {
+        choices[other] == calendar_rules.choice_of(task, steps)
+      }
+    }
+
     if tasks[id].status is :requested { choices[id] = steps[at].template.calendar }
   }
 

@@ -240,6 +240,16 @@ pub fn assign(edit tasks: List<Task>, steps: [Step], hire: Hire, today: Day) -> 
   assigned
 }
 
+// Whether the planned tasks are just those that were assigned to the steps.
+pub spec fn is_plan(assigned: [TaskId], tasks: [Task], steps: [Step]) -> Bool {
+  catalog.is_ordered(steps)
+    and assigned.size == steps.size
+    and every at, id in assigned {
+      id < tasks.size and tasks[id].template == steps[at].template.id
+    }
+    and every id, task in tasks { task.is_in_plan() == assigned.has(id) }
+}
+
 table status_in_plan(status: Status, is_needed: Bool) -> Status {
   :requested | false => :canceling
   :completed | false => :obsolete

@@ -7,6 +7,7 @@ import ./catalog { Step }
 import ./critical_path { Job, Span }
 import ./date_rules
 import ./ledger { Schedule, Task, TaskId }
+import ./matching { is_plan }
 import ./problem { Problem }
 import ./undoing
 import ./workdays { Workdays }
@@ -309,16 +310,6 @@ fn Backlog.write_schedules(
       }
     }
   }
-}
-
-// Whether the planned tasks are just those that were assigned to the steps.
-spec fn is_plan(assigned: [TaskId], tasks: [Task], steps: [Step]) -> Bool {
-  catalog.is_ordered(steps)
-    and assigned.size == steps.size
-    and every at, id in assigned {
-      id < tasks.size and tasks[id].template == steps[at].template.id
-    }
-    and every id, task in tasks { task.is_in_plan() == assigned.has(id) }
 }
 
 spec fn only_schedules_differ(before: [Task], after: [Task]) -> Bool {

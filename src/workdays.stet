@@ -40,6 +40,8 @@ pub type Workdays {
 }
   claim are_numbered(@holidays, @week) and is_made_from(@source, @week, @holidays)
 
+pub spec fn sources(all: [Frozen<Workdays>]) -> [Calendar] { all.map(each => each.source) }
+
 // None if the calendar is closed all week.
 pub fn Workdays.of(source: Calendar) -> Workdays? {
   claim (result is none) == source.is_closed_all_week()
