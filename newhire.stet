@@ -13,6 +13,7 @@ import ./src/problem { Problem }
 import ./src/rules
 import ./src/timetable { Shortfall }
 import ./src/undoing
+import ./src/workdays
 
 pub data Adjustment {
   // Every task so far. The service keeps these, and passes them to the next call.
@@ -63,17 +64,27 @@ export fn adjust(
   claim if succeeds { rules.instructs_once(result) }
   claim if succeeds { rules.undoes_late_work(result, tasks, reports, needed, hire) }
   claim if succeeds { rules.lists_conflicts(result.conflicts, result.tasks) }
+
   claim if succeeds {
-    date_rules.hides_no_overlap(result.conflicts, result.tasks, today)
+    theirs = calendar_rules.followed_by(result.tasks, needed, calendars)
+    date_rules.hides_no_overlap(result.conflicts, result.tasks, theirs, today)
   }
 
   claim if succeeds {
-    date_rules.can_be_followed(result.tasks, reported, needed, today)
+    theirs = calendar_rules.followed_by(result.tasks, needed, calendars)
+    date_rules.can_be_followed(result.tasks, reported, needed, theirs, today)
   }
 
-  claim if succeeds { date_rules.dates_reversals(result.tasks, reported, today) }
   claim if succeeds {
-    date_rules.reports_lateness(result.shortfall, hire.start, result.tasks, reported, needed, today)
+    theirs = calendar_rules.followed_by(result.tasks, needed, calendars)
+    date_rules.dates_reversals(result.tasks, reported, theirs, today)
+  }
+
+  claim if succeeds {
+    theirs = calendar_rules.followed_by(result.tasks, needed, calendars)
+    date_rules.reports_lateness(
+      result.shortfall, hire.start, result.tasks, reported, needed, theirs, today,
+    )
   }
 
   // The next call accepts the tasks that this one returns.
@@ -91,11 +102,14 @@ export fn adjust(
   followed = given.followed_by(plan, steps, assigned)
   shortfall = timetable.set_dates(edit plan, known, steps, assigned, followed, hire.start, today)
   found = conflicts.among(plan)
+  spec sources = workdays.sources_of(followed)
+  prove sources == calendar_rules.followed_by(plan, steps, calendars)
   proof undoing.stays_uncovered(trimmed, plan)
   proof rules.assigned_plan_is_right(plan, known, matched, assigned, steps, hire)
   proof rules.assigned_plan_prefers_old_work(plan, known, assigned, steps, hire)
+  proof rules.fitting_work_stays(plan, known, steps, hire)
   proof rules.late_work_displaces_nothing(plan, known, tasks, steps, hire)
-  proof rules.unlisted_work_comes_later(found, plan, known, steps, hire, today)
+  proof rules.unlisted_work_comes_later(found, plan, known, steps, hire, sources, today)
   Adjustment {
     instructions: instructions.between(known, plan),
     tasks: plan,

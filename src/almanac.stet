@@ -78,7 +78,7 @@ pub fn Almanac.followed_by(
   proved require matching.is_plan(assigned, tasks, steps)
   claim succeeds == calendar_rules.lacks_none(tasks, steps, @calendars)
   claim if succeeds {
-    workdays.sources(result) == calendar_rules.followed_by(tasks, steps, @calendars)
+    workdays.sources_of(result) == calendar_rules.followed_by(tasks, steps, @calendars)
   }
 
   var followed = List<Frozen<Workdays>>()

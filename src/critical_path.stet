@@ -25,17 +25,22 @@ spec fn is_in_order(jobs: [Job]) -> Bool {
 
 // Whether a job could really be done in its span, given the others'.
 pub spec fn is_workable(at: Size, jobs: [Job], spans: [Span], today: Day) -> Bool {
+  own = jobs[at].workdays.source
   spans[at].begin >= jobs[at].not_before
-    and spans[at].end >= spans[at].begin + jobs[at].lead_days
+    and own.is_open(spans[at].begin)
+    and own.is_open(spans[at].end)
+    and spans[at].end >= own.plus(spans[at].begin, jobs[at].lead_days)
     and spans[at].end >= today
     and every other in jobs[at].waits_for { other < at and spans[other].end <= spans[at].begin }
 }
 
-// Whether a job loses no day, before it begins or after.
+// Whether a job loses no working day, before it begins or after.
 pub spec fn is_prompt(at: Size, jobs: [Job], spans: [Span], today: Day) -> Bool {
-  (spans[at].end == today or spans[at].end == spans[at].begin + jobs[at].lead_days)
-    and (spans[at].begin == jobs[at].not_before
-      or any other in jobs[at].waits_for { spans[other].end == spans[at].begin })
+  own = jobs[at].workdays.source
+  (spans[at].end == own.on_or_after(today)
+      or spans[at].end == own.plus(spans[at].begin, jobs[at].lead_days))
+    and (spans[at].begin == own.on_or_after(jobs[at].not_before)
+      or any other in jobs[at].waits_for { own.on_or_after(spans[other].end) == spans[at].begin })
 }
 
 // No workable schedule beats a prompt one, so a date that `earliest` misses can't be met.
@@ -51,6 +56,17 @@ pub proof fn prompt_is_soonest(at: Size, jobs: [Job], spans: [Span], rival: [Spa
   prove every other in jobs[at].waits_for { spans[other].end <= rival[other].end } by {
     prompt_is_soonest(other, jobs, spans, rival, today)
   }
+
+  prove is_prompt(at, jobs, spans, today) and is_workable(at, jobs, rival, today)
+  prove spans[at].begin <= rival[at].begin
+  prove jobs[at].workdays.source.on_or_after(today) <= rival[at].end
+
+  calendar.plus_rises(
+    jobs[at].workdays.source,
+    spans[at].begin,
+    rival[at].begin,
+    jobs[at].lead_days,
+  )
 }
 
 // Returns the soonest that each job can be done. One that's overdue is expected on its first
@@ -69,20 +85,35 @@ pub fn earliest(jobs: [Job], today: Day) -> List<Span> {
     }
 
     var ready: Int = job.not_before
-    for other in job.waits_for { ready = max(ready, spans[other].end) }
+    for seen, other in job.waits_for {
+      invariant ready >= job.not_before
+      invariant every wait in job.waits_for[..seen] { wait < done and spans[wait].end <= ready }
+      invariant ready == job.not_before
+        or any wait in job.waits_for[..seen] { spans[wait].end == ready }
+
+      ready = max(ready, spans[other].end)
+    }
+
     begin = job.workdays.on_or_after(ready)
     end = max(job.workdays.plus(begin, job.lead_days), job.workdays.on_or_after(today))
+    spec earlier = spans
     spans.push(Span { begin, end })
+    prove is_workable(done, jobs, spans, today)
+    prove is_prompt(done, jobs, spans, today)
+    prove every at in 0..done { is_workable(at, jobs, spans, today) }
+    prove every at in 0..done { is_prompt(at, jobs, spans, today) }
   }
 
   spans
 }
 
-// Whether each job from `from` on has its lead time between its own end and those it waits for.
+// Whether each job from `from` on ends on a working day, and has its lead time between that and the
+// ends of those it waits for.
 pub spec fn leaves_time_from(from: Int, jobs: [Job], ends: [Int]) -> Bool {
   from >= 0 and ends.size == jobs.size and every at in from..jobs.size {
-    every other in jobs[at].waits_for {
-      other < at and ends[other] + jobs[at].lead_days <= ends[at]
+    own = jobs[at].workdays.source
+    own.is_open(ends[at]) and every other in jobs[at].waits_for {
+      other < at and ends[other] <= own.plus(ends[at], -jobs[at].lead_days)
     }
   }
 }
@@ -102,7 +133,8 @@ pub fn deadlines(jobs: [Job]) -> List<Int> {
     for done, other in jobs[at].waits_for {
       invariant if is_in_order(jobs) {
         leaves_time_from(at + 1, jobs, ends)
-          and begin == ends[at] - jobs[at].lead_days
+          and jobs[at].workdays.source.is_open(ends[at])
+          and begin == jobs[at].workdays.source.plus(ends[at], -jobs[at].lead_days)
           and every moved in jobs[at].waits_for[..done] { ends[moved] <= begin }
       }
 
@@ -113,18 +145,26 @@ pub fn deadlines(jobs: [Job]) -> List<Int> {
   ends
 }
 
-// Whether one job waits for another, and begins on the day that it ends.
+// Whether one job waits for another, and begins on its first working day once that has ended.
 pub spec fn is_held_up_by(at: Size, other: Size, jobs: [Job], spans: [Span]) -> Bool {
   at < min(jobs.size, spans.size)
     and other < spans.size
     and jobs[at].waits_for.has(other)
-    and spans[other].end == spans[at].begin
+    and jobs[at].workdays.source.on_or_after(spans[other].end) == spans[at].begin
 }
 
 // Of the waits that end just in time for a job to begin, the one that ends last.
-fn holdup_of(job: Job, begin: Int, spans: [Span]) -> Size? {
-  last = try job.waits_for.max_by(other => spans[other].end)
-  if job.workdays.on_or_after(spans[last].end) == begin { last } else { none }
+fn holdup_of(at: Size, jobs: [Job], spans: [Span]) -> Size? {
+  claim if result is some(other) {
+    is_held_up_by(at, other, jobs, spans)
+  } else {
+    every other: Size { not is_held_up_by(at, other, jobs, spans) }
+  }
+
+  job = jobs[at]
+  job.waits_for
+    .filter(other => job.workdays.on_or_after(spans[other].end) == spans[at].begin)
+    .max_by(other => spans[other].end)
 }
 
 // Returns the jobs that keep `last` from ending sooner, in order, and ending with it.
@@ -134,7 +174,7 @@ pub fn chain_to(last: Size, jobs: [Job], spans: [Span]) -> List<Size> {
   claim every other: Size { not is_held_up_by(result[0], other, jobs, spans) }
 
   var chain: List<Size> = [last], at = last
-  while holdup_of(jobs[at], spans[at].begin, spans) is some(other) {
+  while holdup_of(at, jobs, spans) is some(other) {
     invariant chain.first() == last and chain.last() == at
 
     chain.push(other)

@@ -1,10 +1,10 @@
 // The rules in NOTES.md about dates, as `adjust` claims them. Like those in rules.stet, they call
-// none of the code that they judge.
+// none of the code that they judge. `followed` has each task's calendar, and `own` is one of those.
 
-import ./calendar { Day }
+import ./calendar { Calendar, Day }
 import ./catalog { Step }
 import ./conflicts { Conflict }
-import ./ledger { Task, TaskId }
+import ./ledger { Schedule, Task, TaskId }
 import ./timetable { Link, Shortfall }
 import ./undoing
 
@@ -24,8 +24,8 @@ pub spec fn could_begin(id: Int, day: Int, known: [Task]) -> Bool {
     }
 }
 
-pub spec fn is_underway(id: Int, known: [Task], today: Day) -> Bool {
-  could_begin(id, today - 1, known)
+pub spec fn is_underway(id: Int, known: [Task], own: Calendar, today: Day) -> Bool {
+  could_begin(id, own.on_or_before(today - 1), known)
 }
 
 // A task waits for open work that its step follows, and for old work that it mustn't overlap.
@@ -41,8 +41,8 @@ pub spec fn must_wait(step: Step, other: Task, steps: [Step]) -> Bool {
   }
 }
 
-// Work that's underway began on the first day that it could, and waits for nothing. Other work
-// begins no sooner than today, and waits for just what it must.
+// Work that's underway began on the first working day that it could, and waits for nothing. Other
+// work begins no sooner than today, and waits for just what it must.
 pub spec fn may_begin(
   id: Int,
   begin: Int,
@@ -51,14 +51,16 @@ pub spec fn may_begin(
   plan: [Task],
   known: [Task],
   steps: [Step],
+  own: Calendar,
   today: Day,
 ) -> Bool {
   opaque
-  if is_underway(id, known, today) {
+  if is_underway(id, known, own, today) {
     waits_for.size == 0
       and begin < today
+      and own.is_open(begin)
       and could_begin(id, begin, known)
-      and not could_begin(id, begin - 1, known)
+      and not could_begin(id, own.on_or_before(begin - 1), known)
   } else {
     begin >= today and every other: TaskId {
       waits_for.has(other) == (other < plan.size and must_wait(step, plan[other], steps))
@@ -75,25 +77,31 @@ pub spec fn days_to_undo(task: Task) -> Int {
 }
 
 // A cancel, or a reversal that hasn't been issued, has no due date. This is the least it can take.
-pub spec fn due_date(task: Task, today: Day) -> Int {
+pub spec fn due_date(task: Task, own: Calendar, today: Day) -> Int {
   if task.status is :requested | :reversing {
-    max(task.schedule.due, today)
+    max(task.schedule.due, own.on_or_after(today))
   } else {
-    today + days_to_undo(task)
+    own.plus(today, days_to_undo(task))
   }
+}
+
+// The last day on which a task's reversal can begin, if it's to be over by this one.
+pub spec fn latest_begin(task: Task, own: Calendar, day: Int) -> Int {
+  own.plus(own.on_or_before(day), -days_to_undo(task))
 }
 
 // Whether a task can be over by this day. A reversal that hasn't been issued comes after each
 // cancel and reversal of the work on top of it.
-pub spec fn is_over_by(id: Int, day: Int, plan: [Task], today: Day) -> Bool {
+pub spec fn is_over_by(id: Int, day: Int, plan: [Task], followed: [Calendar], today: Day) -> Bool {
   opaque
 
   decreases plan.size - id
 
   task = plan.get(id) else return false
-  due_date(task, today) <= day and every upper in id + 1..plan.size {
+  own = followed.get(id) else return false
+  due_date(task, own, today) <= day and every upper in id + 1..plan.size {
     if task.status is :obsolete and is_undone_before(upper, id, plan) {
-      is_over_by(upper, day - days_to_undo(task), plan, today)
+      is_over_by(upper, latest_begin(task, own, day), plan, followed, today)
     }
   }
 }
@@ -105,71 +113,106 @@ pub spec fn is_undone_before(upper: Int, lower: Int, plan: [Task]) -> Bool {
     and undoing.rests_on(plan.map(each => each.depends_on), upper, lower)
 }
 
+pub spec fn has_time_for(lead_days: Int, schedule: Schedule, own: Calendar) -> Bool {
+  own.is_open(schedule.begin)
+    and own.is_open(schedule.due)
+    and schedule.due >= own.plus(schedule.begin, lead_days)
+}
+
 pub spec fn can_follow(
   id: Int,
   step: Step,
   plan: [Task],
   known: [Task],
   steps: [Step],
+  followed: [Calendar],
   today: Day,
 ) -> Bool {
   schedule = plan.get(id)?.schedule else return false
-  schedule.due >= schedule.begin + step.template.lead_days
-    and may_begin(id, schedule.begin, schedule.waits_for, step, plan, known, steps, today)
-    and every other in schedule.waits_for { is_over_by(other, schedule.begin, plan, today) }
+  own = followed.get(id) else return false
+  has_time_for(step.template.lead_days, schedule, own)
+    and may_begin(id, schedule.begin, schedule.waits_for, step, plan, known, steps, own, today)
+    and every other in schedule.waits_for {
+      is_over_by(other, schedule.begin, plan, followed, today)
+    }
 }
 
 // Rule 7. Each open ticket also has its whole lead time.
-pub spec fn can_be_followed(plan: [Task], known: [Task], steps: [Step], today: Day) -> Bool {
+pub spec fn can_be_followed(
+  plan: [Task],
+  known: [Task],
+  steps: [Step],
+  followed: [Calendar],
+  today: Day,
+) -> Bool {
   opaque
   every id, task in plan {
     every step in steps {
       if task.status is :requested and task.template == step.template.id {
-        can_follow(id, step, plan, known, steps, today)
+        can_follow(id, step, plan, known, steps, followed, today)
       }
     }
   }
 }
 
-// A reversal begins on the day that it's issued, and has its whole lead time.
-pub spec fn dates_reversals(plan: [Task], known: [Task], today: Day) -> Bool {
-  known.size <= plan.size and every id, task in known {
+// A reversal begins on the first working day from when it's issued, or later on from when it was to
+// begin, and has its whole lead time.
+pub spec fn dates_reversals(plan: [Task], known: [Task], followed: [Calendar], today: Day) -> Bool {
+  known.size <= plan.size == followed.size and every id, task in known {
     schedule = plan[id].schedule
+    from = if task.status is :reversing { task.schedule.begin } else { today }
     if plan[id].status is :reversing {
-      schedule.due >= schedule.begin + days_to_undo(plan[id])
-        and schedule.begin == if task.status is :reversing { task.schedule.begin } else { today }
+      has_time_for(days_to_undo(plan[id]), schedule, followed[id])
+        and schedule.begin == followed[id].on_or_after(from)
     }
   }
 }
 
-// Whether a link takes just its task's lead time, or its reversal's. Overdue work ends today.
-pub spec fn takes_lead_time(link: Link, plan: [Task], steps: [Step], today: Day) -> Bool {
+// Whether a link takes just its task's lead time, or its reversal's. Overdue work ends on the
+// first working day from today on.
+pub spec fn takes_lead_time(
+  link: Link,
+  plan: [Task],
+  steps: [Step],
+  followed: [Calendar],
+  today: Day,
+) -> Bool {
   opaque
   task = plan.get(link.task) else return false
+  own = followed.get(link.task) else return false
   if task.status is :requested {
     any step in steps {
       step.template.id == task.template
-        and link.end == max(link.begin + step.template.lead_days, today)
+        and link.end == max(own.plus(link.begin, step.template.lead_days), own.on_or_after(today))
     }
   } else {
-    not is_settled(task) and link.end == max(link.begin + days_to_undo(task), today)
+    not is_settled(task)
+      and link.end == max(own.plus(link.begin, days_to_undo(task)), own.on_or_after(today))
   }
 }
 
-// Whether a link begins today, or on the day that its work began.
-pub spec fn begins_at_once(link: Link, plan: [Task], known: [Task], today: Day) -> Bool {
+// Whether a link begins on its first working day from today on, or when its work or reversal does.
+pub spec fn begins_at_once(
+  link: Link,
+  plan: [Task],
+  known: [Task],
+  followed: [Calendar],
+  today: Day,
+) -> Bool {
   opaque
   task = plan.get(link.task) else return false
+  own = followed.get(link.task) else return false
   has_begun = task.status is :reversing
-    or (task.status is :requested and is_underway(link.task, known, today))
-  link.begin == if has_begun { task.schedule.begin } else { today }
+    or (task.status is :requested and is_underway(link.task, known, own, today))
+  link.begin == if has_begun { task.schedule.begin } else { own.on_or_after(today) }
 }
 
-// Whether a link has to wait for another, and begins on the day that it ends.
-pub spec fn is_held_up(link: Link, previous: Link, plan: [Task]) -> Bool {
+// Whether a link has to wait for another, and begins on its first working day once that has ended.
+pub spec fn is_held_up(link: Link, previous: Link, plan: [Task], followed: [Calendar]) -> Bool {
   opaque
   task = plan.get(link.task) else return false
-  link.begin == previous.end and match task.status {
+  own = followed.get(link.task) else return false
+  link.begin == own.on_or_after(previous.end) and match task.status {
     :requested => task.schedule.waits_for.has(previous.task)
     :obsolete => undoing.rests_on(plan.map(each => each.depends_on), previous.task, link.task)
     else => false
@@ -183,20 +226,21 @@ pub spec fn forces(
   plan: [Task],
   known: [Task],
   steps: [Step],
+  followed: [Calendar],
   today: Day,
 ) -> Bool {
   last = chain.last() else return false
   last.end == end
     and last.task < plan.size
     and plan[last.task].status is :requested
-    and begins_at_once(chain[0], plan, known, today)
-    and every link in chain { takes_lead_time(link, plan, steps, today) }
-    and every at in 1..chain.size { is_held_up(chain[at], chain[at - 1], plan) }
+    and begins_at_once(chain[0], plan, known, followed, today)
+    and every link in chain { takes_lead_time(link, plan, steps, followed, today) }
+    and every at in 1..chain.size { is_held_up(chain[at], chain[at - 1], plan, followed) }
 }
 
-pub spec fn is_ready_by(day: Int, plan: [Task], today: Day) -> Bool {
-  every task in plan {
-    if task.status is :requested { due_date(task, today) <= day }
+pub spec fn is_ready_by(day: Int, plan: [Task], followed: [Calendar], today: Day) -> Bool {
+  plan.size == followed.size and every id, task in plan {
+    if task.status is :requested { due_date(task, followed[id], today) <= day }
   }
 }
 
@@ -208,26 +252,33 @@ pub spec fn reports_lateness(
   plan: [Task],
   known: [Task],
   steps: [Step],
+  followed: [Calendar],
   today: Day,
 ) -> Bool {
   opaque
-  late = shortfall else return is_ready_by(start, plan, today)
+  late = shortfall else return is_ready_by(start, plan, followed, today)
   late.days_late > 0
-    and is_ready_by(start + late.days_late, plan, today)
-    and forces(late.chain, start + late.days_late, plan, known, steps, today)
+    and is_ready_by(start + late.days_late, plan, followed, today)
+    and forces(late.chain, start + late.days_late, plan, known, steps, followed, today)
 }
 
 // The harm behind rule 8, judged by the dates and not the waits. Unless someone is warned, the work
 // that a reversal could take away is still to do, and doesn't begin until the reversal is due.
-pub spec fn hides_no_overlap(listed: [Conflict], plan: [Task], today: Day) -> Bool {
-  every reversing, undone in plan {
+pub spec fn hides_no_overlap(
+  listed: [Conflict],
+  plan: [Task],
+  followed: [Calendar],
+  today: Day,
+) -> Bool {
+  plan.size == followed.size and every reversing, undone in plan {
     every planned, needed in plan {
       if undone.status is :reversing
           and undone.reversal?.allows_overlap == false
           and needed.status is :requested | :completed
           and needed.template == undone.template
           and not listed.has(Conflict { reversing, planned }) {
-        needed.status is :requested and needed.schedule.begin >= due_date(undone, today)
+        needed.status is :requested
+          and needed.schedule.begin >= due_date(undone, followed[reversing], today)
       }
     }
   }

@@ -4,7 +4,7 @@
 part proofs/rules
 
 import /newhire { Adjustment }
-import ./calendar { Day }
+import ./calendar { Calendar, Day }
 import ./catalog { Hire, Step }
 import ./conflicts { Conflict }
 import ./date_rules

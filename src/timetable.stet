@@ -2,7 +2,7 @@
 
 part proofs/reversals, proofs/shortfall, proofs/timetable
 
-import ./calendar { Day, Days }
+import ./calendar { Calendar, Day, Days }
 import ./catalog { Step }
 import ./critical_path { Job, Span }
 import ./date_rules
@@ -10,7 +10,7 @@ import ./ledger { Schedule, Task, TaskId }
 import ./matching { is_plan }
 import ./problem { Problem }
 import ./undoing
-import ./workdays { Workdays }
+import ./workdays { Workdays, sources_of }
 
 // The soonest that a task can be done, or undone if it has left the plan.
 pub data Link { task: TaskId, begin: Day, end: Day }
@@ -44,12 +44,13 @@ fn Backlog.add(edit self, id: TaskId, job: Job) {
 
 // Cancels and reversals count toward the start date, since a replacement may have to wait for them.
 fn Backlog.add_undoing(edit self, tasks: [Task], followed: [Frozen<Workdays>], today: Day) {
-  proved require @ids.size == 0 and ledger.is_layered(tasks)
-  claim @has_undoing(0, tasks, today)
+  proved require @ids.size == 0 and ledger.is_layered(tasks) and followed.size == tasks.size
+  claim @has_undoing(0, tasks, sources_of(followed), today)
 
   var dependents = List.filled(tasks.size, List<TaskId>())
   for id, task in reverse tasks {
-    invariant @has_undoing(id, tasks, today) and are_dependents(dependents, tasks)
+    invariant @has_undoing(id, tasks, sources_of(followed), today)
+      and are_dependents(dependents, tasks)
 
     for done, dependency in task.depends_on {
       invariant are_dependents(dependents, tasks) and has_dependents_from(id + 1, dependents, tasks)
@@ -73,7 +74,7 @@ fn undoing_job(
 ) -> Job {
   proved require id < tasks.size and tasks[id].is_being_undone()
   proved require are_dependents(dependents, tasks) and has_dependents_from(id, dependents, tasks)
-  claim is_undoing_job(id, result, tasks, today)
+  claim is_undoing_job(id, result, tasks, workdays.source, today)
 
   task = tasks[id]
   not_before = if task.status is :reversing { task.schedule.begin } else { today }
@@ -125,8 +126,8 @@ fn Backlog.add_requested(
   start: Day,
   today: Day,
 ) {
-  spec given = Given { tasks, known, steps, start, today }
-  proved require @has_undoing(0, tasks, today) and is_plan(assigned, tasks, steps)
+  spec given = Given { tasks, known, steps, followed: sources_of(followed), start, today }
+  proved require @has_undoing(0, tasks, given.followed, today) and is_plan(assigned, tasks, steps)
   claim @has_right_jobs(given) and @has_all_pending(tasks)
 
   in_the_way = blockers_by_template(tasks)
@@ -154,6 +155,8 @@ fn Backlog.add_requested(
 
 // If the start date is closed, a margin of 0 gives the same day as one of 1.
 fn target_for(start: Day, margin: Days, workdays: Workdays) -> Int {
+  claim result <= start
+
   if margin == 0 { workdays.on_or_before(start) } else { workdays.plus(start, -margin) }
 }
 
@@ -204,21 +207,35 @@ fn blocks_replacement(task: Task) -> Bool { task.is_being_undone() and task.forb
 // A task is taken to have begun as soon as its schedule allowed, if that was before today. This
 // goes by the tasks before the plan changed, since undoing work now can't have held anything up.
 fn day_begun(id: TaskId, known: [Task], workdays: Workdays, today: Day) -> Day? {
-  claim (result is not none) == date_rules.is_underway(id, known, today)
+  claim (result is not none) == date_rules.is_underway(id, known, workdays.source, today)
   claim if result is some(first) {
     first < today
+      and workdays.source.is_open(first)
       and date_rules.could_begin(id, first, known)
-      and not date_rules.could_begin(id, first - 1, known)
+      and not date_rules.could_begin(id, workdays.source.on_or_before(first - 1), known)
   }
 
   task = try known.get(id)
   var day = task.schedule.begin
-  for other in task.schedule.waits_for {
+  for done, other in task.schedule.waits_for {
+    invariant day >= task.schedule.begin
+    invariant every wait in task.schedule.waits_for[..done] {
+      wait < known.size
+        and date_rules.is_settled(known[wait])
+        and if known[wait].reported_on is some(on) { on <= day }
+    }
+
+    invariant day == task.schedule.begin
+      or any wait in task.schedule.waits_for[..done] { known[wait].reported_on == day }
+
     if known[other].is_pending() { return none }
     if known[other].reported_on is some(cleared) { day = max(day, cleared) }
   }
 
   began = workdays.on_or_after(day)
+  spec own = workdays.source
+  prove (began < today) == (day <= own.on_or_before(today - 1))
+  prove own.on_or_before(began - 1) < day
   if began < today { Day(began) } else { none }
 }
 
@@ -270,7 +287,11 @@ fn Backlog.chain_to(self, last: Size, spans: [Span]) -> List<Link> fails Problem
 
 // Work is due at its deadline, or as soon as possible if that's out of reach.
 fn dates_for(job: Job, soonest: Span, deadline: Int, was_due: Day, today: Day) -> Span {
-  claim result.end - result.begin >= job.lead_days and result.begin >= soonest.begin
+  spec own = job.workdays.source
+  claim if own.is_open(soonest.begin) and own.is_open(deadline) {
+    result.end >= own.plus(result.begin, job.lead_days) and result.begin >= soonest.begin
+  }
+
   claim result.end >= today or result.end >= was_due
 
   // An overdue task is left overdue, but none is made so.
@@ -317,11 +338,11 @@ spec fn only_schedules_differ(before: [Task], after: [Task]) -> Bool {
     and every id, task in before { after[id] == Task { ..task, schedule: after[id].schedule } }
 }
 
-spec fn keeps_reversals(before: [Task], after: [Task]) -> Bool {
-  after.size == before.size and every id, task in before {
+spec fn keeps_reversals(before: [Task], after: [Task], followed: [Calendar]) -> Bool {
+  after.size == before.size == followed.size and every id, task in before {
     if task.status is :reversing {
-      after[id].schedule.begin == task.schedule.begin
-        and after[id].schedule.due >= task.schedule.begin + date_rules.days_to_undo(task)
+      after[id].schedule.begin == followed[id].on_or_after(task.schedule.begin)
+        and date_rules.has_time_for(date_rules.days_to_undo(task), after[id].schedule, followed[id])
     }
   }
 }
@@ -343,14 +364,19 @@ pub fn set_dates(
   start: Day,
   today: Day,
 ) -> Shortfall? fails Problem {
+  spec sources = sources_of(followed)
   proved require is_plan(assigned, tasks, steps) and ledger.is_intact(tasks)
+  proved require followed.size == tasks.size
   claim only_schedules_differ(old tasks, tasks) and waits_exist(tasks)
-  claim if succeeds { date_rules.can_be_followed(tasks, known, steps, today) }
   claim if succeeds {
-    date_rules.reports_lateness(result, start, tasks, known, steps, today)
+    date_rules.can_be_followed(tasks, known, steps, sources, today)
   }
 
-  claim if succeeds { keeps_reversals(old tasks, tasks) }
+  claim if succeeds {
+    date_rules.reports_lateness(result, start, tasks, known, steps, sources, today)
+  }
+
+  claim if succeeds { keeps_reversals(old tasks, tasks, sources) }
 
   var backlog = Backlog {}
   backlog.add_undoing(tasks, followed, today)
@@ -358,7 +384,7 @@ pub fn set_dates(
 
   spans = critical_path.earliest(backlog.jobs, today)
   deadlines = critical_path.deadlines(backlog.jobs)
-  spec given = Given { tasks, known, steps, start, today }
+  spec given = Given { tasks, known, steps, followed: sources, start, today }
   backlog.write_schedules(edit tasks, spans, deadlines, today)
 
   spec worked = Worked { given, backlog, spans, deadlines, plan: tasks }

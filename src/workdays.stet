@@ -40,7 +40,7 @@ pub type Workdays {
 }
   claim are_numbered(@holidays, @week) and is_made_from(@source, @week, @holidays)
 
-pub spec fn sources(all: [Frozen<Workdays>]) -> [Calendar] { all.map(each => each.source) }
+pub spec fn sources_of(all: [Frozen<Workdays>]) -> [Calendar] { all.map(each => each.source) }
 
 // None if the calendar is closed all week.
 pub fn Workdays.of(source: Calendar) -> Workdays? {

@@ -36,3 +36,8 @@ pub proof fn tally_rises(given: Calendar, day: Int, later: Int) {
     tally_rises(given, day, later - 1)
   }
 }
+
+pub proof fn plus_rises(given: Calendar, day: Int, later: Int, count: Int) {
+  require day <= later
+  claim given.plus(day, count) <= given.plus(later, count)
+}

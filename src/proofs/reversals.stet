@@ -106,28 +106,29 @@ proof fn search_covers_stack(
 
 proof fn stack_is_undone_by(at: Size, day: Int, worked: Worked) {
   spec ids = worked.backlog.ids
+  spec followed = worked.given.followed
   spec today = worked.given.today
 
   require worked.is_consistent(), at < ids.size, worked.spans[at].end <= day
   require worked.plan[ids[at]].status is not :requested
   decreases at
 
-  claim date_rules.is_over_by(ids[at], day, worked.plan, today)
+  claim date_rules.is_over_by(ids[at], day, worked.plan, followed, today)
 
   tasks = worked.given.tasks
   id = ids[at]
   added = worked.backlog.added[at]
   if tasks[id].status is :obsolete {
-    begin = day - date_rules.days_to_undo(tasks[id])
+    begin = date_rules.latest_begin(tasks[id], followed[id], day)
     prove every other in worked.backlog.jobs[at].waits_for {
       if worked.plan[ids[other]].status is not :requested {
-        date_rules.is_over_by(ids[other], begin, worked.plan, today)
+        date_rules.is_over_by(ids[other], begin, worked.plan, followed, today)
       }
     } by {
       stack_is_undone_by(other, begin, worked)
     }
 
-    waits_cover_the_rest(added.waits_for, id, day, tasks, worked.plan, today)
+    waits_cover_the_rest(added.waits_for, id, day, tasks, worked.plan, followed, today)
   }
 }
 
@@ -137,43 +138,54 @@ proof fn waits_cover_the_rest(
   day: Int,
   tasks: [Task],
   plan: [Task],
+  followed: [Calendar],
   today: Day,
 ) {
   require only_schedules_differ(tasks, plan), covers_stack(waits, id, tasks)
-  require id < plan.size, date_rules.due_date(plan[id], today) <= day
+  require id < plan.size == followed.size, date_rules.due_date(plan[id], followed[id], today) <= day
+
+  spec begin = date_rules.latest_begin(plan[id], followed[id], day)
+
   require every other in waits {
     if other < plan.size and plan[other].status is not :requested {
-      date_rules.is_over_by(other, day - date_rules.days_to_undo(plan[id]), plan, today)
+      date_rules.is_over_by(other, begin, plan, followed, today)
     }
   }
 
-  claim date_rules.is_over_by(id, day, plan, today)
+  claim date_rules.is_over_by(id, day, plan, followed, today)
 
-  begin = day - date_rules.days_to_undo(plan[id])
   prove every other in waits {
     every upper in 0..plan.size {
       if other < plan.size
           and tasks[other].awaits_reversal()
           and date_rules.is_undone_before(upper, other, plan) {
-        date_rules.is_over_by(upper, begin, plan, today)
+        date_rules.is_over_by(upper, begin, plan, followed, today)
       }
     }
   } by {
-    stays_over(upper, begin - date_rules.days_to_undo(plan[other]), begin, plan, today)
+    stays_over(
+      upper,
+      date_rules.latest_begin(plan[other], followed[other], begin),
+      begin,
+      plan,
+      followed,
+      today,
+    )
   }
 }
 
-proof fn stays_over(id: Int, day: Int, later: Int, plan: [Task], today: Day) {
-  require date_rules.is_over_by(id, day, plan, today), day <= later
+proof fn stays_over(id: Int, day: Int, later: Int, plan: [Task], followed: [Calendar], today: Day) {
+  require date_rules.is_over_by(id, day, plan, followed, today), day <= later
   decreases plan.size - id
-  claim date_rules.is_over_by(id, later, plan, today)
+  claim date_rules.is_over_by(id, later, plan, followed, today)
 
-  days = date_rules.days_to_undo(plan[id])
+  begin = date_rules.latest_begin(plan[id], followed[id], day)
+  later_begin = date_rules.latest_begin(plan[id], followed[id], later)
   prove every upper in id + 1..plan.size {
-    if date_rules.is_over_by(upper, day - days, plan, today) {
-      date_rules.is_over_by(upper, later - days, plan, today)
+    if date_rules.is_over_by(upper, begin, plan, followed, today) {
+      date_rules.is_over_by(upper, later_begin, plan, followed, today)
     }
   } by {
-    stays_over(upper, day - days, later - days, plan, today)
+    stays_over(upper, begin, later_begin, plan, followed, today)
   }
 }

@@ -103,6 +103,19 @@ pub proof fn assigned_plan_prefers_old_work(
   }
 }
 
+// Planned work that fits can only be outranked if it's redundant.
+pub proof fn fitting_work_stays(plan: [Task], known: [Task], steps: [Step], hire: Hire) {
+  require prefers_old_work(plan, known, steps, hire), plans_just_what_is_needed(plan, steps, hire)
+  require known.size <= plan.size,
+    every id, task in known {
+      ledger.is_same_work(task, plan[id])
+        and fits(task, plan, steps, hire) == fits(plan[id], plan, steps, hire)
+        and if is_planned(task) and is_planned(plan[id]) { plan[id].status == task.status }
+    }
+
+  claim keeps_what_fits(plan, known, steps, hire)
+}
+
 // Work that could be reversed is only taken back into the plan if no planned task fits.
 pub proof fn late_work_displaces_nothing(
   plan: [Task],
@@ -138,9 +151,11 @@ pub proof fn unlisted_work_comes_later(
   known: [Task],
   steps: [Step],
   hire: Hire,
+  followed: [Calendar],
   today: Day,
 ) {
   require lists_conflicts(listed, plan), plans_just_what_is_needed(plan, steps, hire)
-  require date_rules.can_be_followed(plan, known, steps, today)
-  claim date_rules.hides_no_overlap(listed, plan, today)
+  require plan.size == followed.size,
+    date_rules.can_be_followed(plan, known, steps, followed, today)
+  claim date_rules.hides_no_overlap(listed, plan, followed, today)
 }

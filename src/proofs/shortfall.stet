@@ -68,7 +68,9 @@ spec fn Backlog.falls_short_by(
 
 proof fn link_takes_lead_time(link: Link, at: Size, worked: Worked) {
   require worked.is_consistent(), worked.backlog.is_link_for(link, at, worked.spans)
-  claim date_rules.takes_lead_time(link, worked.plan, worked.given.steps, worked.given.today)
+  claim date_rules.takes_lead_time(
+    link, worked.plan, worked.given.steps, worked.given.followed, worked.given.today,
+  )
 }
 
 proof fn first_link_begins_at_once(link: Link, at: Size, worked: Worked) {
@@ -77,16 +79,43 @@ proof fn first_link_begins_at_once(link: Link, at: Size, worked: Worked) {
     not critical_path.is_held_up_by(at, other, worked.backlog.jobs, worked.spans)
   }
 
-  claim date_rules.begins_at_once(link, worked.plan, worked.given.known, worked.given.today)
+  claim date_rules.begins_at_once(
+    link, worked.plan, worked.given.known, worked.given.followed, worked.given.today,
+  )
 }
 
 proof fn link_is_held_up(link: Link, at: Size, previous: Link, other: Size, worked: Worked) {
   require worked.is_consistent(), worked.backlog.is_link_for(link, at, worked.spans)
   require worked.backlog.is_link_for(previous, other, worked.spans)
   require critical_path.is_held_up_by(at, other, worked.backlog.jobs, worked.spans)
-  claim date_rules.is_held_up(link, previous, worked.plan)
+  claim date_rules.is_held_up(link, previous, worked.plan, worked.given.followed)
 
   prove worked.plan.map(task => task.depends_on) == worked.given.tasks.map(task => task.depends_on)
+}
+
+proof fn ticket_is_due_by(at: Size, day: Int, worked: Worked) {
+  require worked.is_consistent(), at < worked.spans.size
+  require worked.spans[at].end <= day, worked.given.start <= day
+
+  spec id = worked.backlog.ids[at]
+
+  require worked.plan[id].status is :requested
+
+  claim date_rules.due_date(worked.plan[id], worked.given.followed[id], worked.given.today) <= day
+}
+
+proof fn tickets_are_due_by(day: Int, worked: Worked) {
+  require worked.is_consistent(), worked.given.start <= day
+  require worked.backlog.ends_by(day, worked.plan, worked.spans)
+  claim date_rules.is_ready_by(day, worked.plan, worked.given.followed, worked.given.today)
+
+  prove every at, id in worked.backlog.ids {
+    if worked.plan[id].status is :requested {
+      date_rules.due_date(worked.plan[id], worked.given.followed[id], worked.given.today) <= day
+    }
+  } by {
+    ticket_is_due_by(at, day, worked)
+  }
 }
 
 proof fn lateness_is_reported(shortfall: Shortfall?, worked: Worked) {
@@ -96,21 +125,22 @@ proof fn lateness_is_reported(shortfall: Shortfall?, worked: Worked) {
   require worked.backlog.falls_short_by(shortfall, worked.plan, worked.spans, given.start)
 
   claim date_rules.reports_lateness(
-    shortfall, given.start, worked.plan, given.known, given.steps, given.today,
+    shortfall, given.start, worked.plan, given.known, given.steps, given.followed, given.today,
   )
 
+  tickets_are_due_by(given.start + (shortfall?.days_late else 0), worked)
   if shortfall is some(late) {
     chain = late.chain
     backlog = worked.backlog
     first_link_begins_at_once(chain[0], backlog.position_of(chain[0]), worked)
     prove every link in chain {
-      date_rules.takes_lead_time(link, worked.plan, given.steps, given.today)
+      date_rules.takes_lead_time(link, worked.plan, given.steps, given.followed, given.today)
     } by {
       link_takes_lead_time(link, backlog.position_of(link), worked)
     }
 
     prove every i in 1..chain.size {
-      date_rules.is_held_up(chain[i], chain[i - 1], worked.plan)
+      date_rules.is_held_up(chain[i], chain[i - 1], worked.plan, given.followed)
     } by {
       link_is_held_up(
         chain[i],

@@ -3,12 +3,20 @@
 part of timetable
 
 // What `set_dates` was given.
-data Given { tasks: List<Task>, known: List<Task>, steps: List<Step>, start: Day, today: Day }
+data Given {
+  tasks: List<Task>,
+  known: List<Task>,
+  steps: List<Step>,
+  followed: List<Calendar>,
+  start: Day,
+  today: Day,
+}
 
 spec fn is_renumbered(job: Job, added: Job, at: Int, ids: [TaskId]) -> Bool {
   at <= ids.size
     and job.not_before == added.not_before
     and job.lead_days == added.lead_days
+    and job.workdays.source == added.workdays.source
     and job.target == added.target
     and job.waits_for.size == added.waits_for.size
     and every i, other in job.waits_for { other < at and ids[other] == added.waits_for[i] }
@@ -26,6 +34,7 @@ spec fn lists_blockers(blockers: Map<Text, List<TaskId>>, tasks: [Task], done: I
 spec fn is_requested_job(id: TaskId, job: Job, given: Given) -> Bool {
   opaque
   id < given.tasks.size
+    and given.followed.get(id) == job.workdays.source
     and job.not_before <= given.today
     and job.target <= given.start
     and any step in given.steps {
@@ -33,15 +42,16 @@ spec fn is_requested_job(id: TaskId, job: Job, given: Given) -> Bool {
         and job.lead_days == step.template.lead_days
         and date_rules.may_begin(
           id, job.not_before, job.waits_for, step, given.tasks, given.known, given.steps,
-          given.today,
+          job.workdays.source, given.today,
         )
     }
 }
 
-spec fn is_undoing_job(id: TaskId, job: Job, tasks: [Task], today: Day) -> Bool {
+spec fn is_undoing_job(id: TaskId, job: Job, tasks: [Task], own: Calendar, today: Day) -> Bool {
   opaque
   id < tasks.size
     and job.lead_days == date_rules.days_to_undo(tasks[id])
+    and job.workdays.source == own
     and job.target == job.not_before
     and every other in job.waits_for {
       undoing.rests_on(tasks.map(task => task.depends_on), other, id)
@@ -55,25 +65,32 @@ spec fn is_undoing_job(id: TaskId, job: Job, tasks: [Task], today: Day) -> Bool 
       == if tasks[id].status is :reversing { tasks[id].schedule.begin } else { today }
 }
 
-spec fn Backlog.has_undoing(self, from: Int, tasks: [Task], today: Day) -> Bool {
-  every id, task in tasks {
-    if id >= from and task.is_being_undone() { @ids.has(id) }
-  }
+spec fn Backlog.has_undoing(
+  self,
+  from: Int,
+  tasks: [Task],
+  followed: [Calendar],
+  today: Day,
+) -> Bool {
+  followed.size == tasks.size
+    and every id, task in tasks {
+      if id >= from and task.is_being_undone() { @ids.has(id) }
+    }
     and every at, id in @ids {
       from <= id < tasks.size
         and tasks[id].is_being_undone()
-        and is_undoing_job(id, @added[at], tasks, today)
+        and is_undoing_job(id, @added[at], tasks, followed[id], today)
     }
 }
 
 spec fn Backlog.has_right_jobs(self, given: Given) -> Bool {
-  every at, id in @ids {
+  given.followed.size == given.tasks.size and every at, id in @ids {
     id < given.tasks.size
       and if given.tasks[id].status is :requested {
         is_requested_job(id, @added[at], given)
       } else {
         given.tasks[id].is_being_undone()
-          and is_undoing_job(id, @added[at], given.tasks, given.today)
+          and is_undoing_job(id, @added[at], given.tasks, given.followed[id], given.today)
       }
   }
 }
@@ -92,11 +109,17 @@ spec fn is_schedule_for(
   today: Day,
 ) -> Bool {
   opaque
-  aim = max(deadline, soonest.begin + added.lead_days)
-  aim <= schedule.due <= max(aim, today)
+  own = added.workdays.source
+  aim = max(deadline, own.plus(soonest.begin, added.lead_days))
+  aim <= schedule.due <= max(aim, own.on_or_after(today))
+    and (schedule.due == deadline or own.is_open(schedule.due))
     and every other: TaskId { schedule.waits_for.has(other) == added.waits_for.has(other) }
     and schedule.begin
-      == if soonest.begin < today { soonest.begin } else { schedule.due - added.lead_days }
+      == if soonest.begin < today {
+        soonest.begin
+      } else {
+        own.plus(schedule.due, -added.lead_days)
+      }
 }
 
 spec fn Backlog.has_scheduled(
@@ -150,7 +173,9 @@ proof fn ticket_can_be_followed(at: Size, step: Step, worked: Worked) {
 
   require worked.plan[id].status is :requested, worked.plan[id].template == step.template.id
 
-  claim date_rules.can_follow(id, step, worked.plan, given.known, given.steps, given.today)
+  claim date_rules.can_follow(
+    id, step, worked.plan, given.known, given.steps, given.followed, given.today,
+  )
 
   schedule = worked.plan[id].schedule
   job = worked.backlog.jobs[at]
@@ -158,7 +183,13 @@ proof fn ticket_can_be_followed(at: Size, step: Step, worked: Worked) {
   prove is_schedule_for(schedule, added, worked.spans[at], worked.deadlines[at], given.today)
 
   prove every other in job.waits_for {
-    date_rules.is_over_by(worked.backlog.ids[other], schedule.begin, worked.plan, given.today)
+    date_rules.is_over_by(
+      worked.backlog.ids[other],
+      schedule.begin,
+      worked.plan,
+      given.followed,
+      given.today,
+    )
   } by {
     if worked.plan[worked.backlog.ids[other]].status is not :requested {
       stack_is_undone_by(other, schedule.begin, worked)
@@ -173,15 +204,16 @@ proof fn ticket_can_be_followed(at: Size, step: Step, worked: Worked) {
 proof fn tickets_can_be_followed(worked: Worked) {
   require worked.is_consistent()
   claim date_rules.can_be_followed(
-    worked.plan, worked.given.known, worked.given.steps, worked.given.today,
+    worked.plan, worked.given.known, worked.given.steps, worked.given.followed, worked.given.today,
   )
-  claim keeps_reversals(worked.given.tasks, worked.plan)
+  claim keeps_reversals(worked.given.tasks, worked.plan, worked.given.followed)
 
   prove every at, id in worked.backlog.ids {
     every step in worked.given.steps {
       if worked.plan[id].status is :requested and worked.plan[id].template == step.template.id {
         date_rules.can_follow(
-          id, step, worked.plan, worked.given.known, worked.given.steps, worked.given.today,
+          id, step, worked.plan, worked.given.known, worked.given.steps, worked.given.followed,
+          worked.given.today,
         )
       }
     }
