@@ -87,6 +87,10 @@ export fn adjust(
     )
   }
 
+  claim if succeeds {
+    calendar_rules.respects_closed_days(result.tasks, needed, calendars)
+  }
+
   // The next call accepts the tasks that this one returns.
   claim if succeeds { ledger.is_intact(result.tasks) }
 
@@ -110,6 +114,7 @@ export fn adjust(
   proof rules.fitting_work_stays(plan, known, steps, hire)
   proof rules.late_work_displaces_nothing(plan, known, tasks, steps, hire)
   proof rules.unlisted_work_comes_later(found, plan, known, steps, hire, sources, today)
+  proof calendar_rules.closed_days_are_respected(plan, known, steps, calendars, today)
   Adjustment {
     instructions: instructions.between(known, plan),
     tasks: plan,

@@ -1,9 +1,12 @@
 // Which calendar each task follows, and the rules about calendars, as `adjust` claims them. Like
 // those in rules.stet, they call none of the code that they judge.
 
-import ./calendar { Calendar, CalendarChoice }
+part proofs/calendar_rules
+
+import ./calendar { Calendar, CalendarChoice, Day }
 import ./catalog { Step, Template }
-import ./ledger { Task }
+import ./date_rules
+import ./ledger { Schedule, Task }
 
 pub spec fn is_given(name: Text, calendars: [Calendar]) -> Bool {
   any given in calendars { given.name == name }
@@ -55,4 +58,31 @@ pub spec fn lacks_none(plan: [Task], steps: [Step], calendars: [Calendar]) -> Bo
 // Each task's calendar, for a plan that lacks none.
 pub spec fn followed_by(plan: [Task], steps: [Step], calendars: [Calendar]) -> [Calendar] {
   plan.map(task => calendar_of(task, steps, calendars) else calendar.always_open)
+}
+
+// Whether people are at work on a schedule's first and last days, and on enough days after the
+// first.
+spec fn can_be_worked(schedule: Schedule, lead_days: Int, own: Calendar) -> Bool {
+  opaque
+  schedule.begin <= schedule.due
+    and not own.is_closed_on(schedule.begin)
+    and not own.is_closed_on(schedule.due)
+    and range_list(schedule.begin + 1, schedule.due + 1).count(day => not own.is_closed_on(day))
+      >= lead_days
+}
+
+// Rule 9, judged straight from the closed weekdays and the holidays.
+pub spec fn respects_closed_days(plan: [Task], steps: [Step], calendars: [Calendar]) -> Bool {
+  opaque
+  every task in plan {
+    calendar_of(task, steps, calendars) is some(own) and match task.status {
+      :requested => every step in steps {
+        if step.template.id == task.template {
+          can_be_worked(task.schedule, step.template.lead_days, own)
+        }
+      }
+      :reversing => can_be_worked(task.schedule, task.reversal?.lead_days else 0, own)
+      else => true
+    }
+  }
 }
