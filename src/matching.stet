@@ -27,14 +27,45 @@ fn fits(task: Task, step: Step, hire: Hire, bases: Bases) -> Bool {
   Set.of(positions) == Set.of(step.depends_on)
 }
 
-fn tasks_that_fit(tasks: [Task], step: Step, hire: Hire, bases: Bases) -> List<TaskId> {
-  claim every id: TaskId {
-    result.has(id) == (id < tasks.size and fits_on_bases(tasks[id], step, hire, bases))
+// Each list is in rising order.
+fn ids_by_template(tasks: [Task]) -> Map<Text, List<TaskId>> {
+  claim lists_by_template(result, tasks, tasks.size)
+
+  var ids = Map<Text, List<TaskId>>()
+  for id, task in tasks {
+    invariant lists_by_template(ids, tasks, id)
+
+    ids.get_or_insert(task.template, []).push(id)
   }
 
+  ids
+}
+
+fn tasks_that_fit(
+  by_template: Map<Text, List<TaskId>>,
+  tasks: [Task],
+  step: Step,
+  hire: Hire,
+  bases: Bases,
+) -> List<TaskId> {
+  claim every id: TaskId {
+    result.has(id)
+      == (is_listed(id, step.template.id, by_template)
+        and id < tasks.size
+        and fits_on_bases(tasks[id], step, hire, bases))
+  }
+
+  candidates = by_template.get(step.template.id) else return []
   var fitting = List<TaskId>()
-  for id, task in tasks {
-    if fits(task, step, hire, bases) { fitting.push(id) }
+  for done, id in candidates {
+    invariant every other: TaskId {
+      fitting.has(other)
+        == (candidates[..done].has(other)
+          and other < tasks.size
+          and fits_on_bases(tasks[other], step, hire, bases))
+    }
+
+    if fits(tasks[id], step, hire, bases) { fitting.push(id) }
   }
 
   fitting
@@ -182,6 +213,7 @@ pub fn assign(edit tasks: List<Task>, steps: [Step], hire: Hire, today: Day) -> 
   claim every id in (old tasks).size..tasks.size { result.has(id) }
 
   is_built_upon = undoing.find_built_upon(tasks)
+  by_template = ids_by_template(tasks)
   var assigned = List<TaskId>(), bases: Bases = Map()
   for done, step in steps {
     invariant assigned.size == done and ledger.is_intact(tasks)
@@ -192,7 +224,7 @@ pub fn assign(edit tasks: List<Task>, steps: [Step], hire: Hire, today: Day) -> 
     invariant reuses_work(assigned, old tasks, steps, hire)
     invariant lists_bases(bases, assigned, old tasks, steps, hire)
 
-    fitting = tasks_that_fit(tasks, step, hire, bases)
+    fitting = tasks_that_fit(by_template, tasks, step, hire, bases)
     prove every id: TaskId {
       fitting.has(id)
         == (id < (old tasks).size

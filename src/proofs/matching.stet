@@ -2,6 +2,18 @@
 
 part of matching
 
+spec fn is_listed(id: TaskId, template: Text, by_template: Map<Text, List<TaskId>>) -> Bool {
+  by_template.get(template) is some(ids) and ids.has(id)
+}
+
+spec fn lists_by_template(by_template: Map<Text, List<TaskId>>, tasks: [Task], done: Int) -> Bool {
+  done <= tasks.size and every template: Text {
+    every id: TaskId {
+      is_listed(id, template, by_template) == (id < done and tasks[id].template == template)
+    }
+  }
+}
+
 spec fn fits_on_bases(task: Task, step: Step, hire: Hire, bases: Bases) -> Bool {
   opaque
   is_made_for(task, step, hire)
