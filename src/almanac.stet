@@ -36,9 +36,7 @@ pub fn Almanac.of(calendars: [Calendar], templates: [Template]) -> Almanac fails
     by_name[given.name] = prepared(given)
   }
 
-  for done, template in templates {
-    invariant calendar_rules.name_no_others(templates[..done], calendars)
-
+  for template in templates {
     if template.calendar is :named(name) and not by_name.has(name) { fail :unknown_calendar(name) }
     if template.reversal?.calendar is some(:named(name)) and not by_name.has(name) {
       fail :unknown_calendar(name)

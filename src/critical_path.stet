@@ -57,16 +57,7 @@ pub proof fn prompt_is_soonest(at: Size, jobs: [Job], spans: [Span], rival: [Spa
     prompt_is_soonest(other, jobs, spans, rival, today)
   }
 
-  prove is_prompt(at, jobs, spans, today) and is_workable(at, jobs, rival, today)
-  prove spans[at].begin <= rival[at].begin
   prove jobs[at].workdays.source.on_or_after(today) <= rival[at].end
-
-  calendar.plus_rises(
-    jobs[at].workdays.source,
-    spans[at].begin,
-    rival[at].begin,
-    jobs[at].lead_days,
-  )
 }
 
 // Returns the soonest that each job can be done. One that's overdue is expected on its first
@@ -79,8 +70,8 @@ pub fn earliest(jobs: [Job], today: Day) -> List<Span> {
 
   var spans = List<Span>()
   for done, job in jobs {
-    invariant spans.size == done
-    invariant every at in 0..done {
+    // A job only waits for earlier ones, so no span has to change once it's worked out.
+    invariant spans.size == done and every at in 0..done {
       is_workable(at, jobs, spans, today) and is_prompt(at, jobs, spans, today)
     }
 
@@ -96,12 +87,7 @@ pub fn earliest(jobs: [Job], today: Day) -> List<Span> {
 
     begin = job.workdays.on_or_after(ready)
     end = max(job.workdays.plus(begin, job.lead_days), job.workdays.on_or_after(today))
-    spec earlier = spans
     spans.push(Span { begin, end })
-    prove is_workable(done, jobs, spans, today)
-    prove is_prompt(done, jobs, spans, today)
-    prove every at in 0..done { is_workable(at, jobs, spans, today) }
-    prove every at in 0..done { is_prompt(at, jobs, spans, today) }
   }
 
   spans

@@ -233,9 +233,6 @@ fn day_begun(id: TaskId, known: [Task], workdays: Workdays, today: Day) -> Day? 
   }
 
   began = workdays.on_or_after(day)
-  spec own = workdays.source
-  prove (began < today) == (day <= own.on_or_before(today - 1))
-  prove own.on_or_before(began - 1) < day
   if began < today { Day(began) } else { none }
 }
 

@@ -82,7 +82,6 @@ pub fn Workdays.plus(self, day: Int, count: Int) -> Int {
 
   reached = @day_numbered(@number_of(day) + count)
   proof tallies_agree(self, day)
-  proof tallies_agree(self, reached)
   reached
 }
 

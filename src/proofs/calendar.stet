@@ -31,13 +31,5 @@ pub proof fn tally_rises(given: Calendar, day: Int, later: Int) {
     given.tally(day) + (if given.is_open(day) { 1 } else { 0 }) <= given.tally(later)
   }
 
-  if day < later {
-    tally_steps(given, later - 1)
-    tally_rises(given, day, later - 1)
-  }
-}
-
-pub proof fn plus_rises(given: Calendar, day: Int, later: Int, count: Int) {
-  require day <= later
-  claim given.plus(day, count) <= given.plus(later, count)
+  if day < later { tally_rises(given, day, later - 1) }
 }

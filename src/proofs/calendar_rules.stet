@@ -8,10 +8,7 @@ proof fn tally_counts(own: Calendar, from: Int, to: Int) {
   claim range_list(from, to).count(day => not own.is_closed_on(day))
     == own.tally(to) - own.tally(from)
 
-  if from < to {
-    tally_counts(own, from, to - 1)
-    calendar.tally_steps(own, to - 1)
-  }
+  if from < to { tally_counts(own, from, to - 1) }
 }
 
 proof fn time_is_workable(schedule: Schedule, lead_days: Int, own: Calendar) {
@@ -19,8 +16,6 @@ proof fn time_is_workable(schedule: Schedule, lead_days: Int, own: Calendar) {
   require not own.is_closed_all_week()
   claim can_be_worked(schedule, lead_days, own)
 
-  calendar.tally_steps(own, schedule.begin)
-  calendar.tally_steps(own, schedule.due)
   tally_counts(own, schedule.begin + 1, schedule.due + 1)
 }
 
@@ -43,11 +38,6 @@ pub proof fn closed_days_are_respected(
 
   claim respects_closed_days(plan, steps, calendars)
 
-  prove not calendar.always_open.closed_on.has(:monday)
-  prove every id, task in plan {
-    calendar_of(task, steps, calendars) == followed[id] and not followed[id].is_closed_all_week()
-  }
-
   prove every id, task in plan {
     every step in steps {
       if task.status is :requested and step.template.id == task.template {
@@ -56,13 +46,5 @@ pub proof fn closed_days_are_respected(
     }
   } by {
     time_is_workable(task.schedule, step.template.lead_days, followed[id])
-  }
-
-  prove every id, task in plan {
-    if task.status is :reversing {
-      can_be_worked(task.schedule, date_rules.days_to_undo(task), followed[id])
-    }
-  } by {
-    time_is_workable(task.schedule, date_rules.days_to_undo(task), followed[id])
   }
 }

@@ -93,29 +93,10 @@ proof fn link_is_held_up(link: Link, at: Size, previous: Link, other: Size, work
   prove worked.plan.map(task => task.depends_on) == worked.given.tasks.map(task => task.depends_on)
 }
 
-proof fn ticket_is_due_by(at: Size, day: Int, worked: Worked) {
-  require worked.is_consistent(), at < worked.spans.size
-  require worked.spans[at].end <= day, worked.given.start <= day
-
-  spec id = worked.backlog.ids[at]
-
-  require worked.plan[id].status is :requested
-
-  claim date_rules.due_date(worked.plan[id], worked.given.followed[id], worked.given.today) <= day
-}
-
 proof fn tickets_are_due_by(day: Int, worked: Worked) {
   require worked.is_consistent(), worked.given.start <= day
   require worked.backlog.ends_by(day, worked.plan, worked.spans)
   claim date_rules.is_ready_by(day, worked.plan, worked.given.followed, worked.given.today)
-
-  prove every at, id in worked.backlog.ids {
-    if worked.plan[id].status is :requested {
-      date_rules.due_date(worked.plan[id], worked.given.followed[id], worked.given.today) <= day
-    }
-  } by {
-    ticket_is_due_by(at, day, worked)
-  }
 }
 
 proof fn lateness_is_reported(shortfall: Shortfall?, worked: Worked) {

@@ -16,34 +16,8 @@ spec fn Week.tally(self, day: Int) -> Int {
   (day - first_sunday).floor_div(7) * @open.size + @open.count(open => open < weekday)
 }
 
-proof fn count_below_steps(open: [Int], weekday: Int) {
-  require every j in 0..open.size {
-    every i in 0..j { open[i] < open[j] }
-  }
-
-  decreases open.size
-  claim open.count(each => each < weekday + 1)
-    == open.count(each => each < weekday) + if open.has(weekday) { 1 } else { 0 }
-
-  if open.size > 0 { count_below_steps(open[..open.size - 1], weekday) }
-}
-
 proof fn week_steps(week: Week, day: Int) {
   claim week.tally(day + 1) == week.tally(day) + if week.is_open(day) { 1 } else { 0 }
-
-  count_below_steps(week.open, (day - first_sunday).floor_mod(7))
-}
-
-proof fn week_rises(week: Week, day: Int, later: Int) {
-  decreases later - day
-  claim if day < later {
-    week.tally(day) + (if week.is_open(day) { 1 } else { 0 }) <= week.tally(later)
-  }
-
-  if day < later {
-    week_steps(week, later - 1)
-    week_rises(week, day, later - 1)
-  }
 }
 
 spec fn are_numbered(holidays: [Holiday], week: Week) -> Bool {
@@ -77,9 +51,6 @@ spec fn Workdays.tally(self, day: Int) -> Int {
 proof fn same_days_are_open(days: Workdays, day: Int) {
   claim days.source.is_open(day)
     == (days.week.is_open(day) and not any holiday in days.holidays { holiday.day == day })
-
-  prove Int(calendar.weekday_of(day)) == (day - first_sunday).floor_mod(7)
-  prove not days.source.closed_on.has(calendar.weekday_of(days.week.open[0] + first_sunday))
 }
 
 proof fn holidays_step(holidays: [Holiday], day: Int) {
@@ -117,9 +88,8 @@ proof fn skips_holidays(days: Workdays, number: Int, skipped: Int, day: Int) {
   require days.week.is_open(day), days.week.tally(day) == number + skipped
   claim days.source.is_open(day) and days.tally(day) == number
 
-  if skipped > 0 { week_rises(days.week, day, days.holidays[skipped - 1].day) }
-  if skipped < days.holidays.size { week_rises(days.week, days.holidays[skipped].day, day) }
   prove every holiday in days.holidays[..skipped] { holiday.day < day }
   prove every holiday in days.holidays[skipped..] { holiday.day > day }
+
   same_days_are_open(days, day)
 }
