@@ -4,28 +4,27 @@
 - When a calendar loses a holiday, may an issued reversal be given a due date that's already past?
   For now it may not. Like an open ticket, it's never made overdue, and an overdue one keeps its due
   date, so it can end up with more than its lead time.
+- Does rule 11 cover Go code that builds a `Template` or a `Reversal` without field names? It's
+  taken not to, since each needed a new field, and `go vet` flags such code.
 
 ## Rules that must always hold
-1. Finished work that still fits the new plan is never requested again. If it finishes late and can't
-   be reversed, its open replacement is canceled, unless finished work has been built on that.
-2. Everything that the hire needs is finished or requested, once, and nothing else stays requested.
-3. Only completed tasks are reversed, and none twice.
-4. A task isn't reversed until all that depends on it has been canceled or reversed. A task that's
-   confirmed as canceled holds up no reversal, so if it finishes after all, it may be reversed after
-   what it was built on.
-5. A task that finishes after cancellation is reversed too. If the plan has changed back so that it
-   fits, it's kept only if it has no replacement and its reversal hasn't been issued. Once it has a
-   replacement, begun or not, it's reversed. For one that can't be reversed, see rule 1.
-6. A start date that can't be met is reported with the chain responsible, and no other date is.
-7. Nobody is asked to begin work in the past, or before what it waits for is due.
-8. A reversal that forbids overlap is never outstanding beside planned work of its template, unless
-   that work is open and waits for it, or the pair is listed as a conflict. No other pair is listed.
-   A reversal is outstanding from when it's issued until it's reported as done.
-9. No open ticket or outstanding reversal begins or is due on a day that its calendar is closed, and
-   each has its whole lead time in working days.
-10. Calendars only move dates. They never change what's requested, canceled or reversed.
-11. A service that uses no calendars needs no change to its code or stored tasks, and gets the same
-    answers as before there were any.
+1. Finished work that still fits the new plan is never requested again. If it finishes late and
+can't be reversed, its open replacement is canceled, unless finished work has been built on that. 2.
+Everything that the hire needs is finished or requested, once, and nothing else stays requested. 3.
+Only completed tasks are reversed, and none twice. 4. A task isn't reversed until all that depends
+on it has been canceled or reversed. A task that's confirmed as canceled holds up no reversal, so if
+it finishes after all, it may be reversed after what it was built on. 5. A task that finishes after
+cancellation is reversed too. If the plan has changed back so that it fits, it's kept only if it has
+no replacement and its reversal hasn't been issued. Once it has a replacement, begun or not, it's
+reversed. For one that can't be reversed, see rule 1. 6. A start date that can't be met is reported
+with the chain responsible, and no other date is. 7. Nobody is asked to begin work in the past, or
+before what it waits for is due. 8. A reversal that forbids overlap is never outstanding beside
+planned work of its template, unless that work is open and waits for it, or the pair is listed as a
+conflict. No other pair is listed. A reversal is outstanding from when it's issued until it's
+reported as done. 9. No open ticket or outstanding reversal begins or is due on a day that its
+calendar is closed, and each has its whole lead time in working days. 10. Calendars only move dates.
+They never change what's requested, canceled or reversed. 11. A service that uses no calendars needs
+no change to its code or stored tasks, and gets the same answers as before there were any.
 
 ## Other rules
 - Lead times and margins are working days, in the task's or the reversal's own calendar. With no
@@ -48,7 +47,8 @@
 - Work is also redone if it gains or loses a dependency, whether the hire or the template changed.
 - Templates may change between calls. A task keeps the reversal that it was requested with, and is
   undone if its template is gone. So passing no templates withdraws a hire.
-- A cancel or a reversal is never taken back. If the plan changes back, the work is requested afresh.
+- A cancel or a reversal is never taken back. If the plan changes back, the work is requested
+  afresh.
 - When a replacement is canceled under rule 1, the open work on top of it is requested afresh.
 - If several finished tasks fit and none is in the plan, the last one requested is taken back. Work
   that was built on one of the others still fits if that one can't be reversed, and is otherwise
@@ -56,7 +56,8 @@
 - The service confirms each cancel and reversal. What waits for one waits until it's reported.
 - The service reports no starts, so a task is taken to have begun on the first working day on or
   after both its begin date and the end of its last wait. It's underway if that's before today.
-- A task that's underway waits for nothing new, and keeps the day that it began.
+- A task that's underway waits for nothing new, and keeps the day that it began, moved forward to a
+  working day.
 - An overdue task is expected on the first working day from today on. It keeps its due date, moved
   forward to a working day, unless the plan gives it more time.
 - An open ticket is rescheduled when its dates or its waits change, but not just because something

@@ -49,7 +49,7 @@ and queue the instructions in one transaction, one call at a time for each hire.
 | Instruction | The service should | And then report |
 |-|-|-|
 | `Request` | open a ticket with the task's `Schedule`, blocked by its `WaitsFor` | `Completed` |
-| `Reschedule` | give the ticket the new `Schedule` | |
+| `Reschedule` | give the ticket, or its reversal if that has been issued, the new `Schedule` | |
 | `Cancel` | stop the ticket | `Canceled`, or `Completed` if it was too late |
 | `Reverse` | carry out the task's `Reversal` | `Reversed` |
 
@@ -91,17 +91,72 @@ back into the plan then.
 | `TiedTo` | Which of role, office and start it's made for. It's redone when one of those changes. |
 | `DependsOn` | What it's built on. It waits for those, is redone when they change, and is reversed before them. |
 | `After` | What it only waits for. |
-| `LeadDays` | How many calendar days it takes. |
-| `MarginDays` | How many days before the start to aim for, if there's time. |
+| `LeadDays` | How many working days it takes. |
+| `MarginDays` | How many working days before the start to aim for, if there's time. |
+| `Calendar` | Which days are working days. The default is all of them. |
 | `Reversal` | How to undo it. A replacement waits for that, unless it `AllowsOverlap`. |
 
 Work with no `Reversal` is taken to stay good, and counts again if the plan changes back. So give
 one to any work that a redo would overwrite, such as setting the office in payroll.
 
+### Calendars
+To plan around weekends and holidays, call `AdjustWithCalendars` in place of `Adjust`. A service
+that uses no calendars goes on as before.
+
+```go
+calendars := []newhire.Calendar{{
+	Name:     "Oslo",
+	ClosedOn: []time.Weekday{time.Saturday, time.Sunday},
+	Holidays: []newhire.Day{newhire.Date(2027, time.March, 29)},
+}}
+templates := []newhire.Template{{
+	ID: "laptop", LeadDays: 3, Calendar: newhire.OfficeCalendar,
+	Reversal: &newhire.Reversal{Action: "restock", Calendar: newhire.NamedCalendar("Oslo")},
+}}
+hire := newhire.Hire{Office: "Oslo", Start: newhire.Date(2027, time.March, 30)}
+
+plan, err := newhire.AdjustWithCalendars(templates, hire, nil, nil, hire.Start-20, calendars)
+if err != nil {
+	log.Fatal(err)
+}
+fmt.Println(plan.Tasks[0].Schedule) // {2027-03-24 2027-03-30 []}
+```
+
+A template chooses its `Calendar`, and its reversal chooses separately.
+
+| Choice | Its working days |
+|-|-|
+| `NoCalendar`, the default | Every day. |
+| `NamedCalendar("Oslo")` | Those of the calendar with exactly that name. |
+| `OfficeCalendar` | Those of the calendar named as the office that the task was requested for, even after the hire moves. |
+
+Open work goes by its template as it is now. A reversal keeps the choice that its task was requested
+with, so store `Reversal.Calendar` along with the rest of the task.
+
+- Work begins on a working day, and with a lead time of N ends on the Nth working day after that.
+- It aims to end on the Nth working day before the start for a margin of N, or for 0, on the last
+  one on or before the start.
+- Start dates, reports and calls may fall on closed days. A reversal that's issued on one begins on
+  the next working day, and that's when overdue work is expected too.
+- Days late are calendar days. A chain has gaps where a link waits for a working day.
+- Calendars may change between calls. An open ticket whose dates move gets a `Reschedule`. So does
+  an issued reversal, whose task has `StatusReversing`, though it never begins sooner than it did.
+
+Pass the calendars to every call, and keep an office's until its last reversal is done. The call
+fails with `ErrWorkCalendar`, naming the calendar, if:
+- Two calendars share a name, or one is closed on all seven weekdays.
+- Any template or its reversal names a calendar that wasn't given.
+- One that wasn't given is needed by a task that ends the call open, or with its reversal waiting or
+  outstanding.
+
+`ErrCalendar` is something else: work that would run past the year 9999.
+
 ## What's proved, and what's tested
-Proved of `adjust`, the function that Go calls, for every call that returns a plan. The claims are in
-[src/rules.stet](src/rules.stet) and [src/date_rules.stet](src/date_rules.stet), with those of
-`steps_for` for the templates and of `record` for the reports.
+Proved of `adjust`, the function that Go calls, for every call that returns a plan. The claims are
+in [src/rules.stet](src/rules.stet), [src/date_rules.stet](src/date_rules.stet) and
+[src/calendar_rules.stet](src/calendar_rules.stet), with those of `steps_for` for the templates and
+of `record` for the reports. Lead times are in the working days of the calendar that's chosen as
+described above.
 - The plan has one requested or completed task for each template that applies to the hire, and no
   others. Each fits: it was made for the facts that it's tied to, and is built on just the work
   that its template's links lead to, whatever the order of the templates. That work is in the plan,
@@ -110,9 +165,9 @@ Proved of `adjust`, the function that Go calls, for every call that returns a pl
   can't be reversed, unless finished work was built on the open one. Other planned work that fits is
   neither canceled nor reversed, given the tasks from an earlier call. A cancel is issued exactly
   when an open task leaves the plan.
-- A task is reversed exactly when it's finished, reversible and out of the plan, and every task built
-  on it, at any depth, is canceled, reversed, or finished with no reversal. None is reversed twice,
-  and each keeps the reversal that its template had when it was requested.
+- A task is reversed exactly when it's finished, reversible and out of the plan, and every task
+  built on it, at any depth, is canceled, reversed, or finished with no reversal. None is reversed
+  twice, and each keeps the reversal that its template had when it was requested.
 - Work only becomes finished, canceled or reversed by a report. A canceled task that's reported
   completed is reversed by the rule above, unless it fits again and no replacement does (NOTES.md,
   rule 5).
@@ -123,26 +178,36 @@ Proved of `adjust`, the function that Go calls, for every call that returns a pl
   it follows and the old work that it mustn't overlap, and begins no sooner than today, or than any
   of those is due. If it waits for a reversal that hasn't been issued, there's time for that and for
   the whole stack on top of it, one layer after another. An unconfirmed cancel counts as due today.
-  A reversal begins on the day that it's issued.
-- An open ticket is rescheduled exactly when its schedule changes, apart from waits that have ended.
-  No task gets two instructions in one call.
+  A reversal begins on the first working day from when it's issued, and after that only moves
+  forward, to the next working day if that one is closed.
+- No open ticket or outstanding reversal begins or is due on a day that its calendar is closed, and
+  each has its whole lead time. No plan is returned if a calendar is faulty or missing.
+- The same call with other calendars requests, cancels and reverses the same tasks, if it too
+  returns a plan.
+- An open ticket or an issued reversal is rescheduled exactly when its schedule changes, apart from
+  waits that have ended. No task gets two instructions in one call.
 - There's a shortfall exactly when an open task is due after the hire's start date, counting overdue
-  work as due today, and its days late are those of the last one. Its chain runs from today, or from
-  work that has begun, to an open task that ends that late. Each link waits for the one before and
-  takes just its lead time, or ends today if it's overdue.
+  work as due on its first working day from today on, and its days late are those of the last one.
+  Its chain runs from such a day, or from work that has begun or a reversal that's issued, to an
+  open task that ends that late. Each link waits for the one before, begins on its first working day
+  on or after that one's end, and takes just its lead time unless it's overdue.
 
 Only tested:
-- That work is scheduled as late as its margin allows, that overdue work keeps its due date, and that
-  a reversal gets no more than its lead time.
+- That work is scheduled as late as its margin allows, that overdue work keeps its due date, and
+  that a reversal gets no more than its lead time, unless a calendar has changed (see NOTES.md).
+- That a history with no calendars has the same requests, cancels and reversals as one with them,
+  and that reschedules come in order of id.
 - Which finished task is taken back into the plan if several fit, and which chain wins a tie.
 - That a valid call returns a plan, and that faulty templates and answers to instructions that
   weren't given are refused. For the check of tasks and reports alone, it's proved that an earlier
-  call's tasks and valid reports pass, and that broken links and reports on unknown tasks or from the
-  future don't.
-- The Go package, by examples, with many callers at once, a chain of 5,000 templates, and 5,000
-  conflicts. Time grows with templates × tasks, and a call of that size takes about 0.2 s.
+  call's tasks and valid reports pass, and that broken links and reports on unknown tasks or from
+  the future don't. For the checks of calendars alone, it's proved that they refuse just what's
+  listed above. The name in the error is only tested.
+- The Go package, by examples, with many callers at once, a chain of 5,000 templates, 5,000
+  conflicts, and 5,000 templates with lead times of years and ten years of holidays. A call of that
+  size takes under 0.1 s, and the length of a lead time makes no difference.
 
 [Generated histories](tests/histories.tests) compare each plan, date, shortfall and conflict with a
-slow model. They change the hire, reorder, edit, remove and withdraw the templates, and backdate and
-repeat reports. Arguments, and the indexes and sums that aren't proved safe, are checked at run
-time, and a failed check comes back as an error.
+slow model. They change the hire and the calendars, reorder, edit, remove and withdraw the
+templates, and backdate and repeat reports. Arguments, and the indexes and sums that aren't proved
+safe, are checked at run time, and a failed check comes back as an error.
