@@ -1,30 +1,26 @@
 # Notes
 
-## Open questions
-- When a calendar loses a holiday, may an issued reversal be given a due date that's already past?
-  For now it may not. Like an open ticket, it's never made overdue, and an overdue one keeps its due
-  date, so it can end up with more than its lead time.
-- Does rule 11 cover Go code that builds a `Template` or a `Reversal` without field names? It's
-  taken not to, since each needed a new field, and `go vet` flags such code.
-
 ## Rules that must always hold
 1. Finished work that still fits the new plan is never requested again. If it finishes late and
-can't be reversed, its open replacement is canceled, unless finished work has been built on that. 2.
-Everything that the hire needs is finished or requested, once, and nothing else stays requested. 3.
-Only completed tasks are reversed, and none twice. 4. A task isn't reversed until all that depends
-on it has been canceled or reversed. A task that's confirmed as canceled holds up no reversal, so if
-it finishes after all, it may be reversed after what it was built on. 5. A task that finishes after
-cancellation is reversed too. If the plan has changed back so that it fits, it's kept only if it has
-no replacement and its reversal hasn't been issued. Once it has a replacement, begun or not, it's
-reversed. For one that can't be reversed, see rule 1. 6. A start date that can't be met is reported
-with the chain responsible, and no other date is. 7. Nobody is asked to begin work in the past, or
-before what it waits for is due. 8. A reversal that forbids overlap is never outstanding beside
-planned work of its template, unless that work is open and waits for it, or the pair is listed as a
-conflict. No other pair is listed. A reversal is outstanding from when it's issued until it's
-reported as done. 9. No open ticket or outstanding reversal begins or is due on a day that its
-calendar is closed, and each has its whole lead time in working days. 10. Calendars only move dates.
-They never change what's requested, canceled or reversed. 11. A service that uses no calendars needs
-no change to its code or stored tasks, and gets the same answers as before there were any.
+   can't be reversed, its open replacement is canceled, unless finished work has been built on that.
+2. Everything that the hire needs is finished or requested, once, and nothing else stays requested.
+3. Only completed tasks are reversed, and none twice.
+4. A task isn't reversed until all that depends on it has been canceled or reversed. A task that's
+   confirmed as canceled holds up no reversal, so if it finishes after all, it may be reversed after
+   what it was built on.
+5. A task that finishes after cancellation is reversed too. If the plan has changed back so that it
+   fits, it's kept only if it has no replacement and its reversal hasn't been issued. Once it has a
+   replacement, begun or not, it's reversed. For one that can't be reversed, see rule 1.
+6. A start date that can't be met is reported with the chain responsible, and no other date is.
+7. Nobody is asked to begin work in the past, or before what it waits for is due.
+8. A reversal that forbids overlap is never outstanding beside planned work of its template, unless
+   that work is open and waits for it, or the pair is listed as a conflict. No other pair is listed.
+   A reversal is outstanding from when it's issued until it's reported as done.
+9. No open ticket or outstanding reversal begins or is due on a day that its calendar is closed, and
+   each has its whole lead time in working days.
+10. Calendars only move dates. They never change what's requested, canceled or reversed.
+11. A service that uses no calendars needs no change to its code or stored tasks, and gets the same
+    answers as before there were any. That only covers code that names the fields that it sets.
 
 ## Other rules
 - Lead times and margins are working days, in the task's or the reversal's own calendar. With no
@@ -35,7 +31,8 @@ no change to its code or stored tasks, and gets the same answers as before there
   for. It aims to end its margin before the start, or with no margin, on the last working day on or
   before the start.
 - A reversal is issued even on a closed day, and begins on the first working day from then on. It's
-  rescheduled if a change of calendar moves its dates, but never begins sooner than it did.
+  rescheduled if a change of calendar moves its dates, but never begins sooner than it did. A lost
+  holiday never makes it overdue, even if that leaves it more than its lead time.
 - An unconfirmed cancel counts as due today, even if that's closed, and needs no calendar.
 - Work that ends on the start date itself is in time. A task may begin on the day another ends.
 - A shortfall comes with every call until the date can be met or the work is done.

@@ -15,6 +15,10 @@ You need Stet, Go 1.22 or later, and a C compiler.
 [its test](hosts/go/demo/main_test.go) shows what it prints. In your own module, run
 `go mod edit -require newhire@v0.0.0 -replace newhire=PATH/hosts/go`, and import `"newhire"`.
 
+Name the fields that you set, as the examples do. A service that uses no calendars or tolerances
+then needs no change to its code or its stored tasks. A `Template` or a `Reversal` that's built
+without field names stops compiling when the type gains a field.
+
 ## Use
 ```go
 templates := []newhire.Template{
