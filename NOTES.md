@@ -1,5 +1,12 @@
 # Notes
 
+## Open questions
+- May a ticket keep dates that are within its tolerance, but break rule 7 or 9? The ticket on
+  tolerances names no exception, but those rules must always hold, so it's rescheduled.
+- May a ticket keep its dates if its wait ended after the day that it was to begin? For now it may
+  not, even if it's underway by the time that's reported. The wait drops off, so later calls would
+  credit it with days in which it couldn't work, and could miss a shortfall (rules 6 and 9).
+
 ## Rules that must always hold
 1. Finished work that still fits the new plan is never requested again. If it finishes late and
    can't be reversed, its open replacement is canceled, unless finished work has been built on that.
@@ -21,6 +28,11 @@
 10. Calendars only move dates. They never change what's requested, canceled or reversed.
 11. A service that uses no calendars needs no change to its code or stored tasks, and gets the same
     answers as before there were any. That only covers code that names the fields that it sets.
+12. No open ticket is left with a date that's later than the plan's, or earlier by more than its
+    tolerance. The plan's dates are those that the same call would give with no tolerances.
+13. A tolerance never changes which tasks are requested, canceled or reversed.
+14. A service that sets no tolerance needs no change to its code or stored tasks, as in rule 11, and
+    gets the same answers as before there were any.
 
 ## Other rules
 - Lead times and margins are working days, in the task's or the reversal's own calendar. With no
@@ -56,9 +68,15 @@
 - A task that's underway waits for nothing new, and keeps the day that it began, moved forward to a
   working day.
 - An overdue task is expected on the first working day from today on. It keeps its due date, moved
-  forward to a working day, unless the plan gives it more time.
+  forward to a working day, unless the plan gives it more time than its tolerance covers.
 - An open ticket is rescheduled when its dates or its waits change, but not just because something
-  that it waited for is done.
+  that it waited for is done. It keeps both dates if its waits stand and neither date would move
+  earlier, or later by more than its tolerance, unless that breaks a rule above. Otherwise it gets
+  the plan's dates in full.
+- A tolerance is in calendar days, and is measured from the dates that the ticket has. An open ticket
+  goes by its template as it is now, and new requests and reversals have none. A negative one fails
+  the call, even if its template doesn't apply to the hire.
+- A ticket that keeps its dates doesn't pull other work earlier.
 - A repeated or outdated report changes nothing. One that's dated after today, or answers an
   instruction that wasn't given, fails the whole call. A report that finished work was canceled
   counts as outdated.
