@@ -1,51 +1,10 @@
 // The cases from the ticket on working days, and some of their neighbors. Dates are in March 2027.
 
-import /newhire { Adjustment }
 import /src/calendar { Calendar, CalendarChoice, Weekday }
 import /src/catalog { Condition, Hire, Reversal, Template, Ties }
-import /src/ledger { Outcome, Report, TaskId }
+import /src/ledger { Report }
 import /src/samples { cairo, march, oslo }
-
-type Service {
-  templates: List<Template>,
-  hire: Hire,
-  calendars: List<Calendar> = [oslo, cairo],
-  latest: Adjustment = Adjustment { tasks: [], instructions: [], shortfall: none, conflicts: [] },
-}
-
-fn hired(templates: [Template], start: Int, office: Str = "Oslo") -> Service {
-  Service { templates, hire: Hire { role: "engineer", office, start: march(start) } }
-}
-
-fn dates(begin: Int, end: Int) -> Text { "{begin - march(0)}-{end - march(0)}" }
-
-// Returns the instructions with their dates and waits, and then any shortfall and conflicts.
-fn Service.sync(edit self, today: Int, reports: [Report] = []) -> Text {
-  @latest = newhire.adjust(@templates, @hire, @latest.tasks, reports, march(today), @calendars)
-  var lines = List<Text>()
-  for instruction in @latest.instructions {
-    schedule = @latest.tasks[instruction.task].schedule
-    var line = "{instruction.action.name} {instruction.task}"
-    if instruction.action is not :cancel {
-      line.add(": {dates(schedule.begin, schedule.due)}")
-      if schedule.waits_for.size > 0 { line.add(" after {schedule.waits_for}") }
-    }
-
-    lines.push(line)
-  }
-
-  if @latest.shortfall is some(late) {
-    chain = late.chain.map(link => "{link.task}: {dates(link.begin, link.end)}")
-    lines.push("{late.days_late} late by {chain.join(" then ")}")
-  }
-
-  for conflict in @latest.conflicts { lines.push("{conflict}") }
-  lines.join(", ")
-}
-
-fn Service.report(edit self, outcome: Outcome, task: TaskId, on: Int) -> Text {
-  @sync(on, [Report { task, outcome, on: march(on) }])
-}
+import ./services { Service, hired }
 
 const ship = Template { id: "ship", lead_days: 2 }
 
