@@ -23,6 +23,9 @@ pub data Reversal {
   calendar: CalendarChoice = :every_day,
 }
 
+// A number of calendar days.
+pub type Tolerance = Int where it >= 0
+
 pub data Template {
   id: Text,
   roles: Condition = Condition {},
@@ -39,6 +42,8 @@ pub data Template {
   // None if the work can't be undone, or needn't be.
   reversal: Reversal? = none,
   calendar: CalendarChoice = :every_day,
+  // How much later the plan's dates may be than an open ticket's, before it's rescheduled.
+  tolerance_days: Tolerance = 0,
 }
 
 // A template that applies to the hire. Its lists hold the positions of earlier steps.

@@ -21,7 +21,7 @@ pub spec fn still_stands(told: Schedule, now: Schedule, known: [Task]) -> Bool {
 
 // A ticket needn't be told that something it waited for is done. But it would go on waiting for
 // something that's still pending.
-fn has_moved(before: Schedule, after: Schedule, known: [Task]) -> Bool {
+pub fn has_moved(before: Schedule, after: Schedule, known: [Task]) -> Bool {
   claim result == not still_stands(before, after, known)
 
   before.begin != after.begin

@@ -3,9 +3,10 @@
 part proofs/reversals, proofs/shortfall, proofs/timetable
 
 import ./calendar { Calendar, Day, Days }
-import ./catalog { Step }
+import ./catalog { Step, Tolerance }
 import ./critical_path { Job, Span }
 import ./date_rules
+import ./instructions
 import ./ledger { Schedule, Task, TaskId }
 import ./matching { is_plan }
 import ./problem { Problem }
@@ -330,6 +331,46 @@ fn Backlog.write_schedules(
   }
 }
 
+fn slips_within(tolerance: Tolerance, told: Schedule, planned: Schedule) -> Bool {
+  0 <= planned.begin - told.begin <= tolerance and 0 <= planned.due - told.due <= tolerance
+}
+
+// Whether the job at this position could be done on these dates, given the other tickets' own.
+fn Backlog.can_work(self, at: Size, dates: Schedule, tasks: [Task], spans: [Span]) -> Bool {
+  job = @jobs[at]
+  dates.begin >= spans[at].begin
+    and job.workdays.on_or_after(dates.begin) == dates.begin
+    and job.workdays.on_or_after(dates.due) == dates.due
+    and job.workdays.plus(dates.begin, job.lead_days) <= dates.due
+    and dates.waits_for.all(other => {
+      tasks[other].status is not :requested or tasks[other].schedule.due <= dates.begin
+    })
+}
+
+// Gives an open ticket its own dates back if the plan's are only a little later, and its own can
+// still be worked. The steps are in order, so what it waits for already has its final dates.
+fn Backlog.keep_dates(
+  self,
+  edit tasks: List<Task>,
+  known: [Task],
+  steps: [Step],
+  assigned: [TaskId],
+  spans: [Span],
+) {
+  for position, id in assigned {
+    tolerance = steps[position].template.tolerance_days
+    if tolerance == 0 or id >= known.size or tasks[id].status is not :requested { continue }
+
+    told = known[id].schedule
+    kept = Schedule { ..tasks[id].schedule, begin: told.begin, due: told.due }
+    if slips_within(tolerance, told, tasks[id].schedule)
+        and not instructions.has_moved(told, kept, known)
+        and @can_work(@positions[id], kept, tasks, spans) {
+      tasks[id].schedule = kept
+    }
+  }
+}
+
 spec fn only_schedules_differ(before: [Task], after: [Task]) -> Bool {
   after.size == before.size
     and every id, task in before { after[id] == Task { ..task, schedule: after[id].schedule } }
@@ -388,5 +429,6 @@ pub fn set_dates(
   proof tickets_can_be_followed(worked)
   shortfall = backlog.shortfall(tasks, spans, start)
   proof lateness_is_reported(shortfall, worked)
+  backlog.keep_dates(edit tasks, known, steps, assigned, spans)
   shortfall
 }

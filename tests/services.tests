@@ -19,6 +19,10 @@ pub fn hired(templates: [Template], start: Int, office: Str = "Oslo") -> Service
 
 fn dates(begin: Int, end: Int) -> Text { "{begin - march(0)}-{end - march(0)}" }
 
+pub fn Service.dates_of(self, task: TaskId) -> Text {
+  dates(@latest.tasks[task].schedule.begin, @latest.tasks[task].schedule.due)
+}
+
 // Returns the instructions with their dates and waits, and then any shortfall and conflicts.
 pub fn Service.sync(edit self, today: Int, reports: [Report] = []) -> Text {
   @latest = newhire.adjust(@templates, @hire, @latest.tasks, reports, march(today), @calendars)
