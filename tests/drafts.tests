@@ -8,6 +8,7 @@ pub type Slot = Int where 0 <= it < 5
 pub type Audience = everyone | engineers | outside_oslo
 pub type Edge = unrelated | depends_on | after
 pub type Pace = every_day | office | oslo | lima
+pub type Slip = Int where 0 <= it <= 12
 pub type Soon = Int where -2 <= it <= 25
 
 // One office's calendar. It's open on `open_on`, so that it's never closed all week.
@@ -23,6 +24,7 @@ pub data Sketch {
   edges: [Edge; 4],
   lead_days: Few,
   margin_days: Few,
+  tolerance_days: Slip,
   pace: Pace,
   undo: (Few, Bool, Pace)?,
 }
@@ -31,6 +33,7 @@ pub type Revision =
   | reorder(Slot, Slot)
   | rewrite(Slot, Sketch)
   | relink(Slot, [Edge; 4])
+  | tolerate(Slot, Slip)
   | remove_or_restore(Slot)
   | withdraw_or_rehire
   | recalendar(Rotas)
@@ -38,7 +41,8 @@ pub type Revision =
 pub data Draft {
   sketches: [Sketch; 5],
   rotas: Rotas,
-  uses_calendars: Bool,
+  uses_calendars: Bool = false,
+  uses_tolerances: Bool = false,
   order: [Slot; 5] = [4, 3, 2, 1, 0],
   is_removed: [Bool; 5] = [false; 5],
   is_withdrawn: Bool = false,
@@ -49,6 +53,7 @@ pub fn Draft.revise(edit self, revision: Revision) {
     :reorder(a, b) => @order.swap(a, b)
     :rewrite(slot, sketch) => @sketches[slot] = sketch
     :relink(slot, edges) => @sketches[slot].edges = edges
+    :tolerate(slot, days) => @sketches[slot].tolerance_days = days
     :remove_or_restore(slot) => @is_removed[slot] = not @is_removed[slot]
     :withdraw_or_rehire => @is_withdrawn = not @is_withdrawn
     :recalendar(rotas) => @rotas = rotas
@@ -93,6 +98,7 @@ pub fn Draft.templates(self) -> List<Template> {
       after: earlier.filter(other => sketch.edges[other] is :after).map(n => "t{n}"),
       lead_days: sketch.lead_days,
       margin_days: sketch.margin_days,
+      tolerance_days: if @uses_tolerances { sketch.tolerance_days } else { 0 },
       calendar: @choice(sketch.pace),
       reversal: sketch.undo.map(((lead_days, allows_overlap, pace)) => {
         Reversal { action: "undo", lead_days, allows_overlap, calendar: @choice(pace) }

@@ -302,19 +302,44 @@ fn Company.deadline(self, id: Int) -> Int {
 }
 
 // Work that has begun keeps its first day, and is left overdue but isn't made so.
-fn Company.check_kept_dates(self, id: Int, was: Schedule, due: Int) {
-  expect @tickets[id].schedule.begin == @on_or_after(id, was.begin)
-  expect @tickets[id].schedule.due == max(due, @on_or_after(id, min(was.due, @today)))
+fn Company.dates_once_begun(self, id: Int, was: Schedule, due: Int) -> (Int, Int) {
+  (@on_or_after(id, was.begin), max(due, @on_or_after(id, min(was.due, @today))))
+}
+
+fn Ticket.dates(self) -> (Int, Int) { (@schedule.begin, @schedule.due) }
+
+// Whether an open ticket's team could still do the work on these dates.
+fn Company.can_work(self, id: Int, begin: Int, due: Int) -> Bool {
+  @is_working_day(id, begin)
+    and @is_working_day(id, due)
+    and due >= @walk(id, begin, @days_for(id))
+    and (@tickets[id].is_underway or begin >= @today)
+    and @tickets[id].schedule.waits_for.all(other => {
+      @soonest_end(other) <= begin
+        and (@tickets[other].state is not :open or @tickets[other].schedule.due <= begin)
+    })
+}
+
+// Whether an open ticket keeps its dates, in place of the planned ones. `told` is the ticket as the
+// last call left it, and `was` is the same once its waits have ended.
+fn Company.tolerates(self, id: Int, planned: (Int, Int), told: Ticket, was: Ticket) -> Bool {
+  tolerance = @template(told.template).tolerance_days
+  (begin, due) = told.dates()
+  begin <= planned.0 <= begin + tolerance
+    and due <= planned.1 <= due + tolerance
+    and was.schedule.waits_for == @tickets[id].schedule.waits_for
+    and was.schedule.begin == begin
+    and @can_work(id, begin, due)
 }
 
 // Works out each ticket's dates from the templates, slowly.
-fn Company.check_dates(self, before: [Ticket]) {
+fn Company.check_dates(self, told: [Ticket], before: [Ticket]) {
   var ready_on: Int = @hire.start
   for id, ticket in @tickets {
     schedule = ticket.schedule
     if ticket.state is :told_to_undo {
       if before[id].state is :told_to_undo and @draft.uses_calendars {
-        @check_kept_dates(id, before[id].schedule, @soonest_due(id))
+        expect ticket.dates() == @dates_once_begun(id, before[id].schedule, @soonest_due(id))
       } else {
         expect schedule.due == @soonest_due(id)
       }
@@ -326,12 +351,15 @@ fn Company.check_dates(self, before: [Ticket]) {
     due = max(@deadline(id), @soonest_due(id))
     expect schedule.waits_for.map(other => Int(other))
       == @ids().filter(other => @must_wait(id, other))
-    if ticket.is_underway {
-      @check_kept_dates(id, before[id].schedule, due)
+    planned = if ticket.is_underway {
+      @dates_once_begun(id, before[id].schedule, due)
     } else {
-      expect schedule.due == due and schedule.begin == @walk(id, due, -@days_for(id))
-      expect schedule.begin >= @today
+      (@walk(id, due, -@days_for(id)), due)
     }
+
+    is_kept = id < told.size and @tolerates(id, planned, told[id], before[id])
+    expect ticket.dates() == if is_kept { told[id].dates() } else { planned }
+    expect ticket.is_underway or schedule.begin >= @today
   }
 
   expect (@latest.shortfall?.days_late else 0) == ready_on - @hire.start
@@ -372,21 +400,43 @@ fn Company.check_conflicts(self) {
   expect @latest.conflicts == expected
 }
 
+// Compares the answer with that of the same call with no tolerances, and not with the model.
+fn Company.check_tolerances(self, stored: [Task], reports: [Report]) {
+  strict = Draft { ..@draft, uses_tolerances: false }.templates()
+  plan = newhire.adjust(strict, @hire, stored, reports, @today, @calendars)
+  expect @latest.shortfall == plan.shortfall and @latest.conflicts == plan.conflicts
+  expect @latest.instructions
+    == plan.instructions.filter(each => @latest.tasks[each.task] == plan.tasks[each.task])
+  for id, task in @latest.tasks {
+    planned = plan.tasks[id]
+    if task == planned { continue }
+
+    tolerance = @template(task.template).tolerance_days
+    kept = Schedule { ..stored[id].schedule, waits_for: planned.schedule.waits_for }
+    expect task.status is :requested and task == Task { ..planned, schedule: kept }
+    expect 0 <= planned.schedule.begin - kept.begin <= tolerance
+    expect 0 <= planned.schedule.due - kept.due <= tolerance
+  }
+}
+
 fn Company.sync(edit self) {
   reports = replace(edit @unsent, [])
   @sent.extend(reports)
   @templates = @draft.templates()
   @calendars = @draft.calendars()
+  told = @tickets
   @end_waits()
   before = @tickets
-  @latest = newhire.adjust(@templates, @hire, @latest.tasks, reports, @today, @calendars)
+  stored = @latest.tasks
+  @latest = newhire.adjust(@templates, @hire, stored, reports, @today, @calendars)
   for instruction in copy @latest.instructions { @obey(instruction) }
   @orders.push(@latest.instructions.filter(each => each.action is not :reschedule))
   @choose_plan(before)
   @check_plan()
-  @check_dates(before)
+  @check_dates(told, before)
   @check_shortfall()
   @check_conflicts()
+  if @draft.uses_tolerances { @check_tolerances(stored, reports) }
 
   again = newhire.adjust(@templates, @hire, @latest.tasks, reports, @today, @calendars)
   expect again == Adjustment { ..@latest, instructions: [] }
@@ -475,11 +525,13 @@ fn live_through(draft: Draft, history: [(Event, Bool)]) -> List<List<Instruction
 
 data Setup { sketches: [Sketch; 5], rotas: Rotas }
 
-// Each history is run with calendars and without, which mustn't change anything but the dates.
+// Each history is run with and without calendars and tolerances, which must only change the dates.
 fn check_history(setup: Setup, history: [(Event, Bool)]) {
-  draft = Draft { sketches: setup.sketches, rotas: setup.rotas, uses_calendars: true }
-  expect live_through(draft, history)
-    == live_through(Draft { ..draft, uses_calendars: false }, history)
+  draft = Draft { sketches: setup.sketches, rotas: setup.rotas }
+  orders = live_through(draft, history)
+  for (uses_calendars, uses_tolerances) in [(true, false), (false, true), (true, true)] {
+    expect live_through(Draft { ..draft, uses_calendars, uses_tolerances }, history) == orders
+  }
 }
 
 test "the rules hold through any history" (setup: Setup, history: List<(Event, Bool)>) {
