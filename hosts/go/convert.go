@@ -155,12 +155,13 @@ func (l *lender) template(t Template) C.newhire_Template {
 			office: C.bool(t.TiedTo.Office),
 			start:  C.bool(t.TiedTo.Start),
 		},
-		depends_on:  l.texts(t.DependsOn),
-		after:       l.texts(t.After),
-		lead_days:   C.int64_t(t.LeadDays),
-		margin_days: C.int64_t(t.MarginDays),
-		reversal:    l.reversal(t.Reversal, ErrTemplates),
-		calendar:    l.choice(t.Calendar, ErrTemplates),
+		depends_on:     l.texts(t.DependsOn),
+		after:          l.texts(t.After),
+		lead_days:      C.int64_t(t.LeadDays),
+		margin_days:    C.int64_t(t.MarginDays),
+		reversal:       l.reversal(t.Reversal, ErrTemplates),
+		calendar:       l.choice(t.Calendar, ErrTemplates),
+		tolerance_days: C.int64_t(t.ToleranceDays),
 	}
 }
 

@@ -104,3 +104,26 @@ func TestLongLeadTimesInWorkingDays(t *testing.T) {
 		expect(t, [2]Day{task.Schedule.Begin, task.Schedule.Due}, [2]Day{begin, begin + 7*weeks/2})
 	}
 }
+
+// The start slips, and only the middle of a chain has no tolerance. All that follows has to move too.
+func TestLongChainSlips(t *testing.T) {
+	const size = 5000
+	var chain []Template
+	var want []Instruction
+	for i := range size {
+		chain = append(chain, Template{ID: fmt.Sprint("step ", i), LeadDays: 1, ToleranceDays: 1})
+		if i > 0 {
+			chain[i].After = []string{chain[i-1].ID}
+		}
+		if i >= size/2 {
+			want = append(want, Instruction{Reschedule, TaskID(i)})
+		}
+	}
+	chain[size/2].ToleranceDays = 0
+
+	a, err := Adjust(chain, Hire{Start: size}, nil, nil, 0)
+	expect(t, err, nil)
+	a, err = Adjust(chain, Hire{Start: size + 1}, a.Tasks, nil, 0)
+	expect(t, err, nil)
+	expect(t, a.Instructions, want)
+}

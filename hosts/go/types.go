@@ -35,6 +35,10 @@ type Template struct {
 
 	// Calendar has the working days that LeadDays and MarginDays count. By default, every day is one.
 	Calendar CalendarChoice `json:",omitempty"`
+
+	// ToleranceDays is how many calendar days later the plan's dates may be than an open ticket's,
+	// before the ticket is rescheduled. It can't be negative.
+	ToleranceDays int `json:",omitempty"`
 }
 
 // TaskID is a task's position in its hire's list.
