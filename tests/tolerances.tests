@@ -178,6 +178,15 @@ test "a ticket isn't left to begin or end on a new holiday, or to lose a working
   expect service.move_start(17, on: 2) == "reschedule 0: 15-17"
 }
 
+test "nor to begin or end on one when it has time to spare" {
+  var service = hired([Template { ..desk, lead_days: 2, tolerance_days: 9 }], start: 10)
+  expect service.sync(1) == "request 0: 8-10"
+  service.templates[0].lead_days = 1
+  holiday = each(8, 9, 10)
+  service.calendars[0].holidays.push(march(holiday))
+  expect service.move_start(17, on: 2) == if holiday == 9 { "" } else { "reschedule 0: 16-17" }
+}
+
 test "a ticket isn't left with less than a lead time that has grown" {
   var service = on_payroll()
   service.templates[0].lead_days = 3
