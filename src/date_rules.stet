@@ -119,8 +119,10 @@ pub spec fn has_time_for(lead_days: Int, schedule: Schedule, own: Calendar) -> B
     and schedule.due >= own.plus(schedule.begin, lead_days)
 }
 
+// Whether a task could be done on this schedule, given the others' in the plan.
 pub spec fn can_follow(
   id: Int,
+  schedule: Schedule,
   step: Step,
   plan: [Task],
   known: [Task],
@@ -128,7 +130,6 @@ pub spec fn can_follow(
   followed: [Calendar],
   today: Day,
 ) -> Bool {
-  schedule = plan.get(id)?.schedule else return false
   own = followed.get(id) else return false
   has_time_for(step.template.lead_days, schedule, own)
     and may_begin(id, schedule.begin, schedule.waits_for, step, plan, known, steps, own, today)
@@ -149,7 +150,7 @@ pub spec fn can_be_followed(
   every id, task in plan {
     every step in steps {
       if task.status is :requested and task.template == step.template.id {
-        can_follow(id, step, plan, known, steps, followed, today)
+        can_follow(id, task.schedule, step, plan, known, steps, followed, today)
       }
     }
   }

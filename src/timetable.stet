@@ -1,6 +1,6 @@
 // Gives the pending tasks their dates, and says whether the start date can be met.
 
-part proofs/reversals, proofs/shortfall, proofs/timetable
+part proofs/reversals, proofs/shortfall, proofs/timetable, proofs/tolerance
 
 import ./calendar { Calendar, Day, Days }
 import ./catalog { Step, Tolerance }
@@ -92,7 +92,10 @@ fn undoing_job(
 fn nearest_undoing(id: TaskId, tasks: [Task], dependents: [List<TaskId>]) -> List<TaskId> {
   spec links = tasks.map(task => task.depends_on)
   proved require are_dependents(dependents, tasks) and has_dependents_from(id, dependents, tasks)
-  claim every other in result { undoing.rests_on(links, other, id) }
+  claim every other in result {
+    undoing.rests_on(links, other, id) and tasks[other].is_being_undone()
+  }
+
   claim covers_stack(result, id, tasks)
 
   var queue: List<TaskId> = [id], seen = Set<TaskId>(), next = 0
@@ -337,6 +340,8 @@ fn slips_within(tolerance: Tolerance, told: Schedule, planned: Schedule) -> Bool
 
 // Whether the job at this position could be done on these dates, given the other tickets' own.
 fn Backlog.can_work(self, at: Size, dates: Schedule, tasks: [Task], spans: [Span]) -> Bool {
+  claim result == @is_workable(at, dates, tasks, spans)
+
   job = @jobs[at]
   dates.begin >= spans[at].begin
     and job.workdays.on_or_after(dates.begin) == dates.begin
@@ -357,7 +362,18 @@ fn Backlog.keep_dates(
   assigned: [TaskId],
   spans: [Span],
 ) {
+  proved require is_plan(assigned, tasks, steps) and waits_come_first(assigned, tasks)
+  claim only_moves_earlier(old tasks, tasks)
+  claim @has_kept(assigned.size, tasks, old tasks, known, steps, assigned, spans)
+
   for position, id in assigned {
+    invariant only_moves_earlier(old tasks, tasks)
+    invariant every later in position..assigned.size {
+      tasks[assigned[later]] == (old tasks)[assigned[later]]
+    }
+
+    invariant @has_kept(position, tasks, old tasks, known, steps, assigned, spans)
+
     tolerance = steps[position].template.tolerance_days
     if tolerance == 0 or id >= known.size or tasks[id].status is not :requested { continue }
 
@@ -429,6 +445,9 @@ pub fn set_dates(
   proof tickets_can_be_followed(worked)
   shortfall = backlog.shortfall(tasks, spans, start)
   proof lateness_is_reported(shortfall, worked)
+  proof steps_follow_their_waits(assigned, tasks, known, steps, sources, today)
   backlog.keep_dates(edit tasks, known, steps, assigned, spans)
+  proof kept_dates_can_be_followed(tasks, assigned, worked)
+  proof kept_dates_hide_no_lateness(shortfall, tasks, assigned, worked)
   shortfall
 }

@@ -55,6 +55,7 @@ spec fn is_undoing_job(id: TaskId, job: Job, tasks: [Task], own: Calendar, today
     and job.target == job.not_before
     and every other in job.waits_for {
       undoing.rests_on(tasks.map(task => task.depends_on), other, id)
+        and tasks[other].is_being_undone()
     }
     and if tasks[id].status is :obsolete {
       covers_stack(job.waits_for, id, tasks)
@@ -174,7 +175,14 @@ proof fn ticket_can_be_followed(at: Size, step: Step, worked: Worked) {
   require worked.plan[id].status is :requested, worked.plan[id].template == step.template.id
 
   claim date_rules.can_follow(
-    id, step, worked.plan, given.known, given.steps, given.followed, given.today,
+    id,
+    worked.plan[id].schedule,
+    step,
+    worked.plan,
+    given.known,
+    given.steps,
+    given.followed,
+    given.today,
   )
 
   schedule = worked.plan[id].schedule
@@ -212,7 +220,13 @@ proof fn tickets_can_be_followed(worked: Worked) {
     every step in worked.given.steps {
       if worked.plan[id].status is :requested and worked.plan[id].template == step.template.id {
         date_rules.can_follow(
-          id, step, worked.plan, worked.given.known, worked.given.steps, worked.given.followed,
+          id,
+          worked.plan[id].schedule,
+          step,
+          worked.plan,
+          worked.given.known,
+          worked.given.steps,
+          worked.given.followed,
           worked.given.today,
         )
       }

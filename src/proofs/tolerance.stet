@@ -1,0 +1,301 @@
+// Why the rules about dates still hold once some tickets have kept theirs. `worked.plan` has the
+// plan's dates, and `final` has those that the tickets end the call with.
+
+part of timetable
+
+spec fn waits_come_first(assigned: [TaskId], tasks: [Task]) -> Bool {
+  every position, id in assigned {
+    id < tasks.size and every later in position..assigned.size {
+      if tasks[id].status is :requested { not tasks[id].schedule.waits_for.has(assigned[later]) }
+    }
+  }
+}
+
+proof fn steps_follow_their_waits(
+  assigned: [TaskId],
+  plan: [Task],
+  known: [Task],
+  steps: [Step],
+  followed: [Calendar],
+  today: Day,
+) {
+  require is_plan(assigned, plan, steps),
+    date_rules.can_be_followed(plan, known, steps, followed, today)
+  claim waits_come_first(assigned, plan)
+}
+
+spec fn only_moves_earlier(plan: [Task], final: [Task]) -> Bool {
+  only_schedules_differ(plan, final) and every id, task in plan {
+    schedule = final[id].schedule
+    schedule.begin <= task.schedule.begin
+      and schedule.due <= task.schedule.due
+      and schedule.waits_for == task.schedule.waits_for
+      and (task.status is :requested or schedule == task.schedule)
+  }
+}
+
+spec fn Backlog.is_workable(self, at: Size, dates: Schedule, tasks: [Task], spans: [Span]) -> Bool {
+  at < min(@jobs.size, spans.size)
+    and dates.begin >= spans[at].begin
+    and date_rules.has_time_for(@jobs[at].lead_days, dates, @jobs[at].workdays.source)
+    and every other in dates.waits_for {
+      other < tasks.size
+        and if tasks[other].status is :requested { tasks[other].schedule.due <= dates.begin }
+    }
+}
+
+spec fn Backlog.is_decided(
+  self,
+  id: TaskId,
+  tolerance: Tolerance,
+  planned: Schedule,
+  final: [Task],
+  known: [Task],
+  spans: [Span],
+) -> Bool {
+  opaque
+  schedule = final.get(id)?.schedule else return false
+  told = known.get(id)?.schedule else return schedule == planned
+  kept = Schedule { ..planned, begin: told.begin, due: told.due }
+  is_kept = slips_within(tolerance, told, planned)
+    and instructions.still_stands(told, kept, known)
+    and @positions.get(id) is some(at)
+    and @is_workable(at, kept, final, spans)
+  schedule == if is_kept { kept } else { planned }
+}
+
+spec fn Backlog.has_kept(
+  self,
+  done: Int,
+  final: [Task],
+  plan: [Task],
+  known: [Task],
+  steps: [Step],
+  assigned: [TaskId],
+  spans: [Span],
+) -> Bool {
+  done <= min(assigned.size, steps.size) and every position in 0..done {
+    id = assigned[position]
+    id < plan.size
+      and if plan[id].status is :requested {
+        @is_decided(
+          id,
+          steps[position].template.tolerance_days,
+          plan[id].schedule,
+          final,
+          known,
+          spans,
+        )
+      }
+  }
+}
+
+spec fn Worked.leads_to(self, final: [Task], assigned: [TaskId]) -> Bool {
+  @is_consistent()
+    and is_plan(assigned, @plan, @given.steps)
+    and only_moves_earlier(@plan, final)
+    and @backlog.has_kept(assigned.size, final, @plan, @given.known, @given.steps, assigned, @spans)
+}
+
+proof fn is_planned_or_workable(at: Size, final: [Task], assigned: [TaskId], worked: Worked) {
+  require worked.leads_to(final, assigned), at < worked.backlog.ids.size
+
+  spec id = worked.backlog.ids[at]
+
+  claim final[id].schedule == worked.plan[id].schedule
+    or worked.backlog.is_workable(at, final[id].schedule, final, worked.spans)
+}
+
+proof fn undoing_is_unmoved(
+  id: TaskId,
+  day: Int,
+  plan: [Task],
+  final: [Task],
+  followed: [Calendar],
+  today: Day,
+) {
+  require only_moves_earlier(plan, final), id < plan.size, plan[id].status is not :requested
+  decreases plan.size - id
+  claim date_rules.is_over_by(id, day, final, followed, today)
+    == date_rules.is_over_by(id, day, plan, followed, today)
+
+  prove final.map(task => task.depends_on) == plan.map(task => task.depends_on)
+
+  if id < followed.size {
+    begin = date_rules.latest_begin(plan[id], followed[id], day)
+    prove every upper in id + 1..plan.size {
+      if plan[upper].status is not :requested {
+        date_rules.is_over_by(upper, begin, final, followed, today)
+          == date_rules.is_over_by(upper, begin, plan, followed, today)
+      }
+    } by {
+      undoing_is_unmoved(upper, begin, plan, final, followed, today)
+    }
+  }
+}
+
+proof fn workable_dates_can_be_followed(
+  at: Size,
+  dates: Schedule,
+  step: Step,
+  final: [Task],
+  worked: Worked,
+) {
+  spec given = worked.given
+  spec ids = worked.backlog.ids
+
+  require worked.is_consistent(), only_moves_earlier(worked.plan, final), at < ids.size
+
+  spec task = worked.plan[ids[at]]
+
+  require task.status is :requested, task.template == step.template.id, given.steps.has(step)
+  require dates.begin <= task.schedule.begin, dates.waits_for == task.schedule.waits_for
+  require worked.backlog.is_workable(at, dates, final, worked.spans)
+
+  claim date_rules.can_follow(
+    ids[at],
+    dates,
+    step,
+    final,
+    given.known,
+    given.steps,
+    given.followed,
+    given.today,
+  )
+
+  job = worked.backlog.jobs[at]
+  prove is_schedule_for(
+    task.schedule,
+    worked.backlog.added[at],
+    worked.spans[at],
+    worked.deadlines[at],
+    given.today,
+  )
+  prove is_requested_job(ids[at], worked.backlog.added[at], given)
+  prove every other in job.waits_for {
+    date_rules.is_over_by(ids[other], dates.begin, final, given.followed, given.today)
+  } by {
+    if worked.plan[ids[other]].status is not :requested {
+      stack_is_undone_by(other, dates.begin, worked)
+      undoing_is_unmoved(ids[other], dates.begin, worked.plan, final, given.followed, given.today)
+    } else {
+      prove dates.waits_for.has(ids[other])
+      prove is_requested_job(ids[other], worked.backlog.added[other], given)
+    }
+  }
+
+  prove every other in dates.waits_for {
+    any position in job.waits_for { ids[position] == other }
+  }
+}
+
+proof fn planned_dates_can_be_followed(
+  id: TaskId,
+  step: Step,
+  plan: [Task],
+  final: [Task],
+  given: Given,
+) {
+  require only_moves_earlier(plan, final), id < plan.size
+
+  spec schedule = plan[id].schedule
+
+  require date_rules.can_follow(
+    id, schedule, step, plan, given.known, given.steps, given.followed, given.today,
+  )
+
+  claim date_rules.can_follow(
+    id, schedule, step, final, given.known, given.steps, given.followed, given.today,
+  )
+
+  prove every other in schedule.waits_for {
+    date_rules.is_over_by(other, schedule.begin, final, given.followed, given.today)
+  } by {
+    if plan[other].status is not :requested {
+      undoing_is_unmoved(other, schedule.begin, plan, final, given.followed, given.today)
+    }
+  }
+}
+
+proof fn kept_dates_can_be_followed(final: [Task], assigned: [TaskId], worked: Worked) {
+  spec given = worked.given
+
+  require worked.leads_to(final, assigned)
+
+  claim date_rules.can_be_followed(final, given.known, given.steps, given.followed, given.today)
+
+  prove every at, id in worked.backlog.ids {
+    every step in given.steps {
+      if final[id].status is :requested and final[id].template == step.template.id {
+        date_rules.can_follow(
+          id,
+          final[id].schedule,
+          step,
+          final,
+          given.known,
+          given.steps,
+          given.followed,
+          given.today,
+        )
+      }
+    }
+  } by {
+    is_planned_or_workable(at, final, assigned, worked)
+    if final[id].schedule == worked.plan[id].schedule {
+      ticket_can_be_followed(at, step, worked)
+      planned_dates_can_be_followed(id, step, worked.plan, final, given)
+    } else {
+      workable_dates_can_be_followed(at, final[id].schedule, step, final, worked)
+    }
+  }
+}
+
+proof fn kept_dates_hide_no_lateness(
+  shortfall: Shortfall?,
+  final: [Task],
+  assigned: [TaskId],
+  worked: Worked,
+) {
+  spec given = worked.given
+
+  require worked.leads_to(final, assigned)
+  require date_rules.reports_lateness(
+    shortfall, given.start, worked.plan, given.known, given.steps, given.followed, given.today,
+  )
+
+  claim date_rules.reports_lateness(
+    shortfall, given.start, final, given.known, given.steps, given.followed, given.today,
+  )
+
+  prove every at, id in worked.backlog.ids {
+    if final[id].status is :requested
+        and date_rules.is_underway(id, given.known, given.followed[id], given.today) {
+      final[id].schedule.begin == worked.plan[id].schedule.begin
+    }
+  } by {
+    is_planned_or_workable(at, final, assigned, worked)
+    prove is_requested_job(id, worked.backlog.added[at], given)
+    prove worked.spans[at].begin < given.today
+  }
+
+  lateness_carries_over(shortfall, worked.plan, final, given)
+}
+
+proof fn lateness_carries_over(shortfall: Shortfall?, plan: [Task], final: [Task], given: Given) {
+  require only_moves_earlier(plan, final), given.followed.size == plan.size
+  require every id, task in plan {
+    if date_rules.is_underway(id, given.known, given.followed[id], given.today) {
+      final[id].schedule.begin == task.schedule.begin
+    }
+  }
+
+  require date_rules.reports_lateness(
+    shortfall, given.start, plan, given.known, given.steps, given.followed, given.today,
+  )
+
+  claim date_rules.reports_lateness(
+    shortfall, given.start, final, given.known, given.steps, given.followed, given.today,
+  )
+
+  prove final.map(task => task.depends_on) == plan.map(task => task.depends_on)
+}
