@@ -12,6 +12,7 @@ import ./src/matching
 import ./src/problem { Problem }
 import ./src/rules
 import ./src/timetable { Shortfall }
+import ./src/tolerance_rules
 import ./src/undoing
 import ./src/workdays
 
@@ -89,6 +90,11 @@ export fn adjust(
 
   claim if succeeds {
     calendar_rules.respects_closed_days(result.tasks, needed, calendars)
+  }
+
+  claim if succeeds {
+    theirs = calendar_rules.followed_by(result.tasks, needed, calendars)
+    tolerance_rules.tolerates_small_slips(result.tasks, reported, needed, theirs, today)
   }
 
   // The next call accepts the tasks that this one returns.

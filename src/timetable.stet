@@ -10,6 +10,7 @@ import ./instructions
 import ./ledger { Schedule, Task, TaskId }
 import ./matching { is_plan }
 import ./problem { Problem }
+import ./tolerance_rules
 import ./undoing
 import ./workdays { Workdays, sources_of }
 
@@ -363,6 +364,7 @@ fn Backlog.keep_dates(
   spans: [Span],
 ) {
   proved require is_plan(assigned, tasks, steps) and waits_come_first(assigned, tasks)
+  claim tolerance_rules.stays_near_plan(tasks, old tasks, known, steps)
   claim only_moves_earlier(old tasks, tasks)
   claim @has_kept(assigned.size, tasks, old tasks, known, steps, assigned, spans)
 
@@ -431,6 +433,9 @@ pub fn set_dates(
   }
 
   claim if succeeds { keeps_reversals(old tasks, tasks, sources) }
+  claim if succeeds {
+    tolerance_rules.tolerates_small_slips(tasks, known, steps, sources, today)
+  }
 
   var backlog = Backlog {}
   backlog.add_undoing(tasks, followed, today)
@@ -447,6 +452,7 @@ pub fn set_dates(
   proof lateness_is_reported(shortfall, worked)
   proof steps_follow_their_waits(assigned, tasks, known, steps, sources, today)
   backlog.keep_dates(edit tasks, known, steps, assigned, spans)
+  proof small_slips_are_tolerated(tasks, assigned, worked)
   proof kept_dates_can_be_followed(tasks, assigned, worked)
   proof kept_dates_hide_no_lateness(shortfall, tasks, assigned, worked)
   shortfall

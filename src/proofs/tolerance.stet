@@ -299,3 +299,161 @@ proof fn lateness_carries_over(shortfall: Shortfall?, plan: [Task], final: [Task
 
   prove final.map(task => task.depends_on) == plan.map(task => task.depends_on)
 }
+
+proof fn nothing_is_over_early(
+  at: Size,
+  day: Int,
+  final: [Task],
+  assigned: [TaskId],
+  worked: Worked,
+) {
+  spec given = worked.given
+  spec ids = worked.backlog.ids
+
+  require worked.leads_to(final, assigned), at < ids.size
+  require date_rules.is_over_by(ids[at], day, final, given.followed, given.today)
+  decreases at
+
+  claim worked.spans[at].end <= day
+
+  id = ids[at]
+  added = worked.backlog.added[at]
+  prove date_rules.due_date(final[id], given.followed[id], given.today) <= day
+  prove critical_path.is_prompt(at, worked.backlog.jobs, worked.spans, given.today)
+  if final[id].status is :requested {
+    is_planned_or_workable(at, final, assigned, worked)
+    prove is_requested_job(id, added, given)
+    prove is_schedule_for(
+      worked.plan[id].schedule,
+      added,
+      worked.spans[at],
+      worked.deadlines[at],
+      given.today,
+    )
+  } else {
+    prove is_undoing_job(id, added, given.tasks, given.followed[id], given.today)
+    if final[id].status is :obsolete {
+      begin = date_rules.latest_begin(final[id], given.followed[id], day)
+      prove final.map(task => task.depends_on) == given.tasks.map(task => task.depends_on)
+      prove every other in worked.backlog.jobs[at].waits_for {
+        worked.spans[other].end <= begin
+      } by {
+        prove added.waits_for.has(ids[other])
+        prove date_rules.is_undone_before(ids[other], id, final)
+        nothing_is_over_early(other, begin, final, assigned, worked)
+      }
+
+      prove worked.spans[at].begin <= begin
+    }
+  }
+}
+
+proof fn followable_dates_are_workable(
+  at: Size,
+  dates: Schedule,
+  step: Step,
+  final: [Task],
+  assigned: [TaskId],
+  worked: Worked,
+) {
+  spec given = worked.given
+  spec ids = worked.backlog.ids
+
+  require worked.leads_to(final, assigned), at < ids.size
+
+  spec task = worked.plan[ids[at]]
+
+  require task.status is :requested, task.template == step.template.id, given.steps.has(step)
+  require dates.waits_for == task.schedule.waits_for
+  require date_rules.can_follow(
+    ids[at],
+    dates,
+    step,
+    final,
+    given.known,
+    given.steps,
+    given.followed,
+    given.today,
+  )
+
+  claim worked.backlog.is_workable(at, dates, final, worked.spans)
+
+  job = worked.backlog.jobs[at]
+  prove is_schedule_for(
+    task.schedule,
+    worked.backlog.added[at],
+    worked.spans[at],
+    worked.deadlines[at],
+    given.today,
+  )
+  prove is_requested_job(ids[at], worked.backlog.added[at], given)
+  prove job.lead_days == step.template.lead_days and job.workdays.source == given.followed[ids[at]]
+  prove job.not_before <= dates.begin
+  prove every other in job.waits_for { worked.spans[other].end <= dates.begin } by {
+    prove dates.waits_for.has(ids[other])
+    nothing_is_over_early(other, dates.begin, final, assigned, worked)
+  }
+
+  prove critical_path.is_prompt(at, worked.backlog.jobs, worked.spans, given.today)
+  prove worked.spans[at].begin <= dates.begin
+}
+
+proof fn small_slip_is_tolerated(
+  position: Size,
+  final: [Task],
+  assigned: [TaskId],
+  worked: Worked,
+) {
+  spec given = worked.given
+
+  require worked.leads_to(final, assigned), position < assigned.size
+
+  spec id = assigned[position]
+  spec step = given.steps[position]
+
+  require final[id].status is :requested
+
+  claim not tolerance_rules.is_moved_needlessly(
+    id, step, final, given.known, given.steps, given.followed, given.today,
+  )
+
+  planned = worked.plan[id].schedule
+  prove worked.backlog.is_decided(
+    id, step.template.tolerance_days, planned, final, given.known, worked.spans,
+  )
+  prove worked.backlog.ids.has(id)
+  if given.known.get(id)?.schedule is some(told) and worked.backlog.positions.get(id) is some(at) {
+    kept = Schedule { ..planned, begin: told.begin, due: told.due }
+    if date_rules.can_follow(
+      id, kept, step, final, given.known, given.steps, given.followed, given.today,
+    ) {
+      followable_dates_are_workable(at, kept, step, final, assigned, worked)
+    }
+  }
+}
+
+proof fn small_slips_are_tolerated(final: [Task], assigned: [TaskId], worked: Worked) {
+  spec given = worked.given
+
+  require worked.leads_to(final, assigned)
+
+  claim tolerance_rules.tolerates_small_slips(
+    final, given.known, given.steps, given.followed, given.today,
+  )
+
+  prove every position, id in assigned {
+    if final[id].status is :requested {
+      not tolerance_rules.is_moved_needlessly(
+        id,
+        given.steps[position],
+        final,
+        given.known,
+        given.steps,
+        given.followed,
+        given.today,
+      )
+    }
+  } by {
+    small_slip_is_tolerated(position, final, assigned, worked)
+  }
+}
