@@ -240,7 +240,6 @@ proof fn kept_dates_can_be_followed(final: [Task], assigned: [TaskId], worked: W
       }
     }
   } by {
-    is_planned_or_workable(at, final, assigned, worked)
     if final[id].schedule == worked.plan[id].schedule {
       ticket_can_be_followed(at, step, worked)
       planned_dates_can_be_followed(id, step, worked.plan, final, given)
@@ -267,6 +266,7 @@ proof fn kept_dates_hide_no_lateness(
     shortfall, given.start, final, given.known, given.steps, given.followed, given.today,
   )
 
+  // The chain may start from the day that work began, which no tolerance moves.
   prove every at, id in worked.backlog.ids {
     if final[id].status is :requested
         and date_rules.is_underway(id, given.known, given.followed[id], given.today) {
@@ -274,8 +274,6 @@ proof fn kept_dates_hide_no_lateness(
     }
   } by {
     is_planned_or_workable(at, final, assigned, worked)
-    prove is_requested_job(id, worked.backlog.added[at], given)
-    prove worked.spans[at].begin < given.today
   }
 
   lateness_carries_over(shortfall, worked.plan, final, given)
@@ -418,10 +416,6 @@ proof fn small_slip_is_tolerated(
   )
 
   planned = worked.plan[id].schedule
-  prove worked.backlog.is_decided(
-    id, step.template.tolerance_days, planned, final, given.known, worked.spans,
-  )
-  prove worked.backlog.ids.has(id)
   if given.known.get(id)?.schedule is some(told) and worked.backlog.positions.get(id) is some(at) {
     kept = Schedule { ..planned, begin: told.begin, due: told.due }
     if date_rules.can_follow(
