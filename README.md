@@ -98,6 +98,7 @@ back into the plan then.
 | `LeadDays` | How many working days it takes. |
 | `MarginDays` | How many working days before the start to aim for, if there's time. |
 | `Calendar` | Which days are working days. The default is all of them. |
+| `ToleranceDays` | How many calendar days its dates may slip before its ticket is rescheduled. The default is 0. |
 | `Reversal` | How to undo it. A replacement waits for that, unless it `AllowsOverlap`. |
 
 Work with no `Reversal` is taken to stay good, and counts again if the plan changes back. So give
@@ -143,8 +144,9 @@ with, so store `Reversal.Calendar` along with the rest of the task.
 - Start dates, reports and calls may fall on closed days. A reversal that's issued on one begins on
   the next working day, and that's when overdue work is expected too.
 - Days late are calendar days. A chain has gaps where a link waits for a working day.
-- Calendars may change between calls. An open ticket whose dates move gets a `Reschedule`. So does
-  an issued reversal, whose task has `StatusReversing`, though it never begins sooner than it did.
+- Calendars may change between calls. An open ticket whose dates move gets a `Reschedule`, unless
+  its tolerance covers the move. An issued reversal, whose task has `StatusReversing`, gets one too,
+  though it never begins sooner than it did.
 
 Pass the calendars to every call, and keep an office's until its last reversal is done. The call
 fails with `ErrWorkCalendar`, naming the calendar, if:
@@ -155,10 +157,35 @@ fails with `ErrWorkCalendar`, naming the calendar, if:
 
 `ErrCalendar` is something else: work that would run past the year 9999.
 
+### Tolerances
+If a team would rather finish a little early than rebook the work, give its template a
+`ToleranceDays`. Say that payroll takes 2 days with a tolerance of 2, and is requested for the 13th
+to the 15th. If the start slips from the 15th to the 17th, its ticket is left alone. If it then slips
+to the 18th, the ticket is rescheduled for the 16th to the 18th.
+
+The *plan's dates* are those that the same call would give with no tolerances.
+- If an open ticket's begin and due dates would each stay the same, or move later by no more than its
+  tolerance, it keeps both, in `plan.Tasks` too, and gets no `Reschedule`.
+- Otherwise it gets the plan's dates in full. So a move to an earlier date is always sent.
+- The slip is in calendar days, from the dates that the ticket has, so small slips add up. The
+  tolerance is the one that its template has now, so there's nothing new to store.
+- A change of waits is still sent, with the plan's dates. Waits that have ended just drop off.
+- A ticket that keeps its dates doesn't pull other work earlier. New requests and reversals have no
+  tolerance, and the same tasks are requested, canceled and reversed.
+
+A ticket only keeps dates that can still be worked. Whatever its tolerance, it gets the plan's if:
+- It would begin before something that it waits for is due. So when a ticket moves, the next in its
+  chain may have to move too. To keep a chain still, give each of its templates a tolerance.
+- Its begin date has passed and it isn't underway, or one of its waits ended after that date.
+- It would begin or be due on a closed day, or have less than its lead time.
+
+A negative tolerance fails the call with `ErrStopped`, as a negative lead time does.
+
 ## What's proved, and what's tested
 Proved of `adjust`, the function that Go calls, for every call that returns a plan. The claims are
-in [src/rules.stet](src/rules.stet), [src/date_rules.stet](src/date_rules.stet) and
-[src/calendar_rules.stet](src/calendar_rules.stet), with those of `steps_for` for the templates and
+in [src/rules.stet](src/rules.stet), [src/date_rules.stet](src/date_rules.stet),
+[src/calendar_rules.stet](src/calendar_rules.stet) and
+[src/tolerance_rules.stet](src/tolerance_rules.stet), with those of `steps_for` for the templates and
 of `record` for the reports. Lead times are in the working days of the calendar that's chosen as
 described above.
 - The plan has one requested or completed task for each template that applies to the hire, and no
@@ -195,12 +222,21 @@ described above.
   Its chain runs from such a day, or from work that has begun or a reversal that's issued, to an
   open task that ends that late. Each link waits for the one before, begins on its first working day
   on or after that one's end, and takes just its lead time unless it's overdue.
+- All of that holds whatever the tolerances. A ticket isn't moved by a slip that its tolerance
+  covers, unless its waits change or its old dates would break one of the rules above.
+
+The scheduler works out the plan's dates first, and applies the tolerances last, in `keep_dates`.
+It's proved that this last step changes only the dates of open tickets from an earlier call, that
+those then need no reschedule, and that it makes no date later, or earlier by more than its tolerance.
 
 Only tested:
+- That tolerances make no difference before that last step, so that the same call without them has
+  the plan's dates, and the same requests, cancels, reversals, shortfall and conflicts. And that a
+  negative one is refused.
 - That work is scheduled as late as its margin allows, that overdue work keeps its due date, and
   that a reversal gets no more than its lead time, unless a calendar has changed (see NOTES.md).
-- That a history with no calendars has the same requests, cancels and reversals as one with them,
-  and that reschedules come in order of id.
+- That a history with no calendars or tolerances has the same requests, cancels and reversals as one
+  with them, and that reschedules come in order of id.
 - Which finished task is taken back into the plan if several fit, and which chain wins a tie.
 - That a valid call returns a plan, and that faulty templates and answers to instructions that
   weren't given are refused. For the check of tasks and reports alone, it's proved that an earlier
@@ -212,6 +248,6 @@ Only tested:
   size takes under 0.1 s, and the length of a lead time makes no difference.
 
 [Generated histories](tests/histories.tests) compare each plan, date, shortfall and conflict with a
-slow model. They change the hire and the calendars, reorder, edit, remove and withdraw the
-templates, and backdate and repeat reports. Arguments, and the indexes and sums that aren't proved
-safe, are checked at run time, and a failed check comes back as an error.
+slow model. They change the hire, the calendars and the tolerances, reorder, edit, remove and
+withdraw the templates, and backdate and repeat reports. Arguments, and the indexes and sums that
+aren't proved safe, are checked at run time, and a failed check comes back as an error.
