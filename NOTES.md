@@ -73,8 +73,8 @@
   that it waited for is done. It keeps both dates if its waits stand and neither date would move
   earlier, or later by more than its tolerance, unless that breaks a rule above. Otherwise it gets
   the plan's dates in full.
-- A tolerance is in calendar days, and is measured from the dates that the ticket has. An open ticket
-  goes by its template as it is now, and new requests and reversals have none. A negative one fails
+- A tolerance is in calendar days, and is measured from the dates that the ticket has. An open
+  ticket goes by its template as it is now, and new requests and reversals have none. A negative one fails
   the call, even if its template doesn't apply to the hire.
 - A ticket that keeps its dates doesn't pull other work earlier.
 - A repeated or outdated report changes nothing. One that's dated after today, or answers an

@@ -160,12 +160,12 @@ fails with `ErrWorkCalendar`, naming the calendar, if:
 ### Tolerances
 If a team would rather finish a little early than rebook the work, give its template a
 `ToleranceDays`. Say that payroll takes 2 days with a tolerance of 2, and is requested for the 13th
-to the 15th. If the start slips from the 15th to the 17th, its ticket is left alone. If it then slips
-to the 18th, the ticket is rescheduled for the 16th to the 18th.
+to the 15th. If the start slips from the 15th to the 17th, its ticket is left alone. If it then
+slips to the 18th, the ticket is rescheduled for the 16th to the 18th.
 
 The *plan's dates* are those that the same call would give with no tolerances.
-- If an open ticket's begin and due dates would each stay the same, or move later by no more than its
-  tolerance, it keeps both, in `plan.Tasks` too, and gets no `Reschedule`.
+- If an open ticket's begin and due dates would each stay the same, or move later by no more than
+  its tolerance, it keeps both, in `plan.Tasks` too, and gets no `Reschedule`.
 - Otherwise it gets the plan's dates in full. So a move to an earlier date is always sent.
 - The slip is in calendar days, from the dates that the ticket has, so small slips add up. The
   tolerance is the one that its template has now, so there's nothing new to store.
@@ -185,8 +185,8 @@ A negative tolerance fails the call with `ErrStopped`, as a negative lead time d
 Proved of `adjust`, the function that Go calls, for every call that returns a plan. The claims are
 in [src/rules.stet](src/rules.stet), [src/date_rules.stet](src/date_rules.stet),
 [src/calendar_rules.stet](src/calendar_rules.stet) and
-[src/tolerance_rules.stet](src/tolerance_rules.stet), with those of `steps_for` for the templates and
-of `record` for the reports. Lead times are in the working days of the calendar that's chosen as
+[src/tolerance_rules.stet](src/tolerance_rules.stet), with those of `steps_for` for the templates
+and of `record` for the reports. Lead times are in the working days of the calendar that's chosen as
 described above.
 - The plan has one requested or completed task for each template that applies to the hire, and no
   others. Each fits: it was made for the facts that it's tied to, and is built on just the work
@@ -227,7 +227,8 @@ described above.
 
 The scheduler works out the plan's dates first, and applies the tolerances last, in `keep_dates`.
 It's proved that this last step changes only the dates of open tickets from an earlier call, that
-those then need no reschedule, and that it makes no date later, or earlier by more than its tolerance.
+those then need no reschedule, and that it makes no date later, or earlier by more than its
+tolerance.
 
 Only tested:
 - That tolerances make no difference before that last step, so that the same call without them has
