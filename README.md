@@ -182,71 +182,83 @@ A ticket only keeps dates that can still be worked. Whatever its tolerance, it g
 A negative tolerance fails the call with `ErrStopped`, as a negative lead time does.
 
 ## What's proved, and what's tested
-Proved of `adjust`, the function that Go calls, for every call that returns a plan. The claims are
-in [src/rules.stet](src/rules.stet), [src/date_rules.stet](src/date_rules.stet),
-[src/calendar_rules.stet](src/calendar_rules.stet) and
+These rules are proved of `adjust`, the function that Go calls, for every call that returns a plan,
+with any calendars and tolerances. The claims are in [src/rules.stet](src/rules.stet),
+[src/date_rules.stet](src/date_rules.stet), [src/calendar_rules.stet](src/calendar_rules.stet) and
 [src/tolerance_rules.stet](src/tolerance_rules.stet), with those of `steps_for` for the templates
-and of `record` for the reports. Lead times are in the working days of the calendar that's chosen as
-described above.
-- The plan has one requested or completed task for each template that applies to the hire, and no
-  others. Each fits: it was made for the facts that it's tied to, and is built on just the work
-  that its template's links lead to, whatever the order of the templates. That work is in the plan,
-  or is a finished copy that fits and can't be reversed.
-- Nothing is requested if finished or open work fits. No task stays open if a finished copy fits and
-  can't be reversed, unless finished work was built on the open one. Other planned work that fits is
-  neither canceled nor reversed, given the tasks from an earlier call. A cancel is issued exactly
-  when an open task leaves the plan.
+and of `record` for the reports.
+
+### Proved of the work
+A task *fits* if it was made for the facts that it's tied to, as they are now, and is built on just
+the work that its template depends on. That work has to be in the plan, or be a finished copy that
+fits and can't be reversed. So if a laptop was built twice, shipping the copy that the plan doesn't
+keep counts for nothing, and is requested again.
+- The plan has one open or completed task for each template that applies to the hire, and no others.
+  Each of them fits.
+- Nothing is requested if an open task fits, or a finished one whose reversal hasn't been issued.
+- No task stays open if a finished copy fits and can't be reversed, unless finished work was built
+  on the open one. Other planned work that fits is neither canceled nor reversed, if the tasks are
+  passed back unchanged.
+- A cancel is issued exactly when an open task leaves the plan.
 - A task is reversed exactly when it's finished, reversible and out of the plan, and every task
-  built on it, at any depth, is canceled, reversed, or finished with no reversal. None is reversed
-  twice, and each keeps the reversal that its template had when it was requested.
-- Work only becomes finished, canceled or reversed by a report. A canceled task that's reported
-  completed is reversed by the rule above, unless it fits again and no replacement does (NOTES.md,
-  rule 5).
-- The conflicts are just the pairs described above, each once and in that order. Where a reversal
-  that forbids overlap is outstanding, a planned task of its template that isn't listed with it is
-  open, and is scheduled to begin no sooner than today, or than the reversal is due.
-- Each open task has its whole lead time. Unless it's underway, it waits for just the open work that
-  it follows and the old work that it mustn't overlap, and begins no sooner than today, or than any
-  of those is due. If it waits for a reversal that hasn't been issued, there's time for that and for
-  the whole stack on top of it, one layer after another. An unconfirmed cancel counts as due today.
-  A reversal begins on the first working day from when it's issued, and after that only moves
-  forward, to the next working day if that one is closed.
-- No open ticket or outstanding reversal begins or is due on a day that its calendar is closed, and
-  each has its whole lead time. No plan is returned if a calendar is faulty or missing.
+  built on it, at any depth, is canceled, reversed, or out of the plan and finished with no
+  reversal. One that finishes after its cancel was confirmed may be reversed out of order.
+- No task is reversed twice, and each keeps the reversal that it was requested with.
+- Work only becomes finished, canceled or reversed by a report.
+- Reversible work that finishes after its cancel is reversed too, unless it fits again and no
+  replacement does. That's less than rule 5 in NOTES.md, which reverses it once it has a
+  replacement. [REVIEWS.md](REVIEWS.md) has a case where they differ.
+- The conflicts are just the pairs described above, each once and in that order. While a reversal
+  that forbids overlap is outstanding, the planned task of its template is listed with it, or else
+  is open and begins no sooner than today, or than the reversal is due.
 - The same call with other calendars requests, cancels and reverses the same tasks, if it too
   returns a plan.
+
+### Proved of the dates
+These take a task to be *underway* once its begin date is past and its waits have ended, whether or
+not anyone has begun it. So a shortfall can still be hidden or false, as [Use](#use) explains.
+- No open ticket or outstanding reversal begins or is due on a day that its calendar is closed, and
+  each has its whole lead time in working days. No plan is returned if a calendar is faulty or
+  missing.
+- Unless it's underway, an open task waits for just the open work that it follows and the old work
+  that it mustn't overlap. It begins no sooner than today, or than any of those is due. An
+  unconfirmed cancel counts as due today.
+- If a task waits for a reversal that hasn't been issued, there's time for that, and for all the
+  reversals that have to come first.
+- A reversal begins on the first working day from when it's issued. That day only moves if it
+  becomes closed, and then to the next working day.
 - An open ticket or an issued reversal is rescheduled exactly when its schedule changes, apart from
   waits that have ended. No task gets two instructions in one call.
-- There's a shortfall exactly when an open task is due after the hire's start date, counting overdue
-  work as due on its first working day from today on, and its days late are those of the last one.
-  Its chain runs from such a day, or from work that has begun or a reversal that's issued, to an
-  open task that ends that late. Each link waits for the one before, begins on its first working day
-  on or after that one's end, and takes just its lead time unless it's overdue.
-- All of that holds whatever the tolerances. A ticket isn't moved by a slip that its tolerance
-  covers, unless its waits change or its old dates would break one of the rules above.
+- There's a shortfall exactly when an open task is due after the start date, and its days late are
+  those of the last one. Overdue work counts as due on its first working day from today on.
+- A shortfall's chain ends with an open task that's that late. Its first link is underway, is an
+  issued reversal, or begins on its first working day from today on. Each later link waits for the
+  one before, and begins on its first working day once that ends. Each takes just its lead time,
+  unless it's overdue.
+- A ticket isn't moved by a slip that its tolerance covers, unless its waits change or its old dates
+  can't be worked, in one of the ways listed under [Tolerances](#tolerances).
+- No open ticket is left later than the plan's dates, or earlier by more than its tolerance, and a
+  tolerance changes nothing else. This is only proved of the scheduler's last step, `keep_dates`,
+  which applies the tolerances. That they make no difference before it is only tested.
 
-The scheduler works out the plan's dates first, and applies the tolerances last, in `keep_dates`.
-It's proved that this last step changes only the dates of open tickets from an earlier call, that
-those then need no reschedule, and that it makes no date later, or earlier by more than its
-tolerance.
-
-Only tested:
-- That tolerances make no difference before that last step, so that the same call without them has
-  the plan's dates, and the same requests, cancels, reversals, shortfall and conflicts. And that a
-  negative one is refused.
-- That work is scheduled as late as its margin allows, that overdue work keeps its due date, and
-  that a reversal gets no more than its lead time, unless a calendar has changed (see NOTES.md).
+### Only tested
+- That work is planned backward from the start: it ends its margin before the start if there's time,
+  and no sooner than it has to. Nothing is proved about margins.
+- That calling again with nothing changed gives no reschedules, and that reschedules come in order
+  of id.
+- That overdue work keeps its due date, and that a reversal gets no more than its lead time, unless
+  a calendar has changed (see NOTES.md).
 - That a history with no calendars or tolerances has the same requests, cancels and reversals as one
-  with them, and that reschedules come in order of id.
+  with them.
 - Which finished task is taken back into the plan if several fit, and which chain wins a tie.
-- That a valid call returns a plan, and that faulty templates and answers to instructions that
-  weren't given are refused. For the check of tasks and reports alone, it's proved that an earlier
-  call's tasks and valid reports pass, and that broken links and reports on unknown tasks or from
-  the future don't. For the checks of calendars alone, it's proved that they refuse just what's
-  listed above. The name in the error is only tested.
+- That a valid call returns a plan. It's proved that an earlier call's tasks, valid reports and
+  valid calendars pass their own checks.
+- That faulty templates, negative tolerances and answers to instructions that weren't given are
+  refused, and what each error says. It's proved that stored tasks with broken links are refused,
+  as are reports on unknown tasks or from the future.
 - The Go package, by examples, with many callers at once, a chain of 5,000 templates, 5,000
-  conflicts, and 5,000 templates with lead times of years and ten years of holidays. A call of that
-  size takes under 0.1 s, and the length of a lead time makes no difference.
+  conflicts, and 5,000 templates with lead times of years and ten years of holidays. Each of those
+  calls takes under 0.1 s, and the length of a lead time makes no difference.
 
 [Generated histories](tests/histories.tests) compare each plan, date, shortfall and conflict with a
 slow model. They change the hire, the calendars and the tolerances, reorder, edit, remove and
