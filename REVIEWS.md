@@ -82,3 +82,58 @@ are first.
     the two open questions in NOTES.md. In the ticket's case 4, ship moves to the 20th to the 22nd
     if it alone has a tolerance. If both have one, and a call on the 20th says that the laptop was
     done on the 19th, ship moves to the 19th to the 22nd.
+
+## 2027-01-08, a second look, at 0b6559a
+No new bug, and some more gaps for the owner. The code hasn't changed, so the bug above is still
+open. As above, each case was run through Go, in March 2027, with the first call on the 1st.
+
+### What was tried
+- The library as it was before calendars and before tolerances, against today's, for rules 11 and
+  14. All 480,000 calls gave the same answers, even when `today` went backward.
+- 20,000 histories with calendars and tolerances, a call each day, and every ticket done on its due
+  date. Nothing was rescheduled unless the hire changed, and the days late came true.
+- Every history of up to 8 role changes and single reports, on chains of up to 3 templates, until
+  there were over 3 tasks for each template: 13 million calls. With teams that obey their waits, the
+  only lockout without a conflict was of work that came back into the plan, as in gap 1.
+- 1,000 templates that each depend on all the earlier ones, links through 2,500 templates that don't
+  apply, and a year of daily slips with no cancel confirmed (36,600 tasks). Each timed call took
+  under 1 s.
+- 20,000 short-lived threads under Go's profiler and race detector, static and PIE builds from
+  another module, tasks stored by gob, and the cases below.
+
+### For the owner to decide
+These follow README.md or NOTES.md, or could fairly be wanted, but each could hurt a user. The worst
+are first, and the numbers go on from those above.
+
+15. **Work that's finished out of turn frees the rest of its chain.** A 12-day access depends on a
+    1-day account, which depends on a 10-day check. The start is the 20th, and is missed by 4 days.
+    On the 2nd the account is reported completed. The shortfall goes, the check is given until the
+    20th, and access is told to begin on the 8th, with no wait for the check.
+16. **A wait can change its meaning with no instruction.** A role change cancels access #0, and #1
+    waits for it. #0 is then reported completed, and the only instruction is to reverse it. #1 still
+    has `WaitsFor` [0], which types.go says has to be "completed, canceled or reversed". A ticket
+    system that goes by that lets #1 begin before the revoke, which leads to the lockout of gap 1.
+17. **A missing calendar is found late, and then blocks every revoke.** A laptop's reversal follows
+    `OfficeCalendar`, and the office has none. The laptop and access are requested and completed
+    with no error. Withdrawing the hire fails the whole call, so access isn't revoked either.
+18. **Work that's done again after its reversal is ignored.** A withdrawn hire's access is reported
+    reversed on the 4th, and completed on the 6th. That counts as old news, and nothing is revoked.
+19. **A team can't say that it dropped or undid work.** `Canceled` for an open ticket fails the
+    whole call, even one that withdraws the hire. For finished work it's ignored, and `Reversed`
+    fails the call, so the plan goes on counting that work as done.
+20. **Leaving out past holidays hides a shortfall.** An 8-day laptop, whose calendar is closed at
+    weekends and on the 3rd and 4th, misses a start on the 12th by 3 days. If the call on the 5th
+    only lists the holidays to come, it's rescheduled for the 12th, with no shortfall. README.md
+    doesn't warn of it.
+21. **Losing a dependency undoes finished work.** A 10-day laptop has no ties and a 1-day reversal,
+    and depends on a visa that only Oslo needs. Both are done, and the start is the 15th. A move to
+    Lima on the 14th reverses the laptop and requests another, 10 days late.
+22. **Two slips by the service are accepted.** A `Hire` with no `Start` is taken as of 1970, and
+    finished work that's tied to the start is reversed for good. Stored tasks that are cut short
+    pass too, so the lost work is requested again, or is never reversed on a withdrawal.
+23. **Work can be due sooner than it has to be,** though README.md says not. A 1-day badge with a
+    margin of 5 comes after a 20-day visa and a 1-day photo. The start is the 22nd, so the badge
+    can't begin until the 21st, but the photo is due on the 16th. That only helps if the visa is
+    early.
+24. **A service that vendors its modules doesn't compile.** `go mod vendor` leaves out the generated
+    header.
