@@ -1,11 +1,7 @@
 # Notes
 
 ## Open questions
-- May a ticket keep dates that are within its tolerance, but break rule 7 or 9? The ticket on
-  tolerances names no exception, but those rules must always hold, so it's rescheduled.
-- May a ticket keep its dates if its wait ended after the day that it was to begin? For now it may
-  not, even if it's underway by the time that's reported. The wait drops off, so later calls would
-  credit it with days in which it couldn't work, and could miss a shortfall (rules 6 and 9).
+None.
 
 ## Rules that must always hold
 1. Finished work that still fits the new plan is never requested again. If it finishes late and
@@ -16,8 +12,9 @@
    confirmed as canceled holds up no reversal, so if it finishes after all, it may be reversed after
    what it was built on.
 5. A task that finishes after cancellation is reversed too. If the plan has changed back so that it
-   fits, it's kept only if it has no replacement and its reversal hasn't been issued. Once it has a
-   replacement, begun or not, it's reversed. For one that can't be reversed, see rule 1.
+   fits, it's kept, unless its reversal has been issued or it has a replacement, begun or not. A
+   replacement that's canceled in the same call doesn't count. For a task that can't be reversed,
+   see rule 1.
 6. A start date that can't be met is reported with the chain responsible, and no other date is.
 7. Nobody is asked to begin work in the past, or before what it waits for is due.
 8. A reversal that forbids overlap is never outstanding beside planned work of its template, unless
@@ -76,6 +73,9 @@
 - A tolerance is in calendar days, and is measured from the dates that the ticket has. An open
   ticket goes by its template as it is now, and new requests and reversals have none. A negative one fails
   the call, even if its template doesn't apply to the hire.
+- A ticket is rescheduled if its dates would break rule 7 or 9, whatever its tolerance.
+- Nor does it keep its dates if a wait ended after the day that it was to begin, even if it's
+  underway by the time that's reported.
 - A ticket that keeps its dates doesn't pull other work earlier.
 - A repeated or outdated report changes nothing. One that's dated after today, or answers an
   instruction that wasn't given, fails the whole call. A report that finished work was canceled

@@ -206,8 +206,7 @@ keep counts for nothing, and is requested again.
 - No task is reversed twice, and each keeps the reversal that it was requested with.
 - Work only becomes finished, canceled or reversed by a report.
 - Reversible work that finishes after its cancel is reversed too, unless it fits again and no
-  replacement does. That's less than rule 5 in NOTES.md, which reverses it once it has a
-  replacement. [REVIEWS.md](REVIEWS.md) has a case where they differ.
+  replacement does.
 - The conflicts are just the pairs described above, each once and in that order. While a reversal
   that forbids overlap is outstanding, the planned task of its template is listed with it, or else
   is open and begins no sooner than today, or than the reversal is due.
