@@ -30,6 +30,7 @@ None.
 13. A tolerance never changes which tasks are requested, canceled or reversed.
 14. A service that sets no tolerance needs no change to its code or stored tasks, as in rule 11, and
     gets the same answers as before there were any.
+15. A ticket is told whenever its wait for a cancel becomes a wait for a reversal.
 
 ## Other rules
 - Lead times and margins are working days, in the task's or the reversal's own calendar. With no

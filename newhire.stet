@@ -62,6 +62,7 @@ export fn adjust(
   claim if succeeds { rules.reverses_in_order(result, reported) }
   claim if succeeds { rules.forgets_nothing(result, reported) }
   claim if succeeds { rules.tells_of_changes(result, reported) }
+  claim if succeeds { rules.warns_of_reversals(result, tasks) }
   claim if succeeds { rules.instructs_once(result) }
   claim if succeeds { rules.undoes_late_work(result, tasks, reports, needed, hire) }
   claim if succeeds { rules.lists_conflicts(result.conflicts, result.tasks) }

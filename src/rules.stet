@@ -171,6 +171,21 @@ pub spec fn tells_of_changes(answer: Adjustment, known: [Task]) -> Bool {
   }
 }
 
+// Rule 15, from the service's own tasks. A ticket that waits for canceled work is told when that
+// turns out to be finished, so that it doesn't go ahead of the reversal.
+pub spec fn warns_of_reversals(answer: Adjustment, stored: [Task]) -> Bool {
+  stored.size <= answer.tasks.size and every id, task in answer.tasks {
+    every other, was in stored {
+      if task.status is :requested
+          and task.schedule.waits_for.has(other)
+          and was.status is :canceling
+          and answer.tasks[other].status is not :canceling {
+        orders(answer, :request, id) or orders(answer, :reschedule, id)
+      }
+    }
+  }
+}
+
 // Each task gets one instruction at most, and they come in the order of their actions.
 pub spec fn instructs_once(answer: Adjustment) -> Bool {
   every at, instruction in answer.instructions {

@@ -225,6 +225,16 @@ fn Company.end_waits(edit self) {
   }
 }
 
+// A ticket system may take any report as the end of a wait for a cancel. So a ticket only goes on
+// to wait for the reversal if it's told to.
+fn Company.forget_cancels(edit self, reports: [Report]) {
+  for report in reports.filter(each => @latest.tasks[each.task].status is :canceling) {
+    for edit ticket in @tickets {
+      ticket.schedule.waits_for.retain(other => other != report.task)
+    }
+  }
+}
+
 fn Company.check_plan(self) {
   expect @latest.tasks.size == @tickets.size
   for id, ticket in @tickets {
@@ -426,6 +436,7 @@ fn Company.sync(edit self) {
   @calendars = @draft.calendars()
   told = @tickets
   @end_waits()
+  @forget_cancels(reports)
   before = @tickets
   stored = @latest.tasks
   @latest = newhire.adjust(@templates, @hire, stored, reports, @today, @calendars)
