@@ -24,12 +24,13 @@ None.
    each has its whole lead time in working days.
 10. Calendars only move dates. They never change what's requested, canceled or reversed.
 11. A service that uses no calendars needs no change to its code or stored tasks, and gets the same
-    answers as before there were any. That only covers code that names the fields that it sets.
+    answers as if the library had none. That only covers code that names the fields that it sets.
 12. No open ticket is left with a date that's later than the plan's, or earlier by more than its
     tolerance. The plan's dates are those that the same call would give with no tolerances.
 13. A tolerance never changes which tasks are requested, canceled or reversed.
 14. A service that sets no tolerance needs no change to its code or stored tasks, as in rule 11, and
-    gets the same answers as before there were any.
+    gets the same answers as if the library had none. Neither rule holds back a fix that's for
+    every service.
 15. A ticket is told whenever its wait for a cancel becomes a wait for a reversal.
 
 ## Other rules
@@ -61,16 +62,18 @@ None.
   that was built on one of the others still fits if that one can't be reversed, and is otherwise
   undone with it and redone.
 - The service confirms each cancel and reversal. What waits for one waits until it's reported.
+- A wait for old work of a ticket's own template ends only when that's canceled or reversed. The
+  first report that it's completed counts as a change of waits for a ticket that still waits for it.
 - The service reports no starts, so a task is taken to have begun on the first working day on or
   after both its begin date and the end of its last wait. It's underway if that's before today.
 - A task that's underway waits for nothing new, and keeps the day that it began, moved forward to a
   working day.
 - An overdue task is expected on the first working day from today on. It keeps its due date, moved
   forward to a working day, unless the plan gives it more time than its tolerance covers.
-- An open ticket is rescheduled when its dates or its waits change, but not just because something
-  that it waited for is done. It keeps both dates if its waits stand and neither date would move
-  earlier, or later by more than its tolerance, unless that breaks a rule above. Otherwise it gets
-  the plan's dates in full.
+- An open ticket is rescheduled when its dates or its waits change, but not just because a wait has
+  ended. It keeps both dates if its waits stand and neither date would move earlier, or later by
+  more than its tolerance, unless that breaks a rule above. Otherwise it gets the plan's dates in
+  full.
 - A tolerance is in calendar days, and is measured from the dates that the ticket has. An open
   ticket goes by its template as it is now, and new requests and reversals have none. A negative one fails
   the call, even if its template doesn't apply to the hire.

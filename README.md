@@ -53,9 +53,14 @@ and queue the instructions in one transaction, one call at a time for each hire.
 | Instruction | The service should | And then report |
 |-|-|-|
 | `Request` | open a ticket with the task's `Schedule`, blocked by its `WaitsFor` | `Completed` |
-| `Reschedule` | give the ticket, or its reversal if that has been issued, the new `Schedule` | |
+| `Reschedule` | give the ticket, or its reversal if that has been issued, the new `Schedule`, with its `WaitsFor` | |
 | `Cancel` | stop the ticket | `Canceled`, or `Completed` if it was too late |
 | `Reverse` | carry out the task's `Reversal` | `Reversed` |
+
+A wait for another template's work ends when that's completed. **A wait for old work of the ticket's
+own template ends only when that's canceled or reversed,** or else a revoke could take away the new
+grant. When such work is first reported completed, an open ticket that still waits for it gets a
+`Reschedule` with the plan's dates, even if they're the same.
 
 Reversals come out a layer at a time, as the reports on their dependents come in. If the start date
 can't be met, `plan.Shortfall` has the days late and the chain responsible, including any reversals
@@ -169,7 +174,9 @@ The *plan's dates* are those that the same call would give with no tolerances.
 - Otherwise it gets the plan's dates in full. So a move to an earlier date is always sent.
 - The slip is in calendar days, from the dates that the ticket has, so small slips add up. The
   tolerance is the one that its template has now, so there's nothing new to store.
-- A change of waits is still sent, with the plan's dates. Waits that have ended just drop off.
+- A change of waits is still sent, with the plan's dates. Waits that have ended just drop off. One
+  for old work of the ticket's own template only ends when that's canceled or reversed, and the
+  first report that it's completed counts as a change.
 - A ticket that keeps its dates doesn't pull other work earlier. New requests and reversals have no
   tolerance, and the same tasks are requested, canceled and reversed.
 
@@ -227,7 +234,8 @@ not anyone has begun it. So a shortfall can still be hidden or false, as [Use](#
 - A reversal begins on the first working day from when it's issued. That day only moves if it
   becomes closed, and then to the next working day.
 - An open ticket or an issued reversal is rescheduled exactly when its schedule changes, apart from
-  waits that have ended. No task gets two instructions in one call.
+  waits that have ended, or when its wait for a cancel becomes a wait for a reversal. No task gets
+  two instructions in one call.
 - There's a shortfall exactly when an open task is due after the start date, and its days late are
   those of the last one. Overdue work counts as due on its first working day from today on.
 - A shortfall's chain ends with an open task that's that late. Its first link is underway, is an

@@ -61,7 +61,7 @@ export fn adjust(
   claim if succeeds { rules.requests_new_tasks(result, reported, needed, hire) }
   claim if succeeds { rules.reverses_in_order(result, reported) }
   claim if succeeds { rules.forgets_nothing(result, reported) }
-  claim if succeeds { rules.tells_of_changes(result, reported) }
+  claim if succeeds { rules.tells_of_changes(result, tasks, reported) }
   claim if succeeds { rules.warns_of_reversals(result, tasks) }
   claim if succeeds { rules.instructs_once(result) }
   claim if succeeds { rules.undoes_late_work(result, tasks, reports, needed, hire) }
@@ -95,7 +95,7 @@ export fn adjust(
 
   claim if succeeds {
     theirs = calendar_rules.followed_by(result.tasks, needed, calendars)
-    tolerance_rules.tolerates_small_slips(result.tasks, reported, needed, theirs, today)
+    tolerance_rules.tolerates_small_slips(result.tasks, tasks, reported, needed, theirs, today)
   }
 
   // The next call accepts the tasks that this one returns.
@@ -111,7 +111,8 @@ export fn adjust(
   spec trimmed = plan
   undoing.start_reversals(edit plan, today)
   followed = given.followed_by(plan, steps, assigned)
-  shortfall = timetable.set_dates(edit plan, known, steps, assigned, followed, hire.start, today)
+  shortfall =
+    timetable.set_dates(edit plan, tasks, known, steps, assigned, followed, hire.start, today)
   found = conflicts.among(plan)
   spec sources = workdays.sources_of(followed)
   prove sources == calendar_rules.followed_by(plan, steps, calendars)
@@ -121,9 +122,10 @@ export fn adjust(
   proof rules.fitting_work_stays(plan, known, steps, hire)
   proof rules.late_work_displaces_nothing(plan, known, tasks, steps, hire)
   proof rules.unlisted_work_comes_later(found, plan, known, steps, hire, sources, today)
+  proof rules.ended_waits_drop_off(plan, known, steps, hire, sources, today)
   proof calendar_rules.closed_days_are_respected(plan, known, steps, calendars, today)
   Adjustment {
-    instructions: instructions.between(known, plan),
+    instructions: instructions.between(tasks, known, plan),
     tasks: plan,
     shortfall,
     conflicts: found,

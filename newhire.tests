@@ -70,7 +70,7 @@ test "a late finisher is reversed before what it depends on" {
   _ = service.report(:completed, [0, 1])
   service.hire.role = "sales"
   expect service.sync() == "cancel 2, cancel 3, request 4, request 5"
-  expect service.report(:completed, [2]) == "reverse 2"
+  expect service.report(:completed, [2]) == "reverse 2, reschedule 5"
   expect service.report(:reversed, [2]) == "reverse 1"
 }
 
@@ -84,7 +84,7 @@ test "when the plan changes back, a late finisher is kept only if it has no repl
     expect service.report(:completed, [2]) == "cancel 4"
   } else {
     expect service.sync() == "cancel 4, request 5"
-    expect service.report(:completed, [2]) == "reverse 2"
+    expect service.report(:completed, [2]) == "reverse 2, reschedule 5"
   }
 }
 

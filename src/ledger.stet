@@ -24,7 +24,8 @@ pub type Status =
 pub data Schedule {
   begin: Day,
   due: Day,
-  // The tasks that have to be completed, canceled or reversed before this begins.
+  // The tasks that have to be completed before this begins. But a wait for old work of this task's
+  // own template only ends when that's canceled or reversed.
   waits_for: List<TaskId> = [],
 }
 

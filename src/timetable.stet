@@ -358,15 +358,16 @@ fn Backlog.can_work(self, at: Size, dates: Schedule, tasks: [Task], spans: [Span
 fn Backlog.keep_dates(
   self,
   edit tasks: List<Task>,
+  stored: [Task],
   known: [Task],
   steps: [Step],
   assigned: [TaskId],
   spans: [Span],
 ) {
   proved require is_plan(assigned, tasks, steps) and waits_come_first(assigned, tasks)
-  claim tolerance_rules.stays_near_plan(tasks, old tasks, known, steps)
+  claim tolerance_rules.stays_near_plan(tasks, old tasks, stored, known, steps)
   claim only_moves_earlier(old tasks, tasks)
-  claim @has_kept(assigned.size, tasks, old tasks, known, steps, assigned, spans)
+  claim @has_kept(assigned.size, tasks, old tasks, stored, known, steps, assigned, spans)
 
   for position, id in assigned {
     invariant only_moves_earlier(old tasks, tasks)
@@ -374,7 +375,7 @@ fn Backlog.keep_dates(
       tasks[assigned[later]] == (old tasks)[assigned[later]]
     }
 
-    invariant @has_kept(position, tasks, old tasks, known, steps, assigned, spans)
+    invariant @has_kept(position, tasks, old tasks, stored, known, steps, assigned, spans)
 
     tolerance = steps[position].template.tolerance_days
     if tolerance == 0 or id >= known.size or tasks[id].status is not :requested { continue }
@@ -382,7 +383,7 @@ fn Backlog.keep_dates(
     told = known[id].schedule
     kept = Schedule { ..tasks[id].schedule, begin: told.begin, due: told.due }
     if slips_within(tolerance, told, tasks[id].schedule)
-        and not instructions.has_moved(told, kept, known)
+        and not instructions.has_moved(told, kept, stored, known)
         and @can_work(@positions[id], kept, tasks, spans) {
       tasks[id].schedule = kept
     }
@@ -409,10 +410,11 @@ spec fn waits_exist(tasks: [Task]) -> Bool {
   }
 }
 
-// Sets the schedule of each task that's requested or reversing. `known` has the tasks as they were
-// before the plan changed, and `followed` has each task's calendar.
+// Sets the schedule of each task that's requested or reversing. `stored` has the tasks as they were
+// before the reports, and `known` before the plan changed. `followed` has each task's calendar.
 pub fn set_dates(
   edit tasks: List<Task>,
+  stored: [Task],
   known: [Task],
   steps: [Step],
   assigned: [TaskId],
@@ -434,7 +436,7 @@ pub fn set_dates(
 
   claim if succeeds { keeps_reversals(old tasks, tasks, sources) }
   claim if succeeds {
-    tolerance_rules.tolerates_small_slips(tasks, known, steps, sources, today)
+    tolerance_rules.tolerates_small_slips(tasks, stored, known, steps, sources, today)
   }
 
   var backlog = Backlog {}
@@ -446,12 +448,12 @@ pub fn set_dates(
   spec given = Given { tasks, known, steps, followed: sources, start, today }
   backlog.write_schedules(edit tasks, spans, deadlines, today)
 
-  spec worked = Worked { given, backlog, spans, deadlines, plan: tasks }
+  spec worked = Worked { given, stored, backlog, spans, deadlines, plan: tasks }
   proof tickets_can_be_followed(worked)
   shortfall = backlog.shortfall(tasks, spans, start)
   proof lateness_is_reported(shortfall, worked)
   proof steps_follow_their_waits(assigned, tasks, known, steps, sources, today)
-  backlog.keep_dates(edit tasks, known, steps, assigned, spans)
+  backlog.keep_dates(edit tasks, stored, known, steps, assigned, spans)
   proof small_slips_are_tolerated(tasks, assigned, worked)
   proof kept_dates_can_be_followed(tasks, assigned, worked)
   proof kept_dates_hide_no_lateness(shortfall, tasks, assigned, worked)

@@ -13,13 +13,19 @@ spec fn is_near(dates: Schedule, planned: Schedule, step: Step) -> Bool {
 
 // Rules 12 and 13. A task only differs from the plan's if it's an open ticket from an earlier call
 // that needs no reschedule, and then just by being early, within its tolerance.
-pub spec fn stays_near_plan(final: [Task], plan: [Task], known: [Task], steps: [Step]) -> Bool {
+pub spec fn stays_near_plan(
+  final: [Task],
+  plan: [Task],
+  stored: [Task],
+  known: [Task],
+  steps: [Step],
+) -> Bool {
   final.size == plan.size and every id, task in final {
     task == Task { ..plan[id], schedule: task.schedule }
       and if task.schedule != plan[id].schedule {
         task.status is :requested
           and id < known.size
-          and instructions.still_stands(known[id].schedule, task.schedule, known)
+          and instructions.still_stands(known[id].schedule, task.schedule, stored, known)
           and any step in steps {
             step.template.id == task.template and is_near(task.schedule, plan[id].schedule, step)
           }
@@ -33,6 +39,7 @@ pub spec fn is_moved_needlessly(
   id: Int,
   step: Step,
   final: [Task],
+  stored: [Task],
   known: [Task],
   steps: [Step],
   followed: [Calendar],
@@ -43,12 +50,13 @@ pub spec fn is_moved_needlessly(
   kept = Schedule { ..schedule, begin: told.begin, due: told.due }
   kept != schedule
     and is_near(kept, schedule, step)
-    and instructions.still_stands(told, kept, known)
+    and instructions.still_stands(told, kept, stored, known)
     and date_rules.can_follow(id, kept, step, final, known, steps, followed, today)
 }
 
 pub spec fn tolerates_small_slips(
   final: [Task],
+  stored: [Task],
   known: [Task],
   steps: [Step],
   followed: [Calendar],
@@ -58,7 +66,7 @@ pub spec fn tolerates_small_slips(
   every id, task in final {
     every step in steps {
       if task.status is :requested and task.template == step.template.id {
-        not is_moved_needlessly(id, step, final, known, steps, followed, today)
+        not is_moved_needlessly(id, step, final, stored, known, steps, followed, today)
       }
     }
   }

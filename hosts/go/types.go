@@ -60,7 +60,9 @@ const (
 // Schedule says when to do a task, or to reverse it once that has been issued.
 type Schedule struct {
 	Begin, Due Day
-	WaitsFor   []TaskID // These have to be completed, canceled or reversed before it begins.
+	// WaitsFor has the tasks that have to be completed before it begins. But a wait for old work of
+	// its own template only ends when that's canceled or reversed, and not when it's completed.
+	WaitsFor []TaskID
 }
 
 // Task is one piece of work that was requested. Store it, and pass it back unchanged.

@@ -159,3 +159,20 @@ pub proof fn unlisted_work_comes_later(
     date_rules.can_be_followed(plan, known, steps, followed, today)
   claim date_rules.hides_no_overlap(listed, plan, followed, today)
 }
+
+pub proof fn ended_waits_drop_off(
+  plan: [Task],
+  known: [Task],
+  steps: [Step],
+  hire: Hire,
+  followed: [Calendar],
+  today: Day,
+) {
+  require plans_just_what_is_needed(plan, steps, hire)
+  require date_rules.can_be_followed(plan, known, steps, followed, today)
+  claim every task in plan {
+    every other in task.schedule.waits_for {
+      if task.status is :requested { other < plan.size and not date_rules.is_settled(plan[other]) }
+    }
+  }
+}

@@ -2,7 +2,7 @@
 
 part of timetable
 
-// What `set_dates` was given.
+// What the jobs are made from.
 data Given {
   tasks: List<Task>,
   known: List<Task>,
@@ -140,9 +140,10 @@ spec fn Backlog.has_scheduled(
   }
 }
 
-// All that `set_dates` works out.
+// All that `set_dates` is given, and works out.
 data Worked {
   given: Given,
+  stored: List<Task>,
   backlog: Backlog,
   spans: List<Span>,
   deadlines: List<Int>,

@@ -50,6 +50,7 @@ spec fn Backlog.is_decided(
   tolerance: Tolerance,
   planned: Schedule,
   final: [Task],
+  stored: [Task],
   known: [Task],
   spans: [Span],
 ) -> Bool {
@@ -58,7 +59,7 @@ spec fn Backlog.is_decided(
   told = known.get(id)?.schedule else return schedule == planned
   kept = Schedule { ..planned, begin: told.begin, due: told.due }
   is_kept = slips_within(tolerance, told, planned)
-    and instructions.still_stands(told, kept, known)
+    and instructions.still_stands(told, kept, stored, known)
     and @positions.get(id) is some(at)
     and @is_workable(at, kept, final, spans)
   schedule == if is_kept { kept } else { planned }
@@ -69,6 +70,7 @@ spec fn Backlog.has_kept(
   done: Int,
   final: [Task],
   plan: [Task],
+  stored: [Task],
   known: [Task],
   steps: [Step],
   assigned: [TaskId],
@@ -83,6 +85,7 @@ spec fn Backlog.has_kept(
           steps[position].template.tolerance_days,
           plan[id].schedule,
           final,
+          stored,
           known,
           spans,
         )
@@ -94,7 +97,9 @@ spec fn Worked.leads_to(self, final: [Task], assigned: [TaskId]) -> Bool {
   @is_consistent()
     and is_plan(assigned, @plan, @given.steps)
     and only_moves_earlier(@plan, final)
-    and @backlog.has_kept(assigned.size, final, @plan, @given.known, @given.steps, assigned, @spans)
+    and @backlog.has_kept(
+      assigned.size, final, @plan, @stored, @given.known, @given.steps, assigned, @spans,
+    )
 }
 
 proof fn is_planned_or_workable(at: Size, final: [Task], assigned: [TaskId], worked: Worked) {
@@ -412,7 +417,7 @@ proof fn small_slip_is_tolerated(
   require final[id].status is :requested
 
   claim not tolerance_rules.is_moved_needlessly(
-    id, step, final, given.known, given.steps, given.followed, given.today,
+    id, step, final, worked.stored, given.known, given.steps, given.followed, given.today,
   )
 
   planned = worked.plan[id].schedule
@@ -432,7 +437,7 @@ proof fn small_slips_are_tolerated(final: [Task], assigned: [TaskId], worked: Wo
   require worked.leads_to(final, assigned)
 
   claim tolerance_rules.tolerates_small_slips(
-    final, given.known, given.steps, given.followed, given.today,
+    final, worked.stored, given.known, given.steps, given.followed, given.today,
   )
 
   prove every position, id in assigned {
@@ -441,6 +446,7 @@ proof fn small_slips_are_tolerated(final: [Task], assigned: [TaskId], worked: Wo
         id,
         given.steps[position],
         final,
+        worked.stored,
         given.known,
         given.steps,
         given.followed,
