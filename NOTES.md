@@ -32,6 +32,8 @@ None.
     gets the same answers as if the library had none. Neither rule holds back a fix that's for
     every service.
 15. A ticket is told whenever its wait for a cancel becomes a wait for a reversal.
+16. No task ends a call without a reversal if its template has one, and none ever loses or changes
+    its reversal.
 
 ## Other rules
 - Lead times and margins are working days, in the task's or the reversal's own calendar. With no

@@ -59,6 +59,7 @@ export fn adjust(
 
   claim if succeeds { rules.keeps_what_fits(result.tasks, reported, needed, hire) }
   claim if succeeds { rules.requests_new_tasks(result, reported, needed, hire) }
+  claim if succeeds { rules.lacks_no_reversal(result.tasks, tasks, templates) }
   claim if succeeds { rules.reverses_in_order(result, reported) }
   claim if succeeds { rules.forgets_nothing(result, reported) }
   claim if succeeds { rules.tells_of_changes(result, tasks, reported) }

@@ -5,7 +5,7 @@ part proofs/rules
 
 import /newhire { Adjustment }
 import ./calendar { Calendar, Day }
-import ./catalog { Hire, Step }
+import ./catalog { Hire, Step, Template }
 import ./conflicts { Conflict }
 import ./date_rules
 import ./instructions { Action }
@@ -126,6 +126,18 @@ pub spec fn requests_new_tasks(
         }
       }
   }
+}
+
+// Rule 16, from the service's own arguments.
+pub spec fn lacks_no_reversal(plan: [Task], stored: [Task], templates: [Template]) -> Bool {
+  every task in plan {
+    every template in templates {
+      if template.id == task.template and task.reversal is none { template.reversal is none }
+    }
+  }
+    and every id, task in stored {
+      id < plan.size and (task.reversal is none or plan[id].reversal == task.reversal)
+    }
 }
 
 // Rules 3 and 4. A task is reversed exactly when it's finished, reversible and out of the plan, and

@@ -208,6 +208,15 @@ fn Company.is_settled(self, id: Int) -> Bool {
   @tickets[id].is_cleared() or (@tickets[id].state is :done and @is_planned(id))
 }
 
+// A ticket is undone in the first way that its template ever gave.
+fn Company.learn_reversals(edit self) {
+  for template in @templates {
+    for edit ticket in @tickets {
+      if ticket.template == template.id { ticket.reversal = ticket.reversal else template.reversal }
+    }
+  }
+}
+
 // The ticket system sees for itself when a wait ends, and work can't have begun before then.
 fn Company.end_waits(edit self) {
   for id, ticket in copy @tickets {
@@ -434,6 +443,7 @@ fn Company.sync(edit self) {
   @sent.extend(reports)
   @templates = @draft.templates()
   @calendars = @draft.calendars()
+  @learn_reversals()
   told = @tickets
   @end_waits()
   @forget_cancels(reports)
