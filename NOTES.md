@@ -10,7 +10,7 @@ None.
 3. Only completed tasks are reversed, and none twice.
 4. A task isn't reversed until all that depends on it has been canceled or reversed. A task that's
    confirmed as canceled holds up no reversal, so if it finishes after all, it may be reversed after
-   what it was built on.
+   what it was built on. So may finished work that only gains a reversal later.
 5. A task that finishes after cancellation is reversed too. If the plan has changed back so that it
    fits, it's kept, unless its reversal has been issued or it has a replacement, begun or not. A
    replacement that's canceled in the same call doesn't count. For a task that can't be reversed,
@@ -38,8 +38,8 @@ None.
 ## Other rules
 - Lead times and margins are working days, in the task's or the reversal's own calendar. With no
   calendar, every day is one. Days late are calendar days.
-- Open work follows the calendar that its template chooses now, and a reversal the one that it was
-  requested with. The office's calendar is that of the office that the task was requested for.
+- Open work follows the calendar that its template chooses now, and a reversal the one that its task
+  keeps. The office's calendar is that of the office that the task was requested for.
 - Work can begin on the first working day on or after both today and the end of all that it waits
   for. It aims to end its margin before the start, or with no margin, on the last working day on or
   before the start.
@@ -55,8 +55,11 @@ None.
 - The template says what's redone. Work that `depends_on` redone work is redone too, and work that
   only comes `after` it is kept.
 - Work is also redone if it gains or loses a dependency, whether the hire or the template changed.
-- Templates may change between calls. A task keeps the reversal that it was requested with, and is
-  undone if its template is gone. So passing no templates withdraws a hire.
+- Templates may change between calls. A task is undone if its template is gone, so passing no
+  templates withdraws a hire.
+- A task with no reversal, whatever its status, takes its template's before anything else is
+  decided, even if that template doesn't apply to the hire. From then on it's treated as if it had
+  been requested with that one.
 - A cancel or a reversal is never taken back. If the plan changes back, the work is requested
   afresh.
 - When a replacement is canceled under rule 1, the open work on top of it is requested afresh.

@@ -81,7 +81,7 @@ second isn't requested again. If the revoke can't tell the two apart, the hire i
 A `Conflict` names the task that's `Reversing`, and then the `Planned` task of the same template.
 The pair is listed exactly when all of these hold at the end of the call:
 - The reversal has been issued, and hasn't been reported as done.
-- It doesn't allow overlap, going by the `Reversal` that the task was requested with.
+- It doesn't allow overlap, going by the task's own `Reversal`.
 - The planned task is finished, or is open and doesn't wait for that reversal.
 
 The list is in rising order of `Reversing`, and is usually empty. For each new pair, the service
@@ -108,6 +108,13 @@ back into the plan then.
 
 Work with no `Reversal` is taken to stay good, and counts again if the plan changes back. So give
 one to any work that a redo would overwrite, such as setting the office in payroll.
+
+A task with no `Reversal` takes the one that its template has, whatever its status, and even if the
+template no longer applies to the hire. From then on it's treated as if it had been requested with
+that one, and never loses or changes it. So adding a reversal to a template undoes its old work
+that's out of the plan, along with all that's built on that, even if what's under it has already
+been reversed. Make a call with the new template before you withdraw the hire, since a call with no
+templates has no reversals to give.
 
 ### Calendars
 To plan around weekends and holidays, call `AdjustWithCalendars` in place of `Adjust`. A service
@@ -140,8 +147,8 @@ A template chooses its `Calendar`, and its reversal chooses separately.
 | `NamedCalendar("Oslo")` | Those of the calendar with exactly that name. |
 | `OfficeCalendar` | Those of the calendar named as the office that the task was requested for, even after the hire moves. |
 
-Open work goes by its template as it is now. A reversal keeps the choice that its task was requested
-with, so store `Reversal.Calendar` along with the rest of the task.
+Open work goes by its template as it is now. A reversal's choice is kept with its task, and never
+changes, so store `Reversal.Calendar` along with the rest of the task.
 
 - Work begins on a working day, and with a lead time of N ends on the Nth working day after that.
 - It aims to end on the Nth working day before the start for a margin of N, or for 0, on the last
@@ -192,8 +199,8 @@ A negative tolerance fails the call with `ErrStopped`, as a negative lead time d
 These rules are proved of `adjust`, the function that Go calls, for every call that returns a plan,
 with any calendars and tolerances. The claims are in [src/rules.stet](src/rules.stet),
 [src/date_rules.stet](src/date_rules.stet), [src/calendar_rules.stet](src/calendar_rules.stet) and
-[src/tolerance_rules.stet](src/tolerance_rules.stet), with those of `steps_for` for the templates
-and of `record` for the reports.
+[src/tolerance_rules.stet](src/tolerance_rules.stet), with those of `steps_for` and
+`with_reversals` for the templates, and of `record` for the reports.
 
 ### Proved of the work
 A task *fits* if it was made for the facts that it's tied to, as they are now, and is built on just
@@ -209,8 +216,10 @@ keep counts for nothing, and is requested again.
 - A cancel is issued exactly when an open task leaves the plan.
 - A task is reversed exactly when it's finished, reversible and out of the plan, and every task
   built on it, at any depth, is canceled, reversed, or out of the plan and finished with no
-  reversal. One that finishes after its cancel was confirmed may be reversed out of order.
-- No task is reversed twice, and each keeps the reversal that it was requested with.
+  reversal. One that finishes after its cancel was confirmed, or gains its reversal later, may be
+  reversed out of order.
+- No task is reversed twice. None ends a call without a reversal if its template has one, and none
+  loses or changes its reversal.
 - Work only becomes finished, canceled or reversed by a report.
 - Reversible work that finishes after its cancel is reversed too, unless it fits again and no
   replacement does.

@@ -37,13 +37,17 @@ export fn adjust(
   today: Day,
   calendars: [Calendar] = [],
 ) -> Adjustment fails Problem {
-  // The claims of `steps_for` and `record` tie these to the arguments.
+  // The claims of `steps_for`, `record` and `with_reversals` tie these to the arguments.
   spec needed = catalog.steps_for(templates, hire) catch _ { [] }
-  spec reported = ledger.record(tasks, reports, today) catch _ { [] }
+  spec reported = ledger.with_reversals(ledger.record(tasks, reports, today), templates) catch _ {
+    []
+  }
 
   // A refusal is never taken for an empty list, which would undo or repeat all of the work.
   claim if succeeds { catalog.steps_for(templates, hire) == needed }
-  claim if succeeds { ledger.record(tasks, reports, today) == reported }
+  claim if succeeds {
+    ledger.with_reversals(ledger.record(tasks, reports, today), templates) == reported
+  }
 
   claim if succeeds {
     calendar_rules.are_sound(calendars)
@@ -103,7 +107,7 @@ export fn adjust(
   claim if succeeds { ledger.is_intact(result.tasks) }
 
   steps = catalog.steps_for(templates, hire)
-  known = ledger.record(tasks, reports, today)
+  known = ledger.with_reversals(ledger.record(tasks, reports, today), templates)
   given = Almanac.of(calendars, templates)
   var plan = copy known
   assigned = matching.assign(edit plan, steps, hire, today)

@@ -28,7 +28,7 @@ pub spec fn name_no_others(templates: [Template], calendars: [Calendar]) -> Bool
   }
 }
 
-// Open work goes by its template as it is now, and a reversal by what it was requested with.
+// Open work goes by its template as it is now, and a reversal by what its task keeps.
 pub spec fn choice_of(task: Task, steps: [Step]) -> CalendarChoice {
   match task.status {
     :requested => steps.first_where(step => step.template.id == task.template)?.template.calendar

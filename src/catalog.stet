@@ -130,7 +130,7 @@ spec fn are_linked(steps: [Step], kind: LinkKind, templates: [Template], hire: H
 
 // Returns what the hire needs, with each step after those that it follows.
 pub fn steps_for(templates: [Template], hire: Hire) -> List<Step> fails Problem {
-  claim if succeeds { is_ordered(result) }
+  claim if succeeds { has_unique_ids(templates) and is_ordered(result) }
   claim if succeeds {
     every step in result { templates.has(step.template) and hire.needs(step.template) }
   }
@@ -225,6 +225,7 @@ fn linked_steps(ids: [Text], targets: Map<Text, List<Size>>) -> List<Size> {
 }
 
 fn in_dependency_order(templates: [Template]) -> List<Template> fails Problem {
+  claim if succeeds { has_unique_ids(templates) }
   claim if succeeds { result.size == templates.size and has_unique_ids(result) }
   claim if succeeds {
     every template in result { templates.has(template) }

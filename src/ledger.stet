@@ -1,7 +1,7 @@
 // The record of every task that was ever requested for one hire, and the reports that update it.
 
 import ./calendar { Day }
-import ./catalog { Hire, Reversal }
+import ./catalog { Hire, Reversal, Template }
 import ./problem { Problem }
 
 // A task's position in its hire's list.
@@ -36,7 +36,8 @@ pub data Task {
   made_for: Hire,
   // The earlier tasks that this is built on, in rising order.
   depends_on: List<TaskId>,
-  // Kept here, so that the work can be undone after its template has changed or gone.
+  // The first that its template gave. It's kept here, so that the work can be undone after the
+  // template has changed or gone.
   reversal: Reversal?,
   status: Status,
   schedule: Schedule,
@@ -183,4 +184,41 @@ pub fn record(tasks: [Task], reports: [Report], today: Day) -> List<Task> fails 
   }
 
   updated
+}
+
+// Gives each task that has no reversal the one that its template has now, even if that doesn't
+// apply to the hire.
+pub fn with_reversals(take tasks: List<Task>, templates: [Template]) -> List<Task> {
+  claim result.size == (old tasks).size
+  claim every id, task in old tasks { takes_reversal(task, result[id], templates) }
+
+  var reversals = Map<Text, Reversal>()
+  for done, template in templates {
+    invariant every id, reversal in reversals {
+      any other in templates { other.id == id and other.reversal == reversal }
+    }
+
+    invariant every other in templates[..done] { other.reversal is none or reversals.has(other.id) }
+
+    if template.reversal is some(reversal) { reversals[template.id] = reversal }
+  }
+
+  for id in 0..tasks.size {
+    if tasks[id].reversal is none { tasks[id].reversal = reversals.get(tasks[id].template) }
+  }
+
+  tasks
+}
+
+spec fn takes_reversal(before: Task, after: Task, templates: [Template]) -> Bool {
+  after == Task { ..before, reversal: after.reversal }
+    and if before.reversal is not none {
+      after.reversal == before.reversal
+    } else if after.reversal is not none {
+      any template in templates {
+        template.id == before.template and template.reversal == after.reversal
+      }
+    } else {
+      every template in templates { template.id != before.template or template.reversal is none }
+    }
 }

@@ -1,5 +1,6 @@
-// The rules in NOTES.md, as `adjust` claims them. `known` has the tasks with the reports applied.
-// These call none of the code that they judge, so that one slip can't change both.
+// The rules in NOTES.md, as `adjust` claims them. `known` has the tasks with the reports applied,
+// and any reversals that they gain. These call none of the code that they judge, so that one slip
+// can't change both.
 
 part proofs/rules
 
@@ -218,19 +219,20 @@ pub spec fn undoes_late_work(
 ) -> Bool {
   every id, task in stored {
     is_late = task.status is :canceling | :canceled and ledger.says(reports, id, :completed)
-    if is_late and task.reversal is not none {
-      id < answer.tasks.size and match answer.tasks[id].status {
-        :reversing => orders(answer, :reverse, id)
-        :obsolete => not undoing.is_uncovered(answer.tasks, id)
-        :completed => fits(answer.tasks[id], answer.tasks, steps, hire)
-          and not any other in stored {
-            is_planned(other)
-              and other.template == task.template
-              and fits(other, answer.tasks, steps, hire)
-          }
-        else => false
+    id < answer.tasks.size
+      and if is_late and answer.tasks[id].reversal is not none {
+        match answer.tasks[id].status {
+          :reversing => orders(answer, :reverse, id)
+          :obsolete => not undoing.is_uncovered(answer.tasks, id)
+          :completed => fits(answer.tasks[id], answer.tasks, steps, hire)
+            and not any other in stored {
+              is_planned(other)
+                and other.template == task.template
+                and fits(other, answer.tasks, steps, hire)
+            }
+          else => false
+        }
       }
-    }
   }
 }
 

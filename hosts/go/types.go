@@ -71,7 +71,7 @@ type Task struct {
 	Template   string
 	MadeFor    Hire // The hire's details when it was requested.
 	DependsOn  []TaskID
-	Reversal   *Reversal
+	Reversal   *Reversal // The first that its template gave, when it was requested or since.
 	Status     Status
 	Schedule   Schedule
 	ReportedOn *Day // The date of the last report that changed its status.

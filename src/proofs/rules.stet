@@ -126,8 +126,8 @@ pub proof fn late_work_displaces_nothing(
 ) {
   require prefers_old_work(plan, known, steps, hire), stored.size == known.size <= plan.size
   require every id, task in stored {
-    ledger.is_same_work(task, known[id])
-      and ledger.is_same_work(task, plan[id])
+    ledger.is_same_work(Task { ..task, reversal: known[id].reversal }, known[id])
+      and ledger.is_same_work(known[id], plan[id])
       and is_planned(task) == is_planned(known[id])
   }
 
@@ -135,7 +135,7 @@ pub proof fn late_work_displaces_nothing(
     every other in stored {
       if not is_planned(task)
           and is_planned(plan[id])
-          and task.reversal is not none
+          and plan[id].reversal is not none
           and is_planned(other)
           and other.template == task.template {
         not fits(other, plan, steps, hire)
