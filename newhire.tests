@@ -5,13 +5,13 @@ import ./src/samples { engineer, templates }
 type Service { hire: Hire, tasks: List<Task> = [] }
 
 fn Service.sync(edit self, reports: [Report] = []) -> Text {
-  adjustment = adjust(templates, @hire, @tasks, reports, 0)
+  adjustment = adjust(templates, @hire, @tasks, reports, 1)
   @tasks = adjustment.tasks
   adjustment.instructions.map(each => "{each.action.name} {each.task}").join(", ")
 }
 
 fn Service.report(edit self, outcome: Outcome, ids: [TaskId]) -> Text {
-  @sync(ids.map(task => Report { task, outcome, on: 0 }))
+  @sync(ids.map(task => Report { task, outcome, on: 1 }))
 }
 
 fn started() -> Service {
@@ -100,11 +100,11 @@ test "the order of the templates and of their links changes nothing" {
   b = Template { id: "b" }
   c = Template { id: "c", depends_on: ["a", "b"], reversal: catalog.Reversal { action: "undo" } }
   tasks = adjust([a, b, c], engineer, [], [], 0).tasks
-  reports = List.filled_by(each(0, 3), task => Report { task, outcome: :completed, on: 0 })
+  reports = List.filled_by(each(0, 3), task => Report { task, outcome: :completed, on: 1 })
 
   turned = Template { ..c, depends_on: ["b", "a"] }
   reordered = each([b, a, c], [c, b, a], [a, b, turned], [turned, a, b])
-  expect adjust(reordered, engineer, tasks, reports, 0).instructions == []
+  expect adjust(reordered, engineer, tasks, reports, 1).instructions == []
 }
 
 test "a ticket is told to stop waiting for unfinished work, even if its dates hold" {
@@ -136,9 +136,9 @@ test "a shortfall counts a reversal that's on top of work that can't be reversed
     Template { id: "keys", depends_on: ["course"], reversal: undo },
   ]
   tasks = adjust(layers, engineer, [], [], 0).tasks
-  reports = List.filled_by(3, task => Report { task, outcome: :completed, on: 0 })
-  shortfall = adjust(layers, Hire { ..engineer, role: "sales" }, tasks, reports, 0).shortfall
-  expect shortfall?.days_late == 10
+  reports = List.filled_by(3, task => Report { task, outcome: :completed, on: 1 })
+  shortfall = adjust(layers, Hire { ..engineer, role: "sales" }, tasks, reports, 1).shortfall
+  expect shortfall?.days_late == 11
   expect shortfall.map(late => late.chain.map(link => link.task)) == [2, 0, 3, 4, 5]
 }
 

@@ -1,7 +1,8 @@
 // Generated templates and calendars, and the changes that a company makes to them between calls.
 
-import /src/calendar { Calendar, CalendarChoice, Day, Weekday }
+import /src/calendar { Calendar, CalendarChoice, Weekday }
 import /src/catalog { Condition, Reversal, Template, Ties }
+import /src/samples { march }
 
 pub type Few = Int where 0 <= it <= 3
 pub type Slot = Int where 0 <= it < 5
@@ -69,7 +70,7 @@ fn Rota.calendar(self, name: Str) -> Calendar {
   Calendar {
     name,
     closed_on: @closed_on.filter(weekday => weekday != @open_on),
-    holidays: @holidays.map(day => Day(day)),
+    holidays: @holidays.map(day => march(day)),
   }
 }
 

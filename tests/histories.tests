@@ -7,6 +7,7 @@ import /src/catalog { Hire, Reversal, Template }
 import /src/conflicts { Conflict }
 import /src/instructions { Instruction }
 import /src/ledger { Outcome, Report, Schedule, Task }
+import /src/samples { march }
 import ./drafts { Draft, Few, Revision, Rotas, Sketch }
 
 type Pick = Int where 0 <= it < 12
@@ -43,8 +44,8 @@ type Company {
   draft: Draft,
   templates: List<Template> = [],
   calendars: List<Calendar> = [],
-  hire: Hire = Hire { role: "engineer", office: "Oslo", start: 8 },
-  today: Int = 0,
+  hire: Hire = Hire { role: "engineer", office: "Oslo", start: march(8) },
+  today: Int = march(0),
   tickets: List<Ticket> = [],
   // The ticket that the company counts on for each template that's needed.
   plan: Map<Text, Int> = Map(),
@@ -484,7 +485,7 @@ fn Company.undergo(edit self, event: Event) {
   match event {
     :swap_role => @hire.role = if @hire.role == "sales" { "engineer" } else { "sales" }
     :swap_office => @hire.office = if @hire.office == "Lima" { "Oslo" } else { "Lima" }
-    :move_start(choice) => @hire.start = 4 + 4 * choice
+    :move_start(choice) => @hire.start = march(4 + 4 * choice)
     :revise(revision) => @draft.revise(revision)
     :wait(days) => @today += days
     :finish(pick, ago) => if count > 0 { @finish(count - 1 - pick % count, @today - ago) }

@@ -127,13 +127,13 @@ func TestTemplatesReordered(t *testing.T) {
 	expect(t, err, nil)
 	expect(t, first.Tasks[2].DependsOn, []TaskID{0, 1})
 
-	done := []Report{{0, Completed, 0}, {1, Completed, 0}, {2, Completed, 0}}
-	second, err := Adjust([]Template{b, a, c}, engineer, first.Tasks, done, 0)
+	done := []Report{{0, Completed, 1}, {1, Completed, 1}, {2, Completed, 1}}
+	second, err := Adjust([]Template{b, a, c}, engineer, first.Tasks, done, 1)
 	expect(t, err, nil)
 	expect(t, second.Instructions, nil)
 
 	first.Tasks[2].DependsOn = []TaskID{1, 0}
-	_, err = Adjust([]Template{a, b, c}, engineer, first.Tasks, done, 0)
+	_, err = Adjust([]Template{a, b, c}, engineer, first.Tasks, done, 1)
 	expect(t, errors.Is(err, ErrTasks), true)
 }
 

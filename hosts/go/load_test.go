@@ -43,14 +43,14 @@ func TestLongChain(t *testing.T) {
 			template.DependsOn = []string{chain[i-1].ID}
 		}
 		chain = append(chain, template)
-		done = append(done, Report{TaskID(i), Completed, 0})
+		done = append(done, Report{TaskID(i), Completed, 1})
 	}
 
-	first, err := Adjust(chain, Hire{Role: "engineer", Start: size}, nil, nil, 0)
+	first, err := Adjust(chain, Hire{Role: "engineer", Start: 1 + size}, nil, nil, 1)
 	expect(t, err, nil)
 	expect(t, first.Shortfall, nil)
 
-	second, err := Adjust(chain, Hire{Role: "sales", Start: size}, first.Tasks, done, 0)
+	second, err := Adjust(chain, Hire{Role: "sales", Start: 1 + size}, first.Tasks, done, 1)
 	expect(t, err, nil)
 	expect(t, second.Instructions[:2], []Instruction{{Reverse, size - 1}, {Request, size}})
 	expect(t, second.Shortfall.DaysLate, size)
@@ -65,15 +65,15 @@ func TestManyConflicts(t *testing.T) {
 	var want []Conflict
 	for i := range TaskID(size) {
 		grants = append(grants, Template{ID: fmt.Sprint("grant ", i), TiedTo: Ties{Role: true}, Reversal: &Reversal{}})
-		done = append(done, Report{i, Completed, 0}, Report{size + i, Completed, 0})
+		done = append(done, Report{i, Completed, 1}, Report{size + i, Completed, 1})
 		want = append(want, Conflict{i, size + i})
 	}
 
-	a, err := Adjust(grants, Hire{Role: "engineer"}, nil, nil, 0)
+	a, err := Adjust(grants, Hire{Role: "engineer", Start: 1}, nil, nil, 1)
 	expect(t, err, nil)
-	a, err = Adjust(grants, Hire{Role: "sales"}, a.Tasks, nil, 0)
+	a, err = Adjust(grants, Hire{Role: "sales", Start: 1}, a.Tasks, nil, 1)
 	expect(t, err, nil)
-	a, err = Adjust(grants, Hire{Role: "sales"}, a.Tasks, done, 0)
+	a, err = Adjust(grants, Hire{Role: "sales", Start: 1}, a.Tasks, done, 1)
 	expect(t, err, nil)
 	expect(t, a.Conflicts, want)
 }
