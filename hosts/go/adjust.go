@@ -30,6 +30,8 @@ var (
 	ErrTasks     = errors.New("newhire: bad stored tasks")
 	ErrReport    = errors.New("newhire: bad report")
 	ErrCalendar  = errors.New("newhire: out of dates")
+	// ErrStart means that there are templates, and the hire's Start is missing.
+	ErrStart = errors.New("newhire: bad start")
 	// ErrWorkCalendar means that a Calendar is faulty, or is needed and wasn't given. Don't confuse it
 	// with ErrCalendar, which is for work that would run past the year 9999.
 	ErrWorkCalendar = errors.New("newhire: bad or missing calendar")
