@@ -49,6 +49,12 @@ export fn adjust(
     ledger.with_reversals(ledger.record(tasks, reports, today), templates) == reported
   }
 
+  // Nothing is decided from a date that was left out, which reaches here as day 0 or an earlier
+  // one.
+  claim if succeeds {
+    (templates.is_empty() or hire.start > 0) and every report in reports { report.on > 0 }
+  }
+
   claim if succeeds {
     calendar_rules.are_sound(calendars)
       and calendar_rules.name_no_others(templates, calendars)
