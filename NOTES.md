@@ -89,6 +89,9 @@ None.
 - A repeated or outdated report changes nothing. One that's dated after today, or answers an
   instruction that wasn't given, fails the whole call. A report that finished work was canceled
   counts as outdated.
+- A start or report date on or before 1 January 1970 counts as missing, and fails the call, even for
+  a repeated report. But a call with no templates needs no start, and stored tasks may hold such
+  dates.
 - Stored tasks fail the call if their ids or links are broken, or their dependencies are reordered.
 - A call fails if two calendars share a name, or one is closed all week, even if nothing follows it.
   It fails if a template or its reversal names a calendar that wasn't given, even if it doesn't

@@ -50,6 +50,10 @@ fmt.Println(plan.Instructions) // [{cancel 1} {request 2}]
 Call `Adjust` after each change or report, and once a day to catch overdue work. Save `plan.Tasks`
 and queue the instructions in one transaction, one call at a time for each hire.
 
+A start or report date on or before 1 January 1970 counts as missing, since that's what Go makes of
+one that's left out. The call fails with `ErrStart`, or with `ErrReport` naming the task. To withdraw
+a hire, pass no templates, which needs no start. Stored tasks may still hold such dates.
+
 | Instruction | The service should | And then report |
 |-|-|-|
 | `Request` | open a ticket with the task's `Schedule`, blocked by its `WaitsFor` | `Completed` |
@@ -271,7 +275,8 @@ not anyone has begun it. So a shortfall can still be hidden or false, as [Use](#
   valid calendars pass their own checks.
 - That faulty templates, negative tolerances and answers to instructions that weren't given are
   refused, and what each error says. It's proved that stored tasks with broken links are refused,
-  as are reports on unknown tasks or from the future.
+  as are reports that are undated, from the future or on unknown tasks, and a missing start if there
+  are templates.
 - The Go package, by examples, with many callers at once, a chain of 5,000 templates, 5,000
   conflicts, and 5,000 templates with lead times of years and ten years of holidays. Each of those
   calls takes under 0.1 s, and the length of a lead time makes no difference.

@@ -115,6 +115,8 @@ export fn adjust(
   steps = catalog.steps_for(templates, hire)
   known = ledger.with_reversals(ledger.record(tasks, reports, today), templates)
   given = Almanac.of(calendars, templates)
+  if calendar.is_missing(hire.start) and not templates.is_empty() { fail :missing_start }
+
   var plan = copy known
   assigned = matching.assign(edit plan, steps, hire, today)
   spec matched = plan

@@ -121,9 +121,9 @@ spec fn is_recorded(before: Task, after: Task, id: Int, reports: [Report]) -> Bo
     }
 }
 
-// Whether a report answers an instruction that was given, and isn't from the future.
+// Whether a report answers an instruction that was given, and has a date that has come.
 spec fn is_credible(report: Report, tasks: [Task], today: Day) -> Bool {
-  report.task < tasks.size and report.on <= today and match report.outcome {
+  report.task < tasks.size and 0 < report.on <= today and match report.outcome {
     :completed => true
     :canceled => tasks[report.task].status is not :requested
     :reversed => tasks[report.task].status is :reversing | :reversed
@@ -151,7 +151,8 @@ pub fn record(tasks: [Task], reports: [Report], today: Day) -> List<Task> fails 
   }
 
   claim if succeeds {
-    is_intact(tasks) and every report in reports { report.task < tasks.size and report.on <= today }
+    is_intact(tasks)
+      and every report in reports { report.task < tasks.size and 0 < report.on <= today }
   }
 
   claim if is_intact(tasks) and reports.all(report => is_credible(report, tasks, today)) {
@@ -173,6 +174,7 @@ pub fn record(tasks: [Task], reports: [Report], today: Day) -> List<Task> fails 
     invariant every id, before in tasks { is_recorded(before, updated[id], id, reports[..done]) }
 
     if report.task >= updated.size { fail :unknown_task(report.task) }
+    if calendar.is_missing(report.on) { fail :undated_report(report.task) }
     if report.on > today { fail :future_report(report.task) }
 
     edit task = updated[report.task]

@@ -46,8 +46,10 @@ var problems = map[C.uint8_t]error{
 	C.newhire_Problem_dependency_cycle:     ErrTemplates,
 	C.newhire_Problem_damaged_task:         ErrTasks,
 	C.newhire_Problem_unknown_task:         ErrReport,
+	C.newhire_Problem_undated_report:       ErrReport,
 	C.newhire_Problem_future_report:        ErrReport,
 	C.newhire_Problem_unexpected_report:    ErrReport,
+	C.newhire_Problem_missing_start:        ErrStart,
 	C.newhire_Problem_past_end_of_calendar: ErrCalendar,
 	C.newhire_Problem_duplicate_calendar:   ErrWorkCalendar,
 	C.newhire_Problem_closed_all_week:      ErrWorkCalendar,
@@ -82,6 +84,7 @@ func AdjustWithCalendars(templates []Template, hire Hire, tasks []Task, reports 
 
 	var l lender
 	defer l.Unpin()
+	hire.Start = hire.Start.orMissing()
 	lentHire := l.hire(hire)
 	lentTemplates := C.newhire_TemplateSlice{data: lend(&l, templates, l.template), size: C.size_t(len(templates))}
 	lentTasks := C.newhire_TaskSlice{data: lend(&l, tasks, l.task), size: C.size_t(len(tasks))}

@@ -187,7 +187,7 @@ func (l *lender) task(t Task) C.newhire_Task {
 
 func (l *lender) report(r Report) C.newhire_Report {
 	outcome := tag(l, outcomes, r.Outcome, ErrReport)
-	return C.newhire_Report{task: C.int64_t(r.Task), outcome: outcome, on: C.int64_t(r.On)}
+	return C.newhire_Report{task: C.int64_t(r.Task), outcome: outcome, on: C.int64_t(r.On.orMissing())}
 }
 
 // The rest copy a result into Go's memory, before the call's heap is freed. They read it in place,

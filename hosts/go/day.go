@@ -8,6 +8,8 @@ type Day int64
 
 const secondsPerDay = 24 * 60 * 60
 
+var firstDay = Date(0, time.January, 1)
+
 // Date returns the given calendar date.
 func Date(year int, month time.Month, day int) Day {
 	return Day(time.Date(year, month, day, 0, 0, 0, 0, time.UTC).Unix() / secondsPerDay)
@@ -15,6 +17,10 @@ func Date(year int, month time.Month, day int) Day {
 
 // DayOf returns the date of t in t's own time zone.
 func DayOf(t time.Time) Day { return Date(t.Date()) }
+
+// orMissing turns a day before the year 0, which would stop the call, into one that the library can
+// hold. As a start or a report's date, either counts as missing.
+func (d Day) orMissing() Day { return max(d, firstDay) }
 
 func (d Day) String() string {
 	return time.Unix(int64(d)*secondsPerDay, 0).UTC().Format(time.DateOnly)

@@ -3,7 +3,7 @@ package newhire
 // Hire is what the staff records say now.
 type Hire struct {
 	Role, Office string
-	Start        Day
+	Start        Day // It has to be after 1970-01-01, unless there are no templates.
 }
 
 // Condition picks roles or offices by their exact names. An empty Only stands for all of them.
@@ -90,7 +90,7 @@ const (
 type Report struct {
 	Task    TaskID
 	Outcome Outcome
-	On      Day
+	On      Day // It has to be after 1970-01-01.
 }
 
 // Action is what a ticket system is told to do with a task.
