@@ -127,3 +127,28 @@ func TestLongChainSlips(t *testing.T) {
 	expect(t, err, nil)
 	expect(t, a.Instructions, want)
 }
+
+// All of a chain is finished but its ends, so the last task has to wait for the first.
+func TestLongChainFinishedOutOfTurn(t *testing.T) {
+	const size = 5000
+	chain := []Template{{ID: "step 0", LeadDays: 10}}
+	var done []Report
+	for i := 1; i < size; i++ {
+		chain = append(chain, Template{ID: fmt.Sprint("step ", i), DependsOn: []string{chain[i-1].ID}})
+		done = append(done, Report{TaskID(i), Completed, march(2)})
+	}
+	chain[size-1].LeadDays = 2
+
+	a, err := Adjust(chain, Hire{Start: march(20)}, nil, nil, march(1))
+	expect(t, err, nil)
+	began := time.Now()
+	a, err = Adjust(chain, Hire{Start: march(20)}, a.Tasks, done[:size-2], march(2))
+	if took := time.Since(began); took >= time.Second {
+		t.Error("took", took)
+	}
+	expect(t, err, nil)
+	expect(t, a.Instructions, []Instruction{{Reschedule, size - 1}})
+	expect(t, a.Tasks[0].Schedule, Schedule{march(8), march(18), nil})
+	expect(t, a.Tasks[size-1].Schedule, Schedule{march(18), march(20), []TaskID{0}})
+	expect(t, a.Shortfall, nil)
+}
