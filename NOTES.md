@@ -34,6 +34,8 @@ None.
 15. A ticket is told whenever its wait for a cancel becomes a wait for a reversal.
 16. No task ends a call without a reversal if its template has one, and none ever loses or changes
     its reversal.
+17. Unless it's underway, no ticket begins before open work that it's built on, directly or through
+    finished work, is due.
 
 ## Other rules
 - Lead times and margins are working days, in the task's or the reversal's own calendar. With no

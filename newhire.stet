@@ -90,6 +90,11 @@ export fn adjust(
 
   claim if succeeds {
     theirs = calendar_rules.followed_by(result.tasks, needed, calendars)
+    date_rules.skips_no_open_work(result.tasks, reported, theirs, today)
+  }
+
+  claim if succeeds {
+    theirs = calendar_rules.followed_by(result.tasks, needed, calendars)
     date_rules.dates_reversals(result.tasks, reported, theirs, today)
   }
 

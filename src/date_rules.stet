@@ -28,6 +28,22 @@ pub spec fn is_underway(id: Int, known: [Task], own: Calendar, today: Day) -> Bo
   could_begin(id, own.on_or_before(today - 1), known)
 }
 
+// What each task is built on if it's finished, and otherwise nothing.
+pub spec fn finished_links(plan: [Task]) -> [[TaskId]] {
+  plan.map(task => if task.status is :completed | :obsolete { task.depends_on[..] } else { [] })
+}
+
+// Whether any number of links, even none, lead from one task to the other.
+pub spec fn leads_down(links: [[TaskId]], upper: Int, lower: Int) -> Bool {
+  opaque
+
+  decreases upper
+
+  upper == lower or (0 <= upper < links.size and any base in links[upper] {
+    base < upper and leads_down(links, base, lower)
+  })
+}
+
 // A task waits for open work that its step follows, and for old work that it mustn't overlap.
 pub spec fn must_wait(step: Step, other: Task, steps: [Step]) -> Bool {
   match other.status {
@@ -280,6 +296,20 @@ pub spec fn hides_no_overlap(
           and not listed.has(Conflict { reversing, planned }) {
         needed.status is :requested
           and needed.schedule.begin >= due_date(undone, followed[reversing], today)
+      }
+    }
+  }
+}
+
+// Rule 17, judged by the dates and not the waits.
+pub spec fn skips_no_open_work(plan: [Task], known: [Task], followed: [Calendar], today: Day) -> Bool {
+  plan.size == followed.size and every id, task in plan {
+    every lower, other in plan {
+      if task.status is :requested
+          and other.status is :requested
+          and not is_underway(id, known, followed[id], today)
+          and any base in task.depends_on { leads_down(finished_links(plan), base, lower) } {
+        task.schedule.begin >= other.schedule.due
       }
     }
   }

@@ -280,12 +280,22 @@ fn Company.forerunners(self, template: Template) -> List<Int> {
   })
 }
 
+// Whether a ticket is done, and is built on the other with only done work in between.
+fn Company.is_done_on_top_of(self, id: Int, other: Int) -> Bool {
+  @tickets[id].state is :done
+    and @tickets[id].built_on.any(base => base == other or @is_done_on_top_of(base, other))
+}
+
 fn Company.must_wait(self, id: Int, other: Int) -> Bool {
   ticket = @tickets[id]
   if @is_settled(id) or @is_settled(other) or ticket.is_underway { return false }
   if ticket.state is :done { return @tickets[other].rests_on.has(id) }
   if ticket.state is not :open { return false }
-  if @is_planned(other) { return @forerunners(@template(ticket.template)).has(other) }
+  if @is_planned(other) {
+    forerunners = @forerunners(@template(ticket.template))
+    return forerunners.any(each => each == other or @is_done_on_top_of(each, other))
+  }
+
   @tickets[other].template == ticket.template and @tickets[other].reversal?.allows_overlap == false
 }
 
