@@ -54,6 +54,9 @@ None.
 - Only the chain that ends last is reported, or one of them if several tie. Each link begins on its
   first working day on or after the end of the one before, which is the wait that ends last.
 - A link to a template that doesn't apply to the hire leads on to that template's own links.
+- A ticket that follows finished work, by either kind of link, waits for the open tasks that this
+  work is built on, directly or through other finished work. These are ordinary waits. What the
+  finished work only came after isn't passed on.
 - The template says what's redone. Work that `depends_on` redone work is redone too, and work that
   only comes `after` it is kept.
 - Work is also redone if it gains or loses a dependency, whether the hire or the template changed.

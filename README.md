@@ -110,6 +110,14 @@ back into the plan then.
 | `ToleranceDays` | How many calendar days its dates may slip before its ticket is rescheduled. The default is 0. |
 | `Reversal` | How to undo it. A replacement waits for that, unless it `AllowsOverlap`. |
 
+Work may be finished out of turn. A ticket that follows finished work, by either kind of link, waits
+for the open tasks that this work is built on, directly or through other finished work. So if access
+depends on an account, which depends on a check, access waits for the check even once the account is
+done. These are ordinary waits, for dates, tolerances and shortfalls. There are two limits:
+- What the finished work only came `After` isn't passed on. If the account only came after the check,
+  access is free to begin. To prevent that, give access its own link to the check.
+- A ticket that's underway waits for nothing new.
+
 Work with no `Reversal` is taken to stay good, and counts again if the plan changes back. So give
 one to any work that a redo would overwrite, such as setting the office in payroll.
 
@@ -239,9 +247,11 @@ not anyone has begun it. So a shortfall can still be hidden or false, as [Use](#
 - No open ticket or outstanding reversal begins or is due on a day that its calendar is closed, and
   each has its whole lead time in working days. No plan is returned if a calendar is faulty or
   missing.
-- Unless it's underway, an open task waits for just the open work that it follows and the old work
-  that it mustn't overlap. It begins no sooner than today, or than any of those is due. An
-  unconfirmed cancel counts as due today.
+- Unless it's underway, an open task waits for just the open work that it follows, the open work
+  that finished work passes on to it, and the old work that it mustn't overlap. It begins no sooner
+  than today, or than any of those is due. An unconfirmed cancel counts as due today.
+- Unless it's underway, no ticket begins before open work that it's built on, directly or through
+  finished work, is due.
 - If a task waits for a reversal that hasn't been issued, there's time for that, and for all the
   reversals that have to come first.
 - A reversal begins on the first working day from when it's issued. That day only moves if it

@@ -141,6 +141,7 @@ export fn adjust(
   proof rules.late_work_displaces_nothing(plan, known, tasks, steps, hire)
   proof rules.unlisted_work_comes_later(found, plan, known, steps, hire, sources, today)
   proof rules.ended_waits_drop_off(plan, known, steps, hire, sources, today)
+  proof rules.open_work_comes_first(plan, known, steps, hire, sources, today)
   proof calendar_rules.closed_days_are_respected(plan, known, steps, calendars, today)
   Adjustment {
     instructions: instructions.between(tasks, known, plan),

@@ -39,16 +39,28 @@ pub spec fn leads_down(links: [[TaskId]], upper: Int, lower: Int) -> Bool {
 
   decreases upper
 
-  upper == lower or (0 <= upper < links.size and any base in links[upper] {
-    base < upper and leads_down(links, base, lower)
-  })
+  upper == lower
+    or (0 <= upper < links.size
+      and any base in links[upper] { base < upper and leads_down(links, base, lower) })
 }
 
-// A task waits for open work that its step follows, and for old work that it mustn't overlap.
-pub spec fn must_wait(step: Step, other: Task, steps: [Step]) -> Bool {
+// Whether a task is built on another, or that's the planned work for a step that its own follows.
+spec fn follows(id: Int, step: Step, earlier: TaskId, plan: [Task], steps: [Step]) -> Bool {
+  task = plan.get(id) else return false
+  other = plan.get(earlier) else return false
+  task.depends_on.has(earlier)
+    or (other.status is :requested | :completed
+      and any at in step.follows { at < steps.size and steps[at].template.id == other.template })
+}
+
+// A task waits for the open work that it follows, for the open work under the finished work that it
+// follows, and for old work that it mustn't overlap.
+pub spec fn must_wait(id: Int, step: Step, wait: TaskId, plan: [Task], steps: [Step]) -> Bool {
+  opaque
+  other = plan.get(wait) else return false
   match other.status {
-    :requested => any at in step.follows {
-      at < steps.size and steps[at].template.id == other.template
+    :requested => any earlier: TaskId {
+      follows(id, step, earlier, plan, steps) and leads_down(finished_links(plan), earlier, wait)
     }
     :canceling | :obsolete | :reversing => other.template == step.template.id
       and other.reversal is some(reversal)
@@ -79,7 +91,7 @@ pub spec fn may_begin(
       and not could_begin(id, own.on_or_before(begin - 1), known)
   } else {
     begin >= today and every other: TaskId {
-      waits_for.has(other) == (other < plan.size and must_wait(step, plan[other], steps))
+      waits_for.has(other) == must_wait(id, step, other, plan, steps)
     }
   }
 }
@@ -302,13 +314,29 @@ pub spec fn hides_no_overlap(
 }
 
 // Rule 17, judged by the dates and not the waits.
-pub spec fn skips_no_open_work(plan: [Task], known: [Task], followed: [Calendar], today: Day) -> Bool {
+pub spec fn skips_no_open_work(
+  plan: [Task],
+  known: [Task],
+  followed: [Calendar],
+  today: Day,
+) -> Bool {
   plan.size == followed.size and every id, task in plan {
+    if task.status is :requested { skips_nothing_under(id, plan, known, followed[id], today) }
+  }
+}
+
+pub spec fn skips_nothing_under(
+  id: Int,
+  plan: [Task],
+  known: [Task],
+  own: Calendar,
+  today: Day,
+) -> Bool {
+  opaque
+  task = plan.get(id) else return false
+  is_underway(id, known, own, today) or every base in task.depends_on {
     every lower, other in plan {
-      if task.status is :requested
-          and other.status is :requested
-          and not is_underway(id, known, followed[id], today)
-          and any base in task.depends_on { leads_down(finished_links(plan), base, lower) } {
+      if other.status is :requested and leads_down(finished_links(plan), base, lower) {
         task.schedule.begin >= other.schedule.due
       }
     }

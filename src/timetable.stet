@@ -133,10 +133,13 @@ fn Backlog.add_requested(
 ) {
   spec given = Given { tasks, known, steps, followed: sources_of(followed), start, today }
   proved require @has_undoing(0, tasks, given.followed, today) and is_plan(assigned, tasks, steps)
-  claim @has_right_jobs(given) and @has_all_pending(tasks)
+  proved require ledger.is_layered(tasks)
+  claim @has_right_jobs(given) and @has_all_pending(tasks) and @is_in_order_of(assigned)
 
+  open_work = open_work_by_task(tasks)
   in_the_way = blockers_by_template(tasks)
   for at, step in steps {
+    invariant @is_in_order_of(assigned)
     invariant every id, other in tasks {
       @ids.has(id)
         == (other.is_being_undone() or (other.status is :requested and assigned[..at].has(id)))
@@ -150,7 +153,11 @@ fn Backlog.add_requested(
       not_before: began else today,
       lead_days: step.template.lead_days,
       workdays: followed[id],
-      waits_for: if began is none { waits_of(at, tasks, steps, assigned, in_the_way) } else { [] },
+      waits_for: if began is none {
+        waits_of(at, tasks, steps, assigned, open_work, in_the_way)
+      } else {
+        []
+      },
       target: target_for(start, step.template.margin_days, followed[id]),
     }
 
@@ -171,26 +178,61 @@ fn waits_of(
   tasks: [Task],
   steps: [Step],
   assigned: [TaskId],
+  open_work: [List<TaskId>],
   in_the_way: Map<Text, List<TaskId>>,
 ) -> List<TaskId> {
   proved require at < steps.size
     and is_plan(assigned, tasks, steps)
+    and lists_open_work(open_work, tasks, tasks.size)
     and lists_blockers(in_the_way, tasks, tasks.size)
   claim every id: TaskId {
-    result.has(id) == (id < tasks.size and date_rules.must_wait(steps[at], tasks[id], steps))
+    result.has(id) == date_rules.must_wait(assigned[at], steps[at], id, tasks, steps)
   }
 
+  // A task may also be built on a finished copy of the work that's in the plan.
   step = steps[at]
-  var ids = step.follows.map(position => assigned[position]).filter(id => tasks[id].is_pending())
-  prove every id: TaskId {
-    ids.has(id)
-      == (id < tasks.size
-        and tasks[id].status is :requested
-        and any position in step.follows { assigned[position] == id })
-  }
-
+  forerunners = step.follows.map(position => assigned[position]) + tasks[assigned[at]].depends_on
+  var ids = merged(forerunners, open_work)
   if in_the_way.get(step.template.id) is some(blockers) { ids.extend(blockers) }
   ids
+}
+
+// What waiting for each task comes to: the task itself if it's open, and if it's finished, the open
+// work that it's built on, directly or through other finished work.
+fn open_work_by_task(tasks: [Task]) -> List<List<TaskId>> {
+  proved require ledger.is_layered(tasks)
+  claim lists_open_work(result, tasks, tasks.size)
+
+  var open_work = List<List<TaskId>>()
+  for id, task in tasks {
+    invariant lists_open_work(open_work, tasks, id)
+
+    open_work.push(match task.status {
+      :requested => [id]
+      :completed | :obsolete => merged(task.depends_on, open_work)
+      else => []
+    })
+  }
+
+  open_work
+}
+
+// Joins these tasks' lists, leaving out repeats.
+fn merged(ids: [TaskId], lists: [List<TaskId>]) -> List<TaskId> {
+  claim every other: TaskId {
+    result.has(other) == any id in ids { id < lists.size and lists[id].has(other) }
+  }
+
+  var found = Set<TaskId>()
+  for done, id in ids {
+    invariant every other: TaskId {
+      found.has(other) == any each in ids[..done] { each < lists.size and lists[each].has(other) }
+    }
+
+    found.extend(lists[id])
+  }
+
+  found.into_list()
 }
 
 fn blockers_by_template(tasks: [Task]) -> Map<Text, List<TaskId>> {
@@ -452,7 +494,7 @@ pub fn set_dates(
   proof tickets_can_be_followed(worked)
   shortfall = backlog.shortfall(tasks, spans, start)
   proof lateness_is_reported(shortfall, worked)
-  proof steps_follow_their_waits(assigned, tasks, known, steps, sources, today)
+  proof steps_follow_their_waits(assigned, worked)
   backlog.keep_dates(edit tasks, stored, known, steps, assigned, spans)
   proof small_slips_are_tolerated(tasks, assigned, worked)
   proof kept_dates_can_be_followed(tasks, assigned, worked)

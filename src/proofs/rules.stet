@@ -176,3 +176,50 @@ pub proof fn ended_waits_drop_off(
     }
   }
 }
+
+// A ticket waits for the open work that it's built on, so rule 17 follows from rule 7.
+pub proof fn open_work_comes_first(
+  plan: [Task],
+  known: [Task],
+  steps: [Step],
+  hire: Hire,
+  followed: [Calendar],
+  today: Day,
+) {
+  require plans_just_what_is_needed(plan, steps, hire), plan.size == followed.size
+  require date_rules.can_be_followed(plan, known, steps, followed, today)
+  claim date_rules.skips_no_open_work(plan, known, followed, today)
+
+  prove every id, task in plan {
+    if task.status is :requested {
+      date_rules.skips_nothing_under(id, plan, known, followed[id], today)
+    }
+  } by {
+    if steps.first_where(each => each.template.id == task.template) is some(step) {
+      waits_cover_open_work(id, step, plan, known, steps, followed, today)
+    }
+  }
+}
+
+proof fn waits_cover_open_work(
+  id: Size,
+  step: Step,
+  plan: [Task],
+  known: [Task],
+  steps: [Step],
+  followed: [Calendar],
+  today: Day,
+) {
+  require id < plan.size, id < followed.size
+  require date_rules.can_follow(id, plan[id].schedule, step, plan, known, steps, followed, today)
+  claim date_rules.skips_nothing_under(id, plan, known, followed[id], today)
+
+  prove every base in plan[id].depends_on {
+    every lower, other in plan {
+      if other.status is :requested
+          and date_rules.leads_down(date_rules.finished_links(plan), base, lower) {
+        date_rules.must_wait(id, step, lower, plan, steps)
+      }
+    }
+  }
+}

@@ -31,6 +31,16 @@ spec fn lists_blockers(blockers: Map<Text, List<TaskId>>, tasks: [Task], done: I
   }
 }
 
+spec fn lists_open_work(open_work: [List<TaskId>], tasks: [Task], done: Int) -> Bool {
+  open_work.size == done and every id, ids in open_work {
+    every other: TaskId {
+      ids.has(other)
+        == (tasks.get(other)?.status == :requested
+          and date_rules.leads_down(date_rules.finished_links(tasks), id, other))
+    }
+  }
+}
+
 spec fn is_requested_job(id: TaskId, job: Job, given: Given) -> Bool {
   opaque
   id < given.tasks.size
@@ -166,6 +176,22 @@ spec fn Worked.is_consistent(self) -> Bool {
     and @backlog.has_scheduled(jobs.size, @plan, @spans, @deadlines, @given.today)
 }
 
+proof fn dates_change_no_waits(
+  id: TaskId,
+  step: Step,
+  before: [Task],
+  after: [Task],
+  steps: [Step],
+) {
+  require only_schedules_differ(before, after)
+  claim every other: TaskId {
+    date_rules.must_wait(id, step, other, after, steps)
+      == date_rules.must_wait(id, step, other, before, steps)
+  }
+
+  prove date_rules.finished_links(after) == date_rules.finished_links(before)
+}
+
 proof fn ticket_can_be_followed(at: Size, step: Step, worked: Worked) {
   spec given = worked.given
 
@@ -186,10 +212,13 @@ proof fn ticket_can_be_followed(at: Size, step: Step, worked: Worked) {
     given.today,
   )
 
+  dates_change_no_waits(id, step, given.tasks, worked.plan, given.steps)
   schedule = worked.plan[id].schedule
   job = worked.backlog.jobs[at]
   added = worked.backlog.added[at]
   prove is_schedule_for(schedule, added, worked.spans[at], worked.deadlines[at], given.today)
+  prove is_requested_job(id, added, given)
+  prove critical_path.is_prompt(at, worked.backlog.jobs, worked.spans, given.today)
 
   prove every other in job.waits_for {
     date_rules.is_over_by(

@@ -11,17 +11,22 @@ spec fn waits_come_first(assigned: [TaskId], tasks: [Task]) -> Bool {
   }
 }
 
-proof fn steps_follow_their_waits(
-  assigned: [TaskId],
-  plan: [Task],
-  known: [Task],
-  steps: [Step],
-  followed: [Calendar],
-  today: Day,
-) {
-  require is_plan(assigned, plan, steps),
-    date_rules.can_be_followed(plan, known, steps, followed, today)
-  claim waits_come_first(assigned, plan)
+// The jobs for the steps are in the steps' order.
+spec fn Backlog.is_in_order_of(self, assigned: [TaskId]) -> Bool {
+  every later in 0..assigned.size {
+    every earlier in 0..later {
+      if @positions.get(assigned[earlier]) is some(first)
+          and @positions.get(assigned[later]) is some(second) {
+        first < second
+      }
+    }
+  }
+}
+
+proof fn steps_follow_their_waits(assigned: [TaskId], worked: Worked) {
+  require worked.is_consistent(), worked.backlog.is_in_order_of(assigned)
+  require every id in assigned { id < worked.plan.size }
+  claim waits_come_first(assigned, worked.plan)
 }
 
 spec fn only_moves_earlier(plan: [Task], final: [Task]) -> Bool {
@@ -177,6 +182,7 @@ proof fn workable_dates_can_be_followed(
     given.today,
   )
   prove is_requested_job(ids[at], worked.backlog.added[at], given)
+  dates_change_no_waits(ids[at], step, given.tasks, final, given.steps)
   prove every other in job.waits_for {
     date_rules.is_over_by(ids[other], dates.begin, final, given.followed, given.today)
   } by {
@@ -213,6 +219,7 @@ proof fn planned_dates_can_be_followed(
     id, schedule, step, final, given.known, given.steps, given.followed, given.today,
   )
 
+  dates_change_no_waits(id, step, plan, final, given.steps)
   prove every other in schedule.waits_for {
     date_rules.is_over_by(other, schedule.begin, final, given.followed, given.today)
   } by {
