@@ -28,11 +28,13 @@ pub spec fn still_stands(told: Schedule, now: Schedule, stored: [Task], known: [
 pub fn has_moved(before: Schedule, after: Schedule, stored: [Task], known: [Task]) -> Bool {
   claim result == not still_stands(before, after, stored, known)
 
+  told = Set.of(before.waits_for)
+  planned = Set.of(after.waits_for)
   before.begin != after.begin
     or before.due != after.due
-    or after.waits_for.any(id => not before.waits_for.has(id))
+    or after.waits_for.any(id => not told.has(id))
     or after.waits_for.any(id => stored[id].status is :canceling and known[id].status is :obsolete)
-    or before.waits_for.any(id => known[id].is_pending() and not after.waits_for.has(id))
+    or before.waits_for.any(id => known[id].is_pending() and not planned.has(id))
 }
 
 spec fn is_called_for(

@@ -152,3 +152,29 @@ func TestLongChainFinishedOutOfTurn(t *testing.T) {
 	expect(t, a.Tasks[size-1].Schedule, Schedule{march(18), march(20), []TaskID{0}})
 	expect(t, a.Shortfall, nil)
 }
+
+// One finished task passes on a wait for each of the first half to each of the second.
+func TestManyWaitsPassedOn(t *testing.T) {
+	const half = 2500
+	var work []Template
+	account := Template{ID: "account"}
+	for i := range half {
+		check := fmt.Sprint("check ", i)
+		account.DependsOn = append(account.DependsOn, check)
+		work = append(work, Template{ID: check}, Template{ID: fmt.Sprint("access ", i), After: []string{"account"}})
+	}
+	work = append(work, account)
+
+	a, err := Adjust(work, Hire{Start: march(20)}, nil, nil, march(1))
+	expect(t, err, nil)
+	a, err = Adjust(work, Hire{Start: march(20)}, a.Tasks, []Report{{half, Completed, march(2)}}, march(2))
+	expect(t, err, nil)
+	expect(t, len(a.Instructions), half)
+
+	began := time.Now()
+	a, err = Adjust(work, Hire{Start: march(20)}, a.Tasks, []Report{{0, Completed, march(3)}}, march(3))
+	t.Log("took", time.Since(began))
+	expect(t, err, nil)
+	expect(t, a.Instructions, nil)
+	expect(t, len(a.Tasks[2*half].Schedule.WaitsFor), half-1)
+}
