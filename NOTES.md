@@ -85,8 +85,7 @@ None.
   more than its tolerance, unless that breaks a rule above. Otherwise it gets the plan's dates in
   full.
 - A tolerance is in calendar days, and is measured from the dates that the ticket has. An open
-  ticket goes by its template as it is now, and new requests and reversals have none. A negative one fails
-  the call, even if its template doesn't apply to the hire.
+  ticket goes by its template as it is now, and new requests and reversals have none.
 - A ticket is rescheduled if its dates would break rule 7 or 9, whatever its tolerance.
 - Nor does it keep its dates if a wait ended after the day that it was to begin, even if it's
   underway by the time that's reported.
@@ -97,6 +96,9 @@ None.
 - A start or report date on or before 1 January 1970 counts as missing, and fails the call, even for
   a repeated report. But a call with no templates needs no start, and stored tasks may hold such
   dates.
+- A negative lead time, margin, tolerance or reversal's lead time is refused as bad templates,
+  naming the template and the field, even if it doesn't apply to the hire. So is any but a tolerance
+  that's over 3,652,424 days.
 - Stored tasks fail the call if their ids or links are broken, or their dependencies are reordered.
 - A call fails if two calendars share a name, or one is closed all week, even if nothing follows it.
   It fails if a template or its reversal names a calendar that wasn't given, even if it doesn't

@@ -51,8 +51,8 @@ Call `Adjust` after each change or report, and once a day to catch overdue work.
 and queue the instructions in one transaction, one call at a time for each hire.
 
 A start or report date on or before 1 January 1970 counts as missing, since that's what Go makes of
-one that's left out. The call fails with `ErrStart`, or with `ErrReport` naming the task. To withdraw
-a hire, pass no templates, which needs no start. Stored tasks may still hold such dates.
+one that's left out. The call fails with `ErrStart`, or with `ErrReport` naming the task. To
+withdraw a hire, pass no templates, which needs no start. Stored tasks may still hold such dates.
 
 | Instruction | The service should | And then report |
 |-|-|-|
@@ -110,12 +110,15 @@ back into the plan then.
 | `ToleranceDays` | How many calendar days its dates may slip before its ticket is rescheduled. The default is 0. |
 | `Reversal` | How to undo it. A replacement waits for that, unless it `AllowsOverlap`. |
 
+A lead time, a margin or a reversal's lead time has to be from 0 to 3,652,424, and a tolerance can't
+be negative. Otherwise the call fails with `ErrTemplates`, naming the template and the field.
+
 Work may be finished out of turn. A ticket that follows finished work, by either kind of link, waits
 for the open tasks that this work is built on, directly or through other finished work. So if access
 depends on an account, which depends on a check, access waits for the check even once the account is
 done. These are ordinary waits, for dates, tolerances and shortfalls. There are two limits:
-- What the finished work only came `After` isn't passed on. If the account only came after the check,
-  access is free to begin. To prevent that, give access its own link to the check.
+- What the finished work only came `After` isn't passed on. If the account only came after the
+  check, access is free to begin. To prevent that, give access its own link to the check.
 - A ticket that's underway waits for nothing new.
 
 Work with no `Reversal` is taken to stay good, and counts again if the plan changes back. So give
@@ -205,8 +208,6 @@ A ticket only keeps dates that can still be worked. Whatever its tolerance, it g
 - Its begin date has passed and it isn't underway, or one of its waits ended after that date.
 - It would begin or be due on a closed day, or have less than its lead time.
 
-A negative tolerance fails the call with `ErrStopped`, as a negative lead time does.
-
 ## What's proved, and what's tested
 These rules are proved of `adjust`, the function that Go calls, for every call that returns a plan,
 with any calendars and tolerances. The claims are in [src/rules.stet](src/rules.stet),
@@ -283,13 +284,15 @@ not anyone has begun it. So a shortfall can still be hidden or false, as [Use](#
 - Which finished task is taken back into the plan if several fit, and which chain wins a tie.
 - That a valid call returns a plan. It's proved that an earlier call's tasks, valid reports and
   valid calendars pass their own checks.
-- That faulty templates, negative tolerances and answers to instructions that weren't given are
-  refused, and what each error says. It's proved that stored tasks with broken links are refused,
-  as are reports that are undated, from the future or on unknown tasks, and a missing start if there
-  are templates.
+- That faulty templates, including their numbers of days, and answers to instructions that weren't
+  given are refused, and what each error says. It's proved that stored tasks with broken links are
+  refused, as are reports that are undated, from the future or on unknown tasks, and a missing start
+  if there are templates.
 - The Go package, by examples, with many callers at once, a chain of 5,000 templates, 5,000
   conflicts, and 5,000 templates with lead times of years and ten years of holidays. Each of those
-  calls takes under 0.1 s, and the length of a lead time makes no difference.
+  calls takes under 0.1 s, and the length of a lead time makes no difference. Waits that are passed
+  on take time and memory for each finished task that they pass through, and each ticket that they
+  reach. Passing 2,500 to each of 2,500 tickets takes about 0.6 s.
 
 [Generated histories](tests/histories.tests) compare each plan, date, shortfall and conflict with a
 slow model. They change the hire, the calendars and the tolerances, reorder, edit, remove and

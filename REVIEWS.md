@@ -1,4 +1,7 @@
 # Reviews
+Each review describes the program at its own commit. Gaps 2, 6, 15 and 16, and the missing start in
+22, have since been fixed. The owner ruled that the program is right in the first review's bug and
+in gap 14, and that the other gaps stay as they are.
 
 ## 2027-01-08, at 7f1189d
 One small bug, and some documented gaps for the owner to decide. Each case was run through the Go

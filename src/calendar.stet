@@ -10,8 +10,10 @@ pub type Day = time.DayNumber
 // Go fills in a date that's left out with 1970-01-01, or with the year 1 if it came from a Time.
 pub fn is_missing(day: Day) -> Bool { day <= 0 }
 
-// A number of days, up to the length of all those years.
-pub type Days = Int where 0 <= it <= 3_652_424
+// The length of the years 0 to 9999.
+export const max_days = 3_652_424
+
+pub type Days = Int where 0 <= it <= max_days
 
 pub type Weekday = sunday | monday | tuesday | wednesday | thursday | friday | saturday
 

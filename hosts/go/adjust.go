@@ -35,8 +35,8 @@ var (
 	// ErrWorkCalendar means that a Calendar is faulty, or is needed and wasn't given. Don't confuse it
 	// with ErrCalendar, which is for work that would run past the year 9999.
 	ErrWorkCalendar = errors.New("newhire: bad or missing calendar")
-	// ErrStopped means that a value was outside its type, as a negative lead time or invalid UTF-8
-	// is, or else that the library panicked or ran out of memory.
+	// ErrStopped means that a value was outside its type, as a negative TaskID or invalid UTF-8 is,
+	// or else that the library panicked or ran out of memory.
 	ErrStopped = errors.New("newhire: call stopped")
 )
 

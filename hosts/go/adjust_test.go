@@ -170,7 +170,7 @@ func TestRefusals(t *testing.T) {
 		{templates, tasks, []Report{{1, Completed, 21}}, ErrReport, "after today"},
 		{templates, tasks, []Report{{1, Reversed, 20}}, ErrReport, "wasn't given"},
 		{[]Template{{ID: "a", LeadDays: 3_000_000}}, nil, nil, ErrCalendar, "9999"},
-		{[]Template{{ID: "a", LeadDays: -1}}, nil, nil, ErrStopped, "isn't a valid Days"},
+		{[]Template{{ID: "a", LeadDays: -1}}, nil, nil, ErrTemplates, `"a" has a lead time`},
 		{[]Template{{ID: "\xff"}}, nil, nil, ErrStopped, "isn't of its type"},
 		{templates, []Task{{Status: "lost"}}, nil, ErrTasks, `"lost" isn't one of`},
 		{templates, tasks, []Report{{Task: 1}}, ErrReport, `"" isn't one of`},

@@ -11,6 +11,7 @@ import "C"
 
 import (
 	"fmt"
+	"math"
 	"runtime"
 	"slices"
 	"strings"
@@ -145,7 +146,25 @@ func (l *lender) reversal(r *Reversal, kind error) C.newhire_ReversalOrNone {
 	}}
 }
 
+// checkDays refuses the numbers that are outside the library's types, since it can't say whose they are.
+func (l *lender) checkDays(t Template) {
+	check := func(field string, days, limit int) {
+		if days < 0 {
+			l.err = fmt.Errorf("%w: %q has a %s of %d, which is negative", ErrTemplates, t.ID, field, days)
+		} else if days > limit {
+			l.err = fmt.Errorf("%w: %q has a %s of %d, which is over %d", ErrTemplates, t.ID, field, days, limit)
+		}
+	}
+	check("lead time (LeadDays)", t.LeadDays, C.newhire_max_days)
+	check("margin (MarginDays)", t.MarginDays, C.newhire_max_days)
+	check("tolerance (ToleranceDays)", t.ToleranceDays, math.MaxInt)
+	if t.Reversal != nil {
+		check("reversal's lead time (Reversal.LeadDays)", t.Reversal.LeadDays, C.newhire_max_days)
+	}
+}
+
 func (l *lender) template(t Template) C.newhire_Template {
+	l.checkDays(t)
 	return C.newhire_Template{
 		id:      l.text(t.ID),
 		roles:   l.condition(t.Roles),

@@ -19,7 +19,7 @@ func TestManyCallersAtOnce(t *testing.T) {
 		go func() {
 			defer callers.Done()
 			for range 200 {
-				_, err := Adjust([]Template{{LeadDays: -1}}, moved, tasks, nil, 25)
+				_, err := Adjust([]Template{{ID: "\xff"}}, moved, tasks, nil, 25)
 				expect(t, errors.Is(err, ErrStopped), true)
 				got, err := Adjust(templates, moved, tasks, nil, 25)
 				expect(t, err, nil)

@@ -32,7 +32,7 @@ func TestNegativeTolerance(t *testing.T) {
 	}}
 	for _, role := range []string{"engineer", "sales"} {
 		_, err := Adjust(work, Hire{Role: role, Start: march(15)}, nil, nil, march(1))
-		if !errors.Is(err, ErrStopped) || !strings.Contains(err.Error(), "isn't a valid Tolerance") {
+		if !errors.Is(err, ErrTemplates) || !strings.Contains(err.Error(), `"orientation" has a tolerance`) {
 			t.Errorf("got %v for %s", err, role)
 		}
 	}
