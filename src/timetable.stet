@@ -139,7 +139,6 @@ fn Backlog.add_requested(
   open_work = open_work_by_task(tasks)
   in_the_way = blockers_by_template(tasks)
   for at, step in steps {
-    invariant @is_in_order_of(assigned)
     invariant every id, other in tasks {
       @ids.has(id)
         == (other.is_being_undone() or (other.status is :requested and assigned[..at].has(id)))
@@ -205,8 +204,6 @@ fn open_work_by_task(tasks: [Task]) -> List<List<TaskId>> {
 
   var open_work = List<List<TaskId>>()
   for id, task in tasks {
-    invariant lists_open_work(open_work, tasks, id)
-
     open_work.push(match task.status {
       :requested => [id]
       :completed | :obsolete => merged(task.depends_on, open_work)

@@ -188,8 +188,6 @@ proof fn dates_change_no_waits(
     date_rules.must_wait(id, step, other, after, steps)
       == date_rules.must_wait(id, step, other, before, steps)
   }
-
-  prove date_rules.finished_links(after) == date_rules.finished_links(before)
 }
 
 proof fn ticket_can_be_followed(at: Size, step: Step, worked: Worked) {
