@@ -313,7 +313,7 @@ pub spec fn hides_no_overlap(
   }
 }
 
-// Rule 17, judged by the dates and not the waits.
+// Rule 7, for the work that a ticket is built on, judged by the dates and not the waits.
 pub spec fn skips_no_open_work(
   plan: [Task],
   known: [Task],

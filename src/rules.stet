@@ -129,7 +129,7 @@ pub spec fn requests_new_tasks(
   }
 }
 
-// Rule 16, from the service's own arguments.
+// Rule 13, from the service's own arguments.
 pub spec fn lacks_no_reversal(plan: [Task], stored: [Task], templates: [Template]) -> Bool {
   every task in plan {
     every template in templates {
@@ -184,7 +184,7 @@ pub spec fn tells_of_changes(answer: Adjustment, stored: [Task], known: [Task]) 
   }
 }
 
-// Rule 15, from the service's own tasks. A ticket that waits for canceled work is told when that
+// Rule 12, from the service's own tasks. A ticket that waits for canceled work is told when that
 // turns out to be finished, so that it doesn't go ahead of the reversal.
 pub spec fn warns_of_reversals(answer: Adjustment, stored: [Task]) -> Bool {
   stored.size <= answer.tasks.size and every id, task in answer.tasks {

@@ -11,7 +11,7 @@ spec fn is_near(dates: Schedule, planned: Schedule, step: Step) -> Bool {
     and planned.due - step.template.tolerance_days <= dates.due <= planned.due
 }
 
-// Rules 12 and 13. A task only differs from the plan's if it's an open ticket from an earlier call
+// Rules 10 and 11. A task only differs from the plan's if it's an open ticket from an earlier call
 // that needs no reschedule, and then just by being early, within its tolerance.
 pub spec fn stays_near_plan(
   final: [Task],

@@ -177,7 +177,7 @@ pub proof fn ended_waits_drop_off(
   }
 }
 
-// A ticket waits for the open work that it's built on, so rule 17 follows from rule 7.
+// A ticket waits for the open work that it's built on, so it begins no sooner than that is due.
 pub proof fn open_work_comes_first(
   plan: [Task],
   known: [Task],
