@@ -31,6 +31,16 @@ pub const templates: List<Template> = [
   },
 ]
 
+pub const revoke = Reversal { action: "revoke", lead_days: 1 }
+
+// A change of role replaces this, and the new grant mustn't overlap the old one's revoke.
+pub const access = Template {
+  id: "access",
+  tied_to: Ties { role: true },
+  lead_days: 1,
+  reversal: revoke,
+}
+
 // A day of March 2027, whose 1st is a Monday.
 pub fn march(day: Int) -> Day { 20_877 + day }
 

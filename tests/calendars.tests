@@ -1,10 +1,10 @@
-// The cases from the ticket on working days, and some of their neighbors. Dates are in March 2027.
+// Work and reversals that are planned around weekends and holidays. Dates are in March 2027.
 
 import /src/calendar { Calendar, CalendarChoice, Weekday }
 import /src/catalog { Condition, Hire, Reversal, Template, Ties }
 import /src/ledger { Report }
 import /src/samples { cairo, march, oslo }
-import ./services { Service, hired }
+import ./services { Service, hired, requested }
 
 const ship = Template { id: "ship", lead_days: 2 }
 
@@ -38,7 +38,7 @@ fn moved_to_cairo() -> Service {
   var service = hired([desk], start: 8)
   expect service.sync(1) == "request 0: 5-8"
   service.hire.office = "Cairo"
-  expect service.report(:completed, 0, on: 4) == "reverse 0: 4-5, request 1: 7-8 after [0]"
+  expect service.report(:completed, [0], on: 4) == "reverse 0: 4-5, request 1: 7-8 after [0]"
   service
 }
 
@@ -69,18 +69,17 @@ test "starts, reports and calls may fall on closed days" {
   var service = hired([key], start: 6)
   expect service.sync(1) == "request 0: 4-5"
   expect service.sync(6) == "2 late by 0: 4-8"
-  expect service.report(:completed, 0, on: 6) == ""
+  expect service.report(:completed, [0], on: 6) == ""
   service.templates = []
   expect service.sync(6) == "reverse 0: 8-9"
 }
 
 // The key is reversed on Saturday the 6th, from Monday to Tuesday.
 fn key_returned() -> Service {
-  var service = hired([key], start: 6)
-  _ = service.sync(1)
+  var service = requested([key], start: 6)
   service.templates = []
   _ = service.sync(1)
-  expect service.report(:completed, 0, on: 6) == "reverse 0: 8-9"
+  expect service.report(:completed, [0], on: 6) == "reverse 0: 8-9"
   service
 }
 
@@ -103,10 +102,9 @@ test "a reversal is due sooner when a holiday is dropped, but isn't made overdue
 
 test "reversals and open tickets are rescheduled in one order of id" {
   var service =
-    hired([Template { ..key, id: "pass" }, key, Template { ..key, id: "fob" }], start: 9)
-  _ = service.sync(1)
+    requested([Template { ..key, id: "pass" }, key, Template { ..key, id: "fob" }], start: 9)
   _ = service.templates.remove(1)
-  expect service.report(:completed, 1, on: 5) == "reverse 1: 5-8"
+  expect service.report(:completed, [1], on: 5) == "reverse 1: 5-8"
   service.calendars[0].holidays.push(march(8))
   expect service.sync(5) == "reschedule 0: 5-9, reschedule 1: 5-9, reschedule 2: 5-9"
 }
@@ -123,10 +121,9 @@ test "open work follows its template as it is now, and the office that it was re
 }
 
 test "a reversal keeps the calendar that its task was requested with" {
-  var service = hired([key], start: 6)
-  _ = service.sync(1)
+  var service = requested([key], start: 6)
   service.templates[0].reversal = Reversal { action: "return", calendar: :named("Cairo") }
-  _ = service.report(:completed, 0, on: 5)
+  _ = service.report(:completed, [0], on: 5)
   service.templates = []
   expect service.sync(5) == "reverse 0: 5-8"
 }
@@ -146,17 +143,15 @@ test "the dates that overdue work keeps move forward to working days" {
 
 test "a reversal that's yet to be issued counts working days, but a cancel is due today" {
   lamp = Template { id: "lamp", depends_on: ["desk"], calendar: :office }
-  var service = hired([desk, lamp], start: 8)
-  _ = service.sync(1)
+  var service = requested([desk, lamp], start: 8)
   service.hire.office = "Cairo"
-  expect service.report(:completed, 0, on: 6)
+  expect service.report(:completed, [0], on: 6)
     == "cancel 1, request 2: 9-10 after [0], request 3: 10-10 after [2], "
       + "2 late by 1: 6-6 then 0: 8-9 then 2: 9-10 then 3: 10-10"
 }
 
 test "closed days can push work past the year 9999" {
-  var service = hired([Template { ..ship, lead_days: 2_500_000 }], start: 30)
-  _ = service.sync(1)
+  var service = requested([Template { ..ship, lead_days: 2_500_000 }], start: 30)
   service.templates[0].calendar = :office
   expect service.sync(1) fails :past_end_of_calendar
 }
@@ -172,7 +167,7 @@ test "an outstanding reversal needs the calendar of the office that the hire has
   var service = moved_to_cairo()
   service.calendars = [cairo]
   expect service.sync(5) fails :unknown_calendar("Oslo")
-  expect service.report(:reversed, 0, on: 5) == ""
+  expect service.report(:reversed, [0], on: 5) == ""
 }
 
 test "a reversal needs its calendar once it's waiting, and a cancel needs none" {
@@ -180,7 +175,7 @@ test "a reversal needs its calendar once it's waiting, and a cancel needs none" 
   service.templates.push(Template { id: "lamp", depends_on: ["desk"], calendar: :named("Oslo") })
   _ = service.sync(1)
   is_finished = each(true, false)
-  if is_finished { _ = service.report(:completed, 0, on: 2) }
+  if is_finished { _ = service.report(:completed, [0], on: 2) }
   service.templates = []
   service.calendars = []
   if is_finished {

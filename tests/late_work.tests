@@ -1,20 +1,12 @@
 // Work that's canceled, and then completed anyway. Dates are in March 2027.
 
-import /src/catalog { Reversal, Template, Ties }
+import /src/catalog { Reversal, Template }
 import /src/ledger { Report }
-import /src/samples { march }
-import ./services { Service, hired }
-
-const access = Template {
-  id: "access",
-  tied_to: Ties { role: true },
-  lead_days: 1,
-  reversal: Reversal { action: "revoke", lead_days: 1 },
-}
+import /src/samples { access, march }
+import ./services { Service, hired, requested }
 
 fn moved_to_sales(templates: [Template]) -> Service {
-  var service = hired(templates, start: 20)
-  _ = service.sync(1)
+  var service = requested(templates, start: 20)
   service.hire.role = "sales"
   service
 }
@@ -22,9 +14,9 @@ fn moved_to_sales(templates: [Template]) -> Service {
 test "a ticket is told once when its wait for a cancel becomes a wait for a reversal" {
   var service = moved_to_sales([access])
   expect service.sync(2) == "cancel 0, request 1: 19-20 after [0]"
-  expect service.report(:completed, 0, on: 3) == "reverse 0: 3-4, reschedule 1: 19-20 after [0]"
-  expect service.report(:completed, 0, on: 3) == ""
-  expect service.report(:reversed, 0, on: 4) == ""
+  expect service.report(:completed, [0], on: 3) == "reverse 0: 3-4, reschedule 1: 19-20 after [0]"
+  expect service.report(:completed, [0], on: 3) == ""
+  expect service.report(:reversed, [0], on: 4) == ""
 }
 
 test "a ticket that comes to wait for a reversal gets the plan's dates, whatever its tolerance" {
@@ -32,9 +24,9 @@ test "a ticket that comes to wait for a reversal gets the plan's dates, whatever
   _ = service.sync(2)
   service.hire.start = march(22)
   if each(true, false) {
-    expect service.report(:completed, 0, on: 3) == "reverse 0: 3-4, reschedule 1: 21-22 after [0]"
+    expect service.report(:completed, [0], on: 3) == "reverse 0: 3-4, reschedule 1: 21-22 after [0]"
   } else {
-    expect service.report(:canceled, 0, on: 3) == ""
+    expect service.report(:canceled, [0], on: 3) == ""
   }
 }
 
@@ -50,8 +42,8 @@ test "a ticket is told if old work is reported as both canceled and completed" {
 test "a ticket is told when old work is completed, and not when its held reversal is issued" {
   var service = moved_to_sales([access, Template { id: "group", depends_on: ["access"] }])
   _ = service.sync(2)
-  expect service.report(:completed, 0, on: 3) == "reschedule 2: 19-20 after [0]"
-  expect service.report(:canceled, 1, on: 4) == "reverse 0: 4-5"
+  expect service.report(:completed, [0], on: 3) == "reschedule 2: 19-20 after [0]"
+  expect service.report(:canceled, [1], on: 4) == "reverse 0: 4-5"
 }
 
 test "a late finisher that fits is kept if its replacement is canceled in the same call" {
@@ -64,8 +56,7 @@ test "a late finisher that fits is kept if its replacement is canceled in the sa
       reversal: Reversal { action: "void" },
     },
   ]
-  var service = hired(work, start: 30)
-  _ = service.sync(1)
+  var service = requested(work, start: 30)
   service.templates = []
   expect service.sync(2) == "cancel 0, cancel 1"
   service.templates = work

@@ -3,7 +3,7 @@
 import /src/catalog { Template }
 import /src/ledger { Report }
 import /src/samples { march }
-import ./services { Service, hired }
+import ./services { requested }
 
 const check = Template { id: "check", lead_days: 10 }
 const account = Template { id: "account", depends_on: ["check"], lead_days: 1 }
@@ -13,38 +13,32 @@ fn only_after(template: Template) -> Template {
   Template { ..template, depends_on: [], after: template.depends_on }
 }
 
-fn requested(templates: [Template], start: Int) -> Service {
-  var service = hired(templates, start)
-  _ = service.sync(1)
-  service
-}
-
 test "a ticket that follows finished work waits for the open work under it" {
   var service = requested([check, account, each(access, only_after(access))], start: 20)
   expect service.latest.shortfall?.days_late == 4
-  expect service.report(:completed, 1, on: 2)
+  expect service.report(:completed, [1], on: 2)
     == "reschedule 2: 11-23 after [0], 3 late by 0: 1-11 then 2: 11-23"
-  expect service.report(:completed, 0, on: 11) == "3 late by 2: 11-23"
+  expect service.report(:completed, [0], on: 11) == "3 late by 2: 11-23"
 }
 
 test "what finished work only came after isn't passed on" {
   var service = requested([check, only_after(account), access], start: 20)
-  expect service.report(:completed, 1, on: 2) == "reschedule 0: 1-20, reschedule 2: 8-20"
+  expect service.report(:completed, [1], on: 2) == "reschedule 0: 1-20, reschedule 2: 8-20"
 }
 
 test "a wait that's reached in several ways is listed once" {
   badge = Template { ..account, id: "badge" }
   var service =
     requested([check, account, badge, Template { ..access, after: ["check", "badge"] }], start: 30)
-  _ = service.report(:completed, 1, on: 2)
-  expect service.report(:completed, 2, on: 2) == "reschedule 0: 8-18"
+  _ = service.report(:completed, [1], on: 2)
+  expect service.report(:completed, [2], on: 2) == "reschedule 0: 8-18"
   expect service.latest.tasks[3].schedule.waits_for == [0]
 }
 
 test "a wait that's passed on is sent whatever the tolerance, and then stands" {
   tolerant = [check, account, access].map(template => Template { ..template, tolerance_days: 3 })
   var service = requested(tolerant, start: 28)
-  expect service.report(:completed, 1, on: 2) == "reschedule 2: 16-28 after [0]"
+  expect service.report(:completed, [1], on: 2) == "reschedule 2: 16-28 after [0]"
   service.hire.start = march(30)
   expect service.sync(3) == ""
 }
@@ -52,7 +46,7 @@ test "a wait that's passed on is sent whatever the tolerance, and then stands" {
 test "a ticket that's underway has no wait passed on to it" {
   var service = requested([check, account, access], start: 24)
   _ = service.sync(13, [Report { task: 1, outcome: :completed, on: march(12) }])
-  expect service.dates_of(2) == "12-24" and service.latest.tasks[2].schedule.waits_for == []
+  expect service.schedule_of(2) == "12-24"
 }
 
 test "a ticket doesn't wait for an open copy that its finished work isn't built on" {

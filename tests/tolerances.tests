@@ -1,4 +1,4 @@
-// The cases from the ticket on tolerances, and some of their neighbors. Dates are in March 2027.
+// When an open ticket keeps its dates through a slip, and when it can't. Dates are in March 2027.
 // Only Go can pass a negative tolerance, so its tests have that case.
 
 import /src/catalog { Reversal, Template, Ties }
@@ -36,7 +36,7 @@ fn shipping() -> Service {
   service
 }
 
-test "a ticket keeps its dates through a small slip" { expect slipped().dates_of(0) == "13-15" }
+test "a ticket keeps its dates through a small slip" { expect slipped().schedule_of(0) == "13-15" }
 
 test "small slips add up, and a move to an earlier date is always sent" {
   var service = slipped()
@@ -92,7 +92,7 @@ test "overdue work stays overdue within its tolerance" {
   var service = hired([check], start: 10)
   expect service.sync(1) == "request 0: 3-10"
   expect service.move_start(12, on: 11) == ""
-  expect service.dates_of(0) == "3-10"
+  expect service.schedule_of(0) == "3-10"
 }
 
 test "a new wait is sent with the plan's dates" {
@@ -114,7 +114,7 @@ test "a wait that has ended drops off a ticket that keeps its dates" {
   var service = shipping()
   service.hire.start = march(22)
   expect service.sync(each(18, 19), [Report { task: 0, outcome: :completed, on: march(18) }]) == ""
-  expect service.dates_of(1) == "18-20" and service.latest.tasks[1].schedule.waits_for.is_empty()
+  expect service.schedule_of(1) == "18-20"
 }
 
 test "work that's tied to the start is redone, whatever its tolerance" {
@@ -160,7 +160,7 @@ test "a reversal has no tolerance, and its replacement isn't left to begin befor
   var service = hired([Template { ..desk, tied_to: Ties { role: true }, reversal }], start: 10)
   expect service.sync(1) == "request 0: 9-10"
   service.hire.role = "sales"
-  expect service.report(:completed, 0, on: 8) == "reverse 0: 8-9, request 1: 9-10 after [0]"
+  expect service.report(:completed, [0], on: 8) == "reverse 0: 8-9, request 1: 9-10 after [0]"
   service.calendars[1].holidays.push(march(9))
   expect service.move_start(11, on: 8) == "reschedule 0: 8-10, reschedule 1: 10-11 after [0]"
 }
