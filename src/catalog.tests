@@ -1,4 +1,4 @@
-const engineer = Hire { role: "engineer", office: "Oslo", start: 30 }
+import ./samples { engineer }
 
 fn ids_for(templates: [Template], hire: Hire) -> List<Text> {
   steps_for(templates, hire).map(step => step.template.id)

@@ -1,7 +1,7 @@
-import ./samples { engineer, templates }
+import ./samples { engineer, march, templates }
 
 fn change_to(edit tasks: List<Task>, hire: Hire) -> List<TaskId> {
-  assigned = assign(edit tasks, catalog.steps_for(templates, hire), hire, 0)
+  assigned = assign(edit tasks, catalog.steps_for(templates, hire), hire, march(1))
   keep_only(edit tasks, assigned)
   assigned
 }

@@ -3,7 +3,7 @@
 import ./calendar { Calendar, Day }
 import ./catalog { Condition, Hire, Reversal, Template, Ties }
 
-pub const engineer = Hire { role: "engineer", office: "Oslo", start: 30 }
+pub const engineer = Hire { role: "engineer", office: "Oslo", start: march(30) }
 
 // An engineer's first tasks have these positions as their ids.
 pub const templates: List<Template> = [

@@ -2,7 +2,7 @@ import ./almanac { Almanac }
 import ./catalog { Hire }
 import ./ledger { Report }
 import ./matching
-import ./samples { engineer, templates }
+import ./samples { engineer, march, templates }
 import ./undoing
 
 fn replan(edit tasks: List<Task>, hire: Hire, today: Day) -> Shortfall? {
@@ -15,15 +15,16 @@ fn replan(edit tasks: List<Task>, hire: Hire, today: Day) -> Shortfall? {
   set_dates(edit tasks, known, known, steps, assigned, followed, hire.start, today)
 }
 
-// The engineer's plan from day 0, with some tasks completed on the given days.
-fn completed(done: [(TaskId, Day)]) -> List<Task> {
+// The engineer's plan from the 1st, with some tasks completed on the given days of March.
+fn completed(done: [(TaskId, Int)]) -> List<Task> {
   var tasks = List<Task>()
-  expect replan(edit tasks, engineer, 0) is none
-  ledger.record(tasks, done.map(((task, on)) => Report { task, outcome: :completed, on }), 30)
+  expect replan(edit tasks, engineer, march(1)) is none
+  reports = done.map(((task, on)) => Report { task, outcome: :completed, on: march(on) })
+  ledger.record(tasks, reports, march(30))
 }
 
 fn dates(tasks: [Task]) -> List<(Int, Int)> {
-  tasks.map(task => (Int(task.schedule.begin), Int(task.schedule.due)))
+  tasks.map(task => (task.schedule.begin - march(0), task.schedule.due - march(0)))
 }
 
 fn Shortfall.ids(self) -> List<TaskId> { @chain.map(link => link.task) }
@@ -36,18 +37,18 @@ test "tasks are scheduled backward from the start date" {
 
 test "a margin is given up before the start date is" {
   var tasks = List<Task>()
-  expect replan(edit tasks, engineer, 15) is none
+  expect replan(edit tasks, engineer, march(15)) is none
   expect dates(tasks) == [(15, 17), (17, 27), (27, 30), (29, 30)]
 }
 
 test "a start date that's missed by a day is reported with its chain" {
   var tasks = List<Task>()
-  expect replan(edit tasks, engineer, 16) == Shortfall {
+  expect replan(edit tasks, engineer, march(16)) == Shortfall {
     days_late: 1,
     chain: [
-      Link { task: 0, begin: 16, end: 18 },
-      Link { task: 1, begin: 18, end: 28 },
-      Link { task: 2, begin: 28, end: 31 },
+      Link { task: 0, begin: march(16), end: march(18) },
+      Link { task: 1, begin: march(18), end: march(28) },
+      Link { task: 2, begin: march(28), end: march(31) },
     ],
   }
 
@@ -56,45 +57,45 @@ test "a start date that's missed by a day is reported with its chain" {
 
 test "work that's underway isn't started over when what it came after is redone" {
   var tasks = completed([(0, 15)])
-  expect replan(edit tasks, Hire { ..engineer, start: 31 }, 23) is none
-  expect tasks[1].schedule == Schedule { begin: 15, due: 26 }
+  expect replan(edit tasks, Hire { ..engineer, start: march(31) }, march(23)) is none
+  expect tasks[1].schedule == Schedule { begin: march(15), due: march(26) }
 }
 
 test "work begins when what it waited for was done, and not when that was reported" {
   var tasks = completed([(0, 16)])
-  expect replan(edit tasks, engineer, 20) is none
+  expect replan(edit tasks, engineer, march(20)) is none
   expect dates(tasks[1..3]) == [(16, 26), (26, 29)]
 }
 
 test "an overdue task stays overdue, and delays what waits for it" {
   var tasks = completed([(0, 15)])
-  shortfall = replan(edit tasks, engineer, 29)
+  shortfall = replan(edit tasks, engineer, march(29))
   expect shortfall?.days_late == 2 and shortfall?.ids() == [1, 2]
   expect dates(tasks[1..3]) == [(15, 25), (29, 32)]
 }
 
 test "moving the start up doesn't put a due date in the past" {
   var tasks = completed([(0, 15)])
-  _ = replan(edit tasks, Hire { ..engineer, start: 90 }, 20)
-  _ = replan(edit tasks, Hire { ..engineer, start: 43 }, 40)
-  expect tasks[1].schedule == Schedule { begin: 15, due: 40 }
+  _ = replan(edit tasks, Hire { ..engineer, start: march(90) }, march(20))
+  _ = replan(edit tasks, Hire { ..engineer, start: march(43) }, march(40))
+  expect tasks[1].schedule == Schedule { begin: march(15), due: march(40) }
 }
 
 test "the chain includes the reversal that a replacement waits for" {
   var tasks = completed([(0, 5), (1, 15), (2, 20)])
   moved = Hire { ..engineer, office: "Lima" }
-  shortfall = replan(edit tasks, moved, 25)
+  shortfall = replan(edit tasks, moved, march(25))
   expect shortfall?.days_late == 2 and shortfall?.ids() == [2, 4]
-  expect tasks[2].schedule == Schedule { begin: 25, due: 29 }
-  expect tasks[4].schedule == Schedule { begin: 29, due: 32, waits_for: [2] }
-  expect replan(edit tasks, moved, 27) == shortfall
+  expect tasks[2].schedule == Schedule { begin: march(25), due: march(29) }
+  expect tasks[4].schedule == Schedule { begin: march(29), due: march(32), waits_for: [2] }
+  expect replan(edit tasks, moved, march(27)) == shortfall
 }
 
 test "a replacement waits for a stack of reversals, unless it may overlap" {
   var tasks = completed([(0, 5), (1, 15), (2, 20)])
   allows_overlap = each(true, false)
   tasks[1].reversal = catalog.Reversal { action: "restock", lead_days: 1, allows_overlap }
-  shortfall = replan(edit tasks, Hire { ..engineer, role: "sales" }, 20)
+  shortfall = replan(edit tasks, Hire { ..engineer, role: "sales" }, march(20))
   if allows_overlap {
     expect shortfall?.days_late == 3 and shortfall?.ids() == [4, 5]
   } else {
@@ -104,10 +105,10 @@ test "a replacement waits for a stack of reversals, unless it may overlap" {
 
 test "a start date in the past is only missed if work remains" {
   var ready = completed([(0, 5), (1, 15), (2, 20), (3, 20)])
-  expect replan(edit ready, engineer, 35) is none
+  expect replan(edit ready, engineer, march(35)) is none
 
   var unready = completed([(0, 5), (1, 15), (2, 20)])
-  expect replan(edit unready, engineer, 35)?.ids() == [3]
+  expect replan(edit unready, engineer, march(35))?.ids() == [3]
 }
 
 test "the ends of the calendar" {

@@ -1,6 +1,6 @@
 import ./catalog { Reversal }
 import ./ledger { Status }
-import ./samples { engineer }
+import ./samples { engineer, march }
 
 // Each task depends on the one before it.
 fn stack(statuses: [Status]) -> List<Task> {
@@ -11,12 +11,12 @@ fn stack(statuses: [Status]) -> List<Task> {
     depends_on: if id == 0 { [] } else { [id - 1] },
     reversal: Reversal { action: "remove" },
     status: statuses[id],
-    schedule: Schedule { begin: 0, due: 0 },
+    schedule: Schedule { begin: march(1), due: march(1) },
   })
 }
 
 fn statuses_after(take tasks: List<Task>) -> List<Status> {
-  start_reversals(edit tasks, 0)
+  start_reversals(edit tasks, march(1))
   tasks.map(task => task.status)
 }
 
