@@ -21,6 +21,16 @@ test "nothing is said while the plan holds" {
   expect service.report(:completed, [1, 2, 3], on: 1) == ""
 }
 
+test "work aims for a later task's margin, even if other work puts that out of reach" {
+  work = [
+    Template { id: "visa", lead_days: 20 },
+    Template { id: "photo", lead_days: 1 },
+    Template { id: "badge", after: ["visa", "photo"], lead_days: 1, margin_days: 5 },
+  ]
+  var service = hired(work, start: 22)
+  expect service.sync(1) == "request 0: 1-21, request 1: 15-16, request 2: 21-22 after [0, 1]"
+}
+
 test "a slipped start date moves the open work and keeps the finished work" {
   var service = started()
   _ = service.report(:completed, [0, 1], on: 1)

@@ -51,6 +51,17 @@ test "a task that's being canceled takes a reversal, and holds up its replacemen
   expect service.sync(3) == "reschedule 1: 19-20 after [0]"
 }
 
+test "a canceled task takes a reversal, in case it finishes after the hire is withdrawn" {
+  var service = with_no_reversal()
+  service.hire.role = "sales"
+  expect service.sync(2) == "cancel 0, request 1: 19-20"
+  expect service.report(:canceled, [0], on: 3) == ""
+  service.templates[0].reversal = revoke
+  expect service.sync(4) == ""
+  service.templates = []
+  expect service.report(:completed, [0], on: 5) == "cancel 1, reverse 0: 5-6"
+}
+
 test "a task takes its reversal from a template that no longer applies to the hire" {
   var service = with_no_reversal()
   service.templates = [Template { ..access, roles: Condition { only: ["sales"] } }]

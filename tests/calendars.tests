@@ -34,6 +34,15 @@ test "late work begins on the next working day, and days late are calendar days"
       + "2 late by 0: 22-30 then 1: 30-32"
 }
 
+test "leaving out past holidays hides a shortfall" {
+  var service = hired([Template { id: "laptop", lead_days: 8, calendar: :office }], start: 12)
+  service.calendars[0].holidays = [march(3), march(4)]
+  expect service.sync(1) == "request 0: 1-15, 3 late by 0: 1-15"
+  expect service.sync(5) == "3 late by 0: 1-15"
+  service.calendars[0].holidays = []
+  expect service.sync(5) == "reschedule 0: 1-12"
+}
+
 fn moved_to_cairo() -> Service {
   var service = hired([desk], start: 8)
   expect service.sync(1) == "request 0: 5-8"

@@ -21,6 +21,18 @@ test "a ticket that follows finished work waits for the open work under it" {
   expect service.report(:completed, [0], on: 11) == "3 late by 2: 11-23"
 }
 
+test "a wait that's passed on counts the ticket's own working days" {
+  work = [
+    Template { ..check, lead_days: 5 },
+    account,
+    Template { ..access, lead_days: 3, calendar: :office },
+  ]
+  var service = requested(work, start: 10)
+  expect service.latest.shortfall?.days_late == 1
+  expect service.report(:completed, [1], on: 2)
+    == "reschedule 2: 8-11 after [0], 1 late by 0: 1-6 then 2: 8-11"
+}
+
 test "what finished work only came after isn't passed on" {
   var service = requested([check, only_after(account), access], start: 20)
   expect service.report(:completed, [1], on: 2) == "reschedule 0: 1-20, reschedule 2: 8-20"
