@@ -27,26 +27,26 @@ pub data Adjustment {
   conflicts: List<Conflict>,
 }
 
-// Compares what the hire needs now with the tasks so far, and with what's been reported of them
-// since the last call. For a new hire, there are no tasks.
+// Compares what the hire needs now with the stored tasks, and with what's been reported of them
+// since the last call. A new hire has none.
 export fn adjust(
   templates: [Template],
   hire: Hire,
-  tasks: [Task],
+  stored: [Task],
   reports: [Report],
   today: Day,
   calendars: [Calendar] = [],
 ) -> Adjustment fails Problem {
   // The claims of `steps_for`, `record` and `with_reversals` tie these to the arguments.
   spec needed = catalog.steps_for(templates, hire) catch _ { [] }
-  spec reported = ledger.with_reversals(ledger.record(tasks, reports, today), templates) catch _ {
+  spec reported = ledger.with_reversals(ledger.record(stored, reports, today), templates) catch _ {
     []
   }
 
   // A refusal is never taken for an empty list, which would undo or repeat all of the work.
   claim if succeeds { catalog.steps_for(templates, hire) == needed }
   claim if succeeds {
-    ledger.with_reversals(ledger.record(tasks, reports, today), templates) == reported
+    ledger.with_reversals(ledger.record(stored, reports, today), templates) == reported
   }
 
   // Nothing is decided from a date that was left out, which reaches here as day 0 or an earlier
@@ -69,13 +69,16 @@ export fn adjust(
 
   claim if succeeds { rules.keeps_what_fits(result.tasks, reported, needed, hire) }
   claim if succeeds { rules.requests_new_tasks(result, reported, needed, hire) }
-  claim if succeeds { rules.lacks_no_reversal(result.tasks, tasks, templates) }
+  claim if succeeds { rules.lacks_no_reversal(result.tasks, stored, templates) }
   claim if succeeds { rules.reverses_in_order(result, reported) }
   claim if succeeds { rules.forgets_nothing(result, reported) }
-  claim if succeeds { rules.tells_of_changes(result, tasks, reported) }
-  claim if succeeds { rules.warns_of_reversals(result, tasks) }
+  claim if succeeds { rules.tells_of_changes(result, stored, reported) }
+  claim if succeeds { rules.warns_of_reversals(result, stored) }
   claim if succeeds { rules.instructs_once(result) }
-  claim if succeeds { rules.undoes_late_work(result, tasks, reports, needed, hire) }
+  claim if succeeds {
+    rules.undoes_late_work(result, stored, reports, needed, hire)
+  }
+
   claim if succeeds { rules.lists_conflicts(result.conflicts, result.tasks) }
 
   claim if succeeds {
@@ -111,14 +114,14 @@ export fn adjust(
 
   claim if succeeds {
     theirs = calendar_rules.followed_by(result.tasks, needed, calendars)
-    tolerance_rules.tolerates_small_slips(result.tasks, tasks, reported, needed, theirs, today)
+    tolerance_rules.tolerates_small_slips(result.tasks, stored, reported, needed, theirs, today)
   }
 
   // The next call accepts the tasks that this one returns.
   claim if succeeds { ledger.is_intact(result.tasks) }
 
   steps = catalog.steps_for(templates, hire)
-  known = ledger.with_reversals(ledger.record(tasks, reports, today), templates)
+  known = ledger.with_reversals(ledger.record(stored, reports, today), templates)
   given = Almanac.of(calendars, templates)
   if calendar.is_missing(hire.start) and not templates.is_empty() { fail :missing_start }
 
@@ -130,7 +133,7 @@ export fn adjust(
   undoing.start_reversals(edit plan, today)
   followed = given.followed_by(plan, steps, assigned)
   shortfall =
-    timetable.set_dates(edit plan, tasks, known, steps, assigned, followed, hire.start, today)
+    timetable.set_dates(edit plan, stored, known, steps, assigned, followed, hire.start, today)
   found = conflicts.among(plan)
   spec sources = workdays.sources_of(followed)
   prove sources == calendar_rules.followed_by(plan, steps, calendars)
@@ -138,13 +141,13 @@ export fn adjust(
   proof rules.assigned_plan_is_right(plan, known, matched, assigned, steps, hire)
   proof rules.assigned_plan_prefers_old_work(plan, known, assigned, steps, hire)
   proof rules.fitting_work_stays(plan, known, steps, hire)
-  proof rules.late_work_displaces_nothing(plan, known, tasks, steps, hire)
+  proof rules.late_work_displaces_nothing(plan, known, stored, steps, hire)
   proof rules.unlisted_work_comes_later(found, plan, known, steps, hire, sources, today)
   proof rules.ended_waits_drop_off(plan, known, steps, hire, sources, today)
   proof rules.open_work_comes_first(plan, known, steps, hire, sources, today)
   proof calendar_rules.closed_days_are_respected(plan, known, steps, calendars, today)
   Adjustment {
-    instructions: instructions.between(tasks, known, plan),
+    instructions: instructions.between(stored, known, plan),
     tasks: plan,
     shortfall,
     conflicts: found,
@@ -155,14 +158,14 @@ export fn adjust(
 pub proof fn calendars_only_move_dates(
   templates: [Template],
   hire: Hire,
-  tasks: [Task],
+  stored: [Task],
   reports: [Report],
   today: Day,
   these: [Calendar],
   those: [Calendar],
 ) {
-  claim if adjust(templates, hire, tasks, reports, today, these) returns a {
-    if adjust(templates, hire, tasks, reports, today, those) returns b {
+  claim if adjust(templates, hire, stored, reports, today, these) returns a {
+    if adjust(templates, hire, stored, reports, today, those) returns b {
       a.tasks.size == b.tasks.size
         and every id, task in a.tasks {
           ledger.is_same_work(task, b.tasks[id]) and task.status == b.tasks[id].status

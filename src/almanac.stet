@@ -69,42 +69,42 @@ fn Almanac.chosen(self, choice: CalendarChoice, office: Text) -> Frozen<Workdays
 // outstanding. No other task needs one, so those count every day.
 pub fn Almanac.followed_by(
   self,
-  tasks: [Task],
+  plan: [Task],
   steps: [Step],
   assigned: [TaskId],
 ) -> List<Frozen<Workdays>> fails Problem {
-  proved require matching.is_plan(assigned, tasks, steps)
-  claim succeeds == calendar_rules.lacks_none(tasks, steps, @calendars)
+  proved require matching.is_plan(assigned, plan, steps)
+  claim succeeds == calendar_rules.lacks_none(plan, steps, @calendars)
   claim if succeeds {
-    workdays.sources_of(result) == calendar_rules.followed_by(tasks, steps, @calendars)
+    workdays.sources_of(result) == calendar_rules.followed_by(plan, steps, @calendars)
   }
 
   var followed = List<Frozen<Workdays>>()
-  for id, choice in choices_of(tasks, steps, assigned) {
+  for id, choice in choices_of(plan, steps, assigned) {
     invariant followed.size == id and every other, days in followed {
-      calendar_rules.calendar_of(tasks[other], steps, @calendars) == days.source
+      calendar_rules.calendar_of(plan[other], steps, @calendars) == days.source
     }
 
-    followed.push(@chosen(choice, tasks[id].made_for.office))
+    followed.push(@chosen(choice, plan[id].made_for.office))
   }
 
   followed
 }
 
-fn choices_of(tasks: [Task], steps: [Step], assigned: [TaskId]) -> List<CalendarChoice> {
-  proved require matching.is_plan(assigned, tasks, steps)
-  claim result.size == tasks.size
-  claim every id, task in tasks { result[id] == calendar_rules.choice_of(task, steps) }
+fn choices_of(plan: [Task], steps: [Step], assigned: [TaskId]) -> List<CalendarChoice> {
+  proved require matching.is_plan(assigned, plan, steps)
+  claim result.size == plan.size
+  claim every id, task in plan { result[id] == calendar_rules.choice_of(task, steps) }
 
-  var choices = tasks.map(choice_for_undoing)
+  var choices = plan.map(choice_for_undoing)
   for at, id in assigned {
-    invariant choices.size == tasks.size and every other, task in tasks {
+    invariant choices.size == plan.size and every other, task in plan {
       if task.status is not :requested or assigned[..at].has(other) {
         choices[other] == calendar_rules.choice_of(task, steps)
       }
     }
 
-    if tasks[id].status is :requested { choices[id] = steps[at].template.calendar }
+    if plan[id].status is :requested { choices[id] = steps[at].template.calendar }
   }
 
   choices

@@ -9,7 +9,7 @@ pub type Action = cancel | reverse | request | reschedule
 pub data Instruction { action: Action, task: TaskId }
 
 // Whether a ticket's schedule is the one that it was told, less the waits that have ended, and no
-// wait for a cancel has become one for a reversal. `known` is `stored` with the reports applied.
+// wait for a cancel has become one for a reversal.
 pub spec fn still_stands(told: Schedule, now: Schedule, stored: [Task], known: [Task]) -> Bool {
   opaque
   told.begin == now.begin
@@ -25,56 +25,56 @@ pub spec fn still_stands(told: Schedule, now: Schedule, stored: [Task], known: [
 
 // A ticket needn't be told that something it waited for is done. But it would go on waiting for
 // something that's still pending, and might stop waiting for canceled work that's completed anyway.
-pub fn has_moved(before: Schedule, after: Schedule, stored: [Task], known: [Task]) -> Bool {
-  claim result == not still_stands(before, after, stored, known)
+pub fn has_moved(told: Schedule, now: Schedule, stored: [Task], known: [Task]) -> Bool {
+  claim result == not still_stands(told, now, stored, known)
 
-  told = Set.of(before.waits_for)
-  planned = Set.of(after.waits_for)
-  before.begin != after.begin
-    or before.due != after.due
-    or after.waits_for.any(id => not told.has(id))
-    or after.waits_for.any(id => stored[id].status is :canceling and known[id].status is :obsolete)
-    or before.waits_for.any(id => known[id].is_pending() and not planned.has(id))
+  told_waits = Set.of(told.waits_for)
+  waits_now = Set.of(now.waits_for)
+  told.begin != now.begin
+    or told.due != now.due
+    or now.waits_for.any(id => not told_waits.has(id))
+    or now.waits_for.any(id => stored[id].status is :canceling and known[id].status is :obsolete)
+    or told.waits_for.any(id => known[id].is_pending() and not waits_now.has(id))
 }
 
 spec fn is_called_for(
   action: Action,
   id: Int,
   stored: [Task],
-  before: [Task],
-  after: [Task],
+  known: [Task],
+  plan: [Task],
 ) -> Bool {
-  now = after.get(id) else return false
-  was = before.get(id) else return action is :request
+  now = plan.get(id) else return false
+  was = known.get(id) else return action is :request
   match action {
     :request => false
     :cancel => was.status is :requested and now.status is :canceling
     :reverse => was.status is :completed | :obsolete and now.status is :reversing
     :reschedule => was.status is :requested | :reversing
       and now.status == was.status
-      and not still_stands(was.schedule, now.schedule, stored, before)
+      and not still_stands(was.schedule, now.schedule, stored, known)
   }
 }
 
-fn action_for(id: TaskId, stored: [Task], before: [Task], after: [Task]) -> Action? {
-  if id >= before.size { return :request }
-  match (before[id].status, after[id].status) {
+fn action_for(id: TaskId, stored: [Task], known: [Task], plan: [Task]) -> Action? {
+  if id >= known.size { return :request }
+  match (known[id].status, plan[id].status) {
     (:requested, :canceling) => :cancel
     (:completed | :obsolete, :reversing) => :reverse
     (:requested, :requested) | (:reversing, :reversing)
-      if has_moved(before[id].schedule, after[id].schedule, stored, before) => :reschedule
+      if has_moved(known[id].schedule, plan[id].schedule, stored, known) => :reschedule
     else => none
   }
 }
 
-pub fn between(stored: [Task], before: [Task], after: [Task]) -> List<Instruction> {
+pub fn between(stored: [Task], known: [Task], plan: [Task]) -> List<Instruction> {
   claim every instruction in result {
-    is_called_for(instruction.action, instruction.task, stored, before, after)
+    is_called_for(instruction.action, instruction.task, stored, known, plan)
   }
 
-  claim every task in 0..after.size {
+  claim every task in 0..plan.size {
     every action: Action {
-      if is_called_for(action, task, stored, before, after) {
+      if is_called_for(action, task, stored, known, plan) {
         result.has(Instruction { action, task })
       }
     }
@@ -86,8 +86,8 @@ pub fn between(stored: [Task], before: [Task], after: [Task]) -> List<Instructio
   }
 
   var found = List<Instruction>()
-  for task in 0..after.size {
-    if action_for(task, stored, before, after) is some(action) {
+  for task in 0..plan.size {
+    if action_for(task, stored, known, plan) is some(action) {
       found.push(Instruction { action, task })
     }
   }

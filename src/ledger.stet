@@ -1,4 +1,9 @@
 // The record of every task that was ever requested for one hire, and the reports that update it.
+//
+// A call has three versions of the list, which go by these names in every module:
+// - `stored` is the service's own, as the last call returned it.
+// - `known` is that with the reports applied, and with any reversals that its tasks have gained.
+// - `plan` starts as `known`, takes this call's changes, and is returned.
 
 import ./calendar { Day }
 import ./catalog { Hire, Reversal, Template }
@@ -122,11 +127,11 @@ spec fn is_recorded(before: Task, after: Task, id: Int, reports: [Report]) -> Bo
 }
 
 // Whether a report answers an instruction that was given, and has a date that has come.
-spec fn is_credible(report: Report, tasks: [Task], today: Day) -> Bool {
-  report.task < tasks.size and 0 < report.on <= today and match report.outcome {
+spec fn is_credible(report: Report, stored: [Task], today: Day) -> Bool {
+  report.task < stored.size and 0 < report.on <= today and match report.outcome {
     :completed => true
-    :canceled => tasks[report.task].status is not :requested
-    :reversed => tasks[report.task].status is :reversing | :reversed
+    :canceled => stored[report.task].status is not :requested
+    :reversed => stored[report.task].status is :reversing | :reversed
   }
 }
 
@@ -144,40 +149,40 @@ table status_after(status: Status, outcome: Outcome) -> Status? {
 }
 
 // Checks the tasks that the service kept, and returns them with the reports applied.
-pub fn record(tasks: [Task], reports: [Report], today: Day) -> List<Task> fails Problem {
-  claim if succeeds { result.size == tasks.size and is_intact(result) }
+pub fn record(stored: [Task], reports: [Report], today: Day) -> List<Task> fails Problem {
+  claim if succeeds { result.size == stored.size and is_intact(result) }
   claim if succeeds {
-    every id, task in tasks { is_recorded(task, result[id], id, reports) }
+    every id, task in stored { is_recorded(task, result[id], id, reports) }
   }
 
   claim if succeeds {
-    is_intact(tasks)
-      and every report in reports { report.task < tasks.size and 0 < report.on <= today }
+    is_intact(stored)
+      and every report in reports { report.task < stored.size and 0 < report.on <= today }
   }
 
-  claim if is_intact(tasks) and reports.all(report => is_credible(report, tasks, today)) {
+  claim if is_intact(stored) and reports.all(report => is_credible(report, stored, today)) {
     succeeds
   }
 
-  for position, task in tasks {
+  for position, task in stored {
     // Dependencies are handed out in rising order, so any other means that the task was altered.
     links = task.depends_on
     is_sound = task.id == position
       and links.all(id => id < position)
       and every i in 1..links.size { links[i - 1] < links[i] }
-      and task.schedule.waits_for.all(id => id < tasks.size)
+      and task.schedule.waits_for.all(id => id < stored.size)
     if not is_sound { fail :damaged_task(position) }
   }
 
-  var updated = copy tasks
+  var known = copy stored
   for done, report in reports {
-    invariant every id, before in tasks { is_recorded(before, updated[id], id, reports[..done]) }
+    invariant every id, each in stored { is_recorded(each, known[id], id, reports[..done]) }
 
-    if report.task >= updated.size { fail :unknown_task(report.task) }
+    if report.task >= known.size { fail :unknown_task(report.task) }
     if calendar.is_missing(report.on) { fail :undated_report(report.task) }
     if report.on > today { fail :future_report(report.task) }
 
-    edit task = updated[report.task]
+    edit task = known[report.task]
     status = status_after(task.status, report.outcome) else fail :unexpected_report(report.task)
     if status != task.status {
       task.status = status
@@ -185,14 +190,14 @@ pub fn record(tasks: [Task], reports: [Report], today: Day) -> List<Task> fails 
     }
   }
 
-  updated
+  known
 }
 
 // Gives each task that has no reversal the one that its template has now, even if that doesn't
 // apply to the hire.
-pub fn with_reversals(take tasks: List<Task>, templates: [Template]) -> List<Task> {
-  claim result.size == (old tasks).size
-  claim every id, task in old tasks { takes_reversal(task, result[id], templates) }
+pub fn with_reversals(take known: List<Task>, templates: [Template]) -> List<Task> {
+  claim result.size == (old known).size
+  claim every id, task in old known { takes_reversal(task, result[id], templates) }
 
   var reversals = Map<Text, Reversal>()
   for done, template in templates {
@@ -205,11 +210,11 @@ pub fn with_reversals(take tasks: List<Task>, templates: [Template]) -> List<Tas
     if template.reversal is some(reversal) { reversals[template.id] = reversal }
   }
 
-  for id in 0..tasks.size {
-    if tasks[id].reversal is none { tasks[id].reversal = reversals.get(tasks[id].template) }
+  for id in 0..known.size {
+    if known[id].reversal is none { known[id].reversal = reversals.get(known[id].template) }
   }
 
-  tasks
+  known
 }
 
 spec fn takes_reversal(before: Task, after: Task, templates: [Template]) -> Bool {

@@ -143,16 +143,16 @@ pub spec fn is_base(
 // Each of the first steps has a task that matches it, and hasn't been canceled or reversed.
 pub spec fn is_assignment(
   assigned: [TaskId],
-  tasks: [Task],
+  plan: [Task],
   known: [Task],
   steps: [Step],
   hire: Hire,
 ) -> Bool {
   assigned.size <= steps.size and every at, id in assigned {
-    id < tasks.size
-      and tasks[id].status is :requested | :completed | :obsolete
-      and tasks[id].template == steps[at].template.id
-      and matches(tasks[id], at, assigned, known, steps, hire)
+    id < plan.size
+      and plan[id].status is :requested | :completed | :obsolete
+      and plan[id].template == steps[at].template.id
+      and matches(plan[id], at, assigned, known, steps, hire)
   }
 }
 
@@ -185,10 +185,10 @@ pub spec fn reuses_work(assigned: [TaskId], known: [Task], steps: [Step], hire: 
   }
 }
 
-spec fn only_adds_requests(known: [Task], tasks: [Task], steps: [Step], hire: Hire) -> Bool {
-  known.is_prefix_of(tasks) and every id in known.size..tasks.size {
-    tasks[id].status is :requested and tasks[id].made_for == hire and any step in steps {
-      step.template.id == tasks[id].template and step.template.reversal == tasks[id].reversal
+spec fn only_adds_requests(known: [Task], plan: [Task], steps: [Step], hire: Hire) -> Bool {
+  known.is_prefix_of(plan) and every id in known.size..plan.size {
+    plan[id].status is :requested and plan[id].made_for == hire and any step in steps {
+      step.template.id == plan[id].template and step.template.reversal == plan[id].reversal
     }
   }
 }
@@ -205,39 +205,38 @@ fn dependencies(step: Step, assigned: [TaskId]) -> List<TaskId> {
 }
 
 // Returns the task for each step, and adds those that are missing. They have yet to be scheduled.
-pub fn assign(edit tasks: List<Task>, steps: [Step], hire: Hire, today: Day) -> List<TaskId> {
-  proved require ledger.is_intact(tasks) and catalog.is_ordered(steps)
-  claim only_adds_requests(old tasks, tasks, steps, hire) and ledger.is_intact(tasks)
-  claim result.size == steps.size and is_assignment(result, tasks, old tasks, steps, hire)
-  claim reuses_work(result, old tasks, steps, hire)
-  claim every id in (old tasks).size..tasks.size { result.has(id) }
+pub fn assign(edit plan: List<Task>, steps: [Step], hire: Hire, today: Day) -> List<TaskId> {
+  proved require ledger.is_intact(plan) and catalog.is_ordered(steps)
+  claim only_adds_requests(old plan, plan, steps, hire) and ledger.is_intact(plan)
+  claim result.size == steps.size and is_assignment(result, plan, old plan, steps, hire)
+  claim reuses_work(result, old plan, steps, hire)
+  claim every id in (old plan).size..plan.size { result.has(id) }
 
-  is_built_upon = undoing.find_built_upon(tasks)
-  by_template = ids_by_template(tasks)
+  is_built_upon = undoing.find_built_upon(plan)
+  by_template = ids_by_template(plan)
   var assigned = List<TaskId>(), bases: Bases = Map()
   for done, step in steps {
-    invariant assigned.size == done and ledger.is_intact(tasks)
-    invariant only_adds_requests(old tasks, tasks, steps[..done], hire)
-    invariant is_assignment(assigned, tasks, old tasks, steps, hire)
+    invariant assigned.size == done and ledger.is_intact(plan)
+    invariant only_adds_requests(old plan, plan, steps[..done], hire)
+    invariant is_assignment(assigned, plan, old plan, steps, hire)
 
     // A step only depends on earlier ones, so no later choice can spoil an earlier one.
-    invariant reuses_work(assigned, old tasks, steps, hire)
-    invariant lists_bases(bases, assigned, old tasks, steps, hire)
+    invariant reuses_work(assigned, old plan, steps, hire)
+    invariant lists_bases(bases, assigned, old plan, steps, hire)
 
-    fitting = tasks_that_fit(by_template, tasks, step, hire, bases)
+    fitting = tasks_that_fit(by_template, plan, step, hire, bases)
     prove every id: TaskId {
       fitting.has(id)
-        == (id < (old tasks).size
-          and matches((old tasks)[id], done, assigned, old tasks, steps, hire))
+        == (id < (old plan).size and matches((old plan)[id], done, assigned, old plan, steps, hire))
     }
 
     spec earlier = assigned
     spec earlier_bases = bases
-    if task_to_keep(fitting, tasks, is_built_upon) is some(id) {
+    if task_to_keep(fitting, plan, is_built_upon) is some(id) {
       assigned.push(id)
     } else {
-      tasks.push(Task {
-        id: tasks.size,
+      plan.push(Task {
+        id: plan.size,
         template: step.template.id,
         made_for: hire,
         depends_on: dependencies(step, assigned),
@@ -246,40 +245,40 @@ pub fn assign(edit tasks: List<Task>, steps: [Step], hire: Hire, today: Day) -> 
         schedule: Schedule { begin: today, due: today },
       })
 
-      proof new_work_matches(tasks[tasks.size - 1], assigned, old tasks, steps, hire)
-      assigned.push(tasks.size - 1)
+      proof new_work_matches(plan[plan.size - 1], assigned, old plan, steps, hire)
+      assigned.push(plan.size - 1)
     }
 
-    prove every rival in fitting { not outranks(rival, assigned[done], old tasks) }
+    prove every rival in fitting { not outranks(rival, assigned[done], old plan) }
     bases[assigned[done]] = done
     for seen, id in fitting {
       invariant every other: TaskId {
-        if other == assigned[done] or (fitting[..seen].has(other) and stays_good(tasks[other])) {
+        if other == assigned[done] or (fitting[..seen].has(other) and stays_good(plan[other])) {
           bases.get(other) == done
         } else {
           bases.get(other) == earlier_bases.get(other)
         }
       }
 
-      if tasks[id].is_permanent() { bases[id] = done }
+      if plan[id].is_permanent() { bases[id] = done }
     }
 
-    proof later_steps_change_no_match(done, earlier, assigned, old tasks, steps, hire)
-    prove is_assignment(assigned, tasks, old tasks, steps, hire)
-    proof bases_grow(earlier_bases, bases, earlier, assigned, tasks, old tasks, steps, hire)
+    proof later_steps_change_no_match(done, earlier, assigned, old plan, steps, hire)
+    prove is_assignment(assigned, plan, old plan, steps, hire)
+    proof bases_grow(earlier_bases, bases, earlier, assigned, plan, old plan, steps, hire)
   }
 
   assigned
 }
 
 // Whether the planned tasks are just those that were assigned to the steps.
-pub spec fn is_plan(assigned: [TaskId], tasks: [Task], steps: [Step]) -> Bool {
+pub spec fn is_plan(assigned: [TaskId], plan: [Task], steps: [Step]) -> Bool {
   catalog.is_ordered(steps)
     and assigned.size == steps.size
     and every at, id in assigned {
-      id < tasks.size and tasks[id].template == steps[at].template.id
+      id < plan.size and plan[id].template == steps[at].template.id
     }
-    and every id, task in tasks { task.is_in_plan() == assigned.has(id) }
+    and every id, task in plan { task.is_in_plan() == assigned.has(id) }
 }
 
 table status_in_plan(status: Status, is_needed: Bool) -> Status {
@@ -290,14 +289,14 @@ table status_in_plan(status: Status, is_needed: Bool) -> Status {
 }
 
 // Leaves just the assigned tasks in the plan.
-pub fn keep_only(edit tasks: List<Task>, assigned: [TaskId]) {
-  claim tasks.size == (old tasks).size
-  claim every id, task in old tasks {
-    tasks[id] == Task { ..task, status: status_in_plan(task.status, assigned.has(id)) }
+pub fn keep_only(edit plan: List<Task>, assigned: [TaskId]) {
+  claim plan.size == (old plan).size
+  claim every id, task in old plan {
+    plan[id] == Task { ..task, status: status_in_plan(task.status, assigned.has(id)) }
   }
 
   needed = Set.of(assigned)
-  for id in 0..tasks.size {
-    tasks[id].status = status_in_plan(tasks[id].status, needed.has(id))
+  for id in 0..plan.size {
+    plan[id].status = status_in_plan(plan[id].status, needed.has(id))
   }
 }

@@ -1,6 +1,5 @@
-// The rules in NOTES.md, as `adjust` claims them. `known` has the tasks with the reports applied,
-// and any reversals that they gain. These call none of the code that they judge, so that one slip
-// can't change both.
+// The rules in NOTES.md, as `adjust` claims them. These call none of the code that they judge, so
+// that one slip can't change both. ledger.stet explains `stored`, `known` and `plan`.
 
 part proofs/rules
 

@@ -45,68 +45,68 @@ fn Backlog.add(edit self, id: TaskId, job: Job) {
 }
 
 // Cancels and reversals count toward the start date, since a replacement may have to wait for them.
-fn Backlog.add_undoing(edit self, tasks: [Task], followed: [Frozen<Workdays>], today: Day) {
-  proved require @ids.size == 0 and ledger.is_layered(tasks) and followed.size == tasks.size
-  claim @has_undoing(0, tasks, sources_of(followed), today)
+fn Backlog.add_undoing(edit self, plan: [Task], followed: [Frozen<Workdays>], today: Day) {
+  proved require @ids.size == 0 and ledger.is_layered(plan) and followed.size == plan.size
+  claim @has_undoing(0, plan, sources_of(followed), today)
 
-  var dependents = List.filled(tasks.size, List<TaskId>())
-  for id, task in reverse tasks {
-    invariant @has_undoing(id, tasks, sources_of(followed), today)
-      and are_dependents(dependents, tasks)
+  var dependents = List.filled(plan.size, List<TaskId>())
+  for id, task in reverse plan {
+    invariant @has_undoing(id, plan, sources_of(followed), today)
+      and are_dependents(dependents, plan)
 
     for done, dependency in task.depends_on {
-      invariant are_dependents(dependents, tasks) and has_dependents_from(id + 1, dependents, tasks)
+      invariant are_dependents(dependents, plan) and has_dependents_from(id + 1, dependents, plan)
       invariant every lower in task.depends_on[..done] { dependents[lower].has(id) }
 
       dependents[dependency].push(id)
     }
 
     if task.is_being_undone() {
-      @add(id, undoing_job(id, tasks, dependents, followed[id], today))
+      @add(id, undoing_job(id, plan, dependents, followed[id], today))
     }
   }
 }
 
 fn undoing_job(
   id: TaskId,
-  tasks: [Task],
+  plan: [Task],
   dependents: [List<TaskId>],
   workdays: Frozen<Workdays>,
   today: Day,
 ) -> Job {
-  proved require id < tasks.size and tasks[id].is_being_undone()
-  proved require are_dependents(dependents, tasks) and has_dependents_from(id, dependents, tasks)
-  claim is_undoing_job(id, result, tasks, workdays.source, today)
+  proved require id < plan.size and plan[id].is_being_undone()
+  proved require are_dependents(dependents, plan) and has_dependents_from(id, dependents, plan)
+  claim is_undoing_job(id, result, plan, workdays.source, today)
 
-  task = tasks[id]
+  task = plan[id]
   not_before = if task.status is :reversing { task.schedule.begin } else { today }
   var job = Job { not_before, lead_days: 0, workdays, target: not_before }
   if task.status is not :canceling and task.reversal is some(reversal) {
     job.lead_days = reversal.lead_days
   }
 
-  if task.status is :obsolete { job.waits_for = nearest_undoing(id, tasks, dependents) }
+  if task.status is :obsolete { job.waits_for = nearest_undoing(id, plan, dependents) }
   job
 }
 
 // What a reversal waits for. The search stops at another waiting reversal, which covers the rest.
-fn nearest_undoing(id: TaskId, tasks: [Task], dependents: [List<TaskId>]) -> List<TaskId> {
-  spec links = tasks.map(task => task.depends_on)
-  proved require are_dependents(dependents, tasks) and has_dependents_from(id, dependents, tasks)
+fn nearest_undoing(id: TaskId, plan: [Task], dependents: [List<TaskId>]) -> List<TaskId> {
+  spec links = plan.map(task => task.depends_on)
+  proved require are_dependents(dependents, plan) and has_dependents_from(id, dependents, plan)
   claim every other in result {
-    undoing.rests_on(links, other, id) and tasks[other].is_being_undone()
+    undoing.rests_on(links, other, id) and plan[other].is_being_undone()
   }
 
-  claim covers_stack(result, id, tasks)
+  claim covers_stack(result, id, plan)
 
   var queue: List<TaskId> = [id], seen = Set<TaskId>(), next = 0
   while queue.get(next) is some(lower) {
     invariant every at in 1..queue.size { undoing.rests_on(links, queue[at], id) }
     invariant every other in seen { queue.has(other) }
-    invariant is_searched(queue[..next], queue, id, tasks, dependents)
+    invariant is_searched(queue[..next], queue, id, plan, dependents)
 
     next += 1
-    if lower != id and tasks[lower].awaits_reversal() { continue }
+    if lower != id and plan[lower].awaits_reversal() { continue }
     for done, upper in dependents[lower] {
       invariant every other in dependents[lower][..done] { queue.has(other) }
 
@@ -117,13 +117,13 @@ fn nearest_undoing(id: TaskId, tasks: [Task], dependents: [List<TaskId>]) -> Lis
     }
   }
 
-  proof search_covers_stack(queue, id, tasks, dependents)
-  queue[1..].filter(other => tasks[other].is_being_undone())
+  proof search_covers_stack(queue, id, plan, dependents)
+  queue[1..].filter(other => plan[other].is_being_undone())
 }
 
 fn Backlog.add_requested(
   edit self,
-  tasks: [Task],
+  plan: [Task],
   known: [Task],
   steps: [Step],
   assigned: [TaskId],
@@ -131,21 +131,21 @@ fn Backlog.add_requested(
   start: Day,
   today: Day,
 ) {
-  spec given = Given { tasks, known, steps, followed: sources_of(followed), start, today }
-  proved require @has_undoing(0, tasks, given.followed, today) and is_plan(assigned, tasks, steps)
-  proved require ledger.is_layered(tasks)
-  claim @has_right_jobs(given) and @has_all_pending(tasks) and @is_in_order_of(assigned)
+  spec given = Given { undated: plan, known, steps, followed: sources_of(followed), start, today }
+  proved require @has_undoing(0, plan, given.followed, today) and is_plan(assigned, plan, steps)
+  proved require ledger.is_layered(plan)
+  claim @has_right_jobs(given) and @has_all_pending(plan) and @is_in_order_of(assigned)
 
-  open_work = open_work_by_task(tasks)
-  in_the_way = blockers_by_template(tasks)
+  open_work = open_work_by_task(plan)
+  in_the_way = blockers_by_template(plan)
   for at, step in steps {
-    invariant every id, other in tasks {
+    invariant every id, other in plan {
       @ids.has(id)
         == (other.is_being_undone() or (other.status is :requested and assigned[..at].has(id)))
     }
 
     id = assigned[at]
-    if tasks[id].status is not :requested { continue }
+    if plan[id].status is not :requested { continue }
 
     began = day_begun(id, known, followed[id], today)
     job = Job {
@@ -153,7 +153,7 @@ fn Backlog.add_requested(
       lead_days: step.template.lead_days,
       workdays: followed[id],
       waits_for: if began is none {
-        waits_of(at, tasks, steps, assigned, open_work, in_the_way)
+        waits_of(at, plan, steps, assigned, open_work, in_the_way)
       } else {
         []
       },
@@ -174,23 +174,23 @@ fn target_for(start: Day, margin: Days, workdays: Workdays) -> Int {
 // What the task for the step at this position has to wait for, if it isn't underway.
 fn waits_of(
   at: Size,
-  tasks: [Task],
+  plan: [Task],
   steps: [Step],
   assigned: [TaskId],
   open_work: [List<TaskId>],
   in_the_way: Map<Text, List<TaskId>>,
 ) -> List<TaskId> {
   proved require at < steps.size
-    and is_plan(assigned, tasks, steps)
-    and lists_open_work(open_work, tasks, tasks.size)
-    and lists_blockers(in_the_way, tasks, tasks.size)
+    and is_plan(assigned, plan, steps)
+    and lists_open_work(open_work, plan, plan.size)
+    and lists_blockers(in_the_way, plan, plan.size)
   claim every id: TaskId {
-    result.has(id) == date_rules.must_wait(assigned[at], steps[at], id, tasks, steps)
+    result.has(id) == date_rules.must_wait(assigned[at], steps[at], id, plan, steps)
   }
 
   // A task may also be built on a finished copy of the work that's in the plan.
   step = steps[at]
-  forerunners = step.follows.map(position => assigned[position]) + tasks[assigned[at]].depends_on
+  forerunners = step.follows.map(position => assigned[position]) + plan[assigned[at]].depends_on
   var ids = merged(forerunners, open_work)
   if in_the_way.get(step.template.id) is some(blockers) { ids.extend(blockers) }
   ids
@@ -198,12 +198,12 @@ fn waits_of(
 
 // What waiting for each task comes to: the task itself if it's open, and if it's finished, the open
 // work that it's built on, directly or through other finished work.
-fn open_work_by_task(tasks: [Task]) -> List<List<TaskId>> {
-  proved require ledger.is_layered(tasks)
-  claim lists_open_work(result, tasks, tasks.size)
+fn open_work_by_task(plan: [Task]) -> List<List<TaskId>> {
+  proved require ledger.is_layered(plan)
+  claim lists_open_work(result, plan, plan.size)
 
   var open_work = List<List<TaskId>>()
-  for id, task in tasks {
+  for id, task in plan {
     open_work.push(match task.status {
       :requested => [id]
       :completed | :obsolete => merged(task.depends_on, open_work)
@@ -232,12 +232,12 @@ fn merged(ids: [TaskId], lists: [List<TaskId>]) -> List<TaskId> {
   found.into_list()
 }
 
-fn blockers_by_template(tasks: [Task]) -> Map<Text, List<TaskId>> {
-  claim lists_blockers(result, tasks, tasks.size)
+fn blockers_by_template(plan: [Task]) -> Map<Text, List<TaskId>> {
+  claim lists_blockers(result, plan, plan.size)
 
   var blockers = Map<Text, List<TaskId>>()
-  for id, task in tasks {
-    invariant lists_blockers(blockers, tasks, id)
+  for id, task in plan {
+    invariant lists_blockers(blockers, plan, id)
 
     if blocks_replacement(task) { blockers.get_or_insert(task.template, []).push(id) }
   }
@@ -282,23 +282,20 @@ fn day_begun(id: TaskId, known: [Task], workdays: Workdays, today: Day) -> Day? 
 
 fn on_calendar(day: Int) -> Day fails Problem { Day.of(day) else fail :past_end_of_calendar }
 
-fn Backlog.shortfall(self, tasks: [Task], spans: [Span], start: Day) -> Shortfall? fails Problem {
+fn Backlog.shortfall(self, plan: [Task], spans: [Span], start: Day) -> Shortfall? fails Problem {
   proved require spans.size == @ids.size
-  claim if succeeds { @falls_short_by(result, tasks, spans, start) }
+  claim if succeeds { @falls_short_by(result, plan, spans, start) }
 
   // A tie goes to the later job, so that the chain runs to its end.
   var worst: Size? = none, end: Int = start + 1
   for at, span in spans {
     invariant if worst is some(last) {
-      last < at
-        and end > start
-        and spans[last].end == end
-        and tasks[@ids[last]].status is :requested
+      last < at and end > start and spans[last].end == end and plan[@ids[last]].status is :requested
     } else {
       end == start + 1
     }
 
-    if tasks[@ids[at]].status is :requested and span.end >= end {
+    if plan[@ids[at]].status is :requested and span.end >= end {
       worst = at
       end = span.end
     }
@@ -345,27 +342,22 @@ fn dates_for(job: Job, soonest: Span, deadline: Int, was_due: Day, today: Day) -
   }
 }
 
-fn Backlog.write_schedules(
-  self,
-  edit tasks: List<Task>,
-  spans: [Span],
-  deadlines: [Int],
-  today: Day,
-) fails Problem {
+fn Backlog.write_schedules(self, edit plan: List<Task>, spans: [Span], deadlines: [Int], today: Day)
+    fails Problem {
   proved require spans.size == @ids.size and deadlines.size == @ids.size
-  proved require waits_exist(tasks) and every id in @ids { id < tasks.size }
-  claim only_schedules_differ(old tasks, tasks) and waits_exist(tasks)
-  claim if succeeds { @has_scheduled(@ids.size, tasks, spans, deadlines, today) }
+  proved require waits_exist(plan) and every id in @ids { id < plan.size }
+  claim only_schedules_differ(old plan, plan) and waits_exist(plan)
+  claim if succeeds { @has_scheduled(@ids.size, plan, spans, deadlines, today) }
 
   for at, job in @jobs {
-    invariant @has_scheduled(at, tasks, spans, deadlines, today)
+    invariant @has_scheduled(at, plan, spans, deadlines, today)
 
     id = @ids[at]
-    if tasks[id].status is :requested | :reversing {
-      dates = dates_for(job, spans[at], deadlines[at], tasks[id].schedule.due, today)
+    if plan[id].status is :requested | :reversing {
+      dates = dates_for(job, spans[at], deadlines[at], plan[id].schedule.due, today)
       waits_for = job.waits_for.map(other => @ids[other])
       prove waits_for == @added[at].waits_for
-      tasks[id].schedule = Schedule {
+      plan[id].schedule = Schedule {
         begin: on_calendar(dates.begin),
         due: on_calendar(dates.end),
         waits_for: waits_for.sorted(),
@@ -379,8 +371,8 @@ fn slips_within(tolerance: Tolerance, told: Schedule, planned: Schedule) -> Bool
 }
 
 // Whether the job at this position could be done on these dates, given the other tickets' own.
-fn Backlog.can_work(self, at: Size, dates: Schedule, tasks: [Task], spans: [Span]) -> Bool {
-  claim result == @is_workable(at, dates, tasks, spans)
+fn Backlog.can_work(self, at: Size, dates: Schedule, plan: [Task], spans: [Span]) -> Bool {
+  claim result == @is_workable(at, dates, plan, spans)
 
   job = @jobs[at]
   dates.begin >= spans[at].begin
@@ -388,7 +380,7 @@ fn Backlog.can_work(self, at: Size, dates: Schedule, tasks: [Task], spans: [Span
     and job.workdays.on_or_after(dates.due) == dates.due
     and job.workdays.plus(dates.begin, job.lead_days) <= dates.due
     and dates.waits_for.all(other => {
-      tasks[other].status is not :requested or tasks[other].schedule.due <= dates.begin
+      plan[other].status is not :requested or plan[other].schedule.due <= dates.begin
     })
 }
 
@@ -396,35 +388,35 @@ fn Backlog.can_work(self, at: Size, dates: Schedule, tasks: [Task], spans: [Span
 // still be worked. The steps are in order, so what it waits for already has its final dates.
 fn Backlog.keep_dates(
   self,
-  edit tasks: List<Task>,
+  edit plan: List<Task>,
   stored: [Task],
   known: [Task],
   steps: [Step],
   assigned: [TaskId],
   spans: [Span],
 ) {
-  proved require is_plan(assigned, tasks, steps) and waits_come_first(assigned, tasks)
-  claim tolerance_rules.stays_near_plan(tasks, old tasks, stored, known, steps)
-  claim only_moves_earlier(old tasks, tasks)
-  claim @has_kept(assigned.size, tasks, old tasks, stored, known, steps, assigned, spans)
+  proved require is_plan(assigned, plan, steps) and waits_come_first(assigned, plan)
+  claim tolerance_rules.stays_near_plan(plan, old plan, stored, known, steps)
+  claim only_moves_earlier(old plan, plan)
+  claim @has_kept(assigned.size, plan, old plan, stored, known, steps, assigned, spans)
 
   for position, id in assigned {
-    invariant only_moves_earlier(old tasks, tasks)
+    invariant only_moves_earlier(old plan, plan)
     invariant every later in position..assigned.size {
-      tasks[assigned[later]] == (old tasks)[assigned[later]]
+      plan[assigned[later]] == (old plan)[assigned[later]]
     }
 
-    invariant @has_kept(position, tasks, old tasks, stored, known, steps, assigned, spans)
+    invariant @has_kept(position, plan, old plan, stored, known, steps, assigned, spans)
 
     tolerance = steps[position].template.tolerance_days
-    if tolerance == 0 or id >= known.size or tasks[id].status is not :requested { continue }
+    if tolerance == 0 or id >= known.size or plan[id].status is not :requested { continue }
 
     told = known[id].schedule
-    kept = Schedule { ..tasks[id].schedule, begin: told.begin, due: told.due }
-    if slips_within(tolerance, told, tasks[id].schedule)
+    kept = Schedule { ..plan[id].schedule, begin: told.begin, due: told.due }
+    if slips_within(tolerance, told, plan[id].schedule)
         and not instructions.has_moved(told, kept, stored, known)
-        and @can_work(@positions[id], kept, tasks, spans) {
-      tasks[id].schedule = kept
+        and @can_work(@positions[id], kept, plan, spans) {
+      plan[id].schedule = kept
     }
   }
 }
@@ -443,16 +435,16 @@ spec fn keeps_reversals(before: [Task], after: [Task], followed: [Calendar]) -> 
   }
 }
 
-spec fn waits_exist(tasks: [Task]) -> Bool {
-  every task in tasks {
-    every other in task.schedule.waits_for { other < tasks.size }
+spec fn waits_exist(plan: [Task]) -> Bool {
+  every task in plan {
+    every other in task.schedule.waits_for { other < plan.size }
   }
 }
 
 // Sets the schedule of each task that's requested or reversing. `stored` has the tasks as they were
 // before the reports, and `known` before the plan changed. `followed` has each task's calendar.
 pub fn set_dates(
-  edit tasks: List<Task>,
+  edit plan: List<Task>,
   stored: [Task],
   known: [Task],
   steps: [Step],
@@ -462,39 +454,39 @@ pub fn set_dates(
   today: Day,
 ) -> Shortfall? fails Problem {
   spec sources = sources_of(followed)
-  proved require is_plan(assigned, tasks, steps) and ledger.is_intact(tasks)
-  proved require followed.size == tasks.size
-  claim only_schedules_differ(old tasks, tasks) and waits_exist(tasks)
+  proved require is_plan(assigned, plan, steps) and ledger.is_intact(plan)
+  proved require followed.size == plan.size
+  claim only_schedules_differ(old plan, plan) and waits_exist(plan)
   claim if succeeds {
-    date_rules.can_be_followed(tasks, known, steps, sources, today)
+    date_rules.can_be_followed(plan, known, steps, sources, today)
   }
 
   claim if succeeds {
-    date_rules.reports_lateness(result, start, tasks, known, steps, sources, today)
+    date_rules.reports_lateness(result, start, plan, known, steps, sources, today)
   }
 
-  claim if succeeds { keeps_reversals(old tasks, tasks, sources) }
+  claim if succeeds { keeps_reversals(old plan, plan, sources) }
   claim if succeeds {
-    tolerance_rules.tolerates_small_slips(tasks, stored, known, steps, sources, today)
+    tolerance_rules.tolerates_small_slips(plan, stored, known, steps, sources, today)
   }
 
   var backlog = Backlog {}
-  backlog.add_undoing(tasks, followed, today)
-  backlog.add_requested(tasks, known, steps, assigned, followed, start, today)
+  backlog.add_undoing(plan, followed, today)
+  backlog.add_requested(plan, known, steps, assigned, followed, start, today)
 
   spans = critical_path.earliest(backlog.jobs, today)
   deadlines = critical_path.deadlines(backlog.jobs)
-  spec given = Given { tasks, known, steps, followed: sources, start, today }
-  backlog.write_schedules(edit tasks, spans, deadlines, today)
+  spec given = Given { undated: plan, known, steps, followed: sources, start, today }
+  backlog.write_schedules(edit plan, spans, deadlines, today)
 
-  spec worked = Worked { given, stored, backlog, spans, deadlines, plan: tasks }
+  spec worked = Worked { given, stored, backlog, spans, deadlines, plan: plan }
   proof tickets_can_be_followed(worked)
-  shortfall = backlog.shortfall(tasks, spans, start)
+  shortfall = backlog.shortfall(plan, spans, start)
   proof lateness_is_reported(shortfall, worked)
   proof steps_follow_their_waits(assigned, worked)
-  backlog.keep_dates(edit tasks, stored, known, steps, assigned, spans)
-  proof small_slips_are_tolerated(tasks, assigned, worked)
-  proof kept_dates_can_be_followed(tasks, assigned, worked)
-  proof kept_dates_hide_no_lateness(shortfall, tasks, assigned, worked)
+  backlog.keep_dates(edit plan, stored, known, steps, assigned, spans)
+  proof small_slips_are_tolerated(plan, assigned, worked)
+  proof kept_dates_can_be_followed(plan, assigned, worked)
+  proof kept_dates_hide_no_lateness(shortfall, plan, assigned, worked)
   shortfall
 }

@@ -115,33 +115,33 @@ pub fn find_built_upon(tasks: [Task]) -> List<Bool> {
 }
 
 // Starts to reverse the obsolete work that nothing holds. The rest waits for a later call.
-pub fn start_reversals(edit tasks: List<Task>, today: Day) {
-  proved require ledger.is_layered(tasks)
-  claim tasks.size == (old tasks).size
-  claim every id, task in old tasks { ledger.is_same_work(task, tasks[id]) }
-  claim every id, task in old tasks {
-    tasks[id].status
-      == if task.awaits_reversal() and is_uncovered(old tasks, id) {
+pub fn start_reversals(edit plan: List<Task>, today: Day) {
+  proved require ledger.is_layered(plan)
+  claim plan.size == (old plan).size
+  claim every id, task in old plan { ledger.is_same_work(task, plan[id]) }
+  claim every id, task in old plan {
+    plan[id].status
+      == if task.awaits_reversal() and is_uncovered(old plan, id) {
         ledger.Status.reversing
       } else {
         task.status
       }
   }
 
-  claim every id, task in old tasks {
-    tasks[id].schedule
-      == if tasks[id].status == task.status {
+  claim every id, task in old plan {
+    plan[id].schedule
+      == if plan[id].status == task.status {
         task.schedule
       } else {
         Schedule { begin: today, due: today }
       }
   }
 
-  is_held = find_under(tasks, tasks.map(task => task.is_in_plan() or task.is_being_undone()))
-  for id in 0..tasks.size {
-    if tasks[id].awaits_reversal() and not is_held[id] {
-      tasks[id].status = :reversing
-      tasks[id].schedule = Schedule { begin: today, due: today }
+  is_held = find_under(plan, plan.map(task => task.is_in_plan() or task.is_being_undone()))
+  for id in 0..plan.size {
+    if plan[id].awaits_reversal() and not is_held[id] {
+      plan[id].status = :reversing
+      plan[id].schedule = Schedule { begin: today, due: today }
     }
   }
 }

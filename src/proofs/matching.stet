@@ -88,16 +88,16 @@ proof fn bases_grow(
   after: Bases,
   earlier: [TaskId],
   assigned: [TaskId],
-  tasks: [Task],
+  plan: [Task],
   known: [Task],
   steps: [Step],
   hire: Hire,
 ) {
   spec last = earlier.size
 
-  require catalog.is_ordered(steps), known.is_prefix_of(tasks)
+  require catalog.is_ordered(steps), known.is_prefix_of(plan)
   require earlier.is_prefix_of(assigned), assigned.size == last + 1
-  require is_assignment(assigned, tasks, known, steps, hire)
+  require is_assignment(assigned, plan, known, steps, hire)
   require lists_bases(before, earlier, known, steps, hire)
   require every id: TaskId {
     if id == assigned[last]

@@ -2,9 +2,9 @@
 
 part of timetable
 
-spec fn has_dependents_from(from: Int, dependents: [List<TaskId>], tasks: [Task]) -> Bool {
-  from >= 0 and every upper in from..tasks.size {
-    every lower in tasks[upper].depends_on {
+spec fn has_dependents_from(from: Int, dependents: [List<TaskId>], plan: [Task]) -> Bool {
+  from >= 0 and every upper in from..plan.size {
+    every lower in plan[upper].depends_on {
       lower < dependents.size and dependents[lower].has(upper)
     }
   }
@@ -12,15 +12,15 @@ spec fn has_dependents_from(from: Int, dependents: [List<TaskId>], tasks: [Task]
 
 // Each task that has to be undone first is one of the waits, or comes before a waiting reversal
 // that is.
-spec fn covers_stack(waits: [TaskId], id: TaskId, tasks: [Task]) -> Bool {
+spec fn covers_stack(waits: [TaskId], id: TaskId, plan: [Task]) -> Bool {
   opaque
-  every upper in 0..tasks.size {
-    if date_rules.is_undone_before(upper, id, tasks) {
+  every upper in 0..plan.size {
+    if date_rules.is_undone_before(upper, id, plan) {
       any other in waits {
         other == upper
-          or (other < tasks.size
-            and tasks[other].awaits_reversal()
-            and date_rules.is_undone_before(upper, other, tasks))
+          or (other < plan.size
+            and plan[other].awaits_reversal()
+            and date_rules.is_undone_before(upper, other, plan))
       }
     }
   }
@@ -30,12 +30,12 @@ spec fn is_searched(
   done: [TaskId],
   queue: [TaskId],
   id: TaskId,
-  tasks: [Task],
+  plan: [Task],
   dependents: [List<TaskId>],
 ) -> Bool {
   every lower in done {
-    if lower < min(tasks.size, dependents.size)
-        and (lower == id or not tasks[lower].awaits_reversal()) {
+    if lower < min(plan.size, dependents.size)
+        and (lower == id or not plan[lower].awaits_reversal()) {
       every upper in dependents[lower] { queue.has(upper) }
     }
   }
@@ -46,32 +46,31 @@ proof fn search_reaches(
   lower: TaskId,
   queue: [TaskId],
   id: TaskId,
-  tasks: [Task],
+  plan: [Task],
   dependents: [List<TaskId>],
 ) {
-  spec links = tasks.map(task => task.depends_on)
+  spec links = plan.map(task => task.depends_on)
 
-  require has_dependents_from(id, dependents, tasks),
-    is_searched(queue, queue, id, tasks, dependents)
+  require has_dependents_from(id, dependents, plan), is_searched(queue, queue, id, plan, dependents)
   require queue.has(lower), lower >= id, undoing.rests_on(links, top, lower)
   decreases top - lower
 
   claim any other in queue {
-    id < other < tasks.size
-      and (other == top or (tasks[other].awaits_reversal() and undoing.rests_on(links, top, other)))
+    id < other < plan.size
+      and (other == top or (plan[other].awaits_reversal() and undoing.rests_on(links, top, other)))
   }
 
-  if lower == id or not tasks[lower].awaits_reversal() {
+  if lower == id or not plan[lower].awaits_reversal() {
     prove every middle in lower + 1..top + 1 {
       if links[middle].has(lower) and (middle == top or undoing.rests_on(links, top, middle)) {
         any other in queue {
-          id < other < tasks.size
+          id < other < plan.size
             and (other == top
-              or (tasks[other].awaits_reversal() and undoing.rests_on(links, top, other)))
+              or (plan[other].awaits_reversal() and undoing.rests_on(links, top, other)))
         }
       }
     } by {
-      if middle != top { search_reaches(top, middle, queue, id, tasks, dependents) }
+      if middle != top { search_reaches(top, middle, queue, id, plan, dependents) }
     }
   }
 }
@@ -79,28 +78,27 @@ proof fn search_reaches(
 proof fn search_covers_stack(
   queue: [TaskId],
   id: TaskId,
-  tasks: [Task],
+  plan: [Task],
   dependents: [List<TaskId>],
 ) {
-  require has_dependents_from(id, dependents, tasks),
-    is_searched(queue, queue, id, tasks, dependents)
-  require queue.first() == id, every other in queue[1..] { other < tasks.size }
+  require has_dependents_from(id, dependents, plan), is_searched(queue, queue, id, plan, dependents)
+  require queue.first() == id, every other in queue[1..] { other < plan.size }
 
-  spec waits = queue[1..].filter(other => tasks[other].is_being_undone())
+  spec waits = queue[1..].filter(other => plan[other].is_being_undone())
 
-  claim covers_stack(waits, id, tasks)
+  claim covers_stack(waits, id, plan)
 
-  prove every upper in 0..tasks.size {
-    if date_rules.is_undone_before(upper, id, tasks) {
+  prove every upper in 0..plan.size {
+    if date_rules.is_undone_before(upper, id, plan) {
       any other in waits {
         other == upper
-          or (other < tasks.size
-            and tasks[other].awaits_reversal()
-            and date_rules.is_undone_before(upper, other, tasks))
+          or (other < plan.size
+            and plan[other].awaits_reversal()
+            and date_rules.is_undone_before(upper, other, plan))
       }
     }
   } by {
-    search_reaches(upper, id, queue, id, tasks, dependents)
+    search_reaches(upper, id, queue, id, plan, dependents)
   }
 }
 
@@ -115,11 +113,11 @@ proof fn stack_is_undone_by(at: Size, day: Int, worked: Worked) {
 
   claim date_rules.is_over_by(ids[at], day, worked.plan, followed, today)
 
-  tasks = worked.given.tasks
+  undated = worked.given.undated
   id = ids[at]
   added = worked.backlog.added[at]
-  if tasks[id].status is :obsolete {
-    begin = date_rules.latest_begin(tasks[id], followed[id], day)
+  if undated[id].status is :obsolete {
+    begin = date_rules.latest_begin(undated[id], followed[id], day)
     prove every other in worked.backlog.jobs[at].waits_for {
       if worked.plan[ids[other]].status is not :requested {
         date_rules.is_over_by(ids[other], begin, worked.plan, followed, today)
@@ -128,7 +126,7 @@ proof fn stack_is_undone_by(at: Size, day: Int, worked: Worked) {
       stack_is_undone_by(other, begin, worked)
     }
 
-    waits_cover_the_rest(added.waits_for, id, day, tasks, worked.plan, followed, today)
+    waits_cover_the_rest(added.waits_for, id, day, undated, worked.plan, followed, today)
   }
 }
 
@@ -136,12 +134,12 @@ proof fn waits_cover_the_rest(
   waits: [TaskId],
   id: TaskId,
   day: Int,
-  tasks: [Task],
+  undated: [Task],
   plan: [Task],
   followed: [Calendar],
   today: Day,
 ) {
-  require only_schedules_differ(tasks, plan), covers_stack(waits, id, tasks)
+  require only_schedules_differ(undated, plan), covers_stack(waits, id, undated)
   require id < plan.size == followed.size, date_rules.due_date(plan[id], followed[id], today) <= day
 
   spec begin = date_rules.latest_begin(plan[id], followed[id], day)
@@ -157,7 +155,7 @@ proof fn waits_cover_the_rest(
   prove every other in waits {
     every upper in 0..plan.size {
       if other < plan.size
-          and tasks[other].awaits_reversal()
+          and undated[other].awaits_reversal()
           and date_rules.is_undone_before(upper, other, plan) {
         date_rules.is_over_by(upper, begin, plan, followed, today)
       }

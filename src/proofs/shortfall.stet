@@ -2,9 +2,9 @@
 
 part of timetable
 
-spec fn are_dependents(dependents: [List<TaskId>], tasks: [Task]) -> Bool {
-  dependents.size == tasks.size and every id, uppers in dependents {
-    every upper in uppers { id < upper < tasks.size and tasks[upper].depends_on.has(id) }
+spec fn are_dependents(dependents: [List<TaskId>], plan: [Task]) -> Bool {
+  dependents.size == plan.size and every id, uppers in dependents {
+    every upper in uppers { id < upper < plan.size and plan[upper].depends_on.has(id) }
   }
 }
 
@@ -43,26 +43,26 @@ spec fn Backlog.is_chain(self, chain: [Link], spans: [Span]) -> Bool {
     }
 }
 
-spec fn Backlog.ends_by(self, day: Int, tasks: [Task], spans: [Span]) -> Bool {
+spec fn Backlog.ends_by(self, day: Int, plan: [Task], spans: [Span]) -> Bool {
   spans.size == @ids.size and every at, id in @ids {
-    id < tasks.size and (tasks[id].status is not :requested or spans[at].end <= day)
+    id < plan.size and (plan[id].status is not :requested or spans[at].end <= day)
   }
 }
 
 spec fn Backlog.falls_short_by(
   self,
   shortfall: Shortfall?,
-  tasks: [Task],
+  plan: [Task],
   spans: [Span],
   start: Day,
 ) -> Bool {
-  late = shortfall else return @ends_by(start, tasks, spans)
+  late = shortfall else return @ends_by(start, plan, spans)
   last = late.chain.last() else return false
   late.days_late > 0
     and last.end == start + late.days_late
-    and last.task < tasks.size
-    and tasks[last.task].status is :requested
-    and @ends_by(last.end, tasks, spans)
+    and last.task < plan.size
+    and plan[last.task].status is :requested
+    and @ends_by(last.end, plan, spans)
     and @is_chain(late.chain, spans)
 }
 
@@ -90,7 +90,8 @@ proof fn link_is_held_up(link: Link, at: Size, previous: Link, other: Size, work
   require critical_path.is_held_up_by(at, other, worked.backlog.jobs, worked.spans)
   claim date_rules.is_held_up(link, previous, worked.plan, worked.given.followed)
 
-  prove worked.plan.map(task => task.depends_on) == worked.given.tasks.map(task => task.depends_on)
+  prove worked.plan.map(task => task.depends_on)
+    == worked.given.undated.map(task => task.depends_on)
 }
 
 proof fn tickets_are_due_by(day: Int, worked: Worked) {

@@ -4,7 +4,8 @@ part of timetable
 
 // What the jobs are made from.
 data Given {
-  tasks: List<Task>,
+  // The plan, before it has this call's dates.
+  undated: List<Task>,
   known: List<Task>,
   steps: List<Step>,
   followed: List<Calendar>,
@@ -22,92 +23,92 @@ spec fn is_renumbered(job: Job, added: Job, at: Int, ids: [TaskId]) -> Bool {
     and every i, other in job.waits_for { other < at and ids[other] == added.waits_for[i] }
 }
 
-spec fn lists_blockers(blockers: Map<Text, List<TaskId>>, tasks: [Task], done: Int) -> Bool {
-  done <= tasks.size and every template: Text {
+spec fn lists_blockers(blockers: Map<Text, List<TaskId>>, plan: [Task], done: Int) -> Bool {
+  done <= plan.size and every template: Text {
     every id: TaskId {
       (blockers.get(template) is some(ids) and ids.has(id))
-        == (id < done and tasks[id].template == template and blocks_replacement(tasks[id]))
+        == (id < done and plan[id].template == template and blocks_replacement(plan[id]))
     }
   }
 }
 
-spec fn lists_open_work(open_work: [List<TaskId>], tasks: [Task], done: Int) -> Bool {
+spec fn lists_open_work(open_work: [List<TaskId>], plan: [Task], done: Int) -> Bool {
   open_work.size == done and every id, ids in open_work {
     every other: TaskId {
       ids.has(other)
-        == (tasks.get(other)?.status == :requested
-          and date_rules.leads_down(date_rules.finished_links(tasks), id, other))
+        == (plan.get(other)?.status == :requested
+          and date_rules.leads_down(date_rules.finished_links(plan), id, other))
     }
   }
 }
 
 spec fn is_requested_job(id: TaskId, job: Job, given: Given) -> Bool {
   opaque
-  id < given.tasks.size
+  id < given.undated.size
     and given.followed.get(id) == job.workdays.source
     and job.not_before <= given.today
     and job.target <= given.start
     and any step in given.steps {
-      step.template.id == given.tasks[id].template
+      step.template.id == given.undated[id].template
         and job.lead_days == step.template.lead_days
         and date_rules.may_begin(
-          id, job.not_before, job.waits_for, step, given.tasks, given.known, given.steps,
+          id, job.not_before, job.waits_for, step, given.undated, given.known, given.steps,
           job.workdays.source, given.today,
         )
     }
 }
 
-spec fn is_undoing_job(id: TaskId, job: Job, tasks: [Task], own: Calendar, today: Day) -> Bool {
+spec fn is_undoing_job(id: TaskId, job: Job, plan: [Task], own: Calendar, today: Day) -> Bool {
   opaque
-  id < tasks.size
-    and job.lead_days == date_rules.days_to_undo(tasks[id])
+  id < plan.size
+    and job.lead_days == date_rules.days_to_undo(plan[id])
     and job.workdays.source == own
     and job.target == job.not_before
     and every other in job.waits_for {
-      undoing.rests_on(tasks.map(task => task.depends_on), other, id)
-        and tasks[other].is_being_undone()
+      undoing.rests_on(plan.map(task => task.depends_on), other, id)
+        and plan[other].is_being_undone()
     }
-    and if tasks[id].status is :obsolete {
-      covers_stack(job.waits_for, id, tasks)
+    and if plan[id].status is :obsolete {
+      covers_stack(job.waits_for, id, plan)
     } else {
       job.waits_for.size == 0
     }
     and job.not_before
-      == if tasks[id].status is :reversing { tasks[id].schedule.begin } else { today }
+      == if plan[id].status is :reversing { plan[id].schedule.begin } else { today }
 }
 
 spec fn Backlog.has_undoing(
   self,
   from: Int,
-  tasks: [Task],
+  plan: [Task],
   followed: [Calendar],
   today: Day,
 ) -> Bool {
-  followed.size == tasks.size
-    and every id, task in tasks {
+  followed.size == plan.size
+    and every id, task in plan {
       if id >= from and task.is_being_undone() { @ids.has(id) }
     }
     and every at, id in @ids {
-      from <= id < tasks.size
-        and tasks[id].is_being_undone()
-        and is_undoing_job(id, @added[at], tasks, followed[id], today)
+      from <= id < plan.size
+        and plan[id].is_being_undone()
+        and is_undoing_job(id, @added[at], plan, followed[id], today)
     }
 }
 
 spec fn Backlog.has_right_jobs(self, given: Given) -> Bool {
-  given.followed.size == given.tasks.size and every at, id in @ids {
-    id < given.tasks.size
-      and if given.tasks[id].status is :requested {
+  given.followed.size == given.undated.size and every at, id in @ids {
+    id < given.undated.size
+      and if given.undated[id].status is :requested {
         is_requested_job(id, @added[at], given)
       } else {
-        given.tasks[id].is_being_undone()
-          and is_undoing_job(id, @added[at], given.tasks, given.followed[id], given.today)
+        given.undated[id].is_being_undone()
+          and is_undoing_job(id, @added[at], given.undated, given.followed[id], given.today)
       }
   }
 }
 
-spec fn Backlog.has_all_pending(self, tasks: [Task]) -> Bool {
-  every id, task in tasks {
+spec fn Backlog.has_all_pending(self, plan: [Task]) -> Bool {
+  every id, task in plan {
     if task.is_pending() { @ids.has(id) }
   }
 }
@@ -164,8 +165,8 @@ spec fn Worked.is_consistent(self) -> Bool {
   jobs = @backlog.jobs
   catalog.is_ordered(@given.steps)
     and @backlog.has_right_jobs(@given)
-    and @backlog.has_all_pending(@given.tasks)
-    and only_schedules_differ(@given.tasks, @plan)
+    and @backlog.has_all_pending(@given.undated)
+    and only_schedules_differ(@given.undated, @plan)
     and @spans.size == jobs.size
     and critical_path.leaves_time_from(0, jobs, @deadlines)
     and every at in 0..jobs.size {
@@ -210,7 +211,7 @@ proof fn ticket_can_be_followed(at: Size, step: Step, worked: Worked) {
     given.today,
   )
 
-  dates_change_no_waits(id, step, given.tasks, worked.plan, given.steps)
+  dates_change_no_waits(id, step, given.undated, worked.plan, given.steps)
   schedule = worked.plan[id].schedule
   job = worked.backlog.jobs[at]
   added = worked.backlog.added[at]
@@ -242,7 +243,7 @@ proof fn tickets_can_be_followed(worked: Worked) {
   claim date_rules.can_be_followed(
     worked.plan, worked.given.known, worked.given.steps, worked.given.followed, worked.given.today,
   )
-  claim keeps_reversals(worked.given.tasks, worked.plan, worked.given.followed)
+  claim keeps_reversals(worked.given.undated, worked.plan, worked.given.followed)
 
   prove every at, id in worked.backlog.ids {
     every step in worked.given.steps {

@@ -3,10 +3,10 @@
 
 part of timetable
 
-spec fn waits_come_first(assigned: [TaskId], tasks: [Task]) -> Bool {
+spec fn waits_come_first(assigned: [TaskId], plan: [Task]) -> Bool {
   every position, id in assigned {
-    id < tasks.size and every later in position..assigned.size {
-      if tasks[id].status is :requested { not tasks[id].schedule.waits_for.has(assigned[later]) }
+    id < plan.size and every later in position..assigned.size {
+      if plan[id].status is :requested { not plan[id].schedule.waits_for.has(assigned[later]) }
     }
   }
 }
@@ -39,13 +39,13 @@ spec fn only_moves_earlier(plan: [Task], final: [Task]) -> Bool {
   }
 }
 
-spec fn Backlog.is_workable(self, at: Size, dates: Schedule, tasks: [Task], spans: [Span]) -> Bool {
+spec fn Backlog.is_workable(self, at: Size, dates: Schedule, plan: [Task], spans: [Span]) -> Bool {
   at < min(@jobs.size, spans.size)
     and dates.begin >= spans[at].begin
     and date_rules.has_time_for(@jobs[at].lead_days, dates, @jobs[at].workdays.source)
     and every other in dates.waits_for {
-      other < tasks.size
-        and if tasks[other].status is :requested { tasks[other].schedule.due <= dates.begin }
+      other < plan.size
+        and if plan[other].status is :requested { plan[other].schedule.due <= dates.begin }
     }
 }
 
@@ -182,7 +182,7 @@ proof fn workable_dates_can_be_followed(
     given.today,
   )
   prove is_requested_job(ids[at], worked.backlog.added[at], given)
-  dates_change_no_waits(ids[at], step, given.tasks, final, given.steps)
+  dates_change_no_waits(ids[at], step, given.undated, final, given.steps)
   prove every other in job.waits_for {
     date_rules.is_over_by(ids[other], dates.begin, final, given.followed, given.today)
   } by {
@@ -341,10 +341,10 @@ proof fn nothing_is_over_early(
       given.today,
     )
   } else {
-    prove is_undoing_job(id, added, given.tasks, given.followed[id], given.today)
+    prove is_undoing_job(id, added, given.undated, given.followed[id], given.today)
     if final[id].status is :obsolete {
       begin = date_rules.latest_begin(final[id], given.followed[id], day)
-      prove final.map(task => task.depends_on) == given.tasks.map(task => task.depends_on)
+      prove final.map(task => task.depends_on) == given.undated.map(task => task.depends_on)
       prove every other in worked.backlog.jobs[at].waits_for {
         worked.spans[other].end <= begin
       } by {
