@@ -43,6 +43,8 @@ export fn adjust(
     []
   }
 
+  spec missed = ledger.find_missed_cancels(stored, reported)
+
   // A refusal is never taken for an empty list, which would undo or repeat all of the work.
   claim if succeeds { catalog.steps_for(templates, hire) == needed }
   claim if succeeds {
@@ -72,7 +74,7 @@ export fn adjust(
   claim if succeeds { rules.lacks_no_reversal(result.tasks, stored, templates) }
   claim if succeeds { rules.reverses_in_order(result, reported) }
   claim if succeeds { rules.forgets_nothing(result, reported) }
-  claim if succeeds { rules.tells_of_changes(result, stored, reported) }
+  claim if succeeds { rules.tells_of_changes(result, reported, missed) }
   claim if succeeds { rules.warns_of_reversals(result, stored) }
   claim if succeeds { rules.instructs_once(result) }
   claim if succeeds {
@@ -114,7 +116,7 @@ export fn adjust(
 
   claim if succeeds {
     theirs = calendar_rules.followed_by(result.tasks, needed, calendars)
-    tolerance_rules.tolerates_small_slips(result.tasks, stored, reported, needed, theirs, today)
+    tolerance_rules.tolerates_small_slips(result.tasks, reported, missed, needed, theirs, today)
   }
 
   // The next call accepts the tasks that this one returns.
@@ -122,6 +124,7 @@ export fn adjust(
 
   steps = catalog.steps_for(templates, hire)
   known = ledger.with_reversals(ledger.record(stored, reports, today), templates)
+  missed_cancels = ledger.find_missed_cancels(stored, known)
   given = Almanac.of(calendars, templates)
   if calendar.is_missing(hire.start) and not templates.is_empty() { fail :missing_start }
 
@@ -132,8 +135,16 @@ export fn adjust(
   spec trimmed = plan
   undoing.start_reversals(edit plan, today)
   followed = given.followed_by(plan, steps, assigned)
-  shortfall =
-    timetable.set_dates(edit plan, stored, known, steps, assigned, followed, hire.start, today)
+  shortfall = timetable.set_dates(
+    edit plan,
+    known,
+    missed_cancels,
+    steps,
+    assigned,
+    followed,
+    hire.start,
+    today,
+  )
   found = conflicts.among(plan)
   spec sources = workdays.sources_of(followed)
   prove sources == calendar_rules.followed_by(plan, steps, calendars)
@@ -147,7 +158,7 @@ export fn adjust(
   proof rules.open_work_comes_first(plan, known, steps, hire, sources, today)
   proof calendar_rules.closed_days_are_respected(plan, known, steps, calendars, today)
   Adjustment {
-    instructions: instructions.between(stored, known, plan),
+    instructions: instructions.between(known, missed_cancels, plan),
     tasks: plan,
     shortfall,
     conflicts: found,

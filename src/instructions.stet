@@ -10,14 +10,16 @@ pub data Instruction { action: Action, task: TaskId }
 
 // Whether a ticket's schedule is the one that it was told, less the waits that have ended, and no
 // wait for a cancel has become one for a reversal.
-pub spec fn still_stands(told: Schedule, now: Schedule, stored: [Task], known: [Task]) -> Bool {
+pub spec fn still_stands(
+  told: Schedule,
+  now: Schedule,
+  known: [Task],
+  missed_cancels: [Bool],
+) -> Bool {
   opaque
   told.begin == now.begin
     and told.due == now.due
-    and every id in now.waits_for {
-      told.waits_for.has(id)
-        and not (stored.get(id)?.status == :canceling and known.get(id)?.status == :obsolete)
-    }
+    and every id in now.waits_for { told.waits_for.has(id) and missed_cancels.get(id) != true }
     and every id in told.waits_for {
       now.waits_for.has(id) or (id < known.size and date_rules.is_settled(known[id]))
     }
@@ -25,23 +27,22 @@ pub spec fn still_stands(told: Schedule, now: Schedule, stored: [Task], known: [
 
 // A ticket needn't be told that something it waited for is done. But it would go on waiting for
 // something that's still pending, and might stop waiting for canceled work that's completed anyway.
-pub fn has_moved(told: Schedule, now: Schedule, stored: [Task], known: [Task]) -> Bool {
-  claim result == not still_stands(told, now, stored, known)
+pub fn has_moved(told: Schedule, now: Schedule, known: [Task], missed_cancels: [Bool]) -> Bool {
+  claim result == not still_stands(told, now, known, missed_cancels)
 
   told_waits = Set.of(told.waits_for)
   waits_now = Set.of(now.waits_for)
   told.begin != now.begin
     or told.due != now.due
-    or now.waits_for.any(id => not told_waits.has(id))
-    or now.waits_for.any(id => stored[id].status is :canceling and known[id].status is :obsolete)
+    or now.waits_for.any(id => not told_waits.has(id) or missed_cancels[id])
     or told.waits_for.any(id => known[id].is_pending() and not waits_now.has(id))
 }
 
 spec fn is_called_for(
   action: Action,
   id: Int,
-  stored: [Task],
   known: [Task],
+  missed_cancels: [Bool],
   plan: [Task],
 ) -> Bool {
   now = plan.get(id) else return false
@@ -52,29 +53,29 @@ spec fn is_called_for(
     :reverse => was.status is :completed | :obsolete and now.status is :reversing
     :reschedule => was.status is :requested | :reversing
       and now.status == was.status
-      and not still_stands(was.schedule, now.schedule, stored, known)
+      and not still_stands(was.schedule, now.schedule, known, missed_cancels)
   }
 }
 
-fn action_for(id: TaskId, stored: [Task], known: [Task], plan: [Task]) -> Action? {
+fn action_for(id: TaskId, known: [Task], missed_cancels: [Bool], plan: [Task]) -> Action? {
   if id >= known.size { return :request }
   match (known[id].status, plan[id].status) {
     (:requested, :canceling) => :cancel
     (:completed | :obsolete, :reversing) => :reverse
     (:requested, :requested) | (:reversing, :reversing)
-      if has_moved(known[id].schedule, plan[id].schedule, stored, known) => :reschedule
+      if has_moved(known[id].schedule, plan[id].schedule, known, missed_cancels) => :reschedule
     else => none
   }
 }
 
-pub fn between(stored: [Task], known: [Task], plan: [Task]) -> List<Instruction> {
+pub fn between(known: [Task], missed_cancels: [Bool], plan: [Task]) -> List<Instruction> {
   claim every instruction in result {
-    is_called_for(instruction.action, instruction.task, stored, known, plan)
+    is_called_for(instruction.action, instruction.task, known, missed_cancels, plan)
   }
 
   claim every task in 0..plan.size {
     every action: Action {
-      if is_called_for(action, task, stored, known, plan) {
+      if is_called_for(action, task, known, missed_cancels, plan) {
         result.has(Instruction { action, task })
       }
     }
@@ -87,7 +88,7 @@ pub fn between(stored: [Task], known: [Task], plan: [Task]) -> List<Instruction>
 
   var found = List<Instruction>()
   for task in 0..plan.size {
-    if action_for(task, stored, known, plan) is some(action) {
+    if action_for(task, known, missed_cancels, plan) is some(action) {
       found.push(Instruction { action, task })
     }
   }

@@ -229,3 +229,16 @@ spec fn takes_reversal(before: Task, after: Task, templates: [Template]) -> Bool
       every template in templates { template.id != before.template or template.reversal is none }
     }
 }
+
+// Flags each task that was being canceled, and has just been reported completed instead. A wait for
+// its cancel is now a wait for its reversal.
+pub fn find_missed_cancels(stored: [Task], known: [Task]) -> List<Bool> {
+  claim result.size == known.size
+  claim every id, task in known {
+    result[id] == (stored.get(id)?.status == :canceling and task.status == :obsolete)
+  }
+
+  List.filled_by(known.size, id => {
+    stored[id].status is :canceling and known[id].status is :obsolete
+  })
+}

@@ -174,12 +174,12 @@ pub spec fn forgets_nothing(answer: Adjustment, known: [Task]) -> Bool {
 
 // An open ticket, or a reversal from an earlier call, is left alone exactly when its schedule
 // stands, less the waits that have ended.
-pub spec fn tells_of_changes(answer: Adjustment, stored: [Task], known: [Task]) -> Bool {
+pub spec fn tells_of_changes(answer: Adjustment, known: [Task], missed_cancels: [Bool]) -> Bool {
   every id, task in answer.tasks {
     orders(answer, :reschedule, id)
       == (id < known.size
         and (task.status is :requested or known[id].status is :reversing)
-        and not instructions.still_stands(known[id].schedule, task.schedule, stored, known))
+        and not instructions.still_stands(known[id].schedule, task.schedule, known, missed_cancels))
   }
 }
 

@@ -389,16 +389,16 @@ fn Backlog.can_work(self, at: Size, dates: Schedule, plan: [Task], spans: [Span]
 fn Backlog.keep_dates(
   self,
   edit plan: List<Task>,
-  stored: [Task],
   known: [Task],
+  missed_cancels: [Bool],
   steps: [Step],
   assigned: [TaskId],
   spans: [Span],
 ) {
   proved require is_plan(assigned, plan, steps) and waits_come_first(assigned, plan)
-  claim tolerance_rules.stays_near_plan(plan, old plan, stored, known, steps)
+  claim tolerance_rules.stays_near_plan(plan, old plan, known, missed_cancels, steps)
   claim only_moves_earlier(old plan, plan)
-  claim @has_kept(assigned.size, plan, old plan, stored, known, steps, assigned, spans)
+  claim @has_kept(assigned.size, plan, old plan, known, missed_cancels, steps, assigned, spans)
 
   for position, id in assigned {
     invariant only_moves_earlier(old plan, plan)
@@ -406,7 +406,7 @@ fn Backlog.keep_dates(
       plan[assigned[later]] == (old plan)[assigned[later]]
     }
 
-    invariant @has_kept(position, plan, old plan, stored, known, steps, assigned, spans)
+    invariant @has_kept(position, plan, old plan, known, missed_cancels, steps, assigned, spans)
 
     tolerance = steps[position].template.tolerance_days
     if tolerance == 0 or id >= known.size or plan[id].status is not :requested { continue }
@@ -414,7 +414,7 @@ fn Backlog.keep_dates(
     told = known[id].schedule
     kept = Schedule { ..plan[id].schedule, begin: told.begin, due: told.due }
     if slips_within(tolerance, told, plan[id].schedule)
-        and not instructions.has_moved(told, kept, stored, known)
+        and not instructions.has_moved(told, kept, known, missed_cancels)
         and @can_work(@positions[id], kept, plan, spans) {
       plan[id].schedule = kept
     }
@@ -441,12 +441,12 @@ spec fn waits_exist(plan: [Task]) -> Bool {
   }
 }
 
-// Sets the schedule of each task that's requested or reversing. `stored` has the tasks as they were
-// before the reports, and `known` before the plan changed. `followed` has each task's calendar.
+// Sets the schedule of each task that's requested or reversing. `followed` has each task's
+// calendar.
 pub fn set_dates(
   edit plan: List<Task>,
-  stored: [Task],
   known: [Task],
+  missed_cancels: [Bool],
   steps: [Step],
   assigned: [TaskId],
   followed: [Frozen<Workdays>],
@@ -467,7 +467,7 @@ pub fn set_dates(
 
   claim if succeeds { keeps_reversals(old plan, plan, sources) }
   claim if succeeds {
-    tolerance_rules.tolerates_small_slips(plan, stored, known, steps, sources, today)
+    tolerance_rules.tolerates_small_slips(plan, known, missed_cancels, steps, sources, today)
   }
 
   var backlog = Backlog {}
@@ -479,12 +479,12 @@ pub fn set_dates(
   spec given = Given { undated: plan, known, steps, followed: sources, start, today }
   backlog.write_schedules(edit plan, spans, deadlines, today)
 
-  spec worked = Worked { given, stored, backlog, spans, deadlines, plan: plan }
+  spec worked = Worked { given, missed_cancels, backlog, spans, deadlines, plan: plan }
   proof tickets_can_be_followed(worked)
   shortfall = backlog.shortfall(plan, spans, start)
   proof lateness_is_reported(shortfall, worked)
   proof steps_follow_their_waits(assigned, worked)
-  backlog.keep_dates(edit plan, stored, known, steps, assigned, spans)
+  backlog.keep_dates(edit plan, known, missed_cancels, steps, assigned, spans)
   proof small_slips_are_tolerated(plan, assigned, worked)
   proof kept_dates_can_be_followed(plan, assigned, worked)
   proof kept_dates_hide_no_lateness(shortfall, plan, assigned, worked)

@@ -12,7 +12,8 @@ fn replan(edit tasks: List<Task>, hire: Hire, today: Day) -> Shortfall? {
   matching.keep_only(edit tasks, assigned)
   undoing.start_reversals(edit tasks, today)
   followed = Almanac.of([], templates).followed_by(tasks, steps, assigned)
-  set_dates(edit tasks, known, known, steps, assigned, followed, hire.start, today)
+  missed_cancels = List.filled(known.size, false)
+  set_dates(edit tasks, known, missed_cancels, steps, assigned, followed, hire.start, today)
 }
 
 // The engineer's plan from the 1st, with some tasks completed on the given days of March.

@@ -16,8 +16,8 @@ spec fn is_near(dates: Schedule, planned: Schedule, step: Step) -> Bool {
 pub spec fn stays_near_plan(
   final: [Task],
   plan: [Task],
-  stored: [Task],
   known: [Task],
+  missed_cancels: [Bool],
   steps: [Step],
 ) -> Bool {
   final.size == plan.size and every id, task in final {
@@ -25,7 +25,7 @@ pub spec fn stays_near_plan(
       and if task.schedule != plan[id].schedule {
         task.status is :requested
           and id < known.size
-          and instructions.still_stands(known[id].schedule, task.schedule, stored, known)
+          and instructions.still_stands(known[id].schedule, task.schedule, known, missed_cancels)
           and any step in steps {
             step.template.id == task.template and is_near(task.schedule, plan[id].schedule, step)
           }
@@ -39,8 +39,8 @@ pub spec fn is_moved_needlessly(
   id: Int,
   step: Step,
   final: [Task],
-  stored: [Task],
   known: [Task],
+  missed_cancels: [Bool],
   steps: [Step],
   followed: [Calendar],
   today: Day,
@@ -50,14 +50,14 @@ pub spec fn is_moved_needlessly(
   kept = Schedule { ..schedule, begin: told.begin, due: told.due }
   kept != schedule
     and is_near(kept, schedule, step)
-    and instructions.still_stands(told, kept, stored, known)
+    and instructions.still_stands(told, kept, known, missed_cancels)
     and date_rules.can_follow(id, kept, step, final, known, steps, followed, today)
 }
 
 pub spec fn tolerates_small_slips(
   final: [Task],
-  stored: [Task],
   known: [Task],
+  missed_cancels: [Bool],
   steps: [Step],
   followed: [Calendar],
   today: Day,
@@ -66,7 +66,7 @@ pub spec fn tolerates_small_slips(
   every id, task in final {
     every step in steps {
       if task.status is :requested and task.template == step.template.id {
-        not is_moved_needlessly(id, step, final, stored, known, steps, followed, today)
+        not is_moved_needlessly(id, step, final, known, missed_cancels, steps, followed, today)
       }
     }
   }

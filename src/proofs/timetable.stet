@@ -154,7 +154,7 @@ spec fn Backlog.has_scheduled(
 // All that `set_dates` is given, and works out.
 data Worked {
   given: Given,
-  stored: List<Task>,
+  missed_cancels: List<Bool>,
   backlog: Backlog,
   spans: List<Span>,
   deadlines: List<Int>,

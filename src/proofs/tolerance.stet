@@ -55,8 +55,8 @@ spec fn Backlog.is_decided(
   tolerance: Tolerance,
   planned: Schedule,
   final: [Task],
-  stored: [Task],
   known: [Task],
+  missed_cancels: [Bool],
   spans: [Span],
 ) -> Bool {
   opaque
@@ -64,7 +64,7 @@ spec fn Backlog.is_decided(
   told = known.get(id)?.schedule else return schedule == planned
   kept = Schedule { ..planned, begin: told.begin, due: told.due }
   is_kept = slips_within(tolerance, told, planned)
-    and instructions.still_stands(told, kept, stored, known)
+    and instructions.still_stands(told, kept, known, missed_cancels)
     and @positions.get(id) is some(at)
     and @is_workable(at, kept, final, spans)
   schedule == if is_kept { kept } else { planned }
@@ -75,8 +75,8 @@ spec fn Backlog.has_kept(
   done: Int,
   final: [Task],
   plan: [Task],
-  stored: [Task],
   known: [Task],
+  missed_cancels: [Bool],
   steps: [Step],
   assigned: [TaskId],
   spans: [Span],
@@ -90,8 +90,8 @@ spec fn Backlog.has_kept(
           steps[position].template.tolerance_days,
           plan[id].schedule,
           final,
-          stored,
           known,
+          missed_cancels,
           spans,
         )
       }
@@ -103,7 +103,7 @@ spec fn Worked.leads_to(self, final: [Task], assigned: [TaskId]) -> Bool {
     and is_plan(assigned, @plan, @given.steps)
     and only_moves_earlier(@plan, final)
     and @backlog.has_kept(
-      assigned.size, final, @plan, @stored, @given.known, @given.steps, assigned, @spans,
+      assigned.size, final, @plan, @given.known, @missed_cancels, @given.steps, assigned, @spans,
     )
 }
 
@@ -424,7 +424,7 @@ proof fn small_slip_is_tolerated(
   require final[id].status is :requested
 
   claim not tolerance_rules.is_moved_needlessly(
-    id, step, final, worked.stored, given.known, given.steps, given.followed, given.today,
+    id, step, final, given.known, worked.missed_cancels, given.steps, given.followed, given.today,
   )
 
   planned = worked.plan[id].schedule
@@ -444,7 +444,7 @@ proof fn small_slips_are_tolerated(final: [Task], assigned: [TaskId], worked: Wo
   require worked.leads_to(final, assigned)
 
   claim tolerance_rules.tolerates_small_slips(
-    final, worked.stored, given.known, given.steps, given.followed, given.today,
+    final, given.known, worked.missed_cancels, given.steps, given.followed, given.today,
   )
 
   prove every position, id in assigned {
@@ -453,8 +453,8 @@ proof fn small_slips_are_tolerated(final: [Task], assigned: [TaskId], worked: Wo
         id,
         given.steps[position],
         final,
-        worked.stored,
         given.known,
+        worked.missed_cancels,
         given.steps,
         given.followed,
         given.today,
