@@ -11,10 +11,9 @@ import ./src/ledger { Report, Task }
 import ./src/matching
 import ./src/problem { Problem }
 import ./src/rules
-import ./src/timetable { Shortfall }
+import ./src/timetable { Given, Shortfall }
 import ./src/tolerance_rules
 import ./src/undoing
-import ./src/workdays
 
 pub data Adjustment {
   // Every task so far. The service keeps these, and passes them to the next call.
@@ -125,7 +124,7 @@ export fn adjust(
   steps = catalog.steps_for(templates, hire)
   known = ledger.with_reversals(ledger.record(stored, reports, today), templates)
   missed_cancels = ledger.find_missed_cancels(stored, known)
-  given = Almanac.of(calendars, templates)
+  almanac = Almanac.of(calendars, templates)
   if calendar.is_missing(hire.start) and not templates.is_empty() { fail :missing_start }
 
   var plan = copy known
@@ -134,19 +133,19 @@ export fn adjust(
   matching.keep_only(edit plan, assigned)
   spec trimmed = plan
   undoing.start_reversals(edit plan, today)
-  followed = given.followed_by(plan, steps, assigned)
-  shortfall = timetable.set_dates(
-    edit plan,
+  given = Given {
     known,
     missed_cancels,
     steps,
     assigned,
-    followed,
-    hire.start,
+    workdays: almanac.followed_by(plan, steps, assigned),
+    start: hire.start,
     today,
-  )
+  }
+
+  shortfall = timetable.set_dates(edit plan, given)
   found = conflicts.among(plan)
-  spec sources = workdays.sources_of(followed)
+  spec sources = given.followed()
   prove sources == calendar_rules.followed_by(plan, steps, calendars)
   proof undoing.stays_uncovered(trimmed, plan)
   proof rules.assigned_plan_is_right(plan, known, matched, assigned, steps, hire)

@@ -14,6 +14,21 @@ import ./tolerance_rules
 import ./undoing
 import ./workdays { Workdays, sources_of }
 
+// What a plan's dates are worked out from.
+pub data Given {
+  known: [Task],
+  missed_cancels: [Bool],
+  steps: [Step],
+  // The plan's task for each step.
+  assigned: [TaskId],
+  // The working days of each task in the plan.
+  workdays: [Frozen<Workdays>],
+  start: Day,
+  today: Day,
+}
+
+pub spec fn Given.followed(self) -> [Calendar] { sources_of(@workdays) }
+
 // The soonest that a task can be done, or undone if it has left the plan.
 pub data Link { task: TaskId, begin: Day, end: Day }
 
@@ -45,13 +60,13 @@ fn Backlog.add(edit self, id: TaskId, job: Job) {
 }
 
 // Cancels and reversals count toward the start date, since a replacement may have to wait for them.
-fn Backlog.add_undoing(edit self, plan: [Task], followed: [Frozen<Workdays>], today: Day) {
-  proved require @ids.size == 0 and ledger.is_layered(plan) and followed.size == plan.size
-  claim @has_undoing(0, plan, sources_of(followed), today)
+fn Backlog.add_undoing(edit self, plan: [Task], given: Given) {
+  proved require @ids.size == 0 and ledger.is_layered(plan) and given.workdays.size == plan.size
+  claim @has_undoing(0, plan, given.followed(), given.today)
 
   var dependents = List.filled(plan.size, List<TaskId>())
   for id, task in reverse plan {
-    invariant @has_undoing(id, plan, sources_of(followed), today)
+    invariant @has_undoing(id, plan, given.followed(), given.today)
       and are_dependents(dependents, plan)
 
     for done, dependency in task.depends_on {
@@ -62,7 +77,7 @@ fn Backlog.add_undoing(edit self, plan: [Task], followed: [Frozen<Workdays>], to
     }
 
     if task.is_being_undone() {
-      @add(id, undoing_job(id, plan, dependents, followed[id], today))
+      @add(id, undoing_job(id, plan, dependents, given.workdays[id], given.today))
     }
   }
 }
@@ -121,43 +136,35 @@ fn nearest_undoing(id: TaskId, plan: [Task], dependents: [List<TaskId>]) -> List
   queue[1..].filter(other => plan[other].is_being_undone())
 }
 
-fn Backlog.add_requested(
-  edit self,
-  plan: [Task],
-  known: [Task],
-  steps: [Step],
-  assigned: [TaskId],
-  followed: [Frozen<Workdays>],
-  start: Day,
-  today: Day,
-) {
-  spec given = Given { undated: plan, known, steps, followed: sources_of(followed), start, today }
-  proved require @has_undoing(0, plan, given.followed, today) and is_plan(assigned, plan, steps)
+fn Backlog.add_requested(edit self, plan: [Task], given: Given) {
+  proved require @has_undoing(0, plan, given.followed(), given.today)
+    and is_plan(given.assigned, plan, given.steps)
   proved require ledger.is_layered(plan)
-  claim @has_right_jobs(given) and @has_all_pending(plan) and @is_in_order_of(assigned)
+  claim @has_right_jobs(plan, given) and @has_all_pending(plan) and @is_in_order_of(given.assigned)
 
   open_work = open_work_by_task(plan)
   in_the_way = blockers_by_template(plan)
-  for at, step in steps {
+  for at, step in given.steps {
     invariant every id, other in plan {
       @ids.has(id)
-        == (other.is_being_undone() or (other.status is :requested and assigned[..at].has(id)))
+        == (other.is_being_undone()
+          or (other.status is :requested and given.assigned[..at].has(id)))
     }
 
-    id = assigned[at]
+    id = given.assigned[at]
     if plan[id].status is not :requested { continue }
 
-    began = day_begun(id, known, followed[id], today)
+    began = day_begun(id, given.known, given.workdays[id], given.today)
     job = Job {
-      not_before: began else today,
+      not_before: began else given.today,
       lead_days: step.template.lead_days,
-      workdays: followed[id],
+      workdays: given.workdays[id],
       waits_for: if began is none {
-        waits_of(at, plan, steps, assigned, open_work, in_the_way)
+        waits_of(at, plan, given.steps, given.assigned, open_work, in_the_way)
       } else {
         []
       },
-      target: target_for(start, step.template.margin_days, followed[id]),
+      target: target_for(given.start, step.template.margin_days, given.workdays[id]),
     }
 
     @add(id, job)
@@ -386,35 +393,34 @@ fn Backlog.can_work(self, at: Size, dates: Schedule, plan: [Task], spans: [Span]
 
 // Gives an open ticket its own dates back if the plan's are only a little later, and its own can
 // still be worked. The steps are in order, so what it waits for already has its final dates.
-fn Backlog.keep_dates(
-  self,
-  edit plan: List<Task>,
-  known: [Task],
-  missed_cancels: [Bool],
-  steps: [Step],
-  assigned: [TaskId],
-  spans: [Span],
-) {
-  proved require is_plan(assigned, plan, steps) and waits_come_first(assigned, plan)
-  claim tolerance_rules.stays_near_plan(plan, old plan, known, missed_cancels, steps)
+fn Backlog.keep_dates(self, edit plan: List<Task>, given: Given, spans: [Span]) {
+  proved require is_plan(given.assigned, plan, given.steps)
+    and waits_come_first(given.assigned, plan)
+  claim tolerance_rules.stays_near_plan(
+    plan,
+    old plan,
+    given.known,
+    given.missed_cancels,
+    given.steps,
+  )
   claim only_moves_earlier(old plan, plan)
-  claim @has_kept(assigned.size, plan, old plan, known, missed_cancels, steps, assigned, spans)
+  claim @has_kept(given.assigned.size, plan, old plan, given, spans)
 
-  for position, id in assigned {
+  for position, id in given.assigned {
     invariant only_moves_earlier(old plan, plan)
-    invariant every later in position..assigned.size {
-      plan[assigned[later]] == (old plan)[assigned[later]]
+    invariant every later in position..given.assigned.size {
+      plan[given.assigned[later]] == (old plan)[given.assigned[later]]
     }
 
-    invariant @has_kept(position, plan, old plan, known, missed_cancels, steps, assigned, spans)
+    invariant @has_kept(position, plan, old plan, given, spans)
 
-    tolerance = steps[position].template.tolerance_days
-    if tolerance == 0 or id >= known.size or plan[id].status is not :requested { continue }
+    tolerance = given.steps[position].template.tolerance_days
+    if tolerance == 0 or id >= given.known.size or plan[id].status is not :requested { continue }
 
-    told = known[id].schedule
+    told = given.known[id].schedule
     kept = Schedule { ..plan[id].schedule, begin: told.begin, due: told.due }
     if slips_within(tolerance, told, plan[id].schedule)
-        and not instructions.has_moved(told, kept, known, missed_cancels)
+        and not instructions.has_moved(told, kept, given.known, given.missed_cancels)
         and @can_work(@positions[id], kept, plan, spans) {
       plan[id].schedule = kept
     }
@@ -441,52 +447,50 @@ spec fn waits_exist(plan: [Task]) -> Bool {
   }
 }
 
-// Sets the schedule of each task that's requested or reversing. `followed` has each task's
-// calendar.
-pub fn set_dates(
-  edit plan: List<Task>,
-  known: [Task],
-  missed_cancels: [Bool],
-  steps: [Step],
-  assigned: [TaskId],
-  followed: [Frozen<Workdays>],
-  start: Day,
-  today: Day,
-) -> Shortfall? fails Problem {
-  spec sources = sources_of(followed)
-  proved require is_plan(assigned, plan, steps) and ledger.is_intact(plan)
-  proved require followed.size == plan.size
+// Sets the schedule of each task that's requested or reversing.
+pub fn set_dates(edit plan: List<Task>, given: Given) -> Shortfall? fails Problem {
+  spec known = given.known
+  spec steps = given.steps
+  spec followed = given.followed()
+  spec today = given.today
+  proved require is_plan(given.assigned, plan, steps) and ledger.is_intact(plan)
+  proved require given.workdays.size == plan.size
   claim only_schedules_differ(old plan, plan) and waits_exist(plan)
+  claim if succeeds { keeps_reversals(old plan, plan, followed) }
   claim if succeeds {
-    date_rules.can_be_followed(plan, known, steps, sources, today)
+    date_rules.can_be_followed(plan, known, steps, followed, today)
   }
 
   claim if succeeds {
-    date_rules.reports_lateness(result, start, plan, known, steps, sources, today)
+    date_rules.reports_lateness(result, given.start, plan, known, steps, followed, today)
   }
 
-  claim if succeeds { keeps_reversals(old plan, plan, sources) }
   claim if succeeds {
-    tolerance_rules.tolerates_small_slips(plan, known, missed_cancels, steps, sources, today)
+    tolerance_rules.tolerates_small_slips(plan, known, given.missed_cancels, steps, followed, today)
   }
 
   var backlog = Backlog {}
-  backlog.add_undoing(plan, followed, today)
-  backlog.add_requested(plan, known, steps, assigned, followed, start, today)
+  backlog.add_undoing(plan, given)
+  backlog.add_requested(plan, given)
 
-  spans = critical_path.earliest(backlog.jobs, today)
+  spans = critical_path.earliest(backlog.jobs, given.today)
   deadlines = critical_path.deadlines(backlog.jobs)
-  spec given = Given { undated: plan, known, steps, followed: sources, start, today }
-  backlog.write_schedules(edit plan, spans, deadlines, today)
+  backlog.write_schedules(edit plan, spans, deadlines, given.today)
+  shortfall = backlog.shortfall(plan, spans, given.start)
 
-  spec worked = Worked { given, missed_cancels, backlog, spans, deadlines, plan: plan }
-  proof tickets_can_be_followed(worked)
-  shortfall = backlog.shortfall(plan, spans, start)
-  proof lateness_is_reported(shortfall, worked)
-  proof steps_follow_their_waits(assigned, worked)
-  backlog.keep_dates(edit plan, known, missed_cancels, steps, assigned, spans)
-  proof small_slips_are_tolerated(plan, assigned, worked)
-  proof kept_dates_can_be_followed(plan, assigned, worked)
-  proof kept_dates_hide_no_lateness(shortfall, plan, assigned, worked)
+  spec worked = Worked { given, undated: old plan, backlog, spans, deadlines, plan }
+  proof {
+    tickets_can_be_followed(worked)
+    lateness_is_reported(shortfall, worked)
+    steps_follow_their_waits(worked)
+  }
+
+  backlog.keep_dates(edit plan, given, spans)
+  proof {
+    small_slips_are_tolerated(plan, worked)
+    kept_dates_can_be_followed(plan, worked)
+    kept_dates_hide_no_lateness(shortfall, plan, worked)
+  }
+
   shortfall
 }

@@ -11,9 +11,10 @@ fn replan(edit tasks: List<Task>, hire: Hire, today: Day) -> Shortfall? {
   assigned = matching.assign(edit tasks, steps, hire, today)
   matching.keep_only(edit tasks, assigned)
   undoing.start_reversals(edit tasks, today)
-  followed = Almanac.of([], templates).followed_by(tasks, steps, assigned)
+  workdays = Almanac.of([], templates).followed_by(tasks, steps, assigned)
   missed_cancels = List.filled(known.size, false)
-  set_dates(edit tasks, known, missed_cancels, steps, assigned, followed, hire.start, today)
+  given = Given { known, missed_cancels, steps, assigned, workdays, start: hire.start, today }
+  set_dates(edit tasks, given)
 }
 
 // The engineer's plan from the 1st, with some tasks completed on the given days of March.

@@ -104,7 +104,7 @@ proof fn search_covers_stack(
 
 proof fn stack_is_undone_by(at: Size, day: Int, worked: Worked) {
   spec ids = worked.backlog.ids
-  spec followed = worked.given.followed
+  spec followed = worked.given.followed()
   spec today = worked.given.today
 
   require worked.is_consistent(), at < ids.size, worked.spans[at].end <= day
@@ -113,7 +113,7 @@ proof fn stack_is_undone_by(at: Size, day: Int, worked: Worked) {
 
   claim date_rules.is_over_by(ids[at], day, worked.plan, followed, today)
 
-  undated = worked.given.undated
+  undated = worked.undated
   id = ids[at]
   added = worked.backlog.added[at]
   if undated[id].status is :obsolete {

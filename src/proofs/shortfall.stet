@@ -69,7 +69,11 @@ spec fn Backlog.falls_short_by(
 proof fn link_takes_lead_time(link: Link, at: Size, worked: Worked) {
   require worked.is_consistent(), worked.backlog.is_link_for(link, at, worked.spans)
   claim date_rules.takes_lead_time(
-    link, worked.plan, worked.given.steps, worked.given.followed, worked.given.today,
+    link,
+    worked.plan,
+    worked.given.steps,
+    worked.given.followed(),
+    worked.given.today,
   )
 }
 
@@ -80,7 +84,11 @@ proof fn first_link_begins_at_once(link: Link, at: Size, worked: Worked) {
   }
 
   claim date_rules.begins_at_once(
-    link, worked.plan, worked.given.known, worked.given.followed, worked.given.today,
+    link,
+    worked.plan,
+    worked.given.known,
+    worked.given.followed(),
+    worked.given.today,
   )
 }
 
@@ -88,16 +96,15 @@ proof fn link_is_held_up(link: Link, at: Size, previous: Link, other: Size, work
   require worked.is_consistent(), worked.backlog.is_link_for(link, at, worked.spans)
   require worked.backlog.is_link_for(previous, other, worked.spans)
   require critical_path.is_held_up_by(at, other, worked.backlog.jobs, worked.spans)
-  claim date_rules.is_held_up(link, previous, worked.plan, worked.given.followed)
+  claim date_rules.is_held_up(link, previous, worked.plan, worked.given.followed())
 
-  prove worked.plan.map(task => task.depends_on)
-    == worked.given.undated.map(task => task.depends_on)
+  prove worked.plan.map(task => task.depends_on) == worked.undated.map(task => task.depends_on)
 }
 
 proof fn tickets_are_due_by(day: Int, worked: Worked) {
   require worked.is_consistent(), worked.given.start <= day
   require worked.backlog.ends_by(day, worked.plan, worked.spans)
-  claim date_rules.is_ready_by(day, worked.plan, worked.given.followed, worked.given.today)
+  claim date_rules.is_ready_by(day, worked.plan, worked.given.followed(), worked.given.today)
 }
 
 proof fn lateness_is_reported(shortfall: Shortfall?, worked: Worked) {
@@ -107,7 +114,13 @@ proof fn lateness_is_reported(shortfall: Shortfall?, worked: Worked) {
   require worked.backlog.falls_short_by(shortfall, worked.plan, worked.spans, given.start)
 
   claim date_rules.reports_lateness(
-    shortfall, given.start, worked.plan, given.known, given.steps, given.followed, given.today,
+    shortfall,
+    given.start,
+    worked.plan,
+    given.known,
+    given.steps,
+    given.followed(),
+    given.today,
   )
 
   tickets_are_due_by(given.start + (shortfall?.days_late else 0), worked)
@@ -116,13 +129,13 @@ proof fn lateness_is_reported(shortfall: Shortfall?, worked: Worked) {
     backlog = worked.backlog
     first_link_begins_at_once(chain[0], backlog.position_of(chain[0]), worked)
     prove every link in chain {
-      date_rules.takes_lead_time(link, worked.plan, given.steps, given.followed, given.today)
+      date_rules.takes_lead_time(link, worked.plan, given.steps, given.followed(), given.today)
     } by {
       link_takes_lead_time(link, backlog.position_of(link), worked)
     }
 
     prove every i in 1..chain.size {
-      date_rules.is_held_up(chain[i], chain[i - 1], worked.plan, given.followed)
+      date_rules.is_held_up(chain[i], chain[i - 1], worked.plan, given.followed())
     } by {
       link_is_held_up(
         chain[i],

@@ -2,17 +2,6 @@
 
 part of timetable
 
-// What the jobs are made from.
-data Given {
-  // The plan, before it has this call's dates.
-  undated: List<Task>,
-  known: List<Task>,
-  steps: List<Step>,
-  followed: List<Calendar>,
-  start: Day,
-  today: Day,
-}
-
 spec fn is_renumbered(job: Job, added: Job, at: Int, ids: [TaskId]) -> Bool {
   at <= ids.size
     and job.not_before == added.not_before
@@ -42,17 +31,17 @@ spec fn lists_open_work(open_work: [List<TaskId>], plan: [Task], done: Int) -> B
   }
 }
 
-spec fn is_requested_job(id: TaskId, job: Job, given: Given) -> Bool {
+spec fn is_requested_job(id: TaskId, job: Job, plan: [Task], given: Given) -> Bool {
   opaque
-  id < given.undated.size
-    and given.followed.get(id) == job.workdays.source
+  id < plan.size
+    and given.followed().get(id) == job.workdays.source
     and job.not_before <= given.today
     and job.target <= given.start
     and any step in given.steps {
-      step.template.id == given.undated[id].template
+      step.template.id == plan[id].template
         and job.lead_days == step.template.lead_days
         and date_rules.may_begin(
-          id, job.not_before, job.waits_for, step, given.undated, given.known, given.steps,
+          id, job.not_before, job.waits_for, step, plan, given.known, given.steps,
           job.workdays.source, given.today,
         )
     }
@@ -95,14 +84,14 @@ spec fn Backlog.has_undoing(
     }
 }
 
-spec fn Backlog.has_right_jobs(self, given: Given) -> Bool {
-  given.followed.size == given.undated.size and every at, id in @ids {
-    id < given.undated.size
-      and if given.undated[id].status is :requested {
-        is_requested_job(id, @added[at], given)
+spec fn Backlog.has_right_jobs(self, plan: [Task], given: Given) -> Bool {
+  given.followed().size == plan.size and every at, id in @ids {
+    id < plan.size
+      and if plan[id].status is :requested {
+        is_requested_job(id, @added[at], plan, given)
       } else {
-        given.undated[id].is_being_undone()
-          and is_undoing_job(id, @added[at], given.undated, given.followed[id], given.today)
+        plan[id].is_being_undone()
+          and is_undoing_job(id, @added[at], plan, given.followed()[id], given.today)
       }
   }
 }
@@ -154,7 +143,8 @@ spec fn Backlog.has_scheduled(
 // All that `set_dates` is given, and works out.
 data Worked {
   given: Given,
-  missed_cancels: List<Bool>,
+  // The plan, before it had this call's dates.
+  undated: List<Task>,
   backlog: Backlog,
   spans: List<Span>,
   deadlines: List<Int>,
@@ -164,9 +154,9 @@ data Worked {
 spec fn Worked.is_consistent(self) -> Bool {
   jobs = @backlog.jobs
   catalog.is_ordered(@given.steps)
-    and @backlog.has_right_jobs(@given)
-    and @backlog.has_all_pending(@given.undated)
-    and only_schedules_differ(@given.undated, @plan)
+    and @backlog.has_right_jobs(@undated, @given)
+    and @backlog.has_all_pending(@undated)
+    and only_schedules_differ(@undated, @plan)
     and @spans.size == jobs.size
     and critical_path.leaves_time_from(0, jobs, @deadlines)
     and every at in 0..jobs.size {
@@ -207,16 +197,16 @@ proof fn ticket_can_be_followed(at: Size, step: Step, worked: Worked) {
     worked.plan,
     given.known,
     given.steps,
-    given.followed,
+    given.followed(),
     given.today,
   )
 
-  dates_change_no_waits(id, step, given.undated, worked.plan, given.steps)
+  dates_change_no_waits(id, step, worked.undated, worked.plan, given.steps)
   schedule = worked.plan[id].schedule
   job = worked.backlog.jobs[at]
   added = worked.backlog.added[at]
   prove is_schedule_for(schedule, added, worked.spans[at], worked.deadlines[at], given.today)
-  prove is_requested_job(id, added, given)
+  prove is_requested_job(id, added, worked.undated, given)
   prove critical_path.is_prompt(at, worked.backlog.jobs, worked.spans, given.today)
 
   prove every other in job.waits_for {
@@ -224,7 +214,7 @@ proof fn ticket_can_be_followed(at: Size, step: Step, worked: Worked) {
       worked.backlog.ids[other],
       schedule.begin,
       worked.plan,
-      given.followed,
+      given.followed(),
       given.today,
     )
   } by {
@@ -241,9 +231,13 @@ proof fn ticket_can_be_followed(at: Size, step: Step, worked: Worked) {
 proof fn tickets_can_be_followed(worked: Worked) {
   require worked.is_consistent()
   claim date_rules.can_be_followed(
-    worked.plan, worked.given.known, worked.given.steps, worked.given.followed, worked.given.today,
+    worked.plan,
+    worked.given.known,
+    worked.given.steps,
+    worked.given.followed(),
+    worked.given.today,
   )
-  claim keeps_reversals(worked.given.undated, worked.plan, worked.given.followed)
+  claim keeps_reversals(worked.undated, worked.plan, worked.given.followed())
 
   prove every at, id in worked.backlog.ids {
     every step in worked.given.steps {
@@ -255,7 +249,7 @@ proof fn tickets_can_be_followed(worked: Worked) {
           worked.plan,
           worked.given.known,
           worked.given.steps,
-          worked.given.followed,
+          worked.given.followed(),
           worked.given.today,
         )
       }

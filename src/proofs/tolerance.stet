@@ -23,10 +23,10 @@ spec fn Backlog.is_in_order_of(self, assigned: [TaskId]) -> Bool {
   }
 }
 
-proof fn steps_follow_their_waits(assigned: [TaskId], worked: Worked) {
-  require worked.is_consistent(), worked.backlog.is_in_order_of(assigned)
-  require every id in assigned { id < worked.plan.size }
-  claim waits_come_first(assigned, worked.plan)
+proof fn steps_follow_their_waits(worked: Worked) {
+  require worked.is_consistent(), worked.backlog.is_in_order_of(worked.given.assigned)
+  require every id in worked.given.assigned { id < worked.plan.size }
+  claim waits_come_first(worked.given.assigned, worked.plan)
 }
 
 spec fn only_moves_earlier(plan: [Task], final: [Task]) -> Bool {
@@ -55,16 +55,15 @@ spec fn Backlog.is_decided(
   tolerance: Tolerance,
   planned: Schedule,
   final: [Task],
-  known: [Task],
-  missed_cancels: [Bool],
+  given: Given,
   spans: [Span],
 ) -> Bool {
   opaque
   schedule = final.get(id)?.schedule else return false
-  told = known.get(id)?.schedule else return schedule == planned
+  told = given.known.get(id)?.schedule else return schedule == planned
   kept = Schedule { ..planned, begin: told.begin, due: told.due }
   is_kept = slips_within(tolerance, told, planned)
-    and instructions.still_stands(told, kept, known, missed_cancels)
+    and instructions.still_stands(told, kept, given.known, given.missed_cancels)
     and @positions.get(id) is some(at)
     and @is_workable(at, kept, final, spans)
   schedule == if is_kept { kept } else { planned }
@@ -75,40 +74,34 @@ spec fn Backlog.has_kept(
   done: Int,
   final: [Task],
   plan: [Task],
-  known: [Task],
-  missed_cancels: [Bool],
-  steps: [Step],
-  assigned: [TaskId],
+  given: Given,
   spans: [Span],
 ) -> Bool {
-  done <= min(assigned.size, steps.size) and every position in 0..done {
-    id = assigned[position]
+  done <= min(given.assigned.size, given.steps.size) and every position in 0..done {
+    id = given.assigned[position]
     id < plan.size
       and if plan[id].status is :requested {
         @is_decided(
           id,
-          steps[position].template.tolerance_days,
+          given.steps[position].template.tolerance_days,
           plan[id].schedule,
           final,
-          known,
-          missed_cancels,
+          given,
           spans,
         )
       }
   }
 }
 
-spec fn Worked.leads_to(self, final: [Task], assigned: [TaskId]) -> Bool {
+spec fn Worked.leads_to(self, final: [Task]) -> Bool {
   @is_consistent()
-    and is_plan(assigned, @plan, @given.steps)
+    and is_plan(@given.assigned, @plan, @given.steps)
     and only_moves_earlier(@plan, final)
-    and @backlog.has_kept(
-      assigned.size, final, @plan, @given.known, @missed_cancels, @given.steps, assigned, @spans,
-    )
+    and @backlog.has_kept(@given.assigned.size, final, @plan, @given, @spans)
 }
 
-proof fn is_planned_or_workable(at: Size, final: [Task], assigned: [TaskId], worked: Worked) {
-  require worked.leads_to(final, assigned), at < worked.backlog.ids.size
+proof fn is_planned_or_workable(at: Size, final: [Task], worked: Worked) {
+  require worked.leads_to(final), at < worked.backlog.ids.size
 
   spec id = worked.backlog.ids[at]
 
@@ -169,7 +162,7 @@ proof fn workable_dates_can_be_followed(
     final,
     given.known,
     given.steps,
-    given.followed,
+    given.followed(),
     given.today,
   )
 
@@ -181,17 +174,17 @@ proof fn workable_dates_can_be_followed(
     worked.deadlines[at],
     given.today,
   )
-  prove is_requested_job(ids[at], worked.backlog.added[at], given)
-  dates_change_no_waits(ids[at], step, given.undated, final, given.steps)
+  prove is_requested_job(ids[at], worked.backlog.added[at], worked.undated, given)
+  dates_change_no_waits(ids[at], step, worked.undated, final, given.steps)
   prove every other in job.waits_for {
-    date_rules.is_over_by(ids[other], dates.begin, final, given.followed, given.today)
+    date_rules.is_over_by(ids[other], dates.begin, final, given.followed(), given.today)
   } by {
     if worked.plan[ids[other]].status is not :requested {
       stack_is_undone_by(other, dates.begin, worked)
-      undoing_is_unmoved(ids[other], dates.begin, worked.plan, final, given.followed, given.today)
+      undoing_is_unmoved(ids[other], dates.begin, worked.plan, final, given.followed(), given.today)
     } else {
       prove dates.waits_for.has(ids[other])
-      prove is_requested_job(ids[other], worked.backlog.added[other], given)
+      prove is_requested_job(ids[other], worked.backlog.added[other], worked.undated, given)
     }
   }
 
@@ -212,29 +205,43 @@ proof fn planned_dates_can_be_followed(
   spec schedule = plan[id].schedule
 
   require date_rules.can_follow(
-    id, schedule, step, plan, given.known, given.steps, given.followed, given.today,
+    id,
+    schedule,
+    step,
+    plan,
+    given.known,
+    given.steps,
+    given.followed(),
+    given.today,
   )
 
   claim date_rules.can_follow(
-    id, schedule, step, final, given.known, given.steps, given.followed, given.today,
+    id,
+    schedule,
+    step,
+    final,
+    given.known,
+    given.steps,
+    given.followed(),
+    given.today,
   )
 
   dates_change_no_waits(id, step, plan, final, given.steps)
   prove every other in schedule.waits_for {
-    date_rules.is_over_by(other, schedule.begin, final, given.followed, given.today)
+    date_rules.is_over_by(other, schedule.begin, final, given.followed(), given.today)
   } by {
     if plan[other].status is not :requested {
-      undoing_is_unmoved(other, schedule.begin, plan, final, given.followed, given.today)
+      undoing_is_unmoved(other, schedule.begin, plan, final, given.followed(), given.today)
     }
   }
 }
 
-proof fn kept_dates_can_be_followed(final: [Task], assigned: [TaskId], worked: Worked) {
+proof fn kept_dates_can_be_followed(final: [Task], worked: Worked) {
   spec given = worked.given
 
-  require worked.leads_to(final, assigned)
+  require worked.leads_to(final)
 
-  claim date_rules.can_be_followed(final, given.known, given.steps, given.followed, given.today)
+  claim date_rules.can_be_followed(final, given.known, given.steps, given.followed(), given.today)
 
   prove every at, id in worked.backlog.ids {
     every step in given.steps {
@@ -246,7 +253,7 @@ proof fn kept_dates_can_be_followed(final: [Task], assigned: [TaskId], worked: W
           final,
           given.known,
           given.steps,
-          given.followed,
+          given.followed(),
           given.today,
         )
       }
@@ -261,78 +268,91 @@ proof fn kept_dates_can_be_followed(final: [Task], assigned: [TaskId], worked: W
   }
 }
 
-proof fn kept_dates_hide_no_lateness(
-  shortfall: Shortfall?,
-  final: [Task],
-  assigned: [TaskId],
-  worked: Worked,
-) {
+proof fn kept_dates_hide_no_lateness(shortfall: Shortfall?, final: [Task], worked: Worked) {
   spec given = worked.given
 
-  require worked.leads_to(final, assigned)
+  require worked.leads_to(final)
   require date_rules.reports_lateness(
-    shortfall, given.start, worked.plan, given.known, given.steps, given.followed, given.today,
+    shortfall,
+    given.start,
+    worked.plan,
+    given.known,
+    given.steps,
+    given.followed(),
+    given.today,
   )
 
   claim date_rules.reports_lateness(
-    shortfall, given.start, final, given.known, given.steps, given.followed, given.today,
+    shortfall,
+    given.start,
+    final,
+    given.known,
+    given.steps,
+    given.followed(),
+    given.today,
   )
 
   // The chain may start from the day that work began, which no tolerance moves.
   prove every at, id in worked.backlog.ids {
     if final[id].status is :requested
-        and date_rules.is_underway(id, given.known, given.followed[id], given.today) {
+        and date_rules.is_underway(id, given.known, given.followed()[id], given.today) {
       final[id].schedule.begin == worked.plan[id].schedule.begin
     }
   } by {
-    is_planned_or_workable(at, final, assigned, worked)
+    is_planned_or_workable(at, final, worked)
   }
 
   lateness_carries_over(shortfall, worked.plan, final, given)
 }
 
 proof fn lateness_carries_over(shortfall: Shortfall?, plan: [Task], final: [Task], given: Given) {
-  require only_moves_earlier(plan, final), given.followed.size == plan.size
+  require only_moves_earlier(plan, final), given.followed().size == plan.size
   require every id, task in plan {
-    if date_rules.is_underway(id, given.known, given.followed[id], given.today) {
+    if date_rules.is_underway(id, given.known, given.followed()[id], given.today) {
       final[id].schedule.begin == task.schedule.begin
     }
   }
 
   require date_rules.reports_lateness(
-    shortfall, given.start, plan, given.known, given.steps, given.followed, given.today,
+    shortfall,
+    given.start,
+    plan,
+    given.known,
+    given.steps,
+    given.followed(),
+    given.today,
   )
 
   claim date_rules.reports_lateness(
-    shortfall, given.start, final, given.known, given.steps, given.followed, given.today,
+    shortfall,
+    given.start,
+    final,
+    given.known,
+    given.steps,
+    given.followed(),
+    given.today,
   )
 
   prove final.map(task => task.depends_on) == plan.map(task => task.depends_on)
 }
 
-proof fn nothing_is_over_early(
-  at: Size,
-  day: Int,
-  final: [Task],
-  assigned: [TaskId],
-  worked: Worked,
-) {
+proof fn nothing_is_over_early(at: Size, day: Int, final: [Task], worked: Worked) {
   spec given = worked.given
   spec ids = worked.backlog.ids
 
-  require worked.leads_to(final, assigned), at < ids.size
-  require date_rules.is_over_by(ids[at], day, final, given.followed, given.today)
+  require worked.leads_to(final), at < ids.size
+  require date_rules.is_over_by(ids[at], day, final, given.followed(), given.today)
   decreases at
 
   claim worked.spans[at].end <= day
 
   id = ids[at]
   added = worked.backlog.added[at]
-  prove date_rules.due_date(final[id], given.followed[id], given.today) <= day
+  prove date_rules.due_date(final[id], given.followed()[id], given.today) <= day
   prove critical_path.is_prompt(at, worked.backlog.jobs, worked.spans, given.today)
   if final[id].status is :requested {
-    is_planned_or_workable(at, final, assigned, worked)
-    prove is_requested_job(id, added, given)
+    is_planned_or_workable(at, final, worked)
+    prove is_requested_job(id, added, worked.undated, given)
     prove is_schedule_for(
       worked.plan[id].schedule,
       added,
@@ -341,16 +361,16 @@ proof fn nothing_is_over_early(
       given.today,
     )
   } else {
-    prove is_undoing_job(id, added, given.undated, given.followed[id], given.today)
+    prove is_undoing_job(id, added, worked.undated, given.followed()[id], given.today)
     if final[id].status is :obsolete {
-      begin = date_rules.latest_begin(final[id], given.followed[id], day)
-      prove final.map(task => task.depends_on) == given.undated.map(task => task.depends_on)
+      begin = date_rules.latest_begin(final[id], given.followed()[id], day)
+      prove final.map(task => task.depends_on) == worked.undated.map(task => task.depends_on)
       prove every other in worked.backlog.jobs[at].waits_for {
         worked.spans[other].end <= begin
       } by {
         prove added.waits_for.has(ids[other])
         prove date_rules.is_undone_before(ids[other], id, final)
-        nothing_is_over_early(other, begin, final, assigned, worked)
+        nothing_is_over_early(other, begin, final, worked)
       }
 
       prove worked.spans[at].begin <= begin
@@ -363,13 +383,12 @@ proof fn followable_dates_are_workable(
   dates: Schedule,
   step: Step,
   final: [Task],
-  assigned: [TaskId],
   worked: Worked,
 ) {
   spec given = worked.given
   spec ids = worked.backlog.ids
 
-  require worked.leads_to(final, assigned), at < ids.size
+  require worked.leads_to(final), at < ids.size
 
   spec task = worked.plan[ids[at]]
 
@@ -382,7 +401,7 @@ proof fn followable_dates_are_workable(
     final,
     given.known,
     given.steps,
-    given.followed,
+    given.followed(),
     given.today,
   )
 
@@ -396,71 +415,86 @@ proof fn followable_dates_are_workable(
     worked.deadlines[at],
     given.today,
   )
-  prove is_requested_job(ids[at], worked.backlog.added[at], given)
-  prove job.lead_days == step.template.lead_days and job.workdays.source == given.followed[ids[at]]
+  prove is_requested_job(ids[at], worked.backlog.added[at], worked.undated, given)
+  prove job.lead_days == step.template.lead_days
+    and job.workdays.source == given.followed()[ids[at]]
   prove job.not_before <= dates.begin
   prove every other in job.waits_for { worked.spans[other].end <= dates.begin } by {
     prove dates.waits_for.has(ids[other])
-    nothing_is_over_early(other, dates.begin, final, assigned, worked)
+    nothing_is_over_early(other, dates.begin, final, worked)
   }
 
   prove critical_path.is_prompt(at, worked.backlog.jobs, worked.spans, given.today)
   prove worked.spans[at].begin <= dates.begin
 }
 
-proof fn small_slip_is_tolerated(
-  position: Size,
-  final: [Task],
-  assigned: [TaskId],
-  worked: Worked,
-) {
+proof fn small_slip_is_tolerated(position: Size, final: [Task], worked: Worked) {
   spec given = worked.given
 
-  require worked.leads_to(final, assigned), position < assigned.size
+  require worked.leads_to(final), position < given.assigned.size
 
-  spec id = assigned[position]
+  spec id = given.assigned[position]
   spec step = given.steps[position]
 
   require final[id].status is :requested
 
   claim not tolerance_rules.is_moved_needlessly(
-    id, step, final, given.known, worked.missed_cancels, given.steps, given.followed, given.today,
+    id,
+    step,
+    final,
+    given.known,
+    given.missed_cancels,
+    given.steps,
+    given.followed(),
+    given.today,
   )
 
   planned = worked.plan[id].schedule
   if given.known.get(id)?.schedule is some(told) and worked.backlog.positions.get(id) is some(at) {
     kept = Schedule { ..planned, begin: told.begin, due: told.due }
     if date_rules.can_follow(
-      id, kept, step, final, given.known, given.steps, given.followed, given.today,
+      id,
+      kept,
+      step,
+      final,
+      given.known,
+      given.steps,
+      given.followed(),
+      given.today,
     ) {
-      followable_dates_are_workable(at, kept, step, final, assigned, worked)
+      followable_dates_are_workable(at, kept, step, final, worked)
     }
   }
 }
 
-proof fn small_slips_are_tolerated(final: [Task], assigned: [TaskId], worked: Worked) {
+proof fn small_slips_are_tolerated(final: [Task], worked: Worked) {
   spec given = worked.given
 
-  require worked.leads_to(final, assigned)
+  require worked.leads_to(final)
 
   claim tolerance_rules.tolerates_small_slips(
-    final, given.known, worked.missed_cancels, given.steps, given.followed, given.today,
+    final,
+    given.known,
+    given.missed_cancels,
+    given.steps,
+    given.followed(),
+    given.today,
   )
 
-  prove every position, id in assigned {
+  prove every position, id in given.assigned {
     if final[id].status is :requested {
       not tolerance_rules.is_moved_needlessly(
         id,
         given.steps[position],
         final,
         given.known,
-        worked.missed_cancels,
+        given.missed_cancels,
         given.steps,
-        given.followed,
+        given.followed(),
         given.today,
       )
     }
   } by {
-    small_slip_is_tolerated(position, final, assigned, worked)
+    small_slip_is_tolerated(position, final, worked)
   }
 }
