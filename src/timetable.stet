@@ -40,23 +40,23 @@ type Backlog {
   ids: List<TaskId> = [],
   jobs: List<Job> = [],
   positions: Map<TaskId, Size> = Map(),
-  // The jobs as they were passed to `add`.
-  added: ProofOnly<List<Job>> = proof_only([]),
+  // The tasks that each job waits for. The job itself has their positions.
+  waits: ProofOnly<List<List<TaskId>>> = proof_only([]),
 }
-  claim @jobs.size == @ids.size and @added.size == @ids.size
+  claim @jobs.size == @ids.size and @waits.size == @ids.size
   claim every id, at in @positions { at < @ids.size and @ids[at] == id }
   claim every at, id in @ids { @positions.get(id) == at }
-  claim every at, job in @jobs { is_renumbered(job, @added[at], at, @ids) }
+  claim every at, job in @jobs { is_renumbered(job, @waits[at], at, @ids) }
 
-// Adds a job whose `waits_for` holds the ids of tasks.
-fn Backlog.add(edit self, id: TaskId, job: Job) {
+// Adds a task's job, and has it wait for the jobs of these tasks, which were added earlier.
+fn Backlog.add(edit self, id: TaskId, job: Job, waits: [TaskId]) {
   proved require not @ids.has(id)
-  claim @ids == old @ids + [id] and @added == old @added + [job]
+  claim @ids == old @ids + [id] and @waits == old @waits + [waits]
 
-  @jobs.push(Job { ..job, waits_for: job.waits_for.map(other => @positions[other]) })
+  @jobs.push(Job { ..job, waits_for: waits.map(other => @positions[other]) })
   @positions[id] = @ids.size
   @ids.push(id)
-  @added = proof_only(@added + [job])
+  @waits = proof_only(@waits + [waits])
 }
 
 // Cancels and reversals count toward the start date, since a replacement may have to wait for them.
@@ -77,30 +77,19 @@ fn Backlog.add_undoing(edit self, plan: [Task], given: Given) {
     }
 
     if task.is_being_undone() {
-      @add(id, undoing_job(id, plan, dependents, given.workdays[id], given.today))
+      waits = if task.status is :obsolete { nearest_undoing(id, plan, dependents) } else { [] }
+      @add(id, undoing_job(task, given.workdays[id], given.today), waits)
     }
   }
 }
 
-fn undoing_job(
-  id: TaskId,
-  plan: [Task],
-  dependents: [List<TaskId>],
-  workdays: Frozen<Workdays>,
-  today: Day,
-) -> Job {
-  proved require id < plan.size and plan[id].is_being_undone()
-  proved require are_dependents(dependents, plan) and has_dependents_from(id, dependents, plan)
-  claim is_undoing_job(id, result, plan, workdays.source, today)
-
-  task = plan[id]
+fn undoing_job(task: Task, workdays: Frozen<Workdays>, today: Day) -> Job {
   not_before = if task.status is :reversing { task.schedule.begin } else { today }
   var job = Job { not_before, lead_days: 0, workdays, target: not_before }
   if task.status is not :canceling and task.reversal is some(reversal) {
     job.lead_days = reversal.lead_days
   }
 
-  if task.status is :obsolete { job.waits_for = nearest_undoing(id, plan, dependents) }
   job
 }
 
@@ -159,15 +148,11 @@ fn Backlog.add_requested(edit self, plan: [Task], given: Given) {
       not_before: began else given.today,
       lead_days: step.template.lead_days,
       workdays: given.workdays[id],
-      waits_for: if began is none {
-        waits_of(at, plan, given.steps, given.assigned, open_work, in_the_way)
-      } else {
-        []
-      },
       target: target_for(given.start, step.template.margin_days, given.workdays[id]),
     }
 
-    @add(id, job)
+    waits = if began is none { waits_of(at, plan, given, open_work, in_the_way) } else { [] }
+    @add(id, job, waits)
   }
 }
 
@@ -182,22 +167,23 @@ fn target_for(start: Day, margin: Days, workdays: Workdays) -> Int {
 fn waits_of(
   at: Size,
   plan: [Task],
-  steps: [Step],
-  assigned: [TaskId],
+  given: Given,
   open_work: [List<TaskId>],
   in_the_way: Map<Text, List<TaskId>>,
 ) -> List<TaskId> {
-  proved require at < steps.size
-    and is_plan(assigned, plan, steps)
+  proved require at < given.steps.size
+    and is_plan(given.assigned, plan, given.steps)
     and lists_open_work(open_work, plan, plan.size)
     and lists_blockers(in_the_way, plan, plan.size)
   claim every id: TaskId {
-    result.has(id) == date_rules.must_wait(assigned[at], steps[at], id, plan, steps)
+    result.has(id)
+      == date_rules.must_wait(given.assigned[at], given.steps[at], id, plan, given.steps)
   }
 
   // A task may also be built on a finished copy of the work that's in the plan.
-  step = steps[at]
-  forerunners = step.follows.map(position => assigned[position]) + plan[assigned[at]].depends_on
+  step = given.steps[at]
+  forerunners =
+    step.follows.map(position => given.assigned[position]) + plan[given.assigned[at]].depends_on
   var ids = merged(forerunners, open_work)
   if in_the_way.get(step.template.id) is some(blockers) { ids.extend(blockers) }
   ids
@@ -363,7 +349,7 @@ fn Backlog.write_schedules(self, edit plan: List<Task>, spans: [Span], deadlines
     if plan[id].status is :requested | :reversing {
       dates = dates_for(job, spans[at], deadlines[at], plan[id].schedule.due, today)
       waits_for = job.waits_for.map(other => @ids[other])
-      prove waits_for == @added[at].waits_for
+      prove waits_for == @waits[at]
       plan[id].schedule = Schedule {
         begin: on_calendar(dates.begin),
         due: on_calendar(dates.end),

@@ -115,7 +115,7 @@ proof fn stack_is_undone_by(at: Size, day: Int, worked: Worked) {
 
   undated = worked.undated
   id = ids[at]
-  added = worked.backlog.added[at]
+  waits = worked.backlog.waits[at]
   if undated[id].status is :obsolete {
     begin = date_rules.latest_begin(undated[id], followed[id], day)
     prove every other in worked.backlog.jobs[at].waits_for {
@@ -126,7 +126,7 @@ proof fn stack_is_undone_by(at: Size, day: Int, worked: Worked) {
       stack_is_undone_by(other, begin, worked)
     }
 
-    waits_cover_the_rest(added.waits_for, id, day, undated, worked.plan, followed, today)
+    waits_cover_the_rest(waits, id, day, undated, worked.plan, followed, today)
   }
 }
 

@@ -2,14 +2,10 @@
 
 part of timetable
 
-spec fn is_renumbered(job: Job, added: Job, at: Int, ids: [TaskId]) -> Bool {
+spec fn is_renumbered(job: Job, waits: [TaskId], at: Int, ids: [TaskId]) -> Bool {
   at <= ids.size
-    and job.not_before == added.not_before
-    and job.lead_days == added.lead_days
-    and job.workdays.source == added.workdays.source
-    and job.target == added.target
-    and job.waits_for.size == added.waits_for.size
-    and every i, other in job.waits_for { other < at and ids[other] == added.waits_for[i] }
+    and job.waits_for.size == waits.size
+    and every i, other in job.waits_for { other < at and ids[other] == waits[i] }
 }
 
 spec fn lists_blockers(blockers: Map<Text, List<TaskId>>, plan: [Task], done: Int) -> Bool {
@@ -31,7 +27,13 @@ spec fn lists_open_work(open_work: [List<TaskId>], plan: [Task], done: Int) -> B
   }
 }
 
-spec fn is_requested_job(id: TaskId, job: Job, plan: [Task], given: Given) -> Bool {
+spec fn is_requested_job(
+  id: TaskId,
+  job: Job,
+  waits: [TaskId],
+  plan: [Task],
+  given: Given,
+) -> Bool {
   opaque
   id < plan.size
     and given.followed().get(id) == job.workdays.source
@@ -41,27 +43,30 @@ spec fn is_requested_job(id: TaskId, job: Job, plan: [Task], given: Given) -> Bo
       step.template.id == plan[id].template
         and job.lead_days == step.template.lead_days
         and date_rules.may_begin(
-          id, job.not_before, job.waits_for, step, plan, given.known, given.steps,
-          job.workdays.source, given.today,
+          id, job.not_before, waits, step, plan, given.known, given.steps, job.workdays.source,
+          given.today,
         )
     }
 }
 
-spec fn is_undoing_job(id: TaskId, job: Job, plan: [Task], own: Calendar, today: Day) -> Bool {
+spec fn is_undoing_job(
+  id: TaskId,
+  job: Job,
+  waits: [TaskId],
+  plan: [Task],
+  own: Calendar,
+  today: Day,
+) -> Bool {
   opaque
   id < plan.size
     and job.lead_days == date_rules.days_to_undo(plan[id])
     and job.workdays.source == own
     and job.target == job.not_before
-    and every other in job.waits_for {
+    and every other in waits {
       undoing.rests_on(plan.map(task => task.depends_on), other, id)
         and plan[other].is_being_undone()
     }
-    and if plan[id].status is :obsolete {
-      covers_stack(job.waits_for, id, plan)
-    } else {
-      job.waits_for.size == 0
-    }
+    and if plan[id].status is :obsolete { covers_stack(waits, id, plan) } else { waits.size == 0 }
     and job.not_before
       == if plan[id].status is :reversing { plan[id].schedule.begin } else { today }
 }
@@ -80,7 +85,7 @@ spec fn Backlog.has_undoing(
     and every at, id in @ids {
       from <= id < plan.size
         and plan[id].is_being_undone()
-        and is_undoing_job(id, @added[at], plan, followed[id], today)
+        and is_undoing_job(id, @jobs[at], @waits[at], plan, followed[id], today)
     }
 }
 
@@ -88,10 +93,10 @@ spec fn Backlog.has_right_jobs(self, plan: [Task], given: Given) -> Bool {
   given.followed().size == plan.size and every at, id in @ids {
     id < plan.size
       and if plan[id].status is :requested {
-        is_requested_job(id, @added[at], plan, given)
+        is_requested_job(id, @jobs[at], @waits[at], plan, given)
       } else {
         plan[id].is_being_undone()
-          and is_undoing_job(id, @added[at], plan, given.followed()[id], given.today)
+          and is_undoing_job(id, @jobs[at], @waits[at], plan, given.followed()[id], given.today)
       }
   }
 }
@@ -104,23 +109,20 @@ spec fn Backlog.has_all_pending(self, plan: [Task]) -> Bool {
 
 spec fn is_schedule_for(
   schedule: Schedule,
-  added: Job,
+  job: Job,
+  waits: [TaskId],
   soonest: Span,
   deadline: Int,
   today: Day,
 ) -> Bool {
   opaque
-  own = added.workdays.source
-  aim = max(deadline, own.plus(soonest.begin, added.lead_days))
+  own = job.workdays.source
+  aim = max(deadline, own.plus(soonest.begin, job.lead_days))
   aim <= schedule.due <= max(aim, own.on_or_after(today))
     and (schedule.due == deadline or own.is_open(schedule.due))
-    and every other: TaskId { schedule.waits_for.has(other) == added.waits_for.has(other) }
+    and every other: TaskId { schedule.waits_for.has(other) == waits.has(other) }
     and schedule.begin
-      == if soonest.begin < today {
-        soonest.begin
-      } else {
-        own.plus(schedule.due, -added.lead_days)
-      }
+      == if soonest.begin < today { soonest.begin } else { own.plus(schedule.due, -job.lead_days) }
 }
 
 spec fn Backlog.has_scheduled(
@@ -135,7 +137,7 @@ spec fn Backlog.has_scheduled(
     id = @ids[at]
     id < plan.size
       and if plan[id].status is :requested | :reversing {
-        is_schedule_for(plan[id].schedule, @added[at], spans[at], deadlines[at], today)
+        is_schedule_for(plan[id].schedule, @jobs[at], @waits[at], spans[at], deadlines[at], today)
       }
   }
 }
@@ -204,9 +206,9 @@ proof fn ticket_can_be_followed(at: Size, step: Step, worked: Worked) {
   dates_change_no_waits(id, step, worked.undated, worked.plan, given.steps)
   schedule = worked.plan[id].schedule
   job = worked.backlog.jobs[at]
-  added = worked.backlog.added[at]
-  prove is_schedule_for(schedule, added, worked.spans[at], worked.deadlines[at], given.today)
-  prove is_requested_job(id, added, worked.undated, given)
+  waits = worked.backlog.waits[at]
+  prove is_schedule_for(schedule, job, waits, worked.spans[at], worked.deadlines[at], given.today)
+  prove is_requested_job(id, job, waits, worked.undated, given)
   prove critical_path.is_prompt(at, worked.backlog.jobs, worked.spans, given.today)
 
   prove every other in job.waits_for {

@@ -167,14 +167,16 @@ proof fn workable_dates_can_be_followed(
   )
 
   job = worked.backlog.jobs[at]
+  waits = worked.backlog.waits[at]
   prove is_schedule_for(
     task.schedule,
-    worked.backlog.added[at],
+    job,
+    waits,
     worked.spans[at],
     worked.deadlines[at],
     given.today,
   )
-  prove is_requested_job(ids[at], worked.backlog.added[at], worked.undated, given)
+  prove is_requested_job(ids[at], job, waits, worked.undated, given)
   dates_change_no_waits(ids[at], step, worked.undated, final, given.steps)
   prove every other in job.waits_for {
     date_rules.is_over_by(ids[other], dates.begin, final, given.followed(), given.today)
@@ -184,7 +186,13 @@ proof fn workable_dates_can_be_followed(
       undoing_is_unmoved(ids[other], dates.begin, worked.plan, final, given.followed(), given.today)
     } else {
       prove dates.waits_for.has(ids[other])
-      prove is_requested_job(ids[other], worked.backlog.added[other], worked.undated, given)
+      prove is_requested_job(
+        ids[other],
+        worked.backlog.jobs[other],
+        worked.backlog.waits[other],
+        worked.undated,
+        given,
+      )
     }
   }
 
@@ -347,28 +355,30 @@ proof fn nothing_is_over_early(at: Size, day: Int, final: [Task], worked: Worked
   claim worked.spans[at].end <= day
 
   id = ids[at]
-  added = worked.backlog.added[at]
+  job = worked.backlog.jobs[at]
+  waits = worked.backlog.waits[at]
   prove date_rules.due_date(final[id], given.followed()[id], given.today) <= day
   prove critical_path.is_prompt(at, worked.backlog.jobs, worked.spans, given.today)
   if final[id].status is :requested {
     is_planned_or_workable(at, final, worked)
-    prove is_requested_job(id, added, worked.undated, given)
+    prove is_requested_job(id, job, waits, worked.undated, given)
     prove is_schedule_for(
       worked.plan[id].schedule,
-      added,
+      job,
+      waits,
       worked.spans[at],
       worked.deadlines[at],
       given.today,
     )
   } else {
-    prove is_undoing_job(id, added, worked.undated, given.followed()[id], given.today)
+    prove is_undoing_job(id, job, waits, worked.undated, given.followed()[id], given.today)
     if final[id].status is :obsolete {
       begin = date_rules.latest_begin(final[id], given.followed()[id], day)
       prove final.map(task => task.depends_on) == worked.undated.map(task => task.depends_on)
       prove every other in worked.backlog.jobs[at].waits_for {
         worked.spans[other].end <= begin
       } by {
-        prove added.waits_for.has(ids[other])
+        prove waits.has(ids[other])
         prove date_rules.is_undone_before(ids[other], id, final)
         nothing_is_over_early(other, begin, final, worked)
       }
@@ -408,14 +418,16 @@ proof fn followable_dates_are_workable(
   claim worked.backlog.is_workable(at, dates, final, worked.spans)
 
   job = worked.backlog.jobs[at]
+  waits = worked.backlog.waits[at]
   prove is_schedule_for(
     task.schedule,
-    worked.backlog.added[at],
+    job,
+    waits,
     worked.spans[at],
     worked.deadlines[at],
     given.today,
   )
-  prove is_requested_job(ids[at], worked.backlog.added[at], worked.undated, given)
+  prove is_requested_job(ids[at], job, waits, worked.undated, given)
   prove job.lead_days == step.template.lead_days
     and job.workdays.source == given.followed()[ids[at]]
   prove job.not_before <= dates.begin
