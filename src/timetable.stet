@@ -10,6 +10,7 @@ import ./instructions
 import ./ledger { Schedule, Task, TaskId }
 import ./matching { is_plan }
 import ./problem { Problem }
+import ./reversal_order
 import ./tolerance_rules
 import ./undoing
 import ./workdays { Workdays, sources_of }
@@ -64,20 +65,17 @@ fn Backlog.add_undoing(edit self, plan: [Task], given: Given) {
   proved require @ids.size == 0 and ledger.is_layered(plan) and given.workdays.size == plan.size
   claim @has_undoing(0, plan, given.followed(), given.today)
 
-  var dependents = List.filled(plan.size, List<TaskId>())
+  dependents = reversal_order.dependents_by_task(plan)
   for id, task in reverse plan {
     invariant @has_undoing(id, plan, given.followed(), given.today)
-      and are_dependents(dependents, plan)
-
-    for done, dependency in task.depends_on {
-      invariant are_dependents(dependents, plan) and has_dependents_from(id + 1, dependents, plan)
-      invariant every lower in task.depends_on[..done] { dependents[lower].has(id) }
-
-      dependents[dependency].push(id)
-    }
 
     if task.is_being_undone() {
-      waits = if task.status is :obsolete { nearest_undoing(id, plan, dependents) } else { [] }
+      waits = if task.status is :obsolete {
+        reversal_order.nearest_undoing(id, plan, dependents)
+      } else {
+        []
+      }
+
       @add(id, undoing_job(task, given.workdays[id], given.today), waits)
     }
   }
@@ -91,38 +89,6 @@ fn undoing_job(task: Task, workdays: Frozen<Workdays>, today: Day) -> Job {
   }
 
   job
-}
-
-// What a reversal waits for. The search stops at another waiting reversal, which covers the rest.
-fn nearest_undoing(id: TaskId, plan: [Task], dependents: [List<TaskId>]) -> List<TaskId> {
-  spec links = plan.map(task => task.depends_on)
-  proved require are_dependents(dependents, plan) and has_dependents_from(id, dependents, plan)
-  claim every other in result {
-    undoing.rests_on(links, other, id) and plan[other].is_being_undone()
-  }
-
-  claim covers_stack(result, id, plan)
-
-  var queue: List<TaskId> = [id], seen = Set<TaskId>(), next = 0
-  while queue.get(next) is some(lower) {
-    invariant every at in 1..queue.size { undoing.rests_on(links, queue[at], id) }
-    invariant every other in seen { queue.has(other) }
-    invariant is_searched(queue[..next], queue, id, plan, dependents)
-
-    next += 1
-    if lower != id and plan[lower].awaits_reversal() { continue }
-    for done, upper in dependents[lower] {
-      invariant every other in dependents[lower][..done] { queue.has(other) }
-
-      if seen.has(upper) { continue }
-      proof resting_carries_up(links, upper, lower, id)
-      seen.add(upper)
-      queue.push(upper)
-    }
-  }
-
-  proof search_covers_stack(queue, id, plan, dependents)
-  queue[1..].filter(other => plan[other].is_being_undone())
 }
 
 fn Backlog.add_requested(edit self, plan: [Task], given: Given) {

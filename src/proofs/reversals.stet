@@ -2,106 +2,6 @@
 
 part of timetable
 
-spec fn has_dependents_from(from: Int, dependents: [List<TaskId>], plan: [Task]) -> Bool {
-  from >= 0 and every upper in from..plan.size {
-    every lower in plan[upper].depends_on {
-      lower < dependents.size and dependents[lower].has(upper)
-    }
-  }
-}
-
-// Each task that has to be undone first is one of the waits, or comes before a waiting reversal
-// that is.
-spec fn covers_stack(waits: [TaskId], id: TaskId, plan: [Task]) -> Bool {
-  opaque
-  every upper in 0..plan.size {
-    if date_rules.is_undone_before(upper, id, plan) {
-      any other in waits {
-        other == upper
-          or (other < plan.size
-            and plan[other].awaits_reversal()
-            and date_rules.is_undone_before(upper, other, plan))
-      }
-    }
-  }
-}
-
-spec fn is_searched(
-  done: [TaskId],
-  queue: [TaskId],
-  id: TaskId,
-  plan: [Task],
-  dependents: [List<TaskId>],
-) -> Bool {
-  every lower in done {
-    if lower < min(plan.size, dependents.size)
-        and (lower == id or not plan[lower].awaits_reversal()) {
-      every upper in dependents[lower] { queue.has(upper) }
-    }
-  }
-}
-
-proof fn search_reaches(
-  top: Int,
-  lower: TaskId,
-  queue: [TaskId],
-  id: TaskId,
-  plan: [Task],
-  dependents: [List<TaskId>],
-) {
-  spec links = plan.map(task => task.depends_on)
-
-  require has_dependents_from(id, dependents, plan), is_searched(queue, queue, id, plan, dependents)
-  require queue.has(lower), lower >= id, undoing.rests_on(links, top, lower)
-  decreases top - lower
-
-  claim any other in queue {
-    id < other < plan.size
-      and (other == top or (plan[other].awaits_reversal() and undoing.rests_on(links, top, other)))
-  }
-
-  if lower == id or not plan[lower].awaits_reversal() {
-    prove every middle in lower + 1..top + 1 {
-      if links[middle].has(lower) and (middle == top or undoing.rests_on(links, top, middle)) {
-        any other in queue {
-          id < other < plan.size
-            and (other == top
-              or (plan[other].awaits_reversal() and undoing.rests_on(links, top, other)))
-        }
-      }
-    } by {
-      if middle != top { search_reaches(top, middle, queue, id, plan, dependents) }
-    }
-  }
-}
-
-proof fn search_covers_stack(
-  queue: [TaskId],
-  id: TaskId,
-  plan: [Task],
-  dependents: [List<TaskId>],
-) {
-  require has_dependents_from(id, dependents, plan), is_searched(queue, queue, id, plan, dependents)
-  require queue.first() == id, every other in queue[1..] { other < plan.size }
-
-  spec waits = queue[1..].filter(other => plan[other].is_being_undone())
-
-  claim covers_stack(waits, id, plan)
-
-  prove every upper in 0..plan.size {
-    if date_rules.is_undone_before(upper, id, plan) {
-      any other in waits {
-        other == upper
-          or (other < plan.size
-            and plan[other].awaits_reversal()
-            and date_rules.is_undone_before(upper, other, plan))
-      }
-    }
-  } by {
-    search_reaches(upper, id, queue, id, plan, dependents)
-  }
-}
-
 proof fn stack_is_undone_by(at: Size, day: Int, worked: Worked) {
   spec ids = worked.backlog.ids
   spec followed = worked.given.followed()
@@ -139,7 +39,7 @@ proof fn waits_cover_the_rest(
   followed: [Calendar],
   today: Day,
 ) {
-  require only_schedules_differ(undated, plan), covers_stack(waits, id, undated)
+  require only_schedules_differ(undated, plan), reversal_order.covers_stack(waits, id, undated)
   require id < plan.size == followed.size, date_rules.due_date(plan[id], followed[id], today) <= day
 
   spec begin = date_rules.latest_begin(plan[id], followed[id], day)

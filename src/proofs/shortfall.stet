@@ -2,27 +2,6 @@
 
 part of timetable
 
-spec fn are_dependents(dependents: [List<TaskId>], plan: [Task]) -> Bool {
-  dependents.size == plan.size and every id, uppers in dependents {
-    every upper in uppers { id < upper < plan.size and plan[upper].depends_on.has(id) }
-  }
-}
-
-proof fn resting_carries_up(links: [List<TaskId>], top: Int, upper: Int, lower: Int) {
-  require upper == lower or undoing.rests_on(links, upper, lower)
-  require 0 <= upper < top < links.size, links[top].has(upper)
-  decreases upper - lower
-  claim undoing.rests_on(links, top, lower)
-
-  prove every middle in lower + 1..upper + 1 {
-    if middle == upper or undoing.rests_on(links, upper, middle) {
-      undoing.rests_on(links, top, middle)
-    }
-  } by {
-    if middle != upper { resting_carries_up(links, top, upper, middle) }
-  }
-}
-
 spec fn Backlog.is_link_for(self, link: Link, at: Size, spans: [Span]) -> Bool {
   at < min(@ids.size, spans.size)
     and link.task == @ids[at]

@@ -66,7 +66,11 @@ spec fn is_undoing_job(
       undoing.rests_on(plan.map(task => task.depends_on), other, id)
         and plan[other].is_being_undone()
     }
-    and if plan[id].status is :obsolete { covers_stack(waits, id, plan) } else { waits.size == 0 }
+    and if plan[id].status is :obsolete {
+      reversal_order.covers_stack(waits, id, plan)
+    } else {
+      waits.size == 0
+    }
     and job.not_before
       == if plan[id].status is :reversing { plan[id].schedule.begin } else { today }
 }
