@@ -13,6 +13,7 @@ import ./problem { Problem }
 import ./reversal_order
 import ./tolerance_rules
 import ./undoing
+import ./waiting { Obstacles }
 import ./workdays { Workdays, sources_of }
 
 // What a plan's dates are worked out from.
@@ -97,8 +98,7 @@ fn Backlog.add_requested(edit self, plan: [Task], given: Given) {
   proved require ledger.is_layered(plan)
   claim @has_right_jobs(plan, given) and @has_all_pending(plan) and @is_in_order_of(given.assigned)
 
-  open_work = open_work_by_task(plan)
-  in_the_way = blockers_by_template(plan)
+  obstacles = Obstacles.of(plan)
   for at, step in given.steps {
     invariant every id, other in plan {
       @ids.has(id)
@@ -109,7 +109,7 @@ fn Backlog.add_requested(edit self, plan: [Task], given: Given) {
     id = given.assigned[at]
     if plan[id].status is not :requested { continue }
 
-    began = day_begun(id, given.known, given.workdays[id], given.today)
+    began = waiting.day_begun(id, given.known, given.workdays[id], given.today)
     job = Job {
       not_before: began else given.today,
       lead_days: step.template.lead_days,
@@ -117,7 +117,12 @@ fn Backlog.add_requested(edit self, plan: [Task], given: Given) {
       target: target_for(given.start, step.template.margin_days, given.workdays[id]),
     }
 
-    waits = if began is none { waits_of(at, plan, given, open_work, in_the_way) } else { [] }
+    waits = if began is none {
+      obstacles.waits_of(at, plan, given.steps, given.assigned)
+    } else {
+      []
+    }
+
     @add(id, job, waits)
   }
 }
@@ -127,116 +132,6 @@ fn target_for(start: Day, margin: Days, workdays: Workdays) -> Int {
   claim result <= start
 
   if margin == 0 { workdays.on_or_before(start) } else { workdays.plus(start, -margin) }
-}
-
-// What the task for the step at this position has to wait for, if it isn't underway.
-fn waits_of(
-  at: Size,
-  plan: [Task],
-  given: Given,
-  open_work: [List<TaskId>],
-  in_the_way: Map<Text, List<TaskId>>,
-) -> List<TaskId> {
-  proved require at < given.steps.size
-    and is_plan(given.assigned, plan, given.steps)
-    and lists_open_work(open_work, plan, plan.size)
-    and lists_blockers(in_the_way, plan, plan.size)
-  claim every id: TaskId {
-    result.has(id)
-      == date_rules.must_wait(given.assigned[at], given.steps[at], id, plan, given.steps)
-  }
-
-  // A task may also be built on a finished copy of the work that's in the plan.
-  step = given.steps[at]
-  forerunners =
-    step.follows.map(position => given.assigned[position]) + plan[given.assigned[at]].depends_on
-  var ids = merged(forerunners, open_work)
-  if in_the_way.get(step.template.id) is some(blockers) { ids.extend(blockers) }
-  ids
-}
-
-// What waiting for each task comes to: the task itself if it's open, and if it's finished, the open
-// work that it's built on, directly or through other finished work.
-fn open_work_by_task(plan: [Task]) -> List<List<TaskId>> {
-  proved require ledger.is_layered(plan)
-  claim lists_open_work(result, plan, plan.size)
-
-  var open_work = List<List<TaskId>>()
-  for id, task in plan {
-    open_work.push(match task.status {
-      :requested => [id]
-      :completed | :obsolete => merged(task.depends_on, open_work)
-      else => []
-    })
-  }
-
-  open_work
-}
-
-// Joins these tasks' lists, leaving out repeats.
-fn merged(ids: [TaskId], lists: [List<TaskId>]) -> List<TaskId> {
-  claim every other: TaskId {
-    result.has(other) == any id in ids { id < lists.size and lists[id].has(other) }
-  }
-
-  var found = Set<TaskId>()
-  for done, id in ids {
-    invariant every other: TaskId {
-      found.has(other) == any each in ids[..done] { each < lists.size and lists[each].has(other) }
-    }
-
-    found.extend(lists[id])
-  }
-
-  found.into_list()
-}
-
-fn blockers_by_template(plan: [Task]) -> Map<Text, List<TaskId>> {
-  claim lists_blockers(result, plan, plan.size)
-
-  var blockers = Map<Text, List<TaskId>>()
-  for id, task in plan {
-    invariant lists_blockers(blockers, plan, id)
-
-    if blocks_replacement(task) { blockers.get_or_insert(task.template, []).push(id) }
-  }
-
-  blockers
-}
-
-// Otherwise revoking the old access could take away the new.
-fn blocks_replacement(task: Task) -> Bool { task.is_being_undone() and task.forbids_overlap() }
-
-// A task is taken to have begun as soon as its schedule allowed, if that was before today. This
-// goes by the tasks before the plan changed, since undoing work now can't have held anything up.
-fn day_begun(id: TaskId, known: [Task], workdays: Workdays, today: Day) -> Day? {
-  claim (result is not none) == date_rules.is_underway(id, known, workdays.source, today)
-  claim if result is some(first) {
-    first < today
-      and workdays.source.is_open(first)
-      and date_rules.could_begin(id, first, known)
-      and not date_rules.could_begin(id, workdays.source.on_or_before(first - 1), known)
-  }
-
-  task = try known.get(id)
-  var day = task.schedule.begin
-  for done, other in task.schedule.waits_for {
-    invariant day >= task.schedule.begin
-    invariant every wait in task.schedule.waits_for[..done] {
-      wait < known.size
-        and date_rules.is_settled(known[wait])
-        and if known[wait].reported_on is some(on) { on <= day }
-    }
-
-    invariant day == task.schedule.begin
-      or any wait in task.schedule.waits_for[..done] { known[wait].reported_on == day }
-
-    if known[other].is_pending() { return none }
-    if known[other].reported_on is some(cleared) { day = max(day, cleared) }
-  }
-
-  began = workdays.on_or_after(day)
-  if began < today { Day(began) } else { none }
 }
 
 fn on_calendar(day: Int) -> Day fails Problem { Day.of(day) else fail :past_end_of_calendar }

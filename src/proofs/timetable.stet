@@ -8,25 +8,6 @@ spec fn is_renumbered(job: Job, waits: [TaskId], at: Int, ids: [TaskId]) -> Bool
     and every i, other in job.waits_for { other < at and ids[other] == waits[i] }
 }
 
-spec fn lists_blockers(blockers: Map<Text, List<TaskId>>, plan: [Task], done: Int) -> Bool {
-  done <= plan.size and every template: Text {
-    every id: TaskId {
-      (blockers.get(template) is some(ids) and ids.has(id))
-        == (id < done and plan[id].template == template and blocks_replacement(plan[id]))
-    }
-  }
-}
-
-spec fn lists_open_work(open_work: [List<TaskId>], plan: [Task], done: Int) -> Bool {
-  open_work.size == done and every id, ids in open_work {
-    every other: TaskId {
-      ids.has(other)
-        == (plan.get(other)?.status == :requested
-          and date_rules.leads_down(date_rules.finished_links(plan), id, other))
-    }
-  }
-}
-
 spec fn is_requested_job(
   id: TaskId,
   job: Job,
