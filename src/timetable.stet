@@ -2,7 +2,8 @@
 
 part proofs/reversals, proofs/shortfall, proofs/timetable, proofs/tolerance
 
-import ./calendar { Calendar, Day, Days }
+import ./backlog { Backlog, is_requested_job, is_undoing_job }
+import ./calendar { Calendar, Day }
 import ./catalog { Step, Tolerance }
 import ./critical_path { Job, Span }
 import ./date_rules
@@ -12,8 +13,6 @@ import ./matching { is_plan }
 import ./problem { Problem }
 import ./reversal_order
 import ./tolerance_rules
-import ./undoing
-import ./waiting { Obstacles }
 import ./workdays { Workdays, sources_of }
 
 // What a plan's dates are worked out from.
@@ -37,141 +36,52 @@ pub data Link { task: TaskId, begin: Day, end: Day }
 // A start date that can't be met. Each link of the chain waits for the one before it.
 pub data Shortfall { days_late: Int, chain: List<Link> }
 
-// The pending tasks as jobs, with each after those that it waits for.
-type Backlog {
-  ids: List<TaskId> = [],
-  jobs: List<Job> = [],
-  positions: Map<TaskId, Size> = Map(),
-  // The tasks that each job waits for. The job itself has their positions.
-  waits: ProofOnly<List<List<TaskId>>> = proof_only([]),
-}
-  claim @jobs.size == @ids.size and @waits.size == @ids.size
-  claim every id, at in @positions { at < @ids.size and @ids[at] == id }
-  claim every at, id in @ids { @positions.get(id) == at }
-  claim every at, job in @jobs { is_renumbered(job, @waits[at], at, @ids) }
-
-// Adds a task's job, and has it wait for the jobs of these tasks, which were added earlier.
-fn Backlog.add(edit self, id: TaskId, job: Job, waits: [TaskId]) {
-  proved require not @ids.has(id)
-  claim @ids == old @ids + [id] and @waits == old @waits + [waits]
-
-  @jobs.push(Job { ..job, waits_for: waits.map(other => @positions[other]) })
-  @positions[id] = @ids.size
-  @ids.push(id)
-  @waits = proof_only(@waits + [waits])
-}
-
-// Cancels and reversals count toward the start date, since a replacement may have to wait for them.
-fn Backlog.add_undoing(edit self, plan: [Task], given: Given) {
-  proved require @ids.size == 0 and ledger.is_layered(plan) and given.workdays.size == plan.size
-  claim @has_undoing(0, plan, given.followed(), given.today)
-
-  dependents = reversal_order.dependents_by_task(plan)
-  for id, task in reverse plan {
-    invariant @has_undoing(id, plan, given.followed(), given.today)
-
-    if task.is_being_undone() {
-      waits = if task.status is :obsolete {
-        reversal_order.nearest_undoing(id, plan, dependents)
-      } else {
-        []
-      }
-
-      @add(id, undoing_job(task, given.workdays[id], given.today), waits)
-    }
-  }
-}
-
-fn undoing_job(task: Task, workdays: Frozen<Workdays>, today: Day) -> Job {
-  not_before = if task.status is :reversing { task.schedule.begin } else { today }
-  var job = Job { not_before, lead_days: 0, workdays, target: not_before }
-  if task.status is not :canceling and task.reversal is some(reversal) {
-    job.lead_days = reversal.lead_days
-  }
-
-  job
-}
-
-fn Backlog.add_requested(edit self, plan: [Task], given: Given) {
-  proved require @has_undoing(0, plan, given.followed(), given.today)
-    and is_plan(given.assigned, plan, given.steps)
-  proved require ledger.is_layered(plan)
-  claim @has_right_jobs(plan, given) and @has_all_pending(plan) and @is_in_order_of(given.assigned)
-
-  obstacles = Obstacles.of(plan)
-  for at, step in given.steps {
-    invariant every id, other in plan {
-      @ids.has(id)
-        == (other.is_being_undone()
-          or (other.status is :requested and given.assigned[..at].has(id)))
-    }
-
-    id = given.assigned[at]
-    if plan[id].status is not :requested { continue }
-
-    began = waiting.day_begun(id, given.known, given.workdays[id], given.today)
-    job = Job {
-      not_before: began else given.today,
-      lead_days: step.template.lead_days,
-      workdays: given.workdays[id],
-      target: target_for(given.start, step.template.margin_days, given.workdays[id]),
-    }
-
-    waits = if began is none {
-      obstacles.waits_of(at, plan, given.steps, given.assigned)
-    } else {
-      []
-    }
-
-    @add(id, job, waits)
-  }
-}
-
-// If the start date is closed, a margin of 0 gives the same day as one of 1.
-fn target_for(start: Day, margin: Days, workdays: Workdays) -> Int {
-  claim result <= start
-
-  if margin == 0 { workdays.on_or_before(start) } else { workdays.plus(start, -margin) }
-}
-
 fn on_calendar(day: Int) -> Day fails Problem { Day.of(day) else fail :past_end_of_calendar }
 
-fn Backlog.shortfall(self, plan: [Task], spans: [Span], start: Day) -> Shortfall? fails Problem {
-  proved require spans.size == @ids.size
-  claim if succeeds { @falls_short_by(result, plan, spans, start) }
+fn find_shortfall(backlog: Backlog, plan: [Task], spans: [Span], start: Day) -> Shortfall?
+    fails Problem {
+  proved require spans.size == backlog.ids.size
+  claim if succeeds { falls_short_by(backlog, result, plan, spans, start) }
 
   // A tie goes to the later job, so that the chain runs to its end.
   var worst: Size? = none, end: Int = start + 1
   for at, span in spans {
     invariant if worst is some(last) {
-      last < at and end > start and spans[last].end == end and plan[@ids[last]].status is :requested
+      last < at
+        and end > start
+        and spans[last].end == end
+        and plan[backlog.ids[last]].status is :requested
     } else {
       end == start + 1
     }
 
-    if plan[@ids[at]].status is :requested and span.end >= end {
+    if plan[backlog.ids[at]].status is :requested and span.end >= end {
       worst = at
       end = span.end
     }
   }
 
-  chain = @chain_to(try worst, spans)
+  chain = chain_to(backlog, try worst, spans)
   Shortfall { days_late: end - start, chain }
 }
 
-fn Backlog.chain_to(self, last: Size, spans: [Span]) -> List<Link> fails Problem {
+fn chain_to(backlog: Backlog, last: Size, spans: [Span]) -> List<Link> fails Problem {
   claim if succeeds {
-    @is_chain(result, spans) and @is_link_for(result[result.size - 1], last, spans)
+    is_chain(backlog, result, spans) and is_link_for(backlog, result[result.size - 1], last, spans)
   }
 
-  path = critical_path.chain_to(last, @jobs, spans)
+  path = critical_path.chain_to(last, backlog.jobs, spans)
   var chain = List<Link>()
   for done, at in path {
     invariant chain.size == done
-    invariant every i, link in chain { @is_link_for(link, path[i], spans) }
+    invariant every i, link in chain { is_link_for(backlog, link, path[i], spans) }
 
     span = spans[at]
-    chain.push(Link { task: @ids[at], begin: on_calendar(span.begin), end: on_calendar(span.end) })
+    chain.push(Link {
+      task: backlog.ids[at],
+      begin: on_calendar(span.begin),
+      end: on_calendar(span.end),
+    })
   }
 
   chain
@@ -196,21 +106,28 @@ fn dates_for(job: Job, soonest: Span, deadline: Int, was_due: Day, today: Day) -
   }
 }
 
-fn Backlog.write_schedules(self, edit plan: List<Task>, spans: [Span], deadlines: [Int], today: Day)
-    fails Problem {
-  proved require spans.size == @ids.size and deadlines.size == @ids.size
-  proved require waits_exist(plan) and every id in @ids { id < plan.size }
+fn write_schedules(
+  backlog: Backlog,
+  edit plan: List<Task>,
+  spans: [Span],
+  deadlines: [Int],
+  today: Day,
+) fails Problem {
+  proved require spans.size == backlog.ids.size and deadlines.size == backlog.ids.size
+  proved require waits_exist(plan) and every id in backlog.ids { id < plan.size }
   claim only_schedules_differ(old plan, plan) and waits_exist(plan)
-  claim if succeeds { @has_scheduled(@ids.size, plan, spans, deadlines, today) }
+  claim if succeeds {
+    has_scheduled(backlog, backlog.ids.size, plan, spans, deadlines, today)
+  }
 
-  for at, job in @jobs {
-    invariant @has_scheduled(at, plan, spans, deadlines, today)
+  for at, job in backlog.jobs {
+    invariant has_scheduled(backlog, at, plan, spans, deadlines, today)
 
-    id = @ids[at]
+    id = backlog.ids[at]
     if plan[id].status is :requested | :reversing {
       dates = dates_for(job, spans[at], deadlines[at], plan[id].schedule.due, today)
-      waits_for = job.waits_for.map(other => @ids[other])
-      prove waits_for == @waits[at]
+      waits_for = job.waits_for.map(other => backlog.ids[other])
+      prove waits_for == backlog.waits[at]
       plan[id].schedule = Schedule {
         begin: on_calendar(dates.begin),
         due: on_calendar(dates.end),
@@ -225,10 +142,10 @@ fn slips_within(tolerance: Tolerance, told: Schedule, planned: Schedule) -> Bool
 }
 
 // Whether the job at this position could be done on these dates, given the other tickets' own.
-fn Backlog.can_work(self, at: Size, dates: Schedule, plan: [Task], spans: [Span]) -> Bool {
-  claim result == @is_workable(at, dates, plan, spans)
+fn can_work(backlog: Backlog, at: Size, dates: Schedule, plan: [Task], spans: [Span]) -> Bool {
+  claim result == is_workable(backlog, at, dates, plan, spans)
 
-  job = @jobs[at]
+  job = backlog.jobs[at]
   dates.begin >= spans[at].begin
     and job.workdays.on_or_after(dates.begin) == dates.begin
     and job.workdays.on_or_after(dates.due) == dates.due
@@ -240,7 +157,7 @@ fn Backlog.can_work(self, at: Size, dates: Schedule, plan: [Task], spans: [Span]
 
 // Gives an open ticket its own dates back if the plan's are only a little later, and its own can
 // still be worked. The steps are in order, so what it waits for already has its final dates.
-fn Backlog.keep_dates(self, edit plan: List<Task>, given: Given, spans: [Span]) {
+fn keep_dates(backlog: Backlog, edit plan: List<Task>, given: Given, spans: [Span]) {
   proved require is_plan(given.assigned, plan, given.steps)
     and waits_come_first(given.assigned, plan)
   claim tolerance_rules.stays_near_plan(
@@ -251,7 +168,7 @@ fn Backlog.keep_dates(self, edit plan: List<Task>, given: Given, spans: [Span]) 
     given.steps,
   )
   claim only_moves_earlier(old plan, plan)
-  claim @has_kept(given.assigned.size, plan, old plan, given, spans)
+  claim has_kept(backlog, given.assigned.size, plan, old plan, given, spans)
 
   for position, id in given.assigned {
     invariant only_moves_earlier(old plan, plan)
@@ -259,7 +176,7 @@ fn Backlog.keep_dates(self, edit plan: List<Task>, given: Given, spans: [Span]) 
       plan[given.assigned[later]] == (old plan)[given.assigned[later]]
     }
 
-    invariant @has_kept(position, plan, old plan, given, spans)
+    invariant has_kept(backlog, position, plan, old plan, given, spans)
 
     tolerance = given.steps[position].template.tolerance_days
     if tolerance == 0 or id >= given.known.size or plan[id].status is not :requested { continue }
@@ -268,7 +185,7 @@ fn Backlog.keep_dates(self, edit plan: List<Task>, given: Given, spans: [Span]) 
     kept = Schedule { ..plan[id].schedule, begin: told.begin, due: told.due }
     if slips_within(tolerance, told, plan[id].schedule)
         and not instructions.has_moved(told, kept, given.known, given.missed_cancels)
-        and @can_work(@positions[id], kept, plan, spans) {
+        and can_work(backlog, backlog.positions[id], kept, plan, spans) {
       plan[id].schedule = kept
     }
   }
@@ -316,14 +233,11 @@ pub fn set_dates(edit plan: List<Task>, given: Given) -> Shortfall? fails Proble
     tolerance_rules.tolerates_small_slips(plan, known, given.missed_cancels, steps, followed, today)
   }
 
-  var backlog = Backlog {}
-  backlog.add_undoing(plan, given)
-  backlog.add_requested(plan, given)
-
+  backlog = Backlog.of(plan, given)
   spans = critical_path.earliest(backlog.jobs, given.today)
   deadlines = critical_path.deadlines(backlog.jobs)
-  backlog.write_schedules(edit plan, spans, deadlines, given.today)
-  shortfall = backlog.shortfall(plan, spans, given.start)
+  write_schedules(backlog, edit plan, spans, deadlines, given.today)
+  shortfall = find_shortfall(backlog, plan, spans, given.start)
 
   spec worked = Worked { given, undated: old plan, backlog, spans, deadlines, plan }
   proof {
@@ -332,7 +246,7 @@ pub fn set_dates(edit plan: List<Task>, given: Given) -> Shortfall? fails Proble
     steps_follow_their_waits(worked)
   }
 
-  backlog.keep_dates(edit plan, given, spans)
+  keep_dates(backlog, edit plan, given, spans)
   proof {
     small_slips_are_tolerated(plan, worked)
     kept_dates_can_be_followed(plan, worked)

@@ -2,51 +2,60 @@
 
 part of timetable
 
-spec fn Backlog.is_link_for(self, link: Link, at: Size, spans: [Span]) -> Bool {
-  at < min(@ids.size, spans.size)
-    and link.task == @ids[at]
+spec fn is_link_for(backlog: Backlog, link: Link, at: Size, spans: [Span]) -> Bool {
+  at < min(backlog.ids.size, spans.size)
+    and link.task == backlog.ids[at]
     and link.begin == spans[at].begin
     and link.end == spans[at].end
 }
 
-spec fn Backlog.position_of(self, link: Link) -> Size { @positions.get(link.task) else @ids.size }
+spec fn position_of(backlog: Backlog, link: Link) -> Size {
+  backlog.positions.get(link.task) else backlog.ids.size
+}
 
-spec fn Backlog.is_chain(self, chain: [Link], spans: [Span]) -> Bool {
+spec fn is_chain(backlog: Backlog, chain: [Link], spans: [Span]) -> Bool {
   chain.size > 0
-    and every link in chain { @is_link_for(link, @position_of(link), spans) }
+    and every link in chain {
+      is_link_for(backlog, link, position_of(backlog, link), spans)
+    }
     and every other: Size {
-      not critical_path.is_held_up_by(@position_of(chain[0]), other, @jobs, spans)
+      not critical_path.is_held_up_by(position_of(backlog, chain[0]), other, backlog.jobs, spans)
     }
     and every i in 1..chain.size {
-      critical_path.is_held_up_by(@position_of(chain[i]), @position_of(chain[i - 1]), @jobs, spans)
+      critical_path.is_held_up_by(
+        position_of(backlog, chain[i]),
+        position_of(backlog, chain[i - 1]),
+        backlog.jobs,
+        spans,
+      )
     }
 }
 
-spec fn Backlog.ends_by(self, day: Int, plan: [Task], spans: [Span]) -> Bool {
-  spans.size == @ids.size and every at, id in @ids {
+spec fn ends_by(backlog: Backlog, day: Int, plan: [Task], spans: [Span]) -> Bool {
+  spans.size == backlog.ids.size and every at, id in backlog.ids {
     id < plan.size and (plan[id].status is not :requested or spans[at].end <= day)
   }
 }
 
-spec fn Backlog.falls_short_by(
-  self,
+spec fn falls_short_by(
+  backlog: Backlog,
   shortfall: Shortfall?,
   plan: [Task],
   spans: [Span],
   start: Day,
 ) -> Bool {
-  late = shortfall else return @ends_by(start, plan, spans)
+  late = shortfall else return ends_by(backlog, start, plan, spans)
   last = late.chain.last() else return false
   late.days_late > 0
     and last.end == start + late.days_late
     and last.task < plan.size
     and plan[last.task].status is :requested
-    and @ends_by(last.end, plan, spans)
-    and @is_chain(late.chain, spans)
+    and ends_by(backlog, last.end, plan, spans)
+    and is_chain(backlog, late.chain, spans)
 }
 
 proof fn link_takes_lead_time(link: Link, at: Size, worked: Worked) {
-  require worked.is_consistent(), worked.backlog.is_link_for(link, at, worked.spans)
+  require worked.is_consistent(), is_link_for(worked.backlog, link, at, worked.spans)
   claim date_rules.takes_lead_time(
     link,
     worked.plan,
@@ -57,7 +66,7 @@ proof fn link_takes_lead_time(link: Link, at: Size, worked: Worked) {
 }
 
 proof fn first_link_begins_at_once(link: Link, at: Size, worked: Worked) {
-  require worked.is_consistent(), worked.backlog.is_link_for(link, at, worked.spans)
+  require worked.is_consistent(), is_link_for(worked.backlog, link, at, worked.spans)
   require every other: Size {
     not critical_path.is_held_up_by(at, other, worked.backlog.jobs, worked.spans)
   }
@@ -72,8 +81,8 @@ proof fn first_link_begins_at_once(link: Link, at: Size, worked: Worked) {
 }
 
 proof fn link_is_held_up(link: Link, at: Size, previous: Link, other: Size, worked: Worked) {
-  require worked.is_consistent(), worked.backlog.is_link_for(link, at, worked.spans)
-  require worked.backlog.is_link_for(previous, other, worked.spans)
+  require worked.is_consistent(), is_link_for(worked.backlog, link, at, worked.spans)
+  require is_link_for(worked.backlog, previous, other, worked.spans)
   require critical_path.is_held_up_by(at, other, worked.backlog.jobs, worked.spans)
   claim date_rules.is_held_up(link, previous, worked.plan, worked.given.followed())
 
@@ -82,7 +91,7 @@ proof fn link_is_held_up(link: Link, at: Size, previous: Link, other: Size, work
 
 proof fn tickets_are_due_by(day: Int, worked: Worked) {
   require worked.is_consistent(), worked.given.start <= day
-  require worked.backlog.ends_by(day, worked.plan, worked.spans)
+  require ends_by(worked.backlog, day, worked.plan, worked.spans)
   claim date_rules.is_ready_by(day, worked.plan, worked.given.followed(), worked.given.today)
 }
 
@@ -90,7 +99,7 @@ proof fn lateness_is_reported(shortfall: Shortfall?, worked: Worked) {
   spec given = worked.given
 
   require worked.is_consistent()
-  require worked.backlog.falls_short_by(shortfall, worked.plan, worked.spans, given.start)
+  require falls_short_by(worked.backlog, shortfall, worked.plan, worked.spans, given.start)
 
   claim date_rules.reports_lateness(
     shortfall,
@@ -106,11 +115,11 @@ proof fn lateness_is_reported(shortfall: Shortfall?, worked: Worked) {
   if shortfall is some(late) {
     chain = late.chain
     backlog = worked.backlog
-    first_link_begins_at_once(chain[0], backlog.position_of(chain[0]), worked)
+    first_link_begins_at_once(chain[0], position_of(backlog, chain[0]), worked)
     prove every link in chain {
       date_rules.takes_lead_time(link, worked.plan, given.steps, given.followed(), given.today)
     } by {
-      link_takes_lead_time(link, backlog.position_of(link), worked)
+      link_takes_lead_time(link, position_of(backlog, link), worked)
     }
 
     prove every i in 1..chain.size {
@@ -118,9 +127,9 @@ proof fn lateness_is_reported(shortfall: Shortfall?, worked: Worked) {
     } by {
       link_is_held_up(
         chain[i],
-        backlog.position_of(chain[i]),
+        position_of(backlog, chain[i]),
         chain[i - 1],
-        backlog.position_of(chain[i - 1]),
+        position_of(backlog, chain[i - 1]),
         worked,
       )
     }

@@ -2,96 +2,6 @@
 
 part of timetable
 
-spec fn is_renumbered(job: Job, waits: [TaskId], at: Int, ids: [TaskId]) -> Bool {
-  at <= ids.size
-    and job.waits_for.size == waits.size
-    and every i, other in job.waits_for { other < at and ids[other] == waits[i] }
-}
-
-spec fn is_requested_job(
-  id: TaskId,
-  job: Job,
-  waits: [TaskId],
-  plan: [Task],
-  given: Given,
-) -> Bool {
-  opaque
-  id < plan.size
-    and given.followed().get(id) == job.workdays.source
-    and job.not_before <= given.today
-    and job.target <= given.start
-    and any step in given.steps {
-      step.template.id == plan[id].template
-        and job.lead_days == step.template.lead_days
-        and date_rules.may_begin(
-          id, job.not_before, waits, step, plan, given.known, given.steps, job.workdays.source,
-          given.today,
-        )
-    }
-}
-
-spec fn is_undoing_job(
-  id: TaskId,
-  job: Job,
-  waits: [TaskId],
-  plan: [Task],
-  own: Calendar,
-  today: Day,
-) -> Bool {
-  opaque
-  id < plan.size
-    and job.lead_days == date_rules.days_to_undo(plan[id])
-    and job.workdays.source == own
-    and job.target == job.not_before
-    and every other in waits {
-      undoing.rests_on(plan.map(task => task.depends_on), other, id)
-        and plan[other].is_being_undone()
-    }
-    and if plan[id].status is :obsolete {
-      reversal_order.covers_stack(waits, id, plan)
-    } else {
-      waits.size == 0
-    }
-    and job.not_before
-      == if plan[id].status is :reversing { plan[id].schedule.begin } else { today }
-}
-
-spec fn Backlog.has_undoing(
-  self,
-  from: Int,
-  plan: [Task],
-  followed: [Calendar],
-  today: Day,
-) -> Bool {
-  followed.size == plan.size
-    and every id, task in plan {
-      if id >= from and task.is_being_undone() { @ids.has(id) }
-    }
-    and every at, id in @ids {
-      from <= id < plan.size
-        and plan[id].is_being_undone()
-        and is_undoing_job(id, @jobs[at], @waits[at], plan, followed[id], today)
-    }
-}
-
-spec fn Backlog.has_right_jobs(self, plan: [Task], given: Given) -> Bool {
-  given.followed().size == plan.size and every at, id in @ids {
-    id < plan.size
-      and if plan[id].status is :requested {
-        is_requested_job(id, @jobs[at], @waits[at], plan, given)
-      } else {
-        plan[id].is_being_undone()
-          and is_undoing_job(id, @jobs[at], @waits[at], plan, given.followed()[id], given.today)
-      }
-  }
-}
-
-spec fn Backlog.has_all_pending(self, plan: [Task]) -> Bool {
-  every id, task in plan {
-    if task.is_pending() { @ids.has(id) }
-  }
-}
-
 spec fn is_schedule_for(
   schedule: Schedule,
   job: Job,
@@ -110,21 +20,31 @@ spec fn is_schedule_for(
       == if soonest.begin < today { soonest.begin } else { own.plus(schedule.due, -job.lead_days) }
 }
 
-spec fn Backlog.has_scheduled(
-  self,
+spec fn has_scheduled(
+  backlog: Backlog,
   done: Int,
   plan: [Task],
   spans: [Span],
   deadlines: [Int],
   today: Day,
 ) -> Bool {
-  done <= @ids.size and done <= spans.size and done <= deadlines.size and every at in 0..done {
-    id = @ids[at]
-    id < plan.size
-      and if plan[id].status is :requested | :reversing {
-        is_schedule_for(plan[id].schedule, @jobs[at], @waits[at], spans[at], deadlines[at], today)
-      }
-  }
+  done <= backlog.ids.size
+    and done <= spans.size
+    and done <= deadlines.size
+    and every at in 0..done {
+      id = backlog.ids[at]
+      id < plan.size
+        and if plan[id].status is :requested | :reversing {
+          is_schedule_for(
+            plan[id].schedule,
+            backlog.jobs[at],
+            backlog.waits[at],
+            spans[at],
+            deadlines[at],
+            today,
+          )
+        }
+    }
 }
 
 // All that `set_dates` is given, and works out.
@@ -151,7 +71,7 @@ spec fn Worked.is_consistent(self) -> Bool {
         and critical_path.is_prompt(at, jobs, @spans, @given.today)
         and @deadlines[at] <= jobs[at].target
     }
-    and @backlog.has_scheduled(jobs.size, @plan, @spans, @deadlines, @given.today)
+    and has_scheduled(@backlog, jobs.size, @plan, @spans, @deadlines, @given.today)
 }
 
 proof fn dates_change_no_waits(

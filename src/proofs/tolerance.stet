@@ -11,18 +11,6 @@ spec fn waits_come_first(assigned: [TaskId], plan: [Task]) -> Bool {
   }
 }
 
-// The jobs for the steps are in the steps' order.
-spec fn Backlog.is_in_order_of(self, assigned: [TaskId]) -> Bool {
-  every later in 0..assigned.size {
-    every earlier in 0..later {
-      if @positions.get(assigned[earlier]) is some(first)
-          and @positions.get(assigned[later]) is some(second) {
-        first < second
-      }
-    }
-  }
-}
-
 proof fn steps_follow_their_waits(worked: Worked) {
   require worked.is_consistent(), worked.backlog.is_in_order_of(worked.given.assigned)
   require every id in worked.given.assigned { id < worked.plan.size }
@@ -39,18 +27,24 @@ spec fn only_moves_earlier(plan: [Task], final: [Task]) -> Bool {
   }
 }
 
-spec fn Backlog.is_workable(self, at: Size, dates: Schedule, plan: [Task], spans: [Span]) -> Bool {
-  at < min(@jobs.size, spans.size)
+spec fn is_workable(
+  backlog: Backlog,
+  at: Size,
+  dates: Schedule,
+  plan: [Task],
+  spans: [Span],
+) -> Bool {
+  at < min(backlog.jobs.size, spans.size)
     and dates.begin >= spans[at].begin
-    and date_rules.has_time_for(@jobs[at].lead_days, dates, @jobs[at].workdays.source)
+    and date_rules.has_time_for(backlog.jobs[at].lead_days, dates, backlog.jobs[at].workdays.source)
     and every other in dates.waits_for {
       other < plan.size
         and if plan[other].status is :requested { plan[other].schedule.due <= dates.begin }
     }
 }
 
-spec fn Backlog.is_decided(
-  self,
+spec fn is_decided(
+  backlog: Backlog,
   id: TaskId,
   tolerance: Tolerance,
   planned: Schedule,
@@ -64,13 +58,13 @@ spec fn Backlog.is_decided(
   kept = Schedule { ..planned, begin: told.begin, due: told.due }
   is_kept = slips_within(tolerance, told, planned)
     and instructions.still_stands(told, kept, given.known, given.missed_cancels)
-    and @positions.get(id) is some(at)
-    and @is_workable(at, kept, final, spans)
+    and backlog.positions.get(id) is some(at)
+    and is_workable(backlog, at, kept, final, spans)
   schedule == if is_kept { kept } else { planned }
 }
 
-spec fn Backlog.has_kept(
-  self,
+spec fn has_kept(
+  backlog: Backlog,
   done: Int,
   final: [Task],
   plan: [Task],
@@ -81,7 +75,8 @@ spec fn Backlog.has_kept(
     id = given.assigned[position]
     id < plan.size
       and if plan[id].status is :requested {
-        @is_decided(
+        is_decided(
+          backlog,
           id,
           given.steps[position].template.tolerance_days,
           plan[id].schedule,
@@ -97,7 +92,7 @@ spec fn Worked.leads_to(self, final: [Task]) -> Bool {
   @is_consistent()
     and is_plan(@given.assigned, @plan, @given.steps)
     and only_moves_earlier(@plan, final)
-    and @backlog.has_kept(@given.assigned.size, final, @plan, @given, @spans)
+    and has_kept(@backlog, @given.assigned.size, final, @plan, @given, @spans)
 }
 
 proof fn is_planned_or_workable(at: Size, final: [Task], worked: Worked) {
@@ -106,7 +101,7 @@ proof fn is_planned_or_workable(at: Size, final: [Task], worked: Worked) {
   spec id = worked.backlog.ids[at]
 
   claim final[id].schedule == worked.plan[id].schedule
-    or worked.backlog.is_workable(at, final[id].schedule, final, worked.spans)
+    or is_workable(worked.backlog, at, final[id].schedule, final, worked.spans)
 }
 
 proof fn undoing_is_unmoved(
@@ -153,7 +148,7 @@ proof fn workable_dates_can_be_followed(
 
   require task.status is :requested, task.template == step.template.id, given.steps.has(step)
   require dates.begin <= task.schedule.begin, dates.waits_for == task.schedule.waits_for
-  require worked.backlog.is_workable(at, dates, final, worked.spans)
+  require is_workable(worked.backlog, at, dates, final, worked.spans)
 
   claim date_rules.can_follow(
     ids[at],
@@ -415,7 +410,7 @@ proof fn followable_dates_are_workable(
     given.today,
   )
 
-  claim worked.backlog.is_workable(at, dates, final, worked.spans)
+  claim is_workable(worked.backlog, at, dates, final, worked.spans)
 
   job = worked.backlog.jobs[at]
   waits = worked.backlog.waits[at]
