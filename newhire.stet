@@ -11,7 +11,8 @@ import ./src/ledger { Report, Task }
 import ./src/matching
 import ./src/problem { Problem }
 import ./src/rules
-import ./src/timetable { Given, Shortfall }
+import ./src/shortfalls { Shortfall }
+import ./src/timetable { Given }
 import ./src/tolerance_rules
 import ./src/undoing
 

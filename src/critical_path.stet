@@ -2,6 +2,7 @@
 // backward from their targets. Each job counts in its own working days.
 
 import ./calendar { Day, Days }
+import ./problem { Problem }
 import ./workdays { Workdays }
 
 pub data Job {
@@ -16,6 +17,9 @@ pub data Job {
 }
 
 pub data Span { begin: Int, end: Int }
+
+// A span's days can run past the year 9999, and those in an answer can't.
+pub fn on_calendar(day: Int) -> Day fails Problem { Day.of(day) else fail :past_end_of_calendar }
 
 spec fn is_in_order(jobs: [Job]) -> Bool {
   every at, job in jobs {

@@ -5,7 +5,7 @@ import ./calendar { Calendar, Day }
 import ./catalog { Step }
 import ./conflicts { Conflict }
 import ./ledger { Schedule, Task, TaskId }
-import ./timetable { Link, Shortfall }
+import ./shortfalls { Link, Shortfall }
 import ./undoing
 
 pub spec fn is_settled(task: Task) -> Bool {

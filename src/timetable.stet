@@ -5,13 +5,14 @@ part proofs/reversals, proofs/shortfall, proofs/timetable, proofs/tolerance
 import ./backlog { Backlog, is_requested_job, is_undoing_job }
 import ./calendar { Calendar, Day }
 import ./catalog { Step, Tolerance }
-import ./critical_path { Job, Span }
+import ./critical_path { Job, Span, on_calendar }
 import ./date_rules
 import ./instructions
 import ./ledger { Schedule, Task, TaskId }
 import ./matching { is_plan }
 import ./problem { Problem }
 import ./reversal_order
+import ./shortfalls { Link, Shortfall, is_link_for, position_of }
 import ./tolerance_rules
 import ./workdays { Workdays, sources_of }
 
@@ -29,63 +30,6 @@ pub data Given {
 }
 
 pub spec fn Given.followed(self) -> [Calendar] { sources_of(@workdays) }
-
-// The soonest that a task can be done, or undone if it has left the plan.
-pub data Link { task: TaskId, begin: Day, end: Day }
-
-// A start date that can't be met. Each link of the chain waits for the one before it.
-pub data Shortfall { days_late: Int, chain: List<Link> }
-
-fn on_calendar(day: Int) -> Day fails Problem { Day.of(day) else fail :past_end_of_calendar }
-
-fn find_shortfall(backlog: Backlog, plan: [Task], spans: [Span], start: Day) -> Shortfall?
-    fails Problem {
-  proved require spans.size == backlog.ids.size
-  claim if succeeds { falls_short_by(backlog, result, plan, spans, start) }
-
-  // A tie goes to the later job, so that the chain runs to its end.
-  var worst: Size? = none, end: Int = start + 1
-  for at, span in spans {
-    invariant if worst is some(last) {
-      last < at
-        and end > start
-        and spans[last].end == end
-        and plan[backlog.ids[last]].status is :requested
-    } else {
-      end == start + 1
-    }
-
-    if plan[backlog.ids[at]].status is :requested and span.end >= end {
-      worst = at
-      end = span.end
-    }
-  }
-
-  chain = chain_to(backlog, try worst, spans)
-  Shortfall { days_late: end - start, chain }
-}
-
-fn chain_to(backlog: Backlog, last: Size, spans: [Span]) -> List<Link> fails Problem {
-  claim if succeeds {
-    is_chain(backlog, result, spans) and is_link_for(backlog, result[result.size - 1], last, spans)
-  }
-
-  path = critical_path.chain_to(last, backlog.jobs, spans)
-  var chain = List<Link>()
-  for done, at in path {
-    invariant chain.size == done
-    invariant every i, link in chain { is_link_for(backlog, link, path[i], spans) }
-
-    span = spans[at]
-    chain.push(Link {
-      task: backlog.ids[at],
-      begin: on_calendar(span.begin),
-      end: on_calendar(span.end),
-    })
-  }
-
-  chain
-}
 
 // Work is due at its deadline, or as soon as possible if that's out of reach.
 fn dates_for(job: Job, soonest: Span, deadline: Int, was_due: Day, today: Day) -> Span {
@@ -237,7 +181,7 @@ pub fn set_dates(edit plan: List<Task>, given: Given) -> Shortfall? fails Proble
   spans = critical_path.earliest(backlog.jobs, given.today)
   deadlines = critical_path.deadlines(backlog.jobs)
   write_schedules(backlog, edit plan, spans, deadlines, given.today)
-  shortfall = find_shortfall(backlog, plan, spans, given.start)
+  shortfall = shortfalls.find(backlog, plan, spans, given.start)
 
   spec worked = Worked { given, undated: old plan, backlog, spans, deadlines, plan }
   proof {
