@@ -4,16 +4,16 @@ part proofs/reversals, proofs/shortfall, proofs/timetable, proofs/tolerance
 
 import ./backlog { Backlog, is_requested_job, is_undoing_job }
 import ./calendar { Calendar, Day }
-import ./catalog { Step, Tolerance }
+import ./catalog { Step }
 import ./critical_path { Job, Span, on_calendar }
 import ./date_rules
-import ./instructions
 import ./ledger { Schedule, Task, TaskId }
 import ./matching { is_plan }
 import ./problem { Problem }
 import ./reversal_order
 import ./shortfalls { Link, Shortfall, is_link_for, position_of }
 import ./tolerance_rules
+import ./tolerances { is_workable, only_moves_earlier }
 import ./workdays { Workdays, sources_of }
 
 // What a plan's dates are worked out from.
@@ -30,130 +30,6 @@ pub data Given {
 }
 
 pub spec fn Given.followed(self) -> [Calendar] { sources_of(@workdays) }
-
-// Work is due at its deadline, or as soon as possible if that's out of reach.
-fn dates_for(job: Job, soonest: Span, deadline: Int, was_due: Day, today: Day) -> Span {
-  spec own = job.workdays.source
-  claim if own.is_open(soonest.begin) and own.is_open(deadline) {
-    result.end >= own.plus(result.begin, job.lead_days) and result.begin >= soonest.begin
-  }
-
-  claim result.end >= today or result.end >= was_due
-
-  // An overdue task is left overdue, but none is made so.
-  kept = job.workdays.on_or_after(min(was_due, today))
-  end = max(max(deadline, job.workdays.plus(soonest.begin, job.lead_days)), kept)
-  is_underway = soonest.begin < today
-  Span {
-    begin: if is_underway { soonest.begin } else { job.workdays.plus(end, -job.lead_days) },
-    end,
-  }
-}
-
-fn write_schedules(
-  backlog: Backlog,
-  edit plan: List<Task>,
-  spans: [Span],
-  deadlines: [Int],
-  today: Day,
-) fails Problem {
-  proved require spans.size == backlog.ids.size and deadlines.size == backlog.ids.size
-  proved require waits_exist(plan) and every id in backlog.ids { id < plan.size }
-  claim only_schedules_differ(old plan, plan) and waits_exist(plan)
-  claim if succeeds {
-    has_scheduled(backlog, backlog.ids.size, plan, spans, deadlines, today)
-  }
-
-  for at, job in backlog.jobs {
-    invariant has_scheduled(backlog, at, plan, spans, deadlines, today)
-
-    id = backlog.ids[at]
-    if plan[id].status is :requested | :reversing {
-      dates = dates_for(job, spans[at], deadlines[at], plan[id].schedule.due, today)
-      waits_for = job.waits_for.map(other => backlog.ids[other])
-      prove waits_for == backlog.waits[at]
-      plan[id].schedule = Schedule {
-        begin: on_calendar(dates.begin),
-        due: on_calendar(dates.end),
-        waits_for: waits_for.sorted(),
-      }
-    }
-  }
-}
-
-fn slips_within(tolerance: Tolerance, told: Schedule, planned: Schedule) -> Bool {
-  0 <= planned.begin - told.begin <= tolerance and 0 <= planned.due - told.due <= tolerance
-}
-
-// Whether the job at this position could be done on these dates, given the other tickets' own.
-fn can_work(backlog: Backlog, at: Size, dates: Schedule, plan: [Task], spans: [Span]) -> Bool {
-  claim result == is_workable(backlog, at, dates, plan, spans)
-
-  job = backlog.jobs[at]
-  dates.begin >= spans[at].begin
-    and job.workdays.on_or_after(dates.begin) == dates.begin
-    and job.workdays.on_or_after(dates.due) == dates.due
-    and job.workdays.plus(dates.begin, job.lead_days) <= dates.due
-    and dates.waits_for.all(other => {
-      plan[other].status is not :requested or plan[other].schedule.due <= dates.begin
-    })
-}
-
-// Gives an open ticket its own dates back if the plan's are only a little later, and its own can
-// still be worked. The steps are in order, so what it waits for already has its final dates.
-fn keep_dates(backlog: Backlog, edit plan: List<Task>, given: Given, spans: [Span]) {
-  proved require is_plan(given.assigned, plan, given.steps)
-    and waits_come_first(given.assigned, plan)
-  claim tolerance_rules.stays_near_plan(
-    plan,
-    old plan,
-    given.known,
-    given.missed_cancels,
-    given.steps,
-  )
-  claim only_moves_earlier(old plan, plan)
-  claim has_kept(backlog, given.assigned.size, plan, old plan, given, spans)
-
-  for position, id in given.assigned {
-    invariant only_moves_earlier(old plan, plan)
-    invariant every later in position..given.assigned.size {
-      plan[given.assigned[later]] == (old plan)[given.assigned[later]]
-    }
-
-    invariant has_kept(backlog, position, plan, old plan, given, spans)
-
-    tolerance = given.steps[position].template.tolerance_days
-    if tolerance == 0 or id >= given.known.size or plan[id].status is not :requested { continue }
-
-    told = given.known[id].schedule
-    kept = Schedule { ..plan[id].schedule, begin: told.begin, due: told.due }
-    if slips_within(tolerance, told, plan[id].schedule)
-        and not instructions.has_moved(told, kept, given.known, given.missed_cancels)
-        and can_work(backlog, backlog.positions[id], kept, plan, spans) {
-      plan[id].schedule = kept
-    }
-  }
-}
-
-spec fn only_schedules_differ(before: [Task], after: [Task]) -> Bool {
-  after.size == before.size
-    and every id, task in before { after[id] == Task { ..task, schedule: after[id].schedule } }
-}
-
-spec fn keeps_reversals(before: [Task], after: [Task], followed: [Calendar]) -> Bool {
-  after.size == before.size == followed.size and every id, task in before {
-    if task.status is :reversing {
-      after[id].schedule.begin == followed[id].on_or_after(task.schedule.begin)
-        and date_rules.has_time_for(date_rules.days_to_undo(task), after[id].schedule, followed[id])
-    }
-  }
-}
-
-spec fn waits_exist(plan: [Task]) -> Bool {
-  every task in plan {
-    every other in task.schedule.waits_for { other < plan.size }
-  }
-}
 
 // Sets the schedule of each task that's requested or reversing.
 pub fn set_dates(edit plan: List<Task>, given: Given) -> Shortfall? fails Problem {
@@ -190,7 +66,7 @@ pub fn set_dates(edit plan: List<Task>, given: Given) -> Shortfall? fails Proble
     steps_follow_their_waits(worked)
   }
 
-  keep_dates(backlog, edit plan, given, spans)
+  tolerances.keep_dates(backlog, edit plan, given, spans)
   proof {
     small_slips_are_tolerated(plan, worked)
     kept_dates_can_be_followed(plan, worked)
@@ -198,4 +74,74 @@ pub fn set_dates(edit plan: List<Task>, given: Given) -> Shortfall? fails Proble
   }
 
   shortfall
+}
+
+fn write_schedules(
+  backlog: Backlog,
+  edit plan: List<Task>,
+  spans: [Span],
+  deadlines: [Int],
+  today: Day,
+) fails Problem {
+  proved require spans.size == backlog.ids.size and deadlines.size == backlog.ids.size
+  proved require waits_exist(plan) and every id in backlog.ids { id < plan.size }
+  claim only_schedules_differ(old plan, plan) and waits_exist(plan)
+  claim if succeeds {
+    has_scheduled(backlog, backlog.ids.size, plan, spans, deadlines, today)
+  }
+
+  for at, job in backlog.jobs {
+    invariant has_scheduled(backlog, at, plan, spans, deadlines, today)
+
+    id = backlog.ids[at]
+    if plan[id].status is :requested | :reversing {
+      dates = dates_for(job, spans[at], deadlines[at], plan[id].schedule.due, today)
+      waits_for = job.waits_for.map(other => backlog.ids[other])
+      prove waits_for == backlog.waits[at]
+      plan[id].schedule = Schedule {
+        begin: on_calendar(dates.begin),
+        due: on_calendar(dates.end),
+        waits_for: waits_for.sorted(),
+      }
+    }
+  }
+}
+
+// Work is due at its deadline, or as soon as possible if that's out of reach.
+fn dates_for(job: Job, soonest: Span, deadline: Int, was_due: Day, today: Day) -> Span {
+  spec own = job.workdays.source
+  claim if own.is_open(soonest.begin) and own.is_open(deadline) {
+    result.end >= own.plus(result.begin, job.lead_days) and result.begin >= soonest.begin
+  }
+
+  claim result.end >= today or result.end >= was_due
+
+  // An overdue task is left overdue, but none is made so.
+  kept = job.workdays.on_or_after(min(was_due, today))
+  end = max(max(deadline, job.workdays.plus(soonest.begin, job.lead_days)), kept)
+  is_underway = soonest.begin < today
+  Span {
+    begin: if is_underway { soonest.begin } else { job.workdays.plus(end, -job.lead_days) },
+    end,
+  }
+}
+
+pub spec fn only_schedules_differ(before: [Task], after: [Task]) -> Bool {
+  after.size == before.size
+    and every id, task in before { after[id] == Task { ..task, schedule: after[id].schedule } }
+}
+
+spec fn keeps_reversals(before: [Task], after: [Task], followed: [Calendar]) -> Bool {
+  after.size == before.size == followed.size and every id, task in before {
+    if task.status is :reversing {
+      after[id].schedule.begin == followed[id].on_or_after(task.schedule.begin)
+        and date_rules.has_time_for(date_rules.days_to_undo(task), after[id].schedule, followed[id])
+    }
+  }
+}
+
+spec fn waits_exist(plan: [Task]) -> Bool {
+  every task in plan {
+    every other in task.schedule.waits_for { other < plan.size }
+  }
 }

@@ -3,96 +3,17 @@
 
 part of timetable
 
-spec fn waits_come_first(assigned: [TaskId], plan: [Task]) -> Bool {
-  every position, id in assigned {
-    id < plan.size and every later in position..assigned.size {
-      if plan[id].status is :requested { not plan[id].schedule.waits_for.has(assigned[later]) }
-    }
-  }
-}
-
 proof fn steps_follow_their_waits(worked: Worked) {
   require worked.is_consistent(), worked.backlog.is_in_order_of(worked.given.assigned)
   require every id in worked.given.assigned { id < worked.plan.size }
-  claim waits_come_first(worked.given.assigned, worked.plan)
-}
-
-spec fn only_moves_earlier(plan: [Task], final: [Task]) -> Bool {
-  only_schedules_differ(plan, final) and every id, task in plan {
-    schedule = final[id].schedule
-    schedule.begin <= task.schedule.begin
-      and schedule.due <= task.schedule.due
-      and schedule.waits_for == task.schedule.waits_for
-      and (task.status is :requested or schedule == task.schedule)
-  }
-}
-
-spec fn is_workable(
-  backlog: Backlog,
-  at: Size,
-  dates: Schedule,
-  plan: [Task],
-  spans: [Span],
-) -> Bool {
-  at < min(backlog.jobs.size, spans.size)
-    and dates.begin >= spans[at].begin
-    and date_rules.has_time_for(backlog.jobs[at].lead_days, dates, backlog.jobs[at].workdays.source)
-    and every other in dates.waits_for {
-      other < plan.size
-        and if plan[other].status is :requested { plan[other].schedule.due <= dates.begin }
-    }
-}
-
-spec fn is_decided(
-  backlog: Backlog,
-  id: TaskId,
-  tolerance: Tolerance,
-  planned: Schedule,
-  final: [Task],
-  given: Given,
-  spans: [Span],
-) -> Bool {
-  opaque
-  schedule = final.get(id)?.schedule else return false
-  told = given.known.get(id)?.schedule else return schedule == planned
-  kept = Schedule { ..planned, begin: told.begin, due: told.due }
-  is_kept = slips_within(tolerance, told, planned)
-    and instructions.still_stands(told, kept, given.known, given.missed_cancels)
-    and backlog.positions.get(id) is some(at)
-    and is_workable(backlog, at, kept, final, spans)
-  schedule == if is_kept { kept } else { planned }
-}
-
-spec fn has_kept(
-  backlog: Backlog,
-  done: Int,
-  final: [Task],
-  plan: [Task],
-  given: Given,
-  spans: [Span],
-) -> Bool {
-  done <= min(given.assigned.size, given.steps.size) and every position in 0..done {
-    id = given.assigned[position]
-    id < plan.size
-      and if plan[id].status is :requested {
-        is_decided(
-          backlog,
-          id,
-          given.steps[position].template.tolerance_days,
-          plan[id].schedule,
-          final,
-          given,
-          spans,
-        )
-      }
-  }
+  claim tolerances.waits_come_first(worked.given.assigned, worked.plan)
 }
 
 spec fn Worked.leads_to(self, final: [Task]) -> Bool {
   @is_consistent()
     and is_plan(@given.assigned, @plan, @given.steps)
     and only_moves_earlier(@plan, final)
-    and has_kept(@backlog, @given.assigned.size, final, @plan, @given, @spans)
+    and tolerances.has_kept(@backlog, @given.assigned.size, final, @plan, @given, @spans)
 }
 
 proof fn is_planned_or_workable(at: Size, final: [Task], worked: Worked) {
