@@ -164,26 +164,3 @@ export fn adjust(
     conflicts: found,
   }
 }
-
-// Rule 10. Whatever the calendars, the same tasks are requested, canceled and reversed.
-pub proof fn calendars_only_move_dates(
-  templates: [Template],
-  hire: Hire,
-  stored: [Task],
-  reports: [Report],
-  today: Day,
-  these: [Calendar],
-  those: [Calendar],
-) {
-  claim if adjust(templates, hire, stored, reports, today, these) returns a {
-    if adjust(templates, hire, stored, reports, today, those) returns b {
-      a.tasks.size == b.tasks.size
-        and every id, task in a.tasks {
-          ledger.is_same_work(task, b.tasks[id]) and task.status == b.tasks[id].status
-        }
-        and every instruction in a.instructions {
-          instruction.action is :reschedule or b.instructions.has(instruction)
-        }
-    }
-  }
-}

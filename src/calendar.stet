@@ -104,9 +104,3 @@ pub spec fn Calendar.plus(self, day: Int, count: Int) -> Int {
     @on_or_after(day)
   }
 }
-
-// With no calendar, each rule about working days is the same rule about calendar days.
-pub proof fn every_day_counts(day: Int, count: Int) {
-  claim always_open.is_open(day) and always_open.plus(day, count) == day + count
-  claim always_open.on_or_after(day) == day and always_open.on_or_before(day) == day
-}

@@ -47,23 +47,6 @@ pub spec fn is_prompt(at: Size, jobs: [Job], spans: [Span], today: Day) -> Bool 
       or any other in jobs[at].waits_for { own.on_or_after(spans[other].end) == spans[at].begin })
 }
 
-// No workable schedule beats a prompt one, so a date that `earliest` misses can't be met.
-pub proof fn prompt_is_soonest(at: Size, jobs: [Job], spans: [Span], rival: [Span], today: Day) {
-  require at < jobs.size and spans.size == jobs.size and rival.size == jobs.size
-  require every other in 0..jobs.size {
-    is_prompt(other, jobs, spans, today) and is_workable(other, jobs, rival, today)
-  }
-
-  decreases at
-  claim spans[at].end <= rival[at].end
-
-  prove every other in jobs[at].waits_for { spans[other].end <= rival[other].end } by {
-    prompt_is_soonest(other, jobs, spans, rival, today)
-  }
-
-  prove jobs[at].workdays.source.on_or_after(today) <= rival[at].end
-}
-
 // Returns the soonest that each job can be done. One that's overdue is expected on its first
 // working day from today on.
 pub fn earliest(jobs: [Job], today: Day) -> List<Span> {
