@@ -88,6 +88,52 @@ proof fn dates_change_no_waits(
   }
 }
 
+// A ticket may begin on any day from the soonest to the planned one.
+proof fn ticket_may_begin(at: Size, dates: Schedule, step: Step, final: [Task], worked: Worked) {
+  spec given = worked.given
+
+  require worked.is_consistent(), at < worked.backlog.ids.size, given.steps.has(step)
+
+  spec id = worked.backlog.ids[at]
+  spec task = worked.plan[id]
+
+  require task.status is :requested, task.template == step.template.id
+  require worked.spans[at].begin <= dates.begin <= task.schedule.begin
+  require dates.waits_for == task.schedule.waits_for, only_schedules_differ(worked.undated, final)
+
+  claim date_rules.may_begin(
+    id,
+    dates.begin,
+    dates.waits_for,
+    step,
+    final,
+    given.known,
+    given.steps,
+    given.followed()[id],
+    given.today,
+  )
+
+  job = worked.backlog.jobs[at]
+  waits = worked.backlog.waits[at]
+  soonest = worked.spans[at]
+  prove is_schedule_for(task.schedule, job, waits, soonest, worked.deadlines[at], given.today)
+  prove is_requested_job(id, job, waits, worked.undated, given)
+  prove critical_path.is_prompt(at, worked.backlog.jobs, worked.spans, given.today)
+  prove date_rules.may_begin(
+    id,
+    job.not_before,
+    waits,
+    step,
+    worked.undated,
+    given.known,
+    given.steps,
+    given.followed()[id],
+    given.today,
+  )
+  prove if waits.size == 0 { dates.waits_for.size == 0 }
+  dates_change_no_waits(id, step, worked.undated, final, given.steps)
+}
+
 proof fn ticket_can_be_followed(at: Size, step: Step, worked: Worked) {
   spec given = worked.given
 
@@ -108,13 +154,13 @@ proof fn ticket_can_be_followed(at: Size, step: Step, worked: Worked) {
     given.today,
   )
 
-  dates_change_no_waits(id, step, worked.undated, worked.plan, given.steps)
   schedule = worked.plan[id].schedule
   job = worked.backlog.jobs[at]
   waits = worked.backlog.waits[at]
   prove is_schedule_for(schedule, job, waits, worked.spans[at], worked.deadlines[at], given.today)
   prove is_requested_job(id, job, waits, worked.undated, given)
   prove critical_path.is_prompt(at, worked.backlog.jobs, worked.spans, given.today)
+  ticket_may_begin(at, schedule, step, worked.plan, worked)
 
   prove every other in job.waits_for {
     date_rules.is_over_by(

@@ -93,7 +93,7 @@ proof fn workable_dates_can_be_followed(
     given.today,
   )
   prove is_requested_job(ids[at], job, waits, worked.undated, given)
-  dates_change_no_waits(ids[at], step, worked.undated, final, given.steps)
+  ticket_may_begin(at, dates, step, final, worked)
   prove every other in job.waits_for {
     date_rules.is_over_by(ids[other], dates.begin, final, given.followed(), given.today)
   } by {
