@@ -41,7 +41,6 @@ data Ticket {
 }
 
 type Company {
-  draft: Draft,
   templates: List<Template> = [],
   calendars: List<Calendar> = [],
   hire: Hire = Hire { role: "engineer", office: "Oslo", start: march(8) },
@@ -51,14 +50,13 @@ type Company {
   plan: Map<Text, Int> = Map(),
   sent: List<Report> = [],
   unsent: List<Report> = [],
-  // Each call's requests, cancels and reversals.
-  orders: List<List<Instruction>> = [],
-  latest: Adjustment = Adjustment { tasks: [], instructions: [], shortfall: none, conflicts: [] },
 }
 
 fn Company.template(self, id: Str) -> Template {
   @templates.first_where(template => template.id == id) else panic("no such template")
 }
+
+fn Company.uses_calendars(self) -> Bool { not @calendars.is_empty() }
 
 fn Company.needs(self, template: Template) -> Bool {
   (template.roles.only.is_empty() or @hire.role == "engineer")
@@ -159,15 +157,14 @@ fn Company.open_ticket(edit self, task: Task) {
   })
 }
 
-fn Company.obey(edit self, instruction: Instruction) {
+fn Company.obey(edit self, instruction: Instruction, task: Task) {
   id = instruction.task
-  task = @latest.tasks[id]
   expect task.schedule.waits_for.all(other => other < @tickets.size)
   match instruction.action {
     :request => @open_ticket(task)
     :reschedule => {
       expect @tickets[id].state is :open
-        or (@draft.uses_calendars and @tickets[id].state is :told_to_undo)
+        or (@uses_calendars() and @tickets[id].state is :told_to_undo)
       @tickets[id].schedule = task.schedule
     }
     :cancel => {
@@ -236,19 +233,45 @@ fn Company.end_waits(edit self) {
 }
 
 // A ticket system may take any report as the end of a wait for a cancel. So a ticket only goes on
-// to wait for the reversal if it's told to.
-fn Company.forget_cancels(edit self, reports: [Report]) {
-  for report in reports.filter(each => @latest.tasks[each.task].status is :canceling) {
+// to wait for the reversal if it's told to. Call `end_waits` first, since it needs these waits.
+fn Company.forget_cancels(edit self, stored: [Task], reports: [Report]) {
+  for report in reports.filter(each => stored[each.task].status is :canceling) {
     for edit ticket in @tickets {
       ticket.schedule.waits_for.retain(other => other != report.task)
     }
   }
 }
 
-fn Company.check_plan(self) {
-  expect @latest.tasks.size == @tickets.size
+// One call, and the tickets as they were on the way to it.
+data Exchange {
+  // With the schedules that the last call left them.
+  told: List<Ticket>,
+  // Less the waits that have ended since, and before any of this call's instructions.
+  before: List<Ticket>,
+  stored: List<Task>,
+  reports: List<Report>,
+  answer: Adjustment,
+}
+
+// The company has to have obeyed the answer, and chosen its plan.
+fn Company.check_exchange(self, exchange: Exchange) {
+  Exchange { told, before, stored, reports, answer } = exchange
+  @check_plan(answer)
+  @check_dates(answer, told, before)
+  @check_shortfall(answer)
+  @check_conflicts(answer)
+  if @templates.any(template => template.tolerance_days > 0) {
+    @check_tolerances(answer, stored, reports)
+  }
+
+  again = newhire.adjust(@templates, @hire, answer.tasks, reports, @today, @calendars)
+  expect again == Adjustment { ..answer, instructions: [] }
+}
+
+fn Company.check_plan(self, answer: Adjustment) {
+  expect answer.tasks.size == @tickets.size
   for id, ticket in @tickets {
-    task = @latest.tasks[id]
+    task = answer.tasks[id]
     expect (task.status is :requested | :completed) == @is_planned(id)
     expect (task.status is :requested) == (ticket.state is :open)
     expect (task.status is :completed | :obsolete) == (ticket.state is :done)
@@ -267,7 +290,7 @@ fn Company.check_plan(self) {
     for other in task.schedule.waits_for {
       expect task.schedule.begin >= @today
       if @tickets[other].state is :open | :told_to_undo {
-        expect @latest.tasks[other].schedule.due <= task.schedule.begin
+        expect answer.tasks[other].schedule.due <= task.schedule.begin
       }
     }
   }
@@ -363,12 +386,12 @@ fn Company.tolerates(self, id: Int, planned: (Int, Int), told: Ticket, was: Tick
 }
 
 // Works out each ticket's dates from the templates, slowly.
-fn Company.check_dates(self, told: [Ticket], before: [Ticket]) {
+fn Company.check_dates(self, answer: Adjustment, told: [Ticket], before: [Ticket]) {
   var ready_on: Int = @hire.start
   for id, ticket in @tickets {
     schedule = ticket.schedule
     if ticket.state is :told_to_undo {
-      if before[id].state is :told_to_undo and @draft.uses_calendars {
+      if before[id].state is :told_to_undo and @uses_calendars() {
         expect ticket.dates() == @dates_once_begun(id, before[id].schedule, @soonest_due(id))
       } else {
         expect schedule.due == @soonest_due(id)
@@ -392,19 +415,19 @@ fn Company.check_dates(self, told: [Ticket], before: [Ticket]) {
     expect ticket.is_underway or schedule.begin >= @today
   }
 
-  expect (@latest.shortfall?.days_late else 0) == ready_on - @hire.start
+  expect (answer.shortfall?.days_late else 0) == ready_on - @hire.start
 }
 
 // The chain has to leave no way to be ready sooner.
-fn Company.check_shortfall(self) {
-  shortfall = @latest.shortfall else return
+fn Company.check_shortfall(self, answer: Adjustment) {
+  shortfall = answer.shortfall else return
   first = shortfall.chain[0]
   expect shortfall.days_late > 0
   expect first.begin <= @on_or_after(first.task, @today)
-    or (@draft.uses_calendars and @tickets[first.task].state is :told_to_undo)
+    or (@uses_calendars() and @tickets[first.task].state is :told_to_undo)
   expect shortfall.chain.last()?.end == @hire.start + shortfall.days_late
   for at, link in shortfall.chain {
-    task = @latest.tasks[link.task]
+    task = answer.tasks[link.task]
     expect not @tickets[link.task].is_cleared()
     expect link.begin == @soonest_begin(link.task)
     expect link.end == @soonest_end(link.task)
@@ -417,7 +440,7 @@ fn Company.check_shortfall(self) {
 }
 
 // This goes by what each ticket was told, since that's all that holds its work back.
-fn Company.check_conflicts(self) {
+fn Company.check_conflicts(self, answer: Adjustment) {
   var expected = List<Conflict>()
   for reversing, ticket in @tickets {
     if ticket.state is not :told_to_undo or ticket.reversal?.allows_overlap == true { continue }
@@ -427,17 +450,17 @@ fn Company.check_conflicts(self) {
     }
   }
 
-  expect @latest.conflicts == expected
+  expect answer.conflicts == expected
 }
 
 // Compares the answer with that of the same call with no tolerances, and not with the model.
-fn Company.check_tolerances(self, stored: [Task], reports: [Report]) {
-  strict = Draft { ..@draft, uses_tolerances: false }.templates()
+fn Company.check_tolerances(self, answer: Adjustment, stored: [Task], reports: [Report]) {
+  strict = @templates.map(template => Template { ..template, tolerance_days: 0 })
   plan = newhire.adjust(strict, @hire, stored, reports, @today, @calendars)
-  expect @latest.shortfall == plan.shortfall and @latest.conflicts == plan.conflicts
-  expect @latest.instructions
-    == plan.instructions.filter(each => @latest.tasks[each.task] == plan.tasks[each.task])
-  for id, task in @latest.tasks {
+  expect answer.shortfall == plan.shortfall and answer.conflicts == plan.conflicts
+  expect answer.instructions
+    == plan.instructions.filter(each => answer.tasks[each.task] == plan.tasks[each.task])
+  for id, task in answer.tasks {
     planned = plan.tasks[id]
     if task == planned { continue }
 
@@ -447,31 +470,6 @@ fn Company.check_tolerances(self, stored: [Task], reports: [Report]) {
     expect 0 <= planned.schedule.begin - kept.begin <= tolerance
     expect 0 <= planned.schedule.due - kept.due <= tolerance
   }
-}
-
-fn Company.sync(edit self) {
-  reports = replace(edit @unsent, [])
-  @sent.extend(reports)
-  @templates = @draft.templates()
-  @calendars = @draft.calendars()
-  @learn_reversals()
-  told = @tickets
-  @end_waits()
-  @forget_cancels(reports)
-  before = @tickets
-  stored = @latest.tasks
-  @latest = newhire.adjust(@templates, @hire, stored, reports, @today, @calendars)
-  for instruction in copy @latest.instructions { @obey(instruction) }
-  @orders.push(@latest.instructions.filter(each => each.action is not :reschedule))
-  @choose_plan(before)
-  @check_plan()
-  @check_dates(told, before)
-  @check_shortfall()
-  @check_conflicts()
-  if @draft.uses_tolerances { @check_tolerances(stored, reports) }
-
-  again = newhire.adjust(@templates, @hire, @latest.tasks, reports, @today, @calendars)
-  expect again == Adjustment { ..@latest, instructions: [] }
 }
 
 fn Company.report(edit self, task: Size, outcome: Outcome, state: State, on: Int) {
@@ -490,39 +488,96 @@ fn Company.confirm(edit self, id: Size, on: Int) {
   if @tickets[id].state is :told_to_undo { @report(id, :reversed, :undone, on) }
 }
 
-fn Company.undergo(edit self, event: Event) {
-  count = @tickets.size
+fn Company.resend(edit self, pick: Size) {
+  if @sent.size > 0 { @unsent.push(@sent[pick % @sent.size]) }
+}
+
+fn Company.send_reports(edit self) -> List<Report> {
+  reports = replace(edit @unsent, [])
+  @sent.extend(reports)
+  reports
+}
+
+// A company on its way through one history.
+type Run {
+  draft: Draft,
+  company: Company = Company {},
+  latest: Adjustment = Adjustment { tasks: [], instructions: [], shortfall: none, conflicts: [] },
+  // Each call's requests, cancels and reversals.
+  orders: List<List<Instruction>> = [],
+}
+
+// Calls the library, obeys its answer, and checks it.
+fn Run.sync(edit self) {
+  edit company = @company
+  company.templates = @draft.templates()
+  company.calendars = @draft.calendars()
+  reports = company.send_reports()
+
+  // These are kept for the checks, since the answer takes their place.
+  stored = @latest.tasks
+
+  // This comes before the waits end, since old work that gains a reversal is still waited for.
+  company.learn_reversals()
+
+  // A tolerance is measured from these dates, and a wait that ends late moves a ticket's begin.
+  told = company.tickets
+  company.end_waits()
+  company.forget_cancels(stored, reports)
+
+  // The model has to decide from what the library knew, so it mustn't see the instructions.
+  before = company.tickets
+  answer = newhire.adjust(
+    company.templates, company.hire, stored, reports, company.today, company.calendars,
+  )
+
+  for each in answer.instructions { company.obey(each, answer.tasks[each.task]) }
+  company.choose_plan(before)
+  company.check_exchange(Exchange { told, before, stored, reports, answer })
+  @orders.push(answer.instructions.filter(each => each.action is not :reschedule))
+  @latest = answer
+}
+
+fn Run.undergo(edit self, event: Event) {
+  edit company = @company
+  count = company.tickets.size
+  today = company.today
   match event {
-    :swap_role => @hire.role = if @hire.role == "sales" { "engineer" } else { "sales" }
-    :swap_office => @hire.office = if @hire.office == "Lima" { "Oslo" } else { "Lima" }
-    :move_start(choice) => @hire.start = march(4 + 4 * choice)
+    :swap_role => company.hire.role = other_of("sales", "engineer", company.hire.role)
+    :swap_office => company.hire.office = other_of("Lima", "Oslo", company.hire.office)
+    :move_start(choice) => company.hire.start = march(4 + 4 * choice)
     :revise(revision) => @draft.revise(revision)
-    :wait(days) => @today += days
-    :finish(pick, ago) => if count > 0 { @finish(count - 1 - pick % count, @today - ago) }
-    :confirm(pick, ago) => if count > 0 { @confirm(count - 1 - pick % count, @today - ago) }
-    :finish_all => for id in 0..count { @finish(id, @today) }
-    :resend(pick) => if @sent.size > 0 { @unsent.push(@sent[pick % @sent.size]) }
+    :wait(days) => company.today += days
+    :finish(pick, ago) => if count > 0 { company.finish(count - 1 - pick % count, today - ago) }
+    :confirm(pick, ago) => if count > 0 { company.confirm(count - 1 - pick % count, today - ago) }
+    :finish_all => for id in 0..count { company.finish(id, today) }
+    :resend(pick) => company.resend(pick)
   }
+}
+
+fn other_of(a: Text, b: Text, now: Text) -> Text {
+  if now == a { b } else { a }
 }
 
 // Has everyone do what they were told on the working day that it's due, and returns the day on
 // which the last requested task is done, if there's any.
-fn Company.follow_schedule(edit self) -> Int? {
+fn Run.follow_schedule(edit self) -> Int? {
   var ready_on: Int? = none
-  while @tickets.any(ticket => ticket.state is :open | :told_to_stop | :told_to_undo) {
-    for id, task in copy @latest.tasks {
-      is_due = task.schedule.due <= @today
+  while @company.tickets.any(ticket => ticket.state is :open | :told_to_stop | :told_to_undo) {
+    today = @company.today
+    for id, task in @latest.tasks {
+      is_due = task.schedule.due <= today
         and task.schedule.waits_for.is_empty()
-        and @is_working_day(id, @today)
-      if is_due and @tickets[id].state is :open {
-        @finish(id, @today)
-        ready_on = @today
-      } else if is_due or @tickets[id].state is :told_to_stop {
-        @confirm(id, @today)
+        and @company.is_working_day(id, today)
+      if is_due and @company.tickets[id].state is :open {
+        @company.finish(id, today)
+        ready_on = today
+      } else if is_due or @company.tickets[id].state is :told_to_stop {
+        @company.confirm(id, today)
       }
     }
 
-    if @unsent.is_empty() { @today += 1 } else { @sync() }
+    if @company.unsent.is_empty() { @company.today += 1 } else { @sync() }
   }
 
   ready_on
@@ -530,26 +585,26 @@ fn Company.follow_schedule(edit self) -> Int? {
 
 // An event that's batched reaches the library together with the next. Returns what was ordered.
 fn live_through(draft: Draft, history: [(Event, Bool)]) -> List<List<Instruction>> {
-  var company = Company { draft }
-  company.sync()
+  var run = Run { draft }
+  run.sync()
   for (event, is_batched) in history {
-    company.undergo(event)
-    if not is_batched { company.sync() }
+    run.undergo(event)
+    if not is_batched { run.sync() }
   }
 
-  company.sync()
-  orders = copy company.orders
-  days_late = company.latest.shortfall?.days_late
-  ready_on = company.follow_schedule()
-  if ready_on is some(day) and day > company.hire.start {
-    expect days_late == day - company.hire.start
+  run.sync()
+  orders = copy run.orders
+  days_late = run.latest.shortfall?.days_late
+  ready_on = run.follow_schedule()
+  if ready_on is some(day) and day > run.company.hire.start {
+    expect days_late == day - run.company.hire.start
   } else {
     expect days_late is none
   }
 
   // Nothing is left standing but the plan, and what can't be reversed.
-  for id, ticket in company.tickets {
-    expect ticket.is_cleared() or company.latest.tasks[id].status == :completed
+  for id, ticket in run.company.tickets {
+    expect ticket.is_cleared() or run.latest.tasks[id].status == :completed
   }
 
   orders
