@@ -84,7 +84,6 @@ func AdjustWithCalendars(templates []Template, hire Hire, tasks []Task, reports 
 
 	var l lender
 	defer l.Unpin()
-	hire.Start = hire.Start.orMissing()
 	lentHire := l.hire(hire)
 	lentTemplates := C.newhire_TemplateSlice{data: lend(&l, templates, l.template), size: C.size_t(len(templates))}
 	lentTasks := C.newhire_TaskSlice{data: lend(&l, tasks, l.task), size: C.size_t(len(tasks))}

@@ -97,7 +97,21 @@ func (l *lender) ids(ids []TaskID) C.newhire_IntList {
 	return C.newhire_IntList{data: data, size: C.size_t(len(ids))}
 }
 
+// dateOrZero converts a start or a report's date, which the service may have left out. The library
+// can't hold a day before the year 0, so it gets the zero Day, which counts as missing too.
+func dateOrZero(d Day) C.int64_t {
+	if d < firstDay {
+		return 0
+	}
+	return C.int64_t(d)
+}
+
 func (l *lender) hire(h Hire) C.newhire_Hire {
+	return C.newhire_Hire{role: l.text(h.Role), office: l.text(h.Office), start: dateOrZero(h.Start)}
+}
+
+// madeFor leaves the start as it is, since a stored task has to come back unchanged.
+func (l *lender) madeFor(h Hire) C.newhire_Hire {
 	return C.newhire_Hire{role: l.text(h.Role), office: l.text(h.Office), start: C.int64_t(h.Start)}
 }
 
@@ -188,7 +202,7 @@ func (l *lender) task(t Task) C.newhire_Task {
 	lent := C.newhire_Task{
 		id:         C.int64_t(t.ID),
 		template_:  l.text(t.Template),
-		made_for:   l.hire(t.MadeFor),
+		made_for:   l.madeFor(t.MadeFor),
 		depends_on: l.ids(t.DependsOn),
 		reversal:   l.reversal(t.Reversal, ErrTasks),
 		status:     tag(l, statuses, t.Status, ErrTasks),
@@ -206,7 +220,7 @@ func (l *lender) task(t Task) C.newhire_Task {
 
 func (l *lender) report(r Report) C.newhire_Report {
 	outcome := tag(l, outcomes, r.Outcome, ErrReport)
-	return C.newhire_Report{task: C.int64_t(r.Task), outcome: outcome, on: C.int64_t(r.On.orMissing())}
+	return C.newhire_Report{task: C.int64_t(r.Task), outcome: outcome, on: dateOrZero(r.On)}
 }
 
 // The rest copy a result into Go's memory, before the call's heap is freed. They read it in place,

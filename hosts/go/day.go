@@ -18,10 +18,6 @@ func Date(year int, month time.Month, day int) Day {
 // DayOf returns the date of t in t's own time zone.
 func DayOf(t time.Time) Day { return Date(t.Date()) }
 
-// orMissing turns a day before the year 0, which would stop the call, into one that the library can
-// hold. As a start or a report's date, either counts as missing.
-func (d Day) orMissing() Day { return max(d, firstDay) }
-
 func (d Day) String() string {
 	return time.Unix(int64(d)*secondsPerDay, 0).UTC().Format(time.DateOnly)
 }

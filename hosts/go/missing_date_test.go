@@ -70,3 +70,9 @@ func TestStoredTasksMayHoldMissingDates(t *testing.T) {
 		expect(t, a, Adjustment{Tasks: tasks})
 	}
 }
+
+func TestStoredStartBeforeYear0StopsTheCall(t *testing.T) {
+	tasks := []Task{{MadeFor: Hire{Start: firstDay - 1}, Status: StatusCompleted}}
+	_, err := Adjust(nil, Hire{}, tasks, nil, march(1))
+	expect(t, errors.Is(err, ErrStopped), true)
+}
