@@ -1,51 +1,12 @@
 package newhire
 
 import (
-	"encoding/json"
-	"errors"
-	"reflect"
-	"strings"
 	"testing"
 	"time"
 )
 
-var (
-	restock   = &Reversal{Action: "restock", LeadDays: 1, AllowsOverlap: true}
-	collect   = &Reversal{Action: "collect", LeadDays: 4}
-	engineer  = Hire{Role: "engineer", Office: "Tromsø", Start: 30}
-	templates = []Template{
-		{ID: "contract", TiedTo: Ties{Start: true}, LeadDays: 2},
-		{ID: "order", TiedTo: Ties{Role: true}, After: []string{"contract"}, LeadDays: 10, Reversal: restock},
-		{ID: "ship", TiedTo: Ties{Office: true}, DependsOn: []string{"order"}, LeadDays: 3, MarginDays: 2, Reversal: collect},
-		{ID: "car", Roles: Condition{Only: []string{"sales"}}, Offices: Condition{Except: []string{"Lima"}}},
-	}
-)
-
-func mustAdjust(t *testing.T, hire Hire, tasks []Task, today Day, reports ...Report) Adjustment {
-	t.Helper()
-	adjustment, err := Adjust(templates, hire, tasks, reports, today)
-	if err != nil {
-		t.Fatal(err)
-	}
-	return adjustment
-}
-
-func expect[T any](t *testing.T, got, want T) {
-	t.Helper()
-	if !reflect.DeepEqual(got, want) {
-		t.Errorf("got %+v\nwant %+v", got, want)
-	}
-}
-
-// shipped returns the engineer's tasks on day 20, with all of them completed.
-func shipped(t *testing.T) []Task {
-	tasks := mustAdjust(t, engineer, nil, 0).Tasks
-	return mustAdjust(t, engineer, tasks, 20,
-		Report{0, Completed, 5}, Report{1, Completed, 15}, Report{2, Completed, 18}).Tasks
-}
-
 func TestFirstPlan(t *testing.T) {
-	expect(t, mustAdjust(t, engineer, nil, 0), Adjustment{
+	expect(t, mustAdjust(t, templates, engineer, nil, nil, 0), Adjustment{
 		Tasks: []Task{
 			{0, "contract", engineer, nil, nil, StatusRequested, Schedule{13, 15, nil}, nil},
 			{1, "order", engineer, nil, restock, StatusRequested, Schedule{15, 25, []TaskID{0}}, nil},
@@ -56,18 +17,17 @@ func TestFirstPlan(t *testing.T) {
 }
 
 func TestNothingToPlan(t *testing.T) {
-	adjustment, err := Adjust(nil, Hire{}, nil, nil, 0)
-	expect(t, err, nil)
+	adjustment := mustAdjust(t, nil, Hire{}, nil, nil, 0)
 	expect(t, adjustment, Adjustment{})
 }
 
 func TestStartSlips(t *testing.T) {
 	later := Hire{"engineer", "Tromsø", 44}
-	a := mustAdjust(t, later, mustAdjust(t, engineer, nil, 0).Tasks, 1)
+	a := mustAdjust(t, templates, later, mustAdjust(t, templates, engineer, nil, nil, 0).Tasks, nil, 1)
 	expect(t, a.Instructions, []Instruction{{Cancel, 0}, {Request, 3}, {Reschedule, 1}, {Reschedule, 2}})
 	expect(t, a.Tasks[0].Status, StatusCanceling)
 
-	a = mustAdjust(t, later, a.Tasks, 3, Report{0, Canceled, 2})
+	a = mustAdjust(t, templates, later, a.Tasks, []Report{{0, Canceled, 2}}, 3)
 	expect(t, a.Instructions, nil)
 	expect(t, a.Tasks[0].Status, StatusCanceled)
 	expect(t, *a.Tasks[0].ReportedOn, 2)
@@ -75,11 +35,11 @@ func TestStartSlips(t *testing.T) {
 
 func TestRoleChangesAfterShipping(t *testing.T) {
 	sales := Hire{"sales", "Tromsø", 30}
-	a := mustAdjust(t, sales, shipped(t), 20)
+	a := mustAdjust(t, templates, sales, shipped(t), nil, 20)
 	expect(t, a.Instructions, []Instruction{{Reverse, 2}, {Request, 3}, {Request, 4}, {Request, 5}})
 	expect(t, a.Tasks[1].Status, StatusObsolete)
 
-	a = mustAdjust(t, sales, a.Tasks, 22, Report{2, Reversed, 22})
+	a = mustAdjust(t, templates, sales, a.Tasks, []Report{{2, Reversed, 22}}, 22)
 	expect(t, a.Instructions, []Instruction{{Reverse, 1}})
 	for id, status := range []Status{StatusCompleted, StatusReversing, StatusReversed} {
 		expect(t, a.Tasks[id].Status, status)
@@ -88,9 +48,9 @@ func TestRoleChangesAfterShipping(t *testing.T) {
 
 func TestFinishAfterCancel(t *testing.T) {
 	sales := Hire{"sales", "Lima", 30}
-	a := mustAdjust(t, sales, mustAdjust(t, engineer, nil, 0).Tasks, 1)
+	a := mustAdjust(t, templates, sales, mustAdjust(t, templates, engineer, nil, nil, 0).Tasks, nil, 1)
 	expect(t, a.Instructions, []Instruction{{Cancel, 1}, {Cancel, 2}, {Request, 3}, {Request, 4}})
-	a = mustAdjust(t, sales, a.Tasks, 2, Report{2, Canceled, 2}, Report{1, Completed, 2})
+	a = mustAdjust(t, templates, sales, a.Tasks, []Report{{2, Canceled, 2}, {1, Completed, 2}}, 2)
 	expect(t, a.Instructions, []Instruction{{Reverse, 1}})
 }
 
@@ -99,23 +59,26 @@ func TestConflicts(t *testing.T) {
 	hire := engineer
 	var a Adjustment
 	for _, hire.Office = range []string{"Tromsø", "Lima", "Oslo"} {
-		a = mustAdjust(t, hire, a.Tasks, 0)
+		a = mustAdjust(t, templates, hire, a.Tasks, nil, 0)
 		expect(t, a.Conflicts, nil)
 	}
 
-	a = mustAdjust(t, hire, a.Tasks, 28, Report{0, Completed, 15}, Report{1, Completed, 25},
-		Report{4, Completed, 28}, Report{3, Completed, 28}, Report{2, Completed, 28})
+	done := []Report{
+		{0, Completed, 15}, {1, Completed, 25},
+		{4, Completed, 28}, {3, Completed, 28}, {2, Completed, 28},
+	}
+	a = mustAdjust(t, templates, hire, a.Tasks, done, 28)
 	expect(t, a.Instructions, []Instruction{{Reverse, 2}, {Reverse, 3}})
 	expect(t, a.Conflicts, []Conflict{{Reversing: 2, Planned: 4}, {Reversing: 3, Planned: 4}})
 
-	a = mustAdjust(t, hire, a.Tasks, 29, Report{2, Reversed, 29})
+	a = mustAdjust(t, templates, hire, a.Tasks, []Report{{2, Reversed, 29}}, 29)
 	expect(t, a.Conflicts, []Conflict{{Reversing: 3, Planned: 4}})
-	a = mustAdjust(t, hire, a.Tasks, 29, Report{3, Reversed, 29})
+	a = mustAdjust(t, templates, hire, a.Tasks, []Report{{3, Reversed, 29}}, 29)
 	expect(t, a.Conflicts, nil)
 }
 
 func TestStartCannotBeMet(t *testing.T) {
-	a := mustAdjust(t, Hire{"engineer", "Lima", 30}, shipped(t), 25)
+	a := mustAdjust(t, templates, Hire{"engineer", "Lima", 30}, shipped(t), nil, 25)
 	expect(t, a.Shortfall, &Shortfall{DaysLate: 2, Chain: []Link{{2, 25, 29}, {3, 29, 32}}})
 }
 
@@ -123,27 +86,21 @@ func TestStartCannotBeMet(t *testing.T) {
 func TestTemplatesReordered(t *testing.T) {
 	a, b := Template{ID: "a"}, Template{ID: "b"}
 	c := Template{ID: "c", DependsOn: []string{"a", "b"}, Reversal: collect}
-	first, err := Adjust([]Template{a, b, c}, engineer, nil, nil, 0)
-	expect(t, err, nil)
+	first := mustAdjust(t, []Template{a, b, c}, engineer, nil, nil, 0)
 	expect(t, first.Tasks[2].DependsOn, []TaskID{0, 1})
 
 	done := []Report{{0, Completed, 1}, {1, Completed, 1}, {2, Completed, 1}}
-	second, err := Adjust([]Template{b, a, c}, engineer, first.Tasks, done, 1)
-	expect(t, err, nil)
+	second := mustAdjust(t, []Template{b, a, c}, engineer, first.Tasks, done, 1)
 	expect(t, second.Instructions, nil)
 
 	first.Tasks[2].DependsOn = []TaskID{1, 0}
-	_, err = Adjust([]Template{a, b, c}, engineer, first.Tasks, done, 1)
-	expect(t, errors.Is(err, ErrTasks), true)
+	_, err := Adjust([]Template{a, b, c}, engineer, first.Tasks, done, 1)
+	expectRefusal(t, err, ErrTasks, "the task at position 2 has a wrong id or a broken link")
 }
 
 func TestTasksSurviveStorage(t *testing.T) {
 	tasks := shipped(t)
-	saved, err := json.Marshal(tasks)
-	expect(t, err, nil)
-	var loaded []Task
-	expect(t, json.Unmarshal(saved, &loaded), nil)
-	expect(t, mustAdjust(t, engineer, loaded, 21), Adjustment{Tasks: tasks})
+	expect(t, mustAdjust(t, templates, engineer, throughStorage(t, tasks), nil, 21), Adjustment{Tasks: tasks})
 }
 
 func TestDays(t *testing.T) {
@@ -163,23 +120,20 @@ func TestRefusals(t *testing.T) {
 		detail    string
 	}{
 		{[]Template{{ID: "a"}, {ID: "a"}}, nil, nil, ErrTemplates, `two templates have the id "a"`},
-		{templates[1:], nil, nil, ErrTemplates, `needs "contract"`},
-		{[]Template{{ID: "a", After: []string{"a"}}}, nil, nil, ErrTemplates, "each other: a"},
-		{templates, tasks[1:], nil, ErrTasks, "position 0"},
-		{templates, tasks, []Report{{9, Completed, 20}}, ErrReport, "task 9, which doesn't exist"},
-		{templates, tasks, []Report{{1, Completed, 21}}, ErrReport, "after today"},
-		{templates, tasks, []Report{{1, Reversed, 20}}, ErrReport, "wasn't given"},
-		{[]Template{{ID: "a", LeadDays: 3_000_000}}, nil, nil, ErrCalendar, "9999"},
-		{[]Template{{ID: "a", LeadDays: -1}}, nil, nil, ErrTemplates, `"a" has a lead time`},
+		{templates[1:], nil, nil, ErrTemplates, `a template needs "contract", but none has that id`},
+		{[]Template{{ID: "a", After: []string{"a"}}}, nil, nil, ErrTemplates, "these templates wait for each other: a"},
+		{templates, tasks[1:], nil, ErrTasks, "the task at position 0 has a wrong id or a broken link"},
+		{templates, tasks, []Report{{9, Completed, 20}}, ErrReport, "a report is about task 9, which doesn't exist"},
+		{templates, tasks, []Report{{1, Completed, 21}}, ErrReport, "a report on task 1 is dated after today"},
+		{templates, tasks, []Report{{1, Reversed, 20}}, ErrReport, "a report on task 1 answers an instruction that wasn't given"},
+		{[]Template{{ID: "a", LeadDays: 3_000_000}}, nil, nil, ErrCalendar, "the work would run past the year 9999"},
+		{[]Template{{ID: "a", LeadDays: -1}}, nil, nil, ErrTemplates, `"a" has a lead time (LeadDays) of -1, which is negative`},
 		{[]Template{{ID: "\xff"}}, nil, nil, ErrStopped, "isn't of its type"},
-		{templates, []Task{{Status: "lost"}}, nil, ErrTasks, `"lost" isn't one of`},
-		{templates, tasks, []Report{{Task: 1}}, ErrReport, `"" isn't one of`},
+		{templates, []Task{{Status: "lost"}}, nil, ErrTasks, `"lost" isn't one of ["requested" "completed" "canceling" "canceled" "obsolete" "reversing" "reversed"]`},
+		{templates, tasks, []Report{{Task: 1}}, ErrReport, `"" isn't one of ["completed" "canceled" "reversed"]`},
 		{templates, tasks, []Report{{-1, Completed, 20}}, ErrStopped, "isn't a valid Size"},
 	} {
 		_, err := Adjust(c.templates, engineer, c.tasks, c.reports, 20)
-		t.Log(err)
-		if !errors.Is(err, c.kind) || !strings.Contains(err.Error(), c.detail) {
-			t.Errorf("got %v, want %v with %q", err, c.kind, c.detail)
-		}
+		expectRefusal(t, err, c.kind, c.detail)
 	}
 }

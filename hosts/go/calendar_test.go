@@ -2,40 +2,21 @@ package newhire
 
 import (
 	"encoding/json"
-	"errors"
-	"strings"
 	"testing"
 	"time"
 )
 
-func march(day int) Day { return Date(2027, time.March, day) }
-
-var (
-	oslo  = Calendar{"Oslo", []time.Weekday{time.Saturday, time.Sunday}, []Day{march(29), march(25), march(26), march(25)}}
-	cairo = Calendar{"Cairo", []time.Weekday{time.Friday, time.Saturday}, nil}
-	week  = []time.Weekday{time.Monday, time.Tuesday, time.Wednesday, time.Thursday, time.Friday, time.Saturday, time.Sunday}
-)
-
-func throughStorage(t *testing.T, tasks []Task) (loaded []Task) {
-	saved, err := json.Marshal(tasks)
-	expect(t, err, nil)
-	expect(t, json.Unmarshal(saved, &loaded), nil)
-	return loaded
-}
-
 func TestEachWeekdayCanBeClosed(t *testing.T) {
 	for day := march(1); day <= march(7); day++ {
 		closed := Calendar{ClosedOn: []time.Weekday{week[day-march(1)]}}
-		a, err := AdjustWithCalendars([]Template{{Calendar: OfficeCalendar}}, Hire{Start: day}, nil, nil, 0, []Calendar{closed})
-		expect(t, err, nil)
+		a := mustAdjust(t, []Template{{Calendar: OfficeCalendar}}, Hire{Start: day}, nil, nil, 0, closed)
 		expect(t, a.Tasks[0].Schedule, Schedule{Begin: day - 1, Due: day - 1})
 	}
 }
 
 func TestHolidays(t *testing.T) {
 	laptop := []Template{{ID: "laptop", LeadDays: 3, Calendar: NamedCalendar("Oslo")}}
-	a, err := AdjustWithCalendars(laptop, Hire{Start: march(30)}, nil, nil, march(1), []Calendar{cairo, oslo})
-	expect(t, err, nil)
+	a := mustAdjust(t, laptop, Hire{Start: march(30)}, nil, nil, march(1), cairo, oslo)
 	expect(t, a.Tasks[0].Schedule, Schedule{Begin: march(22), Due: march(30)})
 }
 
@@ -51,18 +32,15 @@ func TestReversalKeepsItsCalendar(t *testing.T) {
 	} {
 		calendars[0] = oslo
 		desk := Template{ID: "desk", Reversal: &Reversal{LeadDays: 1, Calendar: choice}}
-		a, err := AdjustWithCalendars([]Template{desk}, Hire{Office: "Oslo", Start: march(8)}, nil, nil, march(1), calendars)
-		expect(t, err, nil)
+		a := mustAdjust(t, []Template{desk}, Hire{Office: "Oslo", Start: march(8)}, nil, nil, march(1), calendars...)
 		expect(t, a.Tasks[0].Reversal, desk.Reversal)
 
 		done := []Report{{0, Completed, march(4)}}
-		a, err = AdjustWithCalendars(nil, Hire{}, throughStorage(t, a.Tasks), done, march(4), calendars)
-		expect(t, err, nil)
+		a = mustAdjust(t, nil, Hire{}, throughStorage(t, a.Tasks), done, march(4), calendars...)
 		expect(t, a.Instructions, []Instruction{{Reverse, 0}})
 
 		calendars[0].Holidays = []Day{march(5)}
-		a, err = AdjustWithCalendars(nil, Hire{}, throughStorage(t, a.Tasks), nil, march(4), calendars)
-		expect(t, err, nil)
+		a = mustAdjust(t, nil, Hire{}, throughStorage(t, a.Tasks), nil, march(4), calendars...)
 		expect(t, a.Tasks[0].Schedule, want)
 		if choice == OfficeCalendar {
 			expect(t, a.Instructions, []Instruction{{Reschedule, 0}})
@@ -82,8 +60,7 @@ func TestTasksFromBeforeCalendars(t *testing.T) {
 	var tasks []Task
 	expect(t, json.Unmarshal([]byte(saved), &tasks), nil)
 	for _, calendars := range [][]Calendar{nil, {oslo}} {
-		a, err := AdjustWithCalendars(nil, Hire{}, tasks, nil, march(6), calendars)
-		expect(t, err, nil)
+		a := mustAdjust(t, nil, Hire{}, tasks, nil, march(6), calendars...)
 		expect(t, a.Instructions, nil)
 		again, err := json.Marshal(a.Tasks)
 		expect(t, err, nil)
@@ -101,17 +78,15 @@ func TestCalendarRefusals(t *testing.T) {
 		detail    string
 	}{
 		{[]Calendar{oslo, oslo}, Template{}, nil, ErrWorkCalendar, `two calendars have the name "Oslo"`},
-		{[]Calendar{{"Atlantis", week, nil}}, Template{}, nil, ErrWorkCalendar, `"Atlantis" is closed all week`},
-		{[]Calendar{oslo}, Template{Calendar: NamedCalendar("Cairo")}, nil, ErrWorkCalendar, `"Cairo" is needed`},
-		{[]Calendar{oslo}, Template{Calendar: OfficeCalendar}, nil, ErrWorkCalendar, `"Tromsø" is needed`},
-		{[]Calendar{{"Mars", []time.Weekday{256}, nil}}, Template{}, nil, ErrWorkCalendar, `"Mars" is closed on 256`},
+		{[]Calendar{{"Atlantis", week, nil}}, Template{}, nil, ErrWorkCalendar, `the calendar "Atlantis" is closed all week`},
+		{[]Calendar{oslo}, Template{Calendar: NamedCalendar("Cairo")}, nil, ErrWorkCalendar, `the calendar "Cairo" is needed, but wasn't given`},
+		{[]Calendar{oslo}, Template{Calendar: OfficeCalendar}, nil, ErrWorkCalendar, `the calendar "Tromsø" is needed, but wasn't given`},
+		{[]Calendar{{"Mars", []time.Weekday{256}, nil}}, Template{}, nil, ErrWorkCalendar, `"Mars" is closed on 256, which isn't a weekday`},
 		{[]Calendar{{Holidays: []Day{3_000_000}}}, Template{}, nil, ErrStopped, "isn't a valid DayNumber"},
-		{[]Calendar{oslo}, Template{Calendar: "Oslo"}, nil, ErrTemplates, `"Oslo" isn't a choice of calendar`},
-		{[]Calendar{oslo}, Template{}, damaged, ErrTasks, `"Oslo" isn't a choice of calendar`},
+		{[]Calendar{oslo}, Template{Calendar: "Oslo"}, nil, ErrTemplates, `"Oslo" isn't a choice of calendar, as NamedCalendar makes`},
+		{[]Calendar{oslo}, Template{}, damaged, ErrTasks, `"Oslo" isn't a choice of calendar, as NamedCalendar makes`},
 	} {
 		_, err := AdjustWithCalendars([]Template{c.template}, engineer, c.tasks, nil, 0, c.calendars)
-		if !errors.Is(err, c.kind) || !strings.Contains(err.Error(), c.detail) {
-			t.Errorf("got %v, want %v with %q", err, c.kind, c.detail)
-		}
+		expectRefusal(t, err, c.kind, c.detail)
 	}
 }

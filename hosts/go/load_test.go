@@ -1,7 +1,6 @@
 package newhire
 
 import (
-	"errors"
 	"fmt"
 	"sync"
 	"testing"
@@ -11,7 +10,7 @@ import (
 // A stopped call mustn't disturb the others.
 func TestManyCallersAtOnce(t *testing.T) {
 	tasks, moved := shipped(t), Hire{"sales", "Lima", 30}
-	want := mustAdjust(t, moved, tasks, 25)
+	want := mustAdjust(t, templates, moved, tasks, nil, 25)
 
 	var callers sync.WaitGroup
 	for range 16 {
@@ -20,7 +19,7 @@ func TestManyCallersAtOnce(t *testing.T) {
 			defer callers.Done()
 			for range 200 {
 				_, err := Adjust([]Template{{ID: "\xff"}}, moved, tasks, nil, 25)
-				expect(t, errors.Is(err, ErrStopped), true)
+				expectRefusal(t, err, ErrStopped, "isn't of its type")
 				got, err := Adjust(templates, moved, tasks, nil, 25)
 				expect(t, err, nil)
 				expect(t, got, want)
@@ -46,12 +45,10 @@ func TestLongChain(t *testing.T) {
 		done = append(done, Report{TaskID(i), Completed, 1})
 	}
 
-	first, err := Adjust(chain, Hire{Role: "engineer", Start: 1 + size}, nil, nil, 1)
-	expect(t, err, nil)
+	first := mustAdjust(t, chain, Hire{Role: "engineer", Start: 1 + size}, nil, nil, 1)
 	expect(t, first.Shortfall, nil)
 
-	second, err := Adjust(chain, Hire{Role: "sales", Start: 1 + size}, first.Tasks, done, 1)
-	expect(t, err, nil)
+	second := mustAdjust(t, chain, Hire{Role: "sales", Start: 1 + size}, first.Tasks, done, 1)
 	expect(t, second.Instructions[:2], []Instruction{{Reverse, size - 1}, {Request, size}})
 	expect(t, second.Shortfall.DaysLate, size)
 	expect(t, len(second.Shortfall.Chain), 2*size)
@@ -69,12 +66,9 @@ func TestManyConflicts(t *testing.T) {
 		want = append(want, Conflict{i, size + i})
 	}
 
-	a, err := Adjust(grants, Hire{Role: "engineer", Start: 1}, nil, nil, 1)
-	expect(t, err, nil)
-	a, err = Adjust(grants, Hire{Role: "sales", Start: 1}, a.Tasks, nil, 1)
-	expect(t, err, nil)
-	a, err = Adjust(grants, Hire{Role: "sales", Start: 1}, a.Tasks, done, 1)
-	expect(t, err, nil)
+	a := mustAdjust(t, grants, Hire{Role: "engineer", Start: 1}, nil, nil, 1)
+	a = mustAdjust(t, grants, Hire{Role: "sales", Start: 1}, a.Tasks, nil, 1)
+	a = mustAdjust(t, grants, Hire{Role: "sales", Start: 1}, a.Tasks, done, 1)
 	expect(t, a.Conflicts, want)
 }
 
@@ -94,9 +88,8 @@ func TestLongLeadTimesInWorkingDays(t *testing.T) {
 	}
 
 	began := time.Now()
-	a, err := AdjustWithCalendars(slow, Hire{Office: "Oslo", Start: march(1) + 7*weeks}, nil, nil, march(1), []Calendar{office})
+	a := mustAdjust(t, slow, Hire{Office: "Oslo", Start: march(1) + 7*weeks}, nil, nil, march(1), office)
 	t.Log("took", time.Since(began))
-	expect(t, err, nil)
 	expect(t, a.Shortfall, nil)
 	expect(t, len(a.Tasks), size)
 	for i, task := range a.Tasks {
@@ -121,10 +114,8 @@ func TestLongChainSlips(t *testing.T) {
 	}
 	chain[size/2].ToleranceDays = 0
 
-	a, err := Adjust(chain, Hire{Start: size}, nil, nil, 0)
-	expect(t, err, nil)
-	a, err = Adjust(chain, Hire{Start: size + 1}, a.Tasks, nil, 0)
-	expect(t, err, nil)
+	a := mustAdjust(t, chain, Hire{Start: size}, nil, nil, 0)
+	a = mustAdjust(t, chain, Hire{Start: size + 1}, a.Tasks, nil, 0)
 	expect(t, a.Instructions, want)
 }
 
@@ -139,14 +130,12 @@ func TestLongChainFinishedOutOfTurn(t *testing.T) {
 	}
 	chain[size-1].LeadDays = 2
 
-	a, err := Adjust(chain, Hire{Start: march(20)}, nil, nil, march(1))
-	expect(t, err, nil)
+	a := mustAdjust(t, chain, Hire{Start: march(20)}, nil, nil, march(1))
 	began := time.Now()
-	a, err = Adjust(chain, Hire{Start: march(20)}, a.Tasks, done[:size-2], march(2))
+	a = mustAdjust(t, chain, Hire{Start: march(20)}, a.Tasks, done[:size-2], march(2))
 	if took := time.Since(began); took >= time.Second {
 		t.Error("took", took)
 	}
-	expect(t, err, nil)
 	expect(t, a.Instructions, []Instruction{{Reschedule, size - 1}})
 	expect(t, a.Tasks[0].Schedule, Schedule{march(8), march(18), nil})
 	expect(t, a.Tasks[size-1].Schedule, Schedule{march(18), march(20), []TaskID{0}})
@@ -165,16 +154,13 @@ func TestManyWaitsPassedOn(t *testing.T) {
 	}
 	work = append(work, account)
 
-	a, err := Adjust(work, Hire{Start: march(20)}, nil, nil, march(1))
-	expect(t, err, nil)
-	a, err = Adjust(work, Hire{Start: march(20)}, a.Tasks, []Report{{half, Completed, march(2)}}, march(2))
-	expect(t, err, nil)
+	a := mustAdjust(t, work, Hire{Start: march(20)}, nil, nil, march(1))
+	a = mustAdjust(t, work, Hire{Start: march(20)}, a.Tasks, []Report{{half, Completed, march(2)}}, march(2))
 	expect(t, len(a.Instructions), half)
 
 	began := time.Now()
-	a, err = Adjust(work, Hire{Start: march(20)}, a.Tasks, []Report{{0, Completed, march(3)}}, march(3))
+	a = mustAdjust(t, work, Hire{Start: march(20)}, a.Tasks, []Report{{0, Completed, march(3)}}, march(3))
 	t.Log("took", time.Since(began))
-	expect(t, err, nil)
 	expect(t, a.Instructions, nil)
 	expect(t, len(a.Tasks[2*half].Schedule.WaitsFor), half-1)
 }

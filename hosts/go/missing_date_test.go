@@ -1,7 +1,6 @@
 package newhire
 
 import (
-	"errors"
 	"math"
 	"testing"
 	"time"
@@ -12,16 +11,8 @@ var (
 	missingDays = []Day{0, -1, DayOf(time.Time{}), Date(0, 0, 0), math.MinInt64}
 )
 
-func expectRefusal(t *testing.T, err, kind error, detail string) {
-	t.Helper()
-	if !errors.Is(err, kind) || err.Error() != kind.Error()+": "+detail {
-		t.Errorf("got %v\nwant %v: %s", err, kind, detail)
-	}
-}
-
 func oriented(t *testing.T, reports ...Report) (Adjustment, error) {
-	a, err := Adjust(orientation, Hire{Start: march(15)}, nil, nil, march(1))
-	expect(t, err, nil)
+	a := mustAdjust(t, orientation, Hire{Start: march(15)}, nil, nil, march(1))
 	return Adjust(orientation, Hire{Start: march(15)}, a.Tasks, reports, march(2))
 }
 
@@ -43,10 +34,7 @@ func TestOnlyAWithdrawalNeedsNoStart(t *testing.T) {
 		_, err = Adjust([]Template{{Roles: Condition{Only: []string{"sales"}}}}, Hire{Start: day}, nil, nil, march(3))
 		expectRefusal(t, err, ErrStart, "the hire has no start date")
 
-		a, err := Adjust(nil, Hire{Start: day}, done.Tasks, nil, march(3))
-		if err != nil {
-			t.Fatal(err)
-		}
+		a := mustAdjust(t, nil, Hire{Start: day}, done.Tasks, nil, march(3))
 		expect(t, a.Instructions, []Instruction{{Reverse, 0}})
 		expect(t, a.Tasks[0].Schedule, Schedule{Begin: march(3), Due: march(4)})
 	}
@@ -55,8 +43,7 @@ func TestOnlyAWithdrawalNeedsNoStart(t *testing.T) {
 func TestSecondDayOf1970IsADate(t *testing.T) {
 	_, err := oriented(t, Report{0, Completed, 1})
 	expect(t, err, nil)
-	_, err = Adjust(orientation, Hire{Start: 1}, nil, nil, march(1))
-	expect(t, err, nil)
+	mustAdjust(t, orientation, Hire{Start: 1}, nil, nil, march(1))
 }
 
 func TestStoredTasksMayHoldMissingDates(t *testing.T) {
@@ -65,8 +52,7 @@ func TestStoredTasksMayHoldMissingDates(t *testing.T) {
 			Template: "desk", MadeFor: Hire{Start: day}, Status: StatusCompleted,
 			Schedule: Schedule{Begin: day, Due: day}, ReportedOn: &day,
 		}}
-		a, err := Adjust([]Template{{ID: "desk"}}, Hire{Start: march(15)}, tasks, nil, march(3))
-		expect(t, err, nil)
+		a := mustAdjust(t, []Template{{ID: "desk"}}, Hire{Start: march(15)}, tasks, nil, march(3))
 		expect(t, a, Adjustment{Tasks: tasks})
 	}
 }
@@ -74,5 +60,5 @@ func TestStoredTasksMayHoldMissingDates(t *testing.T) {
 func TestStoredStartBeforeYear0StopsTheCall(t *testing.T) {
 	tasks := []Task{{MadeFor: Hire{Start: firstDay - 1}, Status: StatusCompleted}}
 	_, err := Adjust(nil, Hire{}, tasks, nil, march(1))
-	expect(t, errors.Is(err, ErrStopped), true)
+	expectRefusal(t, err, ErrStopped, "isn't a valid DayNumber")
 }

@@ -2,7 +2,6 @@ package newhire
 
 import (
 	"encoding/json"
-	"errors"
 	"math"
 	"strings"
 	"testing"
@@ -16,25 +15,9 @@ func TestSmallSlip(t *testing.T) {
 		math.MaxInt: {{Reschedule, 1}},
 	} {
 		work := []Template{{ID: "payroll", LeadDays: 2, ToleranceDays: tolerance}, {ID: "badge", LeadDays: 1}}
-		a, err := Adjust(work, Hire{Start: march(15)}, nil, nil, march(1))
-		expect(t, err, nil)
-		a, err = Adjust(work, Hire{Start: march(17)}, throughStorage(t, a.Tasks), nil, march(2))
-		expect(t, err, nil)
+		a := mustAdjust(t, work, Hire{Start: march(15)}, nil, nil, march(1))
+		a = mustAdjust(t, work, Hire{Start: march(17)}, throughStorage(t, a.Tasks), nil, march(2))
 		expect(t, a.Instructions, want)
-	}
-}
-
-// It's refused whether or not its template applies to the hire.
-func TestNegativeTolerance(t *testing.T) {
-	work := []Template{{
-		ID: "orientation", Roles: Condition{Only: []string{"engineer"}}, TiedTo: Ties{Start: true},
-		LeadDays: 1, ToleranceDays: -1,
-	}}
-	for _, role := range []string{"engineer", "sales"} {
-		_, err := Adjust(work, Hire{Role: role, Start: march(15)}, nil, nil, march(1))
-		if !errors.Is(err, ErrTemplates) || !strings.Contains(err.Error(), `"orientation" has a tolerance`) {
-			t.Errorf("got %v for %s", err, role)
-		}
 	}
 }
 
