@@ -9,7 +9,7 @@ import (
 func TestEachWeekdayCanBeClosed(t *testing.T) {
 	for day := march(1); day <= march(7); day++ {
 		closed := Calendar{ClosedOn: []time.Weekday{week[day-march(1)]}}
-		a := mustAdjust(t, []Template{{Calendar: OfficeCalendar}}, Hire{Start: day}, nil, nil, 0, closed)
+		a := mustAdjust(t, []Template{{Calendar: OfficeCalendar}}, Hire{Start: day}, nil, nil, day-7, closed)
 		expect(t, a.Tasks[0].Schedule, Schedule{Begin: day - 1, Due: day - 1})
 	}
 }
@@ -86,7 +86,7 @@ func TestCalendarRefusals(t *testing.T) {
 		{[]Calendar{oslo}, Template{Calendar: "Oslo"}, nil, ErrTemplates, `"Oslo" isn't a choice of calendar, as NamedCalendar makes`},
 		{[]Calendar{oslo}, Template{}, damaged, ErrTasks, `"Oslo" isn't a choice of calendar, as NamedCalendar makes`},
 	} {
-		_, err := AdjustWithCalendars([]Template{c.template}, engineer, c.tasks, nil, 0, c.calendars)
+		_, err := AdjustWithCalendars([]Template{c.template}, engineer, c.tasks, nil, march(1), c.calendars)
 		expectRefusal(t, err, c.kind, c.detail)
 	}
 }

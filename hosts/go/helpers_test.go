@@ -12,7 +12,7 @@ import (
 var (
 	restock   = &Reversal{Action: "restock", LeadDays: 1, AllowsOverlap: true}
 	collect   = &Reversal{Action: "collect", LeadDays: 4}
-	engineer  = Hire{Role: "engineer", Office: "Tromsø", Start: 30}
+	engineer  = Hire{Role: "engineer", Office: "Tromsø", Start: march(30)}
 	templates = []Template{
 		{ID: "contract", TiedTo: Ties{Start: true}, LeadDays: 2},
 		{ID: "order", TiedTo: Ties{Role: true}, After: []string{"contract"}, LeadDays: 10, Reversal: restock},
@@ -63,9 +63,9 @@ func throughStorage(t *testing.T, tasks []Task) (loaded []Task) {
 	return loaded
 }
 
-// shipped returns the engineer's tasks on day 20, with all of them completed.
+// shipped returns the engineer's tasks on the 20th, with all of them completed.
 func shipped(t *testing.T) []Task {
-	tasks := mustAdjust(t, templates, engineer, nil, nil, 0).Tasks
-	done := []Report{{0, Completed, 5}, {1, Completed, 15}, {2, Completed, 18}}
-	return mustAdjust(t, templates, engineer, tasks, done, 20).Tasks
+	tasks := mustAdjust(t, templates, engineer, nil, nil, march(1)).Tasks
+	done := []Report{{0, Completed, march(5)}, {1, Completed, march(15)}, {2, Completed, march(18)}}
+	return mustAdjust(t, templates, engineer, tasks, done, march(20)).Tasks
 }

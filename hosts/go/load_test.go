@@ -9,8 +9,8 @@ import (
 
 // A stopped call mustn't disturb the others.
 func TestManyCallersAtOnce(t *testing.T) {
-	tasks, moved := shipped(t), Hire{"sales", "Lima", 30}
-	want := mustAdjust(t, templates, moved, tasks, nil, 25)
+	tasks, moved := shipped(t), Hire{"sales", "Lima", march(30)}
+	want := mustAdjust(t, templates, moved, tasks, nil, march(25))
 
 	var callers sync.WaitGroup
 	for range 16 {
@@ -18,9 +18,9 @@ func TestManyCallersAtOnce(t *testing.T) {
 		go func() {
 			defer callers.Done()
 			for range 200 {
-				_, err := Adjust([]Template{{ID: "\xff"}}, moved, tasks, nil, 25)
+				_, err := Adjust([]Template{{ID: "\xff"}}, moved, tasks, nil, march(25))
 				expectRefusal(t, err, ErrStopped, "isn't of its type")
-				got, err := Adjust(templates, moved, tasks, nil, 25)
+				got, err := Adjust(templates, moved, tasks, nil, march(25))
 				expect(t, err, nil)
 				expect(t, got, want)
 			}
@@ -42,13 +42,13 @@ func TestLongChain(t *testing.T) {
 			template.DependsOn = []string{chain[i-1].ID}
 		}
 		chain = append(chain, template)
-		done = append(done, Report{TaskID(i), Completed, 1})
+		done = append(done, Report{TaskID(i), Completed, march(1)})
 	}
 
-	first := mustAdjust(t, chain, Hire{Role: "engineer", Start: 1 + size}, nil, nil, 1)
+	first := mustAdjust(t, chain, Hire{Role: "engineer", Start: march(1) + size}, nil, nil, march(1))
 	expect(t, first.Shortfall, nil)
 
-	second := mustAdjust(t, chain, Hire{Role: "sales", Start: 1 + size}, first.Tasks, done, 1)
+	second := mustAdjust(t, chain, Hire{Role: "sales", Start: march(1) + size}, first.Tasks, done, march(1))
 	expect(t, second.Instructions[:2], []Instruction{{Reverse, size - 1}, {Request, size}})
 	expect(t, second.Shortfall.DaysLate, size)
 	expect(t, len(second.Shortfall.Chain), 2*size)
@@ -62,13 +62,13 @@ func TestManyConflicts(t *testing.T) {
 	var want []Conflict
 	for i := range TaskID(size) {
 		grants = append(grants, Template{ID: fmt.Sprint("grant ", i), TiedTo: Ties{Role: true}, Reversal: &Reversal{}})
-		done = append(done, Report{i, Completed, 1}, Report{size + i, Completed, 1})
+		done = append(done, Report{i, Completed, march(1)}, Report{size + i, Completed, march(1)})
 		want = append(want, Conflict{i, size + i})
 	}
 
-	a := mustAdjust(t, grants, Hire{Role: "engineer", Start: 1}, nil, nil, 1)
-	a = mustAdjust(t, grants, Hire{Role: "sales", Start: 1}, a.Tasks, nil, 1)
-	a = mustAdjust(t, grants, Hire{Role: "sales", Start: 1}, a.Tasks, done, 1)
+	a := mustAdjust(t, grants, Hire{Role: "engineer", Start: march(1)}, nil, nil, march(1))
+	a = mustAdjust(t, grants, Hire{Role: "sales", Start: march(1)}, a.Tasks, nil, march(1))
+	a = mustAdjust(t, grants, Hire{Role: "sales", Start: march(1)}, a.Tasks, done, march(1))
 	expect(t, a.Conflicts, want)
 }
 
@@ -114,8 +114,8 @@ func TestLongChainSlips(t *testing.T) {
 	}
 	chain[size/2].ToleranceDays = 0
 
-	a := mustAdjust(t, chain, Hire{Start: size}, nil, nil, 0)
-	a = mustAdjust(t, chain, Hire{Start: size + 1}, a.Tasks, nil, 0)
+	a := mustAdjust(t, chain, Hire{Start: march(1) + size}, nil, nil, march(1))
+	a = mustAdjust(t, chain, Hire{Start: march(2) + size}, a.Tasks, nil, march(1))
 	expect(t, a.Instructions, want)
 }
 

@@ -48,7 +48,7 @@ func TestEachNumberInATemplateIsAcceptedOrNamed(t *testing.T) {
 	eachNumber("", reflect.ValueOf(&desk).Elem(), func(name string, field reflect.Value) {
 		for _, days := range []int64{math.MinInt, -1, 0, 1, allDays, allDays + 1, math.MaxInt} {
 			field.SetInt(days)
-			_, err := Adjust([]Template{desk}, engineer, nil, nil, 1)
+			_, err := Adjust([]Template{desk}, engineer, nil, nil, march(1))
 			if err == nil {
 				continue
 			}
