@@ -37,8 +37,6 @@ These are the ones that neither SPEC.md nor README.md gives.
 
 ### Work
 - A link to a template that doesn't apply to the hire leads on to that template's own links.
-- Work is redone if it gains or loses a dependency, whether the hire or the template changed.
-- Templates may change between calls. A task is undone if its template is gone.
 - A cancel or a reversal is never taken back. If the plan changes back, the work is requested
   afresh.
 - When a replacement is canceled under rule 1, the open work on top of it is requested afresh.
