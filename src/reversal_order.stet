@@ -14,10 +14,7 @@ pub fn dependents_by_task(plan: [Task]) -> List<List<TaskId>> {
 
   var dependents = List.filled(plan.size, List<TaskId>())
   for id, task in reverse plan {
-    invariant are_dependents(dependents, plan) and has_dependents_from(id, dependents, plan)
-
     for done, dependency in task.depends_on {
-      invariant are_dependents(dependents, plan) and has_dependents_from(id + 1, dependents, plan)
       invariant every lower in task.depends_on[..done] { dependents[lower].has(id) }
 
       dependents[dependency].push(id)

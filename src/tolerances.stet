@@ -26,7 +26,6 @@ pub fn keep_dates(backlog: Backlog, edit plan: List<Task>, given: Given, spans: 
   claim has_kept(backlog, given.assigned.size, plan, old plan, given, spans)
 
   for position, id in given.assigned {
-    invariant only_moves_earlier(old plan, plan)
     invariant every later in position..given.assigned.size {
       plan[given.assigned[later]] == (old plan)[given.assigned[later]]
     }

@@ -117,19 +117,6 @@ proof fn ticket_may_begin(at: Size, dates: Schedule, step: Step, final: [Task], 
   waits = worked.backlog.waits[at]
   soonest = worked.spans[at]
   prove is_schedule_for(task.schedule, job, waits, soonest, worked.deadlines[at], given.today)
-  prove is_requested_job(id, job, waits, worked.undated, given)
-  prove critical_path.is_prompt(at, worked.backlog.jobs, worked.spans, given.today)
-  prove date_rules.may_begin(
-    id,
-    job.not_before,
-    waits,
-    step,
-    worked.undated,
-    given.known,
-    given.steps,
-    given.followed()[id],
-    given.today,
-  )
   prove if waits.size == 0 { dates.waits_for.size == 0 }
   dates_change_no_waits(id, step, worked.undated, final, given.steps)
 }

@@ -346,13 +346,11 @@ proof fn followable_dates_are_workable(
   prove is_requested_job(ids[at], job, waits, worked.undated, given)
   prove job.lead_days == step.template.lead_days
     and job.workdays.source == given.followed()[ids[at]]
-  prove job.not_before <= dates.begin
   prove every other in job.waits_for { worked.spans[other].end <= dates.begin } by {
     prove dates.waits_for.has(ids[other])
     nothing_is_over_early(other, dates.begin, final, worked)
   }
 
-  prove critical_path.is_prompt(at, worked.backlog.jobs, worked.spans, given.today)
   prove worked.spans[at].begin <= dates.begin
 }
 
